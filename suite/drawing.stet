@@ -1,0 +1,75 @@
+// Draws a timeline as text, with the source on the left and the subscriber on the right.
+import ./timeline { Amount, Crash, Event, Standing, unbounded }
+
+// A long timeline is drawn as its opening and the events around its breach.
+const opening_events = 8
+const events_before_breach = 24
+const events_after_breach = 6
+
+data Row { source: Text = "", stage: Text = "|", subscriber: Text = "" }
+
+// Draws every event. The last column is the subscriber's demand, wherever that changes.
+pub fn draw(events: [Event]) -> Text { draw_rows(events, none) }
+
+// Draws the events around the one at `at`, and marks that one.
+pub fn draw_breach(events: [Event], at: Size) -> Text { draw_rows(events, at) }
+
+fn draw_rows(events: [Event], breach: Size?) -> Text {
+  var lines: List<Text> = [
+    line("", Row { source: "SOURCE", stage: "STAGE", subscriber: "SUBSCRIBER" }, "DEMAND"),
+  ]
+
+  var standing = Standing {}, hidden = 0
+  for at, event in events {
+    standing.apply(event)
+    if breach is some(marked) and not is_shown(at, marked) {
+      hidden += 1
+      continue
+    }
+
+    if hidden > 0 { lines.push(gap(replace(edit hidden, 0))) }
+    label = if breach == at { ">> {at + 1}" } else { "{at + 1}" }
+    demand = if event is :requested(_) | :delivered(_) { "{standing.demand}" } else { "" }
+    lines.push(line(label, row(event), demand))
+  }
+
+  if hidden > 0 { lines.push(gap(hidden)) }
+  lines.join("\n")
+}
+
+fn is_shown(at: Size, breach: Size) -> Bool {
+  at < opening_events or breach - events_before_breach <= at <= breach + events_after_breach
+}
+
+fn row(event: Event) -> Row {
+  match event {
+    :started => Row { stage: "start" }
+    :ticked(ticks) => Row { stage: ticks.with_noun("tick", "ticks") }
+    :requested(amount) => Row { subscriber: "<-- {request(amount)}" }
+    :canceled => Row { subscriber: "<-- cancel" }
+    :received(number) => Row { source: "item {number} -->" }
+    :source_ended(ending) => Row { source: "{ending.name} -->" }
+    :delivered([number]) => Row { subscriber: "item {number} -->" }
+    :delivered(numbers) => Row { subscriber: "item {numbers} -->" }
+    :ended(ending) => Row { subscriber: "{ending.name} -->" }
+    :requested_source(amount) => Row { source: "<-- {request(amount)}" }
+    :canceled_source => Row { source: "<-- cancel" }
+    :deadline => Row { stage: "deadline" }
+    :crashed(crash) => Row { stage: crash.name.replace("_", " ") }
+  }
+}
+
+fn request(amount: Amount) -> Text {
+  if amount == unbounded { "request unbounded" } else { "request {amount}" }
+}
+
+fn gap(hidden: Int) -> Text { line("", Row { stage: "({hidden} more)" }, "") }
+
+fn line(label: Str, row: Row, demand: Str) -> Text {
+  left = label.pad_start(8) + row.source.pad_start(23)
+  "{left} {centered(row.stage, 9)} {row.subscriber.pad_end(22)} {demand}".trim_end()
+}
+
+fn centered(text: Str, width: Size) -> Text {
+  text.pad_start((width + text.size) / 2).pad_end(width)
+}

@@ -1,0 +1,46 @@
+test "each signal is drawn on its own side, and points to its receiver" {
+  events: List<Event> = [
+    :started,
+    :requested(2),
+    :requested_source(unbounded),
+    :received(1),
+    :delivered([1]),
+    :ticked(3),
+    :delivered([2, 3]),
+    :canceled,
+    :canceled_source,
+    :source_ended(:error),
+    :ended(:complete),
+    :deadline,
+    :ticked(1),
+    :crashed(:out_of_time),
+  ]
+
+  expect draw(events) == """
+                             SOURCE   STAGE   SUBSCRIBER             DEMAND
+           1                          start
+           2                            |     <-- request 2          2
+           3  <-- request unbounded     |
+           4             item 1 -->     |
+           5                            |     item 1 -->             1
+           6                         3 ticks
+           7                            |     item [2, 3] -->        0
+           8                            |     <-- cancel
+           9             <-- cancel     |
+          10              error -->     |
+          11                            |     complete -->
+          12                        deadline
+          13                         1 tick
+          14                        out of time
+    """
+}
+
+test "a long timeline shows its opening and its breach, and counts what it leaves out" {
+  events = List.filled(1000, Event.requested(unbounded))
+  drawing = draw_breach(events, 499)
+  lines = drawing.lines()
+  expect lines.size == 42
+  expect lines[9].trim() == "(467 more)" and lines[41].trim() == "(494 more)"
+  expect lines[34].trim().starts_with(">> 500") and lines[34].ends_with(" 4611686018427387903500")
+  expect drawing.count(">>") == 1
+}

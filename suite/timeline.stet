@@ -1,0 +1,66 @@
+// The record of what passed between a stage and its two neighbors. Every verdict is drawn from it.
+
+// A number of items that's requested at once.
+pub type Amount = Int where it >= 0
+
+pub const unbounded: Amount = Int.max_value()
+
+pub type Ending = complete | error
+pub type Crash = panicked | out_of_time | out_of_memory
+
+pub type Event =
+  // The stage's inputs. The source numbers its items from 1.
+  | started
+  | ticked(Size)  // This many ticks passed. The stage was silent for all but perhaps the last.
+  | requested(Amount)
+  | canceled
+  | received(Int)
+  | source_ended(Ending)
+  // The stage's outputs. Each is an answer to the nearest input before it.
+  | delivered(List<Int>)  // One item, made from the source's items with these numbers.
+  | ended(Ending)
+  | requested_source(Amount)
+  | canceled_source
+  // The suite's own remarks.
+  | deadline  // The stage has had all the time that it declared, so whatever it owes is overdue.
+  | crashed(Crash)
+
+// Where both sides stand after some events.
+pub data Standing {
+  // What each receiver has requested and not yet been sent. No timeline can overflow an i128.
+  demand: i128 = 0,
+  source_demand: i128 = 0,
+  has_delivered: Bool = false,
+  has_zero_request: Bool = false,
+  is_canceled: Bool = false,
+  is_source_canceled: Bool = false,
+  ending: Ending? = none,
+  source_ending: Ending? = none,
+}
+
+pub fn Standing.after(events: [Event]) -> Standing {
+  var standing = Standing {}
+  for event in events { standing.apply(event) }
+  standing
+}
+
+pub fn Standing.apply(edit self, event: Event) {
+  match event {
+    :requested(0) => @has_zero_request = true
+    :requested(amount) => @demand += amount
+    :canceled => @is_canceled = true
+    :received(_) => @source_demand -= 1
+    :source_ended(ending) => @source_ending = ending
+    :delivered(_) => {
+      @demand -= 1
+      @has_delivered = true
+    }
+    :ended(ending) => if @ending is none { @ending = ending }
+    :requested_source(amount) => @source_demand += amount
+    :canceled_source => @is_source_canceled = true
+    :started | :ticked(_) | :deadline | :crashed(_) => {}
+  }
+}
+
+// Whether the subscriber is still listening for more.
+pub fn Standing.is_open(self) -> Bool { @ending is none and not @is_canceled }

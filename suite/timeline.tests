@@ -1,0 +1,22 @@
+test "demand adds up past 64 bits, on both sides" {
+  standing = Standing.after([
+    :requested(unbounded),
+    :requested(unbounded),
+    :requested(3),
+    :delivered([1]),
+    :requested_source(unbounded),
+    :requested_source(2),
+    :received(1),
+  ])
+
+  expect standing.demand == i128(1) << 64
+  expect standing.source_demand == i128(1) << 63
+}
+
+test "the first ending is the one that stands" {
+  expect Standing.after([:ended(:error), :ended(:complete)]).ending == :error
+}
+
+expect Standing.after([:started, :source_ended(:complete)]).is_open()
+expect not Standing.after([:started, :canceled]).is_open()
+expect not Standing.after([:started, :ended(:complete)]).is_open()
