@@ -1,0 +1,156 @@
+// The three things that no stage may ever do to its subscriber.
+import ../timeline { Event }
+import ./finding { Finding, kept_if }
+
+// This is what proves that counting demand never overflows.
+must only panic explicitly
+
+// The stage never delivers more items than were requested. That's exercised once it has used up its
+// demand.
+pub fn within_demand(events: [Event]) -> Finding {
+  claim match result {
+    :broken(at, _) => at < events.size
+      and is_excess(events, at)
+      and every earlier in 0..at { not is_excess(events, earlier) }
+    :kept | :unexercised => every at in 0..events.size { not is_excess(events, at) }
+  }
+
+  // A stage that delivers nothing earns no credit.
+  claim if result is :kept { deliveries(events) > 0 }
+
+  var requested: i128 = 0, delivered = 0, is_exercised = false
+  for at, event in events {
+    invariant requested == requests(events[..at]) and delivered == deliveries(events[..at])
+    invariant 0 <= requested <= at * Int.max_value()
+    invariant delivered <= requested
+    invariant if is_exercised { delivered > 0 }
+    invariant every earlier in 0..at { not is_excess(events, earlier) }
+
+    if event is :requested(amount) { requested += amount }
+    if event is :delivered(_) {
+      delivered += 1
+      if delivered > requested {
+        return :broken(at, "delivered {delivered} in all, against requests for {requested}")
+      }
+
+      if delivered == requested { is_exercised = true }
+    }
+  }
+
+  kept_if(is_exercised)
+}
+
+// After its completion or error, a stage may only cancel its source. That's exercised once it has
+// been given another input.
+pub fn single_ending(events: [Event]) -> Finding {
+  claim match result {
+    :broken(at, _) => at < events.size
+      and follows_ending(events, at)
+      and every earlier in 0..at { not follows_ending(events, earlier) }
+    :kept | :unexercised => every at in 0..events.size { not follows_ending(events, at) }
+  }
+
+  // A subscriber that's told twice that its stream is over has always been wronged.
+  claim if endings(events) > 1 { result is :broken(_, _) }
+  claim if result is :kept { endings(events) == 1 }
+
+  var has_ended = false, is_exercised = false
+  for at, event in events {
+    invariant endings(events[..at]) == if has_ended { 1 } else { 0 }
+    invariant if is_exercised { has_ended }
+    invariant every earlier in 0..at { not follows_ending(events, earlier) }
+
+    if not has_ended {
+      has_ended = event is :ended(_)
+      continue
+    }
+
+    match event {
+      :delivered(_) => return :broken(at, "delivered an item after the stream had ended")
+      :ended(_) => return :broken(at, "ended the stream a second time")
+      :requested_source(_) => return :broken(at, "made a request after the stream had ended")
+      :started | :ticked(_) | :requested(_) | :canceled | :received(_) | :source_ended(_) => {
+        is_exercised = true
+      }
+      :canceled_source | :deadline | :crashed(_) => {}
+    }
+  }
+
+  kept_if(is_exercised)
+}
+
+// After a cancel, a stage delivers at most `allowance` items, all of them requested before it.
+// That's exercised when a stage that does deliver is canceled with more demand than its allowance.
+pub fn stops_on_cancel(events: [Event], allowance: Size) -> Finding {
+  claim match result {
+    :broken(at, _) => at < events.size
+      and is_too_late(events, allowance, at)
+      and every earlier in 0..at { not is_too_late(events, allowance, earlier) }
+    :kept | :unexercised => every at in 0..events.size { not is_too_late(events, allowance, at) }
+  }
+
+  claim if not events.has(:canceled) { result is :unexercised }
+
+  cancel = events.find(:canceled) else return :unexercised
+  demand = demand_after(events[..cancel])
+  var late = 0
+  for at in cancel..events.size {
+    invariant late == deliveries(events[..at]) - deliveries(events[..cancel])
+    invariant every earlier in 0..at { not is_too_late(events, allowance, earlier) }
+
+    if events[at] is not :delivered(_) { continue }
+    late += 1
+    if late > allowance {
+      return :broken(at, "delivered {late} after the cancel, with an allowance of {allowance}")
+    }
+
+    if late > demand {
+      return :broken(at, "delivered an item that hadn't been requested before the cancel")
+    }
+  }
+
+  was_open = not events[..cancel].any(event => event is :ended(_))
+  kept_if(was_open and demand > allowance and events.any(event => event is :delivered(_)))
+}
+
+fn demand_after(events: [Event]) -> i128 {
+  claim result == requests(events) - deliveries(events)
+
+  var demand: i128 = 0
+  for at, event in events {
+    invariant demand == requests(events[..at]) - deliveries(events[..at])
+    invariant -at <= demand <= at * Int.max_value()
+
+    if event is :requested(amount) { demand += amount }
+    if event is :delivered(_) { demand -= 1 }
+  }
+
+  demand
+}
+
+// The claims above are written in these terms, whose arithmetic has no limit.
+
+pub spec fn requests(events: [Event]) -> Int {
+  events.sum(event => if event is :requested(amount) { amount } else { 0 })
+}
+
+pub spec fn deliveries(events: [Event]) -> Int { events.count(event => event is :delivered(_)) }
+pub spec fn endings(events: [Event]) -> Int { events.count(event => event is :ended(_)) }
+
+pub spec fn is_excess(events: [Event], at: Int) -> Bool {
+  0 <= at < events.size and deliveries(events[..at + 1]) > requests(events[..at + 1])
+}
+
+pub spec fn follows_ending(events: [Event], at: Int) -> Bool {
+  0 <= at < events.size
+    and endings(events[..at]) > 0
+    and events[at] is :delivered(_) | :ended(_) | :requested_source(_)
+}
+
+pub spec fn is_too_late(events: [Event], allowance: Int, at: Int) -> Bool {
+  cancel = events.find(:canceled) else return false
+  cancel < at < events.size
+    and events[at] is :delivered(_)
+    and deliveries(events[..at + 1])
+      > min(deliveries(events[..cancel]) + allowance, requests(events[..cancel]))
+}
