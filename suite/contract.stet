@@ -1,0 +1,32 @@
+// What the author of a stage declares about it.
+import ./timeline { Standing }
+
+pub data Contract {
+  // The most items that the stage holds between two steps, or none if it has no limit.
+  buffer_size: Size?,
+  // The most items that may still reach the subscriber after it cancels.
+  cancel_allowance: Size = 0,
+  // The most ticks that the stage needs, after an input or a delivery, to do what it owes next.
+  max_delay: Size = 4,
+  zero_request: ZeroRequest = :ignored,
+  promises: Promises = Promises {},
+}
+
+// Whether a request for zero items changes nothing, or ends the stream with an error.
+pub type ZeroRequest = ignored | rejected
+
+// A stage makes every promise that its author doesn't turn off, so none is skipped by accident.
+pub data Promises {
+  in_order: Bool = true,
+  no_duplicates: Bool = true,
+  no_loss: Bool = true,
+  no_invention: Bool = true,
+  forwards_completion: Bool = true,
+  forwards_errors: Bool = true,
+  releases_source: Bool = true,
+}
+
+// Whether the stage still owes its subscriber the rest of the stream.
+pub fn is_stream_owed(standing: Standing, zero_request: ZeroRequest) -> Bool {
+  standing.is_open() and not (standing.has_zero_request and zero_request == :rejected)
+}

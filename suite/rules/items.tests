@@ -1,0 +1,56 @@
+fn sent(count: Int) -> List<Event> { List.filled_by(count, at => Event.received(at + 1)) }
+fn items(numbers: [Int]) -> List<Event> { numbers.map(number => Event.delivered([number])) }
+
+const completion: List<Event> = [:source_ended(:complete), :ended(:complete)]
+
+test "order is checked between items and inside a batch, and takes two items to exercise" {
+  expect in_order(items([1, 1, 3])) == :kept
+  expect in_order(items([1, 3, 2])) is :broken(2, _)
+  expect in_order([:delivered([2, 1])]) is :broken(0, _)
+  expect in_order(items([1, 1])) == :unexercised
+}
+
+test "a duplicate is found however far apart its copies are" {
+  expect no_duplicates(items([2, 1, 3])) == :kept
+  expect no_duplicates(items([1, 2, 1])) is :broken(2, _)
+  expect no_duplicates([:delivered([1, 1])]) is :broken(0, _)
+  expect no_duplicates(sent(2)) == :unexercised
+}
+
+test "an item has to come from ones that the source has already sent" {
+  expect no_invention(sent(2) + items([2])) == :kept
+  expect no_invention(items([1]) + sent(1)) is :broken(0, _)
+  expect no_invention([:received(1), :delivered([1, 2])]) is :broken(1, _)
+  expect no_invention([:received(1), :delivered([])]) is :broken(1, _)
+  expect no_invention(sent(2)) == :unexercised
+}
+
+test "a lossless stream ends after its source, with every item delivered" {
+  expect no_loss(sent(2) + items([1, 2]) + completion, :ignored) == :kept
+  expect no_loss(sent(2) + items([1, 1]) + completion, :ignored) is :broken(5, _)
+  expect no_loss(sent(1) + completion + items([1]), :ignored) is :broken(2, _)
+  expect no_loss([:ended(each(:complete, :error))], :ignored) is :broken(0, _)
+  expect no_loss(completion, :ignored) == :unexercised
+}
+
+test "a cancel, the source's error and a rejected zero each excuse a loss" {
+  expect no_loss(sent(1) + [:canceled] + completion, :ignored) == :unexercised
+  expect no_loss([:received(1), :source_ended(:error), :ended(:error)], :ignored) == :unexercised
+  expect no_loss([:received(1), :requested(0), :ended(:error)], :rejected) == :unexercised
+  expect no_loss([:received(1), :requested(0), :ended(:error)], :ignored) is :broken(2, _)
+}
+
+test "a buffer may be full, but no more" {
+  events = sent(3) + [:requested(9)] + items([1]) + [:received(4)] + items([2, 3, 4])
+  expect within_buffer(events, 3) == :kept
+  expect within_buffer(events, 2) is :broken(2, _)
+  expect within_buffer(events, 4) == :unexercised
+}
+
+test "an item takes no room if it's dropped, or passed on in the same step" {
+  expect within_buffer(sent(5) + items([5]) + [:ticked(1)], 0) == :kept
+}
+
+test "an item that's repeated is held until its last delivery" {
+  expect within_buffer(sent(1) + items([1]) + [:ticked(1)] + items([1]), 0) is :broken(0, _)
+}
