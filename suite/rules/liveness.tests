@@ -1,0 +1,45 @@
+// One item has gone through, and the subscriber wants another.
+const wanting: List<Event> = [:requested(2), :requested_source(1), :received(1), :delivered([1])]
+
+test "a stage may wait for its source, but not for nothing" {
+  expect no_stall(wanting + [:requested_source(1), :deadline]) == :kept
+  expect no_stall(wanting + [:deadline]) is :broken(4, _)
+
+  gone = each(Event.canceled_source, Event.source_ended(:complete))
+  expect no_stall(wanting + [:requested_source(1), gone, :deadline]) is :broken(6, _)
+}
+
+test "nothing is owed before the deadline, or once the stream is over" {
+  expect no_stall(wanting + [:ticked(99)]) == :unexercised
+  expect no_stall(wanting + [each(Event.canceled, Event.ended(:error)), :deadline]) == :kept
+}
+
+test "the source's ending is passed on as it is" {
+  ending = each(Ending.all)
+  other: Ending = if ending == :error { :complete } else { :error }
+  events = wanting + [:source_ended(ending)]
+  expect forwards(events + [:ended(ending)], ending, :ignored) == :kept
+  expect forwards(events + [:ended(other)], ending, :ignored) is :broken(5, _)
+  expect forwards(events + [:deadline], ending, :ignored) is :broken(5, _)
+  expect forwards(events + [:canceled, :deadline], ending, :ignored) == :unexercised
+  expect forwards(events + [:ended(ending)], other, :ignored) == :unexercised
+}
+
+test "an ending may wait for demand" {
+  events: List<Event> = [:source_ended(:error), :deadline, :requested(1), :ended(:error)]
+  expect forwards(events, :error, :ignored) == :kept
+}
+
+test "a source isn't left running after a cancel or an early ending" {
+  over = each(Event.canceled, Event.ended(:complete))
+  expect releases_source([over, :ticked(2), :canceled_source, :deadline]) == :kept
+  expect releases_source([over, :deadline, :canceled_source]) is :broken(1, _)
+  expect releases_source([over, :source_ended(:error), :deadline]) == :unexercised
+}
+
+test "a rejected zero is answered with an error" {
+  expect rejects_zero([:requested(0), :ticked(1), :ended(:error)]) == :kept
+  expect rejects_zero([:requested(0), :deadline]) is :broken(1, _)
+  expect rejects_zero([:canceled, :requested(0), :deadline]) == :unexercised
+  expect rejects_zero([:requested(0), :source_ended(:error), :ended(:error)]) == :unexercised
+}
