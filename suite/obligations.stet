@@ -1,0 +1,70 @@
+// What a stage is held to, and which rule judges each obligation.
+import ./contract { Contract }
+import ./rules/finding { Finding, kept_if }
+import ./rules/items
+import ./rules/liveness
+import ./rules/safety
+import ./timeline { Event }
+
+pub table Obligation  | description: Str {
+  within_demand       | "delivers no more than was requested"
+  no_overflow         | "counts enormous demand without overflow"
+  zero_request        | "treats a request for zero as declared"
+  single_ending       | "sends nothing after completion or an error"
+  stops_on_cancel     | "stops within its allowance when canceled"
+  no_stall            | "never leaves demand waiting for nothing"
+  no_crash            | "never panics or runs away"
+  within_buffer       | "holds no more than its buffer size"
+  in_order            | "delivers items in the source's order"
+  no_duplicates       | "delivers each item at most once"
+  no_loss             | "delivers every item before it ends"
+  no_invention        | "delivers only what the source sent"
+  forwards_completion | "passes on the source's completion"
+  forwards_errors     | "passes on the source's error"
+  releases_source     | "cancels a source that it no longer needs"
+}
+
+pub fn Obligation.applies(self, contract: Contract) -> Bool {
+  match self {
+    :within_demand | :no_overflow | :zero_request | :single_ending | :stops_on_cancel => true
+    :no_stall | :no_crash => true
+    :within_buffer => contract.buffer_size is not none
+    :in_order => contract.promises.in_order
+    :no_duplicates => contract.promises.no_duplicates
+    :no_loss => contract.promises.no_loss
+    :no_invention => contract.promises.no_invention
+    :forwards_completion => contract.promises.forwards_completion
+    :forwards_errors => contract.promises.forwards_errors
+    :releases_source => contract.promises.releases_source
+  }
+}
+
+// Says what one timeline shows. Overflow and an ignored zero only show when two are compared.
+pub fn Obligation.judge(self, contract: Contract, events: [Event]) -> Finding {
+  match self {
+    :within_demand => safety.within_demand(events)
+    :zero_request if contract.zero_request == :rejected => liveness.rejects_zero(events)
+    :zero_request | :no_overflow => :unexercised
+    :single_ending => safety.single_ending(events)
+    :stops_on_cancel => safety.stops_on_cancel(events, contract.cancel_allowance)
+    :no_stall => liveness.no_stall(events)
+    :no_crash => no_crash(events)
+    :within_buffer => items.within_buffer(events, contract.buffer_size else return :unexercised)
+    :in_order => items.in_order(events)
+    :no_duplicates => items.no_duplicates(events)
+    :no_loss => items.no_loss(events, contract.zero_request)
+    :no_invention => items.no_invention(events)
+    :forwards_completion => liveness.forwards(events, :complete, contract.zero_request)
+    :forwards_errors => liveness.forwards(events, :error, contract.zero_request)
+    :releases_source => liveness.releases_source(events)
+  }
+}
+
+fn no_crash(events: [Event]) -> Finding {
+  some(:crashed(crash)) = events.last() else return kept_if(not events.is_empty())
+  :broken(events.size - 1, match crash {
+    :panicked => "panicked"
+    :out_of_time => "ran for longer than `limits.cpu_time`"
+    :out_of_memory => "used more than `limits.memory_bytes`"
+  })
+}

@@ -1,0 +1,25 @@
+import ./contract { Promises }
+import ./timeline { Crash }
+
+test "an empty timeline exercises nothing" {
+  expect each(Obligation.all).judge(Contract { buffer_size: 0 }, []) == :unexercised
+}
+
+test "an obligation applies unless the contract leaves it out" {
+  obligation = each(Obligation.all)
+  expect obligation.applies(Contract { buffer_size: 0 })
+
+  lenient = Contract { buffer_size: none, promises: Promises { no_loss: false } }
+  expect obligation.applies(lenient) == (obligation is not :within_buffer | :no_loss)
+}
+
+test "each kind of crash is a breach" {
+  events: List<Event> = [:started, :crashed(each(Crash.all))]
+  expect Obligation.no_crash.judge(Contract { buffer_size: 0 }, events) is :broken(1, _)
+}
+
+test "any timeline can be judged, and a breach is inside it" (terms: Contract, events: [Event]) {
+  for obligation in Obligation.all {
+    if obligation.judge(terms, events) is :broken(at, _) { expect at < events.size }
+  }
+}
