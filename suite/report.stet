@@ -1,0 +1,69 @@
+// What the suite tells its caller.
+import ./drawing { draw_breach }
+import ./driver { Move }
+import ./obligations { Obligation }
+import ./timeline { Event }
+
+pub data Scenario { name: Text, moves: List<Move> }
+
+pub data Breach {
+  // Playing this scenario's moves again gives the same timeline.
+  scenario: Scenario,
+  timeline: List<Event>,
+  // The position in the timeline of the event that broke the obligation.
+  at: Size,
+  reason: Text,
+}
+
+pub type Verdict =
+  | passed(Int)  // This many scenarios exercised the obligation, and none broke it.
+  | failed(Breach)
+  | unexercised   // No scenario put it to the test.
+  | unfinished    // The stage crashed before all of the scenarios had been played.
+  | not_promised  // The contract leaves it out.
+
+pub type Outcome = passed | failed | inconclusive
+
+// The verdicts are in the order of `Obligation.all`.
+pub type Report { internal verdicts: List<Verdict> } where verdicts.size == Obligation.all.size
+
+pub fn Report.verdict(self, obligation: Obligation) -> read Verdict { @verdicts[Int(obligation)] }
+
+pub fn Report.outcome(self) -> Outcome {
+  if @verdicts.any(verdict => verdict is :failed(_)) { return :failed }
+  if @verdicts.all(verdict => verdict is :passed(_) | :not_promised) { return :passed }
+  :inconclusive
+}
+
+// The obligations that the stage broke.
+pub fn Report.failures(self) -> List<Obligation> {
+  Obligation.all.filter(obligation => @verdict(obligation) is :failed(_))
+}
+
+Report is Shown {
+  fn text(self) -> Text {
+    var summary = "Outcome: {@outcome().name}\n", breaches = ""
+    for obligation in Obligation.all {
+      verdict = @verdict(obligation)
+      name = obligation.name.pad_end(20)
+      summary.add("\n{label(verdict).pad_end(13)} {name} {obligation.description}")
+      if verdict is :failed(breach) { breaches.add("\n\n{obligation.name}: {breach}") }
+    }
+
+    summary + breaches
+  }
+}
+
+Breach is Shown {
+  fn text(self) -> Text {
+    "the stage {@reason}\nScenario: {@scenario.name}\n{draw_breach(@timeline, @at)}"
+  }
+}
+
+table label(verdict: Verdict) -> Str {
+  :passed(_)    => "passed"
+  :failed(_)    => "FAILED"
+  :unexercised  => "UNEXERCISED"
+  :unfinished   => "UNFINISHED"
+  :not_promised => "not promised"
+}

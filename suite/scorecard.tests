@@ -1,0 +1,53 @@
+const sample = Scenario { name: "a sample", moves: [] }
+const exact: List<Event> = [:started, :requested(1), :delivered([1])]
+const excess: List<Event> = [:started, :delivered([1])]
+
+fn report_on(timelines: [List<Event>]) -> Report {
+  var card = Scorecard.new(Contract { buffer_size: none })
+  for events in timelines { card.judge(sample, events) }
+  card.report()
+}
+
+test "one unexercised obligation is enough to keep a stage from passing" {
+  missing = each(Obligation.all)
+  var card = Scorecard.new(Contract { buffer_size: 1 })
+  for obligation in Obligation.all {
+    card.note(obligation, if obligation == missing { :unexercised } else { :kept }, sample, [])
+  }
+
+  expect card.report().verdict(missing) == :unexercised
+  expect card.report().outcome() == :inconclusive
+
+  card.note(missing, :kept, sample, [])
+  expect card.report().outcome() == :passed
+}
+
+test "good runs don't make up for a breach, and the shortest breach is shown" {
+  expect report_on([exact, exact]).verdict(:within_demand) == :passed(2)
+
+  longer = exact + [:delivered([2])]
+  found = report_on([exact, longer, excess, longer, exact])
+  expect found.outcome() == :failed
+  expect found.verdict(:within_demand) is :failed(breach) and breach.timeline == excess
+}
+
+test "after a crash, nothing has passed" {
+  found = report_on([exact, [:started, :crashed(:panicked)]])
+  expect found.verdict(:no_crash) is :failed(_)
+  expect found.verdict(:within_demand) == :unfinished
+}
+
+test "the text has a line for each verdict, and a timeline for each breach" {
+  text = "{report_on([excess])}"
+  expect text.starts_with("Outcome: failed\n\nFAILED        within_demand        delivers no more")
+  expect text.contains("\nUNEXERCISED   single_ending ")
+  expect text.contains("\npassed        no_crash ")
+  expect text.contains("\nnot promised  within_buffer ")
+  expect text.contains("""
+    within_demand: the stage delivered 1 in all, against requests for 0
+    Scenario: a sample
+                             SOURCE   STAGE   SUBSCRIBER             DEMAND
+           1                          start
+        >> 2                            |     item 1 -->             -1
+    """)
+}
