@@ -40,7 +40,7 @@ pub fn Obligation.applies(self, contract: Contract) -> Bool {
 }
 
 // Says what one timeline shows. Overflow and an ignored zero only show when two are compared.
-pub fn Obligation.judge(self, contract: Contract, events: [Event]) -> Finding {
+internal fn Obligation.judge(self, contract: Contract, events: [Event]) -> Finding {
   match self {
     :within_demand => safety.within_demand(events)
     :zero_request if contract.zero_request == :rejected => liveness.rejects_zero(events)

@@ -1,0 +1,41 @@
+// The subscribers that the suite plays, as lists of moves.
+import ./driver { Move }
+import ./report { Scenario }
+
+// Long enough for a stage to react. It's bounded because some stages never stop delivering.
+pub const pause: Move = :wait(8)
+
+// Draws out up to `items` that the stage still holds, ends the source, and prods the stage after
+// its ending. Many faults only show here.
+pub fn closing(items: Size) -> List<Move> {
+  drain: List<Move> = [pause, :request(items), pause, :send(2), :end(:complete), :wait(items)]
+  drain + [:request(1), :tick, :cancel, pause]
+}
+
+// The long scenarios. `length` is more items than the stage's buffer and allowance can absorb.
+pub fn subscribers(length: Size) -> List<Scenario> {
+  plenty = 4 * length
+  appetite: List<Move> = [:request(plenty), pause]
+  sip: List<Move> = [:request(1), pause]
+  pressure = repeated([pause, :send(2)], length)
+  scripts: List<(Str, List<Move>)> = [
+    ("a demanding subscriber, with a steady source", appetite + pressure),
+    ("a demanding subscriber, with bursts", appetite + repeated([:send(length), :wait(length)], 3)),
+    ("a subscriber whose requests accumulate", repeated([:request(1)], length) + pressure),
+    ("a stingy subscriber", repeated(sip + [:send(2)], length)),
+    ("a subscriber that never asks", pressure),
+    ("a subscriber that asks once", sip + pressure),
+    ("a completion behind a full buffer", pressure + [:end(:complete)] + repeated(sip, length)),
+    ("an error behind a full buffer", pressure + [:end(:error)] + repeated(sip, length)),
+    ("a subscriber that vanishes in a burst", appetite + [:send(length), :cancel] + pressure),
+    ("a subscriber that vanishes as the buffer drains", pressure + [:request(plenty), :cancel]),
+  ]
+
+  scripts.map(((name, moves)) => Scenario { name, moves: moves + closing(plenty) })
+}
+
+pub fn repeated(moves: [Move], times: Size) -> List<Move> {
+  var all = List<Move>()
+  for _ in 0..times { all.extend(moves) }
+  all
+}

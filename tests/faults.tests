@@ -1,0 +1,50 @@
+// Each planted fault has to fail exactly the obligations that it breaks.
+import demand { Obligation, Options, TooLarge }
+import ./buffer { Buffer, Fault }
+
+table broken_by(fault: Fault) -> List<Obligation> {
+  :sends_one_extra       => [:within_demand]
+  :flushes_on_completion => [:within_demand]
+  :completes_twice       => [:single_ending]
+  :drains_after_error    => [:single_ending]
+  :ignores_cancel        => [:stops_on_cancel]
+  :keeps_source          => [:releases_source]
+  :never_refills         => [:no_stall]
+  :fetches_one_extra     => [:within_buffer]
+  :newest_first          => [:in_order]
+  :repeats_an_item       => [:no_duplicates, :no_loss]
+  :drops_on_completion   => [:no_loss]
+  :invents_an_item       => [:no_loss, :no_invention]
+  :completion_as_error   => [:forwards_completion]
+  :error_as_completion   => [:forwards_errors]
+}
+
+test "a fault fails its own obligations, and each breach can be replayed" {
+  fault = each(Fault.all)
+  stage = Buffer { fault }.stage()
+  report = demand.check(stage)
+  expect report.outcome() == :failed
+  expect report.failures() == broken_by(fault)
+  for obligation in report.failures() {
+    expect report.verdict(obligation) is :failed(breach)
+      and demand.play(stage, breach.scenario.moves) == breach.timeline
+  }
+}
+
+test "with no fault, nothing fails" {
+  expect demand.check(Buffer { capacity: each(1, 3, 500) }.stage()).failures() == []
+}
+
+test "a large buffer is filled too" {
+  report = demand.check(Buffer { capacity: 2000, fault: :fetches_one_extra }.stage())
+  expect report.verdict(:within_buffer) is :failed(breach)
+    and breach.reason == "held 2001 for later, with a buffer of 2000"
+}
+
+test "a contract whose limits can't be reached is refused" {
+  expect demand.check(Buffer { capacity: 1 << 56 }.stage()) fails TooLarge { .. }
+  expect demand.check(Buffer {}.stage(), Options { max_ticks: 189 }) fails TooLarge {
+    ticks: 190,
+    max_ticks: 189,
+  }
+}
