@@ -1,10 +1,12 @@
 // Plays every scenario against a stage, and scores the timelines.
+import ./comparisons { Comparison }
 import ./contract { Contract }
 import ./driver { Limits }
 import ./report { Report, Scenario }
 import ./scenarios
 import ./scorecard { Scorecard }
 import ./stage { Stage }
+import ./timeline { Event }
 
 // With none, the long scenarios could stop just short of a limit.
 pub type ExtraItems = Size where it >= 1
@@ -34,8 +36,9 @@ pub fn run<State: Owned + Copy, In: Owned, Out: Owned>(
 ) -> Report {
   length = stream_length(stage.contract, options)
   var runner = Runner { stage, limits: options.limits, card: Scorecard.new(stage.contract) }
-  for scenario in options.scenarios { runner.play(scenario) }
-  for scenario in scenarios.subscribers(length) { runner.play(scenario) }
+  for scenario in options.scenarios { _ = runner.play(scenario) }
+  for scenario in scenarios.subscribers(length) { _ = runner.play(scenario) }
+  for pair in comparisons.all(length, stage.contract.zero_request) { runner.compare(pair) }
   runner.card.report()
 }
 
@@ -53,10 +56,17 @@ type Runner<State: Owned + Copy, In: Owned, Out: Owned> {
   card: Scorecard,
 }
 
-fn Runner.play(edit self, scenario: Scenario) {
-  if @has_stopped() { return }
-  @card.judge(scenario, driver.play(@stage, scenario.moves, @limits))
+// Plays and scores a scenario. After the first crash it returns none instead, since each further
+// one could take the whole time limit.
+fn Runner.play(edit self, scenario: Scenario) -> List<Event>? {
+  if @card.was_broken(:no_crash) { return none }
+  events = driver.play(@stage, scenario.moves, @limits)
+  @card.judge(scenario, events)
+  events
 }
 
-// The first crash stops the suite, since each further one could take the whole time limit.
-fn Runner.has_stopped(self) -> Bool { @card.was_broken(:no_crash) }
+fn Runner.compare(edit self, pair: Comparison) {
+  control = @play(pair.control) else return
+  events = @play(pair.scenario) else return
+  @card.note(pair.obligation, comparisons.compare(events, control), pair.scenario, events)
+}

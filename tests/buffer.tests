@@ -4,6 +4,12 @@ import demand { Contract, Input, Output, Stage, unbounded }
 pub type Fault =
   | sends_one_extra
   | flushes_on_completion
+  | wraps_signed
+  | wraps_to_zero
+  | counts_in_32_bits
+  | forgets_earlier_demand
+  | zero_means_unbounded
+  | zero_means_pause
   | completes_twice
   | drains_after_error
   | ignores_cancel
@@ -38,7 +44,7 @@ pub fn Buffer.step(edit self, input: Input<Int>) -> List<Output<Int>> {
       return [:request(@capacity + if @fault == :fetches_one_extra { 1 } else { 0 })]
     }
     :tick => {}
-    :request(amount) => @wanted = @wanted.checked_add(amount) else unbounded
+    :request(amount) => @wanted = @demand_after(amount)
     :cancel => {
       @is_done = @fault != :ignores_cancel
       return if @fault == :keeps_source { [] } else { [:cancel] }
@@ -56,6 +62,18 @@ pub fn Buffer.step(edit self, input: Input<Int>) -> List<Output<Int>> {
   }
 
   @deliver()
+}
+
+fn Buffer.demand_after(self, amount: Int) -> Int {
+  match @fault {
+    some(:wraps_signed) => @wanted +% amount
+    some(:wraps_to_zero) => (@wanted +% amount) & unbounded
+    some(:counts_in_32_bits) => u32.wrap(@wanted +% amount)
+    some(:forgets_earlier_demand) if amount > 0 => amount
+    some(:zero_means_unbounded) if amount == 0 => unbounded
+    some(:zero_means_pause) if amount == 0 => 0
+    else => @wanted.checked_add(amount) else unbounded
+  }
 }
 
 fn Buffer.store(edit self, number: Int) {
