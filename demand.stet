@@ -13,6 +13,9 @@ import ./suite/report as reports
 import ./suite/runner
 import ./suite/stage as stages
 import ./suite/timeline as timelines
+import ./suite/races
+
+pub type RaceDepth = races.RaceDepth
 
 pub type ExtraItems = runner.ExtraItems
 

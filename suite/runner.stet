@@ -2,6 +2,7 @@
 import ./comparisons { Comparison }
 import ./contract { Contract }
 import ./driver { Limits }
+import ./races { RaceDepth }
 import ./report { Report, Scenario }
 import ./scenarios
 import ./scorecard { Scorecard }
@@ -14,6 +15,10 @@ pub type ExtraItems = Size where it >= 1
 pub data Options {
   // The long scenarios send twice the buffer size, the allowance, and this many more items.
   extra_items: ExtraItems = 32,
+  // Every order of up to this many moves is played. Each one more takes 11 times as long.
+  race_depth: RaceDepth = 4,
+  random_races: Size = 500,
+  seed: Int = 0,
   // Scenarios of your own, which are judged like the others.
   scenarios: List<Scenario> = [],
   limits: Limits = Limits {},
@@ -38,7 +43,17 @@ pub fn run<State: Owned + Copy, In: Owned, Out: Owned>(
   var runner = Runner { stage, limits: options.limits, card: Scorecard.new(stage.contract) }
   for scenario in options.scenarios { _ = runner.play(scenario) }
   for scenario in scenarios.subscribers(length) { _ = runner.play(scenario) }
+
+  // These come before the races, so that a crash on an enormous request is blamed on overflow.
   for pair in comparisons.all(length, stage.contract.zero_request) { runner.compare(pair) }
+  for depth in 0..=options.race_depth {
+    for index in 0..races.count(depth) { _ = runner.play(races.race(depth, index)) else break }
+  }
+
+  for index in 0..options.random_races {
+    _ = runner.play(races.random_race(options.seed, index)) else break
+  }
+
   runner.card.report()
 }
 

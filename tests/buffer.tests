@@ -13,6 +13,8 @@ pub type Fault =
   | completes_twice
   | drains_after_error
   | ignores_cancel
+  | ignores_cancel_while_draining
+  | revived_by_error
   | keeps_source
   | never_refills
   | fetches_one_extra
@@ -37,7 +39,11 @@ pub fn Buffer.stage(self) -> Stage<Buffer, Int, Int> {
 }
 
 pub fn Buffer.step(edit self, input: Input<Int>) -> List<Output<Int>> {
-  if @is_done { return [] }
+  if @is_done {
+    if @fault == :revived_by_error and input is :error { @is_done = false }
+    return []
+  }
+
   match input {
     :start => {
       if @fault == :sends_one_extra { @wanted = 1 }
@@ -46,6 +52,7 @@ pub fn Buffer.step(edit self, input: Input<Int>) -> List<Output<Int>> {
     :tick => {}
     :request(amount) => @wanted = @demand_after(amount)
     :cancel => {
+      if @fault == :ignores_cancel_while_draining and @is_draining { return [] }
       @is_done = @fault != :ignores_cancel
       return if @fault == :keeps_source { [] } else { [:cancel] }
     }

@@ -3,26 +3,28 @@ import demand { Obligation, Options, TooLarge }
 import ./buffer { Buffer, Fault }
 
 table broken_by(fault: Fault) -> List<Obligation> {
-  :sends_one_extra        => [:within_demand]
-  :flushes_on_completion  => [:within_demand]
-  :wraps_signed           => [:no_overflow, :no_stall, :forwards_completion]
-  :wraps_to_zero          => [:no_overflow, :no_stall, :forwards_completion]
-  :counts_in_32_bits      => [:no_overflow, :no_stall, :forwards_completion]
-  :forgets_earlier_demand => [:no_overflow, :no_stall, :forwards_completion]
-  :zero_means_unbounded   => [:within_demand, :zero_request]
-  :zero_means_pause       => [:zero_request, :no_stall, :forwards_completion]
-  :completes_twice        => [:single_ending]
-  :drains_after_error     => [:single_ending]
-  :ignores_cancel         => [:stops_on_cancel]
-  :keeps_source           => [:releases_source]
-  :never_refills          => [:no_stall]
-  :fetches_one_extra      => [:within_buffer]
-  :newest_first           => [:in_order]
-  :repeats_an_item        => [:no_duplicates, :no_loss]
-  :drops_on_completion    => [:no_loss]
-  :invents_an_item        => [:no_loss, :no_invention]
-  :completion_as_error    => [:forwards_completion]
-  :error_as_completion    => [:forwards_errors]
+  :sends_one_extra               => [:within_demand]
+  :flushes_on_completion         => [:within_demand]
+  :wraps_signed                  => [:no_overflow, :no_stall, :forwards_completion]
+  :wraps_to_zero                 => [:no_overflow, :no_stall, :forwards_completion]
+  :counts_in_32_bits             => [:no_overflow, :no_stall, :forwards_completion]
+  :forgets_earlier_demand        => [:no_overflow, :no_stall, :forwards_completion]
+  :zero_means_unbounded          => [:within_demand, :zero_request]
+  :zero_means_pause              => [:zero_request, :no_stall, :forwards_completion]
+  :completes_twice               => [:single_ending]
+  :drains_after_error            => [:single_ending]
+  :ignores_cancel                => [:stops_on_cancel]
+  :ignores_cancel_while_draining => [:stops_on_cancel]
+  :revived_by_error              => [:stops_on_cancel]
+  :keeps_source                  => [:releases_source]
+  :never_refills                 => [:no_stall]
+  :fetches_one_extra             => [:within_buffer]
+  :newest_first                  => [:in_order]
+  :repeats_an_item               => [:no_duplicates, :no_loss]
+  :drops_on_completion           => [:no_loss]
+  :invents_an_item               => [:no_loss, :no_invention]
+  :completion_as_error           => [:forwards_completion]
+  :error_as_completion           => [:forwards_errors]
 }
 
 test "a fault fails its own obligations, and each breach can be replayed" {
