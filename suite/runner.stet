@@ -8,6 +8,10 @@ import ./scenarios
 import ./scorecard { Scorecard }
 import ./stage { Stage }
 import ./timeline { Event }
+import ./obligations { Obligation }
+
+// Shortening replays a scenario for each of its moves, so longer ones are reported as they are.
+const max_moves_to_shorten = 300
 
 // With none, the long scenarios could stop just short of a limit.
 pub type ExtraItems = Size where it >= 1
@@ -54,6 +58,10 @@ pub fn run<State: Owned + Copy, In: Owned, Out: Owned>(
     _ = runner.play(races.random_race(options.seed, index)) else break
   }
 
+  for obligation in Obligation.all {
+    while runner.shorten_breach(obligation) {}
+  }
+
   runner.card.report()
 }
 
@@ -84,4 +92,19 @@ fn Runner.compare(edit self, pair: Comparison) {
   control = @play(pair.control) else return
   events = @play(pair.scenario) else return
   @card.note(pair.obligation, comparisons.compare(events, control), pair.scenario, events)
+}
+
+// Tries a breach without each of its moves in turn, and returns whether it got shorter. It's the
+// scorecard that keeps the shortest one.
+fn Runner.shorten_breach(edit self, obligation: Obligation) -> Bool {
+  var at = 0, is_shorter = false
+  while @card.verdict(obligation) is :failed(breach)
+      and at < breach.scenario.moves.size <= max_moves_to_shorten {
+    var attempt = copy breach.scenario
+    _ = attempt.moves.remove(at)
+    _ = @play(attempt)
+    if @card.verdict(obligation) == :failed(breach) { at += 1 } else { is_shorter = true }
+  }
+
+  is_shorter
 }

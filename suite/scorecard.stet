@@ -97,7 +97,7 @@ pub fn Scorecard.report(self) -> Report {
   Report { verdicts: Obligation.all.map(obligation => @verdict(obligation)) }
 }
 
-fn Scorecard.verdict(self, obligation: Obligation) -> Verdict {
+pub fn Scorecard.verdict(self, obligation: Obligation) -> Verdict {
   tally = @tallies[Int(obligation)]
   if not obligation.applies(@contract) { return :not_promised }
   if tally.breach is some(breach) { return :failed(breach) }

@@ -58,3 +58,11 @@ test "a contract whose limits can't be reached is refused" {
     max_ticks: 189,
   }
 }
+
+test "a breach is cut down to the moves that it needs" {
+  // With no races, the breach is found in a long scenario.
+  options = Options { race_depth: 0, random_races: 0 }
+  report = demand.check(Buffer { fault: :flushes_on_completion }.stage(), options)
+  expect report.verdict(:within_demand) is :failed(breach)
+    and breach.scenario.moves == [:send(2), :end(:complete)]
+}
