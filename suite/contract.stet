@@ -26,6 +26,19 @@ pub data Promises {
   releases_source: Bool = true,
 }
 
+// The contract of a stage that makes its own items, numbered in rising order.
+pub fn Contract.without_source() -> Contract {
+  promises = Promises {
+    no_loss: false,
+    no_invention: false,
+    forwards_completion: false,
+    forwards_errors: false,
+    releases_source: false,
+  }
+
+  Contract { buffer_size: none, promises }
+}
+
 // Whether the stage still owes its subscriber the rest of the stream.
 pub fn is_stream_owed(standing: Standing, zero_request: ZeroRequest) -> Bool {
   standing.is_open() and not (standing.has_zero_request and zero_request == :rejected)

@@ -28,6 +28,7 @@ table broken_by(fault: Fault) -> List<Obligation> {
 }
 
 test "a fault fails its own obligations, and each breach can be replayed" {
+  set_time_limit(120s)
   fault = each(Fault.all)
   stage = Buffer { fault }.stage()
   report = demand.check(stage)

@@ -1,0 +1,203 @@
+// Stages of other shapes. None may be accused of what it didn't do, or pass what it didn't show.
+import demand { Contract, Input, Obligation, Options, Output, Promises, Scenario, unbounded }
+import sim
+import tasks
+import ./buffer { Buffer }
+
+const quick = Options { race_depth: 2, random_races: 20 }
+
+// A buffer whose outputs are in flight for a while. One item arrives every `period` ticks.
+data Link {
+  buffer: Buffer = Buffer {},
+  period: Size = 1,
+  ticks: Int = 0,
+  wire: Deque<Output<Int>> = Deque(),
+}
+
+// At a cancel, all but `unrecalled` of the items in flight are taken off the wire.
+fn Link.step(edit self, input: Input<Int>, unrecalled: Size) -> List<Output<Int>> {
+  for output in @buffer.step(input) { @wire.push_back(output) }
+  if input is :cancel {
+    var items = 0
+    @wire.retain(output => {
+      if output is not :item(_) { return true }
+      items += 1
+      items <= unrecalled
+    })
+  }
+
+  if input is not :tick { return [] }
+  @ticks += 1
+  if @ticks % @period != 0 { return [] }
+  var outputs = List<Output<Int>>()
+  while @wire.pop_front() is some(output) {
+    outputs.push(output)
+    if output is :item(_) { break }
+  }
+
+  outputs
+}
+
+test "a slow link passes with its true allowance, and fails with one less" {
+  in_flight = each(1, 3)
+  contract = Contract { buffer_size: 3, cancel_allowance: in_flight, max_delay: 6 }
+  var stage = demand.number_stage(contract, Link { period: 6 }, Link.step(_, _, in_flight))
+  expect demand.check(stage).outcome() == :passed
+
+  stage.contract.cancel_allowance -= 1
+  expect demand.check(stage, quick).failures() == [:stops_on_cancel]
+}
+
+test "a large allowance is reached too" {
+  contract = Contract { buffer_size: 900, cancel_allowance: 899 }
+  link = Link { buffer: Buffer { capacity: 900 } }
+  expect demand.check(demand.number_stage(contract, link, Link.step(_, _, 900)), quick).failures()
+    == [:stops_on_cancel]
+}
+
+// Stages with no buffer, which differ in what they do with an item.
+type Relaying = everything | odd_only | first_two | drop_excess
+data Relay { kind: Relaying, wanted: Int = 0, is_done: Bool = false }
+
+fn Relay.step(edit self, input: Input<Int>) -> List<Output<Int>> {
+  if @is_done { return [] }
+  @is_done = input is :cancel | :complete | :error
+  match (@kind, input) {
+    (:drop_excess, :start) => [:request(unbounded)]
+    (_, :start | :tick) => []
+    (_, :request(amount)) => {
+      @wanted = @wanted.checked_add(amount) else unbounded
+      [:request(amount)]
+    }
+    (:drop_excess, :item(_)) if @wanted == 0 => []
+    (:odd_only, :item(number)) if number % 2 == 0 => [:request(1)]
+    (:first_two, :item(2)) => {
+      @is_done = true
+      [:item(2), :complete, :cancel]
+    }
+    (_, :item(number)) => {
+      @wanted -= 1
+      [:item(number)]
+    }
+    (_, :cancel) => [:cancel]
+    (_, :complete) => [:complete]
+    (_, :error) => [:error]
+  }
+}
+
+test "a stage may lose items exactly when it says so" {
+  kind = each(Relaying.all)
+  var stage = demand.number_stage(Contract { buffer_size: 0 }, Relay { kind }, Relay.step)
+  expect demand.check(stage, quick).failures() == if kind == :everything { [] } else { [:no_loss] }
+
+  stage.contract.promises.no_loss = false
+  report = demand.check(stage)
+  expect report.outcome() == :passed and report.verdict(:no_loss) == :not_promised
+}
+
+fn rejecting(edit buffer: Buffer, input: Input<Int>) -> List<Output<Int>> {
+  if input is not :request(0) or buffer.is_done { return buffer.step(input) }
+  buffer.is_done = true
+  [:cancel, :error]
+}
+
+test "a request for zero may be rejected or ignored, but only as declared" {
+  strict = Contract { buffer_size: 3, zero_request: :rejected }
+  lenient = Contract { buffer_size: 3 }
+  expect demand.check(demand.number_stage(strict, Buffer {}, rejecting)).outcome() == :passed
+  expect demand.check(demand.number_stage(strict, Buffer {}, Buffer.step), quick).failures()
+    == [:zero_request]
+  expect demand.check(demand.number_stage(lenient, Buffer {}, rejecting), quick).failures()
+    == [:zero_request, :no_loss, :forwards_completion]
+}
+
+// Counts up to `last`, one number in each tick, and has no source.
+data Counter { last: Int, count: Int = 0, wanted: Int = 0, is_done: Bool = false }
+
+fn Counter.step(edit self, input: Input<Int>) -> List<Output<Int>> {
+  if input is :request(amount) { @wanted = @wanted.checked_add(amount) else unbounded }
+  if input is :cancel { @is_done = true }
+  if input is not :tick or @is_done or @wanted == 0 { return [] }
+  @wanted -= 1
+  @count += 1
+  @is_done = @count == @last
+  if @is_done { [:item(@count), :complete] } else { [:item(@count)] }
+}
+
+test "a stage with no source can pass" {
+  stage = demand.number_stage(Contract.without_source(), Counter { last: 20 }, Counter.step)
+  expect demand.check(stage).outcome() == :passed
+}
+
+test "a stage that never ends hasn't shown that it ends only once" {
+  stage = demand.number_stage(Contract.without_source(), Counter { last: unbounded }, Counter.step)
+  report = demand.check(stage, quick)
+  expect report.outcome() == :inconclusive
+  expect Obligation.all.filter(each => report.verdict(each) == :unexercised) == [:single_ending]
+}
+
+fn silent(edit _state: Int, _input: Input<Int>) -> List<Output<Int>> { [] }
+
+test "a stage that does nothing is only credited with not crashing" {
+  report = demand.check(demand.number_stage(Contract { buffer_size: 0 }, 0, silent), quick)
+  expect Obligation.all.filter(each => report.verdict(each) is :passed(_)) == [:no_crash]
+  expect report.failures() == [:no_stall, :forwards_completion, :forwards_errors, :releases_source]
+}
+
+fn black_hole(edit relay: Relay, input: Input<Int>) -> List<Output<Int>> {
+  if input is :item(_) { [] } else { relay.step(input) }
+}
+
+test "a stage that breaks no rule because it delivers nothing doesn't pass" {
+  contract = Contract { buffer_size: 0, promises: Promises { no_loss: false } }
+  stage = demand.number_stage(contract, Relay { kind: :drop_excess }, black_hole)
+  report = demand.check(stage, quick)
+  expect report.outcome() == :inconclusive
+  unshown: List<Obligation> = [:within_demand, :no_overflow, :stops_on_cancel, :within_buffer]
+  expect unshown.all(obligation => report.verdict(obligation) == :unexercised)
+}
+
+fn wrapping_dropper(edit relay: Relay, input: Input<Int>) -> List<Output<Int>> {
+  :request(amount) = input else return relay.step(input)
+  relay.wanted = max(relay.wanted +% amount, 0)
+  []
+}
+
+test "overflow is found in a stage that's allowed to drop items" {
+  contract = Contract { buffer_size: 0, promises: Promises { no_loss: false } }
+  stage = demand.number_stage(contract, Relay { kind: :drop_excess }, wrapping_dropper)
+  expect demand.check(stage, quick).failures() == [:no_overflow]
+}
+
+fn plain_addition(edit buffer: Buffer, input: Input<Int>) -> List<Output<Int>> {
+  :request(amount) = input else return buffer.step(input)
+  buffer.wanted += amount
+  buffer.step(:tick)
+}
+
+test "a sum that panics is blamed on overflow, and stops the suite" {
+  sim.allow_panics(1)
+  report = demand.check(demand.number_stage(Contract { buffer_size: 3 }, Buffer {}, plain_addition))
+  expect report.failures() == [:no_overflow, :no_crash]
+  expect report.verdict(:within_demand) == :unfinished
+  expect report.verdict(:no_overflow) is :failed(breach)
+    and breach.timeline.last_items(3) == [:requested(unbounded), :requested(1), :crashed(:panicked)]
+}
+
+fn misreads_777(edit buffer: Buffer, input: Input<Int>) -> List<Output<Int>> {
+  buffer.step(if input is :request(777) { :request(778) } else { input })
+}
+
+test "the caller's own scenarios are judged too" {
+  stage = demand.number_stage(Contract { buffer_size: 3 }, Buffer {}, misreads_777)
+  scenario = Scenario { name: "777", moves: [:request(777), :send(800)] }
+  expect demand.check(stage, quick).outcome() == :passed
+  expect demand.check(stage, Options { ..quick, scenarios: [scenario] }).failures()
+    == [:within_demand]
+}
+
+test "checks that run at the same time don't mix their timelines" {
+  buffers = [Buffer {}, Buffer { fault: :ignores_cancel }, Buffer { fault: :completes_twice }]
+  together = tasks.map(buffers, buffer => "{demand.check(buffer.stage(), quick)}")
+  expect together == buffers.map(buffer => "{demand.check(buffer.stage(), quick)}")
+}
