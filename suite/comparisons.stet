@@ -5,7 +5,9 @@ import ./driver { Move }
 import ./obligations { Obligation }
 import ./report { Scenario }
 import ./rules/finding { Finding, kept_if }
-import ./scenarios { steady_source }
+import ./rules/liveness
+import ./rules/safety
+import ./scenarios { pause, repeated }
 import ./timeline { Amount, Ending, Event, Standing, unbounded }
 
 // More items than a scenario can use, though several such requests still add up within 32 bits.
@@ -33,15 +35,18 @@ pub fn all(length: Size, zero_request: ZeroRequest) -> List<Comparison> {
   var comparisons = List<Comparison>()
 
   // The short ones make a breach easy to read, and the long one gets past the stage's buffer.
-  for (gap, tail) in [(0, 2), (2, 2), (0, length)] {
-    between = steady_source(gap)
-    rest = steady_source(tail) + [:end(:complete), :wait(4 * length)]
+  for (gap, tail) in [(0, 3), (2, 3), (0, length)] {
+    between = trickle(gap)
+    rest = trickle(tail) + [:end(:complete), :wait(4 * length)]
     if zero_request == :ignored { comparisons.push(with_zeros(between, rest)) }
     for amounts in enormous_requests { comparisons.push(with_enormous(amounts, between, rest)) }
   }
 
   comparisons
 }
+
+// One item at a time, so that both runs take the same input however much the stage asks for.
+fn trickle(items: Size) -> List<Move> { repeated([pause, :send(1)], items) }
 
 fn with_zeros(between: [Move], rest: [Move]) -> Comparison {
   var moves = List<Move>()
@@ -76,38 +81,53 @@ fn Comparison.new(obligation: Obligation, name: Str, moves: [Move], control: [Mo
   }
 }
 
-// The subscriber has to get as many items as in the control, and the same ending.
+// The stage has to keep going if the control does, end as it does, and make as many items from the
+// same input. It may read its source at another pace, and then the counts say nothing.
 pub fn compare(events: [Event], control: [Event]) -> Finding {
   require not events.is_empty()
 
-  actual = Summary.from_events(events)
-  expected = Summary.from_events(control)
-  if actual != expected {
-    return :broken(events.size - 1, "{actual}, but with ordinary requests it {expected}")
+  actual = summarize(events)
+  expected = summarize(control)
+  agrees = match (actual, expected) {
+    (:settled(one), :settled(other)) if one.ending == other.ending => {
+      if one.received != other.received { return :unexercised }
+      one.delivered == other.delivered
+    }
+    (:crashed, _) => false
+    (_, :stalled | :overdelivered) => return :unexercised  // The fault is somewhere else.
+    (:still_flowing, _) | (:settled(_), :still_flowing) => true
+    else => false
   }
 
-  kept_if(Standing.after(events).has_delivered)
+  if agrees { return kept_if(Standing.after(events).has_delivered) }
+  :broken(events.size - 1, "{actual}, but with ordinary requests it {expected}")
 }
 
-// What the subscriber got from a scenario.
-type Summary = settled(Size, Ending?) | still_flowing | crashed
+type Summary = settled(Totals) | still_flowing | stalled | overdelivered | crashed
+data Totals { received: Size, delivered: Size, ending: Ending? }
 
-fn Summary.from_events(events: [Event]) -> Summary {
-  match events.last() {
-    some(:crashed(_)) => :crashed
-    some(:deadline) => {
-      :settled(events.count(event => event is :delivered(_)), Standing.after(events).ending)
-    }
-    else => :still_flowing
-  }
+fn summarize(events: [Event]) -> Summary {
+  if events.last() is some(:crashed(_)) { return :crashed }
+  if safety.within_demand(events) is :broken(_, _) { return :overdelivered }
+  if liveness.no_stall(events) is :broken(_, _) { return :stalled }
+  if events.last() != :deadline { return :still_flowing }
+  :settled(Totals {
+    received: events.count(event => event is :received(_)),
+    delivered: events.count(event => event is :delivered(_)),
+    ending: Standing.after(events).ending,
+  })
 }
 
 Summary is Shown {
   fn text(self) -> Text {
     match self {
-      :settled(count, some(ending)) => "delivered {count} and then `{ending.name}`"
-      :settled(count, none) => "delivered {count} and didn't end"
+      :settled(totals) => {
+        end = if totals.ending is some(ending) { "then `{ending.name}`" } else { "didn't end" }
+        "delivered {totals.delivered} and {end}"
+      }
       :still_flowing => "kept delivering"
+      :stalled => "stalled"
+      :overdelivered => "delivered more than was requested"
       :crashed => "crashed"
     }
   }

@@ -17,7 +17,7 @@ pub fn subscribers(length: Size) -> List<Scenario> {
   plenty = 4 * length
   appetite: List<Move> = [:request(plenty), pause]
   sip: List<Move> = [:request(1), pause]
-  pressure = steady_source(length)
+  pressure = repeated([pause, :send(2)], length)
   scripts: List<(Str, List<Move>)> = [
     ("a demanding subscriber, with a steady source", appetite + pressure),
     ("a demanding subscriber, with bursts", appetite + repeated([:send(length), :wait(length)], 3)),
@@ -34,10 +34,7 @@ pub fn subscribers(length: Size) -> List<Scenario> {
   scripts.map(((name, moves)) => Scenario { name, moves: moves + closing(plenty) })
 }
 
-// The source offers two items in each round, after the stage has had time to ask for them.
-pub fn steady_source(rounds: Size) -> List<Move> { repeated([pause, :send(2)], rounds) }
-
-fn repeated(moves: [Move], times: Size) -> List<Move> {
+pub fn repeated(moves: [Move], times: Size) -> List<Move> {
   var all = List<Move>()
   for _ in 0..times { all.extend(moves) }
   all

@@ -201,3 +201,32 @@ test "checks that run at the same time don't mix their timelines" {
   together = tasks.map(buffers, buffer => "{demand.check(buffer.stage(), quick)}")
   expect together == buffers.map(buffer => "{demand.check(buffer.stage(), quick)}")
 }
+
+// Fetches one item in a tick, unless the subscriber takes everything.
+fn fast_path(edit link: Link, input: Input<Int>) -> List<Output<Int>> {
+  var outputs = link.step(input, 0)
+  if input == :request(unbounded) and not link.buffer.is_done { outputs.push(:request(unbounded)) }
+  outputs
+}
+
+// Starts its buffer at the first request, even if that's for zero.
+data Lazy { buffer: Buffer = Buffer { capacity: 8 }, has_started: Bool = false }
+
+fn Lazy.step(edit self, input: Input<Int>) -> List<Output<Int>> {
+  if input is :start { return [] }
+  if @has_started or input is not :request(_) { return @buffer.step(input) }
+  @has_started = true
+  fetch = @buffer.step(:start)
+  fetch + @buffer.step(input)
+}
+
+test "an unbounded request may make a stage read its source faster" {
+  link = Link { buffer: Buffer { capacity: 1 } }
+  stage = demand.number_stage(Contract { buffer_size: none }, link, fast_path)
+  expect demand.check(stage, quick).outcome() == :passed
+}
+
+test "a request for zero may make a stage read its source sooner" {
+  stage = demand.number_stage(Contract { buffer_size: 8 }, Lazy {}, Lazy.step)
+  expect demand.check(stage, quick).outcome() == :passed
+}
