@@ -54,3 +54,27 @@ test "an item takes no room if it's dropped, or passed on in the same step" {
 test "an item that's repeated is held until its last delivery" {
   expect within_buffer(sent(1) + items([1]) + [:ticked(1)] + items([1]), 0) is :broken(0, _)
 }
+
+type Action = arrive | deliver(u8) | tick
+
+test "the buffer rule agrees with a count made after each step" (actions: List<Action>) {
+  size = each(0..3)
+  var events = List<Event>(), arrived = 0
+  for action in actions {
+    if action == :arrive { arrived += 1 }
+    events.push(match action {
+      :arrive => :received(arrived)
+      :deliver(pick) => :delivered([1 + Int(pick) % (arrived + 1)])
+      :tick => :ticked(1)
+    })
+  }
+
+  var is_overfull = false
+  for at, event in events {
+    if event is :delivered(_) { continue }
+    held = events[..at].count(past => past is :received(n) and events[at..].has(:delivered([n])))
+    if held > size { is_overfull = true }
+  }
+
+  expect (within_buffer(events, size) is :broken(_, _)) == is_overfull
+}
