@@ -27,10 +27,6 @@ pub fn judge_among_others(
     }
   }
 
-  claim every obligation: Obligation {
-    if result.verdict(obligation) is :failed(_) { result.outcome() == :failed }
-  }
-
   card.judge(scenario, events)
   spec judged = card
   for other in later {

@@ -30,6 +30,14 @@ pub type Report { internal verdicts: List<Verdict> } where verdicts.size == Obli
 pub fn Report.verdict(self, obligation: Obligation) -> read Verdict { @verdicts[Int(obligation)] }
 
 pub fn Report.outcome(self) -> Outcome {
+  claim every obligation: Obligation {
+    match @verdict(obligation) {
+      :failed(_) => result == :failed
+      :unexercised | :unfinished => result != :passed
+      :passed(_) | :not_promised => true
+    }
+  }
+
   if @verdicts.any(verdict => verdict is :failed(_)) { return :failed }
   if @verdicts.all(verdict => verdict is :passed(_) | :not_promised) { return :passed }
   :inconclusive
