@@ -16,7 +16,14 @@ pub type Move =
   | wait(Size)
 
 // What one scenario may use. A stage that loops over an enormous request is stopped by these.
-pub data Limits { cpu_time: Duration = 10s, memory_bytes: Size = 1 << 30 }
+pub data Limits {
+  cpu_time: Duration = 10s,
+  memory_bytes: Size = 1 << 30,
+  // This bounds the timeline, which doesn't count as the stage's memory.
+  outputs: Size = 4_000_000,
+}
+
+data TooManyOutputs {}
 
 // The caller's task was canceled or passed its deadline, which says nothing about the stage.
 pub data Interrupted {}
@@ -50,11 +57,14 @@ pub fn play<State: Owned + Copy, In: Owned, Out: Owned>(
   task_limits = tasks.Limits { cpu: :total(limits.cpu_time), memory: limits.memory_bytes }
   with Recording = Recorder {} {
     tasks.isolated(limits: task_limits, () => {
-      var session = Session { stage }
+      var session = Session { stage, outputs_left: limits.outputs }
       _ = session.feed(:start, :started)
       for move in moves { session.make(move) }
     }) catch stop {
-      Recording.add(:crashed(crash_for(stop.reason)))
+      Recording.add(:crashed(match stop {
+        tasks.StopReport(report) => crash_for(report.reason)
+        TooManyOutputs(_) => :flooded
+      }))
     }
 
     Recording.finish()
@@ -72,6 +82,7 @@ fn crash_for(reason: tasks.StopReason) -> Crash {
 
 type Session<State: Owned + Copy, In: Owned, Out: Owned> {
   stage: Stage<State, In, Out>,
+  outputs_left: Size,
   standing: Standing = Standing {},
   items_sent: Int = 0,
 }
@@ -117,6 +128,8 @@ fn Session.feed(edit self, input: Input<In>, take event: Event) -> Bool {
   @record(event)
   outputs = @stage.step(edit @stage.state, input)
   for output in outputs {
+    if @outputs_left == 0 { fail TooManyOutputs {} }
+    @outputs_left -= 1
     @record(match output {
       :request(amount) => :requested_source(amount)
       :cancel => :canceled_source

@@ -90,6 +90,13 @@ test "a stage that fills its memory is stopped" {
     == [:started, :requested(unbounded), :crashed(:out_of_memory)]
 }
 
+test "a stage that floods the timeline is stopped" {
+  stage = of_numbers(terms, 0, firehose)
+  expect play(stage, [:request(2)], Limits { outputs: 2 }).last() == :delivered([1])
+  expect play(stage, [:request(3), :cancel], Limits { outputs: 2 }).last_items(2)
+    == [:delivered([1]), :crashed(:flooded)]
+}
+
 test "a stage that never returns is stopped" {
   sim.allow_panics(1)
   events = play(of_numbers(terms, 0, spinner), [:request(unbounded)], Limits { cpu_time: 100ms })

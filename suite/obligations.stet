@@ -66,5 +66,6 @@ fn no_crash(events: [Event]) -> Finding {
     :panicked => "panicked"
     :out_of_time => "ran for longer than `limits.cpu_time`"
     :out_of_memory => "used more than `limits.memory_bytes`"
+    :flooded => "sent more than `limits.outputs`"
   })
 }

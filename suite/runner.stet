@@ -13,6 +13,9 @@ import ./obligations { Obligation }
 // Shortening replays a scenario for each of its moves, so longer ones are reported as they are.
 const max_moves_to_shorten = 300
 
+// About how many inputs a long scenario gives the stage between two waits.
+const signals_per_round = 4
+
 // With none, the long scenarios could stop just short of a limit.
 pub type ExtraItems = Size where it >= 1
 
@@ -26,16 +29,16 @@ pub data Options {
   // Scenarios of your own, which are judged like the others.
   scenarios: List<Scenario> = [],
   limits: Limits = Limits {},
-  // A contract is refused if a long scenario would last longer. Shortening the scenario instead
+  // A contract is refused if a long scenario would take more steps. Shortening the scenario instead
   // could pass a stage whose limits were never reached.
-  max_ticks: Size = 2_000_000,
+  max_steps: Size = 2_000_000,
 }
 
-pub data TooLarge { ticks: i128, max_ticks: Size }
+pub data TooLarge { steps: i128, max_steps: Size }
 
 TooLarge is Shown {
   fn text(self) -> Text {
-    "reaching this contract's limits takes {@ticks} ticks, but Options.max_ticks is {@max_ticks}"
+    "reaching this contract's limits takes {@steps} steps, but Options.max_steps is {@max_steps}"
   }
 }
 
@@ -68,8 +71,8 @@ pub fn run<State: Owned + Copy, In: Owned, Out: Owned>(
 fn stream_length(contract: Contract, options: Options) -> Size {
   buffer_size = contract.buffer_size else 0  // With no limit, there's none to reach.
   length = 2 * buffer_size + contract.cancel_allowance + options.extra_items
-  ticks = i128(length) * (contract.max_delay + 1)
-  if ticks > options.max_ticks { fail TooLarge { ticks, max_ticks: options.max_ticks } }
+  steps = i128(length) * (contract.max_delay + signals_per_round)
+  if steps > options.max_steps { fail TooLarge { steps, max_steps: options.max_steps } }
   length
 }
 

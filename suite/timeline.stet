@@ -6,7 +6,7 @@ pub type Amount = Int where it >= 0
 pub const unbounded: Amount = Int.max_value()
 
 pub type Ending = complete | error
-pub type Crash = panicked | out_of_time | out_of_memory
+pub type Crash = panicked | out_of_time | out_of_memory | flooded
 
 pub type Event =
   // The stage's inputs. The source numbers its items from 1.

@@ -54,9 +54,9 @@ test "a large buffer is filled too" {
 
 test "a contract whose limits can't be reached is refused" {
   expect demand.check(Buffer { capacity: 1 << 56 }.stage()) fails TooLarge { .. }
-  expect demand.check(Buffer {}.stage(), Options { max_ticks: 189 }) fails TooLarge {
-    ticks: 190,
-    max_ticks: 189,
+  expect demand.check(Buffer {}.stage(), Options { max_steps: 303 }) fails TooLarge {
+    steps: 304,
+    max_steps: 303,
   }
 }
 
