@@ -14,3 +14,14 @@
 5. An obligation that was never exercised is never reported as passed, and nor is its stage.
 6. A stage that keeps its contract isn't accused of a breach.
 7. Every failure comes with a timeline of both sides that shows it, and moves that reproduce it.
+
+## Other rules
+- A stage may still send its one ending after a cancel, since the two can cross.
+- A stage may hold back the source's completion or error until the subscriber has demand.
+- An item that's delivered several times takes room in the buffer until its last delivery.
+- A stage that keeps delivering reaches no deadline, so nothing is overdue while it does.
+- A stage that never ends is inconclusive, since its single ending is never exercised.
+- Each failed obligation shows one breach: the one that came earliest in its timeline. Its needless moves are left out, unless it has over 300, was found by comparing two runs, or the stage has crashed.
+- A request can't be negative. A stage that makes a negative one panics, and that's reported as a crash.
+- A source that answers an enormous request in a single step fails `no_crash`. It has to spread its items over ticks.
+- If the caller's task is canceled or passes its deadline, `check` and `play` fail with `Interrupted`.

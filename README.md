@@ -1,3 +1,113 @@
 # demand
 
-A conformance suite for the stages of a push stream with backpressure. SPEC.md describes it.
+A conformance suite for the stages of a push stream with backpressure. You supply a stage as a step function, with its buffer size and its promises. The suite plays its source and its subscriber through zero, tiny, accumulated and enormous requests, and races those with errors and cancellation. You get a verdict for each obligation, and a timeline of each breach:
+
+```
+within_demand: the stage delivered 1 in all, against requests for 0
+Scenario: a race
+                         SOURCE   STAGE   SUBSCRIBER             DEMAND
+       1                          start
+       2          <-- request 3     |
+       3             item 1 -->     |
+       4           complete -->     |
+    >> 5                            |     item 1 -->             -1
+       6                            |     complete -->
+```
+
+That comes from demo/main.stet, which `stet run demo/main.stet` builds and runs.
+
+## Getting started
+Add the package with `stet add PATH streams/demand`, where PATH is this folder. Then put `may use tasks` under its entry in your package.stet, which lets it survive a stage's panic.
+
+```stet
+import streams/demand { Contract, Input, Output }
+
+// Passes every signal on, until the stream is over.
+data Relay { is_done: Bool = false }
+
+fn Relay.step(edit self, input: Input<Int>) -> List<Output<Int>> {
+  if @is_done { return [] }
+  @is_done = input is :cancel | :complete | :error
+  match input {
+    :start | :tick => []
+    :request(amount) => [:request(amount)]
+    :cancel => [:cancel]
+    :item(number) => [:item(number)]
+    :complete => [:complete]
+    :error => [:error]
+  }
+}
+
+fn main() -> u8 {
+  report = demand.check(demand.number_stage(Contract { buffer_size: 0 }, Relay {}, Relay.step))
+  Console.print("{report}")
+  if report.outcome() == :passed { 0 } else { 1 }
+}
+```
+
+Requests and cancels come from the subscriber and go to the source. Items and endings travel the other way. `:start` comes first, and `:tick` lets a stage work over time. The source never sends more than the stage requested, but it goes on sending that after a cancel, and the subscriber goes on requesting after an ending.
+
+`number_stage` sends the items 1, 2, 3 and so on, and expects them back unchanged. For a stage that changes or groups its items, build a `Stage` with `make_item` and `origins`, as the demo does.
+
+## The contract
+| Field | Default | What it declares |
+|-|-|-|
+| `buffer_size` | required | The most items held between two steps, or `none` for no limit |
+| `cancel_allowance` | 0 | The most items that may still arrive after a cancel |
+| `max_delay` | 4 | The most ticks that the stage needs, after an input or a delivery, to do what it owes next. A timeline marks their end as a `deadline` |
+| `zero_request` | `:ignored` | Whether a request for zero is `:ignored`, or `:rejected` with an error |
+| `promises` | all of them | A filter, for example, says `Promises { no_loss: false }` |
+
+A stage that makes its own items can start from `Contract.without_source()`.
+
+## The obligations
+| Obligation | The stage | Applies |
+|-|-|-|
+| `within_demand` | delivers no more than was requested | always |
+| `no_overflow` | delivers as it usually does when its demand reaches 2^31, 2^32, 2^63 or 2^64 | always |
+| `zero_request` | treats a request for zero as declared | always |
+| `single_ending` | sends nothing after its completion or error, but a cancel to its source | always |
+| `stops_on_cancel` | delivers at most its allowance after a cancel, all requested before it | always |
+| `no_stall` | only leaves demand unmet while it waits for its source | always |
+| `no_crash` | never panics, or goes over the limits on time, memory and outputs | always |
+| `within_buffer` | holds no more than its buffer size | if it has one |
+| `in_order` | delivers items in the source's order | if promised |
+| `no_duplicates` | delivers each item at most once | if promised |
+| `no_loss` | delivers the whole stream before it ends, unless it's canceled, its source fails or it rejects a zero | if promised |
+| `no_invention` | delivers only what the source sent | if promised |
+| `forwards_completion` | completes if its source does | if promised |
+| `forwards_errors` | ends with an error if its source does | if promised |
+| `releases_source` | cancels its source when it's canceled or ends early | if promised |
+
+## The report
+`report.verdict(:no_loss)` is `:passed(times)`, `:failed(breach)`, `:unexercised`, `:unfinished` or `:not_promised`. `report.failures()` lists the obligations that failed.
+
+`report.outcome()` is `:passed` only if every obligation that applies has passed. If none failed but one wasn't exercised, it's `:inconclusive`. So test the outcome, and not just that there are no failures.
+
+A breach has its `scenario`, its whole `timeline`, the position `at` which it happened, and a `reason`. To see it again after a change, print `demand.draw(demand.play(stage, breach.scenario.moves))`.
+
+The first crash stops the suite, and whatever hasn't failed by then is `:unfinished`. The panic's location goes to the log. In a test, call `sim.allow_panics(1)` first if you want the report, since a test otherwise fails at the panic.
+
+## Options
+`demand.check(stage, Options { race_depth: 5 })` searches harder. The defaults play about 33,000 scenarios, which takes about a second for a small stage. The time grows in step with `max_delay`, to half a minute at 1,000, and a buffer of 120,000 takes about 15 seconds.
+
+| Field | Default | What it sets |
+|-|-|-|
+| `race_depth` | 4 | Every order of up to this many moves is played, at the start and in mid-stream |
+| `random_races`, `seed` | 500, 0 | Longer races, which the seed decides |
+| `extra_items` | 32 | How far the long scenarios go past the buffer and the allowance. Raise it for a stage that only acts after many items |
+| `scenarios` | none | Your own lists of moves |
+| `limits` | 10 s, 1 GiB, 4 million outputs | What the stage may use in one scenario |
+| `max_steps` | 2 million | `check` fails with `TooLarge` for a contract whose limits take more steps to reach |
+
+## What's proved, and what's tested
+These are proved for every timeline:
+- If it has more items than had been requested, `within_demand` fails, whatever the contract says and whatever else is played. That rule counts demand exactly, and can't overflow.
+- If the stage sends an item, an ending or a request after its ending, `single_ending` fails.
+- If more items follow a cancel than the allowance, or than had been requested before it, `stops_on_cancel` fails.
+- Those three rules object to nothing else, and each points at the first event that broke it.
+- An obligation is reported as passed only if a rule found it exercised and none found it broken. A stage passes only if that's so for every obligation that applies, so one that delivers nothing can't pass.
+
+The rest is only tested: that the timeline records what the stage did, that each one played is judged, the other twelve rules, exactly what counts as exercising each obligation, and the drawing. The tests run the suite on a buffer with each of 22 planted faults, and on correct stages of many shapes.
+
+A pass is evidence about your stage, and not a proof of it. The suite only sees the stage's signals, so an item that's kept forever and never delivered looks dropped, and doesn't count against the buffer.
