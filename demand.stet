@@ -9,15 +9,11 @@ import ./suite/contract as contracts
 import ./suite/drawing
 import ./suite/driver
 import ./suite/obligations
+import ./suite/races
 import ./suite/report as reports
 import ./suite/runner
 import ./suite/stage as stages
 import ./suite/timeline as timelines
-import ./suite/races
-
-pub type RaceDepth = races.RaceDepth
-
-pub type ExtraItems = runner.ExtraItems
 
 // What an author supplies.
 pub type Stage<State: Owned + Copy, In: Owned, Out: Owned> = stages.Stage<State, In, Out>
@@ -30,6 +26,8 @@ pub type ZeroRequest = contracts.ZeroRequest
 
 // How the suite is run.
 pub type Options = runner.Options
+pub type ExtraItems = runner.ExtraItems
+pub type RaceDepth = races.RaceDepth
 pub type Limits = driver.Limits
 pub type Scenario = reports.Scenario
 pub type Move = driver.Move

@@ -2,13 +2,13 @@
 import ./comparisons { Comparison }
 import ./contract { Contract }
 import ./driver { Limits }
+import ./obligations { Obligation }
 import ./races { RaceDepth }
 import ./report { Report, Scenario }
 import ./scenarios
 import ./scorecard { Scorecard }
 import ./stage { Stage }
 import ./timeline { Event }
-import ./obligations { Obligation }
 
 // Shortening replays a scenario for each of its moves, so longer ones are reported as they are.
 const max_moves_to_shorten = 300
@@ -20,7 +20,7 @@ const signals_per_round = 4
 pub type ExtraItems = Size where it >= 1
 
 pub data Options {
-  // The long scenarios send twice the buffer size, the allowance, and this many more items.
+  // The long scenarios send at least twice the buffer size, plus the allowance, plus this many.
   extra_items: ExtraItems = 32,
   // Every order of up to this many moves is played. Each one more takes 11 times as long.
   race_depth: RaceDepth = 4,
