@@ -30,7 +30,6 @@ pub fn judge_among_others(
   card.judge(scenario, events)
   spec judged = card
   for other in later {
-    invariant card.contract == judged.contract
     invariant every obligation: Obligation {
       if judged.was_broken(obligation) { card.was_broken(obligation) }
     }

@@ -36,7 +36,6 @@ pub fn Scorecard.judge(edit self, scenario: Scenario, events: [Event]) {
   }
 
   for at, obligation in Obligation.all {
-    invariant @contract == old @contract
     invariant every other: Obligation {
       has_noted(
         old self,

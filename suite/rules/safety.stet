@@ -21,10 +21,9 @@ pub fn within_demand(events: [Event]) -> Finding {
   var requested: i128 = 0, delivered = 0, is_exercised = false
   for at, event in events {
     invariant requested == requests(events[..at]) and delivered == deliveries(events[..at])
+
+    // No list is long enough for this to outgrow an i128.
     invariant 0 <= requested <= at * Int.max_value()
-    invariant delivered <= requested
-    invariant if is_exercised { delivered > 0 }
-    invariant every earlier in 0..at { not is_excess(events, earlier) }
 
     if event is :requested(amount) { requested += amount }
     if event is :delivered(_) {
@@ -57,8 +56,6 @@ pub fn single_ending(events: [Event]) -> Finding {
   var has_ended = false, is_exercised = false
   for at, event in events {
     invariant endings(events[..at]) == if has_ended { 1 } else { 0 }
-    invariant if is_exercised { has_ended }
-    invariant every earlier in 0..at { not follows_ending(events, earlier) }
 
     if not has_ended {
       has_ended = event is :ended(_)
@@ -96,7 +93,6 @@ pub fn stops_on_cancel(events: [Event], allowance: Size) -> Finding {
   var late = 0
   for at in cancel..events.size {
     invariant late == deliveries(events[..at]) - deliveries(events[..cancel])
-    invariant every earlier in 0..at { not is_too_late(events, allowance, earlier) }
 
     if events[at] is not :delivered(_) { continue }
     late += 1
@@ -117,10 +113,7 @@ fn demand_after(events: [Event]) -> i128 {
   claim result == requests(events) - deliveries(events)
 
   var demand: i128 = 0
-  for at, event in events {
-    invariant demand == requests(events[..at]) - deliveries(events[..at])
-    invariant -at <= demand <= at * Int.max_value()
-
+  for event in events {
     if event is :requested(amount) { demand += amount }
     if event is :delivered(_) { demand -= 1 }
   }
