@@ -1,0 +1,84 @@
+// Everyday stages that are soon over: a range, the last item and the first few.
+import demand { Contract, Input, Obligation, Output, Promises, Report, Stage, unbounded }
+
+fn unexercised(report: Report) -> List<Obligation> {
+  Obligation.all.filter(obligation => report.verdict(obligation) == :unexercised)
+}
+
+// Answers each request at once from the numbers 1 to 10, so a cancel never finds unmet demand.
+data OneToTen { ignores_cancel: Bool = false, count: Int = 0, is_done: Bool = false }
+
+fn OneToTen.stage(self) -> Stage<OneToTen, Int, Int> {
+  demand.number_stage(Contract.without_source(), self, OneToTen.step)
+}
+
+fn OneToTen.step(edit self, input: Input<Int>) -> List<Output<Int>> {
+  if input is :cancel and not @ignores_cancel { @is_done = true }
+  if @is_done { return [] }
+  :request(amount) = input else return []
+  var outputs = List<Output<Int>>()
+  while outputs.size < amount and @count < 10 {
+    @count += 1
+    outputs.push(:item(@count))
+  }
+
+  @is_done = @count == 10
+  if @is_done { outputs.push(:complete) }
+  outputs
+}
+
+test "a range passes, unless it ignores a cancel" {
+  expect demand.check(OneToTen { ignores_cancel: true }.stage()).failures() == [:stops_on_cancel]
+  expect demand.check(OneToTen {}.stage()).outcome() == :passed
+}
+
+type LastFault = carries_on_after_cancel | drops_every_item
+
+// Delivers only its source's last item, so it never delivers before a cancel that finds it open.
+data Last {
+  fault: LastFault? = none,
+  newest: Int? = none,
+  is_wanted: Bool = false,
+  is_draining: Bool = false,
+  is_done: Bool = false,
+}
+
+fn Last.stage(self) -> Stage<Last, Int, Int> {
+  promises = Promises { no_loss: false, in_order: false }
+  demand.number_stage(Contract { buffer_size: 1, promises }, self, Last.step)
+}
+
+fn Last.step(edit self, input: Input<Int>) -> List<Output<Int>> {
+  if @is_done { return [] }
+  match input {
+    :start => return [:request(unbounded)]
+    :tick => {}
+    :request(amount) => if amount > 0 { @is_wanted = true }
+    :cancel => {
+      @is_done = @fault != :carries_on_after_cancel
+      return [:cancel]
+    }
+    :item(number) => if @fault != :drops_every_item { @newest = number }
+    :complete => @is_draining = true
+    :error => {
+      @is_done = true
+      return [:error]
+    }
+  }
+
+  @is_done = @is_draining and (@is_wanted or @newest is none)
+  if not @is_done { return [] }
+  if @newest is some(number) { [:item(number), :complete] } else { [:complete] }
+}
+
+test "the last item passes, unless it carries on after a cancel" {
+  expect demand.check(Last { fault: :carries_on_after_cancel }.stage()).failures()
+    == [:stops_on_cancel]
+  expect demand.check(Last {}.stage()).outcome() == :passed
+}
+
+test "a last item that's always dropped shows nothing of the cancel or the buffer" {
+  report = demand.check(Last { fault: :drops_every_item }.stage())
+  expect report.outcome() == :inconclusive
+  expect unexercised(report).has(:stops_on_cancel) and unexercised(report).has(:within_buffer)
+}
