@@ -1,0 +1,52 @@
+import ./driver { Move }
+import ./rules/safety
+import ./stage { Input, Output, of_numbers }
+
+type Few = Int where 0 <= it <= 2
+type Moves = List<Move> where it.size <= 4
+type Reply = items(Few) | ending
+
+// A stage of any shape, which gives the next of its replies at each input but a cancel.
+data Scripted {
+  replies: List<Reply>,
+  // How many more items it lets through once it's canceled.
+  late_items: Int,
+  is_canceled: Bool = false,
+}
+
+fn Scripted.step(edit self, input: Input<Int>) -> List<Output<Int>> {
+  if input is :cancel { @is_canceled = true }
+  if input is :cancel or @replies.is_empty() { return [] }
+  :items(planned) = @replies.remove(0) else return [:complete]
+  count = if @is_canceled { min(planned, @late_items) } else { planned }
+  if @is_canceled { @late_items -= count }
+  List.filled(count, :item(1))
+}
+
+fn report_on(stage: Stage<Scripted, Int, Int>, moves: [Move]) -> Report {
+  var runner = Runner { stage, limits: Limits {}, card: Scorecard.new(stage.contract) }
+  _ = runner.play(Scenario { name: "a sample", moves })
+  runner.card.report()
+}
+
+test "obeying a cancel counts wherever ignoring it would fail" (
+  replies: List<Reply>,
+  before: Moves,
+  after: Moves,
+) {
+  allowance = each(0..3)
+  contract = Contract { buffer_size: none, cancel_allowance: allowance }
+  obedient = of_numbers(contract, Scripted { replies, late_items: each(0..3) }, Scripted.step)
+  deaf = of_numbers(contract, Scripted { replies, late_items: Int.max_value() }, Scripted.step)
+  moves = before + [:request(each(0..4)), :cancel] + after
+
+  events = driver.play(obedient, moves)
+  was_open = events.first_where(event => event is :canceled | :ended(_)) == :canceled
+  is_tested = was_open and report_on(deaf, moves).verdict(:stops_on_cancel) is :failed(_)
+  verdict = report_on(obedient, moves).verdict(:stops_on_cancel)
+  match safety.stops_on_cancel(events, allowance) {
+    :broken(_, _) => expect verdict is :failed(_)
+    :kept => expect verdict == :passed(1)
+    :unexercised => expect verdict == if is_tested { :passed(1) } else { :unexercised }
+  }
+}
