@@ -1,5 +1,8 @@
 # Notes
 
+## Open questions
+- **Does a fault count if it only shows when a scenario is replayed without its cancel?** We say that a breach or a panic does, and it's reported with the replay's moves. Going over a limit on time, memory or outputs doesn't, since the scenario may have relied on its cancel to stay within them. The replay exercises no obligation but `stops_on_cancel`.
+
 ## Rules that must always hold
 1. A stage that delivers more items than were requested fails, whatever it declares.
 2. Demand is counted exactly, however large the requests are and however many add up.
@@ -13,6 +16,8 @@
 - The author declares whether a request for zero is ignored or rejected. Either way it permits no item.
 - The delivery promises are the ones that README.md lists, and there are no others.
 - A stage may still send its one ending after a cancel, since the two can cross.
+- A scenario that's replayed without its cancel loses every cancel, if it has several.
+- The count in a passed `stops_on_cancel` includes at most one scenario that took such a replay.
 - A stage may hold back the source's completion or error until the subscriber has demand.
 - An item that's delivered several times takes room in the buffer until its last delivery.
 - A stage that keeps delivering reaches no deadline, so nothing is overdue while it does.

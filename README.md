@@ -79,6 +79,13 @@ A stage that makes its own items can start from `Contract.without_source()`.
 | `forwards_errors` | ends with an error if its source does | if promised |
 | `releases_source` | cancels its source when it's canceled or ends early | if promised |
 
+### What exercises them
+An obligation only passes if some scenario put it to the test.
+
+`stops_on_cancel` is exercised when a stage is canceled before its ending, and either:
+- It has more unmet demand than its allowance, and delivers something in that scenario.
+- It keeps back an item that the same moves without the cancel draw from it, and that would have been a breach had it come. The suite plays those moves too, until the obligation has been exercised or broken.
+
 ## The report
 `report.verdict(:no_loss)` is `:passed(times)`, `:failed(breach)`, `:unexercised`, `:unfinished` or `:not_promised`. `report.failures()` lists the obligations that failed.
 

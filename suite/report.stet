@@ -16,7 +16,7 @@ pub data Breach {
 }
 
 pub type Verdict =
-  | passed(Int)  // This many scenarios exercised the obligation, and none broke it.
+  | passed(Int)  // This many scenarios were seen to exercise the obligation, and none broke it.
   | failed(Breach)
   | unexercised   // No scenario put it to the test.
   | unfinished    // The stage crashed before all of the scenarios had been played.

@@ -5,6 +5,7 @@ import ./driver { Limits }
 import ./obligations { Obligation }
 import ./races { RaceDepth }
 import ./report { Report, Scenario }
+import ./rules/safety
 import ./scenarios
 import ./scorecard { Scorecard }
 import ./stage { Stage }
@@ -88,7 +89,34 @@ fn Runner.play(edit self, scenario: Scenario) -> List<Event>? {
   if @card.was_broken(:no_crash) { return none }
   events = driver.play(@stage, scenario.moves, @limits)
   @card.judge(scenario, events)
+  if not @card.was_broken(:no_crash) { @check_cancel(scenario, events) }
   events
+}
+
+// A timeline doesn't show what a cancel kept back. So where it leaves the cancel unexercised, this
+// plays the same moves without one, as a control. That isn't needed once there's a verdict.
+fn Runner.check_cancel(edit self, scenario: Scenario, events: [Event]) {
+  if @card.was_kept(:stops_on_cancel) or @card.was_broken(:stops_on_cancel) { return }
+  allowance = @stage.contract.cancel_allowance
+  if not safety.is_canceled_while_open(events) { return }
+  if safety.stops_on_cancel(events, allowance) != :unexercised { return }
+
+  uncanceled = Scenario { ..scenario, moves: scenario.moves.filter(move => move != :cancel) }
+  control = driver.play(@stage, uncanceled.moves, @limits)
+  @note_breaches(uncanceled, control)
+  if safety.keeps_back_item(events, control, allowance) {
+    @card.note(:stops_on_cancel, :kept, scenario, events)
+  }
+}
+
+// A cancel's control exercises no other obligation, but a breach in it is as real as any. Going
+// over a limit isn't one, since the scenario may have relied on its cancel to stay within them.
+fn Runner.note_breaches(edit self, scenario: Scenario, control: [Event]) {
+  for obligation in Obligation.all {
+    if obligation == :no_crash and control.last() != :crashed(:panicked) { continue }
+    finding = obligation.judge(@stage.contract, control)
+    if finding is :broken(_, _) { @card.note(obligation, finding, scenario, control) }
+  }
 }
 
 fn Runner.compare(edit self, pair: Comparison) {

@@ -50,3 +50,23 @@ test "obeying a cancel counts wherever ignoring it would fail" (
     :unexercised => expect verdict == if is_tested { :passed(1) } else { :unexercised }
   }
 }
+
+// It only delivers at its third input, which comes after the cancel in these tests.
+fn late_starter() -> Stage<Scripted, Int, Int> {
+  state = Scripted { replies: [:items(0), :items(0), :items(1)], late_items: 0 }
+  of_numbers(Contract.without_source(), state, Scripted.step)
+}
+
+test "a cancel's control has no cancel left in it, and exercises nothing else" {
+  report = report_on(late_starter(), [:cancel, :cancel, :request(1), :tick])
+  expect report.verdict(:stops_on_cancel) == :passed(1)
+  expect report.verdict(:within_demand) == :unexercised
+  expect report.verdict(:no_crash) == :passed(1)
+}
+
+test "a breach in a cancel's control is reported with the control's moves" {
+  expect report_on(late_starter(), [:cancel, :tick, :tick]).verdict(:within_demand)
+      is :failed(breach)
+    and breach.scenario.moves == [:tick, :tick]
+    and breach.timeline == driver.play(late_starter(), breach.scenario.moves)
+}

@@ -1,5 +1,7 @@
 // Stages of other shapes. None may be accused of what it didn't do, or pass what it didn't show.
-import demand { Contract, Input, Obligation, Options, Output, Promises, Scenario, unbounded }
+import demand {
+  Contract, Input, Limits, Obligation, Options, Output, Promises, Scenario, unbounded,
+}
 import sim
 import tasks
 import ./buffer { Buffer }
@@ -194,6 +196,26 @@ test "the caller's own scenarios are judged too" {
   expect demand.check(stage, quick).outcome() == :passed
   expect demand.check(stage, Options { ..quick, scenarios: [scenario] }).failures()
     == [:within_demand]
+}
+
+test "a scenario may rely on its cancel to stay within the limits" {
+  scenario = Scenario { name: "a flood", moves: [:cancel, :request(unbounded), :send(1 << 40)] }
+  options = Options { ..quick, scenarios: [scenario], limits: Limits { outputs: 1000 } }
+  expect demand.check(Buffer {}.stage(), options).outcome() == :passed
+}
+
+fn panics_at_777(edit buffer: Buffer, input: Input<Int>, only_if_open: Bool) -> List<Output<Int>> {
+  if input is :request(777) and not (only_if_open and buffer.is_done) { panic("777") }
+  buffer.step(input)
+}
+
+test "the first panic stops the suite, whether it's after a cancel or in its control" {
+  sim.allow_panics(1)
+  step = panics_at_777(_, _, each(false, true))
+  stage = demand.number_stage(Contract { buffer_size: 3 }, Buffer {}, step)
+  scenario = Scenario { name: "777", moves: [:cancel, :request(777)] }
+  report = demand.check(stage, Options { ..quick, scenarios: [scenario, scenario] })
+  expect report.failures() == [:no_crash] and report.verdict(:stops_on_cancel) == :unfinished
 }
 
 test "checks that run at the same time don't mix their timelines" {

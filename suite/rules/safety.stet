@@ -105,9 +105,31 @@ pub fn stops_on_cancel(events: [Event], allowance: Size) -> Finding {
     }
   }
 
-  was_open = not events[..cancel].any(event => event is :ended(_))
-  kept_if(was_open and demand > allowance and events.any(event => event is :delivered(_)))
+  kept_if(is_canceled_while_open(events) and demand > allowance and items_in(events) > 0)
 }
+
+// A cancel is also exercised when the stage keeps back an item that would have been a breach had it
+// come. `control` is the timeline of the same moves without the cancel, so it begins the same way.
+pub fn keeps_back_item(events: [Event], control: [Event], allowance: Size) -> Bool {
+  // There's no credit for a cancel that made no difference, or that came after the ending.
+  claim if result { deliveries(control) > deliveries(events) }
+  claim if result {
+    events.find(:canceled) is some(at) and endings(events[..at]) == 0
+  }
+
+  cancel = events.find(:canceled) else return false
+  drawn = items_in(control)
+  late = drawn - items_in(events[..cancel])
+  is_canceled_while_open(events)
+    and drawn > items_in(events)
+    and (late > allowance or late > demand_after(events[..cancel]))
+}
+
+pub fn is_canceled_while_open(events: [Event]) -> Bool {
+  events.find(:canceled) is some(cancel) and not events[..cancel].any(event => event is :ended(_))
+}
+
+fn items_in(events: [Event]) -> Size { events.count(event => event is :delivered(_)) }
 
 fn demand_after(events: [Event]) -> i128 {
   claim result == requests(events) - deliveries(events)

@@ -53,6 +53,18 @@ test "an item that was requested after the cancel wasn't in flight" {
   expect stops_on_cancel([:canceled, :requested(1), item], 5) is :broken(2, _)
 }
 
+test "an item that's kept back only counts if it would have been a breach" {
+  opening: List<Event> = [:requested(3), item]
+  events = opening + [:canceled, :requested(9)]
+  control = opening + [:requested(9), item, item]
+  expect keeps_back_item(events, control, 1)
+  expect keeps_back_item(events + [item], control, 1)
+  expect not keeps_back_item(events, control, 2)
+
+  // The allowance has room for a third, but it wasn't requested before the cancel.
+  expect keeps_back_item(events, control + [item], 5)
+}
+
 test "a cancel that had nothing to stop shows nothing" {
   expect stops_on_cancel([:requested(9), item], 0) == :unexercised
   expect stops_on_cancel([:requested(9), :canceled], 0) == :unexercised
