@@ -82,3 +82,65 @@ test "a last item that's always dropped shows nothing of the cancel or the buffe
   expect report.outcome() == :inconclusive
   expect unexercised(report).has(:stops_on_cancel) and unexercised(report).has(:within_buffer)
 }
+
+type FirstFault = completes_at_error | cancels_and_completes_at_error | never_ends_after_its_cancel
+
+// Fetches `count` items, cancels its source, and delivers them on demand.
+data First {
+  count: Size = 2,
+  fault: FirstFault? = none,
+  queue: Deque<Int> = Deque(),
+  wanted: Int = 0,
+  has_all: Bool = false,
+  is_draining: Bool = false,
+  is_done: Bool = false,
+}
+
+fn First.stage(self, buffer_size: Size = 2) -> Stage<First, Int, Int> {
+  promises = Promises { no_loss: false, in_order: @count > 1 }
+  demand.number_stage(Contract { buffer_size, promises }, self, First.step)
+}
+
+fn First.step(edit self, input: Input<Int>) -> List<Output<Int>> {
+  if @is_done or (@has_all and input is :item(_) | :complete | :error) { return [] }
+  @is_done = input is :cancel | :error
+  var outputs = List<Output<Int>>()
+  match input {
+    :start => return [:request(@count)]
+    :tick => {}
+    :request(amount) => @wanted = @wanted.checked_add(amount) else unbounded
+    :cancel => return [:cancel]
+    :item(number) => {
+      @queue.push_back(number)
+      if number == @count {
+        @has_all = true
+        @is_draining = @fault != :never_ends_after_its_cancel
+        outputs.push(:cancel)
+      }
+    }
+    :complete => @is_draining = true
+    :error if @fault == :completes_at_error => return [:complete]
+    :error if @fault == :cancels_and_completes_at_error => return [:cancel, :complete]
+    :error => return [:error]
+  }
+
+  while @wanted > 0 and @queue.pop_front() is some(number) {
+    @wanted -= 1
+    outputs.push(:item(number))
+  }
+
+  @is_done = @is_draining and @queue.size == 0
+  if @is_done { outputs.push(:complete) }
+  outputs
+}
+
+test "a stage isn't blamed for the ending of a source that it had canceled" {
+  expect demand.check(First {}.stage()).failures() == []
+  expect demand.check(First { fault: :never_ends_after_its_cancel }.stage()).failures()
+    == [:no_stall]
+}
+
+test "an error before the second item is owed, even if it's answered with a cancel" {
+  fault = each(FirstFault.completes_at_error, FirstFault.cancels_and_completes_at_error)
+  expect demand.check(First { fault }.stage()).failures() == [:forwards_errors]
+}
