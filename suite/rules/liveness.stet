@@ -30,6 +30,13 @@ fn holds_source(standing: Standing) -> Bool {
 // If the source ends an open stream with `ending`, so does the stage. It may wait for demand first,
 // since it may have items to deliver.
 pub fn forwards(events: [Event], ending: Ending, zero_request: ZeroRequest) -> Finding {
+  // A stage gets neither blame nor credit for the ending of a source that it had let go.
+  claim if result is not :unexercised {
+    any at in 0..events.size {
+      events[at] == :source_ended(ending) and not events[..at].has(:canceled_source)
+    }
+  }
+
   var standing = Standing {}
   for at, event in events {
     if standing.source_ending == ending and is_stream_owed(standing, zero_request) {

@@ -30,6 +30,23 @@ test "an ending may wait for demand" {
   expect forwards(events, :error, :ignored) == :kept
 }
 
+test "an ending is owed exactly if it arrived before the stage canceled its source" {
+  ending = each(Ending.all)
+  answer = each(Event.ended(:complete), Event.ended(:error), Event.deadline)
+  var events = wanting + [:source_ended(ending), :ticked(1), answer]
+  cancel = each(0..=events.size)
+  events.insert(cancel, :canceled_source)
+
+  finding = forwards(events, ending, :ignored)
+  if cancel <= wanting.size {
+    expect finding == :unexercised
+  } else if answer == :ended(ending) {
+    expect finding == :kept
+  } else {
+    expect finding is :broken(at, _) and events[at] == answer
+  }
+}
+
 test "a source isn't left running after a cancel or an early ending" {
   over = each(Event.canceled, Event.ended(:complete))
   expect releases_source([over, :ticked(2), :canceled_source, :deadline]) == :kept
