@@ -75,8 +75,8 @@ A stage that makes its own items can start from `Contract.without_source()`.
 | `no_duplicates` | delivers each item at most once | if promised |
 | `no_loss` | delivers the whole stream before it ends, unless it's canceled, its source fails or it rejects a zero | if promised |
 | `no_invention` | delivers only what the source sent | if promised |
-| `forwards_completion` | completes if its source does | if promised |
-| `forwards_errors` | ends with an error if its source does | if promised |
+| `forwards_completion` | completes if its source does, unless it had canceled that source | if promised |
+| `forwards_errors` | ends with an error if its source does, unless it had canceled that source | if promised |
 | `releases_source` | cancels its source when it's canceled or ends early | if promised |
 
 ### What exercises them
@@ -85,6 +85,8 @@ An obligation only passes if some scenario put it to the test.
 `stops_on_cancel` is exercised when a stage is canceled before its ending, and either:
 - It has more unmet demand than its allowance, and delivers something in that scenario.
 - It keeps back an item that the same moves without the cancel draw from it, and that would have been a breach had it come. The suite plays those moves too, until the obligation has been exercised or broken.
+
+`forwards_completion` and `forwards_errors` are each exercised when the stage passes that ending on, while it still owes its subscriber the stream. An ending that arrives after the stage has canceled its source neither exercises nor breaks them. One that arrived before is still owed.
 
 ## The report
 `report.verdict(:no_loss)` is `:passed(times)`, `:failed(breach)`, `:unexercised`, `:unfinished` or `:not_promised`. `report.failures()` lists the obligations that failed.

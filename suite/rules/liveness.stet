@@ -31,14 +31,14 @@ fn holds_source(standing: Standing) -> Bool {
 // since it may have items to deliver.
 pub fn forwards(events: [Event], ending: Ending, zero_request: ZeroRequest) -> Finding {
   // A stage gets neither blame nor credit for the ending of a source that it had let go.
-  claim if result is not :unexercised {
-    any at in 0..events.size {
-      events[at] == :source_ended(ending) and not events[..at].has(:canceled_source)
-    }
-  }
+  claim if result is not :unexercised { ends_uncanceled(events, ending) }
 
   var standing = Standing {}
   for at, event in events {
+    invariant standing.is_source_canceled == events[..at].has(:canceled_source)
+    invariant if standing.source_ending == ending { ends_uncanceled(events, ending) }
+
+    if event is :source_ended(_) and standing.is_source_canceled { return :unexercised }
     if standing.source_ending == ending and is_stream_owed(standing, zero_request) {
       if event is :ended(actual) {
         if actual == ending { return :kept }
@@ -54,6 +54,13 @@ pub fn forwards(events: [Event], ending: Ending, zero_request: ZeroRequest) -> F
   }
 
   :unexercised
+}
+
+// The source ended this way before the stage had canceled it.
+spec fn ends_uncanceled(events: [Event], ending: Ending) -> Bool {
+  any at in 0..events.size {
+    events[at] == :source_ended(ending) and not events[..at].has(:canceled_source)
+  }
 }
 
 // A stage that's canceled, or that ends before its source, cancels its source.
