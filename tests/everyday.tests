@@ -144,3 +144,16 @@ test "an error before the second item is owed, even if it's answered with a canc
   fault = each(FirstFault.completes_at_error, FirstFault.cancels_and_completes_at_error)
   expect demand.check(First { fault }.stage()).failures() == [:forwards_errors]
 }
+
+test "the first one or two items pass with a buffer of just that size" {
+  count = each(1, 2)
+  report = demand.check(First { count }.stage(buffer_size: count))
+  expect unexercised(report) == []
+  expect report.outcome() == :passed
+}
+
+test "a buffer that's never filled is unexercised, and one that's too small fails" {
+  roomy = demand.check(First {}.stage(buffer_size: 5))
+  expect roomy.outcome() == :inconclusive and unexercised(roomy) == [:within_buffer]
+  expect demand.check(First {}.stage(buffer_size: 1)).failures() == [:within_buffer]
+}
