@@ -69,12 +69,17 @@ test "the buffer rule agrees with a count made after each step" (actions: List<A
     })
   }
 
-  var is_overfull = false
+  var most_held = 0
   for at, event in events {
     if event is :delivered(_) { continue }
     held = events[..at].count(past => past is :received(n) and events[at..].has(:delivered([n])))
-    if held > size { is_overfull = true }
+    most_held = max(most_held, held)
   }
 
-  expect (within_buffer(events, size) is :broken(_, _)) == is_overfull
+  finding = within_buffer(events, size)
+  expect (finding is :broken(_, _)) == (most_held > size)
+
+  was_filled = size >= 1 and most_held == size
+  was_outnumbered = arrived > size and actions.any(action => action is :deliver(_))
+  expect (finding == :kept) == (most_held <= size and (was_filled or was_outnumbered))
 }
