@@ -86,6 +86,10 @@ An obligation only passes if some scenario put it to the test.
 - It has more unmet demand than its allowance, and delivers something in that scenario.
 - It keeps back an item that the same moves without the cancel draw from it, and that would have been a breach had it come. The suite plays those moves too, until the obligation has been exercised or broken.
 
+`within_buffer` is exercised when either:
+- The stage receives more items than its buffer size, and delivers something.
+- Its buffer size is one or more, and it's seen holding exactly that many items between two steps. An item is seen to be held if it's delivered later.
+
 `forwards_completion` and `forwards_errors` are each exercised when the stage passes that ending on, while it still owes its subscriber the stream. An ending that arrives after the stage has canceled its source neither exercises nor breaks them. One that arrived before is still owed.
 
 ## The report
@@ -115,8 +119,9 @@ These are proved for every timeline:
 - If the stage sends an item, an ending or a request after its ending, `single_ending` fails.
 - If more items follow a cancel than the allowance, or than had been requested before it, `stops_on_cancel` fails.
 - Those three rules object to nothing else, and each points at the first event that broke it.
+- If the source only ends after the stage has canceled it, that neither breaks nor exercises `forwards_completion` or `forwards_errors`.
 - An obligation is reported as passed only if a rule found it exercised and none found it broken. A stage passes only if that's so for every obligation that applies, so one that delivers nothing can't pass.
 
-The rest is only tested: that the timeline records what the stage did, that each one played is judged, the other twelve rules, exactly what counts as exercising each obligation, and the drawing. The tests run the suite on a buffer with each of 22 planted faults, and on correct stages of many shapes.
+The rest is only tested: that the timeline records what the stage did, that each one played is judged, everything else about the other twelve rules, exactly what counts as exercising each obligation, the replay without a cancel, and the drawing. The tests run the suite on a buffer with each of 22 planted faults, and on correct stages of many shapes.
 
 A pass is evidence about your stage, and not a proof of it. The suite only sees the stage's signals, so an item that's kept forever and never delivered looks dropped, and doesn't count against the buffer.

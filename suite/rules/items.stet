@@ -70,11 +70,13 @@ pub fn no_loss(events: [Event], zero_request: ZeroRequest) -> Finding {
 // like one that was dropped, so an item only counts as held if it's delivered later.
 pub fn within_buffer(events: [Event], size: Size) -> Finding {
   leaves_at = last_deliveries(events)
-  var held = Set<Int>(), received = 0, latest_arrival: Size = 0
+  var held = Set<Int>(), received = 0, latest_arrival: Size = 0, was_full = false
   for at, event in events {
     if held.size > size and not is_output(event) {
       return :broken(latest_arrival, "held {held.size} for later, with a buffer of {size}")
     }
+
+    if size > 0 and held.size == size and not is_output(event) { was_full = true }
 
     if event is :received(number) {
       received += 1
@@ -89,7 +91,7 @@ pub fn within_buffer(events: [Event], size: Size) -> Finding {
     }
   }
 
-  kept_if(received > size and leaves_at.size > 0)
+  kept_if(was_full or (received > size and leaves_at.size > 0))
 }
 
 fn is_output(event: Event) -> Bool {

@@ -51,6 +51,12 @@ test "an item takes no room if it's dropped, or passed on in the same step" {
   expect within_buffer(sent(5) + items([5]) + [:ticked(1)], 0) == :kept
 }
 
+test "a buffer is only full if it has room for something, and fills it between two steps" {
+  expect within_buffer(sent(2) + [:requested(2)] + items([1, 2]), 2) == :kept
+  expect within_buffer(sent(2) + [:canceled_source] + items([1, 2]), 2) == :unexercised
+  expect within_buffer([:started, :ticked(1)], 0) == :unexercised
+}
+
 test "an item that's repeated is held until its last delivery" {
   expect within_buffer(sent(1) + items([1]) + [:ticked(1)] + items([1]), 0) is :broken(0, _)
 }
