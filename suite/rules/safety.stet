@@ -20,6 +20,7 @@ pub fn within_demand(events: [Event]) -> Finding {
 
   var requested: i128 = 0, delivered = 0, is_exercised = false
   for at, event in events {
+    // The two counters are the exact totals so far.
     invariant requested == requests(events[..at]) and delivered == deliveries(events[..at])
 
     // No list is long enough for this to outgrow an i128.
