@@ -2,6 +2,7 @@
 
 ## Open questions
 - **Does a fault count if it only shows when a scenario is replayed without its cancel?** We say that a breach or a panic does, and it's reported with the replay's moves. Going over a limit on time, memory or outputs doesn't, since the scenario may have relied on its cancel to stay within them. The replay exercises no obligation but `stops_on_cancel`.
+- **How far should the suite look for a cap on demand?** No run can rule out every cap. We draw on one request for 5,000 items, which `demand_reach` changes. That run exercises nothing, doesn't count against `max_steps`, and isn't a breach if it goes over a limit, since an author sets those for the contract's own sizes.
 
 ## Rules that must always hold
 1. A stage that delivers more items than were requested fails, whatever it declares.

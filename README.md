@@ -64,7 +64,7 @@ A stage that makes its own items can start from `Contract.without_source()`.
 | Obligation | The stage | Applies |
 |-|-|-|
 | `within_demand` | delivers no more than was requested | always |
-| `no_overflow` | delivers as it usually does when its demand reaches 2^31, 2^32, 2^63 or 2^64 | always |
+| `no_overflow` | delivers as it usually does when its demand reaches 2^31, 2^32, 2^63 or 2^64, and doesn't cap it | always |
 | `zero_request` | treats a request for zero as declared | always |
 | `single_ending` | sends nothing after its completion or error, but a cancel to its source | always |
 | `stops_on_cancel` | delivers at most its allowance after a cancel, all requested before it | always |
@@ -92,6 +92,14 @@ An obligation only passes if some scenario put it to the test.
 
 `forwards_completion` and `forwards_errors` are each exercised when the stage passes that ending on, while it still owes its subscriber the stream. An ending that arrives after the stage has canceled its source neither exercises nor breaks them. One that arrived before is still owed.
 
+### How far `no_overflow` reaches
+A count that wraps around shows at once, so enormous requests find it. A count that's capped only shows once that many items have gone by. So the suite makes one large request, and draws on it for `demand_reach` items. If the stage stalls, or loses an item that it promised not to, and doesn't when each item is requested by itself, then `no_overflow` fails.
+
+With the default reach of 5,000, that finds a cap such as 255, 1,000 or 4,096, on the stage's count or on each request to its source. A pass says nothing about:
+- A cap of `demand_reach` or more, such as 65,535. Raise the option to look for one.
+- A cap that makes the stage drop items, if it doesn't promise `no_loss`. That looks like a filter.
+- Items past the point where that run goes over your `limits`. The run ends there, and that isn't a breach.
+
 ## The report
 `report.verdict(:no_loss)` is `:passed(times)`, `:failed(breach)`, `:unexercised`, `:unfinished` or `:not_promised`. `report.failures()` lists the obligations that failed.
 
@@ -109,6 +117,7 @@ The first crash stops the suite, and whatever hasn't failed by then is `:unfinis
 | `race_depth` | 4 | Every order of up to this many moves is played, at the start and in mid-stream |
 | `random_races`, `seed` | 500, 0 | Longer races, which the seed decides |
 | `extra_items` | 32 | How far the long scenarios go past the buffer and the allowance. Raise it for a stage that only acts after many items |
+| `demand_reach` | 5,000 | How many items are drawn on one large request, to find a cap on demand |
 | `scenarios` | none | Your own lists of moves |
 | `limits` | 10 s, 1 GiB, 4 million outputs | What the stage may use in one scenario |
 | `max_steps` | 2 million | `check` fails with `TooLarge` for a contract whose limits take more steps to reach |

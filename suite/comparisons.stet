@@ -1,10 +1,11 @@
 // A stage that miscounts may just drop items, as an honest filter does. To tell them apart, a
 // scenario with odd requests is compared with a control, whose ordinary requests mean the same.
-import ./contract { ZeroRequest }
+import ./contract { Contract, ZeroRequest }
 import ./driver { Move }
 import ./obligations { Obligation }
 import ./report { Scenario }
 import ./rules/finding { Finding, kept_if }
+import ./rules/items
 import ./rules/liveness
 import ./rules/safety
 import ./scenarios { pause, repeated }
@@ -71,6 +72,26 @@ fn with_enormous(amounts: [Amount], between: [Move], rest: [Move]) -> Comparison
   }
 
   Comparison.new(:no_overflow, "enormous requests", moves + rest, control + rest)
+}
+
+// A count that's capped doesn't wrap around, so it only shows once that many items have gone by.
+// These draw on one large request for `reach` items, where the control requests each item by
+// itself. A stage may have a separate path for an unbounded request.
+pub fn long_draws(reach: Size) -> List<Comparison> {
+  ending: List<Move> = [pause, :end(:complete), pause]
+  control = repeated([:request(1), pause, :send(1)], reach) + [:request(1)] + ending
+  [max(ample, reach + 1), unbounded].map(amount => {
+    moves = [Move.request(amount)] + trickle(reach) + ending
+    Comparison.new(:no_overflow, "a long draw on one request", moves, control)
+  })
+}
+
+// The first sign that a stage has lost count of its demand. Each is a breach by itself, since a
+// long draw's control is requested at another pace, and so may fairly deliver other items.
+pub fn shortfall(events: [Event], contract: Contract) -> Finding {
+  stall = liveness.no_stall(events)
+  if stall is :broken(_, _) or not contract.promises.no_loss { return stall }
+  items.no_loss(events, contract.zero_request)
 }
 
 fn Comparison.new(obligation: Obligation, name: Str, moves: [Move], control: [Move]) -> Comparison {

@@ -5,6 +5,7 @@ import ./driver { Limits }
 import ./obligations { Obligation }
 import ./races { RaceDepth }
 import ./report { Report, Scenario }
+import ./rules/finding { Finding }
 import ./rules/safety
 import ./scenarios
 import ./scorecard { Scorecard }
@@ -33,6 +34,8 @@ pub data Options {
   // A contract is refused if a long scenario would take more steps. Shortening the scenario instead
   // could pass a stage whose limits were never reached.
   max_steps: Size = 2_000_000,
+  // One large request is drawn on for this many items. A cap on demand that's higher isn't noticed.
+  demand_reach: Size = 5_000,
 }
 
 pub data TooLarge { steps: i128, max_steps: Size }
@@ -54,6 +57,7 @@ pub fn run<State: Owned + Copy, In: Owned, Out: Owned>(
 
   // These come before the races, so that a crash on an enormous request is blamed on overflow.
   for pair in comparisons.all(length, stage.contract.zero_request) { runner.compare(pair) }
+  for pair in comparisons.long_draws(options.demand_reach) { runner.check_cap(pair) }
   for depth in 0..=options.race_depth {
     for index in 0..races.count(depth) { _ = runner.play(races.race(depth, index)) else break }
   }
@@ -102,21 +106,35 @@ fn Runner.check_cancel(edit self, scenario: Scenario, events: [Event]) {
   if safety.stops_on_cancel(events, allowance) != :unexercised { return }
 
   uncanceled = Scenario { ..scenario, moves: scenario.moves.filter(move => move != :cancel) }
-  control = driver.play(@stage, uncanceled.moves, @limits)
-  @note_breaches(uncanceled, control)
+  control = @probe(uncanceled) else return
   if safety.keeps_back_item(events, control, allowance) {
     @card.note(:stops_on_cancel, :kept, scenario, events)
   }
 }
 
-// A cancel's control exercises no other obligation, but a breach in it is as real as any. Going
-// over a limit isn't one, since the scenario may have relied on its cancel to stay within them.
-fn Runner.note_breaches(edit self, scenario: Scenario, control: [Event]) {
+// Plays a scenario that the limits may not have been set for, so going over one isn't a breach. Any
+// other breach is as real as usual, but nothing is exercised.
+fn Runner.probe(edit self, scenario: Scenario) -> List<Event>? {
+  if @card.was_broken(:no_crash) { return none }
+  events = driver.play(@stage, scenario.moves, @limits)
   for obligation in Obligation.all {
-    if obligation == :no_crash and control.last() != :crashed(:panicked) { continue }
-    finding = obligation.judge(@stage.contract, control)
-    if finding is :broken(_, _) { @card.note(obligation, finding, scenario, control) }
+    if obligation == :no_crash and events.last() != :crashed(:panicked) { continue }
+    finding = obligation.judge(@stage.contract, events)
+    if finding is :broken(_, _) { @card.note(obligation, finding, scenario, events) }
   }
+
+  events
+}
+
+// Overflow is blamed if the stage falls short on one large request, and keeps up with small ones.
+fn Runner.check_cap(edit self, pair: Comparison) {
+  events = @probe(pair.scenario) else return
+  :broken(at, reason) = comparisons.shortfall(events, @stage.contract) else return
+  control = @probe(pair.control) else return
+  if control.last() is some(:crashed(_)) { return }
+  if comparisons.shortfall(control, @stage.contract) is :broken(_, _) { return }
+  finding = Finding.broken(at, "{reason}, but kept up when each item was requested by itself")
+  @card.note(pair.obligation, finding, pair.scenario, events)
 }
 
 fn Runner.compare(edit self, pair: Comparison) {

@@ -1,0 +1,91 @@
+// Stages that cap their demand. A cap doesn't wrap around, so it only shows once it's used up.
+import demand { Contract, Input, Limits, Options, Output, Promises, Stage, unbounded }
+
+const quick = Options { race_depth: 1, random_races: 5 }
+
+type Capped =
+  | count              // It only asks its source for what its count has room for.
+  | each_request       // It shrinks each request, and forgets the rest.
+  | bounded_requests   // The same, but it passes an unbounded one on.
+  | unbounded_request  // It only shrinks an unbounded one.
+  | deliveries         // It passes each request on, and drops what its count has no room for.
+  | stream             // It stops after so many items, however they were requested.
+
+data Relay { capped: Capped, cap: Int, wanted: Int = 0, is_done: Bool = false }
+
+fn Relay.stage(self) -> Stage<Relay, Int, Int> {
+  demand.number_stage(Contract { buffer_size: 0 }, self, Relay.step)
+}
+
+fn Relay.step(edit self, input: Input<Int>) -> List<Output<Int>> {
+  if @is_done { return [] }
+  @is_done = input is :cancel | :complete | :error
+  match input {
+    :start | :tick => []
+    :request(amount) => [:request(@pass_on(amount))]
+    :cancel => [:cancel]
+    :item(_) if @capped == :deliveries and @wanted == 0 => []
+    :item(number) => {
+      if @capped != :stream { @wanted -= 1 }
+      [:item(number)]
+    }
+    :complete => [:complete]
+    :error => [:error]
+  }
+}
+
+fn Relay.pass_on(edit self, amount: Int) -> Int {
+  counted = min(amount, @cap - @wanted)
+  @wanted += counted
+  match @capped {
+    :count | :stream => counted
+    :each_request => min(amount, @cap)
+    :bounded_requests => if amount == unbounded { amount } else { min(amount, @cap) }
+    :unbounded_request => if amount == unbounded { @cap } else { amount }
+    :deliveries => amount
+  }
+}
+
+test "a count that's capped at 255, or requests at 1,000, fail with the default options" {
+  relay = each(Relay { capped: :count, cap: 255 }, Relay { capped: :each_request, cap: 1000 })
+  report = demand.check(relay.stage())
+  expect report.failures() == [:no_overflow, :no_stall]
+  expect report.verdict(:no_overflow) is :failed(breach)
+    and breach.timeline[..breach.at].count(event => event is :delivered(_)) == relay.cap
+    and breach.timeline[breach.at] == :deadline
+    and demand.play(relay.stage(), breach.scenario.moves) == breach.timeline
+}
+
+test "a cap is found whether or not it applies to an unbounded request" {
+  relay = Relay { capped: each(Capped.bounded_requests, Capped.unbounded_request), cap: 4096 }
+  expect demand.check(relay.stage(), quick).failures() == [:no_overflow, :no_stall]
+}
+
+test "a cap that drops items is found if the stage promised to lose none" {
+  var stage = Relay { capped: :deliveries, cap: 255 }.stage()
+  expect demand.check(stage, quick).failures() == [:no_overflow, :no_loss]
+
+  // From outside, this is a filter.
+  stage.contract.promises = Promises { no_loss: false }
+  expect demand.check(stage, quick).failures() == []
+}
+
+test "a stall that small requests don't cure isn't blamed on overflow" {
+  expect demand.check(Relay { capped: :stream, cap: 1000 }.stage(), quick).failures() == [:no_stall]
+}
+
+test "a cap is found up to the reach, and no further" {
+  options = Options { ..quick, demand_reach: 600 }
+  expect demand.check(Relay { capped: :count, cap: 600 }.stage(), options).failures()
+    == [:no_overflow, :no_stall]
+  expect demand.check(Relay { capped: :count, cap: 601 }.stage(), options).outcome() == :passed
+}
+
+test "a stage isn't blamed if the reach is more than its limits allow" {
+  options = Options { ..quick, limits: Limits { outputs: 1000 } }
+  expect demand.check(Relay { capped: :count, cap: unbounded }.stage(), options).outcome()
+    == :passed
+
+  // This stall comes within the limits, but the control that would show its cause goes over them.
+  expect demand.check(Relay { capped: :count, cap: 900 }.stage(), options).failures() == [:no_stall]
+}
