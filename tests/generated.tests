@@ -1,0 +1,179 @@
+// The whole suite, on generated stages: correct ones of many shapes, and ones with random slips.
+import demand { Contract, Input, Obligation, Options, Output, Promises, Stage, unbounded }
+
+const small = Options { extra_items: 4, race_depth: 1, random_races: 10, demand_reach: 30 }
+
+type Few = Int where 0 <= it <= 3
+type Several = Int where 1 <= it <= 4
+
+// The choices that are left to a correct stage.
+data Shape {
+  capacity: Several,
+  refill_at: Several,  // It asks for more once it has this much room, or is empty.
+  keeps_every: Several,
+  copies: Several,
+  limit: Several?,  // It cancels its source once it has kept this many.
+  delay: Few,       // With a delay, it only acts once in that many ticks.
+  allowance: Few,
+  rejects_zero: Bool,
+  drains_before_error: Bool,
+  ends_on_demand: Bool,
+  ends_after_cancel: Bool,
+}
+
+fn Shape.contract(self) -> Contract {
+  Contract {
+    buffer_size: @capacity,
+    cancel_allowance: @allowance,
+    max_delay: @delay,
+    zero_request: if @rejects_zero { :rejected } else { :ignored },
+    promises: Promises {
+      no_duplicates: @copies == 1,
+      no_loss: @keeps_every == 1 and @limit is none,
+    },
+  }
+}
+
+data Operator {
+  shape: Shape,
+  queue: Deque<Int> = Deque(),
+  copies_sent: Int = 0,
+  kept: Int = 0,
+  wanted: Int = 0,
+  expected: Int = 0,
+  ticks: Int = 0,
+  ending: Output<Int>? = none,
+  needs_source: Bool = true,
+  has_released_source: Bool = false,
+  is_canceled: Bool = false,
+  is_done: Bool = false,
+}
+
+fn Operator.step(edit self, input: Input<Int>) -> List<Output<Int>> {
+  if @is_done { return [] }
+  if input == :request(0) and @shape.rejects_zero {
+    @is_done = true
+    return [:error, :cancel]
+  }
+
+  if not @is_canceled { @absorb(input) }
+  if input is :tick { @ticks += 1 }
+  if @shape.delay == 0 or (input is :tick and @ticks % @shape.delay == 0) { @act() } else { [] }
+}
+
+fn Operator.absorb(edit self, input: Input<Int>) {
+  match input {
+    :start | :tick => {}
+    :request(amount) => @wanted = @wanted.checked_add(amount) else unbounded
+    :cancel => {
+      @is_canceled = true
+      @needs_source = false
+      @wanted = min(@wanted, @shape.allowance)
+    }
+    // An error is owed until the cancel has gone out, even once the limit is reached.
+    :error if not @has_released_source => {
+      if not @shape.drains_before_error { @queue = Deque() }
+      @finish_with(:error)
+    }
+    :item(number) if @needs_source => {
+      @expected -= 1
+      if number % @shape.keeps_every != 0 { return }
+      @queue.push_back(number)
+      @kept += 1
+      if @shape.limit == @kept { @finish_with(:complete) }
+    }
+    :complete if @needs_source => @finish_with(:complete)
+    :item(_) | :complete | :error => {}
+  }
+}
+
+fn Operator.finish_with(edit self, take ending: Output<Int>) {
+  @ending = ending
+  @needs_source = false
+}
+
+fn Operator.act(edit self) -> List<Output<Int>> {
+  var outputs = List<Output<Int>>()
+  while @wanted > 0 and @queue.first() is some(number) {
+    outputs.push(:item(number))
+    @wanted -= 1
+    @copies_sent = (@copies_sent + 1) % @shape.copies
+    if @copies_sent == 0 { _ = @queue.pop_front() }
+  }
+
+  room = @shape.capacity - @queue.size - @expected
+  if @needs_source and room >= min(@shape.refill_at, @shape.capacity) {
+    outputs.push(:request(room))
+    @expected += room
+  }
+
+  if not @needs_source and not replace(edit @has_released_source, true) { outputs.push(:cancel) }
+  if @is_canceled {
+    @is_done = true
+    if @shape.ends_after_cancel { outputs.push(:complete) }
+  } else if @ending is some(ending) and @queue.size == 0 {
+    @is_done = @wanted > 0 or not @shape.ends_on_demand
+    if @is_done { outputs.push(ending) }
+  }
+
+  outputs
+}
+
+test "a stage that keeps its contract is never accused" (shape: Shape, seed: Int) {
+  stage = demand.number_stage(shape.contract(), Operator { shape }, Operator.step)
+  expect demand.check(stage, Options { ..small, seed }).failures() == []
+}
+
+type Slip = drop_outputs | repeat_outputs | add_item | add_completion | add_error | add_request
+type Trigger = tick | zero | request | enormous | cancel | item | complete | error
+
+// An operator that slips at one input of some kind, once it has had `skipped` others like it.
+data Mistake { slip: Slip, trigger: Trigger, skipped: Few }
+type Mistakes = List<Mistake> where it.size <= 3
+
+data Clumsy { operator: Operator, mistakes: List<Mistake>, seen: Map<Trigger, Int> = Map() }
+
+table trigger_of(input: Input<Int>) -> Trigger {
+  :start or :tick     => :tick
+  :request(0)         => :zero
+  :request(1..=1_000) => :request
+  :request(_)         => :enormous
+  :cancel             => :cancel
+  :item(_)            => :item
+  :complete           => :complete
+  :error              => :error
+}
+
+fn Clumsy.step(edit self, input: Input<Int>) -> List<Output<Int>> {
+  var outputs = @operator.step(input)
+  trigger = trigger_of(input)
+  for mistake in @mistakes {
+    if mistake.trigger != trigger or mistake.skipped != (@seen.get(trigger) else 0) { continue }
+    outputs = match mistake.slip {
+      :drop_outputs => []
+      :repeat_outputs => outputs + outputs
+      :add_item => outputs + [:item(1)]
+      :add_completion => outputs + [:complete]
+      :add_error => outputs + [:error]
+      :add_request => outputs + [:request(1)]
+    }
+  }
+
+  @seen.increment(trigger)
+  outputs
+}
+
+fn clumsy(shape: Shape, mistakes: [Mistake]) -> Stage<Clumsy, Int, Int> {
+  state = Clumsy { operator: Operator { shape }, mistakes }
+  demand.number_stage(shape.contract(), state, Clumsy.step)
+}
+
+test "the moves of every breach reproduce its timeline" (shape: Shape, mistakes: Mistakes) {
+  stage = clumsy(shape, mistakes)
+  report = demand.check(stage, small)
+  for obligation in report.failures() {
+    expect report.verdict(obligation) is :failed(breach)
+      and breach.at < breach.timeline.size
+      and demand.play(stage, breach.scenario.moves) == breach.timeline
+  }
+}
