@@ -66,10 +66,7 @@ pub fn run<State: Owned + Copy, In: Owned, Out: Owned>(
     _ = runner.play(races.random_race(options.seed, index)) else break
   }
 
-  for obligation in Obligation.all {
-    while runner.shorten_breach(obligation) {}
-  }
-
+  runner.shorten_breaches()
   runner.card.report()
 }
 
@@ -143,17 +140,23 @@ fn Runner.compare(edit self, pair: Comparison) {
   @card.note(pair.obligation, comparisons.compare(events, control), pair.scenario, events)
 }
 
-// Tries a breach without each of its moves in turn, and returns whether it got shorter. It's the
-// scorecard that keeps the shortest one.
-fn Runner.shorten_breach(edit self, obligation: Obligation) -> Bool {
-  var at = 0, is_shorter = false
+// An attempt at one breach may turn up another, so this goes round until none gets shorter.
+fn Runner.shorten_breaches(edit self) {
+  loop {
+    lengths = @card.breach_lengths()
+    for obligation in Obligation.all { @shorten_breach(obligation) }
+    if @card.breach_lengths() == lengths { return }
+  }
+}
+
+// Tries a breach without each of its moves in turn. It's the scorecard that keeps the shortest one.
+fn Runner.shorten_breach(edit self, obligation: Obligation) {
+  var at = 0
   while @card.verdict(obligation) is :failed(breach)
       and at < breach.scenario.moves.size <= max_moves_to_shorten {
     var attempt = copy breach.scenario
     _ = attempt.moves.remove(at)
     _ = @play(attempt)
-    if @card.verdict(obligation) == :failed(breach) { at += 1 } else { is_shorter = true }
+    if @card.verdict(obligation) == :failed(breach) { at += 1 }
   }
-
-  is_shorter
 }

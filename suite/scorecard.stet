@@ -77,6 +77,11 @@ pub fn Scorecard.note(
   }
 }
 
+// A breach is only ever replaced by a shorter one, so this changes whenever a breach does.
+pub fn Scorecard.breach_lengths(self) -> List<(Size, Size)> {
+  @tallies.filter_map(tally => tally.breach.map(breach => (breach.at, breach.scenario.moves.size)))
+}
+
 pub fn Scorecard.report(self) -> Report {
   claim every obligation: Obligation {
     (result.verdict(obligation) is :failed(_))

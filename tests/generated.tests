@@ -1,5 +1,8 @@
 // The whole suite, on generated stages: correct ones of many shapes, and ones with random slips.
-import demand { Contract, Input, Obligation, Options, Output, Promises, Stage, unbounded }
+import demand {
+  Contract, Input, Move, Obligation, Options, Output, Promises, Scenario, Stage, unbounded,
+}
+import /suite/scorecard { Scorecard }
 
 const small = Options { extra_items: 4, race_depth: 1, random_races: 10, demand_reach: 30 }
 
@@ -176,4 +179,50 @@ test "the moves of every breach reproduce its timeline" (shape: Shape, mistakes:
       and breach.at < breach.timeline.size
       and demand.play(stage, breach.scenario.moves) == breach.timeline
   }
+}
+
+fn breaks_by(stage: Stage<Clumsy, Int, Int>, moves: [Move], obligation: Obligation) -> Size? {
+  var card = Scorecard.new(stage.contract)
+  card.judge(Scenario { name: "a replay", moves }, demand.play(stage, moves))
+  if card.verdict(obligation) is :failed(breach) { breach.at } else { none }
+}
+
+fn expect_no_needless_move(stage: Stage<Clumsy, Int, Int>) {
+  report = demand.check(stage, small)
+  for obligation in report.failures() {
+    :failed(breach) = report.verdict(obligation) else panic("it's listed as a failure")
+    for left_out in 0..breach.scenario.moves.size {
+      var moves = copy breach.scenario.moves
+      _ = moves.remove(left_out)
+      expect breaks_by(stage, moves, obligation) is not some(at) or at > breach.at
+    }
+  }
+}
+
+test "no move can be left out of a breach without putting it off" (
+  shape: Shape,
+  mistakes: Mistakes,
+) {
+  expect_no_needless_move(clumsy(shape, mistakes))
+}
+
+test "a breach that turns up while another is shortened is shortened too" {
+  shape = Shape {
+    capacity: 1,
+    refill_at: 1,
+    keeps_every: 1,
+    copies: 1,
+    limit: none,
+    delay: 0,
+    allowance: 0,
+    rejects_zero: false,
+    drains_before_error: true,
+    ends_on_demand: true,
+    ends_after_cancel: false,
+  }
+
+  expect_no_needless_move(clumsy(shape, [
+    Mistake { slip: :add_error, trigger: :cancel, skipped: 0 },
+    Mistake { slip: :add_item, trigger: :error, skipped: 0 },
+  ]))
 }
