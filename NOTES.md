@@ -24,6 +24,7 @@
 - A stage that keeps delivering reaches no deadline, so nothing is overdue while it does.
 - A stage that never ends is inconclusive, since its single ending is never exercised.
 - Each failed obligation shows one breach: the one that came earliest in its timeline. Its needless moves are left out, unless it has over 300, was found by comparing two runs, or the stage has crashed.
+- A run that's only tried in order to shorten a breach exercises nothing, and isn't a breach if it goes over a limit.
 - A request can't be negative. A stage that makes a negative one panics, and that's reported as a crash.
 - A source that answers an enormous request in a single step fails `no_crash`. It has to spread its items over ticks.
 - If the caller's task is canceled or passes its deadline, `check` and `play` fail with `Interrupted`.

@@ -156,7 +156,7 @@ fn Runner.shorten_breach(edit self, obligation: Obligation) {
       and at < breach.scenario.moves.size <= max_moves_to_shorten {
     var attempt = copy breach.scenario
     _ = attempt.moves.remove(at)
-    _ = @play(attempt)
+    _ = @probe(attempt)
     if @card.verdict(obligation) == :failed(breach) { at += 1 }
   }
 }

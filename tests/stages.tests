@@ -204,6 +204,17 @@ test "a scenario may rely on its cancel to stay within the limits" {
   expect demand.check(Buffer {}.stage(), options).outcome() == :passed
 }
 
+test "shortening a breach doesn't blame the stage for the limits that a cancel kept it within" {
+  flood = Scenario {
+    name: "a flood",
+    moves: [:cancel, :wait(1), :request(unbounded), :send(1 << 40)],
+  }
+
+  options = Options { ..quick, scenarios: [flood], limits: Limits { outputs: 1000 } }
+  expect demand.check(Buffer { fault: :keeps_source }.stage(), options).failures()
+    == [:releases_source]
+}
+
 fn panics_at_777(edit buffer: Buffer, input: Input<Int>, only_if_open: Bool) -> List<Output<Int>> {
   if input is :request(777) and not (only_if_open and buffer.is_done) { panic("777") }
   buffer.step(input)
