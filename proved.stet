@@ -4,6 +4,7 @@ import ./suite/obligations { Obligation }
 import ./suite/report { Report, Scenario }
 import ./suite/rules/safety { follows_ending, is_excess, is_too_late }
 import ./suite/scorecard { Scorecard }
+import ./suite/terms { deliveries }
 import ./suite/timeline { Event }
 
 // One bad timeline fails the stage, whatever its contract and whatever else is played.
@@ -43,13 +44,13 @@ pub fn judge_among_others(
 // A stage can't pass by never delivering anything.
 pub fn judge_all(contract: Contract, scenario: Scenario, timelines: [List<Event>]) -> Report {
   claim if result.outcome() == :passed {
-    any events in timelines { safety.deliveries(events) > 0 }
+    any events in timelines { deliveries(events) > 0 }
   }
 
   var card = Scorecard.new(contract)
   for at, events in timelines {
     invariant if card.was_kept(:within_demand) {
-      any earlier in timelines[..at] { safety.deliveries(earlier) > 0 }
+      any earlier in timelines[..at] { deliveries(earlier) > 0 }
     }
 
     card.judge(scenario, events)

@@ -81,7 +81,7 @@ pub fn long_draws(reach: Size) -> List<Comparison> {
   ending: List<Move> = [pause, :end(:complete), pause]
   control = repeated([:request(1), pause, :send(1)], reach) + [:request(1)] + ending
   [max(ample, reach + 1), unbounded].map(amount => {
-    moves = [Move.request(amount)] + trickle(reach) + ending
+    moves = [Move.request(amount)] + trickle(reach) + copy ending
     Comparison.new(:no_overflow, "a long draw on one request", moves, control)
   })
 }

@@ -1,4 +1,5 @@
 // The three things that no stage may ever do to its subscriber.
+import ../terms { deliveries, endings, is_open, requests, unmet_demand }
 import ../timeline { Event }
 import ./finding { Finding, kept_if }
 
@@ -8,12 +9,7 @@ must only panic explicitly
 // The stage never delivers more items than were requested. That's exercised once it has used up its
 // demand.
 pub fn within_demand(events: [Event]) -> Finding {
-  claim match result {
-    :broken(at, _) => at < events.size
-      and is_excess(events, at)
-      and every earlier in 0..at { not is_excess(events, earlier) }
-    :kept | :unexercised => every at in 0..events.size { not is_excess(events, at) }
-  }
+  claim result.is_exact(events.size, at => is_excess(events, at), uses_up_demand(events))
 
   // A stage that delivers nothing earns no credit.
   claim if result is :kept { deliveries(events) > 0 }
@@ -43,12 +39,11 @@ pub fn within_demand(events: [Event]) -> Finding {
 // After its completion or error, a stage may only cancel its source. That's exercised once it has
 // been given another input.
 pub fn single_ending(events: [Event]) -> Finding {
-  claim match result {
-    :broken(at, _) => at < events.size
-      and follows_ending(events, at)
-      and every earlier in 0..at { not follows_ending(events, earlier) }
-    :kept | :unexercised => every at in 0..events.size { not follows_ending(events, at) }
-  }
+  claim result.is_exact(
+    events.size,
+    at => follows_ending(events, at),
+    is_prodded_after_ending(events),
+  )
 
   // A subscriber that's told twice that its stream is over has always been wronged.
   claim if endings(events) > 1 { result is :broken(_, _) }
@@ -80,12 +75,11 @@ pub fn single_ending(events: [Event]) -> Finding {
 // After a cancel, a stage delivers at most `allowance` items, all of them requested before it.
 // That's exercised when a stage that does deliver is canceled with more demand than its allowance.
 pub fn stops_on_cancel(events: [Event], allowance: Size) -> Finding {
-  claim match result {
-    :broken(at, _) => at < events.size
-      and is_too_late(events, allowance, at)
-      and every earlier in 0..at { not is_too_late(events, allowance, earlier) }
-    :kept | :unexercised => every at in 0..events.size { not is_too_late(events, allowance, at) }
-  }
+  claim result.is_exact(
+    events.size,
+    at => is_too_late(events, allowance, at),
+    is_canceled_with_demand(events, allowance),
+  )
 
   claim if not events.has(:canceled) { result is :unexercised }
 
@@ -112,6 +106,8 @@ pub fn stops_on_cancel(events: [Event], allowance: Size) -> Finding {
 // A cancel is also exercised when the stage keeps back an item that would have been a breach had it
 // come. `control` is the timeline of the same moves without the cancel, so it begins the same way.
 pub fn keeps_back_item(events: [Event], control: [Event], allowance: Size) -> Bool {
+  claim result == keeps_back_late_item(events, control, allowance)
+
   // There's no credit for a cancel that made no difference, or that came after the ending.
   claim if result { deliveries(control) > deliveries(events) }
   claim if result {
@@ -144,14 +140,7 @@ fn demand_after(events: [Event]) -> i128 {
   demand
 }
 
-// The claims above are written in these terms, whose arithmetic has no limit.
-
-pub spec fn requests(events: [Event]) -> Int {
-  events.sum(event => if event is :requested(amount) { amount } else { 0 })
-}
-
-pub spec fn deliveries(events: [Event]) -> Int { events.count(event => event is :delivered(_)) }
-pub spec fn endings(events: [Event]) -> Int { events.count(event => event is :ended(_)) }
+// What breaks each rule.
 
 pub spec fn is_excess(events: [Event], at: Int) -> Bool {
   0 <= at < events.size and deliveries(events[..at + 1]) > requests(events[..at + 1])
@@ -169,4 +158,54 @@ pub spec fn is_too_late(events: [Event], allowance: Int, at: Int) -> Bool {
     and events[at] is :delivered(_)
     and deliveries(events[..at + 1])
       > min(deliveries(events[..cancel]) + allowance, requests(events[..cancel]))
+}
+
+// What exercises each rule.
+
+pub spec fn uses_up_demand(events: [Event]) -> Bool {
+  any at in 0..events.size {
+    events[at] is :delivered(_) and unmet_demand(events[..at + 1]) == 0
+  }
+}
+
+pub spec fn is_prodded_after_ending(events: [Event]) -> Bool {
+  any at in 0..events.size {
+    endings(events[..at]) > 0
+      and events[at] is :started
+        | :ticked(_)
+        | :requested(_)
+        | :canceled
+        | :received(_)
+        | :source_ended(_)
+  }
+}
+
+pub spec fn is_canceled_with_demand(events: [Event], allowance: Int) -> Bool {
+  cancel = events.find(:canceled) else return false
+  is_open(events[..cancel])
+    and unmet_demand(events[..cancel]) > allowance
+    and deliveries(events) > 0
+}
+
+// The cancel found the stream open, and the control has more items than it could have let through.
+pub spec fn keeps_back_late_item(events: [Event], control: [Event], allowance: Int) -> Bool {
+  cancel = events.find(:canceled) else return false
+  is_open(events[..cancel])
+    and deliveries(control) > deliveries(events)
+    and deliveries(control)
+      > min(deliveries(events[..cancel]) + allowance, requests(events[..cancel]))
+}
+
+// Had the stage gone on to deliver as many items as its control, the last would have been a breach.
+pub proof fn kept_back_item_is_too_late(
+  events: [Event],
+  control: [Event],
+  allowance: Size,
+  sequel: [Event],
+) {
+  require keeps_back_item(events, control, allowance)
+  require deliveries(events + sequel) == deliveries(control)
+    and sequel.last() is some(:delivered(_))
+
+  claim is_too_late(events + sequel, allowance, events.size + sequel.size - 1)
 }
