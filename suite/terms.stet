@@ -1,14 +1,46 @@
 // The words that claims use about a timeline. They share no code with the rules that they describe,
 // and their arithmetic has no limit.
-import ./timeline { Event }
+import ./contract { ZeroRequest }
+import ./timeline { Ending, Event, Standing }
 
 pub spec fn requests(events: [Event]) -> Int {
   events.sum(event => if event is :requested(amount) { amount } else { 0 })
 }
 
+pub spec fn source_requests(events: [Event]) -> Int {
+  events.sum(event => if event is :requested_source(amount) { amount } else { 0 })
+}
+
 pub spec fn deliveries(events: [Event]) -> Int { events.count(event => event is :delivered(_)) }
+pub spec fn arrivals(events: [Event]) -> Int { events.count(event => event is :received(_)) }
 pub spec fn endings(events: [Event]) -> Int { events.count(event => event is :ended(_)) }
 pub spec fn unmet_demand(events: [Event]) -> Int { requests(events) - deliveries(events) }
 
 // The subscriber is still listening.
 pub spec fn is_open(events: [Event]) -> Bool { endings(events) == 0 and not events.has(:canceled) }
+
+// The subscriber is still listening, and hasn't given the stage a reason to reject it.
+pub spec fn is_owed(events: [Event], zero_request: ZeroRequest) -> Bool {
+  is_open(events) and not (zero_request == :rejected and events.has(:requested(0)))
+}
+
+pub spec fn source_ending(events: [Event]) -> Ending? {
+  last = events.last() else return none
+  if last is :source_ended(ending) { ending } else { source_ending(events[..events.size - 1]) }
+}
+
+pub spec fn is_source_running(events: [Event]) -> Bool {
+  source_ending(events) is none and not events.has(:canceled_source)
+}
+
+// The running totals that the code keeps are right for these events.
+pub spec fn sums_up(standing: Standing, events: [Event]) -> Bool {
+  standing.demand == unmet_demand(events)
+    and standing.source_demand == source_requests(events) - arrivals(events)
+    and standing.has_delivered == (deliveries(events) > 0)
+    and standing.has_zero_request == events.has(:requested(0))
+    and standing.is_canceled == events.has(:canceled)
+    and standing.is_source_canceled == events.has(:canceled_source)
+    and (standing.ending is none) == (endings(events) == 0)
+    and standing.source_ending == source_ending(events)
+}

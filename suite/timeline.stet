@@ -1,4 +1,5 @@
 // The record of what passed between a stage and its two neighbors. Every verdict is drawn from it.
+import ./terms { sums_up }
 
 // A number of items that's requested at once.
 pub type Amount = Int where it >= 0
@@ -39,8 +40,20 @@ pub data Standing {
 }
 
 pub fn Standing.after(events: [Event]) -> Standing {
+  claim sums_up(result, events)
+
+  // Neither side's demand can overflow.
+  claim never panics
+
   var standing = Standing {}
-  for event in events { standing.apply(event) }
+  for at, event in events {
+    invariant sums_up(standing, events[..at])
+    invariant -at <= standing.demand <= at * Int.max_value()
+    invariant -at <= standing.source_demand <= at * Int.max_value()
+
+    standing.apply(event)
+  }
+
   standing
 }
 
