@@ -1,38 +1,109 @@
 // The rules that follow the source's items through a stage, by their numbers.
 import ../contract { ZeroRequest, is_stream_owed }
+import ../terms { deliveries, endings, is_owed, source_ending }
 import ../timeline { Event, Standing }
 import ./finding { Finding, kept_if }
 
 pub fn in_order(events: [Event]) -> Finding {
-  var latest: Int? = none, is_exercised = false
-  for (at, number) in delivered_numbers(events) {
-    if latest is some(previous) {
-      if number < previous {
-        return :broken(at, "delivered item {number} after item {previous}")
-      }
+  claim result.is_exact(
+    events.size,
+    at => is_out_of_order(events, at),
+    delivers_two_numbers(events),
+  )
 
-      if number > previous { is_exercised = true }
+  var latest: Int? = none, is_exercised = false
+  for at, event in events {
+    invariant every earlier in 0..at { not is_out_of_order(events, earlier) }
+    invariant if latest is some(top) { is_delivered(events[..at], top) }
+    invariant every earlier in 0..at {
+      every number in origins(events[earlier]) {
+        latest is some(top) and number <= top and (is_exercised or number == top)
+      }
     }
 
-    latest = number
+    invariant if is_exercised { delivers_two_numbers(events) }
+
+    :delivered(numbers) = event else continue
+    for index, number in numbers {
+      invariant every i in 0..index {
+        every j in 0..i { numbers[j] <= numbers[i] }
+      }
+
+      invariant every i in 0..index {
+        every earlier in 0..at {
+          every other in origins(events[earlier]) { other <= numbers[i] }
+        }
+      }
+
+      invariant if latest is some(top) {
+        is_delivered(events[..at], top) or numbers[..index].has(top)
+      }
+
+      invariant every earlier in 0..at {
+        every other in origins(events[earlier]) {
+          latest is some(top) and other <= top and (is_exercised or other == top)
+        }
+      }
+
+      invariant every i in 0..index {
+        latest is some(top) and numbers[i] <= top and (is_exercised or numbers[i] == top)
+      }
+
+      invariant if is_exercised { delivers_two_numbers(events) }
+
+      prove is_delivered(events, number)
+      if latest is some(previous) {
+        prove is_delivered(events, previous)
+        if number < previous {
+          return :broken(at, "delivered item {number} after item {previous}")
+        }
+
+        if number > previous { is_exercised = true }
+      }
+
+      latest = number
+    }
   }
 
   kept_if(is_exercised)
 }
 
 pub fn no_duplicates(events: [Event]) -> Finding {
+  claim result.is_exact(events.size, at => is_duplicate(events, at), delivers_a_number(events))
+
   var seen = Set<Int>()
-  for (at, number) in delivered_numbers(events) {
-    if seen.has(number) { return :broken(at, "delivered item {number} again") }
-    seen.add(number)
+  for at, event in events {
+    invariant every earlier in 0..at { not is_duplicate(events, earlier) }
+    invariant every number: Int { seen.has(number) == is_delivered(events[..at], number) }
+    invariant (seen.size > 0) == delivers_a_number(events[..at])
+
+    :delivered(numbers) = event else continue
+    for index, number in numbers {
+      invariant every i in 0..index {
+        not is_delivered(events[..at], numbers[i]) and not numbers[..i].has(numbers[i])
+      }
+
+      invariant every other: Int {
+        seen.has(other) == (is_delivered(events[..at], other) or numbers[..index].has(other))
+      }
+
+      invariant (seen.size > 0) == (delivers_a_number(events[..at]) or index > 0)
+
+      if seen.has(number) { return :broken(at, "delivered item {number} again") }
+      seen.add(number)
+    }
   }
 
   kept_if(seen.size > 0)
 }
 
 pub fn no_invention(events: [Event]) -> Finding {
+  claim result.is_exact(events.size, at => is_invented(events, at), deliveries(events) > 0)
+
   var received = Set<Int>(), is_exercised = false
   for at, event in events {
+    invariant every number: Int { received.has(number) == events[..at].has(:received(number)) }
+
     if event is :received(number) { received.add(number) }
     if event is :delivered(numbers) {
       if numbers.is_empty() or not numbers.all(number => received.has(number)) {
@@ -49,6 +120,12 @@ pub fn no_invention(events: [Event]) -> Finding {
 // Unless the source fails or the subscriber gives up, the stream ends only once the source has
 // completed and all of its items have been delivered.
 pub fn no_loss(events: [Event], zero_request: ZeroRequest) -> Finding {
+  claim result.is_exact(
+    events.size,
+    at => ends_short(events, zero_request, at),
+    ends_after_items(events, zero_request),
+  )
+
   end = events.find_where(event => event is :ended(_)) else return :unexercised
   standing = Standing.after(events[..end])
   if not is_stream_owed(standing, zero_request) or standing.source_ending == :error {
@@ -98,18 +175,103 @@ fn is_output(event: Event) -> Bool {
   event is :delivered(_) | :ended(_) | :requested_source(_) | :canceled_source
 }
 
-// Each number that reached the subscriber, after the position of the event that carried it.
-fn delivered_numbers(events: [Event]) -> List<(Size, Int)> {
-  var found = List<(Size, Int)>()
+// Maps each number that reached the subscriber to the position where it last did.
+fn last_deliveries(events: [Event]) -> Map<Int, Size> {
+  claim every number: Int { result.has(number) == is_delivered(events, number) }
+  claim every number, at in result { at < events.size and origins(events[at]).has(number) }
+  claim every at in 0..events.size {
+    every number in origins(events[at]) { result.get(number) is some(last) and last >= at }
+  }
+
+  var found = Map<Int, Size>()
   for at, event in events {
+    invariant every number, last in found { last < at and origins(events[last]).has(number) }
+    invariant every earlier in 0..at {
+      every number in origins(events[earlier]) {
+        found.get(number) is some(last) and last >= earlier
+      }
+    }
+
     :delivered(numbers) = event else continue
-    for number in numbers { found.push((at, number)) }
+    for index, number in numbers {
+      invariant every other, last in found { last <= at and origins(events[last]).has(other) }
+      invariant every earlier in 0..at {
+        every other in origins(events[earlier]) {
+          found.get(other) is some(last) and last >= earlier
+        }
+      }
+
+      invariant every other in numbers[..index] { found.get(other) == at }
+
+      found[number] = at
+    }
   }
 
   found
 }
 
-// Maps each number that reached the subscriber to the position where it last did.
-fn last_deliveries(events: [Event]) -> Map<Int, Size> {
-  Map.of(delivered_numbers(events), ((at, number)) => (number, at))
+// What breaks each rule.
+
+pub spec fn is_out_of_order(events: [Event], at: Int) -> Bool {
+  0 <= at < events.size and any index, number in origins(events[at]) {
+    (any other in origins(events[at])[..index] { other > number }) or any earlier in 0..at {
+      any other in origins(events[earlier]) { other > number }
+    }
+  }
+}
+
+pub spec fn is_duplicate(events: [Event], at: Int) -> Bool {
+  0 <= at < events.size and any index, number in origins(events[at]) {
+    is_delivered(events[..at], number) or origins(events[at])[..index].has(number)
+  }
+}
+
+pub spec fn is_invented(events: [Event], at: Int) -> Bool {
+  0 <= at < events.size
+    and events[at] is :delivered(numbers)
+    and (numbers.size == 0 or any number in numbers { not events[..at].has(:received(number)) })
+}
+
+pub spec fn ends_short(events: [Event], zero_request: ZeroRequest, at: Int) -> Bool {
+  ends_unexcused(events, zero_request, at)
+    and (source_ending(events[..at]) is none or any event in events[..at] {
+      event is :received(number) and not is_delivered(events[..at], number)
+    })
+}
+
+// What exercises each rule.
+
+pub spec fn delivers_two_numbers(events: [Event]) -> Bool {
+  any one: Int {
+    any other: Int {
+      one < other and is_delivered(events, one) and is_delivered(events, other)
+    }
+  }
+}
+
+pub spec fn delivers_a_number(events: [Event]) -> Bool {
+  any event in events { origins(event).size > 0 }
+}
+
+pub spec fn ends_after_items(events: [Event], zero_request: ZeroRequest) -> Bool {
+  any at in 0..events.size {
+    ends_unexcused(events, zero_request, at) and deliveries(events[..at]) > 0
+  }
+}
+
+// The words that those use.
+
+spec fn origins(event: Event) -> [Int] {
+  if event is :delivered(numbers) { numbers } else { [] }
+}
+
+spec fn is_delivered(events: [Event], number: Int) -> Bool {
+  any at in 0..events.size { origins(events[at]).has(number) }
+}
+
+spec fn ends_unexcused(events: [Event], zero_request: ZeroRequest, at: Int) -> Bool {
+  0 <= at < events.size
+    and events[at] is :ended(_)
+    and is_owed(events[..at], zero_request)
+    and source_ending(events[..at]) != :error
 }
