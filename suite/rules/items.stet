@@ -1,6 +1,6 @@
 // The rules that follow the source's items through a stage, by their numbers.
 import ../contract { ZeroRequest, is_stream_owed }
-import ../terms { deliveries, endings, is_owed, source_ending }
+import ../terms { arrivals, deliveries, endings, is_owed, source_ending }
 import ../timeline { Event, Standing }
 import ./finding { Finding, kept_if }
 
@@ -146,9 +146,32 @@ pub fn no_loss(events: [Event], zero_request: ZeroRequest) -> Finding {
 // Between two steps, the stage holds at most `size` items. From outside, an item that's held looks
 // like one that was dropped, so an item only counts as held if it's delivered later.
 pub fn within_buffer(events: [Event], size: Size) -> Finding {
+  claim result.is_exact(
+    events.size,
+    at => overfills(events, size, at),
+    presses_buffer(events, size),
+  )
+
   leaves_at = last_deliveries(events)
   var held = Set<Int>(), received = 0, latest_arrival: Size = 0, was_full = false
   for at, event in events {
+    invariant every number: Int { held.has(number) == is_held(events, at, number) }
+    invariant received == arrivals(events[..at])
+    invariant if received > 0 {
+      latest_arrival < at
+        and events[latest_arrival] is :received(_)
+        and every later in latest_arrival + 1..at { events[later] is not :received(_) }
+    }
+
+    invariant every pause in 0..at {
+      if is_between_steps(events, pause) { held_count(events, pause) <= size }
+    }
+
+    invariant was_full == any pause in 0..at {
+      size > 0 and is_between_steps(events, pause) and held_count(events, pause) == size
+    }
+
+    proof counts_held(held, events, at)
     if held.size > size and not is_output(event) {
       return :broken(latest_arrival, "held {held.size} for later, with a buffer of {size}")
     }
@@ -162,7 +185,13 @@ pub fn within_buffer(events: [Event], size: Size) -> Finding {
     }
 
     if event is :delivered(numbers) {
-      for number in numbers {
+      for index, number in numbers {
+        invariant every other: Int {
+          held.has(other)
+            == (is_held(events, at, other)
+              and not (numbers[..index].has(other) and leaves_at.get(other) == at))
+        }
+
         if leaves_at.get(number) == at { _ = held.swap_remove(number) }
       }
     }
@@ -239,6 +268,15 @@ pub spec fn ends_short(events: [Event], zero_request: ZeroRequest, at: Int) -> B
     })
 }
 
+// The item that arrives at `at` is the last before a moment when the stage holds too many.
+pub spec fn overfills(events: [Event], size: Int, at: Int) -> Bool {
+  0 <= at < events.size and events[at] is :received(_) and any pause in at + 1..events.size {
+    is_between_steps(events, pause)
+      and held_count(events, pause) > size
+      and every later in at + 1..pause { events[later] is not :received(_) }
+  }
+}
+
 // What exercises each rule.
 
 pub spec fn delivers_two_numbers(events: [Event]) -> Bool {
@@ -259,6 +297,12 @@ pub spec fn ends_after_items(events: [Event], zero_request: ZeroRequest) -> Bool
   }
 }
 
+pub spec fn presses_buffer(events: [Event], size: Int) -> Bool {
+  (arrivals(events) > size and delivers_a_number(events)) or any pause in 0..events.size {
+    size > 0 and is_between_steps(events, pause) and held_count(events, pause) == size
+  }
+}
+
 // The words that those use.
 
 spec fn origins(event: Event) -> [Int] {
@@ -274,4 +318,42 @@ spec fn ends_unexcused(events: [Event], zero_request: ZeroRequest, at: Int) -> B
     and events[at] is :ended(_)
     and is_owed(events[..at], zero_request)
     and source_ending(events[..at]) != :error
+}
+
+// The stage's last step is over, just before the event at `at`.
+spec fn is_between_steps(events: [Event], at: Int) -> Bool {
+  0 <= at < events.size
+    and events[at] is not :delivered(_) | :ended(_) | :requested_source(_) | :canceled_source
+}
+
+// The item has arrived before `at`, and is still to be delivered.
+spec fn is_held(events: [Event], at: Int, number: Int) -> Bool {
+  0 <= at <= events.size
+    and events[..at].has(:received(number))
+    and any later in at..events.size { origins(events[later]).has(number) }
+}
+
+spec fn held_count(events: [Event], at: Int) -> Int { held_among(events, at, at).size }
+
+// The numbers that are held at `at`, of those that arrived among the first `count` events.
+spec fn held_among(events: [Event], at: Int, count: Int) -> [Int] {
+  claim result.all_distinct(number => number)
+  claim every number in result { is_held(events, at, number) }
+  claim every earlier in 0..min(count, events.size) {
+    if events[earlier] is :received(number) and is_held(events, at, number) { result.has(number) }
+  }
+
+  if count <= 0 { return [] }
+  before = held_among(events, at, count - 1)
+  some(:received(number)) = events.get(count - 1) else return before
+  if is_held(events, at, number) and not before.has(number) { before + [number] } else { before }
+}
+
+proof fn counts_held(held: Set<Int>, events: [Event], at: Int) {
+  require every number: Int { held.has(number) == is_held(events, at, number) }
+
+  claim held.size == held_count(events, at)
+
+  pigeonhole(held.keys(), number => number, held_among(events, at, at))
+  pigeonhole(held_among(events, at, at), number => number, held.keys())
 }
