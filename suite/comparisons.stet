@@ -9,6 +9,7 @@ import ./rules/items
 import ./rules/liveness
 import ./rules/safety
 import ./scenarios { pause, repeated }
+import ./terms { arrivals, deliveries, has_crashed, stage_ending }
 import ./timeline { Amount, Ending, Event, Standing, unbounded }
 
 // More items than a scenario can use, though several such requests still add up within 32 bits.
@@ -30,7 +31,14 @@ const enormous_requests: List<List<Amount>> = [
   [unbounded - 1, unbounded - 1, 5],
 ]
 
-pub data Comparison { obligation: Obligation, scenario: Scenario, control: Scenario }
+pub type Comparison {
+  pub readonly obligation: Obligation,
+  pub readonly scenario: Scenario,
+  pub readonly control: Scenario,
+}
+  claim is_control_for(@obligation, @scenario.moves, @control.moves)
+
+pub data LongDraw { scenario: Scenario, control: Scenario }
 
 pub fn all(length: Size, zero_request: ZeroRequest) -> List<Comparison> {
   var comparisons = List<Comparison>()
@@ -50,8 +58,10 @@ pub fn all(length: Size, zero_request: ZeroRequest) -> List<Comparison> {
 fn trickle(items: Size) -> List<Move> { repeated([pause, :send(1)], items) }
 
 fn with_zeros(between: [Move], rest: [Move]) -> Comparison {
-  var moves = List<Move>()
-  for amount in [0, 1, 0, ample, 0] {
+  var moves: List<Move> = [:request(0)] + between
+  for amount in [1, 0, ample, 0] {
+    invariant moves.has(:request(0))
+
     moves.push(:request(amount))
     moves.extend(between)
   }
@@ -62,8 +72,14 @@ fn with_zeros(between: [Move], rest: [Move]) -> Comparison {
 }
 
 fn with_enormous(amounts: [Amount], between: [Move], rest: [Move]) -> Comparison {
+  require amounts.any(amount => amount > ample)
+
   var moves = List<Move>(), control = List<Move>(), is_enormous = false
-  for amount in amounts {
+  for at, amount in amounts {
+    invariant if is_enormous { has_enormous_request(moves) }
+    invariant if any earlier in amounts[..at] { earlier > ample } { is_enormous }
+    invariant differs_only_in_ample_requests(moves, control)
+
     if amount > ample { is_enormous = true }
     moves.push(:request(amount))
     moves.extend(between)
@@ -77,24 +93,35 @@ fn with_enormous(amounts: [Amount], between: [Move], rest: [Move]) -> Comparison
 // A count that's capped doesn't wrap around, so it only shows once that many items have gone by.
 // These draw on one large request for `reach` items, where the control requests each item by
 // itself. A stage may have a separate path for an unbounded request.
-pub fn long_draws(reach: Size) -> List<Comparison> {
+pub fn long_draws(reach: Size) -> List<LongDraw> {
   ending: List<Move> = [pause, :end(:complete), pause]
   control = repeated([:request(1), pause, :send(1)], reach) + [:request(1)] + ending
   [max(ample, reach + 1), unbounded].map(amount => {
     moves = [Move.request(amount)] + trickle(reach) + copy ending
-    Comparison.new(:no_overflow, "a long draw on one request", moves, control)
+    LongDraw {
+      scenario: Scenario { name: "a long draw on one request", moves },
+      control: Scenario { name: "the control for a long draw on one request", moves: control },
+    }
   })
 }
 
 // The first sign that a stage has lost count of its demand. Each is a breach by itself, since a
 // long draw's control is requested at another pace, and so may fairly deliver other items.
 pub fn shortfall(events: [Event], contract: Contract) -> Finding {
+  claim if result is :broken(at, _) {
+    falls_short(events, contract, at)
+  } else {
+    every at in 0..events.size { not falls_short(events, contract, at) }
+  }
+
   stall = liveness.no_stall(events)
   if stall is :broken(_, _) or not contract.promises.no_loss { return stall }
   items.no_loss(events, contract.zero_request)
 }
 
 fn Comparison.new(obligation: Obligation, name: Str, moves: [Move], control: [Move]) -> Comparison {
+  proved require is_control_for(obligation, moves, control)
+
   Comparison {
     obligation,
     scenario: Scenario { name, moves },
@@ -107,6 +134,15 @@ fn Comparison.new(obligation: Obligation, name: Str, moves: [Move], control: [Mo
 pub fn compare(events: [Event], control: [Event]) -> Finding {
   require not events.is_empty()
 
+  claim result.is_exact(
+    events.size,
+    at => at == events.size - 1 and departs(events, control),
+    keeps_pace(events, control),
+  )
+
+  // A stage that does just what it does in the control, and survives, is never blamed.
+  claim if events == control and not has_crashed(events) { result is not :broken(_, _) }
+
   actual = summarize(events)
   expected = summarize(control)
   agrees = match (actual, expected) {
@@ -115,7 +151,8 @@ pub fn compare(events: [Event], control: [Event]) -> Finding {
       one.delivered == other.delivered
     }
     (:crashed, _) => false
-    (_, :stalled | :overdelivered) => return :unexercised  // The fault is somewhere else.
+    // The fault is somewhere else.
+    (_, :stalled | :overdelivered | :crashed) => return :unexercised
     (:still_flowing, _) | (:settled(_), :still_flowing) => true
     else => false
   }
@@ -153,3 +190,56 @@ Summary is Shown {
     }
   }
 }
+
+// The scenario has the odd requests that the obligation is about, and the control only differs
+// there.
+pub spec fn is_control_for(obligation: Obligation, moves: [Move], control: [Move]) -> Bool {
+  match obligation {
+    :zero_request => moves.has(:request(0)) and control == moves.filter(move => move != :request(0))
+    :no_overflow => has_enormous_request(moves) and differs_only_in_ample_requests(moves, control)
+    else => false
+  }
+}
+
+pub spec fn departs(events: [Event], control: [Event]) -> Bool {
+  has_crashed(events)
+    or (is_steady(control) and not is_steady(events))
+    or (is_settled(events)
+      and is_settled(control)
+      and (stage_ending(events) != stage_ending(control)
+        or (arrivals(events) == arrivals(control) and deliveries(events) != deliveries(control))))
+}
+
+pub spec fn keeps_pace(events: [Event], control: [Event]) -> Bool {
+  is_steady(events)
+    and is_steady(control)
+    and deliveries(events) > 0
+    and if is_settled(events) and is_settled(control) {
+      stage_ending(events) == stage_ending(control)
+        and arrivals(events) == arrivals(control)
+        and deliveries(events) == deliveries(control)
+    }
+}
+
+pub spec fn falls_short(events: [Event], contract: Contract, at: Int) -> Bool {
+  liveness.stalls(events, at)
+    or (contract.promises.no_loss and items.ends_short(events, contract.zero_request, at))
+}
+
+spec fn has_enormous_request(moves: [Move]) -> Bool {
+  any move in moves { move is :request(amount) and amount > ample }
+}
+
+spec fn differs_only_in_ample_requests(moves: [Move], control: [Move]) -> Bool {
+  moves.size == control.size and every at, move in moves {
+    control[at] == move or (move is :request(_) and control[at] == :request(ample))
+  }
+}
+
+spec fn is_steady(events: [Event]) -> Bool {
+  not has_crashed(events) and every at in 0..events.size {
+    not safety.is_excess(events, at) and not liveness.stalls(events, at)
+  }
+}
+
+spec fn is_settled(events: [Event]) -> Bool { is_steady(events) and events.last() == :deadline }

@@ -23,8 +23,29 @@ test "runs that took different input can't be compared by their counts" {
 
 test "a control that's faulty itself shows nothing" {
   expect compare(control, [item, item] + completion) == :unexercised
+  expect compare(control, begun + [:crashed(:panicked)]) == :unexercised
 }
 
 test "two runs that deliver nothing show nothing" {
   expect compare([:deadline], [:deadline]) == :unexercised
+}
+
+fn total_requested(moves: [Move]) -> i128 {
+  var total: i128 = 0
+  for move in moves {
+    if move is :request(amount) { total += amount }
+  }
+
+  total
+}
+
+test "the enormous requests land on each total that wraps, and their controls fit in 31 bits" {
+  pairs = all(5, :rejected)
+  for bits in [31, 32, 63, 64] {
+    expect pairs.any(pair => total_requested(pair.scenario.moves) == i128(1) << bits)
+  }
+
+  for pair in pairs {
+    expect total_requested(pair.control.moves) < 1 << 31 <= total_requested(pair.scenario.moves)
+  }
 }

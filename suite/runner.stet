@@ -1,5 +1,5 @@
 // Plays every scenario against a stage, and scores the timelines.
-import ./comparisons { Comparison }
+import ./comparisons { Comparison, LongDraw }
 import ./contract { Contract }
 import ./driver { Limits }
 import ./obligations { Obligation }
@@ -124,14 +124,14 @@ fn Runner.probe(edit self, scenario: Scenario) -> List<Event>? {
 }
 
 // Overflow is blamed if the stage falls short on one large request, and keeps up with small ones.
-fn Runner.check_cap(edit self, pair: Comparison) {
+fn Runner.check_cap(edit self, pair: LongDraw) {
   events = @probe(pair.scenario) else return
   :broken(at, reason) = comparisons.shortfall(events, @stage.contract) else return
   control = @probe(pair.control) else return
   if control.last() is some(:crashed(_)) { return }
   if comparisons.shortfall(control, @stage.contract) is :broken(_, _) { return }
   finding = Finding.broken(at, "{reason}, but kept up when each item was requested by itself")
-  @card.note(pair.obligation, finding, pair.scenario, events)
+  @card.note(:no_overflow, finding, pair.scenario, events)
 }
 
 fn Runner.compare(edit self, pair: Comparison) {

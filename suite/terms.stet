@@ -24,6 +24,16 @@ pub spec fn is_owed(events: [Event], zero_request: ZeroRequest) -> Bool {
   is_open(events) and not (zero_request == :rejected and events.has(:requested(0)))
 }
 
+// The stage's first ending is the one that stands.
+pub spec fn stage_ending(events: [Event]) -> Ending? {
+  claim (result is none) == (endings(events) == 0)
+
+  last = events.last() else return none
+  stage_ending(events[..events.size - 1]) else if last is :ended(ending) { ending } else { none }
+}
+
+pub spec fn has_crashed(events: [Event]) -> Bool { events.last() is some(:crashed(_)) }
+
 pub spec fn source_ending(events: [Event]) -> Ending? {
   last = events.last() else return none
   if last is :source_ended(ending) { ending } else { source_ending(events[..events.size - 1]) }
@@ -41,6 +51,6 @@ pub spec fn sums_up(standing: Standing, events: [Event]) -> Bool {
     and standing.has_zero_request == events.has(:requested(0))
     and standing.is_canceled == events.has(:canceled)
     and standing.is_source_canceled == events.has(:canceled_source)
-    and (standing.ending is none) == (endings(events) == 0)
+    and standing.ending == stage_ending(events)
     and standing.source_ending == source_ending(events)
 }
