@@ -4,6 +4,7 @@ import ./rules/finding { Finding, kept_if }
 import ./rules/items
 import ./rules/liveness
 import ./rules/safety
+import ./terms { deliveries, has_crashed }
 import ./timeline { Event }
 
 pub table Obligation  | description: Str {
@@ -25,6 +26,9 @@ pub table Obligation  | description: Str {
 }
 
 pub fn Obligation.applies(self, contract: Contract) -> Bool {
+  // No contract gets a stage out of these.
+  claim if self is :within_demand | :no_overflow | :single_ending | :stops_on_cancel { result }
+
   match self {
     :within_demand | :no_overflow | :zero_request | :single_ending | :stops_on_cancel => true
     :no_stall | :no_crash => true
@@ -41,6 +45,12 @@ pub fn Obligation.applies(self, contract: Contract) -> Bool {
 
 // Says what one timeline shows. Overflow and an ignored zero only show when two are compared.
 internal fn Obligation.judge(self, contract: Contract, events: [Event]) -> Finding {
+  claim result.is_exact(
+    events.size,
+    at => @is_broken_at(contract, events, at),
+    @is_exercised_by(contract, events),
+  )
+
   match self {
     :within_demand => safety.within_demand(events)
     :zero_request if contract.zero_request == :rejected => liveness.rejects_zero(events)
@@ -68,4 +78,54 @@ fn no_crash(events: [Event]) -> Finding {
     :out_of_memory => "used more than `limits.memory_bytes`"
     :flooded => "sent more than `limits.outputs`"
   })
+}
+
+// The event at `at` breaks the obligation, with no need for a second timeline to show it.
+pub spec fn Obligation.is_broken_at(self, contract: Contract, events: [Event], at: Int) -> Bool {
+  opaque
+  zero = contract.zero_request
+  0 <= at < events.size and match self {
+    :within_demand => safety.is_excess(events, at)
+    :no_overflow => false
+    :zero_request => zero == :rejected and liveness.overlooks_zero(events, at)
+    :single_ending => safety.follows_ending(events, at)
+    :stops_on_cancel => safety.is_too_late(events, contract.cancel_allowance, at)
+    :no_stall => liveness.stalls(events, at)
+    :no_crash => at == events.size - 1 and has_crashed(events)
+    :within_buffer => contract.buffer_size is some(size) and items.overfills(events, size, at)
+    :in_order => items.is_out_of_order(events, at)
+    :no_duplicates => items.is_duplicate(events, at)
+    :no_loss => items.ends_short(events, zero, at)
+    :no_invention => items.is_invented(events, at)
+    :forwards_completion => liveness.withholds_ending(events, :complete, zero, at)
+    :forwards_errors => liveness.withholds_ending(events, :error, zero, at)
+    :releases_source => liveness.abandons_source(events, at)
+  }
+}
+
+pub spec fn Obligation.is_broken_by(self, contract: Contract, events: [Event]) -> Bool {
+  any at in 0..events.size { @is_broken_at(contract, events, at) }
+}
+
+// The timeline puts the obligation to the test, with no need for a second one to show it.
+pub spec fn Obligation.is_exercised_by(self, contract: Contract, events: [Event]) -> Bool {
+  opaque
+  zero = contract.zero_request
+  match self {
+    :within_demand => safety.uses_up_demand(events)
+    :no_overflow => false
+    :zero_request => zero == :rejected and liveness.answers_zero(events)
+    :single_ending => safety.is_prodded_after_ending(events)
+    :stops_on_cancel => safety.is_canceled_with_demand(events, contract.cancel_allowance)
+    :no_stall => liveness.waits_after_delivery(events)
+    :no_crash => events.size > 0
+    :within_buffer => contract.buffer_size is some(size) and items.presses_buffer(events, size)
+    :in_order => items.delivers_two_numbers(events)
+    :no_duplicates => items.delivers_a_number(events)
+    :no_loss => items.ends_after_items(events, zero)
+    :no_invention => deliveries(events) > 0
+    :forwards_completion => liveness.passes_ending_on(events, :complete, zero)
+    :forwards_errors => liveness.passes_ending_on(events, :error, zero)
+    :releases_source => liveness.lets_source_go(events)
+  }
 }

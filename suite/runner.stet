@@ -114,12 +114,7 @@ fn Runner.check_cancel(edit self, scenario: Scenario, events: [Event]) {
 fn Runner.probe(edit self, scenario: Scenario) -> List<Event>? {
   if @card.was_broken(:no_crash) { return none }
   events = driver.play(@stage, scenario.moves, @limits)
-  for obligation in Obligation.all {
-    if obligation == :no_crash and events.last() != :crashed(:panicked) { continue }
-    finding = obligation.judge(@stage.contract, events)
-    if finding is :broken(_, _) { @card.note(obligation, finding, scenario, events) }
-  }
-
+  @card.judge_breaches(scenario, events)
   events
 }
 

@@ -31,21 +31,40 @@ pub fn Scorecard.was_broken(self, obligation: Obligation) -> Bool {
 // Judges a timeline against every obligation.
 pub fn Scorecard.judge(edit self, scenario: Scenario, events: [Event]) {
   claim @contract == old @contract
+  claim every obligation: Obligation { has_judged(old self, self, obligation, scenario, events) }
+
+  for at, obligation in Obligation.all {
+    invariant every other: Obligation {
+      if Int(other) < at {
+        has_judged(old self, self, other, scenario, events)
+      } else {
+        is_untouched(old self, self, other)
+      }
+    }
+
+    @note(obligation, obligation.judge(@contract, events), scenario, events)
+  }
+}
+
+// Notes only a timeline's breaches, and of the ways to crash, only a panic.
+pub fn Scorecard.judge_breaches(edit self, scenario: Scenario, events: [Event]) {
+  claim @contract == old @contract
   claim every obligation: Obligation {
-    has_noted(old self, self, obligation, obligation.judge(@contract, events))
+    has_judged_breaches(old self, self, obligation, scenario, events)
   }
 
   for at, obligation in Obligation.all {
     invariant every other: Obligation {
-      has_noted(
-        old self,
-        self,
-        other,
-        if Int(other) < at { other.judge(@contract, events) } else { :unexercised },
-      )
+      if Int(other) < at {
+        has_judged_breaches(old self, self, other, scenario, events)
+      } else {
+        is_untouched(old self, self, other)
+      }
     }
 
-    @note(obligation, obligation.judge(@contract, events), scenario, events)
+    if obligation == :no_crash and events.last() != :crashed(:panicked) { continue }
+    finding = obligation.judge(@contract, events)
+    if finding is :broken(_, _) { @note(obligation, finding, scenario, events) }
   }
 }
 
@@ -58,8 +77,14 @@ pub fn Scorecard.note(
   events: [Event],
 ) {
   claim @contract == old @contract
-  claim every other: Obligation {
-    has_noted(old self, self, other, if other == obligation { finding } else { :unexercised })
+  claim every other: Obligation { other == obligation or is_untouched(old self, self, other) }
+  claim @was_kept(obligation) == ((old self).was_kept(obligation) or finding is :kept)
+  claim @was_broken(obligation) == ((old self).was_broken(obligation) or finding is :broken(_, _))
+  claim if new_breach(old self, self, obligation) is some(breach) {
+    finding is :broken(at, _)
+      and breach.at == at
+      and breach.scenario == scenario
+      and breach.timeline == events
   }
 
   edit tally = @tallies[Int(obligation)]
@@ -94,6 +119,10 @@ pub fn Scorecard.report(self) -> Report {
     }
   }
 
+  claim every obligation: Obligation {
+    if result.verdict(obligation) is :failed(breach) { @breach(obligation) == breach }
+  }
+
   claim (result.outcome() == :passed) == every obligation: Obligation {
     if obligation.applies(@contract) { @was_kept(obligation) and not @was_broken(obligation) }
   }
@@ -109,13 +138,68 @@ pub fn Scorecard.verdict(self, obligation: Obligation) -> Verdict {
   if tally.times_kept == 0 { :unexercised } else { :passed(tally.times_kept) }
 }
 
-// Nothing was forgotten about the obligation, and nothing but this finding was added.
-pub spec fn has_noted(
+pub spec fn Scorecard.breach(self, obligation: Obligation) -> Breach? {
+  @tallies[Int(obligation)].breach
+}
+
+// The obligation's breach, unless it was already there.
+pub spec fn new_breach(before: Scorecard, after: Scorecard, obligation: Obligation) -> Breach? {
+  if after.breach(obligation) == before.breach(obligation) {
+    none
+  } else {
+    after.breach(obligation)
+  }
+}
+
+// The breach is one of the obligation, whatever the scenario was played for.
+pub spec fn always_counts(obligation: Obligation, contract: Contract, events: [Event]) -> Bool {
+  obligation.is_broken_by(contract, events)
+    and (obligation != :no_crash or events.last() == :crashed(:panicked))
+}
+
+spec fn is_untouched(before: Scorecard, after: Scorecard, obligation: Obligation) -> Bool {
+  after.was_kept(obligation) == before.was_kept(obligation)
+    and after.breach(obligation) == before.breach(obligation)
+}
+
+spec fn has_judged(
   before: Scorecard,
   after: Scorecard,
   obligation: Obligation,
-  finding: Finding,
+  scenario: Scenario,
+  events: [Event],
 ) -> Bool {
-  after.was_kept(obligation) == (before.was_kept(obligation) or finding is :kept)
-    and after.was_broken(obligation) == (before.was_broken(obligation) or finding is :broken(_, _))
+  is_broken = obligation.is_broken_by(before.contract, events)
+  is_kept = not is_broken and obligation.is_exercised_by(before.contract, events)
+  after.was_kept(obligation) == (before.was_kept(obligation) or is_kept)
+    and after.was_broken(obligation) == (before.was_broken(obligation) or is_broken)
+    and blames_only(before, after, obligation, scenario, events)
+}
+
+spec fn has_judged_breaches(
+  before: Scorecard,
+  after: Scorecard,
+  obligation: Obligation,
+  scenario: Scenario,
+  events: [Event],
+) -> Bool {
+  after.was_kept(obligation) == before.was_kept(obligation)
+    and after.was_broken(obligation)
+      == (before.was_broken(obligation) or always_counts(obligation, before.contract, events))
+    and blames_only(before, after, obligation, scenario, events)
+}
+
+// Any new breach has this scenario and timeline, and points at an event that breaks the obligation.
+spec fn blames_only(
+  before: Scorecard,
+  after: Scorecard,
+  obligation: Obligation,
+  scenario: Scenario,
+  events: [Event],
+) -> Bool {
+  if new_breach(before, after, obligation) is some(breach) {
+    breach.scenario == scenario
+      and breach.timeline == events
+      and obligation.is_broken_at(before.contract, events, breach.at)
+  }
 }
