@@ -8,11 +8,15 @@ pub module
 import ./suite/contract as contracts
 import ./suite/drawing
 import ./suite/driver
+import ./suite/evidence { was_exercised, was_seen }
 import ./suite/obligations
 import ./suite/races
 import ./suite/report as reports
+import ./suite/rules/safety { follows_ending, is_excess, is_too_late }
 import ./suite/runner
+import ./suite/scorecard { always_counts }
 import ./suite/stage as stages
+import ./suite/terms { deliveries }
 import ./suite/timeline as timelines
 
 // What an author supplies.
@@ -62,6 +66,60 @@ pub fn check<State: Owned + Copy, In: Owned, Out: Owned>(
   stage: Stage<State, In, Out>,
   options: Options = Options {},
 ) -> Report fails TooLarge | Interrupted uses tasks {
+  // Each timeline that the claims below speak of comes from this stage, under the caller's limits.
+  claim before driver.play<State, In, Out>(played, _, limits) {
+    identical(played, stage) and limits == options.limits
+  }
+
+  // One bad event in any timeline fails the stage, whatever it declares and whatever else is
+  // played.
+  claim if succeeds {
+    every driver.play returned events {
+      every at in 0..events.size {
+        (if is_excess(events, at) { result.verdict(:within_demand) is :failed(_) })
+          and (if follows_ending(events, at) { result.verdict(:single_ending) is :failed(_) })
+          and if is_too_late(events, stage.contract.cancel_allowance, at) {
+            result.verdict(:stops_on_cancel) is :failed(_)
+          }
+      }
+    }
+  }
+
+  // The same goes for each other obligation that applies.
+  claim if succeeds {
+    every driver.play returned events {
+      every obligation: Obligation {
+        if obligation.applies(stage.contract)
+            and always_counts(obligation, stage.contract, events) {
+          result.verdict(obligation) is :failed(_)
+        }
+      }
+    }
+  }
+
+  // There's no blame and no credit without evidence.
+  claim if succeeds {
+    every obligation: Obligation {
+      match result.verdict(obligation) {
+        :failed(breach) => was_seen(obligation, stage.contract, breach)
+        :passed(_) => was_exercised(obligation, stage.contract)
+        :not_promised => not obligation.applies(stage.contract)
+        :unexercised | :unfinished => true
+      }
+    }
+  }
+
+  claim if succeeds and result.outcome() == :passed {
+    every obligation: Obligation {
+      if obligation.applies(stage.contract) { was_exercised(obligation, stage.contract) }
+    }
+  }
+
+  // A stage can't pass by never delivering anything.
+  claim if succeeds and result.outcome() == :passed {
+    any driver.play returned events { deliveries(events) > 0 }
+  }
+
   runner.run(stage, options)
 }
 

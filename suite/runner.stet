@@ -2,13 +2,14 @@
 import ./comparisons { Comparison, LongDraw }
 import ./contract { Contract }
 import ./driver { Limits }
+import ./evidence { follows_evidence, was_exercised, was_played, was_seen }
 import ./obligations { Obligation }
 import ./races { RaceDepth }
 import ./report { Report, Scenario }
 import ./rules/finding { Finding }
 import ./rules/safety
 import ./scenarios
-import ./scorecard { Scorecard }
+import ./scorecard { Scorecard, always_counts }
 import ./stage { Stage }
 import ./timeline { Event }
 
@@ -50,19 +51,63 @@ pub fn run<State: Owned + Copy, In: Owned, Out: Owned>(
   stage: Stage<State, In, Out>,
   options: Options,
 ) -> Report {
+  claim if succeeds {
+    every obligation: Obligation {
+      match result.verdict(obligation) {
+        :failed(breach) => was_seen(obligation, stage.contract, breach)
+        :passed(_) => was_exercised(obligation, stage.contract)
+        :not_promised => not obligation.applies(stage.contract)
+        :unexercised | :unfinished => true
+      }
+    }
+  }
+
+  claim if succeeds {
+    every driver.play returned events {
+      every obligation: Obligation {
+        if obligation.applies(stage.contract)
+            and always_counts(obligation, stage.contract, events) {
+          result.verdict(obligation) is :failed(_)
+        }
+      }
+    }
+  }
+
   length = stream_length(stage.contract, options)
   var runner = Runner { stage, limits: options.limits, card: Scorecard.new(stage.contract) }
-  for scenario in options.scenarios { _ = runner.play(scenario) }
-  for scenario in scenarios.subscribers(length) { _ = runner.play(scenario) }
+  spec blank = runner.card
+  for scenario in options.scenarios + scenarios.subscribers(length) {
+    invariant follows_evidence(blank, runner.card)
+
+    _ = runner.play(scenario)
+  }
 
   // These come before the races, so that a crash on an enormous request is blamed on overflow.
-  for pair in comparisons.all(length, stage.contract.zero_request) { runner.compare(pair) }
-  for pair in comparisons.long_draws(options.demand_reach) { runner.check_cap(pair) }
-  for depth in 0..=options.race_depth {
-    for index in 0..races.count(depth) { _ = runner.play(races.race(depth, index)) else break }
+  for pair in comparisons.all(length, stage.contract.zero_request) {
+    invariant follows_evidence(blank, runner.card)
+
+    runner.compare(pair)
+  }
+
+  for pair in comparisons.long_draws(options.demand_reach) {
+    invariant follows_evidence(blank, runner.card)
+
+    runner.check_cap(pair)
+  }
+
+  for depth in 0..options.race_depth + 1 {
+    invariant follows_evidence(blank, runner.card)
+
+    for index in 0..races.count(depth) {
+      invariant follows_evidence(blank, runner.card)
+
+      _ = runner.play(races.race(depth, index)) else break
+    }
   }
 
   for index in 0..options.random_races {
+    invariant follows_evidence(blank, runner.card)
+
     _ = runner.play(races.random_race(options.seed, index)) else break
   }
 
@@ -87,6 +132,9 @@ type Runner<State: Owned + Copy, In: Owned, Out: Owned> {
 // Plays and scores a scenario. After the first crash it returns none instead, since each further
 // one could take the whole time limit.
 fn Runner.play(edit self, scenario: Scenario) -> List<Event>? {
+  claim if succeeds { follows_evidence(old @card, @card) }
+  claim if succeeds and result is some(events) { was_played(scenario.moves, events) }
+
   if @card.was_broken(:no_crash) { return none }
   events = driver.play(@stage, scenario.moves, @limits)
   @card.judge(scenario, events)
@@ -98,7 +146,7 @@ fn Runner.play(edit self, scenario: Scenario) -> List<Event>? {
 // plays the same moves without one, as a control. That isn't needed once there's a verdict.
 fn Runner.check_cancel(edit self, scenario: Scenario, events: [Event]) {
   if @card.was_kept(:stops_on_cancel) or @card.was_broken(:stops_on_cancel) { return }
-  allowance = @stage.contract.cancel_allowance
+  allowance = @card.contract.cancel_allowance
   if not safety.is_canceled_while_open(events) { return }
   if safety.stops_on_cancel(events, allowance) != :unexercised { return }
 
@@ -112,6 +160,9 @@ fn Runner.check_cancel(edit self, scenario: Scenario, events: [Event]) {
 // Plays a scenario that the limits may not have been set for, so going over one isn't a breach. Any
 // other breach is as real as usual, but nothing is exercised.
 fn Runner.probe(edit self, scenario: Scenario) -> List<Event>? {
+  claim if succeeds { follows_evidence(old @card, @card) }
+  claim if succeeds and result is some(events) { was_played(scenario.moves, events) }
+
   if @card.was_broken(:no_crash) { return none }
   events = driver.play(@stage, scenario.moves, @limits)
   @card.judge_breaches(scenario, events)
@@ -120,16 +171,20 @@ fn Runner.probe(edit self, scenario: Scenario) -> List<Event>? {
 
 // Overflow is blamed if the stage falls short on one large request, and keeps up with small ones.
 fn Runner.check_cap(edit self, pair: LongDraw) {
+  claim if succeeds { follows_evidence(old @card, @card) }
+
   events = @probe(pair.scenario) else return
-  :broken(at, reason) = comparisons.shortfall(events, @stage.contract) else return
+  :broken(at, reason) = comparisons.shortfall(events, @card.contract) else return
   control = @probe(pair.control) else return
   if control.last() is some(:crashed(_)) { return }
-  if comparisons.shortfall(control, @stage.contract) is :broken(_, _) { return }
+  if comparisons.shortfall(control, @card.contract) is :broken(_, _) { return }
   finding = Finding.broken(at, "{reason}, but kept up when each item was requested by itself")
   @card.note(:no_overflow, finding, pair.scenario, events)
 }
 
 fn Runner.compare(edit self, pair: Comparison) {
+  claim if succeeds { follows_evidence(old @card, @card) }
+
   control = @play(pair.control) else return
   events = @play(pair.scenario) else return
   @card.note(pair.obligation, comparisons.compare(events, control), pair.scenario, events)
@@ -137,18 +192,31 @@ fn Runner.compare(edit self, pair: Comparison) {
 
 // An attempt at one breach may turn up another, so this goes round until none gets shorter.
 fn Runner.shorten_breaches(edit self) {
+  claim if succeeds { follows_evidence(old @card, @card) }
+
   loop {
+    invariant follows_evidence(old @card, @card)
+
     lengths = @card.breach_lengths()
-    for obligation in Obligation.all { @shorten_breach(obligation) }
+    for obligation in Obligation.all {
+      invariant follows_evidence(old @card, @card)
+
+      @shorten_breach(obligation)
+    }
+
     if @card.breach_lengths() == lengths { return }
   }
 }
 
 // Tries a breach without each of its moves in turn. It's the scorecard that keeps the shortest one.
 fn Runner.shorten_breach(edit self, obligation: Obligation) {
+  claim if succeeds { follows_evidence(old @card, @card) }
+
   var at = 0
   while @card.verdict(obligation) is :failed(breach)
       and at < breach.scenario.moves.size <= max_moves_to_shorten {
+    invariant follows_evidence(old @card, @card)
+
     var attempt = copy breach.scenario
     _ = attempt.moves.remove(at)
     _ = @probe(attempt)

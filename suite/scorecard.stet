@@ -123,6 +123,10 @@ pub fn Scorecard.report(self) -> Report {
     if result.verdict(obligation) is :failed(breach) { @breach(obligation) == breach }
   }
 
+  claim every obligation: Obligation {
+    (result.verdict(obligation) is :not_promised) == not obligation.applies(@contract)
+  }
+
   claim (result.outcome() == :passed) == every obligation: Obligation {
     if obligation.applies(@contract) { @was_kept(obligation) and not @was_broken(obligation) }
   }
