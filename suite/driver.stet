@@ -1,6 +1,7 @@
 // Plays the source and the subscriber against a stage, and records what happens.
 import tasks
-import ./stage { Input, Stage }
+import ./stage { Input, Output, Stage }
+import ./terms { arrivals, source_ending, source_requests, sums_up }
 import ./timeline { Amount, Crash, Ending, Event, Standing }
 
 // One thing that the suite does to a stage. The source never breaks the protocol, but it may not
@@ -37,6 +38,17 @@ shared type Recorder { events: List<Event> = [] }
 shared port Recording = Recorder { add, finish }
 
 fn Recorder.add(edit self, take event: Event) {
+  // Ticks in a row are added up. Nothing else is ever changed or left out.
+  spec before = old @events
+  claim if event is :ticked(more) and before.last() is some(:ticked(ticks)) {
+    @events.size == before.size
+      and before[..before.size - 1].is_prefix_of(@events)
+      and @events.last() is some(:ticked(total))
+      and total == ticks + more
+  } else {
+    @events == before + [event]
+  }
+
   if event is :ticked(more) and @events.last() is some(:ticked(ticks)) {
     @events[@events.size - 1] = :ticked(ticks + more)
   } else {
@@ -85,9 +97,15 @@ type Session<State: Owned + Copy, In: Owned, Out: Owned> {
   outputs_left: Size,
   standing: Standing = Standing {},
   items_sent: Int = 0,
+  recorded: ProofOnly<List<Event>> = proof_only([]),
 }
+  claim sums_up(@standing, @recorded) and @items_sent == arrivals(@recorded)
+  claim @standing.source_demand >= 0
 
 fn Session.make(edit self, move: Move) {
+  // No event gets round the rules in `record`.
+  claim never uses Recording.add except [Session.record]
+
   match move {
     :request(amount) => _ = @feed(:request(amount), :requested(amount))
     :cancel => _ = @feed(:cancel, :canceled)
@@ -103,14 +121,16 @@ fn Session.make(edit self, move: Move) {
 fn Session.send(edit self, count: Size) {
   for _ in 0..count {
     if @standing.source_demand == 0 or @standing.source_ending is not none { return }
-    @items_sent += 1
-    _ = @feed(:item(@stage.make_item(@items_sent)), :received(@items_sent))
+    number = @items_sent + 1
+    _ = @feed(:item(@stage.make_item(number)), :received(number))
   }
 }
 
 fn Session.wait(edit self, max_busy_ticks: Size) {
   var idle_ticks = 0, busy_ticks = 0
   while idle_ticks < @stage.contract.max_delay {
+    invariant quiet_ticks(@recorded) >= idle_ticks
+
     if busy_ticks == max_busy_ticks { return }
     if @feed(:tick, :ticked(1)) {
       busy_ticks += 1
@@ -125,9 +145,38 @@ fn Session.wait(edit self, max_busy_ticks: Size) {
 
 // Runs one step, and returns whether it delivered anything.
 fn Session.feed(edit self, input: Input<In>, take event: Event) -> Bool {
+  proved require is_record_of_input(event, input)
+    and is_fair(@recorded, event, @stage.contract.max_delay)
+
+  claim @stage.contract == old @stage.contract
+  claim (old @recorded + [event]).is_prefix_of(@recorded)
+  claim if succeeds and not result and event == :ticked(1) {
+    quiet_ticks(@recorded) == quiet_ticks(old @recorded) + 1
+  }
+
   @record(event)
   outputs = @stage.step(edit @stage.state, input)
-  for output in outputs {
+  @record_outputs(outputs)
+  outputs.any(output => output is :item(_))
+}
+
+fn Session.record_outputs(edit self, outputs: [Output<Out>]) {
+  // Each output is recorded once, in order, as what it is.
+  claim if succeeds { adds_outputs(old @recorded, @recorded, outputs) }
+  claim fails == (outputs.size > old @outputs_left)
+
+  claim @stage.contract == old @stage.contract
+  claim if not outputs.any(output => output is :item(_)) {
+    quiet_ticks(@recorded) == quiet_ticks(old @recorded)
+  }
+
+  for at, output in outputs {
+    invariant adds_outputs(old @recorded, @recorded, outputs[..at])
+    invariant @outputs_left == old @outputs_left - at
+    invariant if not outputs.any(each => each is :item(_)) {
+      quiet_ticks(@recorded) == quiet_ticks(old @recorded)
+    }
+
     if @outputs_left == 0 { fail TooManyOutputs {} }
     @outputs_left -= 1
     @record(match output {
@@ -138,11 +187,72 @@ fn Session.feed(edit self, input: Input<In>, take event: Event) -> Bool {
       :error => :ended(:error)
     })
   }
-
-  outputs.any(output => output is :item(_))
 }
 
 fn Session.record(edit self, take event: Event) {
+  proved require is_fair(@recorded, event, @stage.contract.max_delay)
+
+  claim @recorded == old @recorded + [event]
+  claim Recording.add.calls.map(call => call.args.event) == [event]
+
   @standing.apply(event)
+  if event is :received(_) { @items_sent += 1 }
+  @recorded = proof_only(@recorded + [event])
   Recording.add(event)
+}
+
+// The suite keeps its own side of the protocol, so the stage is never blamed for the suite's fault.
+spec fn is_fair(before: [Event], event: Event, max_delay: Int) -> Bool {
+  match event {
+    :received(number) => number == arrivals(before) + 1
+      and number <= source_requests(before)
+      and source_ending(before) is none
+    :source_ended(_) => source_ending(before) is none
+    :deadline => quiet_ticks(before) >= max_delay
+    else => true
+  }
+}
+
+// How many ticks have passed since the last delivery, or the last input that wasn't a tick.
+spec fn quiet_ticks(events: [Event]) -> Int {
+  claim result >= 0
+
+  last = events.last() else return 0
+  earlier = quiet_ticks(events[..events.size - 1])
+  match last {
+    :ticked(ticks) => earlier + ticks
+    :ended(_) | :requested_source(_) | :canceled_source | :deadline | :crashed(_) => earlier
+    :started | :requested(_) | :canceled | :received(_) | :source_ended(_) | :delivered(_) => 0
+  }
+}
+
+spec fn is_record_of_input<Item: Owned>(event: Event, input: Input<Item>) -> Bool {
+  match input {
+    :start => event == :started
+    :tick => event == :ticked(1)
+    :request(amount) => event == :requested(amount)
+    :cancel => event == :canceled
+    :item(_) => event is :received(_)
+    :complete => event == :source_ended(:complete)
+    :error => event == :source_ended(:error)
+  }
+}
+
+spec fn adds_outputs<Item: Owned>(
+  before: [Event],
+  after: [Event],
+  outputs: [Output<Item>],
+) -> Bool {
+  after.size == before.size + outputs.size
+    and before.is_prefix_of(after)
+    and every at, output in outputs {
+      event = after[before.size + at]
+      match output {
+        :request(amount) => event == :requested_source(amount)
+        :cancel => event == :canceled_source
+        :item(_) => event is :delivered(_)
+        :complete => event == :ended(:complete)
+        :error => event == :ended(:error)
+      }
+    }
 }

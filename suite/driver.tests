@@ -3,7 +3,7 @@ import ./contract { Contract }
 import ./stage { Output, of_numbers }
 import ./timeline { unbounded }
 
-const terms = Contract { buffer_size: 0, max_delay: 3 }
+const declared = Contract { buffer_size: 0, max_delay: 3 }
 
 // Passes each signal on, and adds up its requests with no thought for overflow.
 fn wire(edit total: Int, input: Input<Int>) -> List<Output<Int>> {
@@ -52,7 +52,7 @@ test "the source sends only what was requested, and nothing after its ending" {
     :end(:complete),
   ]
 
-  expect play(of_numbers(terms, 0, wire), moves) == [
+  expect play(of_numbers(declared, 0, wire), moves) == [
     :started,
     :requested(1),
     :requested_source(1),
@@ -66,32 +66,32 @@ test "the source sends only what was requested, and nothing after its ending" {
 }
 
 test "the source's items race with a cancel" {
-  events = play(of_numbers(terms, 0, wire), [:request(1), :cancel, :send(2)])
+  events = play(of_numbers(declared, 0, wire), [:request(1), :cancel, :send(2)])
   expect events[3..] == [:canceled, :canceled_source, :received(1), :delivered([1])]
 }
 
 test "a wait lasts for the declared delay, which starts again at each delivery" {
-  expect play(of_numbers(terms, 0, metronome(_, _, 4)), [:wait(2)])
+  expect play(of_numbers(declared, 0, metronome(_, _, 4)), [:wait(2)])
     == [:started, :ticked(3), :deadline]
-  expect play(of_numbers(terms, 0, metronome(_, _, 3)), [:wait(2)])
+  expect play(of_numbers(declared, 0, metronome(_, _, 3)), [:wait(2)])
     == [:started, :ticked(3), :delivered([3]), :ticked(3), :delivered([6])]
 }
 
 test "a panic ends the timeline, after the input that caused it" {
   sim.allow_panics(1)
-  events = play(of_numbers(terms, 0, wire), [:request(unbounded), :request(1), :cancel])
+  events = play(of_numbers(declared, 0, wire), [:request(unbounded), :request(1), :cancel])
   expect events[3..] == [:requested(1), :crashed(:panicked)]
 }
 
 test "a stage that fills its memory is stopped" {
   sim.allow_panics(1)
   limits = Limits { memory_bytes: 1 << 20 }
-  expect play(of_numbers(terms, 0, firehose), [:request(unbounded)], limits)
+  expect play(of_numbers(declared, 0, firehose), [:request(unbounded)], limits)
     == [:started, :requested(unbounded), :crashed(:out_of_memory)]
 }
 
 test "a stage that floods the timeline is stopped" {
-  stage = of_numbers(terms, 0, firehose)
+  stage = of_numbers(declared, 0, firehose)
   expect play(stage, [:request(2)], Limits { outputs: 2 }).last() == :delivered([1])
   expect play(stage, [:request(3), :cancel], Limits { outputs: 2 }).last_items(2)
     == [:delivered([1]), :crashed(:flooded)]
@@ -99,7 +99,7 @@ test "a stage that floods the timeline is stopped" {
 
 test "a stage that never returns is stopped" {
   sim.allow_panics(1)
-  events = play(of_numbers(terms, 0, spinner), [:request(unbounded)], Limits { cpu_time: 100ms })
+  events = play(of_numbers(declared, 0, spinner), [:request(unbounded)], Limits { cpu_time: 100ms })
   expect events.last_items(2) == [:requested(unbounded), :crashed(:out_of_time)]
 }
 
@@ -107,8 +107,99 @@ test "a caller that's canceled doesn't blame the stage" {
   var was_interrupted = false
   _ = tasks.within(1s, () => {
     _ = tasks.sleep(2s)
-    _ = play(of_numbers(terms, 0, wire), []) catch _ { was_interrupted = true }
+    _ = play(of_numbers(declared, 0, wire), []) catch _ { was_interrupted = true }
   })
 
   expect was_interrupted
+}
+
+type Few = Int where 0 <= it <= 3
+type Reply = List<Output<Int>> where it.size <= 3
+type ShortMove = request(Few) | cancel | send(Few) | end(Ending) | tick | wait(Few)
+
+// Gives the next of its replies at each input. Its items tell which input it was given.
+fn parrot(edit replies: List<Reply>, input: Input<Int>) -> List<Output<Int>> {
+  if replies.is_empty() { return [] }
+  code = match input {
+    :start => -1
+    :tick => -2
+    :cancel => -3
+    :complete => -4
+    :error => -5
+    :request(amount) => -10 - amount
+    :item(number) => number
+  }
+
+  replies.remove(0).map(output => if output is :item(_) { Output<Int>.item(code) } else { output })
+}
+
+// A slow driver, which keeps nothing but the timeline.
+data PlainDriver { replies: List<Reply>, max_delay: Few, events: List<Event> = [] }
+
+fn PlainDriver.feed(edit self, input: Input<Int>, event: Event) -> Bool {
+  if event is :ticked(_) and @events.last() is some(:ticked(ticks)) {
+    _ = @events.pop()
+    @events.push(:ticked(ticks + 1))
+  } else {
+    @events.push(event)
+  }
+
+  outputs = parrot(edit @replies, input)
+  @events.extend(outputs.map(output => match output {
+    :request(amount) => Event.requested_source(amount)
+    :cancel => Event.canceled_source
+    :item(code) => Event.delivered([code])
+    :complete => Event.ended(:complete)
+    :error => Event.ended(:error)
+  }))
+
+  outputs.any(output => output is :item(_))
+}
+
+fn PlainDriver.make(edit self, move: ShortMove) {
+  is_source_over = @events.any(event => event is :source_ended(_))
+  match move {
+    :request(amount) => _ = @feed(:request(amount), :requested(amount))
+    :cancel => _ = @feed(:cancel, :canceled)
+    :tick => _ = @feed(:tick, :ticked(1))
+    :end(_) | :send(_) if is_source_over => {}
+    :end(:complete) => _ = @feed(:complete, :source_ended(:complete))
+    :end(:error) => _ = @feed(:error, :source_ended(:error))
+    :send(count) => for _ in 0..count {
+      number = 1 + @events.count(event => event is :received(_))
+      allowed = @events.sum(event => if event is :requested_source(n) { min(n, number) } else { 0 })
+      if number <= allowed { _ = @feed(:item(number), :received(number)) }
+    }
+    :wait(patience) => {
+      var ticks = List<Bool>()  // Whether each one delivered.
+      while ticks.last_items(@max_delay) != List.filled(@max_delay, false) {
+        if ticks.count(did_deliver => did_deliver) == patience { return }
+        ticks.push(@feed(:tick, :ticked(1)))
+      }
+
+      @events.push(:deadline)
+    }
+  }
+}
+
+table in_full(move: ShortMove) -> Move {
+  :request(amount) => :request(amount)
+  :cancel          => :cancel
+  :send(count)     => :send(count)
+  :end(ending)     => :end(ending)
+  :tick            => :tick
+  :wait(patience)  => :wait(patience)
+}
+
+test "the timeline is the one that a plain driver records" (
+  replies: List<Reply>,
+  moves: List<ShortMove>,
+  max_delay: Few,
+) {
+  var plain = PlainDriver { replies, max_delay }
+  _ = plain.feed(:start, :started)
+  for move in moves { plain.make(move) }
+
+  stage = of_numbers(Contract { buffer_size: 0, max_delay }, replies, parrot)
+  expect play(stage, moves.map(in_full)) == plain.events
 }
