@@ -13,6 +13,25 @@ test "an obligation applies unless the contract leaves it out" {
   expect obligation.applies(lenient) == (obligation is not :within_buffer | :no_loss)
 }
 
+table promises_without(obligation: Obligation) -> Promises? {
+  :in_order            => Promises { in_order: false }
+  :no_duplicates       => Promises { no_duplicates: false }
+  :no_loss             => Promises { no_loss: false }
+  :no_invention        => Promises { no_invention: false }
+  :forwards_completion => Promises { forwards_completion: false }
+  :forwards_errors     => Promises { forwards_errors: false }
+  :releases_source     => Promises { releases_source: false }
+  else                 => none
+}
+
+test "a promise that's turned off only leaves out its own obligation" {
+  for obligation in Obligation.all {
+    promises = promises_without(obligation) else continue
+    contract = Contract { buffer_size: 0, promises }
+    expect Obligation.all.filter(other => not other.applies(contract)) == [obligation]
+  }
+}
+
 test "each kind of crash is a breach" {
   events: List<Event> = [:started, :crashed(each(Crash.all))]
   expect Obligation.no_crash.judge(Contract { buffer_size: 0 }, events) is :broken(1, _)

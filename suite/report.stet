@@ -38,6 +38,11 @@ pub fn Report.outcome(self) -> Outcome {
     }
   }
 
+  // A stage that broke nothing isn't said to have failed.
+  claim if result == :failed {
+    any obligation in Obligation.all { @verdict(obligation) is :failed(_) }
+  }
+
   if @verdicts.any(verdict => verdict is :failed(_)) { return :failed }
   if @verdicts.all(verdict => verdict is :passed(_) | :not_promised) { return :passed }
   :inconclusive
@@ -45,6 +50,10 @@ pub fn Report.outcome(self) -> Outcome {
 
 // The obligations that the stage broke.
 pub fn Report.failures(self) -> List<Obligation> {
+  claim every obligation: Obligation {
+    result.has(obligation) == (@verdict(obligation) is :failed(_))
+  }
+
   Obligation.all.filter(obligation => @verdict(obligation) is :failed(_))
 }
 

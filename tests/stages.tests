@@ -215,6 +215,16 @@ test "shortening a breach doesn't blame the stage for the limits that a cancel k
     == [:releases_source]
 }
 
+test "going over a limit fails the stage, and the same limits reproduce it" {
+  stage = Buffer {}.stage()
+  limits = Limits { outputs: 20 }
+  report = demand.check(stage, Options { ..quick, limits })
+  expect report.failures() == [:no_crash]
+  expect report.verdict(:no_crash) is :failed(breach)
+    and breach.timeline[breach.at] == :crashed(:flooded)
+    and demand.play(stage, breach.scenario.moves, limits) == breach.timeline
+}
+
 fn panics_at_777(edit buffer: Buffer, input: Input<Int>, only_if_open: Bool) -> List<Output<Int>> {
   if input is :request(777) and not (only_if_open and buffer.is_done) { panic("777") }
   buffer.step(input)
