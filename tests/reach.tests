@@ -1,0 +1,85 @@
+// The proofs only cover the scenarios that are played. Each fault here takes one part of the search
+// to find, so leaving that part out fails a test.
+import demand { Contract, Input, Options, Output, Promises, unbounded }
+import ./buffer { Buffer }
+
+const least = Options { race_depth: 0, random_races: 0, demand_reach: 0 }
+
+// A correct buffer, except that it invents an item once it has had these inputs in a row.
+data Trap { pattern: List<Input<Int>>, recent: List<Input<Int>> = [], buffer: Buffer = Buffer {} }
+
+fn Trap.step(edit self, input: Input<Int>) -> List<Output<Int>> {
+  @recent.push(input)
+  if @recent.last_items(@pattern.size) == @pattern { return [:item(0)] }
+  @buffer.step(input)
+}
+
+fn is_found(pattern: [Input<Int>], options: Options) -> Bool {
+  stage = demand.number_stage(Contract { buffer_size: 3 }, Trap { pattern }, Trap.step)
+  demand.check(stage, options).failures().has(:no_invention)
+}
+
+test "the races go as deep as they're asked to" {
+  pattern: List<Input<Int>> = [:request(2), :cancel, :error]
+  expect not is_found(pattern, Options { ..least, race_depth: 2 })
+  expect is_found(pattern, Options { ..least, race_depth: 3 })
+}
+
+test "the random races reach orders that no other scenario does" {
+  pattern: List<Input<Int>> = [:request(2), :request(unbounded), :request(2)]
+  expect not is_found(pattern, least)
+  expect is_found(pattern, Options { ..least, random_races: 100 })
+}
+
+test "the seed decides the random races" {
+  options = Options { ..least, random_races: 100 }
+  report = demand.check(Buffer {}.stage(), options)
+  expect demand.check(Buffer {}.stage(), options).verdict(:no_loss) == report.verdict(:no_loss)
+  expect demand.check(Buffer {}.stage(), Options { ..options, seed: 1 }).verdict(:no_loss)
+    != report.verdict(:no_loss)
+}
+
+test "extra items reach a fault that comes late" {
+  expect not is_found([:item(300)], least)
+  expect is_found([:item(300)], Options { ..least, extra_items: 300 })
+}
+
+fn deaf(edit buffer: Buffer, input: Input<Int>) -> List<Output<Int>> {
+  if input is :cancel and not buffer.is_done { [:cancel] } else { buffer.step(input) }
+}
+
+test "an allowance is outrun even if it's far larger than the buffer" {
+  stage = demand.number_stage(Contract { buffer_size: 3, cancel_allowance: 1000 }, Buffer {}, deaf)
+  expect demand.check(stage, least).failures() == [:stops_on_cancel]
+}
+
+// Skips its first 20 items, and drops any other that nobody wants.
+data Skipper { wraps: Bool, wanted: Int = 0, is_done: Bool = false }
+
+fn Skipper.step(edit self, input: Input<Int>) -> List<Output<Int>> {
+  if @is_done { return [] }
+  @is_done = input is :cancel | :complete | :error
+  match input {
+    :start => [:request(unbounded)]
+    :request(amount) => {
+      @wanted = @wanted.checked_add(amount) else if @wraps { 0 } else { unbounded }
+      []
+    }
+    :item(number) if number > 20 and @wanted > 0 => {
+      @wanted -= 1
+      [:item(number)]
+    }
+    :item(_) | :tick => []
+    :cancel => [:cancel]
+    :complete => [:complete]
+    :error => [:error]
+  }
+}
+
+test "overflow is judged in a stage that's slow to deliver its first item" {
+  wraps = each(false, true)
+  contract = Contract { buffer_size: 0, promises: Promises { no_loss: false } }
+  report = demand.check(demand.number_stage(contract, Skipper { wraps }, Skipper.step), least)
+  expect report.failures() == if wraps { [:no_overflow] } else { [] }
+  expect wraps or report.verdict(:no_overflow) is :passed(_)
+}
