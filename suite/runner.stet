@@ -112,6 +112,19 @@ pub fn run<State: Owned + Copy, In: Owned, Out: Owned>(
   }
 
   runner.shorten_breaches()
+
+  // The card began blank, so all that's on it has evidence.
+  prove every obligation: Obligation {
+    if runner.card.breach(obligation) is some(breach) {
+      was_seen(obligation, stage.contract, breach)
+    }
+  }
+
+  // The same goes for its credit.
+  prove every obligation: Obligation {
+    if runner.card.was_kept(obligation) { was_exercised(obligation, stage.contract) }
+  }
+
   runner.card.report()
 }
 
