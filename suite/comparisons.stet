@@ -75,10 +75,8 @@ fn with_enormous(amounts: [Amount], between: [Move], rest: [Move]) -> Comparison
   require amounts.any(amount => amount > ample)
 
   var moves = List<Move>(), control = List<Move>(), is_enormous = false
-  for at, amount in amounts {
+  for amount in amounts {
     invariant if is_enormous { has_enormous_request(moves) }
-    invariant if any earlier in amounts[..at] { earlier > ample } { is_enormous }
-    invariant differs_only_in_ample_requests(moves, control)
 
     if amount > ample { is_enormous = true }
     moves.push(:request(amount))

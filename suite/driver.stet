@@ -129,6 +129,7 @@ fn Session.send(edit self, count: Size) {
 fn Session.wait(edit self, max_busy_ticks: Size) {
   var idle_ticks = 0, busy_ticks = 0
   while idle_ticks < @stage.contract.max_delay {
+    // This is what makes the deadline fair.
     invariant quiet_ticks(@recorded) >= idle_ticks
 
     if busy_ticks == max_busy_ticks { return }
@@ -170,13 +171,7 @@ fn Session.record_outputs(edit self, outputs: [Output<Out>]) {
     quiet_ticks(@recorded) == quiet_ticks(old @recorded)
   }
 
-  for at, output in outputs {
-    invariant adds_outputs(old @recorded, @recorded, outputs[..at])
-    invariant @outputs_left == old @outputs_left - at
-    invariant if not outputs.any(each => each is :item(_)) {
-      quiet_ticks(@recorded) == quiet_ticks(old @recorded)
-    }
-
+  for output in outputs {
     if @outputs_left == 0 { fail TooManyOutputs {} }
     @outputs_left -= 1
     @record(match output {

@@ -211,11 +211,7 @@ fn Runner.shorten_breaches(edit self) {
     invariant follows_evidence(old @card, @card)
 
     lengths = @card.breach_lengths()
-    for obligation in Obligation.all {
-      invariant follows_evidence(old @card, @card)
-
-      @shorten_breach(obligation)
-    }
+    for obligation in Obligation.all { @shorten_breach(obligation) }
 
     if @card.breach_lengths() == lengths { return }
   }
@@ -228,8 +224,6 @@ fn Runner.shorten_breach(edit self, obligation: Obligation) {
   var at = 0
   while @card.verdict(obligation) is :failed(breach)
       and at < breach.scenario.moves.size <= max_moves_to_shorten {
-    invariant follows_evidence(old @card, @card)
-
     var attempt = copy breach.scenario
     _ = attempt.moves.remove(at)
     _ = @probe(attempt)

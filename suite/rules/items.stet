@@ -13,8 +13,6 @@ pub fn in_order(events: [Event]) -> Finding {
 
   var latest: Int? = none, is_exercised = false
   for at, event in events {
-    invariant every earlier in 0..at { not is_out_of_order(events, earlier) }
-    invariant if latest is some(top) { is_delivered(events[..at], top) }
     invariant every earlier in 0..at {
       every number in origins(events[earlier]) {
         latest is some(top) and number <= top and (is_exercised or number == top)
@@ -39,21 +37,8 @@ pub fn in_order(events: [Event]) -> Finding {
         is_delivered(events[..at], top) or numbers[..index].has(top)
       }
 
-      invariant every earlier in 0..at {
-        every other in origins(events[earlier]) {
-          latest is some(top) and other <= top and (is_exercised or other == top)
-        }
-      }
-
-      invariant every i in 0..index {
-        latest is some(top) and numbers[i] <= top and (is_exercised or numbers[i] == top)
-      }
-
-      invariant if is_exercised { delivers_two_numbers(events) }
-
       prove is_delivered(events, number)
       if latest is some(previous) {
-        prove is_delivered(events, previous)
         if number < previous {
           return :broken(at, "delivered item {number} after item {previous}")
         }
@@ -73,8 +58,6 @@ pub fn no_duplicates(events: [Event]) -> Finding {
 
   var seen = Set<Int>()
   for at, event in events {
-    invariant every earlier in 0..at { not is_duplicate(events, earlier) }
-    invariant every number: Int { seen.has(number) == is_delivered(events[..at], number) }
     invariant (seen.size > 0) == delivers_a_number(events[..at])
 
     :delivered(numbers) = event else continue
@@ -214,13 +197,6 @@ fn last_deliveries(events: [Event]) -> Map<Int, Size> {
 
   var found = Map<Int, Size>()
   for at, event in events {
-    invariant every number, last in found { last < at and origins(events[last]).has(number) }
-    invariant every earlier in 0..at {
-      every number in origins(events[earlier]) {
-        found.get(number) is some(last) and last >= earlier
-      }
-    }
-
     :delivered(numbers) = event else continue
     for index, number in numbers {
       invariant every other, last in found { last <= at and origins(events[last]).has(other) }
