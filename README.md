@@ -92,6 +92,19 @@ An obligation only passes if some scenario put it to the test.
 
 `forwards_completion` and `forwards_errors` are each exercised when the stage passes that ending on, while it still owes its subscriber the stream. An ending that arrives after the stage has canceled its source neither exercises nor breaks them. One that arrived before is still owed.
 
+| Obligation | Is exercised when |
+|-|-|
+| `within_demand` | An item uses up the last of the demand |
+| `no_overflow`, an ignored `zero_request` | The stage delivers something in a run with the odd requests, and keeps pace with a control that has ordinary ones |
+| A rejected `zero_request` | The stage answers one with an error, before a cancel or its source's ending |
+| `single_ending` | The stage is given an input after its ending |
+| `no_stall` | A deadline passes after a delivery |
+| `no_crash` | Any scenario is played |
+| `in_order` | Two different items of the source are delivered |
+| `no_duplicates`, `no_invention` | An item is delivered |
+| `no_loss` | The stage delivers something, and ends with no excuse for a loss |
+| `releases_source` | The stream is canceled or ends, and the stage cancels its source |
+
 ### How far `no_overflow` reaches
 A count that wraps around shows at once, so enormous requests find it. A count that's capped only shows once that many items have gone by. So the suite makes one large request, and draws on it for `demand_reach` items. If the stage stalls, or loses an item that it promised not to, and doesn't when each item is requested by itself, then `no_overflow` fails.
 
@@ -105,7 +118,7 @@ With the default reach of 5,000, that finds a cap such as 255, 1,000 or 4,096, o
 
 `report.outcome()` is `:passed` only if every obligation that applies has passed. If none failed but one wasn't exercised, it's `:inconclusive`. So test the outcome, and not just that there are no failures.
 
-A breach has its `scenario`, its whole `timeline`, the position `at` which it happened, and a `reason`. To see it again after a change, print `demand.draw(demand.play(stage, breach.scenario.moves))`.
+A breach has its `scenario`, its whole `timeline`, the position `at` which it happened, and a `reason`. To see it again after a change, print `demand.draw(demand.play(stage, breach.scenario.moves))`. If you set `limits`, pass them to `play` too. A stage that runs out of time or memory may be stopped at another event each time.
 
 The first crash stops the suite, and whatever hasn't failed by then is `:unfinished`. The panic's location goes to the log. In a test, call `sim.allow_panics(1)` first if you want the report, since a test otherwise fails at the panic.
 
@@ -123,14 +136,24 @@ The first crash stops the suite, and whatever hasn't failed by then is `:unfinis
 | `max_steps` | 2 million | `check` fails with `TooLarge` for a contract whose limits take more steps to reach |
 
 ## What's proved, and what's tested
-These are proved for every timeline:
-- If it has more items than had been requested, `within_demand` fails, whatever the contract says and whatever else is played. That rule counts demand exactly, and can't overflow.
+**The report.** These are proved of every report that `check` returns, and of all the timelines that it played on the way, including controls, replays and attempts to shorten a breach:
+- If any timeline has more items than had been requested, `within_demand` fails, whatever the contract says.
 - If the stage sends an item, an ending or a request after its ending, `single_ending` fails.
 - If more items follow a cancel than the allowance, or than had been requested before it, `stops_on_cancel` fails.
-- Those three rules object to nothing else, and each points at the first event that broke it.
-- If the source only ends after the stage has canceled it, that neither breaks nor exercises `forwards_completion` or `forwards_errors`.
-- An obligation is reported as passed only if a rule found it exercised and none found it broken. A stage passes only if that's so for every obligation that applies, so one that delivers nothing can't pass.
+- Any other obligation that applies fails if a single timeline breaks it. For `no_crash`, that's only proved of a panic.
+- An obligation passes only if a timeline exercised it, by itself or beside its control, as [listed above](#what-exercises-them). A stage passes only if that's so for every obligation that applies, so one that delivers nothing can't pass.
+- Every breach has moves that were played on your stage, under your limits, and the timeline that they gave. The event that it points at breaks that obligation, with two exceptions. A comparison's breach has a timeline that crashes, or departs from a control that was played too, and whose moves differ only in its requests. A cap's breach points at a stall or a loss.
 
-The rest is only tested: that the timeline records what the stage did, that each one played is judged, everything else about the other twelve rules, exactly what counts as exercising each obligation, the replay without a cancel, and the drawing. The tests run the suite on a buffer with each of 22 planted faults, and on correct stages of many shapes.
+**The rules.** For any timeline, each rule is proved to blame the first event that breaks it, and otherwise to give credit exactly when it's exercised. What breaks and exercises each is written separately from the code, at the foot of its file in suite/rules. Demand is counted exactly, however large it gets. An item that a cancel is credited with keeping back would have been a breach had it come.
+
+**The suite's own conduct.** Its source is proved to send only what was requested, numbered in order, and nothing after its one ending. A deadline only comes after `max_delay` ticks with no delivery and no other input. Each input that's given to the stage is recorded as that kind of signal, and so is each output that's recorded, with a request's amount.
+
+**Where the proofs stop.** They say nothing about a scenario that isn't played, and a `check` that refused every stage, or called every one inconclusive, would keep most of them. The generic code is proved for stages of Ints and for the demo's types. Those about the report hold whatever timelines the driver returns. The rest is only tested:
+- That the timeline which comes out of the stage's task is all that the stage did, with the right items. It's compared with a plain driver's, on generated stages and moves.
+- That playing a breach's moves a second time gives the same timeline, and that none of its moves is needless.
+- That a correct stage is never accused, beyond what's proved above, and that one can pass. The tests use everyday stages, and generated ones that buffer, filter, repeat, delay and stop early.
+- That the search finds faults: which scenarios are played, that a difference from a control is reported, and that a stall or a loss is blamed on a cap. The tests plant 22 faults in a buffer, caps in a relay, and faults that only one part of the search reaches.
+- The limits on time, memory and outputs, which are checked as the stage runs, and that going over one fails `no_crash`.
+- Which obligation each promise turns off, the count in `:passed(times)`, the reasons and the drawing.
 
 A pass is evidence about your stage, and not a proof of it. The suite only sees the stage's signals, so an item that's kept forever and never delivered looks dropped, and doesn't count against the buffer.
