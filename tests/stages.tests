@@ -113,6 +113,22 @@ test "a request for zero may be rejected or ignored, but only as declared" {
     == [:zero_request, :no_loss, :forwards_completion]
 }
 
+// Rejects a zero, unless its source has completed. Then it passes that on, and drops its buffer.
+fn hasty_rejecting(edit buffer: Buffer, input: Input<Int>) -> List<Output<Int>> {
+  if input is not :request(0) or not buffer.is_draining or buffer.is_done {
+    return rejecting(edit buffer, input)
+  }
+
+  buffer.is_done = true
+  [:complete]
+}
+
+test "a request for zero doesn't excuse a completion that leaves items out" {
+  strict = Contract { buffer_size: 3, zero_request: :rejected }
+  report = demand.check(demand.number_stage(strict, Buffer {}, hasty_rejecting))
+  expect report.failures() == [:no_loss]
+}
+
 // Counts up to `last`, one number in each tick, and has no source.
 data Counter { last: Int, count: Int = 0, wanted: Int = 0, is_done: Bool = false }
 
