@@ -24,6 +24,11 @@ pub spec fn is_owed(events: [Event], zero_request: ZeroRequest) -> Bool {
   is_open(events) and not (zero_request == :rejected and events.has(:requested(0)))
 }
 
+// The event at `at` tells a subscriber that's still listening that its stream is complete.
+pub spec fn completes_stream(events: [Event], at: Int) -> Bool {
+  0 <= at < events.size and events[at] == :ended(:complete) and is_open(events[..at])
+}
+
 // The stage's first ending is the one that stands.
 pub spec fn stage_ending(events: [Event]) -> Ending? {
   claim (result is none) == (endings(events) == 0)

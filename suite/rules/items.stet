@@ -1,6 +1,6 @@
 // The rules that follow the source's items through a stage, by their numbers.
 import ../contract { ZeroRequest, is_stream_owed }
-import ../terms { arrivals, deliveries, endings, is_owed, source_ending }
+import ../terms { arrivals, completes_stream, deliveries, endings, is_owed, source_ending }
 import ../timeline { Event, Standing }
 import ./finding { Finding, kept_if }
 
@@ -108,6 +108,18 @@ pub fn no_loss(events: [Event], zero_request: ZeroRequest) -> Finding {
     at => ends_short(events, zero_request, at),
     ends_after_items(events, zero_request),
   )
+
+  // A subscriber that's told `complete` has had the whole stream, whatever it requested. Hiding the
+  // source's error is for `forwards` to judge.
+  claim every at in 0..events.size {
+    before = events[..at]
+    if result is not :broken(_, _) and completes_stream(events, at) {
+      source_ending(before) == :error
+        or (source_ending(before) == :complete and every event in before {
+          if event is :received(number) { is_delivered(before, number) }
+        })
+    }
+  }
 
   end = events.find_where(event => event is :ended(_)) else return :unexercised
   standing = Standing.after(events[..end])

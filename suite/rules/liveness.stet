@@ -1,8 +1,8 @@
 // What a stage has to get done. Nothing is overdue until a timeline reaches a deadline.
 import ../contract { ZeroRequest, is_stream_owed }
 import ../terms {
-  arrivals, deliveries, is_open, is_owed, is_source_running, source_ending, source_requests,
-  sums_up, unmet_demand,
+  arrivals, completes_stream, deliveries, is_open, is_owed, is_source_running, source_ending,
+  source_requests, sums_up, unmet_demand,
 }
 import ../timeline { Ending, Event, Standing }
 import ./finding { Finding, kept_if }
@@ -46,6 +46,16 @@ pub fn forwards(events: [Event], ending: Ending, zero_request: ZeroRequest) -> F
 
   // A stage gets neither blame nor credit for the ending of a source that it had let go.
   claim if result is not :unexercised { ends_uncanceled(events, ending) }
+
+  // A stream whose source failed is never passed off as complete, whatever was requested.
+  claim every at in 0..events.size {
+    if ending == :error
+        and completes_stream(events, at)
+        and source_ending(events[..at]) == :error
+        and not events[..at].has(:canceled_source) {
+      result is :broken(_, _)
+    }
+  }
 
   var standing = Standing {}
   for at, event in events {
