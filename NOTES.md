@@ -15,6 +15,7 @@
 
 ## Other rules
 - The author declares whether a request for zero is ignored or rejected. Either way it permits no item.
+- Where zeros are rejected, one excuses only an error. A stage that completes after it is held to its promises as usual.
 - The delivery promises are the ones that README.md lists, and there are no others.
 - A stage may still send its one ending after a cancel, since the two can cross.
 - A scenario that's replayed without its cancel loses every cancel, if it has several.

@@ -1,5 +1,5 @@
 // What the author of a stage declares about it.
-import ./timeline { Standing }
+import ./timeline { Event, Standing }
 
 pub data Contract {
   // The most items that the stage holds between two steps, or none if it has no limit.
@@ -39,7 +39,9 @@ pub fn Contract.without_source() -> Contract {
   Contract { buffer_size: none, promises }
 }
 
-// Whether the stage still owes its subscriber the rest of the stream.
-pub fn is_stream_owed(standing: Standing, zero_request: ZeroRequest) -> Bool {
-  standing.is_open() and not (standing.has_zero_request and zero_request == :rejected)
+// Whether the stage still owes its subscriber the rest of the stream, when the `next` event comes.
+// A request for zero only excuses the error that rejects it.
+pub fn is_stream_owed(standing: Standing, next: Event, zero_request: ZeroRequest) -> Bool {
+  is_rejection = zero_request == :rejected and standing.has_zero_request and next == :ended(:error)
+  standing.is_open() and not is_rejection
 }

@@ -19,9 +19,14 @@ pub spec fn unmet_demand(events: [Event]) -> Int { requests(events) - deliveries
 // The subscriber is still listening.
 pub spec fn is_open(events: [Event]) -> Bool { endings(events) == 0 and not events.has(:canceled) }
 
-// The subscriber is still listening, and hasn't given the stage a reason to reject it.
-pub spec fn is_owed(events: [Event], zero_request: ZeroRequest) -> Bool {
-  is_open(events) and not (zero_request == :rejected and events.has(:requested(0)))
+// The subscriber is still listening, and the event at `at` doesn't reject a request of its for
+// zero.
+pub spec fn is_owed(events: [Event], zero_request: ZeroRequest, at: Int) -> Bool {
+  0 <= at < events.size
+    and is_open(events[..at])
+    and not (zero_request == :rejected
+      and events[..at].has(:requested(0))
+      and events[at] == :ended(:error))
 }
 
 // The event at `at` tells a subscriber that's still listening that its stream is complete.

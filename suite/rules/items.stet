@@ -100,8 +100,8 @@ pub fn no_invention(events: [Event]) -> Finding {
   kept_if(is_exercised)
 }
 
-// Unless the source fails or the subscriber gives up, the stream ends only once the source has
-// completed and all of its items have been delivered.
+// Unless the source fails, the subscriber gives up or the stage rejects a zero, the stream ends
+// only once the source has completed and all of its items have been delivered.
 pub fn no_loss(events: [Event], zero_request: ZeroRequest) -> Finding {
   claim result.is_exact(
     events.size,
@@ -123,7 +123,7 @@ pub fn no_loss(events: [Event], zero_request: ZeroRequest) -> Finding {
 
   end = events.find_where(event => event is :ended(_)) else return :unexercised
   standing = Standing.after(events[..end])
-  if not is_stream_owed(standing, zero_request) or standing.source_ending == :error {
+  if not is_stream_owed(standing, events[end], zero_request) or standing.source_ending == :error {
     return :unexercised
   }
 
@@ -304,7 +304,7 @@ spec fn is_delivered(events: [Event], number: Int) -> Bool {
 spec fn ends_unexcused(events: [Event], zero_request: ZeroRequest, at: Int) -> Bool {
   0 <= at < events.size
     and events[at] is :ended(_)
-    and is_owed(events[..at], zero_request)
+    and is_owed(events, zero_request, at)
     and source_ending(events[..at]) != :error
 }
 

@@ -70,7 +70,7 @@ pub fn forwards(events: [Event], ending: Ending, zero_request: ZeroRequest) -> F
     invariant if standing.source_ending == ending { ends_uncanceled(events, ending) }
 
     if event is :source_ended(_) and standing.is_source_canceled { return :unexercised }
-    if standing.source_ending == ending and is_stream_owed(standing, zero_request) {
+    if standing.source_ending == ending and is_stream_owed(standing, event, zero_request) {
       if event is :ended(actual) {
         if actual == ending { return :kept }
         return :broken(at, "turned the source's `{ending.name}` into `{actual.name}`")
@@ -192,7 +192,7 @@ spec fn owes_rejection(events: [Event]) -> Bool {
 spec fn owes_ending(events: [Event], ending: Ending, zero_request: ZeroRequest, at: Int) -> Bool {
   0 <= at < events.size
     and source_ending(events[..at]) == ending
-    and is_owed(events[..at], zero_request)
+    and is_owed(events, zero_request, at)
     and every earlier in 0..at { not is_late_ending(events, earlier) }
 }
 

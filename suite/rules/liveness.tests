@@ -25,6 +25,17 @@ test "the source's ending is passed on as it is" {
   expect forwards(events + [:ended(ending)], other, :ignored) == :unexercised
 }
 
+test "a request for zero excuses an error in place of the source's ending, and nothing else" {
+  failed: List<Event> = [:source_ended(:error), :requested(0)]
+  expect forwards(failed + [:ended(:complete)], :error, :rejected) is :broken(2, _)
+  expect forwards(failed + [:ended(:error)], :error, :rejected) == :unexercised
+
+  completed: List<Event> = [:source_ended(:complete), :requested(0)]
+  expect forwards(completed + [:ended(:error)], :complete, :rejected) == :unexercised
+  expect forwards(completed + [:ended(:complete)], :complete, :rejected) == :kept
+  expect forwards(completed + [:requested(1), :deadline], :complete, :rejected) is :broken(3, _)
+}
+
 test "an ending may wait for demand" {
   events: List<Event> = [:source_ended(:error), :deadline, :requested(1), :ended(:error)]
   expect forwards(events, :error, :ignored) == :kept
