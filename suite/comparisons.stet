@@ -141,6 +141,18 @@ pub fn compare(events: [Event], control: [Event]) -> Finding {
   // A stage that does just what it does in the control, and survives, is never blamed.
   claim if events == control and not has_crashed(events) { result is not :broken(_, _) }
 
+  // There's no credit where one run is over, with fewer items than the other has delivered.
+  claim if result is :kept {
+    not stops_short(events, control) and not stops_short(control, events)
+  }
+
+  // A stage that walks away from its source can't hide behind the input that it didn't take.
+  claim if stops_short(events, control)
+      and quits(events)
+      and arrivals(events) <= arrivals(control) {
+    result is :broken(_, _)
+  }
+
   actual = summarize(events)
   expected = summarize(control)
   agrees = match (actual, expected) {
@@ -222,6 +234,18 @@ pub spec fn keeps_pace(events: [Event], control: [Event]) -> Bool {
 pub spec fn falls_short(events: [Event], contract: Contract, at: Int) -> Bool {
   liveness.stalls(events, at)
     or (contract.promises.no_loss and items.ends_short(events, contract.zero_request, at))
+}
+
+// One run is over, with fewer items than the other has delivered so far.
+spec fn stops_short(one: [Event], other: [Event]) -> Bool {
+  is_settled(one) and is_steady(other) and deliveries(one) < deliveries(other)
+}
+
+// The stage ends its stream before the source does.
+spec fn quits(events: [Event]) -> Bool {
+  any at in 0..events.size {
+    events[at] is :ended(_) and not events[..at].any(event => event is :source_ended(_))
+  }
 }
 
 spec fn has_enormous_request(moves: [Move]) -> Bool {
