@@ -17,6 +17,7 @@
 - The author declares whether a request for zero is ignored or rejected. Either way it permits no item.
 - Where zeros are rejected, one excuses only an error. A stage that completes after it is held to its promises as usual.
 - The delivery promises are the ones that README.md lists, and there are no others.
+- With zero or enormous requests, a stage has to make as many items from the same input as with ordinary ones, and may not end before its source with fewer. It may read its source at another pace, and then that run's count isn't judged.
 - A stage may still send its one ending after a cancel, since the two can cross.
 - A scenario that's replayed without its cancel loses every cancel, if it has several.
 - The count in a passed `stops_on_cancel` includes at most one scenario that took such a replay.

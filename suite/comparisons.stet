@@ -128,7 +128,8 @@ fn Comparison.new(obligation: Obligation, name: Str, moves: [Move], control: [Mo
 }
 
 // The stage has to keep going if the control does, end as it does, and make as many items from the
-// same input. It may read its source at another pace, and then the counts say nothing.
+// same input. It may read its source at another pace, and then the counts say nothing, unless it
+// took less because it ended the stream.
 pub fn compare(events: [Event], control: [Event]) -> Finding {
   require not events.is_empty()
 
@@ -156,14 +157,10 @@ pub fn compare(events: [Event], control: [Event]) -> Finding {
   actual = summarize(events)
   expected = summarize(control)
   agrees = match (actual, expected) {
-    (:settled(one), :settled(other)) if one.ending == other.ending => {
-      if one.received != other.received { return :unexercised }
-      one.delivered == other.delivered
-    }
     (:crashed, _) => false
     // The fault is somewhere else.
     (_, :stalled | :overdelivered | :crashed) => return :unexercised
-    (:still_flowing, _) | (:settled(_), :still_flowing) => true
+    (:steady(one), :steady(other)) => one.agrees_with(other) else return :unexercised
     else => false
   }
 
@@ -171,29 +168,58 @@ pub fn compare(events: [Event], control: [Event]) -> Finding {
   :broken(events.size - 1, "{actual}, but with ordinary requests it {expected}")
 }
 
-type Summary = settled(Totals) | still_flowing | stalled | overdelivered | crashed
-data Totals { received: Size, delivered: Size, ending: Ending? }
+type Summary = steady(Totals) | stalled | overdelivered | crashed
+
+data Totals {
+  received: Size,
+  delivered: Size,
+  ending: Ending?,
+  is_settled: Bool,  // Otherwise it was still delivering when the scenario ran out.
+  has_quit: Bool,    // It ended before its source did.
+}
 
 fn summarize(events: [Event]) -> Summary {
   if events.last() is some(:crashed(_)) { return :crashed }
   if safety.within_demand(events) is :broken(_, _) { return :overdelivered }
   if liveness.no_stall(events) is :broken(_, _) { return :stalled }
-  if events.last() != :deadline { return :still_flowing }
-  :settled(Totals {
+  :steady(Totals {
     received: events.count(event => event is :received(_)),
     delivered: events.count(event => event is :delivered(_)),
     ending: Standing.after(events).ending,
+    is_settled: events.last() == :deadline,
+    has_quit: ends_before_source(events),
   })
 }
+
+fn ends_before_source(events: [Event]) -> Bool {
+  claim result == quits(events)
+
+  events.find_where(event => event is :ended(_) | :source_ended(_)) is some(at)
+    and events[at] is :ended(_)
+}
+
+// This is none if a difference in their input could explain the counts.
+fn Totals.agrees_with(self, control: Totals) -> Bool? {
+  are_settled = @is_settled and control.is_settled
+  if are_settled and @ending != control.ending { return false }
+
+  is_short = @is_short_of(control)
+  counts_differ = is_short or control.is_short_of(self)
+  if @received == control.received { return not counts_differ }
+  if is_short and @has_quit and @received < control.received { return false }
+  if are_settled or counts_differ { none } else { true }
+}
+
+fn Totals.is_short_of(self, other: Totals) -> Bool { @is_settled and @delivered < other.delivered }
 
 Summary is Shown {
   fn text(self) -> Text {
     match self {
-      :settled(totals) => {
+      :steady(totals) if totals.is_settled => {
         end = if totals.ending is some(ending) { "then `{ending.name}`" } else { "didn't end" }
         "delivered {totals.delivered} and {end}"
       }
-      :still_flowing => "kept delivering"
+      :steady(_) => "kept delivering"
       :stalled => "stalled"
       :overdelivered => "delivered more than was requested"
       :crashed => "crashed"
@@ -216,14 +242,18 @@ pub spec fn departs(events: [Event], control: [Event]) -> Bool {
     or (is_steady(control) and not is_steady(events))
     or (is_settled(events)
       and is_settled(control)
-      and (stage_ending(events) != stage_ending(control)
-        or (arrivals(events) == arrivals(control) and deliveries(events) != deliveries(control))))
+      and stage_ending(events) != stage_ending(control))
+    or (arrivals(events) == arrivals(control)
+      and (stops_short(events, control) or stops_short(control, events)))
+    or (arrivals(events) < arrivals(control) and stops_short(events, control) and quits(events))
 }
 
 pub spec fn keeps_pace(events: [Event], control: [Event]) -> Bool {
   is_steady(events)
     and is_steady(control)
     and deliveries(events) > 0
+    and not stops_short(events, control)
+    and not stops_short(control, events)
     and if is_settled(events) and is_settled(control) {
       stage_ending(events) == stage_ending(control)
         and arrivals(events) == arrivals(control)

@@ -17,6 +17,19 @@ test "an endless stream only has to keep flowing" {
   expect compare([:requested(2), item, :deadline], begun) is :broken(2, _)
 }
 
+test "a stream may not end behind one that's still flowing, but it may be ahead" {
+  longer = begun + [item, item]
+  expect compare(control, longer) is :broken(5, _)
+  expect compare(longer, control) is :broken(4, _)
+  expect compare(control, begun) == :kept and compare(begun, control) == :kept
+}
+
+test "a run that took less input is only blamed if it ended before its source" {
+  fuller = begun + [:received(1), item, :source_ended(:complete)] + completion
+  expect compare(begun + completion, fuller) is :broken(4, _)
+  expect compare(begun + [:source_ended(:complete)] + completion, fuller) == :unexercised
+}
+
 test "runs that took different input can't be compared by their counts" {
   expect compare(begun + [:received(1)] + completion, control) == :unexercised
 }
