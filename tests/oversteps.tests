@@ -115,3 +115,26 @@ test "a filter's buffer is overfilled" {
 test "a stage that makes many items of each is drained far enough to show a loss" {
   expect failures(Pipe { buffer_size: 100, copies: 30, overstep: :drops_one_more }) == [:no_loss]
 }
+
+type Limit = Int where 1 <= it <= 40
+type Ratio = Int where 1 <= it <= 8
+
+// The reach is enough for one item past the largest limit, at the largest ratio.
+const no_races = Options { extra_items: 1, race_depth: 0, random_races: 0, demand_reach: 400 }
+
+test "a stage fails exactly the limit that it oversteps, whatever its shape" (
+  overstep: Overstep?,
+  limit: Limit,
+  keeps_every: Ratio,
+  copies: Ratio,
+) {
+  pipe = Pipe { buffer_size: limit, allowance: limit - 1, keeps_every, copies, overstep }
+  broken: List<Obligation> = match overstep {
+    some(:holds_one_more(_)) => [:within_buffer]
+    some(:lets_one_more_through(_)) => [:stops_on_cancel]
+    some(:drops_one_more) if keeps_every == 1 => [:no_loss]
+    some(:drops_one_more) | none => []  // A filter may drop what it likes.
+  }
+
+  expect demand.check(pipe.stage(), no_races).failures() == broken
+}
