@@ -113,6 +113,9 @@ With the default reach of 5,000, that finds a cap such as 255, 1,000 or 4,096, o
 - A cap that makes the stage drop items, if it doesn't promise `no_loss`. That looks like a filter.
 - Items past the point where that run goes over your `limits`. The run ends there, and that isn't a breach.
 
+### How far the buffer and the allowance are pressed
+The long runs also press the buffer and the allowance, under an ordinary request and an unbounded one, and cancel before and after the source's ending. A stage that keeps one item in ten takes ten times as many to reach those limits, and one that makes ten of each takes ten times as long to drain. So keep `demand_reach` above that ratio times the larger limit, or an overstep may go unnoticed.
+
 ## The report
 `report.verdict(:no_loss)` is `:passed(times)`, `:failed(breach)`, `:unexercised`, `:unfinished` or `:not_promised`. `report.failures()` lists the obligations that failed.
 
@@ -130,7 +133,7 @@ The first crash stops the suite, and whatever hasn't failed by then is `:unfinis
 | `race_depth` | 4 | Every order of up to this many moves is played, at the start and in mid-stream |
 | `random_races`, `seed` | 500, 0 | Longer races, which the seed decides |
 | `extra_items` | 32 | How far the long scenarios go past the buffer and the allowance. Raise it for a stage that only acts after many items |
-| `demand_reach` | 5,000 | How many items are drawn on one large request, to find a cap on demand |
+| `demand_reach` | 5,000 | How many items the longest runs carry, to find a cap on demand or to press a filter's limits |
 | `scenarios` | none | Your own lists of moves |
 | `limits` | 10 s, 1 GiB, 4 million outputs | What the stage may use in one scenario |
 | `max_steps` | 2 million | `check` fails with `TooLarge` for a contract whose limits take more steps to reach |

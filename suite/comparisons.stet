@@ -8,12 +8,9 @@ import ./rules/finding { Finding, kept_if }
 import ./rules/items
 import ./rules/liveness
 import ./rules/safety
-import ./scenarios { pause, repeated }
+import ./scenarios { ample, pause, repeated }
 import ./terms { arrivals, deliveries, has_crashed, stage_ending }
 import ./timeline { Amount, Ending, Event, Standing, unbounded }
-
-// More items than a scenario can use, though several such requests still add up within 32 bits.
-const ample: Amount = 100_000_000
 
 // Each total wraps a counter of 32 or 64 bits around to zero, to very little or to a negative
 // number, or does so once a stage has multiplied it.

@@ -13,7 +13,7 @@ import ./scorecard { Scorecard, always_counts }
 import ./stage { Stage }
 import ./timeline { Event }
 
-// Shortening replays a scenario for each of its moves, so longer ones are reported as they are.
+// Shortening replays a scenario for each of its moves, so longer ones only lose their tails.
 const max_moves_to_shorten = 300
 
 // About how many inputs a long scenario gives the stage between two waits.
@@ -35,7 +35,8 @@ pub data Options {
   // A contract is refused if a long scenario would take more steps. Shortening the scenario instead
   // could pass a stage whose limits were never reached.
   max_steps: Size = 2_000_000,
-  // One large request is drawn on for this many items. A cap on demand that's higher isn't noticed.
+  // The longest runs carry this many items. A cap on demand that's higher isn't noticed, and nor is
+  // a buffer or an allowance that a filter takes more items to overstep.
   demand_reach: Size = 5_000,
 }
 
@@ -93,6 +94,12 @@ pub fn run<State: Owned + Copy, In: Owned, Out: Owned>(
     invariant follows_evidence(blank, runner.card)
 
     runner.check_cap(pair)
+  }
+
+  for scenario in scenarios.long_runs(length, options.demand_reach) {
+    invariant follows_evidence(blank, runner.card)
+
+    _ = runner.probe(scenario)
   }
 
   for depth in 0..options.race_depth + 1 {
@@ -211,10 +218,23 @@ fn Runner.shorten_breaches(edit self) {
     invariant follows_evidence(old @card, @card)
 
     lengths = @card.breach_lengths()
-    for obligation in Obligation.all { @shorten_breach(obligation) }
+    for obligation in Obligation.all {
+      @halve_breach(obligation)
+      @shorten_breach(obligation)
+    }
 
     if @card.breach_lengths() == lengths { return }
   }
+}
+
+// Tries a long breach without its second half, since it may have come early in its run.
+fn Runner.halve_breach(edit self, obligation: Obligation) {
+  claim if succeeds { follows_evidence(old @card, @card) }
+
+  :failed(breach) = @card.verdict(obligation) else return
+  moves = breach.scenario.moves
+  if moves.size <= max_moves_to_shorten { return }
+  _ = @probe(Scenario { name: breach.scenario.name, moves: moves[..moves.size / 2] })
 }
 
 // Tries a breach without each of its moves in turn. It's the scorecard that keeps the shortest one.

@@ -1,6 +1,10 @@
 // The subscribers that the suite plays, as lists of moves.
 import ./driver { Move }
 import ./report { Scenario }
+import ./timeline { Amount, unbounded }
+
+// More items than a scenario can use, though several such requests still add up within 32 bits.
+pub const ample: Amount = 100_000_000
 
 // Long enough for a stage to react. It's bounded because some stages never stop delivering.
 pub const pause: Move = :wait(8)
@@ -32,6 +36,31 @@ pub fn subscribers(length: Size) -> List<Scenario> {
   ]
 
   scripts.map(((name, moves)) => Scenario { name, moves: moves + closing(plenty) })
+}
+
+// A stage that filters, groups or multiplies its items takes more than `length` of them to reach
+// its limits, so these go on for `reach`. A stage may have a separate path for an unbounded
+// request, or for a source that has ended.
+pub fn long_runs(length: Size, reach: Size) -> List<Scenario> {
+  rounds = max(length, reach.ceil_div(2))
+  long_runs_with(:request(ample), rounds) + long_runs_with(:request(unbounded), rounds)
+}
+
+fn long_runs_with(request: Move, rounds: Size) -> List<Scenario> {
+  appetite: List<Move> = [request, pause]
+  vanish: List<Move> = [request, :cancel]
+  pressure = repeated([pause, :send(2)], rounds)
+  scripts: List<(Str, List<Move>)> = [
+    ("a long burst", appetite + [:send(2 * rounds)]),
+    ("a long backlog", pressure + [request]),
+    ("a long stream after a cancel", appetite + [:cancel] + pressure),
+    ("a cancel with a long backlog", pressure + vanish),
+    ("a cancel with a long backlog and a completion", pressure + [:end(:complete)] + vanish),
+    ("a cancel with a long backlog and an error", pressure + [:end(:error)] + vanish),
+  ]
+
+  drain: List<Move> = [:end(:complete), :wait(2 * rounds)]
+  scripts.map(((name, moves)) => Scenario { name, moves: moves + drain })
 }
 
 pub fn repeated(moves: [Move], times: Size) -> List<Move> {

@@ -83,3 +83,9 @@ test "overflow is judged in a stage that's slow to deliver its first item" {
   expect report.failures() == if wraps { [:no_overflow] } else { [] }
   expect wraps or report.verdict(:no_overflow) is :passed(_)
 }
+
+test "a breach that comes early in a long run is still cut down" {
+  stage = demand.number_stage(Contract { buffer_size: 3, cancel_allowance: 20 }, Buffer {}, deaf)
+  report = demand.check(stage, Options { race_depth: 0, random_races: 0 })
+  expect report.verdict(:stops_on_cancel) is :failed(breach) and breach.scenario.moves.size <= 15
+}
