@@ -1,6 +1,7 @@
 // The proofs only cover the scenarios that are played. Each fault here takes one part of the search
 // to find, so leaving that part out fails a test.
-import demand { Contract, Input, Options, Output, Promises, unbounded }
+import demand { Contract, Input, Limits, Options, Output, Promises, unbounded }
+import sim
 import ./buffer { Buffer }
 
 const least = Options { race_depth: 0, random_races: 0, demand_reach: 0 }
@@ -88,4 +89,34 @@ test "a breach that comes early in a long run is still cut down" {
   stage = demand.number_stage(Contract { buffer_size: 3, cancel_allowance: 20 }, Buffer {}, deaf)
   report = demand.check(stage, Options { race_depth: 0, random_races: 0 })
   expect report.verdict(:stops_on_cancel) is :failed(breach) and breach.scenario.moves.size <= 15
+}
+
+type Runaway = spins | fills_memory
+
+fn run_away(runaway: Runaway) -> List<Output<Int>> {
+  var outputs = List<Output<Int>>(), noise = 0
+  for _ in 0..unbounded {
+    noise = noise *% noise +% 1
+    if runaway == :fills_memory { outputs.push(:item(noise)) }
+  }
+
+  [:item(noise)] + outputs
+}
+
+// A correct buffer, until its 256th item.
+fn gets_stuck(edit buffer: Buffer, input: Input<Int>, runaway: Runaway) -> List<Output<Int>> {
+  if input is :item(256) { run_away(runaway) } else { buffer.step(input) }
+}
+
+test "a stage that runs away in a long run doesn't pass" {
+  sim.allow_panics(99)
+  step = gets_stuck(_, _, each(Runaway.all))
+  stage = demand.number_stage(Contract { buffer_size: 3 }, Buffer {}, step)
+  options = Options {
+    race_depth: 1,
+    random_races: 5,
+    limits: Limits { cpu_time: 1s, memory_bytes: 1 << 24 },
+  }
+
+  expect demand.check(stage, options).outcome() == :inconclusive
 }
