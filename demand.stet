@@ -16,7 +16,7 @@ import ./suite/rules/safety { follows_ending, is_excess, is_too_late }
 import ./suite/runner
 import ./suite/scorecard { always_counts }
 import ./suite/stage as stages
-import ./suite/terms { deliveries }
+import ./suite/terms { deliveries, runs_out }
 import ./suite/timeline as timelines
 
 // What an author supplies.
@@ -94,6 +94,13 @@ pub fn check<State: Owned + Copy, In: Owned, Out: Owned>(
           result.verdict(obligation) is :failed(_)
         }
       }
+    }
+  }
+
+  // A stage that may have run away is never said not to, whatever the scenario was played for.
+  claim if succeeds {
+    every driver.play returned events {
+      if runs_out(events) { result.verdict(:no_crash) is not :passed(_) }
     }
   }
 

@@ -44,6 +44,10 @@ pub spec fn stage_ending(events: [Event]) -> Ending? {
 
 pub spec fn has_crashed(events: [Event]) -> Bool { events.last() is some(:crashed(_)) }
 
+pub spec fn runs_out(events: [Event]) -> Bool {
+  events.last() is some(:crashed(:out_of_time | :out_of_memory))
+}
+
 pub spec fn source_ending(events: [Event]) -> Ending? {
   last = events.last() else return none
   if last is :source_ended(ending) { ending } else { source_ending(events[..events.size - 1]) }
