@@ -1,8 +1,9 @@
 # Notes
 
 ## Open questions
-- **Does a fault count if it only shows when a scenario is replayed without its cancel?** We say that a breach or a panic does, and it's reported with the replay's moves. Going over a limit on time, memory or outputs doesn't, since the scenario may have relied on its cancel to stay within them. The replay exercises no obligation but `stops_on_cancel`.
+- **Does a fault count if it only shows when a scenario is replayed without its cancel?** We say that a breach or a panic does, and it's reported with the replay's moves. Going over a limit isn't a breach, since the scenario may have relied on its cancel to stay within it. The replay exercises no obligation but `stops_on_cancel`.
 - **How far should the longest runs go?** No run can rule out every cap on demand, or fill the buffer of every filter. They carry 5,000 items, which `demand_reach` changes. They exercise nothing, don't count against `max_steps`, and aren't a breach if they go over a limit, since an author sets those for the contract's own sizes.
+- **Should a stage fail if it runs out of time or memory in a long run or a replay?** We can't tell a hang from a slow stage, so we call it inconclusive and show the run. Failing it would accuse some correct stages. Going over the limit on outputs there only ends that run.
 
 ## Rules that must always hold
 1. A stage that delivers more items than were requested fails, whatever it declares.
@@ -25,7 +26,7 @@
 - An item that's delivered several times takes room in the buffer until its last delivery.
 - A stage that keeps delivering reaches no deadline, so nothing is overdue while it does.
 - A stage that never ends is inconclusive, since its single ending is never exercised.
-- Each failed obligation shows one breach: the one that came earliest in its timeline. Its needless moves are left out, unless it still has over 300 once a needless second half is dropped, was found by comparing two runs, or the stage has crashed.
+- Each failed obligation shows one breach: the one that came earliest in its timeline. Its needless moves are left out, unless it still has over 300 once a needless second half is dropped, was found by comparing two runs, or the stage has crashed or run out of time or memory.
 - A run that's only tried in order to shorten a breach exercises nothing, and isn't a breach if it goes over a limit.
 - A request can't be negative. A stage that makes a negative one panics, and that's reported as a crash.
 - A source that answers an enormous request in a single step fails `no_crash`. It has to spread its items over ticks.

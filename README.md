@@ -111,7 +111,7 @@ A count that wraps around shows at once, so enormous requests find it. A count t
 With the default reach of 5,000, that finds a cap such as 255, 1,000 or 4,096, on the stage's count or on each request to its source. A pass says nothing about:
 - A cap of `demand_reach` or more, such as 65,535. Raise the option to look for one.
 - A cap that makes the stage drop items, if it doesn't promise `no_loss`. That looks like a filter.
-- Items past the point where that run goes over your `limits`. The run ends there, and that isn't a breach.
+- Items past the point where that run goes over `limits.outputs`. The run ends there, and that isn't a breach.
 
 ### How far the buffer and the allowance are pressed
 The long runs also press the buffer and the allowance, under an ordinary request and an unbounded one, and cancel before and after the source's ending. A stage that keeps one item in ten takes ten times as many to reach those limits, and one that makes ten of each takes ten times as long to drain. So keep `demand_reach` above that ratio times the larger limit, or an overstep may go unnoticed.
@@ -124,6 +124,8 @@ The long runs also press the buffer and the allowance, under an ordinary request
 A breach has its `scenario`, its whole `timeline`, the position `at` which it happened, and a `reason`. To see it again after a change, print `demand.draw(demand.play(stage, breach.scenario.moves))`. If you set `limits`, pass them to `play` too. A stage that runs out of time or memory may be stopped at another event each time.
 
 The first crash stops the suite, and whatever hasn't failed by then is `:unfinished`. The panic's location goes to the log. In a test, call `sim.allow_panics(1)` first if you want the report, since a test otherwise fails at the panic.
+
+Your `limits` may not have been set for a long run, or for a replay with moves left out. If the stage runs out of time or memory in one, it may have run away or just be slow. So that isn't a breach, but whatever hasn't failed is `:unfinished`, and the printed report shows that run.
 
 ## Options
 `demand.check(stage, Options { race_depth: 5 })` searches harder. The defaults play about 33,000 scenarios, which takes about a second for a small stage. The time grows in step with `max_delay`, to half a minute at 1,000, and a buffer of 120,000 takes about 15 seconds.
@@ -143,7 +145,7 @@ The first crash stops the suite, and whatever hasn't failed by then is `:unfinis
 - If any timeline has more items than had been requested, `within_demand` fails, whatever the contract says.
 - If the stage sends an item, an ending or a request after its ending, `single_ending` fails.
 - If more items follow a cancel than the allowance, or than had been requested before it, `stops_on_cancel` fails.
-- Any other obligation that applies fails if a single timeline breaks it. For `no_crash`, that's only proved of a panic.
+- Any other obligation that applies fails if a single timeline breaks it. For `no_crash`, that's only proved of a panic. If the stage runs out of time or memory, it's proved not to pass.
 - An obligation passes only if a timeline exercised it, by itself or beside its control, as [listed above](#what-exercises-them). A stage passes only if that's so for every obligation that applies, so one that delivers nothing can't pass.
 - Every breach has moves that were played on your stage, under your limits, and the timeline that they gave. The event that it points at breaks that obligation, with two exceptions. A comparison's breach has a timeline that crashes, or departs from a control that was played too, and whose moves differ only in its requests. A cap's breach points at a stall or a loss.
 

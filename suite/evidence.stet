@@ -7,6 +7,7 @@ import ./obligations { Obligation }
 import ./report { Breach }
 import ./rules/safety { keeps_back_late_item }
 import ./scorecard { Scorecard, always_counts, new_breach }
+import ./terms { runs_out }
 import ./timeline { Event }
 
 pub spec fn was_played(moves: [Move], timeline: [Event]) -> Bool {
@@ -38,18 +39,24 @@ pub spec fn was_exercised(obligation: Obligation, contract: Contract) -> Bool {
   }
 }
 
-// No breach was forgotten or overlooked, and no blame or credit was given without evidence.
+// No breach or overrun was forgotten or overlooked, and no blame or credit was given without
+// evidence.
 pub spec fn follows_evidence(before: Scorecard, after: Scorecard) -> Bool {
-  after.contract == before.contract and every obligation: Obligation {
-    (if before.was_broken(obligation) { after.was_broken(obligation) })
-      and (every driver.play returned events {
-        if always_counts(obligation, before.contract, events) { after.was_broken(obligation) }
-      })
-      and (if new_breach(before, after, obligation) is some(breach) {
-        was_seen(obligation, before.contract, breach)
-      })
-      and if after.was_kept(obligation) {
-        before.was_kept(obligation) or was_exercised(obligation, before.contract)
-      }
-  }
+  after.contract == before.contract
+    and (if before.is_cut_short() { after.is_cut_short() })
+    and (every driver.play returned events {
+      if runs_out(events) { after.is_cut_short() }
+    })
+    and every obligation: Obligation {
+      (if before.was_broken(obligation) { after.was_broken(obligation) })
+        and (every driver.play returned events {
+          if always_counts(obligation, before.contract, events) { after.was_broken(obligation) }
+        })
+        and (if new_breach(before, after, obligation) is some(breach) {
+          was_seen(obligation, before.contract, breach)
+        })
+        and if after.was_kept(obligation) {
+          before.was_kept(obligation) or was_exercised(obligation, before.contract)
+        }
+    }
 }

@@ -70,7 +70,7 @@ internal fn Obligation.judge(self, contract: Contract, events: [Event]) -> Findi
   }
 }
 
-fn no_crash(events: [Event]) -> Finding {
+internal fn no_crash(events: [Event]) -> Finding {
   some(:crashed(crash)) = events.last() else return kept_if(not events.is_empty())
   :broken(events.size - 1, match crash {
     :panicked => "panicked"

@@ -19,13 +19,15 @@ pub type Verdict =
   | passed(Int)  // This many scenarios were seen to exercise the obligation, and none broke it.
   | failed(Breach)
   | unexercised   // No scenario put it to the test.
-  | unfinished    // The stage crashed before all of the scenarios had been played.
+  | unfinished    // The stage crashed, or ran out of time or memory, and cut the search short.
   | not_promised  // The contract leaves it out.
 
 pub type Outcome = passed | failed | inconclusive
 
-// The verdicts are in the order of `Obligation.all`.
-pub type Report { internal verdicts: List<Verdict> } where verdicts.size == Obligation.all.size
+pub type Report {
+  internal verdicts: List<Verdict>,  // In the order of `Obligation.all`.
+  internal overrun: Breach?,
+} where verdicts.size == Obligation.all.size
 
 pub fn Report.verdict(self, obligation: Obligation) -> read Verdict { @verdicts[Int(obligation)] }
 
@@ -65,6 +67,11 @@ Report is Shown {
       name = obligation.name.pad_end(20)
       summary.add("\n{label(verdict).pad_end(13)} {name} {obligation.description}")
       if verdict is :failed(breach) { breaches.add("\n\n{obligation.name}: {breach}") }
+    }
+
+    if @overrun is some(overrun) {
+      breaches.add("\n\nThe suite couldn't finish: {overrun}")
+      breaches.add("\nIf the stage is only slow or large, raise `limits` or lower `demand_reach`.")
     }
 
     summary + breaches

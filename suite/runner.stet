@@ -11,6 +11,7 @@ import ./rules/safety
 import ./scenarios
 import ./scorecard { Scorecard, always_counts }
 import ./stage { Stage }
+import ./terms { runs_out }
 import ./timeline { Event }
 
 // Shortening replays a scenario for each of its moves, so longer ones only lose their tails.
@@ -71,6 +72,12 @@ pub fn run<State: Owned + Copy, In: Owned, Out: Owned>(
           result.verdict(obligation) is :failed(_)
         }
       }
+    }
+  }
+
+  claim if succeeds {
+    every driver.play returned events {
+      if runs_out(events) { result.verdict(:no_crash) is not :passed(_) }
     }
   }
 
@@ -158,32 +165,36 @@ fn Runner.play(edit self, scenario: Scenario) -> List<Event>? {
   if @card.was_broken(:no_crash) { return none }
   events = driver.play(@stage, scenario.moves, @limits)
   @card.judge(scenario, events)
-  if not @card.was_broken(:no_crash) { @check_cancel(scenario, events) }
+  if @replay_without_cancel(scenario, events) is some(control)
+      and safety.keeps_back_item(events, control, @card.contract.cancel_allowance) {
+    @card.note(:stops_on_cancel, :kept, scenario, events)
+  }
+
   events
 }
 
 // A timeline doesn't show what a cancel kept back. So where it leaves the cancel unexercised, this
 // plays the same moves without one, as a control. That isn't needed once there's a verdict.
-fn Runner.check_cancel(edit self, scenario: Scenario, events: [Event]) {
-  if @card.was_kept(:stops_on_cancel) or @card.was_broken(:stops_on_cancel) { return }
-  allowance = @card.contract.cancel_allowance
-  if not safety.is_canceled_while_open(events) { return }
-  if safety.stops_on_cancel(events, allowance) != :unexercised { return }
-
-  uncanceled = Scenario { ..scenario, moves: scenario.moves.filter(move => move != :cancel) }
-  control = @probe(uncanceled) else return
-  if safety.keeps_back_item(events, control, allowance) {
-    @card.note(:stops_on_cancel, :kept, scenario, events)
+fn Runner.replay_without_cancel(edit self, scenario: Scenario, events: [Event]) -> List<Event>? {
+  claim if succeeds { follows_evidence(old @card, @card) }
+  claim if succeeds and result is some(control) {
+    was_played(scenario.moves.filter(move => move != :cancel), control)
   }
+
+  if @card.was_kept(:stops_on_cancel) or @card.was_broken(:stops_on_cancel) { return none }
+  if not safety.is_canceled_while_open(events) { return none }
+  if safety.stops_on_cancel(events, @card.contract.cancel_allowance) != :unexercised { return none }
+  @probe(Scenario { ..scenario, moves: scenario.moves.filter(move => move != :cancel) })
 }
 
 // Plays a scenario that the limits may not have been set for, so going over one isn't a breach. Any
-// other breach is as real as usual, but nothing is exercised.
+// other breach is as real as usual, but nothing is exercised. Once the stage has run out of time or
+// memory it can't pass, and no more of these are played.
 fn Runner.probe(edit self, scenario: Scenario) -> List<Event>? {
   claim if succeeds { follows_evidence(old @card, @card) }
   claim if succeeds and result is some(events) { was_played(scenario.moves, events) }
 
-  if @card.was_broken(:no_crash) { return none }
+  if @card.is_cut_short() { return none }
   events = driver.play(@stage, scenario.moves, @limits)
   @card.judge_breaches(scenario, events)
   events

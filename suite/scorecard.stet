@@ -3,16 +3,21 @@ import ./contract { Contract }
 import ./obligations { Obligation }
 import ./report { Breach, Report, Scenario, Verdict }
 import ./rules/finding { Finding }
+import ./terms { runs_out }
 import ./timeline { Event }
 
 data Tally { times_kept: Size = 0, breach: Breach? = none }
 
-// The tallies are in the order of `Obligation.all`.
-pub type Scorecard { pub readonly contract: Contract, tallies: List<Tally> }
-  where tallies.size == Obligation.all.size
+pub type Scorecard {
+  pub readonly contract: Contract,
+  tallies: List<Tally>,  // In the order of `Obligation.all`.
+  // A run that the limits weren't set for, in which the stage ran out of time or memory. It may
+  // have run away or just be slow, so it's neither blamed nor passed.
+  overrun: Breach? = none,
+} where tallies.size == Obligation.all.size
 
 pub fn Scorecard.new(contract: Contract) -> Scorecard {
-  claim result.contract == contract
+  claim result.contract == contract and not result.is_cut_short()
   claim every obligation: Obligation {
     not result.was_kept(obligation) and not result.was_broken(obligation)
   }
@@ -28,9 +33,12 @@ pub fn Scorecard.was_broken(self, obligation: Obligation) -> Bool {
   @tallies[Int(obligation)].breach is not none
 }
 
+pub fn Scorecard.is_cut_short(self) -> Bool { @was_broken(:no_crash) or @overrun is not none }
+
 // Judges a timeline against every obligation.
 pub fn Scorecard.judge(edit self, scenario: Scenario, events: [Event]) {
   claim @contract == old @contract
+  claim if (old self).is_cut_short() or runs_out(events) { @is_cut_short() }
   claim every obligation: Obligation { has_judged(old self, self, obligation, scenario, events) }
 
   for at, obligation in Obligation.all {
@@ -46,9 +54,10 @@ pub fn Scorecard.judge(edit self, scenario: Scenario, events: [Event]) {
   }
 }
 
-// Notes only a timeline's breaches, and of the ways to crash, only a panic.
+// Notes only a timeline's breaches, and of the ways to crash, only a panic is one.
 pub fn Scorecard.judge_breaches(edit self, scenario: Scenario, events: [Event]) {
   claim @contract == old @contract
+  claim if (old self).is_cut_short() or runs_out(events) { @is_cut_short() }
   claim every obligation: Obligation {
     has_judged_breaches(old self, self, obligation, scenario, events)
   }
@@ -66,6 +75,11 @@ pub fn Scorecard.judge_breaches(edit self, scenario: Scenario, events: [Event]) 
     finding = obligation.judge(@contract, events)
     if finding is :broken(_, _) { @note(obligation, finding, scenario, events) }
   }
+
+  if events.last() is some(:crashed(:out_of_time | :out_of_memory))
+      and obligations.no_crash(events) is :broken(at, reason) {
+    @overrun = Breach { scenario, timeline: events, at, reason }
+  }
 }
 
 // Of an obligation's breaches, this keeps the one that's quickest to read.
@@ -77,6 +91,7 @@ pub fn Scorecard.note(
   events: [Event],
 ) {
   claim @contract == old @contract
+  claim @overrun == old @overrun
   claim every other: Obligation { other == obligation or is_untouched(old self, self, other) }
   claim @was_kept(obligation) == ((old self).was_kept(obligation) or finding is :kept)
   claim @was_broken(obligation) == ((old self).was_broken(obligation) or finding is :broken(_, _))
@@ -115,7 +130,7 @@ pub fn Scorecard.report(self) -> Report {
 
   claim every obligation: Obligation {
     if result.verdict(obligation) is :passed(_) {
-      @was_kept(obligation) and not @was_broken(obligation)
+      @was_kept(obligation) and not @was_broken(obligation) and not @is_cut_short()
     }
   }
 
@@ -127,18 +142,19 @@ pub fn Scorecard.report(self) -> Report {
     (result.verdict(obligation) is :not_promised) == not obligation.applies(@contract)
   }
 
-  claim (result.outcome() == :passed) == every obligation: Obligation {
-    if obligation.applies(@contract) { @was_kept(obligation) and not @was_broken(obligation) }
-  }
+  claim (result.outcome() == :passed)
+    == (not @is_cut_short() and every obligation: Obligation {
+      if obligation.applies(@contract) { @was_kept(obligation) and not @was_broken(obligation) }
+    })
 
-  Report { verdicts: Obligation.all.map(obligation => @verdict(obligation)) }
+  Report { verdicts: Obligation.all.map(obligation => @verdict(obligation)), overrun: @overrun }
 }
 
 pub fn Scorecard.verdict(self, obligation: Obligation) -> Verdict {
   tally = @tallies[Int(obligation)]
   if not obligation.applies(@contract) { return :not_promised }
   if tally.breach is some(breach) { return :failed(breach) }
-  if @was_broken(:no_crash) { return :unfinished }
+  if @is_cut_short() { return :unfinished }
   if tally.times_kept == 0 { :unexercised } else { :passed(tally.times_kept) }
 }
 

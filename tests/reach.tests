@@ -109,7 +109,7 @@ fn gets_stuck(edit buffer: Buffer, input: Input<Int>, runaway: Runaway) -> List<
 }
 
 test "a stage that runs away in a long run doesn't pass" {
-  sim.allow_panics(99)
+  sim.allow_panics(1)
   step = gets_stuck(_, _, each(Runaway.all))
   stage = demand.number_stage(Contract { buffer_size: 3 }, Buffer {}, step)
   options = Options {
@@ -118,5 +118,21 @@ test "a stage that runs away in a long run doesn't pass" {
     limits: Limits { cpu_time: 1s, memory_bytes: 1 << 24 },
   }
 
-  expect demand.check(stage, options).outcome() == :inconclusive
+  report = demand.check(stage, options)
+  expect report.outcome() == :inconclusive and report.verdict(:no_crash) == :unfinished
+  expect "{report}".contains("The suite couldn't finish: the stage ")
+  expect "{report}".contains("item 256 -->")
+}
+
+test "the races still find a breach once a long run has run out of memory" {
+  sim.allow_panics(1)
+  buffer = Buffer { fault: :revived_by_error }
+  stage = demand.number_stage(Contract { buffer_size: 3 }, buffer, gets_stuck(_, _, :fills_memory))
+  options = Options { race_depth: 2, random_races: 0, limits: Limits { memory_bytes: 1 << 24 } }
+  expect demand.check(stage, options).failures() == [:stops_on_cancel]
+}
+
+test "a long run's timeline doesn't use up a small stage's memory" {
+  options = Options { race_depth: 1, random_races: 5, limits: Limits { memory_bytes: 1 << 17 } }
+  expect demand.check(Buffer {}.stage(), options).outcome() == :passed
 }
