@@ -60,6 +60,14 @@ test "a contract whose limits can't be reached is refused" {
   }
 }
 
+test "a reach that's more than the steps allow is refused" {
+  options = Options { max_steps: 10_000, demand_reach: 10_001 }
+  expect demand.check(Buffer {}.stage(), options) fails TooLarge {
+    steps: 10_001,
+    max_steps: 10_000,
+  }
+}
+
 test "a breach is cut down to the moves that it needs" {
   // With no races, the breach is found in a long scenario.
   options = Options { race_depth: 0, random_races: 0 }
