@@ -71,6 +71,19 @@ pub fn check<State: Owned + Copy, In: Owned, Out: Owned>(
     identical(played, stage) and limits == options.limits
   }
 
+  // Each size that the suite builds moves for is refused if it's too large, before anything is
+  // played.
+  claim before driver.play<State, In, Out>(_, _, _) {
+    every size in [
+      stage.contract.buffer_size else 0,
+      stage.contract.cancel_allowance,
+      options.extra_items,
+      options.demand_reach,
+    ] {
+      size <= options.max_steps
+    }
+  }
+
   // One bad event in any timeline fails the stage, whatever it declares and whatever else is
   // played.
   claim if succeeds {
