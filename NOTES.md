@@ -2,7 +2,7 @@
 
 ## Open questions
 - **Does a fault count if it only shows when a scenario is replayed without its cancel?** We say that a breach or a panic does, and it's reported with the replay's moves. Going over a limit isn't a breach, since the scenario may have relied on its cancel to stay within it. The replay exercises no obligation but `stops_on_cancel`.
-- **How far should the longest runs go?** No run can rule out every cap on demand, or fill the buffer of every filter. They carry 5,000 items, which `demand_reach` changes. They exercise nothing, don't count against `max_steps`, and aren't a breach if they go over a limit, since an author sets those for the contract's own sizes.
+- **How far should the longest runs go?** No run can rule out every cap on demand, or fill the buffer of every filter. They carry 5,000 items, which `demand_reach` changes. They exercise nothing, and aren't a breach if they go over a limit, since an author sets those for the contract's own sizes.
 - **Should a stage fail if it runs out of time or memory in a long run or a replay?** We can't tell a hang from a slow stage, so we call it inconclusive and show the run. Failing it would accuse some correct stages. Going over the limit on outputs there only ends that run.
 
 ## Rules that must always hold

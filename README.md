@@ -138,7 +138,7 @@ Your `limits` may not have been set for a long run, or for a replay with moves l
 | `demand_reach` | 5,000 | How many items the longest runs carry, to find a cap on demand or to press a filter's limits |
 | `scenarios` | none | Your own lists of moves |
 | `limits` | 10 s, 1 GiB, 4 million outputs | What the stage may use in one scenario |
-| `max_steps` | 2 million | `check` fails with `TooLarge` for a contract whose limits take more steps to reach |
+| `max_steps` | 2 million | `check` fails with `TooLarge` for a contract whose limits take more steps to reach, or for a `demand_reach` that's larger |
 
 ## What's proved, and what's tested
 **The report.** These are proved of every report that `check` returns, and of all the timelines that it played on the way, including controls, replays and attempts to shorten a breach:

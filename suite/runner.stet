@@ -33,8 +33,8 @@ pub data Options {
   // Scenarios of your own, which are judged like the others.
   scenarios: List<Scenario> = [],
   limits: Limits = Limits {},
-  // A contract is refused if a long scenario would take more steps. Shortening the scenario instead
-  // could pass a stage whose limits were never reached.
+  // A contract is refused if a long scenario would take more steps, and so is a larger reach.
+  // Shortening the scenario instead could pass a stage whose limits were never reached.
   max_steps: Size = 2_000_000,
   // The longest runs carry this many items. A cap on demand that's higher isn't noticed, and nor is
   // a buffer or an allowance that a filter takes more items to overstep.
@@ -45,7 +45,7 @@ pub data TooLarge { steps: i128, max_steps: Size }
 
 TooLarge is Shown {
   fn text(self) -> Text {
-    "reaching this contract's limits takes {@steps} steps, but Options.max_steps is {@max_steps}"
+    "this contract or its demand_reach takes {@steps} steps, but Options.max_steps is {@max_steps}"
   }
 }
 
@@ -82,6 +82,10 @@ pub fn run<State: Owned + Copy, In: Owned, Out: Owned>(
   }
 
   length = stream_length(stage.contract, options)
+  if options.demand_reach > options.max_steps {
+    fail TooLarge { steps: options.demand_reach, max_steps: options.max_steps }
+  }
+
   var runner = Runner { stage, limits: options.limits, card: Scorecard.new(stage.contract) }
   spec blank = runner.card
   for scenario in options.scenarios + scenarios.subscribers(length) {

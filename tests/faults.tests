@@ -66,6 +66,10 @@ test "a reach that's more than the steps allow is refused" {
     steps: 10_001,
     max_steps: 10_000,
   }
+
+  expect demand.check(Buffer {}.stage(), Options { ..options, demand_reach: 10_000 }).outcome()
+    == :passed
+  expect demand.check(Buffer {}.stage(), Options { demand_reach: 1 << 32 }) fails TooLarge { .. }
 }
 
 test "a breach is cut down to the moves that it needs" {
