@@ -113,6 +113,10 @@ test "a caller that's canceled doesn't blame the stage" {
   expect was_interrupted
 }
 
+test "a scenario that's stopped for its caller's sake doesn't blame the stage either" {
+  expect crash_for(each(tasks.StopReason.canceled, tasks.StopReason.shutdown)) fails Interrupted {}
+}
+
 type Few = Int where 0 <= it <= 3
 type Reply = List<Output<Int>> where it.size <= 3
 type ShortMove = request(Few) | cancel | send(Few) | end(Ending) | tick | wait(Few)

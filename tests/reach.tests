@@ -85,6 +85,36 @@ test "overflow is judged in a stage that's slow to deliver its first item" {
   expect wraps or report.verdict(:no_overflow) is :passed(_)
 }
 
+// Drops what nobody wants. Its count only wraps around once it has delivered three items.
+data Dropper { wanted: Int = 0, delivered: Int = 0, is_done: Bool = false }
+
+fn Dropper.step(edit self, input: Input<Int>) -> List<Output<Int>> {
+  if @is_done { return [] }
+  @is_done = input is :cancel | :complete | :error
+  match input {
+    :start => [:request(unbounded)]
+    :request(amount) => {
+      @wanted = @wanted.checked_add(amount) else if @delivered >= 3 { 0 } else { unbounded }
+      []
+    }
+    :item(number) if @wanted > 0 => {
+      @wanted -= 1
+      @delivered += 1
+      [:item(number)]
+    }
+    :item(_) | :tick => []
+    :cancel => [:cancel]
+    :complete => [:complete]
+    :error => [:error]
+  }
+}
+
+test "overflow is judged when items flow between the enormous requests" {
+  contract = Contract { buffer_size: 0, promises: Promises { no_loss: false } }
+  report = demand.check(demand.number_stage(contract, Dropper {}, Dropper.step), least)
+  expect report.failures() == [:no_overflow]
+}
+
 test "a breach that comes early in a long run is still cut down" {
   stage = demand.number_stage(Contract { buffer_size: 3, cancel_allowance: 20 }, Buffer {}, deaf)
   report = demand.check(stage, Options { race_depth: 0, random_races: 0 })
