@@ -4,6 +4,8 @@
 - **Does a fault count if it only shows when a scenario is replayed without its cancel?** We say that a breach or a panic does, and it's reported with the replay's moves. Going over a limit isn't a breach, since the scenario may have relied on its cancel to stay within it. The replay exercises no obligation but `stops_on_cancel`.
 - **How far should the longest runs go?** No run can rule out every cap on demand, or fill the buffer of every filter. They carry 5,000 items, which `demand_reach` changes. They exercise nothing, and aren't a breach if they go over a limit, since an author sets those for the contract's own sizes.
 - **Should a stage fail if it runs out of time or memory in a long run or a replay?** We can't tell a hang from a slow stage, so we call it inconclusive and show the run. Failing it would accuse some correct stages. Going over the limit on outputs there only ends that run.
+- **May a stage that rejects zeros complete in answer to one?** We don't count that against `zero_request`, since its own completion may have been on its way. So a filter that cuts its stream short at a zero in mid-stream passes, though a stage that promises `no_loss` fails. The alternative is to demand the error, which accuses a slow "first two" whose completion wins the race.
+- **Should `no_overflow` pass if only some of the enormous requests could be judged?** We say that one is enough. A run that reads its source at another pace than its control can't be judged by its count, so a fault that only changes that count is missed. The alternative is to call such a stage inconclusive, and that includes correct ones with a fast path.
 
 ## Rules that must always hold
 1. A stage that delivers more items than were requested fails, whatever it declares.

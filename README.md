@@ -47,7 +47,7 @@ fn main() -> u8 {
 
 Requests and cancels come from the subscriber and go to the source. Items and endings travel the other way. `:start` comes first, and `:tick` lets a stage work over time. The source never sends more than the stage requested, but it goes on sending that after a cancel, and the subscriber goes on requesting after an ending.
 
-`number_stage` sends the items 1, 2, 3 and so on, and expects them back unchanged. For a stage that changes or groups its items, build a `Stage` with `make_item` and `origins`, as the demo does.
+`number_stage` sends the items 1, 2, 3 and so on, and expects them back unchanged. For a stage that changes or groups its items, build a `Stage` with `make_item` and `origins`, as the demo does. `make_item` has to accept any number from 1 up, since a panic in it or in `origins` is reported as the stage's.
 
 ## The contract
 | Field | Default | What it declares |
@@ -58,7 +58,7 @@ Requests and cancels come from the subscriber and go to the source. Items and en
 | `zero_request` | `:ignored` | Whether a request for zero is `:ignored`, or `:rejected` with an error |
 | `promises` | all of them | A filter, for example, says `Promises { no_loss: false }` |
 
-A stage that makes its own items can start from `Contract.without_source()`.
+A stage that makes its own items can start from `Contract.without_source()`. If it makes more than a few hundred, over as many ticks, raise `extra_items` to that many. Otherwise it never gets to its ending, and is inconclusive.
 
 ## The obligations
 | Obligation | The stage | Applies |
@@ -105,12 +105,15 @@ An obligation only passes if some scenario put it to the test.
 | `no_loss` | The stage delivers something, and ends with no excuse for a loss |
 | `releases_source` | The stream is canceled or ends, and the stage cancels its source |
 
+Where zeros are `:rejected`, a stage that completes after one doesn't break `zero_request`, since its own ending may have won the race. Only `no_loss` and `forwards_errors` catch a completion that's false.
+
 ### How far `no_overflow` reaches
 A count that wraps around shows at once, so enormous requests find it. A count that's capped only shows once that many items have gone by. So the suite makes one large request, and draws on it for `demand_reach` items. If the stage stalls, or loses an item that it promised not to, and doesn't when each item is requested by itself, then `no_overflow` fails.
 
 With the default reach of 5,000, that finds a cap such as 255, 1,000 or 4,096, on the stage's count or on each request to its source. A pass says nothing about:
-- A cap of `demand_reach` or more, such as 65,535. Raise the option to look for one.
+- A cap of `demand_reach` or more, such as 65,535. Raise the option to look for one. It counts the source's items, so a stage that keeps one in ten needs ten times its cap.
 - A cap that makes the stage drop items, if it doesn't promise `no_loss`. That looks like a filter.
+- How many items a stage makes when an enormous request changes how much of its source it reads, unless it ends early with fewer.
 - Items past the point where that run goes over `limits.outputs`. The run ends there, and that isn't a breach.
 
 ### How far the buffer and the allowance are pressed
@@ -149,7 +152,7 @@ Your `limits` may not have been set for a long run, or for a replay with moves l
 - An obligation passes only if a timeline exercised it, by itself or beside its control, as [listed above](#what-exercises-them). A stage passes only if that's so for every obligation that applies, so one that delivers nothing can't pass.
 - Every breach has moves that were played on your stage, under your limits, and the timeline that they gave. The event that it points at breaks that obligation, with two exceptions. A comparison's breach has a timeline that crashes, or departs from a control that was played too, and whose moves differ only in its requests. A cap's breach points at a stall or a loss.
 
-**The rules.** For any timeline, each rule is proved to blame the first event that breaks it, and otherwise to give credit exactly when it's exercised. What breaks and exercises each is written separately from the code, at the foot of its file in suite/rules. Demand is counted exactly, however large it gets. An item that a cancel is credited with keeping back would have been a breach had it come.
+**The rules.** For any timeline, each rule is proved to blame the first event that breaks it, and otherwise to give credit exactly when it's exercised. What breaks and exercises each is written separately from the code, at the foot of its file in suite/rules. Demand is counted exactly, however large it gets. An item that a cancel is credited with keeping back would have been a breach had it come. Telling a listening subscriber `complete` breaks `no_loss` if an item is missing and the source didn't fail, whatever was requested. A comparison gives no credit if one run is over with fewer items than the other has delivered.
 
 **The suite's own conduct.** Its source is proved to send only what was requested, numbered in order, and nothing after its one ending. A deadline only comes after `max_delay` ticks with no delivery and no other input. Each input that's given to the stage is recorded as that kind of signal, and so is each output that's recorded, with a request's amount.
 
@@ -157,7 +160,7 @@ Your `limits` may not have been set for a long run, or for a replay with moves l
 - That the timeline which comes out of the stage's task is all that the stage did, with the right items. It's compared with a plain driver's, on generated stages and moves.
 - That playing a breach's moves a second time gives the same timeline, and that none of its moves is needless.
 - That a correct stage is never accused, beyond what's proved above, and that one can pass. The tests use everyday stages, and generated ones that buffer, filter, repeat, delay and stop early.
-- That the search finds faults: which scenarios are played, that a difference from a control is reported, and that a stall or a loss is blamed on a cap. The tests plant 22 faults in a buffer, caps in a relay, and faults that only one part of the search reaches.
+- That the search finds faults: which scenarios are played, that a difference from a control is reported, and that a stall or a loss is blamed on a cap. The tests plant 22 faults in a buffer, caps in a relay, one item too many in generated filters, and faults that only one part of the search reaches.
 - The limits on time, memory and outputs, which are checked as the stage runs, and that going over one fails `no_crash`.
 - Which obligation each promise turns off, the count in `:passed(times)`, the reasons and the drawing.
 
