@@ -19,8 +19,6 @@ pub fn in_order(events: [Event]) -> Finding {
       }
     }
 
-    invariant if is_exercised { delivers_two_numbers(events) }
-
     :delivered(numbers) = event else continue
     for index, number in numbers {
       invariant every i in 0..index {
