@@ -20,7 +20,7 @@ None.
 - The delivery promises are the ones that README.md lists, and there are no others.
 - With zero or enormous requests, a stage has to make as many items from the same input as with ordinary ones, and may not end before its source with fewer. It may read its source at another pace, and then that run's count isn't judged.
 - `no_overflow` passes if just one of the enormous requests could be judged.
-- The long runs carry 5,000 items, which `demand_reach` changes. They exercise nothing, and going over a limit in one isn't a breach.
+- The long runs carry 5,000 items, which `demand_reach` changes. They send no more than that, unless the contract and `extra_items` call for more. They exercise nothing, and going over a limit in one isn't a breach.
 - A stage that runs out of time or memory in a long run or a replay is inconclusive, and the report shows the run. Going over the limit on outputs there only ends that run.
 - If any long run ended at `limits.outputs`, the printed report says so, and gives the fewest items that the source had sent in one that did. A long run is one of those that `demand_reach` sets, including a cap's control, and not a replay or an attempt to shorten a breach.
 - A stage may still send its one ending after a cancel, since the two can cross.

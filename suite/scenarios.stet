@@ -42,16 +42,16 @@ pub fn subscribers(length: Size) -> List<Scenario> {
 // its limits, so these go on for `reach`. A stage may have a separate path for an unbounded
 // request, or for a source that has ended.
 pub fn long_runs(length: Size, reach: Size) -> List<Scenario> {
-  rounds = max(length, reach.ceil_div(2))
-  long_runs_with(:request(ample), rounds) + long_runs_with(:request(unbounded), rounds)
+  items = max(2 * length, reach)
+  long_runs_with(:request(ample), items) + long_runs_with(:request(unbounded), items)
 }
 
-fn long_runs_with(request: Move, rounds: Size) -> List<Scenario> {
+fn long_runs_with(request: Move, items: Size) -> List<Scenario> {
   appetite: List<Move> = [request, pause]
   vanish: List<Move> = [request, :cancel]
-  pressure = repeated([pause, :send(2)], rounds)
+  pressure = repeated([pause, :send(2)], items / 2) + repeated([pause, :send(1)], items % 2)
   scripts: List<(Str, List<Move>)> = [
-    ("a long burst", appetite + [:send(2 * rounds)]),
+    ("a long burst", appetite + [:send(items)]),
     ("a long backlog", pressure + [request]),
     ("a long stream after a cancel", appetite + [:cancel] + pressure),
     ("a cancel with a long backlog", pressure + vanish),
@@ -59,7 +59,7 @@ fn long_runs_with(request: Move, rounds: Size) -> List<Scenario> {
     ("a cancel with a long backlog and an error", pressure + [:end(:error)] + vanish),
   ]
 
-  drain: List<Move> = [:end(:complete), :wait(2 * rounds)]
+  drain: List<Move> = [:end(:complete), :wait(items)]
   scripts.map(((name, moves)) => Scenario { name, moves: moves + drain })
 }
 
