@@ -37,4 +37,3 @@ None.
 - A run that's only tried in order to shorten a breach exercises nothing, and isn't a breach if it goes over a limit.
 - A request can't be negative. A stage that makes a negative one panics, and that's reported as a crash.
 - A source that answers an enormous request in a single step fails `no_crash`. It has to spread its items over ticks.
-- If the caller's task is canceled or passes its deadline, `check` and `play` fail with `Interrupted`.

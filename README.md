@@ -143,6 +143,8 @@ Your `limits` may not have been set for a long run, or for a replay with moves l
 | `limits` | 10 s, 1 GiB, 4 million outputs | What the stage may use in one scenario |
 | `max_steps` | 2 million | `check` fails with `TooLarge` for a contract whose limits take more steps to reach, or for a `demand_reach` that's larger |
 
+If the caller's task is canceled or passes its deadline, `check` and `play` fail with `Interrupted`. They notice that between one step of the stage and the next, so a step that never returns is only stopped by `limits`.
+
 ## What's proved, and what's tested
 **The report.** These are proved of every report that `check` returns, and of all the timelines that it played on the way, including controls, replays and attempts to shorten a breach:
 - If any timeline has more items than had been requested, `within_demand` fails, whatever the contract says.
@@ -162,6 +164,7 @@ Your `limits` may not have been set for a long run, or for a replay with moves l
 - That a correct stage is never accused, beyond what's proved above, and that one can pass. The tests use everyday stages, and generated ones that buffer, filter, repeat, delay and stop early.
 - That the search finds faults: which scenarios are played, that a difference from a control is reported, and that a stall or a loss is blamed on a cap. The tests plant 22 faults in a buffer, caps in a relay, one item too many in generated filters, and faults that only one part of the search reaches.
 - The limits on time, memory and outputs, which are checked as the stage runs, and that going over one fails `no_crash`.
+- That a deadline or a cancel stops a scenario between two steps.
 - Which obligation each promise turns off, the count in `:passed(times)`, the reasons and the drawing.
 
 A pass is evidence about your stage, and not a proof of it. The suite only sees the stage's signals, so an item that's kept forever and never delivered looks dropped, and doesn't count against the buffer.

@@ -9,6 +9,7 @@ import ./suite/contract as contracts
 import ./suite/drawing
 import ./suite/driver
 import ./suite/evidence { was_exercised, was_seen }
+import ./suite/lookout
 import ./suite/obligations
 import ./suite/races
 import ./suite/report as reports
@@ -36,7 +37,7 @@ pub type Limits = driver.Limits
 pub type Scenario = reports.Scenario
 pub type Move = driver.Move
 pub type TooLarge = runner.TooLarge
-pub type Interrupted = driver.Interrupted
+pub type Interrupted = lookout.Interrupted
 
 // What comes back.
 pub type Report = reports.Report

@@ -1,5 +1,6 @@
 // Plays the source and the subscriber against a stage, and records what happens.
 import tasks
+import ./lookout { Interrupted, Lookout, with_lookout }
 import ./stage { Input, Output, Stage }
 import ./terms { arrivals, source_ending, source_requests, sums_up }
 import ./timeline { Amount, Crash, Ending, Event, Standing }
@@ -25,13 +26,6 @@ pub data Limits {
 }
 
 data TooManyOutputs {}
-
-// The caller's task was canceled or passed its deadline, which says nothing about the stage.
-pub data Interrupted {}
-
-Interrupted is Shown {
-  fn text(self) -> Text { "the conformance suite was interrupted" }
-}
 
 // The events are kept outside the stage's task, so that they outlive its crash.
 shared type Recorder { events: List<Event> = [] }
@@ -68,14 +62,15 @@ pub fn play<State: Owned + Copy, In: Owned, Out: Owned>(
   if not tasks.yield_now() { fail Interrupted {} }
   task_limits = tasks.Limits { cpu: :total(limits.cpu_time), memory: limits.memory_bytes }
   with Recording = Recorder {} {
-    tasks.isolated(limits: task_limits, () => {
-      var session = Session { stage, outputs_left: limits.outputs }
+    tasks.isolated(limits: task_limits, () => with_lookout(lookout => {
+      var session = Session { stage, lookout, outputs_left: limits.outputs }
       _ = session.feed(:start, :started)
       for move in moves { session.make(move) }
-    }) catch stop {
+    })) catch stop {
       Recording.add(:crashed(match stop {
         tasks.StopReport(report) => crash_for(report.reason)
         TooManyOutputs(_) => :flooded
+        Interrupted(_) => fail Interrupted {}
       }))
     }
 
@@ -94,6 +89,7 @@ fn crash_for(reason: tasks.StopReason) -> Crash {
 
 type Session<State: Owned + Copy, In: Owned, Out: Owned> {
   stage: Stage<State, In, Out>,
+  lookout: Lookout,
   outputs_left: Size,
   standing: Standing = Standing {},
   items_sent: Int = 0,
@@ -158,6 +154,7 @@ fn Session.feed(edit self, input: Input<In>, take event: Event) -> Bool {
   @record(event)
   outputs = @stage.step(edit @stage.state, input)
   @record_outputs(outputs)
+  @lookout.stop_if_interrupted()
   outputs.any(output => output is :item(_))
 }
 

@@ -1,4 +1,4 @@
-// A caller's deadline, on the real clock. Simulated time doesn't pass while a stage computes.
+// A deadline and a cancel, on the real clock. Simulated time doesn't pass while a stage computes.
 import demand { Contract, Input, Move, Options, Output, Scenario }
 import tasks
 
@@ -36,12 +36,23 @@ fn rounds_in_20_ms() -> Int {
   rounds
 }
 
+type Interruption = deadline | cancel
+
+// `work` returns whether it failed with `Interrupted`.
 fn stops_in_time(name: Str, work: fn() -> Bool) -> Bool {
-  start = Clock.monotonic()
-  was_interrupted = tasks.limit_waits(200ms, work)
-  taken = Clock.monotonic() - start
-  Console.print("{name} took {taken}, and {if was_interrupted { "was" } else { "wasn't" }} stopped")
-  was_interrupted and taken < 1s
+  for interruption in Interruption.all {
+    start = Clock.monotonic()
+    was_interrupted = match interruption {
+      :deadline => tasks.limit_waits(200ms, work)
+      :cancel => tasks.cancel_when(work, () => { _ = tasks.sleep(200ms) })
+    }
+
+    taken = Clock.monotonic() - start
+    Console.print("{name}, with a {interruption.name}: took {taken}, interrupted {was_interrupted}")
+    if not was_interrupted or taken >= 1s { return false }
+  }
+
+  true
 }
 
 fn main() -> u8 {
