@@ -1,15 +1,19 @@
 // A relay of bytes, whose `make_item` has no item for a number above 255.
-import demand { Contract, Input, Options, Output, Stage }
+import demand { Contract, Input, Obligation, Options, Output, Stage }
+import sim
 
-data Relay { is_done: Bool = false }
+type Fault = ignores_cancel | panics_at_3
+
+data Relay { fault: Fault? = none, is_done: Bool = false }
 
 fn Relay.step(edit self, input: Input<u8>) -> List<Output<u8>> {
   if @is_done { return [] }
-  @is_done = input is :cancel | :complete | :error
+  @is_done = input is :complete | :error or (input is :cancel and @fault != :ignores_cancel)
   match input {
     :start | :tick => []
     :request(amount) => [:request(amount)]
     :cancel => [:cancel]
+    :item(3) if @fault == :panics_at_3 => panic("3")
     :item(byte) => [:item(byte)]
     :complete => [:complete]
     :error => [:error]
@@ -31,4 +35,26 @@ fn Relay.stage(self) -> Stage<Relay, u8, u8> {
 
 test "a relay of bytes passes with a reach of 255" {
   expect demand.check(Relay {}.stage(), Options { demand_reach: 255 }).outcome() == :passed
+}
+
+test "a panic in make_item isn't the stage's, and the report says what to change" {
+  sim.allow_panics(1)
+  report = demand.check(Relay {}.stage())
+  expect report.outcome() == :inconclusive
+  expect Obligation.all.all(obligation => report.verdict(obligation) == :unfinished)
+
+  text = "{report}"
+  expect text.contains("`make_item` panicked on the number 256\nScenario: a long draw")
+  expect text.contains("item 255 -->") and text.contains("make_item(256) panicked")
+  expect text.contains("`demand_reach`") and text.contains("`extra_items`")
+  expect not text.contains("the stage panicked")
+}
+
+test "the stage's own faults are still its own" {
+  sim.allow_panics(1)
+  expect demand.check(Relay { fault: :ignores_cancel }.stage()).failures() == [:stops_on_cancel]
+
+  sim.allow_panics(2)
+  report = demand.check(Relay { fault: :panics_at_3 }.stage())
+  expect report.failures() == [:no_crash] and "{report}".contains("the stage panicked")
 }
