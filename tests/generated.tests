@@ -2,6 +2,7 @@
 import demand {
   Contract, Input, Move, Obligation, Options, Output, Promises, Scenario, Stage, unbounded,
 }
+import sim
 import /suite/scorecard { Scorecard }
 
 const small = Options { extra_items: 4, race_depth: 1, random_races: 10, demand_reach: 30 }
@@ -225,4 +226,46 @@ test "a breach that turns up while another is shortened is shortened too" {
     Mistake { slip: :add_error, trigger: :cancel, skipped: 0 },
     Mistake { slip: :add_item, trigger: :error, skipped: 0 },
   ]))
+}
+
+// The scenarios of `small` stop at different numbers within this range, so that a panic may come in
+// a race, a comparison, a control or a long run.
+type Unlucky = Int where 1 <= it <= 30
+
+fn make_item_but(number: Int, unlucky: Int) -> Int {
+  if number == unlucky { panic("an unlucky number") }
+  number
+}
+
+test "a panic in make_item is never blamed on the stage, and never passes" (
+  shape: Shape,
+  unlucky: Unlucky,
+) {
+  sim.allow_panics(1)
+  var stage = clumsy(shape, [])
+  stage.make_item = make_item_but(_, unlucky)
+  report = demand.check(stage, small)
+  expect report.failures() == []
+  expect (report.verdict(:no_crash) == :unfinished) == (sim.panic_count() > 0)
+}
+
+test "a panic in make_item adds no failure, and each breach can still be replayed" (
+  shape: Shape,
+  mistakes: Mistakes,
+  unlucky: Unlucky,
+) {
+  sim.allow_panics(1 + Obligation.all.size)
+  sound = clumsy(shape, mistakes)
+  expect_only_real_failures(Stage { ..sound, make_item: make_item_but(_, unlucky) }, sound)
+}
+
+// `sound` is the same stage, with functions that never panic.
+fn expect_only_real_failures(stage: Stage<Clumsy, Int, Int>, sound: Stage<Clumsy, Int, Int>) {
+  report = demand.check(stage, small)
+  for obligation in report.failures() {
+    :failed(breach) = report.verdict(obligation) else panic("it's listed as a failure")
+    expect demand.play(stage, breach.scenario.moves) == breach.timeline
+    expect breaks_by(sound, breach.scenario.moves, obligation) is not none
+      or demand.check(sound, small).failures().has(obligation)
+  }
 }
