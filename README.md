@@ -47,7 +47,7 @@ fn main() -> u8 {
 
 Requests and cancels come from the subscriber and go to the source. Items and endings travel the other way. `:start` comes first, and `:tick` lets a stage work over time. The source never sends more than the stage requested, but it goes on sending that after a cancel, and the subscriber goes on requesting after an ending.
 
-`number_stage` sends the items 1, 2, 3 and so on, and expects them back unchanged. For a stage that changes or groups its items, build a `Stage` with `make_item` and `origins`, as the demo does. `make_item` has to accept any number from 1 up, since a panic in it or in `origins` is reported as the stage's.
+`number_stage` sends the items 1, 2, 3 and so on, and expects them back unchanged. For a stage that changes or groups its items, build a `Stage` with `make_item` and `origins`, as the demo does. If `make_item` only accepts small numbers, lower `demand_reach` to the largest. A panic in `origins` is reported as the stage's.
 
 ## The contract
 | Field | Default | What it declares |
@@ -127,6 +127,8 @@ The long runs also press the buffer and the allowance, under an ordinary request
 A breach has its `scenario`, its whole `timeline`, the position `at` which it happened, and a `reason`. To see it again after a change, print `demand.draw(demand.play(stage, breach.scenario.moves))`. If you set `limits`, pass them to `play` too. A stage that runs out of time or memory may be stopped at another event each time.
 
 The first crash stops the suite, and whatever hasn't failed by then is `:unfinished`. The panic's location goes to the log. In a test, call `sim.allow_panics(1)` first if you want the report, since a test otherwise fails at the panic.
+
+A panic in `make_item` breaks no obligation. It ends that timeline with `:make_item_panicked(number)`, where the stage's own is `:crashed(:panicked)`. The suite plays the other scenarios as far as that number, and the breaches that it finds stand. Whatever hasn't failed is `:unfinished`, and the printed report shows the run.
 
 Your `limits` may not have been set for a long run, or for a replay with moves left out. If the stage runs out of time or memory in one, it may have run away or just be slow. So that isn't a breach, but whatever hasn't failed is `:unfinished`, and the printed report shows that run.
 

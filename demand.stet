@@ -17,7 +17,7 @@ import ./suite/rules/safety { follows_ending, is_excess, is_too_late }
 import ./suite/runner
 import ./suite/scorecard { always_counts }
 import ./suite/stage as stages
-import ./suite/terms { deliveries, runs_out }
+import ./suite/terms { deliveries, is_unfinished }
 import ./suite/timeline as timelines
 
 // What an author supplies.
@@ -68,13 +68,13 @@ pub fn check<State: Owned + Copy, In: Owned, Out: Owned>(
   options: Options = Options {},
 ) -> Report fails TooLarge | Interrupted uses tasks {
   // Each timeline that the claims below speak of comes from this stage, under the caller's limits.
-  claim before driver.play<State, In, Out>(played, _, limits) {
+  claim before driver.play<State, In, Out>(played, _, limits, _) {
     identical(played, stage) and limits == options.limits
   }
 
   // Each size that the suite builds moves for is refused if it's too large, before anything is
   // played.
-  claim before driver.play<State, In, Out>(_, _, _) {
+  claim before driver.play<State, In, Out>(_, _, _, _) {
     every size in [
       stage.contract.buffer_size else 0,
       stage.contract.cancel_allowance,
@@ -111,10 +111,12 @@ pub fn check<State: Owned + Copy, In: Owned, Out: Owned>(
     }
   }
 
-  // A stage that may have run away is never said not to, whatever the scenario was played for.
+  // Nothing passes if a run couldn't be finished, whatever the scenario was played for.
   claim if succeeds {
     every driver.play returned events {
-      if runs_out(events) { result.verdict(:no_crash) is not :passed(_) }
+      if is_unfinished(events) {
+        every obligation: Obligation { result.verdict(obligation) is not :passed(_) }
+      }
     }
   }
 

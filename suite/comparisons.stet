@@ -9,7 +9,7 @@ import ./rules/items
 import ./rules/liveness
 import ./rules/safety
 import ./scenarios { ample, pause, repeated }
-import ./terms { arrivals, deliveries, has_crashed, stage_ending }
+import ./terms { arrivals, deliveries, has_crashed, runs_out_of_items, stage_ending }
 import ./timeline { Amount, Ending, Event, Standing, unbounded }
 
 // Each total wraps a counter of 32 or 64 bits around to zero, to very little or to a negative
@@ -144,13 +144,18 @@ pub fn compare(events: [Event], control: [Event]) -> Finding {
     not stops_short(events, control) and not stops_short(control, events)
   }
 
+  // A run that ended for want of an item shows nothing about the other.
+  claim if not are_comparable(events, control) { result is :unexercised }
+
   // A stage that walks away from its source can't hide behind the input that it didn't take.
-  claim if stops_short(events, control)
+  claim if are_comparable(events, control)
+      and stops_short(events, control)
       and quits(events)
       and arrivals(events) <= arrivals(control) {
     result is :broken(_, _)
   }
 
+  if lacks_an_item(events) or lacks_an_item(control) { return :unexercised }
   actual = summarize(events)
   expected = summarize(control)
   agrees = match (actual, expected) {
@@ -164,6 +169,8 @@ pub fn compare(events: [Event], control: [Event]) -> Finding {
   if agrees { return kept_if(Standing.after(events).has_delivered) }
   :broken(events.size - 1, "{actual}, but with ordinary requests it {expected}")
 }
+
+fn lacks_an_item(events: [Event]) -> Bool { events.last() is some(:make_item_panicked(_)) }
 
 type Summary = steady(Totals) | stalled | overdelivered | crashed
 
@@ -235,18 +242,20 @@ pub spec fn is_control_for(obligation: Obligation, moves: [Move], control: [Move
 }
 
 pub spec fn departs(events: [Event], control: [Event]) -> Bool {
-  has_crashed(events)
-    or (is_steady(control) and not is_steady(events))
-    or (is_settled(events)
-      and is_settled(control)
-      and stage_ending(events) != stage_ending(control))
-    or (arrivals(events) == arrivals(control)
-      and (stops_short(events, control) or stops_short(control, events)))
-    or (arrivals(events) < arrivals(control) and stops_short(events, control) and quits(events))
+  are_comparable(events, control)
+    and (has_crashed(events)
+      or (is_steady(control) and not is_steady(events))
+      or (is_settled(events)
+        and is_settled(control)
+        and stage_ending(events) != stage_ending(control))
+      or (arrivals(events) == arrivals(control)
+        and (stops_short(events, control) or stops_short(control, events)))
+      or (arrivals(events) < arrivals(control) and stops_short(events, control) and quits(events)))
 }
 
 pub spec fn keeps_pace(events: [Event], control: [Event]) -> Bool {
-  is_steady(events)
+  are_comparable(events, control)
+    and is_steady(events)
     and is_steady(control)
     and deliveries(events) > 0
     and not stops_short(events, control)
@@ -261,6 +270,10 @@ pub spec fn keeps_pace(events: [Event], control: [Event]) -> Bool {
 pub spec fn falls_short(events: [Event], contract: Contract, at: Int) -> Bool {
   liveness.stalls(events, at)
     or (contract.promises.no_loss and items.ends_short(events, contract.zero_request, at))
+}
+
+spec fn are_comparable(events: [Event], control: [Event]) -> Bool {
+  not runs_out_of_items(events) and not runs_out_of_items(control)
 }
 
 // One run is over, with fewer items than the other has delivered so far.

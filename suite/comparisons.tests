@@ -39,6 +39,12 @@ test "a control that's faulty itself shows nothing" {
   expect compare(control, begun + [:crashed(:panicked)]) == :unexercised
 }
 
+test "a run that make_item cut short shows nothing" {
+  cut_short = begun + [:make_item_panicked(2)]
+  expect compare(cut_short, control) == :unexercised
+  expect compare([:requested(2), item, :deadline], cut_short) == :unexercised
+}
+
 test "two runs that deliver nothing show nothing" {
   expect compare([:deadline], [:deadline]) == :unexercised
 }

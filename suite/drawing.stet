@@ -56,6 +56,7 @@ fn row(event: Event) -> Row {
     :canceled_source => Row { source: "<-- cancel" }
     :deadline => Row { stage: "deadline" }
     :crashed(crash) => Row { stage: crash.name.replace("_", " ") }
+    :make_item_panicked(number) => Row { source: "make_item({number}) panicked" }
   }
 }
 

@@ -26,10 +26,15 @@ pub data Limits {
 }
 
 data TooManyOutputs {}
+data Unmade { number: Int }
 
 // The events are kept outside the stage's task, so that they outlive its crash.
-shared type Recorder { events: List<Event> = [] }
-shared port Recording = Recorder { add, finish }
+shared type Recorder { events: List<Event> = [], event_for_panic: Event = :crashed(:panicked) }
+shared port Recording = Recorder { add, blame, blamed, finish }
+
+// Held during a call of one of the author's functions other than `step`, so that a panic there
+// isn't taken for the stage's. A cleanup is much cheaper than telling the recorder of each call.
+unique type HelperCall { event_for_panic: Event } cleanup Recording.blame(event_for_panic)
 
 fn Recorder.add(edit self, take event: Event) {
   // Ticks in a row are added up. Nothing else is ever changed or left out.
@@ -50,28 +55,36 @@ fn Recorder.add(edit self, take event: Event) {
   }
 }
 
+fn Recorder.blame(edit self, take event: Event) { @event_for_panic = event }
+fn Recorder.blamed(self) -> Event { @event_for_panic }
 fn Recorder.finish(edit self) -> List<Event> { replace(edit @events, []) }
 
 // Starts a fresh copy of the stage, and makes each move. If the stage panics or goes over a limit,
-// that's the last event.
+// that's the last event, and so is a panic in `make_item`. If that's already known to panic on the
+// number `unmade`, the timeline is the same without another panic.
 pub fn play<State: Owned + Copy, In: Owned, Out: Owned>(
   stage: Stage<State, In, Out>,
   moves: [Move],
   limits: Limits = Limits {},
+  unmade: Int? = none,
 ) -> List<Event> {
   if not tasks.yield_now() { fail Interrupted {} }
   task_limits = tasks.Limits { cpu: :total(limits.cpu_time), memory: limits.memory_bytes }
   with Recording = Recorder {} {
     tasks.isolated(limits: task_limits, () => with_lookout(lookout => {
-      var session = Session { stage, lookout, outputs_left: limits.outputs }
+      var session = Session { stage, unmade, lookout, outputs_left: limits.outputs }
       _ = session.feed(:start, :started)
       for move in moves { session.make(move) }
     })) catch stop {
-      Recording.add(:crashed(match stop {
-        tasks.StopReport(report) => crash_for(report.reason)
-        TooManyOutputs(_) => :flooded
+      Recording.add(match stop {
+        tasks.StopReport(report) => match crash_for(report.reason) {
+          :panicked => Recording.blamed()
+          crash => :crashed(crash)
+        }
+        TooManyOutputs(_) => :crashed(:flooded)
+        Unmade(item) => :make_item_panicked(item.number)
         Interrupted(_) => fail Interrupted {}
-      }))
+      })
     }
 
     Recording.finish()
@@ -89,6 +102,7 @@ fn crash_for(reason: tasks.StopReason) -> Crash {
 
 type Session<State: Owned + Copy, In: Owned, Out: Owned> {
   stage: Stage<State, In, Out>,
+  unmade: Int?,
   lookout: Lookout,
   outputs_left: Size,
   standing: Standing = Standing {},
@@ -118,8 +132,16 @@ fn Session.send(edit self, count: Size) {
   for _ in 0..count {
     if @standing.source_demand == 0 or @standing.source_ending is not none { return }
     number = @items_sent + 1
-    _ = @feed(:item(@stage.make_item(number)), :received(number))
+    _ = @feed(:item(@make_item(number)), :received(number))
   }
+}
+
+fn Session.make_item(self, number: Int) -> In {
+  if @unmade == number { fail Unmade { number } }
+  call = HelperCall { event_for_panic: :make_item_panicked(number) }
+  item = @stage.make_item(number)
+  call.cancel_cleanup()
+  item
 }
 
 fn Session.wait(edit self, max_busy_ticks: Size) {
@@ -214,6 +236,7 @@ spec fn quiet_ticks(events: [Event]) -> Int {
   match last {
     :ticked(ticks) => earlier + ticks
     :ended(_) | :requested_source(_) | :canceled_source | :deadline | :crashed(_) => earlier
+    :make_item_panicked(_) => earlier
     :started | :requested(_) | :canceled | :received(_) | :source_ended(_) | :delivered(_) => 0
   }
 }

@@ -83,6 +83,19 @@ test "a panic ends the timeline, after the input that caused it" {
   expect events[3..] == [:requested(1), :crashed(:panicked)]
 }
 
+fn below_two(number: Int) -> Int {
+  if number < 2 { number } else { panic("too large") }
+}
+
+test "a panic in make_item ends the timeline too, and needn't be repeated once it's known" {
+  sim.allow_panics(1)
+  stage = Stage { ..of_numbers(declared, 0, wire), make_item: below_two }
+  moves: List<Move> = [:request(3), :send(3), :cancel]
+  events = play(stage, moves)
+  expect events[3..] == [:received(1), :delivered([1]), :make_item_panicked(2)]
+  expect play(stage, moves, unmade: 2) == events
+}
+
 test "a stage that fills its memory is stopped" {
   sim.allow_panics(1)
   limits = Limits { memory_bytes: 1 << 20 }

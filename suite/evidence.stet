@@ -7,7 +7,7 @@ import ./obligations { Obligation }
 import ./report { Breach }
 import ./rules/safety { keeps_back_late_item }
 import ./scorecard { Scorecard, always_counts, new_breach }
-import ./terms { runs_out }
+import ./terms { is_unfinished }
 import ./timeline { Event }
 
 pub spec fn was_played(moves: [Move], timeline: [Event]) -> Bool {
@@ -39,13 +39,13 @@ pub spec fn was_exercised(obligation: Obligation, contract: Contract) -> Bool {
   }
 }
 
-// No breach or overrun was forgotten or overlooked, and no blame or credit was given without
+// No breach or unfinished run was forgotten or overlooked, and no blame or credit was given without
 // evidence.
 pub spec fn follows_evidence(before: Scorecard, after: Scorecard) -> Bool {
   after.contract == before.contract
     and (if before.is_cut_short() { after.is_cut_short() })
     and (every driver.play returned events {
-      if runs_out(events) { after.is_cut_short() }
+      if is_unfinished(events) { after.is_cut_short() }
     })
     and every obligation: Obligation {
       (if before.was_broken(obligation) { after.was_broken(obligation) })

@@ -19,7 +19,7 @@ pub type Verdict =
   | passed(Int)  // This many scenarios were seen to exercise the obligation, and none broke it.
   | failed(Breach)
   | unexercised   // No scenario put it to the test.
-  | unfinished    // The stage crashed, or ran out of time or memory, and cut the search short.
+  | unfinished    // A panic, or a lack of time or memory, cut the search short.
   | not_promised  // The contract leaves it out.
 
 pub type Outcome = passed | failed | inconclusive
@@ -27,6 +27,7 @@ pub type Outcome = passed | failed | inconclusive
 pub type Report {
   internal verdicts: List<Verdict>,  // In the order of `Obligation.all`.
   internal overrun: Breach?,
+  internal make_item_panic: Breach?,
 } where verdicts.size == Obligation.all.size
 
 pub fn Report.verdict(self, obligation: Obligation) -> read Verdict { @verdicts[Int(obligation)] }
@@ -59,6 +60,12 @@ pub fn Report.failures(self) -> List<Obligation> {
   Obligation.all.filter(obligation => @verdict(obligation) is :failed(_))
 }
 
+const fewer_items_advice = """
+  Have it accept that number, or send fewer items. The longest runs send `demand_reach` of them.
+  Other scenarios send more as `extra_items`, the contract's `buffer_size` and `cancel_allowance`,
+  `race_depth`, `random_races` and your own `scenarios` call for.
+  """
+
 Report is Shown {
   fn text(self) -> Text {
     var summary = "Outcome: {@outcome().name}\n", breaches = ""
@@ -74,14 +81,20 @@ Report is Shown {
       breaches.add("\nIf the stage is only slow or large, raise `limits` or lower `demand_reach`.")
     }
 
+    if @make_item_panic is some(run) {
+      breaches.add("\n\nThe suite couldn't finish: {explain(run)}\n{fewer_items_advice}")
+    }
+
     summary + breaches
   }
 }
 
 Breach is Shown {
-  fn text(self) -> Text {
-    "the stage {@reason}\nScenario: {@scenario.name}\n{draw_breach(@timeline, @at)}"
-  }
+  fn text(self) -> Text { "the stage {explain(self)}" }
+}
+
+fn explain(run: Breach) -> Text {
+  "{run.reason}\nScenario: {run.scenario.name}\n{draw_breach(run.timeline, run.at)}"
 }
 
 table label(verdict: Verdict) -> Str {

@@ -11,7 +11,7 @@ import ./rules/safety
 import ./scenarios
 import ./scorecard { Scorecard, always_counts }
 import ./stage { Stage }
-import ./terms { runs_out }
+import ./terms { is_unfinished }
 import ./timeline { Event }
 
 // Shortening replays a scenario for each of its moves, so longer ones only lose their tails.
@@ -77,7 +77,9 @@ pub fn run<State: Owned + Copy, In: Owned, Out: Owned>(
 
   claim if succeeds {
     every driver.play returned events {
-      if runs_out(events) { result.verdict(:no_crash) is not :passed(_) }
+      if is_unfinished(events) {
+        every obligation: Obligation { result.verdict(obligation) is not :passed(_) }
+      }
     }
   }
 
@@ -167,7 +169,7 @@ fn Runner.play(edit self, scenario: Scenario) -> List<Event>? {
   claim if succeeds and result is some(events) { was_played(scenario.moves, events) }
 
   if @card.was_broken(:no_crash) { return none }
-  events = driver.play(@stage, scenario.moves, @limits)
+  events = driver.play(@stage, scenario.moves, @limits, @card.unmade())
   @card.judge(scenario, events)
   if @replay_without_cancel(scenario, events) is some(control)
       and safety.keeps_back_item(events, control, @card.contract.cancel_allowance) {
@@ -198,8 +200,8 @@ fn Runner.probe(edit self, scenario: Scenario) -> List<Event>? {
   claim if succeeds { follows_evidence(old @card, @card) }
   claim if succeeds and result is some(events) { was_played(scenario.moves, events) }
 
-  if @card.is_cut_short() { return none }
-  events = driver.play(@stage, scenario.moves, @limits)
+  if @card.has_crash_or_overrun() { return none }
+  events = driver.play(@stage, scenario.moves, @limits, @card.unmade())
   @card.judge_breaches(scenario, events)
   events
 }
@@ -211,7 +213,7 @@ fn Runner.check_cap(edit self, pair: LongDraw) {
   events = @probe(pair.scenario) else return
   :broken(at, reason) = comparisons.shortfall(events, @card.contract) else return
   control = @probe(pair.control) else return
-  if control.last() is some(:crashed(_)) { return }
+  if control.last() is some(:crashed(_) | :make_item_panicked(_)) { return }
   if comparisons.shortfall(control, @card.contract) is :broken(_, _) { return }
   finding = Finding.broken(at, "{reason}, but kept up when each item was requested by itself")
   @card.note(:no_overflow, finding, pair.scenario, events)

@@ -3,7 +3,7 @@ import ./contract { Contract }
 import ./obligations { Obligation }
 import ./report { Breach, Report, Scenario, Verdict }
 import ./rules/finding { Finding }
-import ./terms { runs_out }
+import ./terms { is_unfinished }
 import ./timeline { Event }
 
 data Tally { times_kept: Size = 0, breach: Breach? = none }
@@ -14,6 +14,7 @@ pub type Scorecard {
   // A run that the limits weren't set for, in which the stage ran out of time or memory. It may
   // have run away or just be slow, so it's neither blamed nor passed.
   overrun: Breach? = none,
+  make_item_panic: Breach? = none,
 } where tallies.size == Obligation.all.size
 
 pub fn Scorecard.new(contract: Contract) -> Scorecard {
@@ -33,12 +34,24 @@ pub fn Scorecard.was_broken(self, obligation: Obligation) -> Bool {
   @tallies[Int(obligation)].breach is not none
 }
 
-pub fn Scorecard.is_cut_short(self) -> Bool { @was_broken(:no_crash) or @overrun is not none }
+pub fn Scorecard.has_crash_or_overrun(self) -> Bool {
+  @was_broken(:no_crash) or @overrun is not none
+}
+
+pub fn Scorecard.is_cut_short(self) -> Bool {
+  @has_crash_or_overrun() or @make_item_panic is not none
+}
+
+// The number that `make_item` has been seen to panic on.
+pub fn Scorecard.unmade(self) -> Int? {
+  run = try @make_item_panic
+  if run.timeline[run.at] is :make_item_panicked(number) { number } else { none }
+}
 
 // Judges a timeline against every obligation.
 pub fn Scorecard.judge(edit self, scenario: Scenario, events: [Event]) {
   claim @contract == old @contract
-  claim if (old self).is_cut_short() or runs_out(events) { @is_cut_short() }
+  claim if (old self).is_cut_short() or is_unfinished(events) { @is_cut_short() }
   claim every obligation: Obligation { has_judged(old self, self, obligation, scenario, events) }
 
   for at, obligation in Obligation.all {
@@ -52,12 +65,14 @@ pub fn Scorecard.judge(edit self, scenario: Scenario, events: [Event]) {
 
     @note(obligation, obligation.judge(@contract, events), scenario, events)
   }
+
+  @note_helper_panics(scenario, events)
 }
 
 // Notes only a timeline's breaches, and of the ways to crash, only a panic is one.
 pub fn Scorecard.judge_breaches(edit self, scenario: Scenario, events: [Event]) {
   claim @contract == old @contract
-  claim if (old self).is_cut_short() or runs_out(events) { @is_cut_short() }
+  claim if (old self).is_cut_short() or is_unfinished(events) { @is_cut_short() }
   claim every obligation: Obligation {
     has_judged_breaches(old self, self, obligation, scenario, events)
   }
@@ -80,6 +95,16 @@ pub fn Scorecard.judge_breaches(edit self, scenario: Scenario, events: [Event]) 
       and obligations.no_crash(events) is :broken(at, reason) {
     @overrun = Breach { scenario, timeline: events, at, reason }
   }
+
+  @note_helper_panics(scenario, events)
+}
+
+// These break no obligation, but they keep the stage from passing. The first run is the one shown.
+fn Scorecard.note_helper_panics(edit self, scenario: Scenario, events: [Event]) {
+  if @make_item_panic is none and events.last() is some(:make_item_panicked(number)) {
+    reason = "`make_item` panicked on the number {number}"
+    @make_item_panic = Breach { scenario, timeline: events, at: events.size - 1, reason }
+  }
 }
 
 // Of an obligation's breaches, this keeps the one that's quickest to read.
@@ -91,7 +116,7 @@ pub fn Scorecard.note(
   events: [Event],
 ) {
   claim @contract == old @contract
-  claim @overrun == old @overrun
+  claim @overrun == old @overrun and @make_item_panic == old @make_item_panic
   claim every other: Obligation { other == obligation or is_untouched(old self, self, other) }
   claim @was_kept(obligation) == ((old self).was_kept(obligation) or finding is :kept)
   claim @was_broken(obligation) == ((old self).was_broken(obligation) or finding is :broken(_, _))
@@ -147,7 +172,11 @@ pub fn Scorecard.report(self) -> Report {
       if obligation.applies(@contract) { @was_kept(obligation) and not @was_broken(obligation) }
     })
 
-  Report { verdicts: Obligation.all.map(obligation => @verdict(obligation)), overrun: @overrun }
+  Report {
+    verdicts: Obligation.all.map(obligation => @verdict(obligation)),
+    overrun: @overrun,
+    make_item_panic: @make_item_panic,
+  }
 }
 
 pub fn Scorecard.verdict(self, obligation: Obligation) -> Verdict {

@@ -48,6 +48,13 @@ pub spec fn runs_out(events: [Event]) -> Bool {
   events.last() is some(:crashed(:out_of_time | :out_of_memory))
 }
 
+pub spec fn runs_out_of_items(events: [Event]) -> Bool {
+  events.last() is some(:make_item_panicked(_))
+}
+
+// The run may have hidden a fault, for a reason that the stage can't be blamed for.
+pub spec fn is_unfinished(events: [Event]) -> Bool { runs_out(events) or runs_out_of_items(events) }
+
 pub spec fn source_ending(events: [Event]) -> Ending? {
   last = events.last() else return none
   if last is :source_ended(ending) { ending } else { source_ending(events[..events.size - 1]) }

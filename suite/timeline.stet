@@ -25,6 +25,7 @@ pub type Event =
   // The suite's own remarks.
   | deadline  // The stage has had all the time that it declared, so whatever it owes is overdue.
   | crashed(Crash)
+  | make_item_panicked(Int)  // There's no item with this number to send, so the timeline ends.
 
 // Where both sides stand after some events.
 pub data Standing {
@@ -71,7 +72,7 @@ pub fn Standing.apply(edit self, event: Event) {
     :ended(ending) => if @ending is none { @ending = ending }
     :requested_source(amount) => @source_demand += amount
     :canceled_source => @is_source_canceled = true
-    :started | :ticked(_) | :deadline | :crashed(_) => {}
+    :started | :ticked(_) | :deadline | :crashed(_) | :make_item_panicked(_) => {}
   }
 }
 

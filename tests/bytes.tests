@@ -2,7 +2,7 @@
 import demand { Contract, Input, Obligation, Options, Output, Stage }
 import sim
 
-type Fault = ignores_cancel | panics_at_3
+type Fault = ignores_cancel | panics_at_3 | misreads_2
 
 data Relay { fault: Fault? = none, is_done: Bool = false }
 
@@ -11,6 +11,7 @@ fn Relay.step(edit self, input: Input<u8>) -> List<Output<u8>> {
   @is_done = input is :complete | :error or (input is :cancel and @fault != :ignores_cancel)
   match input {
     :start | :tick => []
+    :request(2) if @fault == :misreads_2 => [:request(3)]
     :request(amount) => [:request(amount)]
     :cancel => [:cancel]
     :item(3) if @fault == :panics_at_3 => panic("3")
@@ -57,4 +58,11 @@ test "the stage's own faults are still its own" {
   sim.allow_panics(2)
   report = demand.check(Relay { fault: :panics_at_3 }.stage())
   expect report.failures() == [:no_crash] and "{report}".contains("the stage panicked")
+}
+
+test "the search goes on after a panic in make_item, and shortens what it finds" {
+  sim.allow_panics(1)
+  expect demand.check(Relay { fault: :misreads_2 }.stage()).verdict(:within_demand)
+      is :failed(breach)
+    and breach.scenario.moves == [:request(2), :send(3)]
 }
