@@ -2,7 +2,7 @@
 import demand { Contract, Input, Obligation, Options, Output, Stage }
 import sim
 
-type Fault = ignores_cancel | panics_at_3 | misreads_2
+type Fault = ignores_cancel | panics_at_3 | misreads_2 | starts_with_0
 
 data Relay { fault: Fault? = none, is_done: Bool = false }
 
@@ -10,6 +10,7 @@ fn Relay.step(edit self, input: Input<u8>) -> List<Output<u8>> {
   if @is_done { return [] }
   @is_done = input is :complete | :error or (input is :cancel and @fault != :ignores_cancel)
   match input {
+    :start if @fault == :starts_with_0 => [:item(0)]
     :start | :tick => []
     :request(2) if @fault == :misreads_2 => [:request(3)]
     :request(amount) => [:request(amount)]
@@ -65,4 +66,27 @@ test "the search goes on after a panic in make_item, and shortens what it finds"
   expect demand.check(Relay { fault: :misreads_2 }.stage()).verdict(:within_demand)
       is :failed(breach)
     and breach.scenario.moves == [:request(2), :send(3)]
+}
+
+fn value_but(byte: u8, unlucky: u8) -> List<Int> {
+  if byte == unlucky { panic("an unlucky byte") }
+  [byte]
+}
+
+test "a panic in origins isn't the stage's either" {
+  sim.allow_panics(1)
+  stage = Stage { ..Relay {}.stage(), origins: value_but(_, 7) }
+  report = demand.check(stage, Options { demand_reach: 200 })
+  expect report.outcome() == :inconclusive
+  expect Obligation.all.all(obligation => report.verdict(obligation) == :unfinished)
+
+  text = "{report}"
+  expect text.contains("`origins` panicked") and text.contains("item 7 -->")
+  expect not text.contains("the stage panicked") and not text.contains("make_item")
+}
+
+test "an item that wasn't requested fails, even if origins panics on it" {
+  sim.allow_panics(1)
+  stage = Stage { ..Relay { fault: :starts_with_0 }.stage(), origins: value_but(_, 0) }
+  expect demand.check(stage).failures() == [:within_demand]
 }
