@@ -220,3 +220,32 @@ test "the timeline is the one that a plain driver records" (
   stage = of_numbers(Contract { buffer_size: 0, max_delay }, replies, parrot)
   expect play(stage, moves.map(in_full)) == plain.events
 }
+
+fn origins_but(code: Int, unlucky: Int) -> List<Int> {
+  if code == unlucky { panic("an unlucky item") }
+  [code]
+}
+
+// The stage's inputs and outputs, with nothing to say which item a delivery was.
+fn signals(events: [Event]) -> List<Event> {
+  events.filter_map(event => match event {
+    :delivered(_) => Event.delivered([])
+    :started | :ticked(_) | :requested(_) | :canceled | :received(_) | :source_ended(_) => event
+    :ended(_) | :requested_source(_) | :canceled_source | :deadline | :crashed(_) => event
+    else => none
+  })
+}
+
+test "a panic in origins hides none of the stage's signals, and adds none" (
+  replies: List<Reply>,
+  moves: List<ShortMove>,
+  pick: u8,
+) {
+  sim.allow_panics(1)
+  sound = of_numbers(declared, replies, parrot)
+  events = play(sound, moves.map(in_full))
+  codes = events.filter_map(event => if event is :delivered([code]) { code } else { none })
+  if codes.is_empty() { return }
+  stage = Stage { ..sound, origins: origins_but(_, codes[Int(pick) % codes.size]) }
+  expect signals(play(stage, moves.map(in_full))) == signals(events)
+}

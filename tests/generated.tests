@@ -242,8 +242,13 @@ test "a panic in make_item is never blamed on the stage, and never passes" (
   unlucky: Unlucky,
 ) {
   sim.allow_panics(1)
-  var stage = clumsy(shape, [])
-  stage.make_item = make_item_but(_, unlucky)
+  expect_no_verdict_from_a_panic(Stage {
+    ..clumsy(shape, []),
+    make_item: make_item_but(_, unlucky),
+  })
+}
+
+fn expect_no_verdict_from_a_panic(stage: Stage<Clumsy, Int, Int>) {
   report = demand.check(stage, small)
   expect report.failures() == []
   expect (report.verdict(:no_crash) == :unfinished) == (sim.panic_count() > 0)
@@ -268,4 +273,27 @@ fn expect_only_real_failures(stage: Stage<Clumsy, Int, Int>, sound: Stage<Clumsy
     expect breaks_by(sound, breach.scenario.moves, obligation) is not none
       or demand.check(sound, small).failures().has(obligation)
   }
+}
+
+fn origins_but(number: Int, unlucky: Int) -> List<Int> { [make_item_but(number, unlucky)] }
+
+test "a panic in origins is never blamed on the stage, and never passes" (
+  shape: Shape,
+  unlucky: Unlucky,
+  unmade: Unlucky?,
+) {
+  sim.allow_panics(3)
+  var stage = Stage { ..clumsy(shape, []), origins: origins_but(_, unlucky) }
+  if unmade is some(number) { stage.make_item = make_item_but(_, number) }
+  expect_no_verdict_from_a_panic(stage)
+}
+
+test "a panic in origins adds no failure, and each breach can still be replayed" (
+  shape: Shape,
+  mistakes: Mistakes,
+  unlucky: Unlucky,
+) {
+  sim.allow_panics(2 + Obligation.all.size)
+  sound = clumsy(shape, mistakes)
+  expect_only_real_failures(Stage { ..sound, origins: origins_but(_, unlucky) }, sound)
 }
