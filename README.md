@@ -47,7 +47,7 @@ fn main() -> u8 {
 
 Requests and cancels come from the subscriber and go to the source. Items and endings travel the other way. `:start` comes first, and `:tick` lets a stage work over time. The source never sends more than the stage requested, but it goes on sending that after a cancel, and the subscriber goes on requesting after an ending.
 
-`number_stage` sends the items 1, 2, 3 and so on, and expects them back unchanged. For a stage that changes or groups its items, build a `Stage` with `make_item` and `origins`, as the demo does. If `make_item` only accepts small numbers, lower `demand_reach` to the largest. A panic in `origins` is reported as the stage's.
+`number_stage` sends the items 1, 2, 3 and so on, and expects them back unchanged. For a stage that changes or groups its items, build a `Stage` with `make_item` and `origins`, as the demo does. If `make_item` only accepts small numbers, lower `demand_reach` to the largest.
 
 ## The contract
 | Field | Default | What it declares |
@@ -129,6 +129,8 @@ A breach has its `scenario`, its whole `timeline`, the position `at` which it ha
 The first crash stops the suite, and whatever hasn't failed by then is `:unfinished`. The panic's location goes to the log. In a test, call `sim.allow_panics(1)` first if you want the report, since a test otherwise fails at the panic.
 
 A panic in `make_item` breaks no obligation. It ends that timeline with `:make_item_panicked(number)`, where the stage's own is `:crashed(:panicked)`. The suite plays the other scenarios as far as that number, and the breaches that it finds stand. Whatever hasn't failed is `:unfinished`, and the printed report shows the run.
+
+Nor does a panic in `origins` break one, and it leaves the rest `:unfinished` too. The timeline has `:origins_panicked`, and goes on with `:delivered([])` for that item and each later one. They count against the demand, the allowance and the ending, but nothing is concluded about which items they were.
 
 Your `limits` may not have been set for a long run, or for a replay with moves left out. If the stage runs out of time or memory in one, it may have run away or just be slow. So that isn't a breach, but whatever hasn't failed is `:unfinished`, and the printed report shows that run.
 

@@ -19,9 +19,10 @@ fn draw_rows(events: [Event], breach: Size?) -> Text {
     line("", Row { source: "SOURCE", stage: "STAGE", subscriber: "SUBSCRIBER" }, "DEMAND"),
   ]
 
-  var standing = Standing {}, hidden = 0
+  var standing = Standing {}, hidden = 0, are_items_known = true
   for at, event in events {
     standing.apply(event)
+    if event is :origins_panicked { are_items_known = false }
     if breach is some(marked) and not is_shown(at, marked) {
       hidden += 1
       continue
@@ -30,7 +31,7 @@ fn draw_rows(events: [Event], breach: Size?) -> Text {
     if hidden > 0 { lines.push(gap(replace(edit hidden, 0))) }
     label = if breach == at { ">> {at + 1}" } else { "{at + 1}" }
     demand = if event is :requested(_) | :delivered(_) { "{standing.demand}" } else { "" }
-    lines.push(line(label, row(event), demand))
+    lines.push(line(label, row(event, are_items_known), demand))
   }
 
   if hidden > 0 { lines.push(gap(hidden)) }
@@ -41,7 +42,7 @@ fn is_shown(at: Size, breach: Size) -> Bool {
   at < opening_events or breach - events_before_breach <= at <= breach + events_after_breach
 }
 
-fn row(event: Event) -> Row {
+fn row(event: Event, are_items_known: Bool) -> Row {
   match event {
     :started => Row { stage: "start" }
     :ticked(ticks) => Row { stage: ticks.with_noun("tick", "ticks") }
@@ -49,6 +50,7 @@ fn row(event: Event) -> Row {
     :canceled => Row { subscriber: "<-- cancel" }
     :received(number) => Row { source: "item {number} -->" }
     :source_ended(ending) => Row { source: "{ending.name} -->" }
+    :delivered(_) if not are_items_known => Row { subscriber: "item ? -->" }
     :delivered([number]) => Row { subscriber: "item {number} -->" }
     :delivered(numbers) => Row { subscriber: "item {numbers} -->" }
     :ended(ending) => Row { subscriber: "{ending.name} -->" }
@@ -57,6 +59,7 @@ fn row(event: Event) -> Row {
     :deadline => Row { stage: "deadline" }
     :crashed(crash) => Row { stage: crash.name.replace("_", " ") }
     :make_item_panicked(number) => Row { source: "make_item({number}) panicked" }
+    :origins_panicked => Row { subscriber: "origins panicked" }
   }
 }
 

@@ -68,6 +68,32 @@ pub fn play<State: Owned + Copy, In: Owned, Out: Owned>(
   limits: Limits = Limits {},
   unmade: Int? = none,
 ) -> List<Event> {
+  events = play_once(stage, moves, limits, unmade)
+  if events.last() != :origins_panicked { return events }
+
+  // The stage did deliver that item, and perhaps more in the same step. It does the same each time,
+  // so a second run has the rest, unless a limit happens to stop it sooner.
+  whole = play_without_origins(stage, moves, limits, unmade)
+  events + [:delivered([])] + whole[min(events.size, whole.size)..]
+}
+
+fn play_without_origins<State: Owned + Copy, In: Owned, Out: Owned>(
+  stage: Stage<State, In, Out>,
+  moves: [Move],
+  limits: Limits,
+  unmade: Int?,
+) -> List<Event> {
+  play_once(Stage { ..stage, origins: no_numbers }, moves, limits, unmade)
+}
+
+fn no_numbers<Out: Owned>(_item: Out) -> List<Int> { [] }
+
+fn play_once<State: Owned + Copy, In: Owned, Out: Owned>(
+  stage: Stage<State, In, Out>,
+  moves: [Move],
+  limits: Limits,
+  unmade: Int?,
+) -> List<Event> {
   if not tasks.yield_now() { fail Interrupted {} }
   task_limits = tasks.Limits { cpu: :total(limits.cpu_time), memory: limits.memory_bytes }
   with Recording = Recorder {} {
@@ -144,6 +170,13 @@ fn Session.make_item(self, number: Int) -> In {
   item
 }
 
+fn Session.origins(self, item: Out) -> List<Int> {
+  call = HelperCall { event_for_panic: :origins_panicked }
+  numbers = @stage.origins(item)
+  call.cancel_cleanup()
+  numbers
+}
+
 fn Session.wait(edit self, max_busy_ticks: Size) {
   var idle_ticks = 0, busy_ticks = 0
   while idle_ticks < @stage.contract.max_delay {
@@ -196,7 +229,7 @@ fn Session.record_outputs(edit self, outputs: [Output<Out>]) {
     @record(match output {
       :request(amount) => :requested_source(amount)
       :cancel => :canceled_source
-      :item(item) => :delivered(@stage.origins(item))
+      :item(item) => :delivered(@origins(item))
       :complete => :ended(:complete)
       :error => :ended(:error)
     })
@@ -236,7 +269,7 @@ spec fn quiet_ticks(events: [Event]) -> Int {
   match last {
     :ticked(ticks) => earlier + ticks
     :ended(_) | :requested_source(_) | :canceled_source | :deadline | :crashed(_) => earlier
-    :make_item_panicked(_) => earlier
+    :make_item_panicked(_) | :origins_panicked => earlier
     :started | :requested(_) | :canceled | :received(_) | :source_ended(_) | :delivered(_) => 0
   }
 }

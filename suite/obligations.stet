@@ -4,7 +4,7 @@ import ./rules/finding { Finding, kept_if }
 import ./rules/items
 import ./rules/liveness
 import ./rules/safety
-import ./terms { deliveries, has_crashed }
+import ./terms { has_crashed }
 import ./timeline { Event }
 
 pub table Obligation  | description: Str {
@@ -123,7 +123,7 @@ pub spec fn Obligation.is_exercised_by(self, contract: Contract, events: [Event]
     :in_order => items.delivers_two_numbers(events)
     :no_duplicates => items.delivers_a_number(events)
     :no_loss => items.ends_after_items(events, zero)
-    :no_invention => deliveries(events) > 0
+    :no_invention => items.delivers_known_item(events)
     :forwards_completion => liveness.passes_ending_on(events, :complete, zero)
     :forwards_errors => liveness.passes_ending_on(events, :error, zero)
     :releases_source => liveness.lets_source_go(events)

@@ -28,6 +28,7 @@ pub type Report {
   internal verdicts: List<Verdict>,  // In the order of `Obligation.all`.
   internal overrun: Breach?,
   internal make_item_panic: Breach?,
+  internal origins_panic: Breach?,
 } where verdicts.size == Obligation.all.size
 
 pub fn Report.verdict(self, obligation: Obligation) -> read Verdict { @verdicts[Int(obligation)] }
@@ -83,6 +84,10 @@ Report is Shown {
 
     if @make_item_panic is some(run) {
       breaches.add("\n\nThe suite couldn't finish: {explain(run)}\n{fewer_items_advice}")
+    }
+
+    if @origins_panic is some(run) {
+      breaches.add("\n\nThe suite couldn't finish: {explain(run)}")
     }
 
     summary + breaches

@@ -168,7 +168,7 @@ fn Runner.play(edit self, scenario: Scenario) -> List<Event>? {
   claim if succeeds { follows_evidence(old @card, @card) }
   claim if succeeds and result is some(events) { was_played(scenario.moves, events) }
 
-  if @card.was_broken(:no_crash) { return none }
+  if @card.was_broken(:no_crash) or @card.has_origins_panic() { return none }
   events = driver.play(@stage, scenario.moves, @limits, @card.unmade())
   @card.judge(scenario, events)
   if @replay_without_cancel(scenario, events) is some(control)
@@ -200,7 +200,7 @@ fn Runner.probe(edit self, scenario: Scenario) -> List<Event>? {
   claim if succeeds { follows_evidence(old @card, @card) }
   claim if succeeds and result is some(events) { was_played(scenario.moves, events) }
 
-  if @card.has_crash_or_overrun() { return none }
+  if @card.has_crash_or_overrun() or @card.has_origins_panic() { return none }
   events = driver.play(@stage, scenario.moves, @limits, @card.unmade())
   @card.judge_breaches(scenario, events)
   events
@@ -213,7 +213,10 @@ fn Runner.check_cap(edit self, pair: LongDraw) {
   events = @probe(pair.scenario) else return
   :broken(at, reason) = comparisons.shortfall(events, @card.contract) else return
   control = @probe(pair.control) else return
-  if control.last() is some(:crashed(_) | :make_item_panicked(_)) { return }
+  if control.any(event => event is :crashed(_) | :make_item_panicked(_) | :origins_panicked) {
+    return
+  }
+
   if comparisons.shortfall(control, @card.contract) is :broken(_, _) { return }
   finding = Finding.broken(at, "{reason}, but kept up when each item was requested by itself")
   @card.note(:no_overflow, finding, pair.scenario, events)

@@ -15,6 +15,7 @@ pub type Scorecard {
   // have run away or just be slow, so it's neither blamed nor passed.
   overrun: Breach? = none,
   make_item_panic: Breach? = none,
+  origins_panic: Breach? = none,
 } where tallies.size == Obligation.all.size
 
 pub fn Scorecard.new(contract: Contract) -> Scorecard {
@@ -39,8 +40,10 @@ pub fn Scorecard.has_crash_or_overrun(self) -> Bool {
 }
 
 pub fn Scorecard.is_cut_short(self) -> Bool {
-  @has_crash_or_overrun() or @make_item_panic is not none
+  @has_crash_or_overrun() or @make_item_panic is not none or @has_origins_panic()
 }
+
+pub fn Scorecard.has_origins_panic(self) -> Bool { @origins_panic is not none }
 
 // The number that `make_item` has been seen to panic on.
 pub fn Scorecard.unmade(self) -> Int? {
@@ -105,6 +108,11 @@ fn Scorecard.note_helper_panics(edit self, scenario: Scenario, events: [Event]) 
     reason = "`make_item` panicked on the number {number}"
     @make_item_panic = Breach { scenario, timeline: events, at: events.size - 1, reason }
   }
+
+  if @origins_panic is none and events.find(:origins_panicked) is some(at) {
+    reason = "`origins` panicked on an item that the stage delivered"
+    @origins_panic = Breach { scenario, timeline: events, at, reason }
+  }
 }
 
 // Of an obligation's breaches, this keeps the one that's quickest to read.
@@ -117,6 +125,7 @@ pub fn Scorecard.note(
 ) {
   claim @contract == old @contract
   claim @overrun == old @overrun and @make_item_panic == old @make_item_panic
+  claim @origins_panic == old @origins_panic
   claim every other: Obligation { other == obligation or is_untouched(old self, self, other) }
   claim @was_kept(obligation) == ((old self).was_kept(obligation) or finding is :kept)
   claim @was_broken(obligation) == ((old self).was_broken(obligation) or finding is :broken(_, _))
@@ -176,6 +185,7 @@ pub fn Scorecard.report(self) -> Report {
     verdicts: Obligation.all.map(obligation => @verdict(obligation)),
     overrun: @overrun,
     make_item_panic: @make_item_panic,
+    origins_panic: @origins_panic,
   }
 }
 

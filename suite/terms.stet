@@ -53,7 +53,9 @@ pub spec fn runs_out_of_items(events: [Event]) -> Bool {
 }
 
 // The run may have hidden a fault, for a reason that the stage can't be blamed for.
-pub spec fn is_unfinished(events: [Event]) -> Bool { runs_out(events) or runs_out_of_items(events) }
+pub spec fn is_unfinished(events: [Event]) -> Bool {
+  runs_out(events) or runs_out_of_items(events) or events.has(:origins_panicked)
+}
 
 pub spec fn source_ending(events: [Event]) -> Ending? {
   last = events.last() else return none

@@ -26,6 +26,9 @@ pub type Event =
   | deadline  // The stage has had all the time that it declared, so whatever it owes is overdue.
   | crashed(Crash)
   | make_item_panicked(Int)  // There's no item with this number to send, so the timeline ends.
+  // It panicked on the next item. That one and all later ones are recorded with no numbers, since
+  // nobody knows which they were.
+  | origins_panicked
 
 // Where both sides stand after some events.
 pub data Standing {
@@ -72,7 +75,12 @@ pub fn Standing.apply(edit self, event: Event) {
     :ended(ending) => if @ending is none { @ending = ending }
     :requested_source(amount) => @source_demand += amount
     :canceled_source => @is_source_canceled = true
-    :started | :ticked(_) | :deadline | :crashed(_) | :make_item_panicked(_) => {}
+    :started
+      | :ticked(_)
+      | :deadline
+      | :crashed(_)
+      | :make_item_panicked(_)
+      | :origins_panicked => {}
   }
 }
 

@@ -82,6 +82,7 @@ test "a panic in origins isn't the stage's either" {
 
   text = "{report}"
   expect text.contains("`origins` panicked") and text.contains("item 7 -->")
+  expect text.contains("item ? -->")
   expect not text.contains("the stage panicked") and not text.contains("make_item")
 }
 

@@ -79,12 +79,13 @@ pub fn no_duplicates(events: [Event]) -> Finding {
 }
 
 pub fn no_invention(events: [Event]) -> Finding {
-  claim result.is_exact(events.size, at => is_invented(events, at), deliveries(events) > 0)
+  claim result.is_exact(events.size, at => is_invented(events, at), delivers_known_item(events))
 
   var received = Set<Int>(), is_exercised = false
   for at, event in events {
     invariant every number: Int { received.has(number) == events[..at].has(:received(number)) }
 
+    if event is :origins_panicked { break }
     if event is :received(number) { received.add(number) }
     if event is :delivered(numbers) {
       if numbers.is_empty() or not numbers.all(number => received.has(number)) {
@@ -108,13 +109,13 @@ pub fn no_loss(events: [Event], zero_request: ZeroRequest) -> Finding {
   )
 
   // A subscriber that's told `complete` has had the whole stream, whatever it requested. Hiding the
-  // source's error is for `forwards` to judge.
+  // source's error is for `forwards` to judge, and an item that isn't known could be any of them.
   claim every at in 0..events.size {
     before = events[..at]
     if result is not :broken(_, _) and completes_stream(events, at) {
       source_ending(before) == :error
         or (source_ending(before) == :complete and every event in before {
-          if event is :received(number) { is_delivered(before, number) }
+          if event is :received(number) and are_items_known(before) { is_delivered(before, number) }
         })
     }
   }
@@ -126,6 +127,7 @@ pub fn no_loss(events: [Event], zero_request: ZeroRequest) -> Finding {
   }
 
   if standing.source_ending is none { return :broken(end, "ended before the source had") }
+  if events[..end].has(:origins_panicked) { return :unexercised }
   delivered = last_deliveries(events[..end])
   for event in events[..end] {
     if event is :received(number) and not delivered.has(number) {
@@ -243,6 +245,7 @@ pub spec fn is_duplicate(events: [Event], at: Int) -> Bool {
 
 pub spec fn is_invented(events: [Event], at: Int) -> Bool {
   0 <= at < events.size
+    and are_items_known(events[..at])
     and events[at] is :delivered(numbers)
     and (numbers.size == 0 or any number in numbers { not events[..at].has(:received(number)) })
 }
@@ -250,7 +253,9 @@ pub spec fn is_invented(events: [Event], at: Int) -> Bool {
 pub spec fn ends_short(events: [Event], zero_request: ZeroRequest, at: Int) -> Bool {
   ends_unexcused(events, zero_request, at)
     and (source_ending(events[..at]) is none or any event in events[..at] {
-      event is :received(number) and not is_delivered(events[..at], number)
+      event is :received(number)
+        and are_items_known(events[..at])
+        and not is_delivered(events[..at], number)
     })
 }
 
@@ -277,9 +282,17 @@ pub spec fn delivers_a_number(events: [Event]) -> Bool {
   any event in events { origins(event).size > 0 }
 }
 
+pub spec fn delivers_known_item(events: [Event]) -> Bool {
+  any at in 0..events.size {
+    events[at] is :delivered(_) and are_items_known(events[..at])
+  }
+}
+
 pub spec fn ends_after_items(events: [Event], zero_request: ZeroRequest) -> Bool {
   any at in 0..events.size {
-    ends_unexcused(events, zero_request, at) and deliveries(events[..at]) > 0
+    ends_unexcused(events, zero_request, at)
+      and deliveries(events[..at]) > 0
+      and are_items_known(events[..at])
   }
 }
 
@@ -294,6 +307,8 @@ pub spec fn presses_buffer(events: [Event], size: Int) -> Bool {
 spec fn origins(event: Event) -> [Int] {
   if event is :delivered(numbers) { numbers } else { [] }
 }
+
+spec fn are_items_known(events: [Event]) -> Bool { not events.has(:origins_panicked) }
 
 spec fn is_delivered(events: [Event], number: Int) -> Bool {
   any at in 0..events.size { origins(events[at]).has(number) }

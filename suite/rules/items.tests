@@ -40,6 +40,15 @@ test "a cancel, the source's error and a rejected zero each excuse a loss" {
   expect no_loss([:received(1), :requested(0), :ended(:error)], :ignored) is :broken(2, _)
 }
 
+test "nothing is concluded about which item it was that origins panicked on" {
+  events = sent(2) + [:origins_panicked, :delivered([])]
+  expect no_invention(events) == :unexercised
+  expect no_loss(events + completion, :ignored) == :unexercised
+
+  // Whichever it was, this stream is cut short.
+  expect no_loss(events + [:ended(:complete)], :ignored) is :broken(4, _)
+}
+
 test "a buffer may be full, but no more" {
   events = sent(3) + [:requested(9)] + items([1]) + [:received(4)] + items([2, 3, 4])
   expect within_buffer(events, 3) == :kept

@@ -65,7 +65,7 @@ pub fn single_ending(events: [Event]) -> Finding {
       :started | :ticked(_) | :requested(_) | :canceled | :received(_) | :source_ended(_) => {
         is_exercised = true
       }
-      :canceled_source | :deadline | :crashed(_) | :make_item_panicked(_) => {}
+      :canceled_source | :deadline | :crashed(_) | :make_item_panicked(_) | :origins_panicked => {}
     }
   }
 
