@@ -126,11 +126,11 @@ The long runs also press the buffer and the allowance, under an ordinary request
 
 A breach has its `scenario`, its whole `timeline`, the position `at` which it happened, and a `reason`. To see it again after a change, print `demand.draw(demand.play(stage, breach.scenario.moves))`. If you set `limits`, pass them to `play` too. A stage that runs out of time or memory may be stopped at another event each time.
 
-The first crash stops the suite, and whatever hasn't failed by then is `:unfinished`. The panic's location goes to the log. In a test, call `sim.allow_panics(1)` first if you want the report, since a test otherwise fails at the panic.
+The first crash stops the suite, and whatever hasn't failed by then is `:unfinished`. The panic's location goes to the log. In a test, call `sim.allow_panics(1)` first if you want the report, since a test otherwise fails at the panic. Allow a few more if `make_item` or `origins` may panic too.
 
 A panic in `make_item` breaks no obligation. It ends that timeline with `:make_item_panicked(number)`, where the stage's own is `:crashed(:panicked)`. The suite plays the other scenarios as far as that number, and the breaches that it finds stand. Whatever hasn't failed is `:unfinished`, and the printed report shows the run.
 
-Nor does a panic in `origins` break one, and it leaves the rest `:unfinished` too. The timeline has `:origins_panicked`, and goes on with `:delivered([])` for that item and each later one. They count against the demand, the allowance and the ending, but nothing is concluded about which items they were.
+Nor does a panic in `origins` break one, and it leaves the rest `:unfinished` too. The timeline has `:origins_panicked`, and goes on with `:delivered([])` for that item and each later one. They count against the demand, the allowance and the ending, but nothing is concluded about which items they were. From then on, the suite tries each scenario without calling `origins`, and stops once the stage has failed.
 
 Your `limits` may not have been set for a long run, or for a replay with moves left out. If the stage runs out of time or memory in one, it may have run away or just be slow. So that isn't a breach, but whatever hasn't failed is `:unfinished`, and the printed report shows that run.
 

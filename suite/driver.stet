@@ -77,7 +77,8 @@ pub fn play<State: Owned + Copy, In: Owned, Out: Owned>(
   events + [:delivered([])] + whole[min(events.size, whole.size)..]
 }
 
-fn play_without_origins<State: Owned + Copy, In: Owned, Out: Owned>(
+// Every item is recorded with no numbers.
+pub fn play_without_origins<State: Owned + Copy, In: Owned, Out: Owned>(
   stage: Stage<State, In, Out>,
   moves: [Move],
   limits: Limits,

@@ -1,7 +1,7 @@
 // Plays every scenario against a stage, and scores the timelines.
 import ./comparisons { Comparison, LongDraw }
 import ./contract { Contract }
-import ./driver { Limits }
+import ./driver { Limits, Move }
 import ./evidence { follows_evidence, was_exercised, was_played, was_seen }
 import ./obligations { Obligation }
 import ./races { RaceDepth }
@@ -121,14 +121,16 @@ pub fn run<State: Owned + Copy, In: Owned, Out: Owned>(
     for index in 0..races.count(depth) {
       invariant follows_evidence(blank, runner.card)
 
-      _ = runner.play(races.race(depth, index)) else break
+      if runner.is_over() { break }
+      _ = runner.play(races.race(depth, index))
     }
   }
 
   for index in 0..options.random_races {
     invariant follows_evidence(blank, runner.card)
 
-    _ = runner.play(races.random_race(options.seed, index)) else break
+    if runner.is_over() { break }
+    _ = runner.play(races.random_race(options.seed, index))
   }
 
   runner.shorten_breaches()
@@ -162,13 +164,31 @@ type Runner<State: Owned + Copy, In: Owned, Out: Owned> {
   card: Scorecard,
 }
 
-// Plays and scores a scenario. After the first crash it returns none instead, since each further
-// one could take the whole time limit.
+// The first crash ends the search, since each further one could take the whole time limit.
+fn Runner.is_over(self) -> Bool {
+  @card.was_broken(:no_crash) or (@card.has_origins_panic() and @card.has_failed())
+}
+
+// Once `origins` has panicked, it could again in thousands of scenarios. But it mustn't hide a
+// breach, so each one is then tried without it, and only played if that shows something new.
+fn Runner.is_worth_playing(self, moves: [Move]) -> Bool {
+  if @is_over() { return false }
+  if not @card.has_origins_panic() { return true }
+  trial =
+    [Event.origins_panicked] + driver.play_without_origins(@stage, moves, @limits, @card.unmade())
+  (trial.last() is some(:make_item_panicked(_)) and @card.unmade() is none)
+    or Obligation.all.any(obligation => {
+      obligation.applies(@card.contract)
+        and obligation.judge(@card.contract, trial) is :broken(_, _)
+    })
+}
+
+// Plays and scores a scenario, or returns none if it isn't worth playing.
 fn Runner.play(edit self, scenario: Scenario) -> List<Event>? {
   claim if succeeds { follows_evidence(old @card, @card) }
   claim if succeeds and result is some(events) { was_played(scenario.moves, events) }
 
-  if @card.was_broken(:no_crash) or @card.has_origins_panic() { return none }
+  if not @is_worth_playing(scenario.moves) { return none }
   events = driver.play(@stage, scenario.moves, @limits, @card.unmade())
   @card.judge(scenario, events)
   if @replay_without_cancel(scenario, events) is some(control)
@@ -200,7 +220,7 @@ fn Runner.probe(edit self, scenario: Scenario) -> List<Event>? {
   claim if succeeds { follows_evidence(old @card, @card) }
   claim if succeeds and result is some(events) { was_played(scenario.moves, events) }
 
-  if @card.has_crash_or_overrun() or @card.has_origins_panic() { return none }
+  if @card.has_crash_or_overrun() or not @is_worth_playing(scenario.moves) { return none }
   events = driver.play(@stage, scenario.moves, @limits, @card.unmade())
   @card.judge_breaches(scenario, events)
   events
@@ -225,8 +245,7 @@ fn Runner.check_cap(edit self, pair: LongDraw) {
 fn Runner.compare(edit self, pair: Comparison) {
   claim if succeeds { follows_evidence(old @card, @card) }
 
-  control = @play(pair.control) else return
-  events = @play(pair.scenario) else return
+  (some(control), some(events)) = (@play(pair.control), @play(pair.scenario)) else return
   @card.note(pair.obligation, comparisons.compare(events, control), pair.scenario, events)
 }
 

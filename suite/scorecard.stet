@@ -35,6 +35,10 @@ pub fn Scorecard.was_broken(self, obligation: Obligation) -> Bool {
   @tallies[Int(obligation)].breach is not none
 }
 
+pub fn Scorecard.has_failed(self) -> Bool {
+  Obligation.all.any(obligation => obligation.applies(@contract) and @was_broken(obligation))
+}
+
 pub fn Scorecard.has_crash_or_overrun(self) -> Bool {
   @was_broken(:no_crash) or @overrun is not none
 }

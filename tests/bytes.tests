@@ -91,3 +91,30 @@ test "an item that wasn't requested fails, even if origins panics on it" {
   stage = Stage { ..Relay { fault: :starts_with_0 }.stage(), origins: value_but(_, 0) }
   expect demand.check(stage).failures() == [:within_demand]
 }
+
+// A relay that delivers a 0 of its own whenever it's given `trigger`.
+fn adds_0(edit relay: Relay, input: Input<u8>, trigger: Input<u8>) -> List<Output<u8>> {
+  extra: List<Output<u8>> = if input == trigger and not relay.is_done { [:item(0)] } else { [] }
+  extra + relay.step(input)
+}
+
+test "such an item is still found when origins has panicked in an earlier scenario" {
+  sim.allow_panics(2)
+  (trigger, unlucky) = each(
+    (Input<u8>.complete, u8(0)),    // The first scenario has demand to spare for it.
+    (Input<u8>.request(2), u8(7)),  // Only the races make this request.
+  )
+
+  stage = Stage { ..Relay {}.stage(), step: adds_0(_, _, trigger), origins: value_but(_, unlucky) }
+  expect demand.check(stage, Options { demand_reach: 200 }).failures().has(:within_demand)
+}
+
+fn stops_at_150(edit relay: Relay, input: Input<u8>) -> List<Output<u8>> {
+  relay.step(if input is :item(150) { :complete } else { input })
+}
+
+test "and so is a breach that only the long runs reach" {
+  sim.allow_panics(2)
+  stage = Stage { ..Relay {}.stage(), step: stops_at_150, origins: value_but(_, 7) }
+  expect demand.check(stage, Options { demand_reach: 200 }).failures().has(:no_loss)
+}

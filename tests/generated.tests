@@ -282,7 +282,8 @@ test "a panic in origins is never blamed on the stage, and never passes" (
   unlucky: Unlucky,
   unmade: Unlucky?,
 ) {
-  sim.allow_panics(3)
+  // Each function can panic twice: when that's found, and in the run that's played to show it.
+  sim.allow_panics(4)
   var stage = Stage { ..clumsy(shape, []), origins: origins_but(_, unlucky) }
   if unmade is some(number) { stage.make_item = make_item_but(_, number) }
   expect_no_verdict_from_a_panic(stage)
@@ -296,4 +297,17 @@ test "a panic in origins adds no failure, and each breach can still be replayed"
   sim.allow_panics(2 + Obligation.all.size)
   sound = clumsy(shape, mistakes)
   expect_only_real_failures(Stage { ..sound, origins: origins_but(_, unlucky) }, sound)
+}
+
+test "a stage that delivers too much fails, however early origins panics" (
+  shape: Shape,
+  mistakes: Mistakes,
+) {
+  sim.allow_panics(3)
+  sound = clumsy(shape, mistakes)
+  :failed(breach) = demand.check(sound, small).verdict(:within_demand) else return
+  flow = Scenario { name: "a flow", moves: [:request(9), :wait(9), :send(9), :wait(9)] }
+  stage = Stage { ..sound, origins: origins_but(_, each(1..4)) }
+  expect demand.check(stage, Options { ..small, scenarios: [flow, breach.scenario] }).outcome()
+    == :failed
 }
