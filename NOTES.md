@@ -33,7 +33,6 @@ None.
 - A stage that never ends is inconclusive, since its single ending is never exercised.
 - Each failed obligation shows one breach: the one that came earliest in its timeline. Its needless moves are left out, unless it still has over 300 once a needless second half is dropped, was found by comparing two runs, the stage has crashed or run out of time or memory, or `origins` has panicked.
 - A drawing of a breach that leaves events out also shows the last delivery before the breach, with the three events on each side of it.
-- The reason for a cap's breach says how many items the stage had delivered by then, and how many its source had sent.
 - A run that's only tried in order to shorten a breach exercises nothing, and isn't a breach if it goes over a limit.
 - Time and memory that `make_item` and `origins` use count as the stage's. Only their panics are told apart.
 - A request can't be negative. A stage that makes a negative one panics, and that's reported as a crash.

@@ -108,7 +108,7 @@ An obligation only passes if some scenario put it to the test.
 Where zeros are `:rejected`, a stage that completes after one doesn't break `zero_request`, since its own ending may have won the race. Only `no_loss` and `forwards_errors` catch a completion that's false.
 
 ### How far `no_overflow` reaches
-A count that wraps around shows at once, so enormous requests find it. A count that's capped only shows once that many items have gone by. So the suite makes one large request, and draws on it for `demand_reach` items. If the stage stalls, or loses an item that it promised not to, and doesn't when each item is requested by itself, then `no_overflow` fails.
+A count that wraps around shows at once, so enormous requests find it. A count that's capped only shows once that many items have gone by. So the suite makes one large request, and draws on it for `demand_reach` items. If the stage stalls, or loses an item that it promised not to, and doesn't when each item is requested by itself, then `no_overflow` fails. Its reason says how many items the stage had delivered, and how many its source had sent.
 
 With the default reach of 5,000, that finds a cap such as 255, 1,000 or 4,096, on the stage's count or on each request to its source. A pass says nothing about:
 - A cap of `demand_reach` or more, such as 65,535. Raise the option to look for one. It counts the source's items, so a stage that keeps one in ten needs ten times its cap.

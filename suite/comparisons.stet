@@ -114,6 +114,14 @@ pub fn shortfall(events: [Event], contract: Contract) -> Finding {
   items.no_loss(events, contract.zero_request)
 }
 
+// The counts are what tell an author where the cap is.
+pub fn cap_reason(shortfall_reason: Str, before: [Event]) -> Text {
+  delivered = before.count(event => event is :delivered(_)).with_commas()
+  sent = before.count(event => event is :received(_)).with_commas()
+  "{shortfall_reason}, but kept up when each item was requested by itself. "
+    + "It had delivered {delivered}, and its source had sent {sent}"
+}
+
 fn Comparison.new(obligation: Obligation, name: Str, moves: [Move], control: [Move]) -> Comparison {
   proved require is_control_for(obligation, moves, control)
 

@@ -1,10 +1,12 @@
 // Draws a timeline as text, with the source on the left and the subscriber on the right.
 import ./timeline { Amount, Crash, Event, Standing, unbounded }
 
-// A long timeline is drawn as its opening and the events around its breach.
+// A long timeline is drawn as its opening, the events around its breach, and those around the last
+// delivery before that.
 const opening_events = 8
 const events_before_breach = 24
 const events_after_breach = 6
+const events_beside_delivery = 3
 
 data Row { source: Text = "", stage: Text = "|", subscriber: Text = "" }
 
@@ -19,11 +21,13 @@ fn draw_rows(events: [Event], breach: Size?) -> Text {
     line("", Row { source: "SOURCE", stage: "STAGE", subscriber: "SUBSCRIBER" }, "DEMAND"),
   ]
 
+  before_breach = events.first_items(breach else 0)
+  delivery = before_breach.find_last_where(event => event is :delivered(_))
   var standing = Standing {}, hidden = 0, are_items_known = true
   for at, event in events {
     standing.apply(event)
     if event is :origins_panicked { are_items_known = false }
-    if breach is some(marked) and not is_shown(at, marked) {
+    if breach is some(marked) and not is_shown(at, marked, delivery) {
       hidden += 1
       continue
     }
@@ -38,8 +42,10 @@ fn draw_rows(events: [Event], breach: Size?) -> Text {
   lines.join("\n")
 }
 
-fn is_shown(at: Size, breach: Size) -> Bool {
-  at < opening_events or breach - events_before_breach <= at <= breach + events_after_breach
+fn is_shown(at: Size, breach: Size, last_delivery: Size?) -> Bool {
+  at < opening_events
+    or breach - events_before_breach <= at <= breach + events_after_breach
+    or (last_delivery is some(delivery) and (at - delivery).abs() <= events_beside_delivery)
 }
 
 fn row(event: Event, are_items_known: Bool) -> Row {

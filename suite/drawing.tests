@@ -44,3 +44,28 @@ test "a long timeline shows its opening and its breach, and counts what it leave
   expect lines[34].trim().starts_with(">> 500") and lines[34].ends_with(" 4611686018427387903500")
   expect drawing.count(">>") == 1
 }
+
+type Position = Int where 0 <= it < 120
+
+// The positions of the events that a drawing shows.
+fn positions_in(drawing: Str) -> List<Int> {
+  drawing.lines().filter_map(row => {
+    number = try row.first_bytes(8).trim().trim_prefix(">> ").to_int()
+    number - 1
+  })
+}
+
+test "the last delivery before a breach is shown too, with three events on each side" (
+  deliveries: List<Position>,
+  breach: Position,
+) {
+  var events = List.filled(120, Event.deadline)
+  for at in deliveries { events[at] = :delivered([at]) }
+
+  last = deliveries.filter(at => at < breach).max()
+  expected = List.filled_by(120, at => at).filter(at => {
+    at < 8 or -24 <= at - breach <= 6 or (last is some(delivery) and -3 <= at - delivery <= 3)
+  })
+
+  expect positions_in(draw_breach(events, breach)) == expected
+}

@@ -238,7 +238,7 @@ fn Runner.check_cap(edit self, pair: LongDraw) {
   }
 
   if comparisons.shortfall(control, @card.contract) is :broken(_, _) { return }
-  finding = Finding.broken(at, "{reason}, but kept up when each item was requested by itself")
+  finding = Finding.broken(at, comparisons.cap_reason(reason, events[..at]))
   @card.note(:no_overflow, finding, pair.scenario, events)
 }
 

@@ -1,5 +1,5 @@
 // Stages that cap their demand. A cap doesn't wrap around, so it only shows once it's used up.
-import demand { Contract, Input, Limits, Options, Output, Promises, Stage, unbounded }
+import demand { Contract, Input, Limits, Obligation, Options, Output, Promises, Stage, unbounded }
 
 const quick = Options { race_depth: 1, random_races: 5 }
 
@@ -88,4 +88,56 @@ test "a stage isn't blamed if the reach is more than its limits allow" {
 
   // This stall comes within the limits, but the control that would show its cause goes over them.
   expect demand.check(Relay { capped: :count, cap: 900 }.stage(), options).failures() == [:no_stall]
+}
+
+// Passes each request on whole, but caps its own count at 255, and keeps what it can't deliver.
+data Hoarder {
+  queue: Deque<Int> = Deque(),
+  wanted: Int = 0,
+  is_draining: Bool = false,
+  is_done: Bool = false,
+}
+
+fn Hoarder.step(edit self, input: Input<Int>) -> List<Output<Int>> {
+  if @is_done { return [] }
+  @is_done = input is :cancel | :error
+  var outputs = List<Output<Int>>()
+  match input {
+    :start | :tick => {}
+    :request(amount) => {
+      @wanted += min(amount, 255 - @wanted)
+      if not @is_draining { outputs.push(:request(amount)) }
+    }
+    :cancel => return [:cancel]
+    :item(number) => @queue.push_back(number)
+    :complete => @is_draining = true
+    :error => return [:error]
+  }
+
+  while @wanted > 0 and @queue.pop_front() is some(number) {
+    @wanted -= 1
+    outputs.push(:item(number))
+  }
+
+  @is_done = @is_draining and @queue.is_empty()
+  if @is_done { outputs.push(:complete) }
+  outputs
+}
+
+test "a cap's breach says how many items had been delivered and sent" {
+  report = demand.check(Relay { capped: :each_request, cap: 1000 }.stage(), quick)
+  expect report.verdict(:no_overflow) is :failed(breach)
+    and breach.reason.ends_with("It had delivered 1,000, and its source had sent 1,000")
+}
+
+test "a cap shows in the report, however long after it the breach comes" {
+  report = demand.check(demand.number_stage(Contract { buffer_size: 0 }, Hoarder {}, Hoarder.step))
+  expect report.failures() == [:no_overflow, :no_stall, :forwards_completion]
+  expect report.verdict(:no_overflow) is :failed(breach)
+    and breach.reason.ends_with("It had delivered 255, and its source had sent 5,000")
+
+  for obligation in [Obligation.no_overflow, Obligation.no_stall] {
+    expect report.verdict(obligation) is :failed(breach)
+      and "{breach}".contains("|     item 255 -->")
+  }
 }
