@@ -114,7 +114,7 @@ With the default reach of 5,000, that finds a cap such as 255, 1,000 or 4,096, o
 - A cap of `demand_reach` or more, such as 65,535. Raise the option to look for one. It counts the source's items, so a stage that keeps one in ten needs ten times its cap.
 - A cap that makes the stage drop items, if it doesn't promise `no_loss`. That looks like a filter.
 - How many items a stage makes when an enormous request changes how much of its source it reads, unless it ends early with fewer.
-- Items past the point where that run goes over `limits.outputs`. The run ends there, and that isn't a breach.
+- Items past the point where that run goes over `limits.outputs`. The run ends there, and that isn't a breach. The printed report says so, with the fewest items that the source had sent in any long run that ended that way.
 
 ### How far the buffer and the allowance are pressed
 The long runs also press the buffer and the allowance, under an ordinary request and an unbounded one, and cancel before and after the source's ending. A stage that keeps one item in ten takes ten times as many to reach those limits, and one that makes ten of each takes ten times as long to drain. So keep `demand_reach` above that ratio times the larger limit, or an overstep may go unnoticed.

@@ -29,6 +29,7 @@ pub type Report {
   internal overrun: Breach?,
   internal make_item_panic: Breach?,
   internal origins_panic: Breach?,
+  internal shortest_reach: Size?,
 } where verdicts.size == Obligation.all.size
 
 pub fn Report.verdict(self, obligation: Obligation) -> read Verdict { @verdicts[Int(obligation)] }
@@ -88,6 +89,12 @@ Report is Shown {
 
     if @origins_panic is some(run) {
       breaches.add("\n\nThe suite couldn't finish: {explain(run)}")
+    }
+
+    if @shortest_reach is some(sent) {
+      items = "{sent.with_commas()} {if sent == 1 { "item" } else { "items" }}"
+      breaches.add("\n\nA long run ended at `limits.outputs` after {items} from the source.")
+      breaches.add("\nTo press the stage for the whole of `demand_reach`, raise that limit.")
     }
 
     summary + breaches

@@ -112,7 +112,7 @@ pub fn run<State: Owned + Copy, In: Owned, Out: Owned>(
   for scenario in scenarios.long_runs(length, options.demand_reach) {
     invariant follows_evidence(blank, runner.card)
 
-    _ = runner.probe(scenario)
+    _ = runner.probe_long_run(scenario)
   }
 
   for depth in 0..options.race_depth + 1 {
@@ -226,13 +226,23 @@ fn Runner.probe(edit self, scenario: Scenario) -> List<Event>? {
   events
 }
 
+// A probe that's meant to go on for the whole reach.
+fn Runner.probe_long_run(edit self, scenario: Scenario) -> List<Event>? {
+  claim if succeeds { follows_evidence(old @card, @card) }
+  claim if succeeds and result is some(events) { was_played(scenario.moves, events) }
+
+  events = try @probe(scenario)
+  @card.note_long_run(events)
+  events
+}
+
 // Overflow is blamed if the stage falls short on one large request, and keeps up with small ones.
 fn Runner.check_cap(edit self, pair: LongDraw) {
   claim if succeeds { follows_evidence(old @card, @card) }
 
-  events = @probe(pair.scenario) else return
+  events = @probe_long_run(pair.scenario) else return
   :broken(at, reason) = comparisons.shortfall(events, @card.contract) else return
-  control = @probe(pair.control) else return
+  control = @probe_long_run(pair.control) else return
   if control.any(event => event is :crashed(_) | :make_item_panicked(_) | :origins_panicked) {
     return
   }

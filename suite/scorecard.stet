@@ -16,6 +16,8 @@ pub type Scorecard {
   overrun: Breach? = none,
   make_item_panic: Breach? = none,
   origins_panic: Breach? = none,
+  // The fewest items that the source had sent in a long run that ended at `limits.outputs`.
+  shortest_reach: Size? = none,
 } where tallies.size == Obligation.all.size
 
 pub fn Scorecard.new(contract: Contract) -> Scorecard {
@@ -119,6 +121,15 @@ fn Scorecard.note_helper_panics(edit self, scenario: Scenario, events: [Event]) 
   }
 }
 
+// This changes no verdict.
+pub fn Scorecard.note_long_run(edit self, events: [Event]) {
+  claim identical(self, Scorecard { ..old self, shortest_reach: @shortest_reach })
+
+  if events.last() != :crashed(:flooded) { return }
+  sent = events.count(event => event is :received(_))
+  @shortest_reach = min(sent, @shortest_reach else sent)
+}
+
 // Of an obligation's breaches, this keeps the one that's quickest to read.
 pub fn Scorecard.note(
   edit self,
@@ -190,6 +201,7 @@ pub fn Scorecard.report(self) -> Report {
     overrun: @overrun,
     make_item_panic: @make_item_panic,
     origins_panic: @origins_panic,
+    shortest_reach: @shortest_reach,
   }
 }
 

@@ -1,5 +1,7 @@
 // Stages that cap their demand. A cap doesn't wrap around, so it only shows once it's used up.
-import demand { Contract, Input, Limits, Obligation, Options, Output, Promises, Stage, unbounded }
+import demand {
+  Contract, Input, Limits, Obligation, Options, Output, Promises, Scenario, Stage, unbounded,
+}
 
 const quick = Options { race_depth: 1, random_races: 5 }
 
@@ -140,4 +142,24 @@ test "a cap shows in the report, however long after it the breach comes" {
     expect report.verdict(obligation) is :failed(breach)
       and "{breach}".contains("|     item 255 -->")
   }
+}
+
+test "the report gives the fewest items of any long run that ended at the limit on outputs" {
+  options = Options { ..quick, limits: Limits { outputs: 1500 } }
+  uncapped = demand.check(Relay { capped: :count, cap: unbounded }.stage(), options)
+  expect "{uncapped}".contains("A long run ended at `limits.outputs` after 1,500 items")
+
+  // This stall is followed by a control, whose requests use up half of the outputs.
+  capped = demand.check(Relay { capped: :count, cap: 900 }.stage(), options)
+  expect "{capped}".contains("A long run ended at `limits.outputs` after 750 items")
+}
+
+test "the report says nothing of that limit if no long run ended there" {
+  stage = Relay { capped: :count, cap: unbounded }.stage()
+  expect not "{demand.check(stage)}".contains("limits.outputs")
+
+  // Only the replay without a cancel goes over it.
+  flood = Scenario { name: "a flood", moves: [:cancel, :request(unbounded), :send(1 << 40)] }
+  options = Options { ..quick, scenarios: [flood], limits: Limits { outputs: 20_000 } }
+  expect not "{demand.check(stage, options)}".contains("limits.outputs")
 }
