@@ -64,7 +64,7 @@ fn row(event: Event, are_items_known: Bool) -> Row {
     :canceled_source => Row { source: "<-- cancel" }
     :deadline => Row { stage: "deadline" }
     :crashed(crash) => Row { stage: crash.name.replace("_", " ") }
-    :make_item_panicked(number) => Row { source: "make_item({number}) panicked" }
+    :make_item_panicked(number) => Row { source: "make_item({number}) panics" }
     :origins_panicked => Row { subscriber: "origins panicked" }
   }
 }

@@ -47,7 +47,7 @@ test "a panic in make_item isn't the stage's, and the report says what to change
 
   text = "{report}"
   expect text.contains("`make_item` panicked on the number 256\nScenario: a long draw")
-  expect text.contains("item 255 -->") and text.contains("make_item(256) panicked")
+  expect text.contains("item 255 -->") and text.contains(" make_item(256) panics")
   expect text.contains("`demand_reach`") and text.contains("`extra_items`")
   expect not text.contains("the stage panicked")
 }
