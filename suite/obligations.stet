@@ -51,6 +51,11 @@ internal fn Obligation.judge(self, contract: Contract, events: [Event]) -> Findi
     @is_exercised_by(contract, events),
   )
 
+  // The author's other functions are no part of the stage.
+  claim if result is :broken(at, _) {
+    events[at] is not :make_item_panicked(_) | :origins_panicked
+  }
+
   match self {
     :within_demand => safety.within_demand(events)
     :zero_request if contract.zero_request == :rejected => liveness.rejects_zero(events)
