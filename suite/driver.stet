@@ -29,35 +29,36 @@ data TooManyOutputs {}
 data Unmade { number: Int }
 
 // The events are kept outside the stage's task, so that they outlive its crash.
-shared type Recorder { events: List<Event> = [], event_for_panic: Event = :crashed(:panicked) }
-shared port Recording = Recorder { add, blame, blamed, finish }
+shared type Recorder {
+  events: List<Event> = [],
+  last_ticks: Size? = none,
+  event_for_panic: Event = :crashed(:panicked),
+}
+
+shared port Recording = Recorder { add, set_last_ticks, blame, blamed, finish }
 
 // Held during a call of one of the author's functions other than `step`, so that a panic there
 // isn't taken for the stage's. A cleanup is much cheaper than telling the recorder of each call.
 unique type HelperCall { event_for_panic: Event } cleanup Recording.blame(event_for_panic)
 
-fn Recorder.add(edit self, take event: Event) {
-  // Ticks in a row are added up. Nothing else is ever changed or left out.
-  spec before = old @events
-  claim if event is :ticked(more) and before.last() is some(:ticked(ticks)) {
-    @events.size == before.size
-      and before[..before.size - 1].is_prefix_of(@events)
-      and @events.last() is some(:ticked(total))
-      and total == ticks + more
-  } else {
-    @events == before + [event]
-  }
+// Most steps are ticks, so a run of them is only sent to the recorder once it's over. The cleanup
+// sends it if the scenario ends first, even in a crash.
+unique type UnsentTicks { count: Size } cleanup Recording.set_last_ticks(count)
 
-  if event is :ticked(more) and @events.last() is some(:ticked(ticks)) {
-    @events[@events.size - 1] = :ticked(ticks + more)
-  } else {
-    @events.push(event)
-  }
+fn Recorder.add(edit self, take event: Event) {
+  claim @events == old @events + [event]
+
+  @events.push(event)
 }
 
+fn Recorder.set_last_ticks(edit self, count: Size) { @last_ticks = count }
 fn Recorder.blame(edit self, take event: Event) { @event_for_panic = event }
 fn Recorder.blamed(self) -> Event { @event_for_panic }
-fn Recorder.finish(edit self) -> List<Event> { replace(edit @events, []) }
+
+fn Recorder.finish(edit self) -> List<Event> {
+  if @last_ticks is some(count) { @events.push(:ticked(count)) }
+  replace(edit @events, [])
+}
 
 // Starts a fresh copy of the stage, and makes each move. If the stage panics or goes over a limit,
 // that's the last event, and so is a panic in `make_item`. If that's already known to panic on the
@@ -103,7 +104,7 @@ fn play_once<State: Owned + Copy, In: Owned, Out: Owned>(
       _ = session.feed(:start, :started)
       for move in moves { session.make(move) }
     })) catch stop {
-      Recording.add(match stop {
+      last: Event = match stop {
         tasks.StopReport(report) => match crash_for(report.reason) {
           :panicked => Recording.blamed()
           crash => :crashed(crash)
@@ -111,7 +112,9 @@ fn play_once<State: Owned + Copy, In: Owned, Out: Owned>(
         TooManyOutputs(_) => :crashed(:flooded)
         Unmade(item) => :make_item_panicked(item.number)
         Interrupted(_) => fail Interrupted {}
-      })
+      }
+
+      return Recording.finish() + [last]
     }
 
     Recording.finish()
@@ -134,6 +137,7 @@ type Session<State: Owned + Copy, In: Owned, Out: Owned> {
   outputs_left: Size,
   standing: Standing = Standing {},
   items_sent: Int = 0,
+  unsent: UnsentTicks? = none,
   recorded: ProofOnly<List<Event>> = proof_only([]),
 }
   claim sums_up(@standing, @recorded) and @items_sent == arrivals(@recorded)
@@ -241,12 +245,35 @@ fn Session.record(edit self, take event: Event) {
   proved require is_fair(@recorded, event, @stage.contract.max_delay)
 
   claim @recorded == old @recorded + [event]
-  claim Recording.add.calls.map(call => call.args.event) == [event]
+
+  // Each event reaches the recorder in order, with the ticks in a row added up.
+  spec held = old @unsent?.count
+  claim if event is :ticked(more) {
+    Recording.add never called and @unsent?.count == (held else 0) + more
+  } else {
+    @unsent is none
+      and Recording.add.calls.map(call => call.args.event)
+        == if held is some(count) { [:ticked(count), event] } else { [event] }
+  }
 
   @standing.apply(event)
   if event is :received(_) { @items_sent += 1 }
   @recorded = proof_only(@recorded + [event])
+  ticks = @take_unsent_ticks()
+  if event is :ticked(more) {
+    @unsent = UnsentTicks { count: (ticks else 0) + more }
+    return
+  }
+
+  if ticks is some(count) { Recording.add(:ticked(count)) }
   Recording.add(event)
+}
+
+fn Session.take_unsent_ticks(edit self) -> Size? {
+  unsent = try @unsent.take()
+  count = unsent.count
+  unsent.cancel_cleanup()
+  count
 }
 
 // The suite keeps its own side of the protocol, so the stage is never blamed for the suite's fault.

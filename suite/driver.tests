@@ -83,6 +83,20 @@ test "a panic ends the timeline, after the input that caused it" {
   expect events[3..] == [:requested(1), :crashed(:panicked)]
 }
 
+fn third_tick(edit ticks: Int, input: Input<Int>, spins: Bool) -> List<Output<Int>> {
+  if input is :tick { ticks += 1 }
+  if ticks < 3 { return [] }
+  if spins { spinner(edit ticks, :request(unbounded)) } else { panic("the third tick") }
+}
+
+test "the ticks that lead up to a crash are in the timeline" {
+  sim.allow_panics(1)
+  spins = each(false, true)
+  stage = of_numbers(declared, 0, third_tick(_, _, spins))
+  expect play(stage, [:wait(1)], Limits { cpu_time: 100ms })
+    == [:started, :ticked(3), :crashed(if spins { :out_of_time } else { :panicked })]
+}
+
 fn below_two(number: Int) -> Int {
   if number < 2 { number } else { panic("too large") }
 }

@@ -52,9 +52,7 @@ internal fn Obligation.judge(self, contract: Contract, events: [Event]) -> Findi
   )
 
   // The author's other functions are no part of the stage.
-  claim if result is :broken(at, _) {
-    events[at] is not :make_item_panicked(_) | :origins_panicked
-  }
+  claim if result is :broken(at, _) { events[at] is not :make_item_panicked(_) | :origins_panicked }
 
   match self {
     :within_demand => safety.within_demand(events)
