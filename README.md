@@ -47,7 +47,7 @@ fn main() -> u8 {
 
 Requests and cancels come from the subscriber and go to the source. Items and endings travel the other way. `:start` comes first, and `:tick` lets a stage work over time. The source never sends more than the stage requested, but it goes on sending that after a cancel, and the subscriber goes on requesting after an ending.
 
-`number_stage` sends the items 1, 2, 3 and so on, and expects them back unchanged. For a stage that changes or groups its items, build a `Stage` with `make_item` and `origins`, as the demo does. If `make_item` only accepts small numbers, lower `demand_reach` to the largest.
+`number_stage` sends the items 1, 2, 3 and so on, and expects them back unchanged. For a stage that changes or groups its items, build a `Stage` with `make_item` and `origins`, as the demo does. If `make_item` only accepts some numbers, such as those of a byte, lower `demand_reach` to the largest.
 
 ## The contract
 | Field | Default | What it declares |
@@ -122,7 +122,7 @@ The long runs also press the buffer and the allowance, under an ordinary request
 ## The report
 `report.verdict(:no_loss)` is `:passed(times)`, `:failed(breach)`, `:unexercised`, `:unfinished` or `:not_promised`. `report.failures()` lists the obligations that failed.
 
-`report.outcome()` is `:passed` only if every obligation that applies has passed. If none failed but one wasn't exercised, it's `:inconclusive`. So test the outcome, and not just that there are no failures.
+`report.outcome()` is `:passed` only if every obligation that applies has passed. If none failed but one is unexercised or unfinished, it's `:inconclusive`. So test the outcome, and not just that there are no failures.
 
 A breach has its `scenario`, its whole `timeline`, the position `at` which it happened, and a `reason`. To see it again after a change, print `demand.draw(demand.play(stage, breach.scenario.moves))`. If you set `limits`, pass them to `play` too. A stage that runs out of time or memory may be stopped at another event each time.
 
@@ -135,7 +135,7 @@ Nor does a panic in `origins` break one, and it leaves the rest `:unfinished` to
 Your `limits` may not have been set for a long run, or for a replay with moves left out. If the stage runs out of time or memory in one, it may have run away or just be slow. So that isn't a breach, but whatever hasn't failed is `:unfinished`, and the printed report shows that run.
 
 ## Options
-`demand.check(stage, Options { race_depth: 5 })` searches harder. The defaults play about 33,000 scenarios, which takes about a second for a small stage. The time grows in step with `max_delay`, to half a minute at 1,000, and a buffer of 120,000 takes about 15 seconds.
+`demand.check(stage, Options { race_depth: 5 })` searches harder. The defaults play about 33,000 scenarios, which takes about a second for a small stage. The time grows in step with `max_delay`, to about 20 seconds at 1,000, and a buffer of 120,000 takes about 15 seconds.
 
 | Field | Default | What it sets |
 |-|-|-|
@@ -150,25 +150,27 @@ Your `limits` may not have been set for a long run, or for a replay with moves l
 If the caller's task is canceled or passes its deadline, `check` and `play` fail with `Interrupted`. They notice that between one step of the stage and the next, so a step that never returns is only stopped by `limits`.
 
 ## What's proved, and what's tested
-**The report.** These are proved of every report that `check` returns, and of all the timelines that it played on the way, including controls, replays and attempts to shorten a breach:
+**The report.** These are proved of every report that `check` returns, and of all the timelines that it played on the way, including controls, replays and attempts to shorten a breach, but not the trials without `origins`:
 - If any timeline has more items than had been requested, `within_demand` fails, whatever the contract says.
 - If the stage sends an item, an ending or a request after its ending, `single_ending` fails.
 - If more items follow a cancel than the allowance, or than had been requested before it, `stops_on_cancel` fails.
-- Any other obligation that applies fails if a single timeline breaks it. For `no_crash`, that's only proved of a panic. If the stage runs out of time or memory, it's proved not to pass.
+- Any other obligation that applies fails if a single timeline breaks it. For `no_crash`, that's only proved of a panic.
+- If the stage runs out of time or memory, or a timeline has a panic in `make_item` or `origins`, no obligation passes.
 - An obligation passes only if a timeline exercised it, by itself or beside its control, as [listed above](#what-exercises-them). A stage passes only if that's so for every obligation that applies, so one that delivers nothing can't pass.
 - Every breach has moves that were played on your stage, under your limits, and the timeline that they gave. The event that it points at breaks that obligation, with two exceptions. A comparison's breach has a timeline that crashes, or departs from a control that was played too, and whose moves differ only in its requests. A cap's breach points at a stall or a loss.
 
-**The rules.** For any timeline, each rule is proved to blame the first event that breaks it, and otherwise to give credit exactly when it's exercised. What breaks and exercises each is written separately from the code, at the foot of its file in suite/rules. Demand is counted exactly, however large it gets. An item that a cancel is credited with keeping back would have been a breach had it come. Telling a listening subscriber `complete` breaks `no_loss` if an item is missing and the source didn't fail, whatever was requested. A comparison gives no credit if one run is over with fewer items than the other has delivered.
+**The rules.** For any timeline, each rule is proved to blame the first event that breaks it, and otherwise to give credit exactly when it's exercised. What breaks and exercises each is written separately from the code, at the foot of its file in suite/rules. Demand is counted exactly, however large it gets. An item that a cancel is credited with keeping back would have been a breach had it come. Telling a listening subscriber `complete` breaks `no_loss` if an item is missing and the source didn't fail, whatever was requested, unless `origins` has panicked. No rule blames a panic in `make_item` or `origins`, and a comparison with a run that `make_item` cut short gives neither blame nor credit. A comparison gives no credit if one run is over with fewer items than the other has delivered.
 
-**The suite's own conduct.** Its source is proved to send only what was requested, numbered in order, and nothing after its one ending. A deadline only comes after `max_delay` ticks with no delivery and no other input. Each input that's given to the stage is recorded as that kind of signal, and so is each output that's recorded, with a request's amount.
+**The suite's own conduct.** Its source is proved to send only what was requested, numbered in order, and nothing after its one ending. A deadline only comes after `max_delay` ticks with no delivery and no other input. Each input that's given to the stage is recorded as that kind of signal, and so is each output that's recorded, with a request's amount. That stops short of the ticks at a timeline's very end, and of joining two runs after a panic in `origins`.
 
 **Where the proofs stop.** They say nothing about a scenario that isn't played, and a `check` that refused every stage, or called every one inconclusive, would keep most of them. The generic code is proved for stages of Ints and for the demo's types. Those about the report hold whatever timelines the driver returns. The rest is only tested:
 - That the timeline which comes out of the stage's task is all that the stage did, with the right items. It's compared with a plain driver's, on generated stages and moves.
+- That a panic is put down to the right function, and that one in `origins` hides no signal, and no excess in a later scenario.
 - That playing a breach's moves a second time gives the same timeline, and that none of its moves is needless.
 - That a correct stage is never accused, beyond what's proved above, and that one can pass. The tests use everyday stages, and generated ones that buffer, filter, repeat, delay and stop early.
-- That the search finds faults: which scenarios are played, that a difference from a control is reported, and that a stall or a loss is blamed on a cap. The tests plant 22 faults in a buffer, caps in a relay, one item too many in generated filters, and faults that only one part of the search reaches.
+- That the search finds faults: which scenarios are played, how many items they send, that a difference from a control is reported, and that a stall or a loss is blamed on a cap. The tests plant 22 faults in a buffer, caps in a relay, one item too many in generated filters, and faults that only one part of the search reaches.
 - The limits on time, memory and outputs, which are checked as the stage runs, and that going over one fails `no_crash`.
 - That a deadline or a cancel stops a scenario between two steps.
-- Which obligation each promise turns off, the count in `:passed(times)`, the reasons and the drawing.
+- Which obligation each promise turns off, the count in `:passed(times)`, the reasons, the drawing and the rest of the printed report.
 
 A pass is evidence about your stage, and not a proof of it. The suite only sees the stage's signals, so an item that's kept forever and never delivered looks dropped, and doesn't count against the buffer.
