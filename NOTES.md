@@ -4,14 +4,15 @@
 None.
 
 ## Rules that must always hold
-1. A stage that delivers more items than were requested fails, whatever it declares, and even if `origins` panics on that item.
+1. A stage that delivers more items than were requested fails, whatever it declares, whichever sources they came from, and even if `origins` panics on that item.
 2. Demand is counted exactly, however large the requests are and however many add up.
-3. A stage that sends anything after its completion or error fails, apart from canceling its source. That covers the source's side too, so it may not request more.
+3. A stage that sends anything after its completion or error fails, apart from canceling a source. That covers the sources' side too, so it may not request more.
 4. After a cancel, items in flight are tolerated up to the declared allowance, and not one more. An item is in flight if it was requested before the cancel and is delivered after it.
 5. An obligation that was never exercised is never reported as passed, and nor is its stage.
-6. A stage that keeps its contract isn't accused of a breach.
+6. A stage that keeps its contract isn't accused of a breach, however its sources interleave.
 7. Every failure comes with a timeline of both sides that shows it, and moves that reproduce it.
 8. A check that couldn't finish never passes.
+9. A stage that promises to release its sources fails if it leaves any one of them running.
 
 ## Other rules
 - The author declares whether a request for zero is ignored or rejected. Either way it permits no item.
@@ -37,3 +38,18 @@ None.
 - Time and memory that `make_item` and `origins` use count as the stage's. Only their panics are told apart.
 - A request can't be negative. A stage that makes a negative one panics, and that's reported as a crash.
 - A source that answers an enormous request in a single step fails `no_crash`. It has to spread its items over ticks.
+
+## Other rules for a stage with several sources
+- A join with fewer than two sources is refused, like one with more than four.
+- What a join owes is worked out afresh at each deadline and at its ending. So under `:any`, a completion that was owed because no source was awaited stops being owed when the stage requests more.
+- The first error from a running source is the one that's owed, and the only one that exercises `forwards_errors`. Completion isn't owed after it.
+- Where either ending will do, neither exercises anything. The stage still has to end once no source is awaited, or it breaks `forwards_errors`.
+- Once `origins` has panicked under `:any`, either ending will do for an error that follows a completion, since all of that source's items may have been delivered.
+- An error from any source excuses a loss, even if the stage had canceled that source.
+- A source's last delivered item is the one with the highest number, of those that it sent.
+- A join needn't reject a zero once its own ending may be on its way: after any source's error, or after a completion under `:any`, or under `:all` once a source has completed and none is running.
+- Two runs only had the same input if each source sent as many items in both.
+- `demand_reach` and `extra_items` count each source's items separately.
+- A move that names a source which the stage doesn't have does nothing.
+- Naming a source that doesn't exist is a breach in any run, as a panic is. The rest of that step's outputs aren't recorded.
+- A delivery that `origins` puts down to a source that doesn't exist is an invention, and not a crash.
