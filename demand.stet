@@ -20,6 +20,8 @@ import ./suite/stage as stages
 import ./suite/terms { deliveries, is_unfinished }
 import ./suite/timeline as timelines
 
+pub type SourceCount = timelines.SourceCount
+
 // What an author supplies.
 pub type Stage<State: Owned + Copy, In: Owned, Out: Owned> = stages.Stage<State, In, Out>
 pub type Input<Item: Owned> = stages.Input<Item>
@@ -46,6 +48,7 @@ pub type Obligation = obligations.Obligation
 pub type Verdict = reports.Verdict
 pub type Breach = reports.Breach
 pub type Event = timelines.Event
+pub type Origin = timelines.Origin
 pub type Ending = timelines.Ending
 pub type Crash = timelines.Crash
 

@@ -1,4 +1,6 @@
-const item: Event = :delivered([1])
+import ./timeline { Origin }
+
+const item: Event = :delivered([Origin(1, 1)])
 const begun: List<Event> = [:requested(9), :requested_source(9), item]
 const completion: List<Event> = [:ended(:complete), :deadline]
 const control = begun + [item] + completion
@@ -25,13 +27,13 @@ test "a stream may not end behind one that's still flowing, but it may be ahead"
 }
 
 test "a run that took less input is only blamed if it ended before its source" {
-  fuller = begun + [:received(1), item, :source_ended(:complete)] + completion
+  fuller = begun + [:received(Origin(1, 1)), item, :source_ended(:complete)] + completion
   expect compare(begun + completion, fuller) is :broken(4, _)
   expect compare(begun + [:source_ended(:complete)] + completion, fuller) == :unexercised
 }
 
 test "runs that took different input can't be compared by their counts" {
-  expect compare(begun + [:received(1)] + completion, control) == :unexercised
+  expect compare(begun + [:received(Origin(1, 1))] + completion, control) == :unexercised
 }
 
 test "a control that's faulty itself shows nothing" {
@@ -40,7 +42,7 @@ test "a control that's faulty itself shows nothing" {
 }
 
 test "a run that make_item cut short shows nothing" {
-  cut_short = begun + [:make_item_panicked(2)]
+  cut_short = begun + [:make_item_panicked(Origin(1, 2))]
   expect compare(cut_short, control) == :unexercised
   expect compare([:requested(2), item, :deadline], cut_short) == :unexercised
 }

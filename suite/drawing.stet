@@ -50,21 +50,21 @@ fn is_shown(at: Size, breach: Size, last_delivery: Size?) -> Bool {
 
 fn row(event: Event, are_items_known: Bool) -> Row {
   match event {
-    :started => Row { stage: "start" }
+    :started(_) => Row { stage: "start" }
     :ticked(ticks) => Row { stage: ticks.with_noun("tick", "ticks") }
     :requested(amount) => Row { subscriber: "<-- {request(amount)}" }
     :canceled => Row { subscriber: "<-- cancel" }
-    :received(number) => Row { source: "item {number} -->" }
+    :received(item) => Row { source: "item {item.number} -->" }
     :source_ended(ending) => Row { source: "{ending.name} -->" }
     :delivered(_) if not are_items_known => Row { subscriber: "item ? -->" }
-    :delivered([number]) => Row { subscriber: "item {number} -->" }
-    :delivered(numbers) => Row { subscriber: "item {numbers} -->" }
+    :delivered([item]) => Row { subscriber: "item {item.number} -->" }
+    :delivered(items) => Row { subscriber: "item {items.map(item => item.number)} -->" }
     :ended(ending) => Row { subscriber: "{ending.name} -->" }
     :requested_source(amount) => Row { source: "<-- {request(amount)}" }
     :canceled_source => Row { source: "<-- cancel" }
     :deadline => Row { stage: "deadline" }
     :crashed(crash) => Row { stage: crash.name.replace("_", " ") }
-    :make_item_panicked(number) => Row { source: "make_item({number}) panics" }
+    :make_item_panicked(item) => Row { source: "make_item({item.number}) panics" }
     :origins_panicked => Row { subscriber: "origins panicked" }
   }
 }

@@ -1,12 +1,14 @@
+import ./timeline { Origin }
+
 test "each signal is drawn on its own side, and points to its receiver" {
   events: List<Event> = [
-    :started,
+    :started(1),
     :requested(2),
     :requested_source(unbounded),
-    :received(1),
-    :delivered([1]),
+    :received(Origin(1, 1)),
+    :delivered([Origin(1, 1)]),
     :ticked(3),
-    :delivered([2, 3]),
+    :delivered([Origin(1, 2), Origin(1, 3)]),
     :canceled,
     :canceled_source,
     :source_ended(:error),
@@ -60,7 +62,7 @@ test "the last delivery before a breach is shown too, with three events on each 
   breach: Position,
 ) {
   var events = List.filled(120, Event.deadline)
-  for at in deliveries { events[at] = :delivered([at]) }
+  for at in deliveries { events[at] = :delivered([Origin(1, at)]) }
 
   last = deliveries.filter(at => at < breach).max()
   expected = List.filled_by(120, at => at).filter(at => {

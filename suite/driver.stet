@@ -3,7 +3,7 @@ import tasks
 import ./lookout { Interrupted, Lookout, with_lookout }
 import ./stage { Input, Output, Stage }
 import ./terms { arrivals, source_ending, source_requests, sums_up }
-import ./timeline { Amount, Crash, Ending, Event, Standing }
+import ./timeline { Amount, Crash, Ending, Event, Origin, Standing }
 
 // One thing that the suite does to a stage. The source never breaks the protocol, but it may not
 // have heard a cancel yet. The subscriber may not have heard an ending.
@@ -26,7 +26,7 @@ pub data Limits {
 }
 
 data TooManyOutputs {}
-data Unmade { number: Int }
+data Unmade { item: Origin }
 
 // The events are kept outside the stage's task, so that they outlive its crash.
 shared type Recorder {
@@ -62,12 +62,12 @@ fn Recorder.finish(edit self) -> List<Event> {
 
 // Starts a fresh copy of the stage, and makes each move. If the stage panics or goes over a limit,
 // that's the last event, and so is a panic in `make_item`. If that's already known to panic on the
-// number `unmade`, the timeline is the same without another panic.
+// items in `unmade`, the timeline is the same without another panic.
 pub fn play<State: Owned + Copy, In: Owned, Out: Owned>(
   stage: Stage<State, In, Out>,
   moves: [Move],
   limits: Limits = Limits {},
-  unmade: Int? = none,
+  unmade: [Origin] = [],
 ) -> List<Event> {
   events = play_once(stage, moves, limits, unmade)
   if events.last() != :origins_panicked { return events }
@@ -83,7 +83,7 @@ pub fn play_without_origins<State: Owned + Copy, In: Owned, Out: Owned>(
   stage: Stage<State, In, Out>,
   moves: [Move],
   limits: Limits,
-  unmade: Int?,
+  unmade: [Origin],
 ) -> List<Event> {
   play_once(Stage { ..stage, origins: no_numbers }, moves, limits, unmade)
 }
@@ -94,14 +94,14 @@ fn play_once<State: Owned + Copy, In: Owned, Out: Owned>(
   stage: Stage<State, In, Out>,
   moves: [Move],
   limits: Limits,
-  unmade: Int?,
+  unmade: [Origin],
 ) -> List<Event> {
   if not tasks.yield_now() { fail Interrupted {} }
   task_limits = tasks.Limits { cpu: :total(limits.cpu_time), memory: limits.memory_bytes }
   with Recording = Recorder {} {
     tasks.isolated(limits: task_limits, () => with_lookout(lookout => {
       var session = Session { stage, unmade, lookout, outputs_left: limits.outputs }
-      _ = session.feed(:start, :started)
+      _ = session.feed(:start, :started(1))
       for move in moves { session.make(move) }
     })) catch stop {
       last: Event = match stop {
@@ -110,7 +110,7 @@ fn play_once<State: Owned + Copy, In: Owned, Out: Owned>(
           crash => :crashed(crash)
         }
         TooManyOutputs(_) => :crashed(:flooded)
-        Unmade(item) => :make_item_panicked(item.number)
+        Unmade(unsent) => :make_item_panicked(unsent.item)
         Interrupted(_) => fail Interrupted {}
       }
 
@@ -132,7 +132,7 @@ fn crash_for(reason: tasks.StopReason) -> Crash {
 
 type Session<State: Owned + Copy, In: Owned, Out: Owned> {
   stage: Stage<State, In, Out>,
-  unmade: Int?,
+  unmade: List<Origin>,
   lookout: Lookout,
   outputs_left: Size,
   standing: Standing = Standing {},
@@ -162,24 +162,24 @@ fn Session.make(edit self, move: Move) {
 fn Session.send(edit self, count: Size) {
   for _ in 0..count {
     if @standing.source_demand == 0 or @standing.source_ending is not none { return }
-    number = @items_sent + 1
-    _ = @feed(:item(@make_item(number)), :received(number))
+    origin = Origin(1, @items_sent + 1)
+    _ = @feed(:item(@make_item(origin)), :received(origin))
   }
 }
 
-fn Session.make_item(self, number: Int) -> In {
-  if @unmade == number { fail Unmade { number } }
-  call = HelperCall { event_for_panic: :make_item_panicked(number) }
-  item = @stage.make_item(number)
+fn Session.make_item(self, origin: Origin) -> In {
+  if @unmade.has(origin) { fail Unmade { item: origin } }
+  call = HelperCall { event_for_panic: :make_item_panicked(origin) }
+  item = @stage.make_item(origin.number)
   call.cancel_cleanup()
   item
 }
 
-fn Session.origins(self, item: Out) -> List<Int> {
+fn Session.origins(self, item: Out) -> List<Origin> {
   call = HelperCall { event_for_panic: :origins_panicked }
   numbers = @stage.origins(item)
   call.cancel_cleanup()
-  numbers
+  numbers.map(number => Origin(1, number))
 }
 
 fn Session.wait(edit self, max_busy_ticks: Size) {
@@ -279,8 +279,8 @@ fn Session.take_unsent_ticks(edit self) -> Size? {
 // The suite keeps its own side of the protocol, so the stage is never blamed for the suite's fault.
 spec fn is_fair(before: [Event], event: Event, max_delay: Int) -> Bool {
   match event {
-    :received(number) => number == arrivals(before) + 1
-      and number <= source_requests(before)
+    :received(item) => item.number == arrivals(before) + 1
+      and item.number <= source_requests(before)
       and source_ending(before) is none
     :source_ended(_) => source_ending(before) is none
     :deadline => quiet_ticks(before) >= max_delay
@@ -298,13 +298,13 @@ spec fn quiet_ticks(events: [Event]) -> Int {
     :ticked(ticks) => earlier + ticks
     :ended(_) | :requested_source(_) | :canceled_source | :deadline | :crashed(_) => earlier
     :make_item_panicked(_) | :origins_panicked => earlier
-    :started | :requested(_) | :canceled | :received(_) | :source_ended(_) | :delivered(_) => 0
+    :started(_) | :requested(_) | :canceled | :received(_) | :source_ended(_) | :delivered(_) => 0
   }
 }
 
 spec fn is_record_of_input<Item: Owned>(event: Event, input: Input<Item>) -> Bool {
   match input {
-    :start => event == :started
+    :start => event == :started(1)
     :tick => event == :ticked(1)
     :request(amount) => event == :requested(amount)
     :cancel => event == :canceled

@@ -53,11 +53,11 @@ test "the source sends only what was requested, and nothing after its ending" {
   ]
 
   expect play(of_numbers(declared, 0, wire), moves) == [
-    :started,
+    :started(1),
     :requested(1),
     :requested_source(1),
-    :received(1),
-    :delivered([1]),
+    :received(Origin(1, 1)),
+    :delivered([Origin(1, 1)]),
     :source_ended(:error),
     :ended(:error),
     :requested(1),
@@ -67,14 +67,15 @@ test "the source sends only what was requested, and nothing after its ending" {
 
 test "the source's items race with a cancel" {
   events = play(of_numbers(declared, 0, wire), [:request(1), :cancel, :send(2)])
-  expect events[3..] == [:canceled, :canceled_source, :received(1), :delivered([1])]
+  expect events[3..]
+    == [:canceled, :canceled_source, :received(Origin(1, 1)), :delivered([Origin(1, 1)])]
 }
 
 test "a wait lasts for the declared delay, which starts again at each delivery" {
   expect play(of_numbers(declared, 0, metronome(_, _, 4)), [:wait(2)])
-    == [:started, :ticked(3), :deadline]
+    == [:started(1), :ticked(3), :deadline]
   expect play(of_numbers(declared, 0, metronome(_, _, 3)), [:wait(2)])
-    == [:started, :ticked(3), :delivered([3]), :ticked(3), :delivered([6])]
+    == [:started(1), :ticked(3), :delivered([Origin(1, 3)]), :ticked(3), :delivered([Origin(1, 6)])]
 }
 
 test "a panic ends the timeline, after the input that caused it" {
@@ -94,7 +95,7 @@ test "the ticks that lead up to a crash are in the timeline" {
   spins = each(false, true)
   stage = of_numbers(declared, 0, third_tick(_, _, spins))
   expect play(stage, [:wait(1)], Limits { cpu_time: 100ms })
-    == [:started, :ticked(3), :crashed(if spins { :out_of_time } else { :panicked })]
+    == [:started(1), :ticked(3), :crashed(if spins { :out_of_time } else { :panicked })]
 }
 
 fn below_two(number: Int) -> Int {
@@ -106,22 +107,23 @@ test "a panic in make_item ends the timeline too, and needn't be repeated once i
   stage = Stage { ..of_numbers(declared, 0, wire), make_item: below_two }
   moves: List<Move> = [:request(3), :send(3), :cancel]
   events = play(stage, moves)
-  expect events[3..] == [:received(1), :delivered([1]), :make_item_panicked(2)]
-  expect play(stage, moves, unmade: 2) == events
+  expect events[3..]
+    == [:received(Origin(1, 1)), :delivered([Origin(1, 1)]), :make_item_panicked(Origin(1, 2))]
+  expect play(stage, moves, unmade: [Origin(1, 2)]) == events
 }
 
 test "a stage that fills its memory is stopped" {
   sim.allow_panics(1)
   limits = Limits { memory_bytes: 1 << 20 }
   expect play(of_numbers(declared, 0, firehose), [:request(unbounded)], limits)
-    == [:started, :requested(unbounded), :crashed(:out_of_memory)]
+    == [:started(1), :requested(unbounded), :crashed(:out_of_memory)]
 }
 
 test "a stage that floods the timeline is stopped" {
   stage = of_numbers(declared, 0, firehose)
-  expect play(stage, [:request(2)], Limits { outputs: 2 }).last() == :delivered([1])
+  expect play(stage, [:request(2)], Limits { outputs: 2 }).last() == :delivered([Origin(1, 1)])
   expect play(stage, [:request(3), :cancel], Limits { outputs: 2 }).last_items(2)
-    == [:delivered([1]), :crashed(:flooded)]
+    == [:delivered([Origin(1, 1)]), :crashed(:flooded)]
 }
 
 test "a stage that never returns is stopped" {
@@ -179,7 +181,7 @@ fn PlainDriver.feed(edit self, input: Input<Int>, event: Event) -> Bool {
   @events.extend(outputs.map(output => match output {
     :request(amount) => Event.requested_source(amount)
     :cancel => Event.canceled_source
-    :item(code) => Event.delivered([code])
+    :item(code) => Event.delivered([Origin(1, code)])
     :complete => Event.ended(:complete)
     :error => Event.ended(:error)
   }))
@@ -199,7 +201,7 @@ fn PlainDriver.make(edit self, move: ShortMove) {
     :send(count) => for _ in 0..count {
       number = 1 + @events.count(event => event is :received(_))
       allowed = @events.sum(event => if event is :requested_source(n) { min(n, number) } else { 0 })
-      if number <= allowed { _ = @feed(:item(number), :received(number)) }
+      if number <= allowed { _ = @feed(:item(number), :received(Origin(1, number))) }
     }
     :wait(patience) => {
       var ticks = List<Bool>()  // Whether each one delivered.
@@ -228,7 +230,7 @@ test "the timeline is the one that a plain driver records" (
   max_delay: Few,
 ) {
   var plain = PlainDriver { replies, max_delay }
-  _ = plain.feed(:start, :started)
+  _ = plain.feed(:start, :started(1))
   for move in moves { plain.make(move) }
 
   stage = of_numbers(Contract { buffer_size: 0, max_delay }, replies, parrot)
@@ -244,7 +246,7 @@ fn origins_but(code: Int, unlucky: Int) -> List<Int> {
 fn signals(events: [Event]) -> List<Event> {
   events.filter_map(event => match event {
     :delivered(_) => Event.delivered([])
-    :started | :ticked(_) | :requested(_) | :canceled | :received(_) | :source_ended(_) => event
+    :started(_) | :ticked(_) | :requested(_) | :canceled | :received(_) | :source_ended(_) => event
     :ended(_) | :requested_source(_) | :canceled_source | :deadline | :crashed(_) => event
     else => none
   })
@@ -258,7 +260,7 @@ test "a panic in origins hides none of the stage's signals, and adds none" (
   sim.allow_panics(1)
   sound = of_numbers(declared, replies, parrot)
   events = play(sound, moves.map(in_full))
-  codes = events.filter_map(event => if event is :delivered([code]) { code } else { none })
+  codes = events.filter_map(event => if event is :delivered([item]) { item.number } else { none })
   if codes.is_empty() { return }
   stage = Stage { ..sound, origins: origins_but(_, codes[Int(pick) % codes.size]) }
   expect signals(play(stage, moves.map(in_full))) == signals(events)

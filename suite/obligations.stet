@@ -123,8 +123,8 @@ pub spec fn Obligation.is_exercised_by(self, contract: Contract, events: [Event]
     :no_stall => liveness.waits_after_delivery(events)
     :no_crash => events.size > 0
     :within_buffer => contract.buffer_size is some(size) and items.presses_buffer(events, size)
-    :in_order => items.delivers_two_numbers(events)
-    :no_duplicates => items.delivers_a_number(events)
+    :in_order => items.delivers_two_of_a_source(events)
+    :no_duplicates => items.delivers_an_origin(events)
     :no_loss => items.ends_after_items(events, zero)
     :no_invention => items.delivers_known_item(events)
     :forwards_completion => liveness.passes_ending_on(events, :complete, zero)

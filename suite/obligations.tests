@@ -33,7 +33,7 @@ test "a promise that's turned off only leaves out its own obligation" {
 }
 
 test "each kind of crash is a breach" {
-  events: List<Event> = [:started, :crashed(each(Crash.all))]
+  events: List<Event> = [:started(1), :crashed(each(Crash.all))]
   expect Obligation.no_crash.judge(Contract { buffer_size: 0 }, events) is :broken(1, _)
 }
 

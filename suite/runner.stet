@@ -175,8 +175,8 @@ fn Runner.is_worth_playing(self, moves: [Move]) -> Bool {
   if @is_over() { return false }
   if not @card.has_origins_panic() { return true }
   trial =
-    [Event.origins_panicked] + driver.play_without_origins(@stage, moves, @limits, @card.unmade())
-  (trial.last() is some(:make_item_panicked(_)) and @card.unmade() is none)
+    [Event.origins_panicked] + driver.play_without_origins(@stage, moves, @limits, @card.unmade)
+  (trial.last() is some(:make_item_panicked(item)) and not @card.unmade.has(item))
     or Obligation.all.any(obligation => {
       obligation.applies(@card.contract)
         and obligation.judge(@card.contract, trial) is :broken(_, _)
@@ -189,7 +189,7 @@ fn Runner.play(edit self, scenario: Scenario) -> List<Event>? {
   claim if succeeds and result is some(events) { was_played(scenario.moves, events) }
 
   if not @is_worth_playing(scenario.moves) { return none }
-  events = driver.play(@stage, scenario.moves, @limits, @card.unmade())
+  events = driver.play(@stage, scenario.moves, @limits, @card.unmade)
   @card.judge(scenario, events)
   if @replay_without_cancel(scenario, events) is some(control)
       and safety.keeps_back_item(events, control, @card.contract.cancel_allowance) {
@@ -221,7 +221,7 @@ fn Runner.probe(edit self, scenario: Scenario) -> List<Event>? {
   claim if succeeds and result is some(events) { was_played(scenario.moves, events) }
 
   if @card.has_crash_or_overrun() or not @is_worth_playing(scenario.moves) { return none }
-  events = driver.play(@stage, scenario.moves, @limits, @card.unmade())
+  events = driver.play(@stage, scenario.moves, @limits, @card.unmade)
   @card.judge_breaches(scenario, events)
   events
 }

@@ -4,7 +4,8 @@ import ./obligations { Obligation }
 import ./report { Breach, Report, Scenario, Verdict }
 import ./rules/finding { Finding }
 import ./terms { is_unfinished }
-import ./timeline { Event }
+import ./timeline { Event, Origin }
+import ./wording { item_name }
 
 data Tally { times_kept: Size = 0, breach: Breach? = none }
 
@@ -15,6 +16,8 @@ pub type Scorecard {
   // have run away or just be slow, so it's neither blamed nor passed.
   overrun: Breach? = none,
   make_item_panic: Breach? = none,
+  // The items that `make_item` has been seen to panic on. Each source stops at its first.
+  pub readonly unmade: List<Origin> = [],
   origins_panic: Breach? = none,
   // The fewest items that the source had sent in a long run that ended at `limits.outputs`.
   shortest_reach: Size? = none,
@@ -50,12 +53,6 @@ pub fn Scorecard.is_cut_short(self) -> Bool {
 }
 
 pub fn Scorecard.has_origins_panic(self) -> Bool { @origins_panic is not none }
-
-// The number that `make_item` has been seen to panic on.
-pub fn Scorecard.unmade(self) -> Int? {
-  run = try @make_item_panic
-  if run.timeline[run.at] is :make_item_panicked(number) { number } else { none }
-}
 
 // Judges a timeline against every obligation.
 pub fn Scorecard.judge(edit self, scenario: Scenario, events: [Event]) {
@@ -110,9 +107,12 @@ pub fn Scorecard.judge_breaches(edit self, scenario: Scenario, events: [Event]) 
 
 // These break no obligation, but they keep the stage from passing. The first run is the one shown.
 fn Scorecard.note_helper_panics(edit self, scenario: Scenario, events: [Event]) {
-  if @make_item_panic is none and events.last() is some(:make_item_panicked(number)) {
-    reason = "`make_item` panicked on the number {number}"
-    @make_item_panic = Breach { scenario, timeline: events, at: events.size - 1, reason }
+  if events.last() is some(:make_item_panicked(item)) {
+    @unmade.push_unique(item)
+    if @make_item_panic is none {
+      reason = "`make_item` panicked on the number {item_name(events, item)}"
+      @make_item_panic = Breach { scenario, timeline: events, at: events.size - 1, reason }
+    }
   }
 
   if @origins_panic is none and events.find(:origins_panicked) is some(at) {

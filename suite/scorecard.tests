@@ -1,6 +1,6 @@
 const sample = Scenario { name: "a sample", moves: [] }
-const exact: List<Event> = [:started, :requested(1), :delivered([1])]
-const excess: List<Event> = [:started, :delivered([1])]
+const exact: List<Event> = [:started(1), :requested(1), :delivered([Origin(1, 1)])]
+const excess: List<Event> = [:started(1), :delivered([Origin(1, 1)])]
 
 fn report_on(timelines: [List<Event>]) -> Report {
   var card = Scorecard.new(Contract { buffer_size: none })
@@ -25,14 +25,14 @@ test "one unexercised obligation is enough to keep a stage from passing" {
 test "good runs don't make up for a breach, and the shortest breach is shown" {
   expect report_on([exact, exact]).verdict(:within_demand) == :passed(2)
 
-  longer = exact + [:delivered([2])]
+  longer = exact + [:delivered([Origin(1, 2)])]
   found = report_on([exact, longer, excess, longer, exact])
   expect found.outcome() == :failed
   expect found.verdict(:within_demand) is :failed(breach) and breach.timeline == excess
 }
 
 test "after a crash, nothing has passed" {
-  found = report_on([exact, [:started, :crashed(:panicked)]])
+  found = report_on([exact, [:started(1), :crashed(:panicked)]])
   expect found.verdict(:no_crash) is :failed(_)
   expect found.verdict(:within_demand) == :unfinished
 }

@@ -1,4 +1,4 @@
-// The record of what passed between a stage and its two neighbors. Every verdict is drawn from it.
+// The record of what passed between a stage and its neighbors. Every verdict is drawn from it.
 import ./terms { sums_up }
 
 // A number of items that's requested at once.
@@ -6,27 +6,35 @@ pub type Amount = Int where it >= 0
 
 pub const unbounded: Amount = Int.max_value()
 
+pub const max_sources = 4
+pub type SourceCount = Int where 1 <= it <= max_sources
+
+// One item of one source. Sources are numbered from 1, and so are each one's items.
+pub data Origin { source: Int, number: Int }
+
+pub fn Origin.new(source: Int, number: Int) -> Origin { Origin { source, number } }
+
 pub type Ending = complete | error
 pub type Crash = panicked | out_of_time | out_of_memory | flooded
 
 pub type Event =
-  // The stage's inputs. The source numbers its items from 1.
-  | started
+  // The stage's inputs.
+  | started(SourceCount)
   | ticked(Size)  // This many ticks passed. The stage was silent for all but perhaps the last.
   | requested(Amount)
   | canceled
-  | received(Int)
+  | received(Origin)
   | source_ended(Ending)
   // The stage's outputs. Each is an answer to the nearest input before it.
-  | delivered(List<Int>)  // One item, made from the source's items with these numbers.
+  | delivered(List<Origin>)  // One item, made from these items of the sources.
   | ended(Ending)
   | requested_source(Amount)
   | canceled_source
   // The suite's own remarks.
   | deadline  // The stage has had all the time that it declared, so whatever it owes is overdue.
   | crashed(Crash)
-  | make_item_panicked(Int)  // There's no item with this number to send, so the timeline ends.
-  // It panicked on the next item. That one and all later ones are recorded with no numbers, since
+  | make_item_panicked(Origin)  // This item can't be sent, so the timeline ends.
+  // It panicked on the next item. That one and all later ones are recorded with no origins, since
   // nobody knows which they were.
   | origins_panicked
 
@@ -75,7 +83,7 @@ pub fn Standing.apply(edit self, event: Event) {
     :ended(ending) => if @ending is none { @ending = ending }
     :requested_source(amount) => @source_demand += amount
     :canceled_source => @is_source_canceled = true
-    :started
+    :started(_)
       | :ticked(_)
       | :deadline
       | :crashed(_)

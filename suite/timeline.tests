@@ -3,10 +3,10 @@ test "demand adds up past 64 bits, on both sides" {
     :requested(unbounded),
     :requested(unbounded),
     :requested(3),
-    :delivered([1]),
+    :delivered([Origin(1, 1)]),
     :requested_source(unbounded),
     :requested_source(2),
-    :received(1),
+    :received(Origin(1, 1)),
   ])
 
   expect standing.demand == i128(1) << 64
@@ -17,6 +17,6 @@ test "the first ending is the one that stands" {
   expect Standing.after([:ended(:error), :ended(:complete)]).ending == :error
 }
 
-expect Standing.after([:started, :source_ended(:complete)]).is_open()
-expect not Standing.after([:started, :canceled]).is_open()
-expect not Standing.after([:started, :ended(:complete)]).is_open()
+expect Standing.after([:started(1), :source_ended(:complete)]).is_open()
+expect not Standing.after([:started(1), :canceled]).is_open()
+expect not Standing.after([:started(1), :ended(:complete)]).is_open()

@@ -1,50 +1,52 @@
-// The rules that follow the source's items through a stage, by their numbers.
+// The rules that follow the sources' items through a stage, by their origins.
 import ../contract { ZeroRequest, is_stream_owed }
 import ../terms { arrivals, completes_stream, deliveries, endings, is_owed, source_ending }
-import ../timeline { Event, Standing }
+import ../timeline { Event, Origin, Standing }
+import ../wording { is_join, item_name, source_name }
 import ./finding { Finding, kept_if }
 
+// Each source's items keep their order, but the sources may interleave in any way.
 pub fn in_order(events: [Event]) -> Finding {
   claim result.is_exact(
     events.size,
     at => is_out_of_order(events, at),
-    delivers_two_numbers(events),
+    delivers_two_of_a_source(events),
   )
 
-  var latest: Int? = none, is_exercised = false
+  var latest = Map<Int, Int>(), is_exercised = false  // The latest number of each source.
   for at, event in events {
     invariant every earlier in 0..at {
-      every number in origins(events[earlier]) {
-        latest is some(top) and number <= top and (is_exercised or number == top)
+      every item in origins(events[earlier]) {
+        latest.get(item.source) is some(top)
+          and item.number <= top
+          and (is_exercised or item.number == top)
       }
     }
 
-    :delivered(numbers) = event else continue
-    for index, number in numbers {
+    :delivered(items) = event else continue
+    for index, item in items {
       invariant every i in 0..index {
-        every j in 0..i { numbers[j] <= numbers[i] }
+        every j in 0..i { not follows(items[j], items[i]) }
       }
 
       invariant every i in 0..index {
         every earlier in 0..at {
-          every other in origins(events[earlier]) { other <= numbers[i] }
+          every other in origins(events[earlier]) { not follows(other, items[i]) }
         }
       }
 
-      invariant if latest is some(top) {
-        is_delivered(events[..at], top) or numbers[..index].has(top)
+      invariant every source, top in latest {
+        is_delivered(events[..at], Origin(source, top)) or items[..index].has(Origin(source, top))
       }
 
-      prove is_delivered(events, number)
-      if latest is some(previous) {
-        if number < previous {
-          return :broken(at, "delivered item {number} after item {previous}")
+      prove is_delivered(events, item)
+      if latest.put(item.source, item.number) is some(previous) {
+        if item.number < previous {
+          return :broken(at, "delivered item {item_name(events, item)} after item {previous}")
         }
 
-        if number > previous { is_exercised = true }
+        if item.number > previous { is_exercised = true }
       }
-
-      latest = number
     }
   }
 
@@ -52,26 +54,29 @@ pub fn in_order(events: [Event]) -> Finding {
 }
 
 pub fn no_duplicates(events: [Event]) -> Finding {
-  claim result.is_exact(events.size, at => is_duplicate(events, at), delivers_a_number(events))
+  claim result.is_exact(events.size, at => is_duplicate(events, at), delivers_an_origin(events))
 
-  var seen = Set<Int>()
+  var seen = Set<Origin>()
   for at, event in events {
-    invariant (seen.size > 0) == delivers_a_number(events[..at])
+    invariant (seen.size > 0) == delivers_an_origin(events[..at])
 
-    :delivered(numbers) = event else continue
-    for index, number in numbers {
+    :delivered(items) = event else continue
+    for index, item in items {
       invariant every i in 0..index {
-        not is_delivered(events[..at], numbers[i]) and not numbers[..i].has(numbers[i])
+        not is_delivered(events[..at], items[i]) and not items[..i].has(items[i])
       }
 
-      invariant every other: Int {
-        seen.has(other) == (is_delivered(events[..at], other) or numbers[..index].has(other))
+      invariant every other: Origin {
+        seen.has(other) == (is_delivered(events[..at], other) or items[..index].has(other))
       }
 
-      invariant (seen.size > 0) == (delivers_a_number(events[..at]) or index > 0)
+      invariant (seen.size > 0) == (delivers_an_origin(events[..at]) or index > 0)
 
-      if seen.has(number) { return :broken(at, "delivered item {number} again") }
-      seen.add(number)
+      if seen.has(item) {
+        return :broken(at, "delivered item {item_name(events, item)} again")
+      }
+
+      seen.add(item)
     }
   }
 
@@ -81,15 +86,16 @@ pub fn no_duplicates(events: [Event]) -> Finding {
 pub fn no_invention(events: [Event]) -> Finding {
   claim result.is_exact(events.size, at => is_invented(events, at), delivers_known_item(events))
 
-  var received = Set<Int>(), is_exercised = false
+  var received = Set<Origin>(), is_exercised = false
   for at, event in events {
-    invariant every number: Int { received.has(number) == events[..at].has(:received(number)) }
+    invariant every item: Origin { received.has(item) == events[..at].has(:received(item)) }
 
     if event is :origins_panicked { break }
-    if event is :received(number) { received.add(number) }
-    if event is :delivered(numbers) {
-      if numbers.is_empty() or not numbers.all(number => received.has(number)) {
-        return :broken(at, "delivered an item that the source hadn't sent")
+    if event is :received(item) { received.add(item) }
+    if event is :delivered(items) {
+      if items.is_empty() { return :broken(at, unsent_reason(events, none)) }
+      if items.first_where(item => not received.has(item)) is some(item) {
+        return :broken(at, unsent_reason(events, item.source))
       }
 
       is_exercised = true
@@ -97,6 +103,11 @@ pub fn no_invention(events: [Event]) -> Finding {
   }
 
   kept_if(is_exercised)
+}
+
+fn unsent_reason(events: [Event], source: Int?) -> Text {
+  if source is none and is_join(events) { return "delivered an item that no source had sent" }
+  "delivered an item that {source_name(events, source else 1)} hadn't sent"
 }
 
 // Unless the source fails, the subscriber gives up or the stage rejects a zero, the stream ends
@@ -115,7 +126,7 @@ pub fn no_loss(events: [Event], zero_request: ZeroRequest) -> Finding {
     if result is not :broken(_, _) and completes_stream(events, at) {
       source_ending(before) == :error
         or (source_ending(before) == :complete and every event in before {
-          if event is :received(number) and are_items_known(before) { is_delivered(before, number) }
+          if event is :received(item) and are_items_known(before) { is_delivered(before, item) }
         })
     }
   }
@@ -130,8 +141,8 @@ pub fn no_loss(events: [Event], zero_request: ZeroRequest) -> Finding {
   if events[..end].has(:origins_panicked) { return :unexercised }
   delivered = last_deliveries(events[..end])
   for event in events[..end] {
-    if event is :received(number) and not delivered.has(number) {
-      return :broken(end, "ended without delivering item {number}")
+    if event is :received(item) and not delivered.has(item) {
+      return :broken(end, "ended without delivering item {item_name(events, item)}")
     }
   }
 
@@ -148,9 +159,9 @@ pub fn within_buffer(events: [Event], size: Size) -> Finding {
   )
 
   leaves_at = last_deliveries(events)
-  var held = Set<Int>(), received = 0, latest_arrival: Size = 0, was_full = false
+  var held = Set<Origin>(), received = 0, latest_arrival: Size = 0, was_full = false
   for at, event in events {
-    invariant every number: Int { held.has(number) == is_held(events, at, number) }
+    invariant every item: Origin { held.has(item) == is_held(events, at, item) }
     invariant received == arrivals(events[..at])
     invariant if received > 0 {
       latest_arrival < at
@@ -173,21 +184,21 @@ pub fn within_buffer(events: [Event], size: Size) -> Finding {
 
     if size > 0 and held.size == size and not is_output(event) { was_full = true }
 
-    if event is :received(number) {
+    if event is :received(item) {
       received += 1
       latest_arrival = at
-      if leaves_at.get(number) is some(leaving) and leaving > at { held.add(number) }
+      if leaves_at.get(item) is some(leaving) and leaving > at { held.add(item) }
     }
 
-    if event is :delivered(numbers) {
-      for index, number in numbers {
-        invariant every other: Int {
+    if event is :delivered(items) {
+      for index, item in items {
+        invariant every other: Origin {
           held.has(other)
             == (is_held(events, at, other)
-              and not (numbers[..index].has(other) and leaves_at.get(other) == at))
+              and not (items[..index].has(other) and leaves_at.get(other) == at))
         }
 
-        if leaves_at.get(number) == at { _ = held.swap_remove(number) }
+        if leaves_at.get(item) == at { _ = held.swap_remove(item) }
       }
     }
   }
@@ -199,18 +210,18 @@ fn is_output(event: Event) -> Bool {
   event is :delivered(_) | :ended(_) | :requested_source(_) | :canceled_source
 }
 
-// Maps each number that reached the subscriber to the position where it last did.
-fn last_deliveries(events: [Event]) -> Map<Int, Size> {
-  claim every number: Int { result.has(number) == is_delivered(events, number) }
-  claim every number, at in result { at < events.size and origins(events[at]).has(number) }
+// Maps each item that reached the subscriber to the position where it last did.
+fn last_deliveries(events: [Event]) -> Map<Origin, Size> {
+  claim every item: Origin { result.has(item) == is_delivered(events, item) }
+  claim every item, at in result { at < events.size and origins(events[at]).has(item) }
   claim every at in 0..events.size {
-    every number in origins(events[at]) { result.get(number) is some(last) and last >= at }
+    every item in origins(events[at]) { result.get(item) is some(last) and last >= at }
   }
 
-  var found = Map<Int, Size>()
+  var found = Map<Origin, Size>()
   for at, event in events {
-    :delivered(numbers) = event else continue
-    for index, number in numbers {
+    :delivered(items) = event else continue
+    for index, item in items {
       invariant every other, last in found { last <= at and origins(events[last]).has(other) }
       invariant every earlier in 0..at {
         every other in origins(events[earlier]) {
@@ -218,9 +229,9 @@ fn last_deliveries(events: [Event]) -> Map<Int, Size> {
         }
       }
 
-      invariant every other in numbers[..index] { found.get(other) == at }
+      invariant every other in items[..index] { found.get(other) == at }
 
-      found[number] = at
+      found[item] = at
     }
   }
 
@@ -230,32 +241,32 @@ fn last_deliveries(events: [Event]) -> Map<Int, Size> {
 // What breaks each rule.
 
 pub spec fn is_out_of_order(events: [Event], at: Int) -> Bool {
-  0 <= at < events.size and any index, number in origins(events[at]) {
-    (any other in origins(events[at])[..index] { other > number }) or any earlier in 0..at {
-      any other in origins(events[earlier]) { other > number }
+  0 <= at < events.size and any index, item in origins(events[at]) {
+    (any other in origins(events[at])[..index] { follows(other, item) }) or any earlier in 0..at {
+      any other in origins(events[earlier]) { follows(other, item) }
     }
   }
 }
 
 pub spec fn is_duplicate(events: [Event], at: Int) -> Bool {
-  0 <= at < events.size and any index, number in origins(events[at]) {
-    is_delivered(events[..at], number) or origins(events[at])[..index].has(number)
+  0 <= at < events.size and any index, item in origins(events[at]) {
+    is_delivered(events[..at], item) or origins(events[at])[..index].has(item)
   }
 }
 
 pub spec fn is_invented(events: [Event], at: Int) -> Bool {
   0 <= at < events.size
     and are_items_known(events[..at])
-    and events[at] is :delivered(numbers)
-    and (numbers.size == 0 or any number in numbers { not events[..at].has(:received(number)) })
+    and events[at] is :delivered(items)
+    and (items.size == 0 or any item in items { not events[..at].has(:received(item)) })
 }
 
 pub spec fn ends_short(events: [Event], zero_request: ZeroRequest, at: Int) -> Bool {
   ends_unexcused(events, zero_request, at)
     and (source_ending(events[..at]) is none or any event in events[..at] {
-      event is :received(number)
+      event is :received(item)
         and are_items_known(events[..at])
-        and not is_delivered(events[..at], number)
+        and not is_delivered(events[..at], item)
     })
 }
 
@@ -270,15 +281,15 @@ pub spec fn overfills(events: [Event], size: Int, at: Int) -> Bool {
 
 // What exercises each rule.
 
-pub spec fn delivers_two_numbers(events: [Event]) -> Bool {
-  any one: Int {
-    any other: Int {
-      one < other and is_delivered(events, one) and is_delivered(events, other)
+pub spec fn delivers_two_of_a_source(events: [Event]) -> Bool {
+  any one: Origin {
+    any other: Origin {
+      follows(other, one) and is_delivered(events, one) and is_delivered(events, other)
     }
   }
 }
 
-pub spec fn delivers_a_number(events: [Event]) -> Bool {
+pub spec fn delivers_an_origin(events: [Event]) -> Bool {
   any event in events { origins(event).size > 0 }
 }
 
@@ -297,21 +308,26 @@ pub spec fn ends_after_items(events: [Event], zero_request: ZeroRequest) -> Bool
 }
 
 pub spec fn presses_buffer(events: [Event], size: Int) -> Bool {
-  (arrivals(events) > size and delivers_a_number(events)) or any pause in 0..events.size {
+  (arrivals(events) > size and delivers_an_origin(events)) or any pause in 0..events.size {
     size > 0 and is_between_steps(events, pause) and held_count(events, pause) == size
   }
 }
 
 // The words that those use.
 
-spec fn origins(event: Event) -> [Int] {
-  if event is :delivered(numbers) { numbers } else { [] }
+spec fn origins(event: Event) -> [Origin] {
+  if event is :delivered(items) { items } else { [] }
+}
+
+// It comes later in the same source.
+spec fn follows(item: Origin, other: Origin) -> Bool {
+  item.source == other.source and item.number > other.number
 }
 
 spec fn are_items_known(events: [Event]) -> Bool { not events.has(:origins_panicked) }
 
-spec fn is_delivered(events: [Event], number: Int) -> Bool {
-  any at in 0..events.size { origins(events[at]).has(number) }
+spec fn is_delivered(events: [Event], item: Origin) -> Bool {
+  any at in 0..events.size { origins(events[at]).has(item) }
 }
 
 spec fn ends_unexcused(events: [Event], zero_request: ZeroRequest, at: Int) -> Bool {
@@ -328,33 +344,33 @@ spec fn is_between_steps(events: [Event], at: Int) -> Bool {
 }
 
 // The item has arrived before `at`, and is still to be delivered.
-spec fn is_held(events: [Event], at: Int, number: Int) -> Bool {
+spec fn is_held(events: [Event], at: Int, item: Origin) -> Bool {
   0 <= at <= events.size
-    and events[..at].has(:received(number))
-    and any later in at..events.size { origins(events[later]).has(number) }
+    and events[..at].has(:received(item))
+    and any later in at..events.size { origins(events[later]).has(item) }
 }
 
 spec fn held_count(events: [Event], at: Int) -> Int { held_among(events, at, at).size }
 
-// The numbers that are held at `at`, of those that arrived among the first `count` events.
-spec fn held_among(events: [Event], at: Int, count: Int) -> [Int] {
-  claim result.all_distinct(number => number)
-  claim every number in result { is_held(events, at, number) }
+// The items that are held at `at`, of those that arrived among the first `count` events.
+spec fn held_among(events: [Event], at: Int, count: Int) -> [Origin] {
+  claim result.all_distinct(item => item)
+  claim every item in result { is_held(events, at, item) }
   claim every earlier in 0..min(count, events.size) {
-    if events[earlier] is :received(number) and is_held(events, at, number) { result.has(number) }
+    if events[earlier] is :received(item) and is_held(events, at, item) { result.has(item) }
   }
 
   if count <= 0 { return [] }
   before = held_among(events, at, count - 1)
-  some(:received(number)) = events.get(count - 1) else return before
-  if is_held(events, at, number) and not before.has(number) { before + [number] } else { before }
+  some(:received(item)) = events.get(count - 1) else return before
+  if is_held(events, at, item) and not before.has(item) { before + [item] } else { before }
 }
 
-proof fn counts_held(held: Set<Int>, events: [Event], at: Int) {
-  require every number: Int { held.has(number) == is_held(events, at, number) }
+proof fn counts_held(held: Set<Origin>, events: [Event], at: Int) {
+  require every item: Origin { held.has(item) == is_held(events, at, item) }
 
   claim held.size == held_count(events, at)
 
-  pigeonhole(held.keys(), number => number, held_among(events, at, at))
-  pigeonhole(held_among(events, at, at), number => number, held.keys())
+  pigeonhole(held.keys(), item => item, held_among(events, at, at))
+  pigeonhole(held_among(events, at, at), item => item, held.keys())
 }

@@ -1,27 +1,33 @@
-fn sent(count: Int) -> List<Event> { List.filled_by(count, at => Event.received(at + 1)) }
-fn items(numbers: [Int]) -> List<Event> { numbers.map(number => Event.delivered([number])) }
+fn sent(count: Int) -> List<Event> {
+  List.filled_by(count, at => Event.received(Origin(1, at + 1)))
+}
+
+fn items(numbers: [Int]) -> List<Event> {
+  numbers.map(number => Event.delivered([Origin(1, number)]))
+}
 
 const completion: List<Event> = [:source_ended(:complete), :ended(:complete)]
 
 test "order is checked between items and inside a batch, and takes two items to exercise" {
   expect in_order(items([1, 1, 3])) == :kept
   expect in_order(items([1, 3, 2])) is :broken(2, _)
-  expect in_order([:delivered([2, 1])]) is :broken(0, _)
+  expect in_order([:delivered([Origin(1, 2), Origin(1, 1)])]) is :broken(0, _)
   expect in_order(items([1, 1])) == :unexercised
 }
 
 test "a duplicate is found however far apart its copies are" {
   expect no_duplicates(items([2, 1, 3])) == :kept
   expect no_duplicates(items([1, 2, 1])) is :broken(2, _)
-  expect no_duplicates([:delivered([1, 1])]) is :broken(0, _)
+  expect no_duplicates([:delivered([Origin(1, 1), Origin(1, 1)])]) is :broken(0, _)
   expect no_duplicates(sent(2)) == :unexercised
 }
 
 test "an item has to come from ones that the source has already sent" {
   expect no_invention(sent(2) + items([2])) == :kept
   expect no_invention(items([1]) + sent(1)) is :broken(0, _)
-  expect no_invention([:received(1), :delivered([1, 2])]) is :broken(1, _)
-  expect no_invention([:received(1), :delivered([])]) is :broken(1, _)
+  expect no_invention([:received(Origin(1, 1)), :delivered([Origin(1, 1), Origin(1, 2)])])
+    is :broken(1, _)
+  expect no_invention([:received(Origin(1, 1)), :delivered([])]) is :broken(1, _)
   expect no_invention(sent(2)) == :unexercised
 }
 
@@ -35,9 +41,12 @@ test "a lossless stream ends after its source, with every item delivered" {
 
 test "a cancel, the source's error and a rejected zero each excuse a loss" {
   expect no_loss(sent(1) + [:canceled] + completion, :ignored) == :unexercised
-  expect no_loss([:received(1), :source_ended(:error), :ended(:error)], :ignored) == :unexercised
-  expect no_loss([:received(1), :requested(0), :ended(:error)], :rejected) == :unexercised
-  expect no_loss([:received(1), :requested(0), :ended(:error)], :ignored) is :broken(2, _)
+  expect no_loss([:received(Origin(1, 1)), :source_ended(:error), :ended(:error)], :ignored)
+    == :unexercised
+  expect no_loss([:received(Origin(1, 1)), :requested(0), :ended(:error)], :rejected)
+    == :unexercised
+  expect no_loss([:received(Origin(1, 1)), :requested(0), :ended(:error)], :ignored)
+    is :broken(2, _)
 }
 
 test "nothing is concluded about which item it was that origins panicked on" {
@@ -50,7 +59,7 @@ test "nothing is concluded about which item it was that origins panicked on" {
 }
 
 test "a buffer may be full, but no more" {
-  events = sent(3) + [:requested(9)] + items([1]) + [:received(4)] + items([2, 3, 4])
+  events = sent(3) + [:requested(9)] + items([1]) + [:received(Origin(1, 4))] + items([2, 3, 4])
   expect within_buffer(events, 3) == :kept
   expect within_buffer(events, 2) is :broken(2, _)
   expect within_buffer(events, 4) == :unexercised
@@ -63,7 +72,7 @@ test "an item takes no room if it's dropped, or passed on in the same step" {
 test "a buffer is only full if it has room for something, and fills it between two steps" {
   expect within_buffer(sent(2) + [:requested(2)] + items([1, 2]), 2) == :kept
   expect within_buffer(sent(2) + [:canceled_source] + items([1, 2]), 2) == :unexercised
-  expect within_buffer([:started, :ticked(1)], 0) == :unexercised
+  expect within_buffer([:started(1), :ticked(1)], 0) == :unexercised
 }
 
 test "an item that's repeated is held until its last delivery" {
@@ -78,8 +87,8 @@ test "the buffer rule agrees with a count made after each step" (actions: List<A
   for action in actions {
     if action == :arrive { arrived += 1 }
     events.push(match action {
-      :arrive => :received(arrived)
-      :deliver(pick) => :delivered([1 + Int(pick) % (arrived + 1)])
+      :arrive => :received(Origin(1, arrived))
+      :deliver(pick) => :delivered([Origin(1, 1 + Int(pick) % (arrived + 1))])
       :tick => :ticked(1)
     })
   }
@@ -97,4 +106,32 @@ test "the buffer rule agrees with a count made after each step" (actions: List<A
   was_filled = size >= 1 and most_held == size
   was_outnumbered = arrived > size and actions.any(action => action is :deliver(_))
   expect (finding == :kept) == (most_held <= size and (was_filled or was_outnumbered))
+}
+
+const two_sent: List<Event> = [:started(2), :received(Origin(1, 1)), :received(Origin(2, 1))]
+
+fn deliveries_of(origins: [Origin]) -> List<Event> { origins.map(item => Event.delivered([item])) }
+
+test "order is judged within each source, and takes two items of one to exercise" {
+  expect in_order(deliveries_of([Origin(1, 2), Origin(2, 1), Origin(1, 3)])) == :kept
+  expect in_order(deliveries_of([Origin(1, 1), Origin(2, 2)])) == :unexercised
+  expect in_order(two_sent + deliveries_of([Origin(2, 2), Origin(1, 3), Origin(2, 1)]))
+    == :broken(5, "delivered item 1 of source 2 after item 2")
+}
+
+test "items of two sources aren't the same for having the same number" {
+  both = two_sent + deliveries_of([Origin(1, 1), Origin(2, 1)])
+  expect no_duplicates(both) == :kept and no_invention(both) == :kept
+  expect no_duplicates(both + deliveries_of([Origin(2, 1)]))
+    == :broken(5, "delivered item 1 of source 2 again")
+  expect no_invention(two_sent[..2] + deliveries_of([Origin(2, 1)]))
+    == :broken(2, "delivered an item that source 2 hadn't sent")
+  expect no_invention(two_sent + [:delivered([])])
+    == :broken(3, "delivered an item that no source had sent")
+}
+
+test "the buffer holds all the sources' items together" {
+  events = two_sent + [:requested(1), :delivered([Origin(1, 1), Origin(2, 1)])]
+  expect within_buffer(events, 2) == :kept
+  expect within_buffer(events, 1) is :broken(2, _)
 }

@@ -1,5 +1,12 @@
+import ../timeline { Origin }
+
 // One item has gone through, and the subscriber wants another.
-const wanting: List<Event> = [:requested(2), :requested_source(1), :received(1), :delivered([1])]
+const wanting: List<Event> = [
+  :requested(2),
+  :requested_source(1),
+  :received(Origin(1, 1)),
+  :delivered([Origin(1, 1)]),
+]
 
 test "a stage may wait for its source, but not for nothing" {
   expect no_stall(wanting + [:requested_source(1), :deadline]) == :kept

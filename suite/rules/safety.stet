@@ -62,7 +62,7 @@ pub fn single_ending(events: [Event]) -> Finding {
       :delivered(_) => return :broken(at, "delivered an item after the stream had ended")
       :ended(_) => return :broken(at, "ended the stream a second time")
       :requested_source(_) => return :broken(at, "made a request after the stream had ended")
-      :started | :ticked(_) | :requested(_) | :canceled | :received(_) | :source_ended(_) => {
+      :started(_) | :ticked(_) | :requested(_) | :canceled | :received(_) | :source_ended(_) => {
         is_exercised = true
       }
       :canceled_source | :deadline | :crashed(_) | :make_item_panicked(_) | :origins_panicked => {}
@@ -171,7 +171,7 @@ pub spec fn uses_up_demand(events: [Event]) -> Bool {
 pub spec fn is_prodded_after_ending(events: [Event]) -> Bool {
   any at in 0..events.size {
     endings(events[..at]) > 0
-      and events[at] is :started
+      and events[at] is :started(_)
         | :ticked(_)
         | :requested(_)
         | :canceled

@@ -1,6 +1,6 @@
-import ../timeline { Ending, unbounded }
+import ../timeline { Ending, Origin, unbounded }
 
-const item: Event = :delivered([1])
+const item: Event = :delivered([Origin(1, 1)])
 
 test "an item needs a request that came before it" {
   expect within_demand([:requested(1), item]) == :kept
