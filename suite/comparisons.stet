@@ -206,7 +206,7 @@ fn summarize(events: [Event]) -> Summary {
 fn ends_before_source(events: [Event]) -> Bool {
   claim result == quits(events)
 
-  events.find_where(event => event is :ended(_) | :source_ended(_)) is some(at)
+  events.find_where(event => event is :ended(_) | :source_ended(_, _)) is some(at)
     and events[at] is :ended(_)
 }
 
@@ -292,7 +292,7 @@ spec fn stops_short(one: [Event], other: [Event]) -> Bool {
 // The stage ends its stream before the source does.
 spec fn quits(events: [Event]) -> Bool {
   any at in 0..events.size {
-    events[at] is :ended(_) and not events[..at].any(event => event is :source_ended(_))
+    events[at] is :ended(_) and not events[..at].any(event => event is :source_ended(_, _))
   }
 }
 

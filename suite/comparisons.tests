@@ -1,7 +1,7 @@
 import ./timeline { Origin }
 
 const item: Event = :delivered([Origin(1, 1)])
-const begun: List<Event> = [:requested(9), :requested_source(9), item]
+const begun: List<Event> = [:requested(9), :requested_source(1, 9), item]
 const completion: List<Event> = [:ended(:complete), :deadline]
 const control = begun + [item] + completion
 
@@ -27,9 +27,9 @@ test "a stream may not end behind one that's still flowing, but it may be ahead"
 }
 
 test "a run that took less input is only blamed if it ended before its source" {
-  fuller = begun + [:received(Origin(1, 1)), item, :source_ended(:complete)] + completion
+  fuller = begun + [:received(Origin(1, 1)), item, :source_ended(1, :complete)] + completion
   expect compare(begun + completion, fuller) is :broken(4, _)
-  expect compare(begun + [:source_ended(:complete)] + completion, fuller) == :unexercised
+  expect compare(begun + [:source_ended(1, :complete)] + completion, fuller) == :unexercised
 }
 
 test "runs that took different input can't be compared by their counts" {

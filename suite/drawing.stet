@@ -55,13 +55,13 @@ fn row(event: Event, are_items_known: Bool) -> Row {
     :requested(amount) => Row { subscriber: "<-- {request(amount)}" }
     :canceled => Row { subscriber: "<-- cancel" }
     :received(item) => Row { source: "item {item.number} -->" }
-    :source_ended(ending) => Row { source: "{ending.name} -->" }
+    :source_ended(_, ending) => Row { source: "{ending.name} -->" }
     :delivered(_) if not are_items_known => Row { subscriber: "item ? -->" }
     :delivered([item]) => Row { subscriber: "item {item.number} -->" }
     :delivered(items) => Row { subscriber: "item {items.map(item => item.number)} -->" }
     :ended(ending) => Row { subscriber: "{ending.name} -->" }
-    :requested_source(amount) => Row { source: "<-- {request(amount)}" }
-    :canceled_source => Row { source: "<-- cancel" }
+    :requested_source(_, amount) => Row { source: "<-- {request(amount)}" }
+    :canceled_source(_) => Row { source: "<-- cancel" }
     :deadline => Row { stage: "deadline" }
     :crashed(crash) => Row { stage: crash.name.replace("_", " ") }
     :make_item_panicked(item) => Row { source: "make_item({item.number}) panics" }

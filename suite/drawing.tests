@@ -4,14 +4,14 @@ test "each signal is drawn on its own side, and points to its receiver" {
   events: List<Event> = [
     :started(1),
     :requested(2),
-    :requested_source(unbounded),
+    :requested_source(1, unbounded),
     :received(Origin(1, 1)),
     :delivered([Origin(1, 1)]),
     :ticked(3),
     :delivered([Origin(1, 2), Origin(1, 3)]),
     :canceled,
-    :canceled_source,
-    :source_ended(:error),
+    :canceled_source(1),
+    :source_ended(1, :error),
     :ended(:complete),
     :deadline,
     :ticked(1),

@@ -2,7 +2,7 @@
 import tasks
 import ./lookout { Interrupted, Lookout, with_lookout }
 import ./stage { Input, Output, Stage }
-import ./terms { arrivals, source_ending, source_requests, sums_up }
+import ./terms { arrivals_from, source_ending, source_requests, sums_up }
 import ./timeline { Amount, Crash, Ending, Event, Origin, Standing }
 
 // One thing that the suite does to a stage. The source never breaks the protocol, but it may not
@@ -136,12 +136,11 @@ type Session<State: Owned + Copy, In: Owned, Out: Owned> {
   lookout: Lookout,
   outputs_left: Size,
   standing: Standing = Standing {},
-  items_sent: Int = 0,
   unsent: UnsentTicks? = none,
   recorded: ProofOnly<List<Event>> = proof_only([]),
 }
-  claim sums_up(@standing, @recorded) and @items_sent == arrivals(@recorded)
-  claim @standing.source_demand >= 0
+  claim sums_up(@standing, @recorded)
+  claim every source in @standing.sources { source.demand >= 0 }
 
 fn Session.make(edit self, move: Move) {
   // No event gets round the rules in `record`.
@@ -151,8 +150,8 @@ fn Session.make(edit self, move: Move) {
     :request(amount) => _ = @feed(:request(amount), :requested(amount))
     :cancel => _ = @feed(:cancel, :canceled)
     :send(count) => @send(count)
-    :end(ending) => if @standing.source_ending is none {
-      _ = @feed(if ending == :complete { :complete } else { :error }, :source_ended(ending))
+    :end(ending) => if @standing.source(1).ending is none {
+      _ = @feed(if ending == :complete { :complete } else { :error }, :source_ended(1, ending))
     }
     :tick => _ = @feed(:tick, :ticked(1))
     :wait(max_busy_ticks) => @wait(max_busy_ticks)
@@ -161,8 +160,8 @@ fn Session.make(edit self, move: Move) {
 
 fn Session.send(edit self, count: Size) {
   for _ in 0..count {
-    if @standing.source_demand == 0 or @standing.source_ending is not none { return }
-    origin = Origin(1, @items_sent + 1)
+    if @standing.source(1).demand == 0 or @standing.source(1).ending is not none { return }
+    origin = Origin(1, @standing.source(1).items_sent + 1)
     _ = @feed(:item(@make_item(origin)), :received(origin))
   }
 }
@@ -232,8 +231,8 @@ fn Session.record_outputs(edit self, outputs: [Output<Out>]) {
     if @outputs_left == 0 { fail TooManyOutputs {} }
     @outputs_left -= 1
     @record(match output {
-      :request(amount) => :requested_source(amount)
-      :cancel => :canceled_source
+      :request(amount) => :requested_source(1, amount)
+      :cancel => :canceled_source(1)
       :item(item) => :delivered(@origins(item))
       :complete => :ended(:complete)
       :error => :ended(:error)
@@ -257,7 +256,6 @@ fn Session.record(edit self, take event: Event) {
   }
 
   @standing.apply(event)
-  if event is :received(_) { @items_sent += 1 }
   @recorded = proof_only(@recorded + [event])
   ticks = @take_unsent_ticks()
   if event is :ticked(more) {
@@ -279,10 +277,10 @@ fn Session.take_unsent_ticks(edit self) -> Size? {
 // The suite keeps its own side of the protocol, so the stage is never blamed for the suite's fault.
 spec fn is_fair(before: [Event], event: Event, max_delay: Int) -> Bool {
   match event {
-    :received(item) => item.number == arrivals(before) + 1
-      and item.number <= source_requests(before)
-      and source_ending(before) is none
-    :source_ended(_) => source_ending(before) is none
+    :received(item) => item.number == arrivals_from(before, item.source) + 1
+      and item.number <= source_requests(before, item.source)
+      and source_ending(before, item.source) is none
+    :source_ended(source, _) => source_ending(before, source) is none
     :deadline => quiet_ticks(before) >= max_delay
     else => true
   }
@@ -296,9 +294,10 @@ spec fn quiet_ticks(events: [Event]) -> Int {
   earlier = quiet_ticks(events[..events.size - 1])
   match last {
     :ticked(ticks) => earlier + ticks
-    :ended(_) | :requested_source(_) | :canceled_source | :deadline | :crashed(_) => earlier
+    :ended(_) | :requested_source(_, _) | :canceled_source(_) | :deadline | :crashed(_) => earlier
     :make_item_panicked(_) | :origins_panicked => earlier
-    :started(_) | :requested(_) | :canceled | :received(_) | :source_ended(_) | :delivered(_) => 0
+    :started(_) | :requested(_) | :canceled | :received(_) | :source_ended(_, _) | :delivered(_) =>
+      0
   }
 }
 
@@ -309,8 +308,8 @@ spec fn is_record_of_input<Item: Owned>(event: Event, input: Input<Item>) -> Boo
     :request(amount) => event == :requested(amount)
     :cancel => event == :canceled
     :item(_) => event is :received(_)
-    :complete => event == :source_ended(:complete)
-    :error => event == :source_ended(:error)
+    :complete => event == :source_ended(1, :complete)
+    :error => event == :source_ended(1, :error)
   }
 }
 
@@ -324,8 +323,8 @@ spec fn adds_outputs<Item: Owned>(
     and every at, output in outputs {
       event = after[before.size + at]
       match output {
-        :request(amount) => event == :requested_source(amount)
-        :cancel => event == :canceled_source
+        :request(amount) => event == :requested_source(1, amount)
+        :cancel => event == :canceled_source(1)
         :item(_) => event is :delivered(_)
         :complete => event == :ended(:complete)
         :error => event == :ended(:error)

@@ -55,20 +55,20 @@ test "the source sends only what was requested, and nothing after its ending" {
   expect play(of_numbers(declared, 0, wire), moves) == [
     :started(1),
     :requested(1),
-    :requested_source(1),
+    :requested_source(1, 1),
     :received(Origin(1, 1)),
     :delivered([Origin(1, 1)]),
-    :source_ended(:error),
+    :source_ended(1, :error),
     :ended(:error),
     :requested(1),
-    :requested_source(1),
+    :requested_source(1, 1),
   ]
 }
 
 test "the source's items race with a cancel" {
   events = play(of_numbers(declared, 0, wire), [:request(1), :cancel, :send(2)])
   expect events[3..]
-    == [:canceled, :canceled_source, :received(Origin(1, 1)), :delivered([Origin(1, 1)])]
+    == [:canceled, :canceled_source(1), :received(Origin(1, 1)), :delivered([Origin(1, 1)])]
 }
 
 test "a wait lasts for the declared delay, which starts again at each delivery" {
@@ -179,8 +179,8 @@ fn PlainDriver.feed(edit self, input: Input<Int>, event: Event) -> Bool {
 
   outputs = parrot(edit @replies, input)
   @events.extend(outputs.map(output => match output {
-    :request(amount) => Event.requested_source(amount)
-    :cancel => Event.canceled_source
+    :request(amount) => Event.requested_source(1, amount)
+    :cancel => Event.canceled_source(1)
     :item(code) => Event.delivered([Origin(1, code)])
     :complete => Event.ended(:complete)
     :error => Event.ended(:error)
@@ -190,17 +190,18 @@ fn PlainDriver.feed(edit self, input: Input<Int>, event: Event) -> Bool {
 }
 
 fn PlainDriver.make(edit self, move: ShortMove) {
-  is_source_over = @events.any(event => event is :source_ended(_))
+  is_source_over = @events.any(event => event is :source_ended(_, _))
   match move {
     :request(amount) => _ = @feed(:request(amount), :requested(amount))
     :cancel => _ = @feed(:cancel, :canceled)
     :tick => _ = @feed(:tick, :ticked(1))
     :end(_) | :send(_) if is_source_over => {}
-    :end(:complete) => _ = @feed(:complete, :source_ended(:complete))
-    :end(:error) => _ = @feed(:error, :source_ended(:error))
+    :end(:complete) => _ = @feed(:complete, :source_ended(1, :complete))
+    :end(:error) => _ = @feed(:error, :source_ended(1, :error))
     :send(count) => for _ in 0..count {
       number = 1 + @events.count(event => event is :received(_))
-      allowed = @events.sum(event => if event is :requested_source(n) { min(n, number) } else { 0 })
+      allowed =
+        @events.sum(event => if event is :requested_source(1, n) { min(n, number) } else { 0 })
       if number <= allowed { _ = @feed(:item(number), :received(Origin(1, number))) }
     }
     :wait(patience) => {
@@ -246,8 +247,9 @@ fn origins_but(code: Int, unlucky: Int) -> List<Int> {
 fn signals(events: [Event]) -> List<Event> {
   events.filter_map(event => match event {
     :delivered(_) => Event.delivered([])
-    :started(_) | :ticked(_) | :requested(_) | :canceled | :received(_) | :source_ended(_) => event
-    :ended(_) | :requested_source(_) | :canceled_source | :deadline | :crashed(_) => event
+    :started(_) | :ticked(_) | :requested(_) | :canceled | :received(_) | :source_ended(_, _) =>
+      event
+    :ended(_) | :requested_source(_, _) | :canceled_source(_) | :deadline | :crashed(_) => event
     else => none
   })
 }

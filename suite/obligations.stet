@@ -129,6 +129,6 @@ pub spec fn Obligation.is_exercised_by(self, contract: Contract, events: [Event]
     :no_invention => items.delivers_known_item(events)
     :forwards_completion => liveness.passes_ending_on(events, :complete, zero)
     :forwards_errors => liveness.passes_ending_on(events, :error, zero)
-    :releases_source => liveness.lets_source_go(events)
+    :releases_source => liveness.lets_a_source_go(events)
   }
 }

@@ -1,14 +1,20 @@
 // The words that claims use about a timeline. They share no code with the rules that they describe,
 // and their arithmetic has no limit.
 import ./contract { ZeroRequest }
-import ./timeline { Ending, Event, Standing }
+import ./timeline { Ending, Event, SourceStanding, Standing, max_sources }
 
 pub spec fn requests(events: [Event]) -> Int {
   events.sum(event => if event is :requested(amount) { amount } else { 0 })
 }
 
-pub spec fn source_requests(events: [Event]) -> Int {
-  events.sum(event => if event is :requested_source(amount) { amount } else { 0 })
+pub spec fn source_requests(events: [Event], source: Int) -> Int {
+  events.sum(event => {
+    if event is :requested_source(named, amount) and named == source { amount } else { 0 }
+  })
+}
+
+pub spec fn arrivals_from(events: [Event], source: Int) -> Int {
+  events.count(event => event is :received(item) and item.source == source)
 }
 
 pub spec fn deliveries(events: [Event]) -> Int { events.count(event => event is :delivered(_)) }
@@ -57,23 +63,51 @@ pub spec fn is_unfinished(events: [Event]) -> Bool {
   runs_out(events) or runs_out_of_items(events) or events.has(:origins_panicked)
 }
 
-pub spec fn source_ending(events: [Event]) -> Ending? {
-  last = events.last() else return none
-  if last is :source_ended(ending) { ending } else { source_ending(events[..events.size - 1]) }
+pub spec fn source_count(events: [Event]) -> Int {
+  claim 1 <= result <= max_sources
+
+  last = events.last() else return 1
+  if last is :started(count) { count } else { source_count(events[..events.size - 1]) }
 }
 
-pub spec fn is_source_running(events: [Event]) -> Bool {
-  source_ending(events) is none and not events.has(:canceled_source)
+pub spec fn source_ending(events: [Event], source: Int) -> Ending? {
+  last = events.last() else return none
+  if last is :source_ended(named, ending) and named == source { return ending }
+  source_ending(events[..events.size - 1], source)
+}
+
+pub spec fn is_running(events: [Event], source: Int) -> Bool {
+  source_ending(events, source) is none and not events.has(:canceled_source(source))
+}
+
+pub spec fn is_awaited(events: [Event], source: Int) -> Bool {
+  is_running(events, source) and source_requests(events, source) > arrivals_from(events, source)
+}
+
+pub spec fn is_any_running(events: [Event]) -> Bool {
+  any source in 1..=source_count(events) { is_running(events, source) }
+}
+
+pub spec fn is_any_awaited(events: [Event]) -> Bool {
+  any source in 1..=source_count(events) { is_awaited(events, source) }
 }
 
 // The running totals that the code keeps are right for these events.
 pub spec fn sums_up(standing: Standing, events: [Event]) -> Bool {
   standing.demand == unmet_demand(events)
-    and standing.source_demand == source_requests(events) - arrivals(events)
     and standing.has_delivered == (deliveries(events) > 0)
     and standing.has_zero_request == events.has(:requested(0))
     and standing.is_canceled == events.has(:canceled)
-    and standing.is_source_canceled == events.has(:canceled_source)
     and standing.ending == stage_ending(events)
-    and standing.source_ending == source_ending(events)
+    and standing.source_count == source_count(events)
+    and every source in 1..=max_sources {
+      sums_up_source(standing.sources[source - 1], events, source)
+    }
+}
+
+pub spec fn sums_up_source(standing: SourceStanding, events: [Event], source: Int) -> Bool {
+  standing.demand == source_requests(events, source) - arrivals_from(events, source)
+    and standing.items_sent == arrivals_from(events, source)
+    and standing.is_canceled == events.has(:canceled_source(source))
+    and standing.ending == source_ending(events, source)
 }

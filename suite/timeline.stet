@@ -18,18 +18,18 @@ pub type Ending = complete | error
 pub type Crash = panicked | out_of_time | out_of_memory | flooded
 
 pub type Event =
-  // The stage's inputs.
+  // The stage's inputs. Here and below, an Int is a source's number.
   | started(SourceCount)
   | ticked(Size)  // This many ticks passed. The stage was silent for all but perhaps the last.
   | requested(Amount)
   | canceled
   | received(Origin)
-  | source_ended(Ending)
+  | source_ended(Int, Ending)
   // The stage's outputs. Each is an answer to the nearest input before it.
   | delivered(List<Origin>)  // One item, made from these items of the sources.
   | ended(Ending)
-  | requested_source(Amount)
-  | canceled_source
+  | requested_source(Int, Amount)
+  | canceled_source(Int)
   // The suite's own remarks.
   | deadline  // The stage has had all the time that it declared, so whatever it owes is overdue.
   | crashed(Crash)
@@ -40,15 +40,22 @@ pub type Event =
 
 // Where both sides stand after some events.
 pub data Standing {
-  // What each receiver has requested and not yet been sent. No timeline can overflow an i128.
+  // What the subscriber has requested and not yet been sent. No timeline can overflow an i128.
   demand: i128 = 0,
-  source_demand: i128 = 0,
   has_delivered: Bool = false,
   has_zero_request: Bool = false,
   is_canceled: Bool = false,
-  is_source_canceled: Bool = false,
   ending: Ending? = none,
-  source_ending: Ending? = none,
+  source_count: SourceCount = 1,
+  sources: [SourceStanding; max_sources] = [SourceStanding {}; max_sources],
+}
+
+pub data SourceStanding {
+  // What the stage has requested of it and not yet been sent.
+  demand: i128 = 0,
+  items_sent: Int = 0,
+  is_canceled: Bool = false,
+  ending: Ending? = none,
 }
 
 pub fn Standing.after(events: [Event]) -> Standing {
@@ -61,7 +68,9 @@ pub fn Standing.after(events: [Event]) -> Standing {
   for at, event in events {
     invariant sums_up(standing, events[..at])
     invariant -at <= standing.demand <= at * Int.max_value()
-    invariant -at <= standing.source_demand <= at * Int.max_value()
+    invariant every source in standing.sources {
+      -at <= source.demand <= at * Int.max_value() and 0 <= source.items_sent <= at
+    }
 
     standing.apply(event)
   }
@@ -71,26 +80,54 @@ pub fn Standing.after(events: [Event]) -> Standing {
 
 pub fn Standing.apply(edit self, event: Event) {
   match event {
+    :started(count) => @source_count = count
     :requested(0) => @has_zero_request = true
     :requested(amount) => @demand += amount
     :canceled => @is_canceled = true
-    :received(_) => @source_demand -= 1
-    :source_ended(ending) => @source_ending = ending
     :delivered(_) => {
       @demand -= 1
       @has_delivered = true
     }
     :ended(ending) => if @ending is none { @ending = ending }
-    :requested_source(amount) => @source_demand += amount
-    :canceled_source => @is_source_canceled = true
-    :started(_)
-      | :ticked(_)
-      | :deadline
-      | :crashed(_)
-      | :make_item_panicked(_)
-      | :origins_panicked => {}
+    :received(Origin { source, .. })
+        | :source_ended(source, _)
+        | :requested_source(source, _)
+        | :canceled_source(source) => {
+      // A stage may name a source that it doesn't have.
+      if 1 <= source <= max_sources { @sources[source - 1].apply(event) }
+    }
+    :ticked(_) | :deadline | :crashed(_) | :make_item_panicked(_) | :origins_panicked => {}
+  }
+}
+
+fn SourceStanding.apply(edit self, event: Event) {
+  match event {
+    :received(_) => {
+      @demand -= 1
+      @items_sent += 1
+    }
+    :source_ended(_, ending) => @ending = ending
+    :requested_source(_, amount) => @demand += amount
+    :canceled_source(_) => @is_canceled = true
+    else => {}
   }
 }
 
 // Whether the subscriber is still listening for more.
 pub fn Standing.is_open(self) -> Bool { @ending is none and not @is_canceled }
+
+pub fn Standing.source(self, source: Int) -> read SourceStanding { @sources[source - 1] }
+
+// The number of the first source that passes the test.
+pub fn Standing.find_source(self, test: fn(SourceStanding) -> Bool) -> Int? {
+  1 + try @sources[..@source_count].find_where(test)
+}
+
+pub fn Standing.any_source(self, test: fn(SourceStanding) -> Bool) -> Bool {
+  @find_source(test) is not none
+}
+
+pub fn Standing.awaits_a_source(self) -> Bool { @any_source(SourceStanding.is_awaited) }
+
+pub fn SourceStanding.is_running(self) -> Bool { @ending is none and not @is_canceled }
+pub fn SourceStanding.is_awaited(self) -> Bool { @is_running() and @demand > 0 }

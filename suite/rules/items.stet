@@ -124,8 +124,8 @@ pub fn no_loss(events: [Event], zero_request: ZeroRequest) -> Finding {
   claim every at in 0..events.size {
     before = events[..at]
     if result is not :broken(_, _) and completes_stream(events, at) {
-      source_ending(before) == :error
-        or (source_ending(before) == :complete and every event in before {
+      source_ending(before, 1) == :error
+        or (source_ending(before, 1) == :complete and every event in before {
           if event is :received(item) and are_items_known(before) { is_delivered(before, item) }
         })
     }
@@ -133,11 +133,12 @@ pub fn no_loss(events: [Event], zero_request: ZeroRequest) -> Finding {
 
   end = events.find_where(event => event is :ended(_)) else return :unexercised
   standing = Standing.after(events[..end])
-  if not is_stream_owed(standing, events[end], zero_request) or standing.source_ending == :error {
+  if not is_stream_owed(standing, events[end], zero_request)
+      or standing.source(1).ending == :error {
     return :unexercised
   }
 
-  if standing.source_ending is none { return :broken(end, "ended before the source had") }
+  if standing.source(1).ending is none { return :broken(end, "ended before the source had") }
   if events[..end].has(:origins_panicked) { return :unexercised }
   delivered = last_deliveries(events[..end])
   for event in events[..end] {
@@ -207,7 +208,7 @@ pub fn within_buffer(events: [Event], size: Size) -> Finding {
 }
 
 fn is_output(event: Event) -> Bool {
-  event is :delivered(_) | :ended(_) | :requested_source(_) | :canceled_source
+  event is :delivered(_) | :ended(_) | :requested_source(_, _) | :canceled_source(_)
 }
 
 // Maps each item that reached the subscriber to the position where it last did.
@@ -263,7 +264,7 @@ pub spec fn is_invented(events: [Event], at: Int) -> Bool {
 
 pub spec fn ends_short(events: [Event], zero_request: ZeroRequest, at: Int) -> Bool {
   ends_unexcused(events, zero_request, at)
-    and (source_ending(events[..at]) is none or any event in events[..at] {
+    and (source_ending(events[..at], 1) is none or any event in events[..at] {
       event is :received(item)
         and are_items_known(events[..at])
         and not is_delivered(events[..at], item)
@@ -334,13 +335,13 @@ spec fn ends_unexcused(events: [Event], zero_request: ZeroRequest, at: Int) -> B
   0 <= at < events.size
     and events[at] is :ended(_)
     and is_owed(events, zero_request, at)
-    and source_ending(events[..at]) != :error
+    and source_ending(events[..at], 1) != :error
 }
 
 // The stage's last step is over, just before the event at `at`.
 spec fn is_between_steps(events: [Event], at: Int) -> Bool {
   0 <= at < events.size
-    and events[at] is not :delivered(_) | :ended(_) | :requested_source(_) | :canceled_source
+    and events[at] is not :delivered(_) | :ended(_) | :requested_source(_, _) | :canceled_source(_)
 }
 
 // The item has arrived before `at`, and is still to be delivered.

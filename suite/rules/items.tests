@@ -6,7 +6,7 @@ fn items(numbers: [Int]) -> List<Event> {
   numbers.map(number => Event.delivered([Origin(1, number)]))
 }
 
-const completion: List<Event> = [:source_ended(:complete), :ended(:complete)]
+const completion: List<Event> = [:source_ended(1, :complete), :ended(:complete)]
 
 test "order is checked between items and inside a batch, and takes two items to exercise" {
   expect in_order(items([1, 1, 3])) == :kept
@@ -41,7 +41,7 @@ test "a lossless stream ends after its source, with every item delivered" {
 
 test "a cancel, the source's error and a rejected zero each excuse a loss" {
   expect no_loss(sent(1) + [:canceled] + completion, :ignored) == :unexercised
-  expect no_loss([:received(Origin(1, 1)), :source_ended(:error), :ended(:error)], :ignored)
+  expect no_loss([:received(Origin(1, 1)), :source_ended(1, :error), :ended(:error)], :ignored)
     == :unexercised
   expect no_loss([:received(Origin(1, 1)), :requested(0), :ended(:error)], :rejected)
     == :unexercised
@@ -71,7 +71,7 @@ test "an item takes no room if it's dropped, or passed on in the same step" {
 
 test "a buffer is only full if it has room for something, and fills it between two steps" {
   expect within_buffer(sent(2) + [:requested(2)] + items([1, 2]), 2) == :kept
-  expect within_buffer(sent(2) + [:canceled_source] + items([1, 2]), 2) == :unexercised
+  expect within_buffer(sent(2) + [:canceled_source(1)] + items([1, 2]), 2) == :unexercised
   expect within_buffer([:started(1), :ticked(1)], 0) == :unexercised
 }
 

@@ -1,13 +1,14 @@
 // What a stage has to get done. Nothing is overdue until a timeline reaches a deadline.
 import ../contract { ZeroRequest, is_stream_owed }
 import ../terms {
-  arrivals, completes_stream, deliveries, is_open, is_owed, is_source_running, source_ending,
-  source_requests, sums_up, unmet_demand,
+  completes_stream, deliveries, is_any_awaited, is_any_running, is_open, is_owed, source_count,
+  source_ending, sums_up, unmet_demand,
 }
-import ../timeline { Ending, Event, Standing }
+import ../timeline { Ending, Event, SourceStanding, Standing }
+import ../wording { is_join, source_name }
 import ./finding { Finding, kept_if }
 
-// A subscriber with demand is only kept waiting while the stage is itself waiting for its source.
+// A subscriber with demand is only kept waiting while the stage is itself waiting for a source.
 pub fn no_stall(events: [Event]) -> Finding {
   claim result.is_exact(events.size, at => stalls(events, at), waits_after_delivery(events))
 
@@ -17,22 +18,15 @@ pub fn no_stall(events: [Event]) -> Finding {
 
     standing.apply(event)
     if event != :deadline { continue }
-    if standing.is_open() and standing.demand > 0 and not awaits_source(standing) {
-      return :broken(at, "left demand unmet, with nothing more to come from the source")
+    if standing.is_open() and standing.demand > 0 and not standing.awaits_a_source() {
+      sources = if is_join(events) { "any source" } else { "the source" }
+      return :broken(at, "left demand unmet, with nothing more to come from {sources}")
     }
 
     if standing.has_delivered { is_exercised = true }
   }
 
   kept_if(is_exercised)
-}
-
-fn awaits_source(standing: Standing) -> Bool {
-  holds_source(standing) and standing.source_demand > 0
-}
-
-fn holds_source(standing: Standing) -> Bool {
-  standing.source_ending is none and not standing.is_source_canceled
 }
 
 // If the source ends an open stream with `ending`, so does the stage. It may wait for demand first,
@@ -51,8 +45,8 @@ pub fn forwards(events: [Event], ending: Ending, zero_request: ZeroRequest) -> F
   claim every at in 0..events.size {
     if ending == :error
         and completes_stream(events, at)
-        and source_ending(events[..at]) == :error
-        and not events[..at].has(:canceled_source) {
+        and source_ending(events[..at], 1) == :error
+        and not events[..at].has(:canceled_source(1)) {
       result is :broken(_, _)
     }
   }
@@ -67,10 +61,10 @@ pub fn forwards(events: [Event], ending: Ending, zero_request: ZeroRequest) -> F
           and owes_ending(events, ending, zero_request, earlier))
     }
 
-    invariant if standing.source_ending == ending { ends_uncanceled(events, ending) }
+    invariant if standing.source(1).ending == ending { ends_uncanceled(events, ending) }
 
-    if event is :source_ended(_) and standing.is_source_canceled { return :unexercised }
-    if standing.source_ending == ending and is_stream_owed(standing, event, zero_request) {
+    if event is :source_ended(1, _) and standing.source(1).is_canceled { return :unexercised }
+    if standing.source(1).ending == ending and is_stream_owed(standing, event, zero_request) {
       if event is :ended(actual) {
         if actual == ending { return :kept }
         return :broken(at, "turned the source's `{ending.name}` into `{actual.name}`")
@@ -87,21 +81,23 @@ pub fn forwards(events: [Event], ending: Ending, zero_request: ZeroRequest) -> F
   :unexercised
 }
 
-// A stage that's canceled, or that ends before its source, cancels its source.
+// A stage that's canceled, or that ends, cancels each source that's still running.
 pub fn releases_source(events: [Event]) -> Finding {
-  claim result.is_exact(events.size, at => abandons_source(events, at), lets_source_go(events))
+  claim result.is_exact(events.size, at => abandons_source(events, at), lets_a_source_go(events))
 
   var standing = Standing {}
   for at, event in events {
     invariant sums_up(standing, events[..at])
 
     standing.apply(event)
-    if event == :deadline and not standing.is_open() and holds_source(standing) {
-      return :broken(at, "left the source running with nobody to listen")
+    if event == :deadline
+        and not standing.is_open()
+        and standing.find_source(SourceStanding.is_running) is some(source) {
+      return :broken(at, "left {source_name(events, source)} running with nobody to listen")
     }
   }
 
-  kept_if(not standing.is_open() and standing.is_source_canceled)
+  kept_if(not standing.is_open() and standing.any_source(source => source.is_canceled))
 }
 
 // A request for zero ends an open stream with an error. If the source's ending or a cancel races
@@ -113,7 +109,7 @@ pub fn rejects_zero(events: [Event]) -> Finding {
   for at, event in events {
     invariant sums_up(standing, events[..at])
 
-    if standing.has_zero_request and standing.is_open() and standing.source_ending is none {
+    if standing.has_zero_request and standing.is_open() and standing.source(1).ending is none {
       if event == :ended(:error) { return :kept }
       if event == :deadline {
         return :broken(at, "didn't answer a request for zero with an error")
@@ -132,8 +128,7 @@ pub spec fn stalls(events: [Event], at: Int) -> Bool {
   is_deadline(events, at)
     and is_open(events[..at])
     and unmet_demand(events[..at]) > 0
-    and not (is_source_running(events[..at])
-      and source_requests(events[..at]) > arrivals(events[..at]))
+    and not is_any_awaited(events[..at])
 }
 
 pub spec fn withholds_ending(
@@ -150,7 +145,7 @@ pub spec fn withholds_ending(
 }
 
 pub spec fn abandons_source(events: [Event], at: Int) -> Bool {
-  is_deadline(events, at) and not is_open(events[..at]) and is_source_running(events[..at])
+  is_deadline(events, at) and not is_open(events[..at]) and is_any_running(events[..at])
 }
 
 pub spec fn overlooks_zero(events: [Event], at: Int) -> Bool {
@@ -169,8 +164,9 @@ pub spec fn passes_ending_on(events: [Event], ending: Ending, zero_request: Zero
   }
 }
 
-pub spec fn lets_source_go(events: [Event]) -> Bool {
-  not is_open(events) and events.has(:canceled_source)
+pub spec fn lets_a_source_go(events: [Event]) -> Bool {
+  not is_open(events)
+    and any source in 1..=source_count(events) { events.has(:canceled_source(source)) }
 }
 
 pub spec fn answers_zero(events: [Event]) -> Bool {
@@ -186,24 +182,26 @@ spec fn is_deadline(events: [Event], at: Int) -> Bool {
 }
 
 spec fn owes_rejection(events: [Event]) -> Bool {
-  events.has(:requested(0)) and is_open(events) and source_ending(events) is none
+  events.has(:requested(0)) and is_open(events) and source_ending(events, 1) is none
 }
 
 spec fn owes_ending(events: [Event], ending: Ending, zero_request: ZeroRequest, at: Int) -> Bool {
   0 <= at < events.size
-    and source_ending(events[..at]) == ending
+    and source_ending(events[..at], 1) == ending
     and is_owed(events, zero_request, at)
     and every earlier in 0..at { not is_late_ending(events, earlier) }
 }
 
 // The source ends here, after the stage has canceled it.
 spec fn is_late_ending(events: [Event], at: Int) -> Bool {
-  0 <= at < events.size and events[at] is :source_ended(_) and events[..at].has(:canceled_source)
+  0 <= at < events.size
+    and events[at] is :source_ended(1, _)
+    and events[..at].has(:canceled_source(1))
 }
 
 // The source ended this way before the stage had canceled it.
 spec fn ends_uncanceled(events: [Event], ending: Ending) -> Bool {
   any at in 0..events.size {
-    events[at] == :source_ended(ending) and not events[..at].has(:canceled_source)
+    events[at] == :source_ended(1, ending) and not events[..at].has(:canceled_source(1))
   }
 }

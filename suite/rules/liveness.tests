@@ -3,17 +3,17 @@ import ../timeline { Origin }
 // One item has gone through, and the subscriber wants another.
 const wanting: List<Event> = [
   :requested(2),
-  :requested_source(1),
+  :requested_source(1, 1),
   :received(Origin(1, 1)),
   :delivered([Origin(1, 1)]),
 ]
 
 test "a stage may wait for its source, but not for nothing" {
-  expect no_stall(wanting + [:requested_source(1), :deadline]) == :kept
+  expect no_stall(wanting + [:requested_source(1, 1), :deadline]) == :kept
   expect no_stall(wanting + [:deadline]) is :broken(4, _)
 
-  gone = each(Event.canceled_source, Event.source_ended(:complete))
-  expect no_stall(wanting + [:requested_source(1), gone, :deadline]) is :broken(6, _)
+  gone = each(Event.canceled_source(1), Event.source_ended(1, :complete))
+  expect no_stall(wanting + [:requested_source(1, 1), gone, :deadline]) is :broken(6, _)
 }
 
 test "nothing is owed before the deadline, or once the stream is over" {
@@ -24,7 +24,7 @@ test "nothing is owed before the deadline, or once the stream is over" {
 test "the source's ending is passed on as it is" {
   ending = each(Ending.all)
   other: Ending = if ending == :error { :complete } else { :error }
-  events = wanting + [:source_ended(ending)]
+  events = wanting + [:source_ended(1, ending)]
   expect forwards(events + [:ended(ending)], ending, :ignored) == :kept
   expect forwards(events + [:ended(other)], ending, :ignored) is :broken(5, _)
   expect forwards(events + [:deadline], ending, :ignored) is :broken(5, _)
@@ -33,27 +33,27 @@ test "the source's ending is passed on as it is" {
 }
 
 test "a request for zero excuses an error in place of the source's ending, and nothing else" {
-  failed: List<Event> = [:source_ended(:error), :requested(0)]
+  failed: List<Event> = [:source_ended(1, :error), :requested(0)]
   expect forwards(failed + [:ended(:complete)], :error, :rejected) is :broken(2, _)
   expect forwards(failed + [:ended(:error)], :error, :rejected) == :unexercised
 
-  completed: List<Event> = [:source_ended(:complete), :requested(0)]
+  completed: List<Event> = [:source_ended(1, :complete), :requested(0)]
   expect forwards(completed + [:ended(:error)], :complete, :rejected) == :unexercised
   expect forwards(completed + [:ended(:complete)], :complete, :rejected) == :kept
   expect forwards(completed + [:requested(1), :deadline], :complete, :rejected) is :broken(3, _)
 }
 
 test "an ending may wait for demand" {
-  events: List<Event> = [:source_ended(:error), :deadline, :requested(1), :ended(:error)]
+  events: List<Event> = [:source_ended(1, :error), :deadline, :requested(1), :ended(:error)]
   expect forwards(events, :error, :ignored) == :kept
 }
 
 test "an ending is owed exactly if it arrived before the stage canceled its source" {
   ending = each(Ending.all)
   answer = each(Event.ended(:complete), Event.ended(:error), Event.deadline)
-  var events = wanting + [:source_ended(ending), :ticked(1), answer]
+  var events = wanting + [:source_ended(1, ending), :ticked(1), answer]
   cancel = each(0..=events.size)
-  events.insert(cancel, :canceled_source)
+  events.insert(cancel, :canceled_source(1))
 
   finding = forwards(events, ending, :ignored)
   if cancel <= wanting.size {
@@ -67,14 +67,37 @@ test "an ending is owed exactly if it arrived before the stage canceled its sour
 
 test "a source isn't left running after a cancel or an early ending" {
   over = each(Event.canceled, Event.ended(:complete))
-  expect releases_source([over, :ticked(2), :canceled_source, :deadline]) == :kept
-  expect releases_source([over, :deadline, :canceled_source]) is :broken(1, _)
-  expect releases_source([over, :source_ended(:error), :deadline]) == :unexercised
+  expect releases_source([over, :ticked(2), :canceled_source(1), :deadline]) == :kept
+  expect releases_source([over, :deadline, :canceled_source(1)]) is :broken(1, _)
+  expect releases_source([over, :source_ended(1, :error), :deadline]) == :unexercised
 }
 
 test "a rejected zero is answered with an error" {
   expect rejects_zero([:requested(0), :ticked(1), :ended(:error)]) == :kept
   expect rejects_zero([:requested(0), :deadline]) is :broken(1, _)
   expect rejects_zero([:canceled, :requested(0), :deadline]) == :unexercised
-  expect rejects_zero([:requested(0), :source_ended(:error), :ended(:error)]) == :unexercised
+  expect rejects_zero([:requested(0), :source_ended(1, :error), :ended(:error)]) == :unexercised
+}
+
+// Source 2 has been asked for nothing.
+const joined: List<Event> = [Event.started(2)] + wanting
+
+test "a join may wait for any one of its sources" {
+  asked = each(1, 2)
+  events = joined + [:requested_source(asked, 1)]
+  expect no_stall(events + [:source_ended(3 - asked, :complete), :deadline]) == :kept
+  expect no_stall(events + [:canceled_source(asked), :deadline])
+    == :broken(7, "left demand unmet, with nothing more to come from any source")
+}
+
+test "a join releases each of its sources" {
+  left = each(1..=4)
+  var events: List<Event> = [:started(4), each(Event.canceled, Event.ended(:error))]
+  for source in 1..=4 {
+    if source != left { events.push(:canceled_source(source)) }
+  }
+
+  expect releases_source(events + [:deadline])
+    == :broken(5, "left source {left} running with nobody to listen")
+  expect releases_source(events + [:source_ended(left, :complete), :deadline]) == :kept
 }

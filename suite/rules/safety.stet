@@ -1,6 +1,7 @@
 // The three things that no stage may ever do to its subscriber.
 import ../terms { deliveries, endings, is_open, requests, unmet_demand }
 import ../timeline { Event }
+import ../wording { is_join }
 import ./finding { Finding, kept_if }
 
 // This is what proves that counting demand never overflows.
@@ -36,7 +37,7 @@ pub fn within_demand(events: [Event]) -> Finding {
   kept_if(is_exercised)
 }
 
-// After its completion or error, a stage may only cancel its source. That's exercised once it has
+// After its completion or error, a stage may only cancel its sources. That's exercised once it has
 // been given another input.
 pub fn single_ending(events: [Event]) -> Finding {
   claim result.is_exact(
@@ -61,11 +62,18 @@ pub fn single_ending(events: [Event]) -> Finding {
     match event {
       :delivered(_) => return :broken(at, "delivered an item after the stream had ended")
       :ended(_) => return :broken(at, "ended the stream a second time")
-      :requested_source(_) => return :broken(at, "made a request after the stream had ended")
-      :started(_) | :ticked(_) | :requested(_) | :canceled | :received(_) | :source_ended(_) => {
+      :requested_source(source, _) => {
+        request = if is_join(events) { "a request of source {source}" } else { "a request" }
+        return :broken(at, "made {request} after the stream had ended")
+      }
+      :started(_) | :ticked(_) | :requested(_) | :canceled | :received(_) | :source_ended(_, _) => {
         is_exercised = true
       }
-      :canceled_source | :deadline | :crashed(_) | :make_item_panicked(_) | :origins_panicked => {}
+      :canceled_source(_)
+        | :deadline
+        | :crashed(_)
+        | :make_item_panicked(_)
+        | :origins_panicked => {}
     }
   }
 
@@ -149,7 +157,7 @@ pub spec fn is_excess(events: [Event], at: Int) -> Bool {
 pub spec fn follows_ending(events: [Event], at: Int) -> Bool {
   0 <= at < events.size
     and endings(events[..at]) > 0
-    and events[at] is :delivered(_) | :ended(_) | :requested_source(_)
+    and events[at] is :delivered(_) | :ended(_) | :requested_source(_, _)
 }
 
 pub spec fn is_too_late(events: [Event], allowance: Int, at: Int) -> Bool {
@@ -176,7 +184,7 @@ pub spec fn is_prodded_after_ending(events: [Event]) -> Bool {
         | :requested(_)
         | :canceled
         | :received(_)
-        | :source_ended(_)
+        | :source_ended(_, _)
   }
 }
 

@@ -27,13 +27,14 @@ test "requests that add up to 2^64 aren't mistaken for none" {
 
 test "nothing but a cancel follows either ending" {
   ending = Event.ended(each(Ending.all))
-  sequel = each(item, Event.ended(:complete), Event.ended(:error), Event.requested_source(1))
+  sequel = each(item, Event.ended(:complete), Event.ended(:error), Event.requested_source(1, 1))
   expect single_ending([ending, sequel]) is :broken(1, _)
-  expect single_ending([ending, :canceled_source, :requested(1)]) == :kept
+  expect single_ending([ending, :canceled_source(1), :requested(1)]) == :kept
 }
 
 test "an ending is only exercised by an input after it" {
-  expect single_ending([:requested(1), item, :source_ended(:complete), :ticked(1)]) == :unexercised
+  expect single_ending([:requested(1), item, :source_ended(1, :complete), :ticked(1)])
+    == :unexercised
   expect single_ending([:ended(:complete), :deadline]) == :unexercised
 }
 
