@@ -28,6 +28,7 @@ pub type Input<Item: Owned> = stages.Input<Item>
 pub type Output<Item: Owned> = stages.Output<Item>
 pub type Amount = timelines.Amount
 pub type Contract = contracts.Contract
+pub type CompletesAfter = contracts.CompletesAfter
 pub type Promises = contracts.Promises
 pub type ZeroRequest = contracts.ZeroRequest
 

@@ -111,7 +111,7 @@ pub fn shortfall(events: [Event], contract: Contract) -> Finding {
 
   stall = liveness.no_stall(events)
   if stall is :broken(_, _) or not contract.promises.no_loss { return stall }
-  items.no_loss(events, contract.zero_request)
+  items.no_loss(events, contract)
 }
 
 // The counts are what tell an author where the cap is.
@@ -277,7 +277,7 @@ pub spec fn keeps_pace(events: [Event], control: [Event]) -> Bool {
 
 pub spec fn falls_short(events: [Event], contract: Contract, at: Int) -> Bool {
   liveness.stalls(events, at)
-    or (contract.promises.no_loss and items.ends_short(events, contract.zero_request, at))
+    or (contract.promises.no_loss and items.ends_short(events, contract, at))
 }
 
 spec fn are_comparable(events: [Event], control: [Event]) -> Bool {

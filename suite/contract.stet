@@ -10,10 +10,15 @@ pub data Contract {
   max_delay: Size = 4,
   zero_request: ZeroRequest = :ignored,
   promises: Promises = Promises {},
+  completes_after: CompletesAfter = :all,
 }
 
 // Whether a request for zero items changes nothing, or ends the stream with an error.
 pub type ZeroRequest = ignored | rejected
+
+// Whether a stage completes after all its sources, like merge and concat, or after any one, like
+// zip. With one source, they're the same.
+pub type CompletesAfter = all | any
 
 // A stage makes every promise that its author doesn't turn off, so none is skipped by accident.
 pub data Promises {

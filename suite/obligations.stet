@@ -56,7 +56,8 @@ internal fn Obligation.judge(self, contract: Contract, events: [Event]) -> Findi
 
   match self {
     :within_demand => safety.within_demand(events)
-    :zero_request if contract.zero_request == :rejected => liveness.rejects_zero(events)
+    :zero_request if contract.zero_request == :rejected =>
+      liveness.rejects_zero(events, contract.completes_after)
     :zero_request | :no_overflow => :unexercised
     :single_ending => safety.single_ending(events)
     :stops_on_cancel => safety.stops_on_cancel(events, contract.cancel_allowance)
@@ -65,7 +66,7 @@ internal fn Obligation.judge(self, contract: Contract, events: [Event]) -> Findi
     :within_buffer => items.within_buffer(events, contract.buffer_size else return :unexercised)
     :in_order => items.in_order(events)
     :no_duplicates => items.no_duplicates(events)
-    :no_loss => items.no_loss(events, contract.zero_request)
+    :no_loss => items.no_loss(events, contract)
     :no_invention => items.no_invention(events)
     :forwards_completion => liveness.forwards(events, :complete, contract.zero_request)
     :forwards_errors => liveness.forwards(events, :error, contract.zero_request)
@@ -90,7 +91,8 @@ pub spec fn Obligation.is_broken_at(self, contract: Contract, events: [Event], a
   0 <= at < events.size and match self {
     :within_demand => safety.is_excess(events, at)
     :no_overflow => false
-    :zero_request => zero == :rejected and liveness.overlooks_zero(events, at)
+    :zero_request =>
+      zero == :rejected and liveness.overlooks_zero(events, contract.completes_after, at)
     :single_ending => safety.follows_ending(events, at)
     :stops_on_cancel => safety.is_too_late(events, contract.cancel_allowance, at)
     :no_stall => liveness.stalls(events, at)
@@ -98,7 +100,7 @@ pub spec fn Obligation.is_broken_at(self, contract: Contract, events: [Event], a
     :within_buffer => contract.buffer_size is some(size) and items.overfills(events, size, at)
     :in_order => items.is_out_of_order(events, at)
     :no_duplicates => items.is_duplicate(events, at)
-    :no_loss => items.ends_short(events, zero, at)
+    :no_loss => items.ends_short(events, contract, at)
     :no_invention => items.is_invented(events, at)
     :forwards_completion => liveness.withholds_ending(events, :complete, zero, at)
     :forwards_errors => liveness.withholds_ending(events, :error, zero, at)
@@ -117,7 +119,7 @@ pub spec fn Obligation.is_exercised_by(self, contract: Contract, events: [Event]
   match self {
     :within_demand => safety.uses_up_demand(events)
     :no_overflow => false
-    :zero_request => zero == :rejected and liveness.answers_zero(events)
+    :zero_request => zero == :rejected and liveness.answers_zero(events, contract.completes_after)
     :single_ending => safety.is_prodded_after_ending(events)
     :stops_on_cancel => safety.is_canceled_with_demand(events, contract.cancel_allowance)
     :no_stall => liveness.waits_after_delivery(events)

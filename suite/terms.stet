@@ -92,6 +92,11 @@ pub spec fn is_any_awaited(events: [Event]) -> Bool {
   any source in 1..=source_count(events) { is_awaited(events, source) }
 }
 
+// At least one source has ended this way, even if the stage had canceled it.
+pub spec fn has_any_ended(events: [Event], ending: Ending) -> Bool {
+  any source in 1..=source_count(events) { source_ending(events, source) == ending }
+}
+
 // The running totals that the code keeps are right for these events.
 pub spec fn sums_up(standing: Standing, events: [Event]) -> Bool {
   standing.demand == unmet_demand(events)

@@ -129,5 +129,9 @@ pub fn Standing.any_source(self, test: fn(SourceStanding) -> Bool) -> Bool {
 
 pub fn Standing.awaits_a_source(self) -> Bool { @any_source(SourceStanding.is_awaited) }
 
+pub fn Standing.has_any_ended(self, ending: Ending) -> Bool {
+  @any_source(source => source.ending == ending)
+}
+
 pub fn SourceStanding.is_running(self) -> Bool { @ending is none and not @is_canceled }
 pub fn SourceStanding.is_awaited(self) -> Bool { @is_running() and @demand > 0 }

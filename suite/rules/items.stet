@@ -1,6 +1,9 @@
 // The rules that follow the sources' items through a stage, by their origins.
-import ../contract { ZeroRequest, is_stream_owed }
-import ../terms { arrivals, completes_stream, deliveries, endings, is_owed, source_ending }
+import ../contract { Contract, ZeroRequest, is_stream_owed }
+import ../terms {
+  arrivals, completes_stream, deliveries, has_any_ended, is_owed, source_count, source_ending,
+  sums_up,
+}
 import ../timeline { Event, Origin, Standing }
 import ../wording { is_join, item_name, source_name }
 import ./finding { Finding, kept_if }
@@ -110,44 +113,99 @@ fn unsent_reason(events: [Event], source: Int?) -> Text {
   "delivered an item that {source_name(events, source else 1)} hadn't sent"
 }
 
-// Unless the source fails, the subscriber gives up or the stage rejects a zero, the stream ends
-// only once the source has completed and all of its items have been delivered.
-pub fn no_loss(events: [Event], zero_request: ZeroRequest) -> Finding {
+// Unless a source fails, the subscriber gives up or the stage rejects a zero, the stream ends only
+// once all its sources, or any one, have completed and their items have been delivered.
+pub fn no_loss(events: [Event], contract: Contract) -> Finding {
   claim result.is_exact(
     events.size,
-    at => ends_short(events, zero_request, at),
-    ends_after_items(events, zero_request),
+    at => ends_short(events, contract, at),
+    ends_after_items(events, contract.zero_request),
   )
 
-  // A subscriber that's told `complete` has had the whole stream, whatever it requested. Hiding the
+  // A subscriber that's told `complete` has had the whole stream, whatever it requested. Hiding a
   // source's error is for `forwards` to judge, and an item that isn't known could be any of them.
   claim every at in 0..events.size {
     before = events[..at]
-    if result is not :broken(_, _) and completes_stream(events, at) {
-      source_ending(before, 1) == :error
-        or (source_ending(before, 1) == :complete and every event in before {
-          if event is :received(item) and are_items_known(before) { is_delivered(before, item) }
-        })
+    if result is not :broken(_, _)
+        and completes_stream(events, at)
+        and not has_any_ended(before, :error) {
+      match contract.completes_after {
+        :all => every source in 1..=source_count(before) { may_be_whole(before, source) }
+        :any => any source in 1..=source_count(before) { may_be_whole(before, source) }
+      }
     }
   }
 
   end = events.find_where(event => event is :ended(_)) else return :unexercised
-  standing = Standing.after(events[..end])
-  if not is_stream_owed(standing, events[end], zero_request)
-      or standing.source(1).ending == :error {
+  before = events[..end]
+  standing = Standing.after(before)
+  if not is_stream_owed(standing, events[end], contract.zero_request)
+      or standing.has_any_ended(:error) {
     return :unexercised
   }
 
-  if standing.source(1).ending is none { return :broken(end, "ended before the source had") }
-  if events[..end].has(:origins_panicked) { return :unexercised }
-  delivered = last_deliveries(events[..end])
-  for event in events[..end] {
-    if event is :received(item) and not delivered.has(item) {
-      return :broken(end, "ended without delivering item {item_name(events, item)}")
+  if standing.find_source(source => source.ending is none) is some(source) {
+    if contract.completes_after == :all or standing.source_count == 1 {
+      return :broken(end, "ended before {source_name(events, source)} had")
     }
+
+    if not standing.has_any_ended(:complete) { return :broken(end, "ended before any source had") }
+  }
+
+  if before.has(:origins_panicked) { return :unexercised }
+  loss = match contract.completes_after {
+    :all => first_loss(before)
+    :any => loss_under_any(before, standing)
+  }
+
+  if loss is some(item) {
+    return :broken(end, "ended without delivering item {item_name(events, item)}")
   }
 
   kept_if(standing.has_delivered)
+}
+
+fn first_loss(events: [Event]) -> Origin? {
+  claim (result is not none) == loses_an_item(events)
+
+  delivered = last_deliveries(events)
+  for event in events {
+    if event is :received(item) and not delivered.has(item) { return item }
+  }
+
+  none
+}
+
+// One source that has completed loses nothing, and the others only lose their tails.
+fn loss_under_any(events: [Event], standing: Standing) -> Origin? {
+  proved require sums_up(standing, events) and has_any_ended(events, :complete)
+
+  claim (result is not none) == loses_more_than_tails(events)
+
+  delivered = last_deliveries(events)
+  var has_whole_source = false, loss: Origin? = none
+  for source in 1..standing.source_count + 1 {
+    invariant has_whole_source == any earlier in 1..source { is_whole(events, earlier) }
+    invariant every earlier in 1..source { not skips_an_item(events, earlier) }
+    invariant (loss is not none or has_whole_source)
+      == any earlier in 1..source { source_ending(events, earlier) == :complete }
+
+    var first_lost: Origin? = none
+    for at, event in events {
+      invariant (first_lost is not none)
+        == any earlier in 0..at { is_lost(events, source, earlier) }
+
+      :received(item) = event else continue
+      if item.source != source { continue }
+      if delivered.has(item) and first_lost is not none { return first_lost }
+      if not delivered.has(item) and first_lost is none { first_lost = item }
+    }
+
+    if standing.source(source).ending != :complete { continue }
+    if first_lost is none { has_whole_source = true } else { loss = first_lost }
+  }
+
+  if has_whole_source { none } else { loss }
 }
 
 // Between two steps, the stage holds at most `size` items. From outside, an item that's held looks
@@ -262,13 +320,15 @@ pub spec fn is_invented(events: [Event], at: Int) -> Bool {
     and (items.size == 0 or any item in items { not events[..at].has(:received(item)) })
 }
 
-pub spec fn ends_short(events: [Event], zero_request: ZeroRequest, at: Int) -> Bool {
-  ends_unexcused(events, zero_request, at)
-    and (source_ending(events[..at], 1) is none or any event in events[..at] {
-      event is :received(item)
-        and are_items_known(events[..at])
-        and not is_delivered(events[..at], item)
-    })
+pub spec fn ends_short(events: [Event], contract: Contract, at: Int) -> Bool {
+  if not ends_unexcused(events, contract.zero_request, at) { return false }
+  before = events[..at]
+  match contract.completes_after {
+    :all => (any source in 1..=source_count(before) { source_ending(before, source) is none })
+      or (are_items_known(before) and loses_an_item(before))
+    :any => not has_any_ended(before, :complete)
+      or (are_items_known(before) and loses_more_than_tails(before))
+  }
 }
 
 // The item that arrives at `at` is the last before a moment when the stage holds too many.
@@ -335,7 +395,47 @@ spec fn ends_unexcused(events: [Event], zero_request: ZeroRequest, at: Int) -> B
   0 <= at < events.size
     and events[at] is :ended(_)
     and is_owed(events, zero_request, at)
-    and source_ending(events[..at], 1) != :error
+    and not has_any_ended(events[..at], :error)
+}
+
+spec fn loses_an_item(events: [Event]) -> Bool {
+  any event in events { event is :received(item) and not is_delivered(events, item) }
+}
+
+spec fn loses_more_than_tails(events: [Event]) -> Bool {
+  (every source in 1..=source_count(events) { not is_whole(events, source) })
+    or any source in 1..=source_count(events) { skips_an_item(events, source) }
+}
+
+// An item of this source arrives at `at`, and is never delivered.
+spec fn is_lost(events: [Event], source: Int, at: Int) -> Bool {
+  0 <= at < events.size
+    and events[at] is :received(item)
+    and item.source == source
+    and not is_delivered(events, item)
+}
+
+spec fn is_whole(events: [Event], source: Int) -> Bool {
+  source_ending(events, source) == :complete
+    and every at in 0..events.size { not is_lost(events, source, at) }
+}
+
+spec fn may_be_whole(events: [Event], source: Int) -> Bool {
+  source_ending(events, source) == :complete and every event in events {
+    if event is :received(item) and item.source == source and are_items_known(events) {
+      is_delivered(events, item)
+    }
+  }
+}
+
+// One of the source's items is lost, and a later one is delivered.
+spec fn skips_an_item(events: [Event], source: Int) -> Bool {
+  any at, event in events {
+    event is :received(item)
+      and item.source == source
+      and is_delivered(events, item)
+      and any earlier in 0..at { is_lost(events, source, earlier) }
+  }
 }
 
 // The stage's last step is over, just before the event at `at`.

@@ -1,3 +1,7 @@
+const usual = Contract { buffer_size: none }
+const strict = Contract { ..usual, zero_request: :rejected }
+const zipping = Contract { ..usual, completes_after: :any }
+
 fn sent(count: Int) -> List<Event> {
   List.filled_by(count, at => Event.received(Origin(1, at + 1)))
 }
@@ -32,30 +36,28 @@ test "an item has to come from ones that the source has already sent" {
 }
 
 test "a lossless stream ends after its source, with every item delivered" {
-  expect no_loss(sent(2) + items([1, 2]) + completion, :ignored) == :kept
-  expect no_loss(sent(2) + items([1, 1]) + completion, :ignored) is :broken(5, _)
-  expect no_loss(sent(1) + completion + items([1]), :ignored) is :broken(2, _)
-  expect no_loss([:ended(each(:complete, :error))], :ignored) is :broken(0, _)
-  expect no_loss(completion, :ignored) == :unexercised
+  expect no_loss(sent(2) + items([1, 2]) + completion, usual) == :kept
+  expect no_loss(sent(2) + items([1, 1]) + completion, usual) is :broken(5, _)
+  expect no_loss(sent(1) + completion + items([1]), usual) is :broken(2, _)
+  expect no_loss([:ended(each(:complete, :error))], usual) is :broken(0, _)
+  expect no_loss(completion, usual) == :unexercised
 }
 
 test "a cancel, the source's error and a rejected zero each excuse a loss" {
-  expect no_loss(sent(1) + [:canceled] + completion, :ignored) == :unexercised
-  expect no_loss([:received(Origin(1, 1)), :source_ended(1, :error), :ended(:error)], :ignored)
+  expect no_loss(sent(1) + [:canceled] + completion, usual) == :unexercised
+  expect no_loss([:received(Origin(1, 1)), :source_ended(1, :error), :ended(:error)], usual)
     == :unexercised
-  expect no_loss([:received(Origin(1, 1)), :requested(0), :ended(:error)], :rejected)
-    == :unexercised
-  expect no_loss([:received(Origin(1, 1)), :requested(0), :ended(:error)], :ignored)
-    is :broken(2, _)
+  expect no_loss([:received(Origin(1, 1)), :requested(0), :ended(:error)], strict) == :unexercised
+  expect no_loss([:received(Origin(1, 1)), :requested(0), :ended(:error)], usual) is :broken(2, _)
 }
 
 test "nothing is concluded about which item it was that origins panicked on" {
   events = sent(2) + [:origins_panicked, :delivered([])]
   expect no_invention(events) == :unexercised
-  expect no_loss(events + completion, :ignored) == :unexercised
+  expect no_loss(events + completion, usual) == :unexercised
 
   // Whichever it was, this stream is cut short.
-  expect no_loss(events + [:ended(:complete)], :ignored) is :broken(4, _)
+  expect no_loss(events + [:ended(:complete)], usual) is :broken(4, _)
 }
 
 test "a buffer may be full, but no more" {
@@ -81,8 +83,7 @@ test "an item that's repeated is held until its last delivery" {
 
 type Action = arrive | deliver(u8) | tick
 
-test "the buffer rule agrees with a count made after each step" (actions: List<Action>) {
-  size = each(0..3)
+fn timeline_of(actions: [Action]) -> List<Event> {
   var events = List<Event>(), arrived = 0
   for action in actions {
     if action == :arrive { arrived += 1 }
@@ -93,6 +94,13 @@ test "the buffer rule agrees with a count made after each step" (actions: List<A
     })
   }
 
+  events
+}
+
+test "the buffer rule agrees with a count made after each step" (actions: List<Action>) {
+  size = each(0..3)
+  events = timeline_of(actions)
+  arrived = actions.count(action => action == :arrive)
   var most_held = 0
   for at, event in events {
     if event is :delivered(_) { continue }
@@ -134,4 +142,39 @@ test "the buffer holds all the sources' items together" {
   events = two_sent + [:requested(1), :delivered([Origin(1, 1), Origin(2, 1)])]
   expect within_buffer(events, 2) == :kept
   expect within_buffer(events, 1) is :broken(2, _)
+}
+
+test "a join of all its sources ends once each has completed, with every item delivered" {
+  both = two_sent + deliveries_of([Origin(1, 1), Origin(2, 1)])
+  expect no_loss(both + [:source_ended(2, :complete)] + completion, usual) == :kept
+  expect no_loss(both + completion, usual) == :broken(6, "ended before source 2 had")
+  expect no_loss(both + [:canceled_source(2)] + completion, usual) is :broken(7, _)
+  expect no_loss(both[..4] + [:source_ended(2, :complete)] + completion, usual)
+    == :broken(6, "ended without delivering item 1 of source 2")
+}
+
+test "a join of any source ends once one has completed with all its items delivered" {
+  first = two_sent + deliveries_of([Origin(1, 1)])
+  expect no_loss(first + completion, zipping) == :kept
+  expect no_loss(first + [:source_ended(2, :complete)] + completion, zipping) == :kept
+  expect no_loss(first + [:ended(:complete)], zipping) == :broken(4, "ended before any source had")
+  expect no_loss(first + [:source_ended(2, :complete), :ended(:complete)], zipping)
+    == :broken(5, "ended without delivering item 1 of source 2")
+}
+
+test "its other sources may only lose what comes after their last delivered item" {
+  begun = two_sent + [:received(Origin(2, 2))] + deliveries_of([Origin(1, 1)])
+  expect no_loss(begun + deliveries_of([Origin(2, 1)]) + completion, zipping) == :kept
+  expect no_loss(begun + deliveries_of([Origin(2, 2)]) + completion, zipping)
+    == :broken(7, "ended without delivering item 1 of source 2")
+}
+
+test "any source's error excuses a join's loss" {
+  events = two_sent + [:source_ended(each(1, 2), :error), :ended(:error)]
+  expect no_loss(events, each(usual, zipping)) == :unexercised
+}
+
+test "with one source, all and any are the same" (actions: List<Action>, is_complete: Bool) {
+  events = timeline_of(actions) + if is_complete { completion } else { completion[1..] }
+  expect no_loss(events, zipping) == no_loss(events, usual)
 }

@@ -1,8 +1,8 @@
 // What a stage has to get done. Nothing is overdue until a timeline reaches a deadline.
-import ../contract { ZeroRequest, is_stream_owed }
+import ../contract { CompletesAfter, ZeroRequest, is_stream_owed }
 import ../terms {
-  completes_stream, deliveries, is_any_awaited, is_any_running, is_open, is_owed, source_count,
-  source_ending, sums_up, unmet_demand,
+  completes_stream, deliveries, has_any_ended, is_any_awaited, is_any_running, is_open, is_owed,
+  source_count, source_ending, sums_up, unmet_demand,
 }
 import ../timeline { Ending, Event, SourceStanding, Standing }
 import ../wording { is_join, source_name }
@@ -100,16 +100,20 @@ pub fn releases_source(events: [Event]) -> Finding {
   kept_if(not standing.is_open() and standing.any_source(source => source.is_canceled))
 }
 
-// A request for zero ends an open stream with an error. If the source's ending or a cancel races
-// with it, either may win.
-pub fn rejects_zero(events: [Event]) -> Finding {
-  claim result.is_exact(events.size, at => overlooks_zero(events, at), answers_zero(events))
+// A request for zero ends an open stream with an error. If it races with a cancel, or with an
+// ending that the sources have brought about, either may win.
+pub fn rejects_zero(events: [Event], completes_after: CompletesAfter) -> Finding {
+  claim result.is_exact(
+    events.size,
+    at => overlooks_zero(events, completes_after, at),
+    answers_zero(events, completes_after),
+  )
 
   var standing = Standing {}
   for at, event in events {
     invariant sums_up(standing, events[..at])
 
-    if standing.has_zero_request and standing.is_open() and standing.source(1).ending is none {
+    if standing.has_zero_request and standing.is_open() and not may_end(standing, completes_after) {
       if event == :ended(:error) { return :kept }
       if event == :deadline {
         return :broken(at, "didn't answer a request for zero with an error")
@@ -120,6 +124,12 @@ pub fn rejects_zero(events: [Event]) -> Finding {
   }
 
   :unexercised
+}
+
+fn may_end(standing: Standing, completes_after: CompletesAfter) -> Bool {
+  standing.has_any_ended(:error)
+    or (standing.has_any_ended(:complete)
+      and (completes_after == :any or not standing.any_source(SourceStanding.is_running)))
 }
 
 // What breaks each rule.
@@ -148,8 +158,8 @@ pub spec fn abandons_source(events: [Event], at: Int) -> Bool {
   is_deadline(events, at) and not is_open(events[..at]) and is_any_running(events[..at])
 }
 
-pub spec fn overlooks_zero(events: [Event], at: Int) -> Bool {
-  is_deadline(events, at) and owes_rejection(events[..at])
+pub spec fn overlooks_zero(events: [Event], completes_after: CompletesAfter, at: Int) -> Bool {
+  is_deadline(events, at) and owes_rejection(events[..at], completes_after)
 }
 
 // What exercises each rule.
@@ -169,9 +179,9 @@ pub spec fn lets_a_source_go(events: [Event]) -> Bool {
     and any source in 1..=source_count(events) { events.has(:canceled_source(source)) }
 }
 
-pub spec fn answers_zero(events: [Event]) -> Bool {
+pub spec fn answers_zero(events: [Event], completes_after: CompletesAfter) -> Bool {
   any at in 0..events.size {
-    events[at] == :ended(:error) and owes_rejection(events[..at])
+    events[at] == :ended(:error) and owes_rejection(events[..at], completes_after)
   }
 }
 
@@ -181,8 +191,11 @@ spec fn is_deadline(events: [Event], at: Int) -> Bool {
   0 <= at < events.size and events[at] == :deadline
 }
 
-spec fn owes_rejection(events: [Event]) -> Bool {
-  events.has(:requested(0)) and is_open(events) and source_ending(events, 1) is none
+spec fn owes_rejection(events: [Event], completes_after: CompletesAfter) -> Bool {
+  events.has(:requested(0))
+    and is_open(events)
+    and not has_any_ended(events, :error)
+    and if has_any_ended(events, :complete) { completes_after == :all and is_any_running(events) }
 }
 
 spec fn owes_ending(events: [Event], ending: Ending, zero_request: ZeroRequest, at: Int) -> Bool {

@@ -73,10 +73,11 @@ test "a source isn't left running after a cancel or an early ending" {
 }
 
 test "a rejected zero is answered with an error" {
-  expect rejects_zero([:requested(0), :ticked(1), :ended(:error)]) == :kept
-  expect rejects_zero([:requested(0), :deadline]) is :broken(1, _)
-  expect rejects_zero([:canceled, :requested(0), :deadline]) == :unexercised
-  expect rejects_zero([:requested(0), :source_ended(1, :error), :ended(:error)]) == :unexercised
+  expect rejects_zero([:requested(0), :ticked(1), :ended(:error)], :all) == :kept
+  expect rejects_zero([:requested(0), :deadline], :all) is :broken(1, _)
+  expect rejects_zero([:canceled, :requested(0), :deadline], :all) == :unexercised
+  expect rejects_zero([:requested(0), :source_ended(1, :error), :ended(:error)], :all)
+    == :unexercised
 }
 
 // Source 2 has been asked for nothing.
@@ -100,4 +101,13 @@ test "a join releases each of its sources" {
   expect releases_source(events + [:deadline])
     == :broken(5, "left source {left} running with nobody to listen")
   expect releases_source(events + [:source_ended(left, :complete), :deadline]) == :kept
+}
+
+test "one source's completion only excuses a join from rejecting a zero if it may end the stream" {
+  events: List<Event> = [:started(2), :source_ended(1, :complete), :requested(0)]
+  expect rejects_zero(events + [:deadline], :all) is :broken(3, _)
+  expect rejects_zero(events + [:deadline], :any) == :unexercised
+
+  gone = each(Event.canceled_source(2), Event.source_ended(2, each(Ending.all)))
+  expect rejects_zero(events + [gone, :deadline], :all) == :unexercised
 }
