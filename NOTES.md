@@ -42,7 +42,8 @@ None.
 ## Other rules for a stage with several sources
 - A join with fewer than two sources is refused, like one with more than four.
 - What a join owes is worked out afresh at each deadline and at its ending. So under `:any`, a completion that was owed because no source was awaited stops being owed when the stage requests more.
-- The first error from a running source is the one that's owed, and the only one that exercises `forwards_errors`. Completion isn't owed after it.
+- Completion isn't owed after an error from a running source.
+- A run only exercises `forwards_errors` for a source if no other source fails in it.
 - Where either ending will do, neither exercises anything. The stage still has to end once no source is awaited, or it breaks `forwards_errors`.
 - Once `origins` has panicked under `:any`, either ending will do for an error that follows a completion, since all of that source's items may have been delivered.
 - An error from any source excuses a loss, even if the stage had canceled that source.

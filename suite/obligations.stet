@@ -1,5 +1,6 @@
 // What a stage is held to, and which rule judges each obligation.
 import ./contract { Contract }
+import ./rules/endings
 import ./rules/finding { Finding, kept_if }
 import ./rules/items
 import ./rules/liveness
@@ -68,8 +69,8 @@ internal fn Obligation.judge(self, contract: Contract, events: [Event]) -> Findi
     :no_duplicates => items.no_duplicates(events)
     :no_loss => items.no_loss(events, contract)
     :no_invention => items.no_invention(events)
-    :forwards_completion => liveness.forwards(events, :complete, contract.zero_request)
-    :forwards_errors => liveness.forwards(events, :error, contract.zero_request)
+    :forwards_completion => endings.forwards(events, :complete, contract)
+    :forwards_errors => endings.forwards(events, :error, contract)
     :releases_source => liveness.releases_source(events)
   }
 }
@@ -102,8 +103,8 @@ pub spec fn Obligation.is_broken_at(self, contract: Contract, events: [Event], a
     :no_duplicates => items.is_duplicate(events, at)
     :no_loss => items.ends_short(events, contract, at)
     :no_invention => items.is_invented(events, at)
-    :forwards_completion => liveness.withholds_ending(events, :complete, zero, at)
-    :forwards_errors => liveness.withholds_ending(events, :error, zero, at)
+    :forwards_completion => endings.withholds_ending(events, :complete, contract, at)
+    :forwards_errors => endings.withholds_ending(events, :error, contract, at)
     :releases_source => liveness.abandons_source(events, at)
   }
 }
@@ -129,8 +130,8 @@ pub spec fn Obligation.is_exercised_by(self, contract: Contract, events: [Event]
     :no_duplicates => items.delivers_an_origin(events)
     :no_loss => items.ends_after_items(events, zero)
     :no_invention => items.delivers_known_item(events)
-    :forwards_completion => liveness.passes_ending_on(events, :complete, zero)
-    :forwards_errors => liveness.passes_ending_on(events, :error, zero)
+    :forwards_completion => endings.passes_ending_on(events, :complete, contract)
+    :forwards_errors => endings.passes_ending_on(events, :error, contract)
     :releases_source => liveness.lets_a_source_go(events)
   }
 }

@@ -80,6 +80,17 @@ pub spec fn is_running(events: [Event], source: Int) -> Bool {
   source_ending(events, source) is none and not events.has(:canceled_source(source))
 }
 
+// How the source ended while it was still running.
+pub spec fn timely_ending(events: [Event], source: Int) -> Ending? {
+  last = events.last() else return none
+  before = events[..events.size - 1]
+  if last is :source_ended(named, ending) and named == source and is_running(before, source) {
+    return ending
+  }
+
+  timely_ending(before, source)
+}
+
 pub spec fn is_awaited(events: [Event], source: Int) -> Bool {
   is_running(events, source) and source_requests(events, source) > arrivals_from(events, source)
 }
@@ -115,4 +126,5 @@ pub spec fn sums_up_source(standing: SourceStanding, events: [Event], source: In
     and standing.items_sent == arrivals_from(events, source)
     and standing.is_canceled == events.has(:canceled_source(source))
     and standing.ending == source_ending(events, source)
+    and standing.timely_ending == timely_ending(events, source)
 }

@@ -56,6 +56,8 @@ pub data SourceStanding {
   items_sent: Int = 0,
   is_canceled: Bool = false,
   ending: Ending? = none,
+  // Its ending, if that came before the stage had canceled it.
+  timely_ending: Ending? = none,
 }
 
 pub fn Standing.after(events: [Event]) -> Standing {
@@ -106,7 +108,10 @@ fn SourceStanding.apply(edit self, event: Event) {
       @demand -= 1
       @items_sent += 1
     }
-    :source_ended(_, ending) => @ending = ending
+    :source_ended(_, ending) => {
+      if @is_running() { @timely_ending = ending }
+      @ending = ending
+    }
     :requested_source(_, amount) => @demand += amount
     :canceled_source(_) => @is_canceled = true
     else => {}

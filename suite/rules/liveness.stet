@@ -1,10 +1,10 @@
 // What a stage has to get done. Nothing is overdue until a timeline reaches a deadline.
-import ../contract { CompletesAfter, ZeroRequest, is_stream_owed }
+import ../contract { CompletesAfter }
 import ../terms {
-  completes_stream, deliveries, has_any_ended, is_any_awaited, is_any_running, is_open, is_owed,
-  source_count, source_ending, sums_up, unmet_demand,
+  deliveries, has_any_ended, is_any_awaited, is_any_running, is_open, source_count, sums_up,
+  unmet_demand,
 }
-import ../timeline { Ending, Event, SourceStanding, Standing }
+import ../timeline { Event, SourceStanding, Standing }
 import ../wording { is_join, source_name }
 import ./finding { Finding, kept_if }
 
@@ -27,58 +27,6 @@ pub fn no_stall(events: [Event]) -> Finding {
   }
 
   kept_if(is_exercised)
-}
-
-// If the source ends an open stream with `ending`, so does the stage. It may wait for demand first,
-// since it may have items to deliver.
-pub fn forwards(events: [Event], ending: Ending, zero_request: ZeroRequest) -> Finding {
-  claim result.is_exact(
-    events.size,
-    at => withholds_ending(events, ending, zero_request, at),
-    passes_ending_on(events, ending, zero_request),
-  )
-
-  // A stage gets neither blame nor credit for the ending of a source that it had let go.
-  claim if result is not :unexercised { ends_uncanceled(events, ending) }
-
-  // A stream whose source failed is never passed off as complete, whatever was requested.
-  claim every at in 0..events.size {
-    if ending == :error
-        and completes_stream(events, at)
-        and source_ending(events[..at], 1) == :error
-        and not events[..at].has(:canceled_source(1)) {
-      result is :broken(_, _)
-    }
-  }
-
-  var standing = Standing {}
-  for at, event in events {
-    invariant sums_up(standing, events[..at])
-    invariant every earlier in 0..at {
-      not is_late_ending(events, earlier)
-        and not withholds_ending(events, ending, zero_request, earlier)
-        and not (events[earlier] is :ended(_)
-          and owes_ending(events, ending, zero_request, earlier))
-    }
-
-    invariant if standing.source(1).ending == ending { ends_uncanceled(events, ending) }
-
-    if event is :source_ended(1, _) and standing.source(1).is_canceled { return :unexercised }
-    if standing.source(1).ending == ending and is_stream_owed(standing, event, zero_request) {
-      if event is :ended(actual) {
-        if actual == ending { return :kept }
-        return :broken(at, "turned the source's `{ending.name}` into `{actual.name}`")
-      }
-
-      if event == :deadline and standing.demand > 0 {
-        return :broken(at, "didn't pass on the source's `{ending.name}`")
-      }
-    }
-
-    standing.apply(event)
-  }
-
-  :unexercised
 }
 
 // A stage that's canceled, or that ends, cancels each source that's still running.
@@ -141,19 +89,6 @@ pub spec fn stalls(events: [Event], at: Int) -> Bool {
     and not is_any_awaited(events[..at])
 }
 
-pub spec fn withholds_ending(
-  events: [Event],
-  ending: Ending,
-  zero_request: ZeroRequest,
-  at: Int,
-) -> Bool {
-  owes_ending(events, ending, zero_request, at) and match events[at] {
-    :ended(actual) => actual != ending
-    :deadline => unmet_demand(events[..at]) > 0
-    else => false
-  }
-}
-
 pub spec fn abandons_source(events: [Event], at: Int) -> Bool {
   is_deadline(events, at) and not is_open(events[..at]) and is_any_running(events[..at])
 }
@@ -166,12 +101,6 @@ pub spec fn overlooks_zero(events: [Event], completes_after: CompletesAfter, at:
 
 pub spec fn waits_after_delivery(events: [Event]) -> Bool {
   any at in 0..events.size { is_deadline(events, at) and deliveries(events[..at]) > 0 }
-}
-
-pub spec fn passes_ending_on(events: [Event], ending: Ending, zero_request: ZeroRequest) -> Bool {
-  any at in 0..events.size {
-    owes_ending(events, ending, zero_request, at) and events[at] == :ended(ending)
-  }
 }
 
 pub spec fn lets_a_source_go(events: [Event]) -> Bool {
@@ -196,25 +125,4 @@ spec fn owes_rejection(events: [Event], completes_after: CompletesAfter) -> Bool
     and is_open(events)
     and not has_any_ended(events, :error)
     and if has_any_ended(events, :complete) { completes_after == :all and is_any_running(events) }
-}
-
-spec fn owes_ending(events: [Event], ending: Ending, zero_request: ZeroRequest, at: Int) -> Bool {
-  0 <= at < events.size
-    and source_ending(events[..at], 1) == ending
-    and is_owed(events, zero_request, at)
-    and every earlier in 0..at { not is_late_ending(events, earlier) }
-}
-
-// The source ends here, after the stage has canceled it.
-spec fn is_late_ending(events: [Event], at: Int) -> Bool {
-  0 <= at < events.size
-    and events[at] is :source_ended(1, _)
-    and events[..at].has(:canceled_source(1))
-}
-
-// The source ended this way before the stage had canceled it.
-spec fn ends_uncanceled(events: [Event], ending: Ending) -> Bool {
-  any at in 0..events.size {
-    events[at] == :source_ended(1, ending) and not events[..at].has(:canceled_source(1))
-  }
 }

@@ -1,4 +1,4 @@
-import ../timeline { Origin }
+import ../timeline { Ending, Origin }
 
 // One item has gone through, and the subscriber wants another.
 const wanting: List<Event> = [
@@ -19,50 +19,6 @@ test "a stage may wait for its source, but not for nothing" {
 test "nothing is owed before the deadline, or once the stream is over" {
   expect no_stall(wanting + [:ticked(99)]) == :unexercised
   expect no_stall(wanting + [each(Event.canceled, Event.ended(:error)), :deadline]) == :kept
-}
-
-test "the source's ending is passed on as it is" {
-  ending = each(Ending.all)
-  other: Ending = if ending == :error { :complete } else { :error }
-  events = wanting + [:source_ended(1, ending)]
-  expect forwards(events + [:ended(ending)], ending, :ignored) == :kept
-  expect forwards(events + [:ended(other)], ending, :ignored) is :broken(5, _)
-  expect forwards(events + [:deadline], ending, :ignored) is :broken(5, _)
-  expect forwards(events + [:canceled, :deadline], ending, :ignored) == :unexercised
-  expect forwards(events + [:ended(ending)], other, :ignored) == :unexercised
-}
-
-test "a request for zero excuses an error in place of the source's ending, and nothing else" {
-  failed: List<Event> = [:source_ended(1, :error), :requested(0)]
-  expect forwards(failed + [:ended(:complete)], :error, :rejected) is :broken(2, _)
-  expect forwards(failed + [:ended(:error)], :error, :rejected) == :unexercised
-
-  completed: List<Event> = [:source_ended(1, :complete), :requested(0)]
-  expect forwards(completed + [:ended(:error)], :complete, :rejected) == :unexercised
-  expect forwards(completed + [:ended(:complete)], :complete, :rejected) == :kept
-  expect forwards(completed + [:requested(1), :deadline], :complete, :rejected) is :broken(3, _)
-}
-
-test "an ending may wait for demand" {
-  events: List<Event> = [:source_ended(1, :error), :deadline, :requested(1), :ended(:error)]
-  expect forwards(events, :error, :ignored) == :kept
-}
-
-test "an ending is owed exactly if it arrived before the stage canceled its source" {
-  ending = each(Ending.all)
-  answer = each(Event.ended(:complete), Event.ended(:error), Event.deadline)
-  var events = wanting + [:source_ended(1, ending), :ticked(1), answer]
-  cancel = each(0..=events.size)
-  events.insert(cancel, :canceled_source(1))
-
-  finding = forwards(events, ending, :ignored)
-  if cancel <= wanting.size {
-    expect finding == :unexercised
-  } else if answer == :ended(ending) {
-    expect finding == :kept
-  } else {
-    expect finding is :broken(at, _) and events[at] == answer
-  }
 }
 
 test "a source isn't left running after a cancel or an early ending" {
