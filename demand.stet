@@ -9,6 +9,7 @@ import ./suite/contract as contracts
 import ./suite/drawing
 import ./suite/driver
 import ./suite/evidence { was_exercised, was_seen }
+import ./suite/join as joins
 import ./suite/lookout
 import ./suite/obligations
 import ./suite/races
@@ -26,6 +27,9 @@ pub type SourceCount = timelines.SourceCount
 pub type Stage<State: Owned + Copy, In: Owned, Out: Owned> = stages.Stage<State, In, Out>
 pub type Input<Item: Owned> = stages.Input<Item>
 pub type Output<Item: Owned> = stages.Output<Item>
+pub type Join<State: Owned + Copy, In: Owned, Out: Owned> = joins.Join<State, In, Out>
+pub type JoinInput<Item: Owned> = joins.JoinInput<Item>
+pub type JoinOutput<Item: Owned> = joins.JoinOutput<Item>
 pub type Amount = timelines.Amount
 pub type Contract = contracts.Contract
 pub type CompletesAfter = contracts.CompletesAfter
@@ -40,6 +44,7 @@ pub type Limits = driver.Limits
 pub type Scenario = reports.Scenario
 pub type Move = driver.Move
 pub type TooLarge = runner.TooLarge
+pub type BadSourceCount = joins.BadSourceCount
 pub type Interrupted = lookout.Interrupted
 
 // What comes back.
@@ -66,19 +71,30 @@ pub fn number_stage<State: Owned + Copy>(
   stages.of_numbers(contract, state, step)
 }
 
+// Describes a stage with several sources, whose items are each sent as an `Origin` and delivered
+// unchanged. For other items, such as pairs, build a `Join` with its `make_item` and `origins`.
+pub fn number_join<State: Owned + Copy>(
+  sources: Int,
+  contract: Contract,
+  take state: State,
+  take step: fn(edit State, JoinInput<Origin>) -> List<JoinOutput<Origin>>,
+) -> Join<State, Origin, Origin> {
+  joins.of_origins(sources, contract, state, step)
+}
+
 // Plays the whole suite against a stage. The same stage and options give the same report.
 pub fn check<State: Owned + Copy, In: Owned, Out: Owned>(
   stage: Stage<State, In, Out>,
   options: Options = Options {},
 ) -> Report fails TooLarge | Interrupted uses tasks {
   // Each timeline that the claims below speak of comes from this stage, under the caller's limits.
-  claim before driver.play<State, In, Out>(played, _, limits, _) {
-    identical(played, stage) and limits == options.limits
+  claim before driver.play<State, Input<In>, Out>(played, _, limits, _) {
+    identical(played, joins.of_stage(stage)) and limits == options.limits
   }
 
   // Each size that the suite builds moves for is refused if it's too large, before anything is
   // played.
-  claim before driver.play<State, In, Out>(_, _, _, _) {
+  claim before driver.play<State, Input<In>, Out>(_, _, _, _) {
     every size in [
       stage.contract.buffer_size else 0,
       stage.contract.cancel_allowance,
@@ -147,7 +163,7 @@ pub fn check<State: Owned + Copy, In: Owned, Out: Owned>(
     any driver.play returned events { deliveries(events) > 0 }
   }
 
-  runner.run(stage, options)
+  runner.run(joins.of_stage(stage), options)
 }
 
 // Plays one list of moves, such as a breach's, and returns its timeline.
@@ -156,8 +172,18 @@ pub fn play<State: Owned + Copy, In: Owned, Out: Owned>(
   moves: [Move],
   limits: Limits = Limits {},
 ) -> List<Event> fails Interrupted uses tasks {
-  driver.play(stage, moves, limits)
+  driver.play(joins.of_stage(stage), moves, limits)
 }
 
-// Draws a whole timeline, with the source on the left and the subscriber on the right.
+// The same for a stage with several sources.
+pub fn play_join<State: Owned + Copy, In: Owned, Out: Owned>(
+  join: Join<State, In, Out>,
+  moves: [Move],
+  limits: Limits = Limits {},
+) -> List<Event> fails BadSourceCount | Interrupted uses tasks {
+  join.check_source_count()
+  driver.play(join, moves, limits)
+}
+
+// Draws a whole timeline, with the sources on the left and the subscriber on the right.
 pub fn draw(timeline: [Event]) -> Text { drawing.draw(timeline) }

@@ -1,17 +1,19 @@
-// Plays the source and the subscriber against a stage, and records what happens.
+// Plays the sources and the subscriber against a stage, and records what happens.
 import tasks
+import ./join { Join, JoinInput, JoinOutput }
 import ./lookout { Interrupted, Lookout, with_lookout }
-import ./stage { Input, Output, Stage }
 import ./terms { arrivals_from, source_ending, source_requests, sums_up }
 import ./timeline { Amount, Crash, Ending, Event, Origin, Standing }
 
-// One thing that the suite does to a stage. The source never breaks the protocol, but it may not
-// have heard a cancel yet. The subscriber may not have heard an ending.
+// One thing that the suite does to a stage. A source never breaks the protocol, but it may not have
+// heard a cancel yet. The subscriber may not have heard an ending.
 pub type Move =
   | request(Amount)
   | cancel
-  | send(Size)   // The source sends this many items, or as many as the stage has requested.
-  | end(Ending)  // The source ends, unless it already has.
+  | send_from(Int, Size)  // This source sends this many items, or as many as were requested of it.
+  | end_source(Int, Ending)  // This source ends, unless it already has.
+  | send(Size)  // These two are the same for source 1, which is all that most stages have.
+  | end(Ending)
   | tick
   // Ticks pass until the stage's deadline. A stage that keeps delivering keeps putting that off, so
   // the wait is given up after this many ticks that delivered something.
@@ -26,6 +28,7 @@ pub data Limits {
 }
 
 data TooManyOutputs {}
+data NoSuchSource {}
 data Unmade { item: Origin }
 
 // The events are kept outside the stage's task, so that they outlive its crash.
@@ -64,7 +67,7 @@ fn Recorder.finish(edit self) -> List<Event> {
 // that's the last event, and so is a panic in `make_item`. If that's already known to panic on the
 // items in `unmade`, the timeline is the same without another panic.
 pub fn play<State: Owned + Copy, In: Owned, Out: Owned>(
-  stage: Stage<State, In, Out>,
+  stage: Join<State, In, Out>,
   moves: [Move],
   limits: Limits = Limits {},
   unmade: [Origin] = [],
@@ -78,20 +81,20 @@ pub fn play<State: Owned + Copy, In: Owned, Out: Owned>(
   events + [:delivered([])] + whole[min(events.size, whole.size)..]
 }
 
-// Every item is recorded with no numbers.
+// Every item is recorded with no origins.
 pub fn play_without_origins<State: Owned + Copy, In: Owned, Out: Owned>(
-  stage: Stage<State, In, Out>,
+  stage: Join<State, In, Out>,
   moves: [Move],
   limits: Limits,
   unmade: [Origin],
 ) -> List<Event> {
-  play_once(Stage { ..stage, origins: no_numbers }, moves, limits, unmade)
+  play_once(Join { ..stage, origins: no_origins }, moves, limits, unmade)
 }
 
-fn no_numbers<Out: Owned>(_item: Out) -> List<Int> { [] }
+fn no_origins<Out: Owned>(_item: Out) -> List<Origin> { [] }
 
 fn play_once<State: Owned + Copy, In: Owned, Out: Owned>(
-  stage: Stage<State, In, Out>,
+  stage: Join<State, In, Out>,
   moves: [Move],
   limits: Limits,
   unmade: [Origin],
@@ -101,7 +104,7 @@ fn play_once<State: Owned + Copy, In: Owned, Out: Owned>(
   with Recording = Recorder {} {
     tasks.isolated(limits: task_limits, () => with_lookout(lookout => {
       var session = Session { stage, unmade, lookout, outputs_left: limits.outputs }
-      _ = session.feed(:start, :started(1))
+      _ = session.feed(:start, :started(stage.sources))
       for move in moves { session.make(move) }
     })) catch stop {
       last: Event = match stop {
@@ -110,6 +113,7 @@ fn play_once<State: Owned + Copy, In: Owned, Out: Owned>(
           crash => :crashed(crash)
         }
         TooManyOutputs(_) => :crashed(:flooded)
+        NoSuchSource(_) => :crashed(:no_such_source)
         Unmade(unsent) => :make_item_panicked(unsent.item)
         Interrupted(_) => fail Interrupted {}
       }
@@ -131,7 +135,7 @@ fn crash_for(reason: tasks.StopReason) -> Crash {
 }
 
 type Session<State: Owned + Copy, In: Owned, Out: Owned> {
-  stage: Stage<State, In, Out>,
+  stage: Join<State, In, Out>,
   unmade: List<Origin>,
   lookout: Lookout,
   outputs_left: Size,
@@ -149,36 +153,48 @@ fn Session.make(edit self, move: Move) {
   match move {
     :request(amount) => _ = @feed(:request(amount), :requested(amount))
     :cancel => _ = @feed(:cancel, :canceled)
-    :send(count) => @send(count)
-    :end(ending) => if @standing.source(1).ending is none {
-      _ = @feed(if ending == :complete { :complete } else { :error }, :source_ended(1, ending))
-    }
+    :send_from(source, count) => @send(source, count)
+    :end_source(source, ending) => @end(source, ending)
+    :send(count) => @send(1, count)
+    :end(ending) => @end(1, ending)
     :tick => _ = @feed(:tick, :ticked(1))
     :wait(max_busy_ticks) => @wait(max_busy_ticks)
   }
 }
 
-fn Session.send(edit self, count: Size) {
+fn Session.send(edit self, source: Int, count: Size) {
   for _ in 0..count {
-    if @standing.source(1).demand == 0 or @standing.source(1).ending is not none { return }
-    origin = Origin(1, @standing.source(1).items_sent + 1)
-    _ = @feed(:item(@make_item(origin)), :received(origin))
+    if not @may_signal(source) or @standing.source(source).demand == 0 { return }
+    origin = Origin(source, @standing.source(source).items_sent + 1)
+    _ = @feed(:item(source, @make_item(origin)), :received(origin))
   }
 }
+
+fn Session.end(edit self, source: Int, ending: Ending) {
+  if not @may_signal(source) { return }
+  input: JoinInput<In> = if ending == :complete { :complete(source) } else { :error(source) }
+  _ = @feed(input, :source_ended(source, ending))
+}
+
+fn Session.may_signal(self, source: Int) -> Bool {
+  @has_source(source) and @standing.source(source).ending is none
+}
+
+fn Session.has_source(self, source: Int) -> Bool { 1 <= source <= @stage.sources }
 
 fn Session.make_item(self, origin: Origin) -> In {
   if @unmade.has(origin) { fail Unmade { item: origin } }
   call = HelperCall { event_for_panic: :make_item_panicked(origin) }
-  item = @stage.make_item(origin.number)
+  item = @stage.make_item(origin)
   call.cancel_cleanup()
   item
 }
 
 fn Session.origins(self, item: Out) -> List<Origin> {
   call = HelperCall { event_for_panic: :origins_panicked }
-  numbers = @stage.origins(item)
+  items = @stage.origins(item)
   call.cancel_cleanup()
-  numbers.map(number => Origin(1, number))
+  items
 }
 
 fn Session.wait(edit self, max_busy_ticks: Size) {
@@ -200,11 +216,11 @@ fn Session.wait(edit self, max_busy_ticks: Size) {
 }
 
 // Runs one step, and returns whether it delivered anything.
-fn Session.feed(edit self, input: Input<In>, take event: Event) -> Bool {
+fn Session.feed(edit self, input: JoinInput<In>, take event: Event) -> Bool {
   proved require is_record_of_input(event, input)
-    and is_fair(@recorded, event, @stage.contract.max_delay)
+    and is_fair(@recorded, event, @stage.sources, @stage.contract.max_delay)
 
-  claim @stage.contract == old @stage.contract
+  claim @stage.contract == old @stage.contract and @stage.sources == old @stage.sources
   claim (old @recorded + [event]).is_prefix_of(@recorded)
   claim if succeeds and not result and event == :ticked(1) {
     quiet_ticks(@recorded) == quiet_ticks(old @recorded) + 1
@@ -217,12 +233,15 @@ fn Session.feed(edit self, input: Input<In>, take event: Event) -> Bool {
   outputs.any(output => output is :item(_))
 }
 
-fn Session.record_outputs(edit self, outputs: [Output<Out>]) {
+fn Session.record_outputs(edit self, outputs: [JoinOutput<Out>]) {
   // Each output is recorded once, in order, as what it is.
   claim if succeeds { adds_outputs(old @recorded, @recorded, outputs) }
-  claim fails == (outputs.size > old @outputs_left)
+  claim fails
+    == (outputs.size > old @outputs_left or any output in outputs {
+      output is :request(source, _) | :cancel(source) and not 1 <= source <= @stage.sources
+    })
 
-  claim @stage.contract == old @stage.contract
+  claim @stage.contract == old @stage.contract and @stage.sources == old @stage.sources
   claim if not outputs.any(output => output is :item(_)) {
     quiet_ticks(@recorded) == quiet_ticks(old @recorded)
   }
@@ -231,17 +250,21 @@ fn Session.record_outputs(edit self, outputs: [Output<Out>]) {
     if @outputs_left == 0 { fail TooManyOutputs {} }
     @outputs_left -= 1
     @record(match output {
-      :request(amount) => :requested_source(1, amount)
-      :cancel => :canceled_source(1)
+      :request(source, amount) => :requested_source(source, amount)
+      :cancel(source) => :canceled_source(source)
       :item(item) => :delivered(@origins(item))
       :complete => :ended(:complete)
       :error => :ended(:error)
     })
+
+    if output is :request(source, _) | :cancel(source) and not @has_source(source) {
+      fail NoSuchSource {}
+    }
   }
 }
 
 fn Session.record(edit self, take event: Event) {
-  proved require is_fair(@recorded, event, @stage.contract.max_delay)
+  proved require is_fair(@recorded, event, @stage.sources, @stage.contract.max_delay)
 
   claim @recorded == old @recorded + [event]
 
@@ -275,12 +298,14 @@ fn Session.take_unsent_ticks(edit self) -> Size? {
 }
 
 // The suite keeps its own side of the protocol, so the stage is never blamed for the suite's fault.
-spec fn is_fair(before: [Event], event: Event, max_delay: Int) -> Bool {
+spec fn is_fair(before: [Event], event: Event, sources: Int, max_delay: Int) -> Bool {
   match event {
-    :received(item) => item.number == arrivals_from(before, item.source) + 1
+    :started(count) => count == sources
+    :received(item) => 1 <= item.source <= sources
+      and item.number == arrivals_from(before, item.source) + 1
       and item.number <= source_requests(before, item.source)
       and source_ending(before, item.source) is none
-    :source_ended(source, _) => source_ending(before, source) is none
+    :source_ended(source, _) => 1 <= source <= sources and source_ending(before, source) is none
     :deadline => quiet_ticks(before) >= max_delay
     else => true
   }
@@ -301,30 +326,30 @@ spec fn quiet_ticks(events: [Event]) -> Int {
   }
 }
 
-spec fn is_record_of_input<Item: Owned>(event: Event, input: Input<Item>) -> Bool {
+spec fn is_record_of_input<Item: Owned>(event: Event, input: JoinInput<Item>) -> Bool {
   match input {
-    :start => event == :started(1)
+    :start => event is :started(_)
     :tick => event == :ticked(1)
     :request(amount) => event == :requested(amount)
     :cancel => event == :canceled
-    :item(_) => event is :received(_)
-    :complete => event == :source_ended(1, :complete)
-    :error => event == :source_ended(1, :error)
+    :item(source, _) => event is :received(item) and item.source == source
+    :complete(source) => event == :source_ended(source, :complete)
+    :error(source) => event == :source_ended(source, :error)
   }
 }
 
 spec fn adds_outputs<Item: Owned>(
   before: [Event],
   after: [Event],
-  outputs: [Output<Item>],
+  outputs: [JoinOutput<Item>],
 ) -> Bool {
   after.size == before.size + outputs.size
     and before.is_prefix_of(after)
     and every at, output in outputs {
       event = after[before.size + at]
       match output {
-        :request(amount) => event == :requested_source(1, amount)
-        :cancel => event == :canceled_source(1)
+        :request(source, amount) => event == :requested_source(source, amount)
+        :cancel(source) => event == :canceled_source(source)
         :item(_) => event is :delivered(_)
         :complete => event == :ended(:complete)
         :error => event == :ended(:error)

@@ -1,6 +1,7 @@
 import sim
 import ./contract { Contract }
-import ./stage { Output, of_numbers }
+import ./join { of_origins, of_stage }
+import ./stage { Input, Output, Stage, of_numbers }
 import ./timeline { unbounded }
 
 const declared = Contract { buffer_size: 0, max_delay: 3 }
@@ -52,7 +53,7 @@ test "the source sends only what was requested, and nothing after its ending" {
     :end(:complete),
   ]
 
-  expect play(of_numbers(declared, 0, wire), moves) == [
+  expect play(of_stage(of_numbers(declared, 0, wire)), moves) == [
     :started(1),
     :requested(1),
     :requested_source(1, 1),
@@ -66,21 +67,22 @@ test "the source sends only what was requested, and nothing after its ending" {
 }
 
 test "the source's items race with a cancel" {
-  events = play(of_numbers(declared, 0, wire), [:request(1), :cancel, :send(2)])
+  events = play(of_stage(of_numbers(declared, 0, wire)), [:request(1), :cancel, :send(2)])
   expect events[3..]
     == [:canceled, :canceled_source(1), :received(Origin(1, 1)), :delivered([Origin(1, 1)])]
 }
 
 test "a wait lasts for the declared delay, which starts again at each delivery" {
-  expect play(of_numbers(declared, 0, metronome(_, _, 4)), [:wait(2)])
+  expect play(of_stage(of_numbers(declared, 0, metronome(_, _, 4))), [:wait(2)])
     == [:started(1), :ticked(3), :deadline]
-  expect play(of_numbers(declared, 0, metronome(_, _, 3)), [:wait(2)])
+  expect play(of_stage(of_numbers(declared, 0, metronome(_, _, 3))), [:wait(2)])
     == [:started(1), :ticked(3), :delivered([Origin(1, 3)]), :ticked(3), :delivered([Origin(1, 6)])]
 }
 
 test "a panic ends the timeline, after the input that caused it" {
   sim.allow_panics(1)
-  events = play(of_numbers(declared, 0, wire), [:request(unbounded), :request(1), :cancel])
+  events =
+    play(of_stage(of_numbers(declared, 0, wire)), [:request(unbounded), :request(1), :cancel])
   expect events[3..] == [:requested(1), :crashed(:panicked)]
 }
 
@@ -94,7 +96,7 @@ test "the ticks that lead up to a crash are in the timeline" {
   sim.allow_panics(1)
   spins = each(false, true)
   stage = of_numbers(declared, 0, third_tick(_, _, spins))
-  expect play(stage, [:wait(1)], Limits { cpu_time: 100ms })
+  expect play(of_stage(stage), [:wait(1)], Limits { cpu_time: 100ms })
     == [:started(1), :ticked(3), :crashed(if spins { :out_of_time } else { :panicked })]
 }
 
@@ -106,29 +108,33 @@ test "a panic in make_item ends the timeline too, and needn't be repeated once i
   sim.allow_panics(1)
   stage = Stage { ..of_numbers(declared, 0, wire), make_item: below_two }
   moves: List<Move> = [:request(3), :send(3), :cancel]
-  events = play(stage, moves)
+  events = play(of_stage(stage), moves)
   expect events[3..]
     == [:received(Origin(1, 1)), :delivered([Origin(1, 1)]), :make_item_panicked(Origin(1, 2))]
-  expect play(stage, moves, unmade: [Origin(1, 2)]) == events
+  expect play(of_stage(stage), moves, unmade: [Origin(1, 2)]) == events
 }
 
 test "a stage that fills its memory is stopped" {
   sim.allow_panics(1)
   limits = Limits { memory_bytes: 1 << 20 }
-  expect play(of_numbers(declared, 0, firehose), [:request(unbounded)], limits)
+  expect play(of_stage(of_numbers(declared, 0, firehose)), [:request(unbounded)], limits)
     == [:started(1), :requested(unbounded), :crashed(:out_of_memory)]
 }
 
 test "a stage that floods the timeline is stopped" {
   stage = of_numbers(declared, 0, firehose)
-  expect play(stage, [:request(2)], Limits { outputs: 2 }).last() == :delivered([Origin(1, 1)])
-  expect play(stage, [:request(3), :cancel], Limits { outputs: 2 }).last_items(2)
+  expect play(of_stage(stage), [:request(2)], Limits { outputs: 2 }).last()
+    == :delivered([Origin(1, 1)])
+  expect play(of_stage(stage), [:request(3), :cancel], Limits { outputs: 2 }).last_items(2)
     == [:delivered([Origin(1, 1)]), :crashed(:flooded)]
 }
 
 test "a stage that never returns is stopped" {
   sim.allow_panics(1)
-  events = play(of_numbers(declared, 0, spinner), [:request(unbounded)], Limits { cpu_time: 100ms })
+  events = play(of_stage(of_numbers(declared, 0, spinner)), [:request(unbounded)], Limits {
+    cpu_time: 100ms,
+  })
+
   expect events.last_items(2) == [:requested(unbounded), :crashed(:out_of_time)]
 }
 
@@ -136,7 +142,7 @@ test "a caller that's canceled doesn't blame the stage" {
   var was_interrupted = false
   _ = tasks.within(1s, () => {
     _ = tasks.sleep(2s)
-    _ = play(of_numbers(declared, 0, wire), []) catch _ { was_interrupted = true }
+    _ = play(of_stage(of_numbers(declared, 0, wire)), []) catch _ { was_interrupted = true }
   })
 
   expect was_interrupted
@@ -235,7 +241,7 @@ test "the timeline is the one that a plain driver records" (
   for move in moves { plain.make(move) }
 
   stage = of_numbers(Contract { buffer_size: 0, max_delay }, replies, parrot)
-  expect play(stage, moves.map(in_full)) == plain.events
+  expect play(of_stage(stage), moves.map(in_full)) == plain.events
 }
 
 fn origins_but(code: Int, unlucky: Int) -> List<Int> {
@@ -261,9 +267,98 @@ test "a panic in origins hides none of the stage's signals, and adds none" (
 ) {
   sim.allow_panics(1)
   sound = of_numbers(declared, replies, parrot)
-  events = play(sound, moves.map(in_full))
+  events = play(of_stage(sound), moves.map(in_full))
   codes = events.filter_map(event => if event is :delivered([item]) { item.number } else { none })
   if codes.is_empty() { return }
   stage = Stage { ..sound, origins: origins_but(_, codes[Int(pick) % codes.size]) }
-  expect signals(play(stage, moves.map(in_full))) == signals(events)
+  expect signals(play(of_stage(stage), moves.map(in_full))) == signals(events)
+}
+
+type Source = Int where 1 <= it <= 3
+type JoinReply = List<Ask> where it.size <= 2
+data Ask { source: Source, amount: Few }
+type JoinMove = send_from(Source, Few) | end_source(Source, Ending)
+
+// Makes the next of its requests at each input, and delivers what it's given. An ending is
+// delivered as the number 0 of its source, or -1 for an error.
+fn echo(edit replies: List<JoinReply>, input: JoinInput<Origin>) -> List<JoinOutput<Origin>> {
+  asks = replies.pop() else []
+  heard: List<JoinOutput<Origin>> = match input {
+    :item(source, item) => [:item(item), :item(Origin(source, item.number))]
+    :complete(source) => [:item(Origin(source, 0))]
+    :error(source) => [:item(Origin(source, -1))]
+    else => []
+  }
+
+  heard + asks.map(ask => JoinOutput<Origin>.request(ask.source, ask.amount))
+}
+
+fn asked_in(edit replies: List<JoinReply>) -> List<Event> {
+  (replies.pop() else []).map(ask => Event.requested_source(ask.source, ask.amount))
+}
+
+test "each source has its own demand, numbers and ending" (
+  replies: List<JoinReply>,
+  moves: List<JoinMove>,
+) {
+  var left = copy replies
+  var expected = [Event.started(3)] + asked_in(edit left), played = List<Move>()
+  for move in moves {
+    (:send_from(source, _) | :end_source(source, _)) = move
+    is_over = Ending.all.any(ending => expected.has(:source_ended(source, ending)))
+    match move {
+      :send_from(_, count) => {
+        played.push(:send_from(source, count))
+        for _ in 0..count {
+          sent = expected.count(event => event is :received(item) and item.source == source)
+          allowed = expected.sum(
+            event => if event is :requested_source(named, amount) and named == source {
+              amount
+            } else {
+              0
+            }
+          )
+          if is_over or sent == allowed { break }
+          item = Origin(source, sent + 1)
+          expected += [Event.received(item), :delivered([item]), :delivered([item])]
+            + asked_in(edit left)
+        }
+      }
+      :end_source(_, ending) => {
+        played.push(:end_source(source, ending))
+        if is_over { continue }
+        sign = Origin(source, if ending == :complete { 0 } else { -1 })
+        expected += [Event.source_ended(source, ending), :delivered([sign])] + asked_in(edit left)
+      }
+    }
+  }
+
+  expect play(of_origins(3, declared, replies, echo), played) == expected
+}
+
+test "a move for a source that the stage doesn't have does nothing" {
+  source = each(Int.min_value(), 0, 3, 5)
+  expect play(of_origins(2, declared, [], echo), [
+    :send_from(source, 1),
+    :end_source(source, :error),
+  ]) == [:started(2)]
+}
+
+fn says(
+  edit _state: Int,
+  _input: JoinInput<Origin>,
+  output: JoinOutput<Origin>,
+) -> List<JoinOutput<Origin>> {
+  [output]
+}
+
+test "a request or a cancel for such a source is a crash" {
+  source = each(Int.min_value(), 0, 3, 5)
+  (output, event) = each(
+    (JoinOutput<Origin>.request(source, 0), Event.requested_source(source, 0)),
+    (JoinOutput<Origin>.cancel(source), Event.canceled_source(source)),
+  )
+
+  expect play(of_origins(2, declared, 0, says(_, _, output)), [:tick])
+    == [:started(2), event, :crashed(:no_such_source)]
 }

@@ -82,6 +82,11 @@ internal fn no_crash(events: [Event]) -> Finding {
     :out_of_time => "ran for longer than `limits.cpu_time`"
     :out_of_memory => "used more than `limits.memory_bytes`"
     :flooded => "sent more than `limits.outputs`"
+    :no_such_source => match events.get(events.size - 2) {
+      some(:requested_source(source, _) | :canceled_source(source)) =>
+        "named source {source}, which it doesn't have"
+      else => "named a source that it doesn't have"
+    }
   })
 }
 

@@ -3,6 +3,7 @@ import ./comparisons { Comparison, LongDraw }
 import ./contract { Contract }
 import ./driver { Limits, Move }
 import ./evidence { follows_evidence, was_exercised, was_played, was_seen }
+import ./join { Join }
 import ./obligations { Obligation }
 import ./races { RaceDepth }
 import ./report { Report, Scenario }
@@ -10,7 +11,6 @@ import ./rules/finding { Finding }
 import ./rules/safety
 import ./scenarios
 import ./scorecard { Scorecard, always_counts }
-import ./stage { Stage }
 import ./terms { is_unfinished }
 import ./timeline { Event }
 
@@ -50,7 +50,7 @@ TooLarge is Shown {
 }
 
 pub fn run<State: Owned + Copy, In: Owned, Out: Owned>(
-  stage: Stage<State, In, Out>,
+  stage: Join<State, In, Out>,
   options: Options,
 ) -> Report {
   claim if succeeds {
@@ -159,7 +159,7 @@ fn stream_length(contract: Contract, options: Options) -> Size {
 }
 
 type Runner<State: Owned + Copy, In: Owned, Out: Owned> {
-  stage: Stage<State, In, Out>,
+  stage: Join<State, In, Out>,
   limits: Limits,
   card: Scorecard,
 }

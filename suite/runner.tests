@@ -1,6 +1,7 @@
 import ./driver { Move }
+import ./join { of_stage }
 import ./rules/safety
-import ./stage { Input, Output, of_numbers }
+import ./stage { Input, Output, Stage, of_numbers }
 
 type Few = Int where 0 <= it <= 2
 type Moves = List<Move> where it.size <= 4
@@ -24,7 +25,12 @@ fn Scripted.step(edit self, input: Input<Int>) -> List<Output<Int>> {
 }
 
 fn report_on(stage: Stage<Scripted, Int, Int>, moves: [Move]) -> Report {
-  var runner = Runner { stage, limits: Limits {}, card: Scorecard.new(stage.contract) }
+  var runner = Runner {
+    stage: of_stage(stage),
+    limits: Limits {},
+    card: Scorecard.new(stage.contract),
+  }
+
   _ = runner.play(Scenario { name: "a sample", moves })
   runner.card.report()
 }
@@ -40,7 +46,7 @@ test "obeying a cancel counts wherever ignoring it would fail" (
   deaf = of_numbers(contract, Scripted { replies, late_items: Int.max_value() }, Scripted.step)
   moves = before + [:request(each(0..4)), :cancel] + after
 
-  events = driver.play(obedient, moves)
+  events = driver.play(of_stage(obedient), moves)
   was_open = events.first_where(event => event is :canceled | :ended(_)) == :canceled
   is_tested = was_open and report_on(deaf, moves).verdict(:stops_on_cancel) is :failed(_)
   verdict = report_on(obedient, moves).verdict(:stops_on_cancel)
@@ -68,5 +74,5 @@ test "a breach in a cancel's control is reported with the control's moves" {
   expect report_on(late_starter(), [:cancel, :tick, :tick]).verdict(:within_demand)
       is :failed(breach)
     and breach.scenario.moves == [:tick, :tick]
-    and breach.timeline == driver.play(late_starter(), breach.scenario.moves)
+    and breach.timeline == driver.play(of_stage(late_starter()), breach.scenario.moves)
 }

@@ -75,7 +75,7 @@ pub fn Scorecard.judge(edit self, scenario: Scenario, events: [Event]) {
   @note_helper_panics(scenario, events)
 }
 
-// Notes only a timeline's breaches, and of the ways to crash, only a panic is one.
+// Notes only a timeline's breaches, and going over a limit isn't one.
 pub fn Scorecard.judge_breaches(edit self, scenario: Scenario, events: [Event]) {
   claim @contract == old @contract
   claim if (old self).is_cut_short() or is_unfinished(events) { @is_cut_short() }
@@ -92,7 +92,11 @@ pub fn Scorecard.judge_breaches(edit self, scenario: Scenario, events: [Event]) 
       }
     }
 
-    if obligation == :no_crash and events.last() != :crashed(:panicked) { continue }
+    if obligation == :no_crash
+        and events.last() is not some(:crashed(:panicked | :no_such_source)) {
+      continue
+    }
+
     finding = obligation.judge(@contract, events)
     if finding is :broken(_, _) { @note(obligation, finding, scenario, events) }
   }
@@ -229,7 +233,7 @@ pub spec fn new_breach(before: Scorecard, after: Scorecard, obligation: Obligati
 // The breach is one of the obligation, whatever the scenario was played for.
 pub spec fn always_counts(obligation: Obligation, contract: Contract, events: [Event]) -> Bool {
   obligation.is_broken_by(contract, events)
-    and (obligation != :no_crash or events.last() == :crashed(:panicked))
+    and (obligation != :no_crash or events.last() is some(:crashed(:panicked | :no_such_source)))
 }
 
 spec fn is_untouched(before: Scorecard, after: Scorecard, obligation: Obligation) -> Bool {

@@ -15,7 +15,13 @@ pub data Origin { source: Int, number: Int }
 pub fn Origin.new(source: Int, number: Int) -> Origin { Origin { source, number } }
 
 pub type Ending = complete | error
-pub type Crash = panicked | out_of_time | out_of_memory | flooded
+
+pub type Crash =
+  | panicked
+  | out_of_time
+  | out_of_memory
+  | flooded
+  | no_such_source  // The event before is a request or a cancel for a source that it doesn't have.
 
 pub type Event =
   // The stage's inputs. Here and below, an Int is a source's number.
