@@ -71,3 +71,30 @@ test "the last delivery before a breach is shown too, with three events on each 
 
   expect positions_in(draw_breach(events, breach)) == expected
 }
+
+test "a join's drawing says which source each signal belongs to" {
+  events: List<Event> = [
+    :started(2),
+    :requested_source(2, unbounded),
+    :requested(2),
+    :received(Origin(2, 1)),
+    :delivered([Origin(2, 1)]),
+    :delivered([Origin(1, 1), Origin(2, 2)]),
+    :source_ended(1, :complete),
+    :canceled_source(3),
+    :crashed(:no_such_source),
+  ]
+
+  expect draw(events) == """
+                                       SOURCE   STAGE   SUBSCRIBER                              DEMAND
+           1                                    start
+           2  source 2  <-- request unbounded     |
+           3                                      |     <-- request 2                           2
+           4  source 2             item 1 -->     |
+           5                                      |     item 1 of source 2 -->                  1
+           6                                      |     item [1 of source 1, 2 of source 2] --> 0
+           7  source 1           complete -->     |
+           8  source 3             <-- cancel     |
+           9                                  no such source
+    """
+}
