@@ -29,6 +29,8 @@ pub data Promises {
   forwards_completion: Bool = true,
   forwards_errors: Bool = true,
   releases_source: Bool = true,
+  // This one only applies to a stage with several sources.
+  no_starvation: Bool = true,
 }
 
 // The contract of a stage that makes its own items, numbered in rising order.

@@ -43,6 +43,7 @@ pub spec fn was_exercised(obligation: Obligation, contract: Contract) -> Bool {
 // evidence.
 pub spec fn follows_evidence(before: Scorecard, after: Scorecard) -> Bool {
   after.contract == before.contract
+    and after.sources == before.sources
     and (if before.is_cut_short() { after.is_cut_short() })
     and (every driver.play returned events {
       if is_unfinished(events) { after.is_cut_short() }

@@ -24,9 +24,10 @@ pub table Obligation  | description: Str {
   forwards_completion | "passes on the source's completion"
   forwards_errors     | "passes on the source's error"
   releases_source     | "cancels a source that it no longer needs"
+  no_starvation       | "asks every running source while demand is unmet"
 }
 
-pub fn Obligation.applies(self, contract: Contract) -> Bool {
+pub fn Obligation.applies(self, contract: Contract, sources: Int = 1) -> Bool {
   // No contract gets a stage out of these.
   claim if self is :within_demand | :no_overflow | :single_ending | :stops_on_cancel { result }
 
@@ -41,6 +42,7 @@ pub fn Obligation.applies(self, contract: Contract) -> Bool {
     :forwards_completion => contract.promises.forwards_completion
     :forwards_errors => contract.promises.forwards_errors
     :releases_source => contract.promises.releases_source
+    :no_starvation => contract.promises.no_starvation and sources > 1
   }
 }
 
@@ -72,6 +74,7 @@ internal fn Obligation.judge(self, contract: Contract, events: [Event]) -> Findi
     :forwards_completion => endings.forwards(events, :complete, contract)
     :forwards_errors => endings.forwards(events, :error, contract)
     :releases_source => liveness.releases_source(events)
+    :no_starvation => liveness.no_starvation(events)
   }
 }
 
@@ -111,6 +114,7 @@ pub spec fn Obligation.is_broken_at(self, contract: Contract, events: [Event], a
     :forwards_completion => endings.withholds_ending(events, :complete, contract, at)
     :forwards_errors => endings.withholds_ending(events, :error, contract, at)
     :releases_source => liveness.abandons_source(events, at)
+    :no_starvation => liveness.starves_source(events, at)
   }
 }
 
@@ -138,5 +142,6 @@ pub spec fn Obligation.is_exercised_by(self, contract: Contract, events: [Event]
     :forwards_completion => endings.passes_ending_on(events, :complete, contract)
     :forwards_errors => endings.passes_ending_on(events, :error, contract)
     :releases_source => liveness.lets_a_source_go(events)
+    :no_starvation => liveness.waits_on_two_sources(events)
   }
 }

@@ -7,10 +7,11 @@ test "an empty timeline exercises nothing" {
 
 test "an obligation applies unless the contract leaves it out" {
   obligation = each(Obligation.all)
-  expect obligation.applies(Contract { buffer_size: 0 })
+  expect obligation.applies(Contract { buffer_size: 0 }, sources: 2)
+  expect obligation.applies(Contract { buffer_size: 0 }) == (obligation != :no_starvation)
 
   lenient = Contract { buffer_size: none, promises: Promises { no_loss: false } }
-  expect obligation.applies(lenient) == (obligation is not :within_buffer | :no_loss)
+  expect obligation.applies(lenient, sources: 2) == (obligation is not :within_buffer | :no_loss)
 }
 
 table promises_without(obligation: Obligation) -> Promises? {
@@ -21,6 +22,7 @@ table promises_without(obligation: Obligation) -> Promises? {
   :forwards_completion => Promises { forwards_completion: false }
   :forwards_errors     => Promises { forwards_errors: false }
   :releases_source     => Promises { releases_source: false }
+  :no_starvation       => Promises { no_starvation: false }
   else                 => none
 }
 
@@ -28,7 +30,7 @@ test "a promise that's turned off only leaves out its own obligation" {
   for obligation in Obligation.all {
     promises = promises_without(obligation) else continue
     contract = Contract { buffer_size: 0, promises }
-    expect Obligation.all.filter(other => not other.applies(contract)) == [obligation]
+    expect Obligation.all.filter(other => not other.applies(contract, sources: 2)) == [obligation]
   }
 }
 

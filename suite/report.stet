@@ -2,7 +2,7 @@
 import ./drawing { draw_breach }
 import ./driver { Move }
 import ./obligations { Obligation }
-import ./timeline { Event }
+import ./timeline { Event, SourceCount }
 
 pub data Scenario { name: Text, moves: List<Move> }
 
@@ -20,11 +20,12 @@ pub type Verdict =
   | failed(Breach)
   | unexercised   // No scenario put it to the test.
   | unfinished    // A panic, or a lack of time or memory, cut the search short.
-  | not_promised  // The contract leaves it out.
+  | not_promised  // The contract leaves it out, or it takes several sources.
 
 pub type Outcome = passed | failed | inconclusive
 
 pub type Report {
+  internal sources: SourceCount,
   internal verdicts: List<Verdict>,  // In the order of `Obligation.all`.
   internal overrun: Breach?,
   internal make_item_panic: Breach?,
@@ -72,6 +73,7 @@ Report is Shown {
   fn text(self) -> Text {
     var summary = "Outcome: {@outcome().name}\n", breaches = ""
     for obligation in Obligation.all {
+      if obligation == :no_starvation and @sources == 1 { continue }
       verdict = @verdict(obligation)
       name = obligation.name.pad_end(20)
       summary.add("\n{label(verdict).pad_end(13)} {name} {obligation.description}")

@@ -58,7 +58,7 @@ pub fn run<State: Owned + Copy, In: Owned, Out: Owned>(
       match result.verdict(obligation) {
         :failed(breach) => was_seen(obligation, stage.contract, breach)
         :passed(_) => was_exercised(obligation, stage.contract)
-        :not_promised => not obligation.applies(stage.contract)
+        :not_promised => not obligation.applies(stage.contract, stage.sources)
         :unexercised | :unfinished => true
       }
     }
@@ -67,7 +67,7 @@ pub fn run<State: Owned + Copy, In: Owned, Out: Owned>(
   claim if succeeds {
     every driver.play returned events {
       every obligation: Obligation {
-        if obligation.applies(stage.contract)
+        if obligation.applies(stage.contract, stage.sources)
             and always_counts(obligation, stage.contract, events) {
           result.verdict(obligation) is :failed(_)
         }
@@ -88,7 +88,12 @@ pub fn run<State: Owned + Copy, In: Owned, Out: Owned>(
     fail TooLarge { steps: options.demand_reach, max_steps: options.max_steps }
   }
 
-  var runner = Runner { stage, limits: options.limits, card: Scorecard.new(stage.contract) }
+  var runner = Runner {
+    stage,
+    limits: options.limits,
+    card: Scorecard.new(stage.contract, stage.sources),
+  }
+
   spec blank = runner.card
   for scenario in options.scenarios + scenarios.subscribers(length) {
     invariant follows_evidence(blank, runner.card)
@@ -178,8 +183,7 @@ fn Runner.is_worth_playing(self, moves: [Move]) -> Bool {
     [Event.origins_panicked] + driver.play_without_origins(@stage, moves, @limits, @card.unmade)
   (trial.last() is some(:make_item_panicked(item)) and not @card.unmade.has(item))
     or Obligation.all.any(obligation => {
-      obligation.applies(@card.contract)
-        and obligation.judge(@card.contract, trial) is :broken(_, _)
+      @card.applies(obligation) and obligation.judge(@card.contract, trial) is :broken(_, _)
     })
 }
 

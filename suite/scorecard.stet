@@ -4,13 +4,14 @@ import ./obligations { Obligation }
 import ./report { Breach, Report, Scenario, Verdict }
 import ./rules/finding { Finding }
 import ./terms { is_unfinished }
-import ./timeline { Event, Origin }
+import ./timeline { Event, Origin, SourceCount }
 import ./wording { item_name }
 
 data Tally { times_kept: Size = 0, breach: Breach? = none }
 
 pub type Scorecard {
   pub readonly contract: Contract,
+  pub readonly sources: SourceCount,
   tallies: List<Tally>,  // In the order of `Obligation.all`.
   // A run that the limits weren't set for, in which the stage ran out of time or memory. It may
   // have run away or just be slow, so it's neither blamed nor passed.
@@ -23,13 +24,17 @@ pub type Scorecard {
   shortest_reach: Size? = none,
 } where tallies.size == Obligation.all.size
 
-pub fn Scorecard.new(contract: Contract) -> Scorecard {
-  claim result.contract == contract and not result.is_cut_short()
+pub fn Scorecard.new(contract: Contract, sources: SourceCount = 1) -> Scorecard {
+  claim result.contract == contract and result.sources == sources and not result.is_cut_short()
   claim every obligation: Obligation {
     not result.was_kept(obligation) and not result.was_broken(obligation)
   }
 
-  Scorecard { contract, tallies: List.filled(Obligation.all.size, Tally {}) }
+  Scorecard { contract, sources, tallies: List.filled(Obligation.all.size, Tally {}) }
+}
+
+pub fn Scorecard.applies(self, obligation: Obligation) -> Bool {
+  obligation.applies(@contract, @sources)
 }
 
 pub fn Scorecard.was_kept(self, obligation: Obligation) -> Bool {
@@ -41,7 +46,7 @@ pub fn Scorecard.was_broken(self, obligation: Obligation) -> Bool {
 }
 
 pub fn Scorecard.has_failed(self) -> Bool {
-  Obligation.all.any(obligation => obligation.applies(@contract) and @was_broken(obligation))
+  Obligation.all.any(obligation => @applies(obligation) and @was_broken(obligation))
 }
 
 pub fn Scorecard.has_crash_or_overrun(self) -> Bool {
@@ -56,7 +61,7 @@ pub fn Scorecard.has_origins_panic(self) -> Bool { @origins_panic is not none }
 
 // Judges a timeline against every obligation.
 pub fn Scorecard.judge(edit self, scenario: Scenario, events: [Event]) {
-  claim @contract == old @contract
+  claim @contract == old @contract and @sources == old @sources
   claim if (old self).is_cut_short() or is_unfinished(events) { @is_cut_short() }
   claim every obligation: Obligation { has_judged(old self, self, obligation, scenario, events) }
 
@@ -77,7 +82,7 @@ pub fn Scorecard.judge(edit self, scenario: Scenario, events: [Event]) {
 
 // Notes only a timeline's breaches, and going over a limit isn't one.
 pub fn Scorecard.judge_breaches(edit self, scenario: Scenario, events: [Event]) {
-  claim @contract == old @contract
+  claim @contract == old @contract and @sources == old @sources
   claim if (old self).is_cut_short() or is_unfinished(events) { @is_cut_short() }
   claim every obligation: Obligation {
     has_judged_breaches(old self, self, obligation, scenario, events)
@@ -142,7 +147,7 @@ pub fn Scorecard.note(
   scenario: Scenario,
   events: [Event],
 ) {
-  claim @contract == old @contract
+  claim @contract == old @contract and @sources == old @sources
   claim @overrun == old @overrun and @make_item_panic == old @make_item_panic
   claim @origins_panic == old @origins_panic
   claim every other: Obligation { other == obligation or is_untouched(old self, self, other) }
@@ -177,8 +182,7 @@ pub fn Scorecard.breach_lengths(self) -> List<(Size, Size)> {
 
 pub fn Scorecard.report(self) -> Report {
   claim every obligation: Obligation {
-    (result.verdict(obligation) is :failed(_))
-      == (obligation.applies(@contract) and @was_broken(obligation))
+    (result.verdict(obligation) is :failed(_)) == (@applies(obligation) and @was_broken(obligation))
   }
 
   claim every obligation: Obligation {
@@ -192,15 +196,16 @@ pub fn Scorecard.report(self) -> Report {
   }
 
   claim every obligation: Obligation {
-    (result.verdict(obligation) is :not_promised) == not obligation.applies(@contract)
+    (result.verdict(obligation) is :not_promised) == not @applies(obligation)
   }
 
   claim (result.outcome() == :passed)
     == (not @is_cut_short() and every obligation: Obligation {
-      if obligation.applies(@contract) { @was_kept(obligation) and not @was_broken(obligation) }
+      if @applies(obligation) { @was_kept(obligation) and not @was_broken(obligation) }
     })
 
   Report {
+    sources: @sources,
     verdicts: Obligation.all.map(obligation => @verdict(obligation)),
     overrun: @overrun,
     make_item_panic: @make_item_panic,
@@ -211,7 +216,7 @@ pub fn Scorecard.report(self) -> Report {
 
 pub fn Scorecard.verdict(self, obligation: Obligation) -> Verdict {
   tally = @tallies[Int(obligation)]
-  if not obligation.applies(@contract) { return :not_promised }
+  if not @applies(obligation) { return :not_promised }
   if tally.breach is some(breach) { return :failed(breach) }
   if @is_cut_short() { return :unfinished }
   if tally.times_kept == 0 { :unexercised } else { :passed(tally.times_kept) }

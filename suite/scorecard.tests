@@ -9,7 +9,7 @@ fn report_on(timelines: [List<Event>]) -> Report {
 }
 
 test "one unexercised obligation is enough to keep a stage from passing" {
-  missing = each(Obligation.all)
+  missing = each(Obligation.all.filter(obligation => obligation != :no_starvation))
   var card = Scorecard.new(Contract { buffer_size: 1 })
   for obligation in Obligation.all {
     card.note(obligation, if obligation == missing { :unexercised } else { :kept }, sample, [])
@@ -50,4 +50,11 @@ test "the text has a line for each verdict, and a timeline for each breach" {
            1                          start
         >> 2                            |     item 1 -->             -1
     """)
+}
+
+test "only a stage with several sources has a line for no_starvation" {
+  sources = each(1..=4)
+  report = Scorecard.new(Contract { buffer_size: 0 }, sources).report()
+  expect "{report}".contains("no_starvation") == (sources > 1)
+  expect report.verdict(:no_starvation) == if sources > 1 { :unexercised } else { :not_promised }
 }

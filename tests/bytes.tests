@@ -43,7 +43,8 @@ test "a panic in make_item isn't the stage's, and the report says what to change
   sim.allow_panics(1)
   report = demand.check(Relay {}.stage())
   expect report.outcome() == :inconclusive
-  expect Obligation.all.all(obligation => report.verdict(obligation) == :unfinished)
+  expect Obligation.all.filter(obligation => report.verdict(obligation) != :unfinished)
+    == [:no_starvation]
 
   text = "{report}"
   expect text.contains("`make_item` panicked on the number 256\nScenario: a long draw")
@@ -78,7 +79,8 @@ test "a panic in origins isn't the stage's either" {
   stage = Stage { ..Relay {}.stage(), origins: value_but(_, 7) }
   report = demand.check(stage, Options { demand_reach: 200 })
   expect report.outcome() == :inconclusive
-  expect Obligation.all.all(obligation => report.verdict(obligation) == :unfinished)
+  expect Obligation.all.filter(obligation => report.verdict(obligation) != :unfinished)
+    == [:no_starvation]
 
   text = "{report}"
   expect text.contains("`origins` panicked") and text.contains("item 7 -->")

@@ -1,8 +1,8 @@
 // What a stage has to get done. Nothing is overdue until a timeline reaches a deadline.
 import ../contract { CompletesAfter }
 import ../terms {
-  deliveries, has_any_ended, is_any_awaited, is_any_running, is_open, source_count, sums_up,
-  unmet_demand,
+  deliveries, has_any_ended, is_any_awaited, is_any_running, is_awaited, is_open, is_running,
+  source_count, sums_up, unmet_demand,
 }
 import ../timeline { Event, SourceStanding, Standing }
 import ../wording { is_join, source_name }
@@ -27,6 +27,32 @@ pub fn no_stall(events: [Event]) -> Finding {
   }
 
   kept_if(is_exercised)
+}
+
+// A subscriber with demand isn't kept waiting for some sources while another hasn't been asked.
+pub fn no_starvation(events: [Event]) -> Finding {
+  claim result.is_exact(events.size, at => starves_source(events, at), waits_on_two_sources(events))
+
+  var standing = Standing {}, is_exercised = false
+  for at, event in events {
+    invariant sums_up(standing, events[..at])
+
+    standing.apply(event)
+    if event != :deadline or not standing.is_open() or standing.demand <= 0 { continue }
+    if standing.find_source(source => source.is_running() and not source.is_awaited())
+        is some(source) {
+      return :broken(at, "left demand unmet, without asking {source_name(events, source)} for more")
+    }
+
+    if standing.has_delivered and has_two_running(standing) { is_exercised = true }
+  }
+
+  kept_if(is_exercised)
+}
+
+fn has_two_running(standing: Standing) -> Bool {
+  first = standing.find_source(SourceStanding.is_running) else return false
+  standing.sources[first..standing.source_count].any(SourceStanding.is_running)
 }
 
 // A stage that's canceled, or that ends, cancels each source that's still running.
@@ -83,10 +109,13 @@ fn may_end(standing: Standing, completes_after: CompletesAfter) -> Bool {
 // What breaks each rule.
 
 pub spec fn stalls(events: [Event], at: Int) -> Bool {
-  is_deadline(events, at)
-    and is_open(events[..at])
-    and unmet_demand(events[..at]) > 0
-    and not is_any_awaited(events[..at])
+  keeps_waiting(events, at) and not is_any_awaited(events[..at])
+}
+
+pub spec fn starves_source(events: [Event], at: Int) -> Bool {
+  keeps_waiting(events, at) and any source in 1..=source_count(events[..at]) {
+    is_running(events[..at], source) and not is_awaited(events[..at], source)
+  }
 }
 
 pub spec fn abandons_source(events: [Event], at: Int) -> Bool {
@@ -101,6 +130,12 @@ pub spec fn overlooks_zero(events: [Event], completes_after: CompletesAfter, at:
 
 pub spec fn waits_after_delivery(events: [Event]) -> Bool {
   any at in 0..events.size { is_deadline(events, at) and deliveries(events[..at]) > 0 }
+}
+
+pub spec fn waits_on_two_sources(events: [Event]) -> Bool {
+  any at in 0..events.size {
+    keeps_waiting(events, at) and deliveries(events[..at]) > 0 and are_two_running(events[..at])
+  }
 }
 
 pub spec fn lets_a_source_go(events: [Event]) -> Bool {
@@ -118,6 +153,16 @@ pub spec fn answers_zero(events: [Event], completes_after: CompletesAfter) -> Bo
 
 spec fn is_deadline(events: [Event], at: Int) -> Bool {
   0 <= at < events.size and events[at] == :deadline
+}
+
+spec fn keeps_waiting(events: [Event], at: Int) -> Bool {
+  is_deadline(events, at) and is_open(events[..at]) and unmet_demand(events[..at]) > 0
+}
+
+spec fn are_two_running(events: [Event]) -> Bool {
+  any source in 1..=source_count(events) {
+    is_running(events, source) and any other in 1..source { is_running(events, other) }
+  }
 }
 
 spec fn owes_rejection(events: [Event], completes_after: CompletesAfter) -> Bool {

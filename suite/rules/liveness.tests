@@ -47,6 +47,29 @@ test "a join may wait for any one of its sources" {
     == :broken(7, "left demand unmet, with nothing more to come from any source")
 }
 
+test "while demand is unmet, every running source is awaited" {
+  first = joined + [:requested_source(1, 1)]
+  expect no_starvation(first + [:requested_source(2, 1), :deadline]) == :kept
+  expect no_starvation(first + [:deadline])
+    == :broken(6, "left demand unmet, without asking source 2 for more")
+}
+
+test "starvation takes unmet demand on an open stream, and two sources and a delivery to exercise" {
+  first = joined + [:requested_source(1, 1)]
+  excuse = each(
+    Event.canceled,
+    Event.ended(:error),
+    Event.delivered([]),
+    Event.canceled_source(2),
+    Event.source_ended(2, :complete),
+  )
+
+  expect no_starvation(first + [excuse, :deadline]) == :unexercised
+
+  asked: List<Event> = [:requested_source(1, 1), :requested_source(2, 1)]
+  expect no_starvation([Event.started(2), :requested(1)] + asked + [:deadline]) == :unexercised
+}
+
 test "a join releases each of its sources" {
   left = each(1..=4)
   var events: List<Event> = [:started(4), each(Event.canceled, Event.ended(:error))]
