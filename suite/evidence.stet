@@ -8,7 +8,7 @@ import ./report { Breach }
 import ./rules/safety { keeps_back_late_item }
 import ./scorecard { Scorecard, always_counts, new_breach }
 import ./terms { is_unfinished }
-import ./timeline { Event }
+import ./timeline { Event, max_sources }
 
 pub spec fn was_played(moves: [Move], timeline: [Event]) -> Bool {
   any driver.play(moves: played) returned events { played == moves and events == timeline }
@@ -39,6 +39,10 @@ pub spec fn was_exercised(obligation: Obligation, contract: Contract) -> Bool {
   }
 }
 
+pub spec fn was_exercised_for(obligation: Obligation, contract: Contract, source: Int) -> Bool {
+  any driver.play returned events { obligation.is_exercised_for(source, contract, events) }
+}
+
 // No breach or unfinished run was forgotten or overlooked, and no blame or credit was given without
 // evidence.
 pub spec fn follows_evidence(before: Scorecard, after: Scorecard) -> Bool {
@@ -55,6 +59,12 @@ pub spec fn follows_evidence(before: Scorecard, after: Scorecard) -> Bool {
         })
         and (if new_breach(before, after, obligation) is some(breach) {
           was_seen(obligation, before.contract, breach)
+        })
+        and (every source in 1..=max_sources {
+          if after.was_kept_for(obligation, source) {
+            before.was_kept_for(obligation, source)
+              or was_exercised_for(obligation, before.contract, source)
+          }
         })
         and if after.was_kept(obligation) {
           before.was_kept(obligation) or was_exercised(obligation, before.contract)

@@ -46,6 +46,15 @@ pub fn Obligation.applies(self, contract: Contract, sources: Int = 1) -> Bool {
   }
 }
 
+// A stage with several sources only passes these if they were exercised for each.
+pub fn Obligation.is_for_each_source(self) -> Bool { self is :forwards_errors | :releases_source }
+
+// Whether a timeline that exercises such an obligation does so for this source.
+internal fn Obligation.concerns(self, source: Int, events: [Event]) -> Bool {
+  if self == :releases_source { return events.has(:canceled_source(source)) }
+  not events.any(event => event is :source_ended(other, :error) and other != source)
+}
+
 // Says what one timeline shows. Overflow and an ignored zero only show when two are compared.
 internal fn Obligation.judge(self, contract: Contract, events: [Event]) -> Finding {
   claim result.is_exact(
@@ -143,5 +152,21 @@ pub spec fn Obligation.is_exercised_by(self, contract: Contract, events: [Event]
     :forwards_errors => endings.passes_ending_on(events, :error, contract)
     :releases_source => liveness.lets_a_source_go(events)
     :no_starvation => liveness.waits_on_two_sources(events)
+  }
+}
+
+// The stage lets this source go, or passes on an error that can only be this source's.
+pub spec fn Obligation.is_exercised_for(
+  self,
+  source: Int,
+  contract: Contract,
+  events: [Event],
+) -> Bool {
+  @is_exercised_by(contract, events) and match self {
+    :releases_source => events.has(:canceled_source(source))
+    :forwards_errors => every event in events {
+      if event is :source_ended(failed, :error) { failed == source }
+    }
+    else => false
   }
 }

@@ -26,7 +26,8 @@ pub type Outcome = passed | failed | inconclusive
 
 pub type Report {
   internal sources: SourceCount,
-  internal verdicts: List<Verdict>,  // In the order of `Obligation.all`.
+  internal verdicts: List<Verdict>,           // In the order of `Obligation.all`.
+  internal untried_sources: List<List<Int>>,  // So are these.
   internal overrun: Breach?,
   internal make_item_panic: Breach?,
   internal origins_panic: Breach?,
@@ -78,6 +79,9 @@ Report is Shown {
       name = obligation.name.pad_end(20)
       summary.add("\n{label(verdict).pad_end(13)} {name} {obligation.description}")
       if verdict is :failed(breach) { breaches.add("\n\n{obligation.name}: {breach}") }
+      if verdict is :unexercised and @untried_sources[Int(obligation)].first() is some(source) {
+        breaches.add("\n\n{obligation.name} wasn't exercised for source {source}.")
+      }
     }
 
     if @overrun is some(overrun) {

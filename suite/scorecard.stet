@@ -4,7 +4,7 @@ import ./obligations { Obligation }
 import ./report { Breach, Report, Scenario, Verdict }
 import ./rules/finding { Finding }
 import ./terms { is_unfinished }
-import ./timeline { Event, Origin, SourceCount }
+import ./timeline { Event, Origin, SourceCount, max_sources }
 import ./wording { item_name }
 
 data Tally { times_kept: Size = 0, breach: Breach? = none }
@@ -13,6 +13,8 @@ pub type Scorecard {
   pub readonly contract: Contract,
   pub readonly sources: SourceCount,
   tallies: List<Tally>,  // In the order of `Obligation.all`.
+  // The sources that each obligation has been exercised for, where that matters.
+  source_credits: List<(Obligation, Int)> = [],
   // A run that the limits weren't set for, in which the stage ran out of time or memory. It may
   // have run away or just be slow, so it's neither blamed nor passed.
   overrun: Breach? = none,
@@ -27,7 +29,9 @@ pub type Scorecard {
 pub fn Scorecard.new(contract: Contract, sources: SourceCount = 1) -> Scorecard {
   claim result.contract == contract and result.sources == sources and not result.is_cut_short()
   claim every obligation: Obligation {
-    not result.was_kept(obligation) and not result.was_broken(obligation)
+    not result.was_kept(obligation)
+      and not result.was_broken(obligation)
+      and every source in 1..=max_sources { not result.was_kept_for(obligation, source) }
   }
 
   Scorecard { contract, sources, tallies: List.filled(Obligation.all.size, Tally {}) }
@@ -39,6 +43,23 @@ pub fn Scorecard.applies(self, obligation: Obligation) -> Bool {
 
 pub fn Scorecard.was_kept(self, obligation: Obligation) -> Bool {
   @tallies[Int(obligation)].times_kept > 0
+}
+
+pub fn Scorecard.was_kept_for(self, obligation: Obligation, source: Int) -> Bool {
+  @source_credits.has((obligation, source))
+}
+
+// The sources that the obligation still has to be exercised for, before it can pass.
+fn Scorecard.untried_sources(self, obligation: Obligation) -> List<Int> {
+  claim result.is_empty() == @covers_sources(obligation)
+
+  if @sources == 1 or not obligation.is_for_each_source() { return [] }
+  var untried = List<Int>()
+  for source in 1..@sources + 1 {
+    if not @was_kept_for(obligation, source) { untried.push(source) }
+  }
+
+  untried
 }
 
 pub fn Scorecard.was_broken(self, obligation: Obligation) -> Bool {
@@ -64,6 +85,7 @@ pub fn Scorecard.judge(edit self, scenario: Scenario, events: [Event]) {
   claim @contract == old @contract and @sources == old @sources
   claim if (old self).is_cut_short() or is_unfinished(events) { @is_cut_short() }
   claim every obligation: Obligation { has_judged(old self, self, obligation, scenario, events) }
+  claim credits_only(old self, self, events)
 
   for at, obligation in Obligation.all {
     invariant every other: Obligation {
@@ -77,7 +99,22 @@ pub fn Scorecard.judge(edit self, scenario: Scenario, events: [Event]) {
     @note(obligation, obligation.judge(@contract, events), scenario, events)
   }
 
+  if @sources > 1 { @credit_sources(events) }
   @note_helper_panics(scenario, events)
+}
+
+fn Scorecard.credit_sources(edit self, events: [Event]) {
+  claim identical(self, Scorecard { ..old self, source_credits: @source_credits })
+  claim credits_only(old self, self, events)
+
+  for obligation in Obligation.all {
+    if not obligation.is_for_each_source() { continue }
+    for source in @untried_sources(obligation) {
+      if obligation.concerns(source, events) and obligation.judge(@contract, events) is :kept {
+        @source_credits.push((obligation, source))
+      }
+    }
+  }
 }
 
 // Notes only a timeline's breaches, and going over a limit isn't one.
@@ -187,7 +224,10 @@ pub fn Scorecard.report(self) -> Report {
 
   claim every obligation: Obligation {
     if result.verdict(obligation) is :passed(_) {
-      @was_kept(obligation) and not @was_broken(obligation) and not @is_cut_short()
+      @was_kept(obligation)
+        and @covers_sources(obligation)
+        and not @was_broken(obligation)
+        and not @is_cut_short()
     }
   }
 
@@ -201,12 +241,15 @@ pub fn Scorecard.report(self) -> Report {
 
   claim (result.outcome() == :passed)
     == (not @is_cut_short() and every obligation: Obligation {
-      if @applies(obligation) { @was_kept(obligation) and not @was_broken(obligation) }
+      if @applies(obligation) {
+        @was_kept(obligation) and @covers_sources(obligation) and not @was_broken(obligation)
+      }
     })
 
   Report {
     sources: @sources,
     verdicts: Obligation.all.map(obligation => @verdict(obligation)),
+    untried_sources: Obligation.all.map(obligation => @untried_sources(obligation)),
     overrun: @overrun,
     make_item_panic: @make_item_panic,
     origins_panic: @origins_panic,
@@ -219,11 +262,30 @@ pub fn Scorecard.verdict(self, obligation: Obligation) -> Verdict {
   if not @applies(obligation) { return :not_promised }
   if tally.breach is some(breach) { return :failed(breach) }
   if @is_cut_short() { return :unfinished }
-  if tally.times_kept == 0 { :unexercised } else { :passed(tally.times_kept) }
+  if tally.times_kept == 0 or not @untried_sources(obligation).is_empty() { return :unexercised }
+  :passed(tally.times_kept)
 }
 
 pub spec fn Scorecard.breach(self, obligation: Obligation) -> Breach? {
   @tallies[Int(obligation)].breach
+}
+
+pub spec fn Scorecard.covers_sources(self, obligation: Obligation) -> Bool {
+  if @sources > 1 and obligation is :forwards_errors | :releases_source {
+    every source in 1..=@sources { @was_kept_for(obligation, source) }
+  }
+}
+
+// Any new credit for a source is due to this timeline.
+spec fn credits_only(before: Scorecard, after: Scorecard, events: [Event]) -> Bool {
+  every obligation: Obligation {
+    every source in 1..=max_sources {
+      if after.was_kept_for(obligation, source) {
+        before.was_kept_for(obligation, source)
+          or obligation.is_exercised_for(source, before.contract, events)
+      }
+    }
+  }
 }
 
 // The obligation's breach, unless it was already there.

@@ -58,3 +58,40 @@ test "only a stage with several sources has a line for no_starvation" {
   expect "{report}".contains("no_starvation") == (sources > 1)
   expect report.verdict(:no_starvation) == if sources > 1 { :unexercised } else { :not_promised }
 }
+
+fn failure_of(source: Int) -> List<Event> {
+  [:started(3), :source_ended(source, :error), :ended(:error)]
+}
+
+fn release_of(source: Int) -> List<Event> { [:started(3), :canceled, :canceled_source(source)] }
+
+test "errors and releases only pass once they've been exercised for each source" {
+  obligation = each(Obligation.forwards_errors, Obligation.releases_source)
+  last = each(1..=3)
+  var card = Scorecard.new(Contract { buffer_size: 0 }, 3)
+  for source in [1, 2, 3].filter(source => source != last) + [last] {
+    expect card.verdict(obligation) == :unexercised
+    if source == last {
+      expect "{card.report()}".contains("\n{obligation.name} wasn't exercised for source {last}.")
+    }
+
+    card.judge(
+      sample,
+      if obligation == :forwards_errors { failure_of(source) } else { release_of(source) },
+    )
+  }
+
+  expect card.verdict(obligation) == :passed(3)
+}
+
+test "an error that could be either source's counts for neither" {
+  var card = Scorecard.new(Contract { buffer_size: 0 }, 2)
+  card.judge(sample, [:started(2), :source_ended(1, :error), :ended(:error)])
+  card.judge(sample, [
+    :started(2),
+    :source_ended(2, :error),
+    :source_ended(1, :error),
+    :ended(:error),
+  ])
+  expect card.verdict(:forwards_errors) == :unexercised
+}
