@@ -49,7 +49,7 @@ None.
 - An error from any source excuses a loss, even if the stage had canceled that source.
 - A source's last delivered item is the one with the highest number, of those that it sent.
 - A join needn't reject a zero once its own ending may be on its way: after any source's error, or after a completion under `:any`, or under `:all` once a source has completed and none is running.
-- Two runs only had the same input if each source sent as many items in both.
+- Two runs only had the same input if their items came from the same sources in the same order. A join has ended before its sources if it ends before all of them have, or under `:any` before one has.
 - `demand_reach` and `extra_items` count each source's items separately.
 - A move that names a source which the stage doesn't have does nothing.
 - Naming a source that doesn't exist is a breach in any run, as a panic is. The rest of that step's outputs aren't recorded.

@@ -1,6 +1,6 @@
 // A stage that miscounts may just drop items, as an honest filter does. To tell them apart, a
 // scenario with odd requests is compared with a control, whose ordinary requests mean the same.
-import ./contract { Contract, ZeroRequest }
+import ./contract { CompletesAfter, Contract, ZeroRequest }
 import ./driver { Move }
 import ./obligations { Obligation }
 import ./report { Scenario }
@@ -9,7 +9,9 @@ import ./rules/items
 import ./rules/liveness
 import ./rules/safety
 import ./scenarios { ample, pause, repeated }
-import ./terms { arrivals, deliveries, has_crashed, runs_out_of_items, stage_ending }
+import ./terms {
+  deliveries, has_crashed, runs_out_of_items, source_count, source_ending, stage_ending,
+}
 import ./timeline { Amount, Ending, Event, Standing, unbounded }
 
 // Each total wraps a counter of 32 or 64 bits around to zero, to very little or to a negative
@@ -134,13 +136,18 @@ fn Comparison.new(obligation: Obligation, name: Str, moves: [Move], control: [Mo
 
 // The stage has to keep going if the control does, end as it does, and make as many items from the
 // same input. It may read its source at another pace, and then the counts say nothing, unless it
-// took less because it ended the stream.
-pub fn compare(events: [Event], control: [Event]) -> Finding {
+// took less because it ended the stream. The input is only the same if the sources took the same
+// turns.
+pub fn compare(
+  events: [Event],
+  control: [Event],
+  completes_after: CompletesAfter = :all,
+) -> Finding {
   require not events.is_empty()
 
   claim result.is_exact(
     events.size,
-    at => at == events.size - 1 and departs(events, control),
+    at => at == events.size - 1 and departs(events, control, completes_after),
     keeps_pace(events, control),
   )
 
@@ -158,14 +165,14 @@ pub fn compare(events: [Event], control: [Event]) -> Finding {
   // A stage that walks away from its source can't hide behind the input that it didn't take.
   claim if are_comparable(events, control)
       and stops_short(events, control)
-      and quits(events)
-      and arrivals(events) <= arrivals(control) {
+      and quits(events, completes_after)
+      and senders(events).is_prefix_of(senders(control)) {
     result is :broken(_, _)
   }
 
   if lacks_an_item(events) or lacks_an_item(control) { return :unexercised }
-  actual = summarize(events)
-  expected = summarize(control)
+  actual = summarize(events, completes_after)
+  expected = summarize(control, completes_after)
   agrees = match (actual, expected) {
     (:crashed, _) => false
     // The fault is somewhere else.
@@ -183,31 +190,35 @@ fn lacks_an_item(events: [Event]) -> Bool { events.last() is some(:make_item_pan
 type Summary = steady(Totals) | stalled | overdelivered | crashed
 
 data Totals {
-  received: Size,
+  senders: List<Int>,  // The source of each item that arrived.
   delivered: Size,
   ending: Ending?,
   is_settled: Bool,  // Otherwise it was still delivering when the scenario ran out.
-  has_quit: Bool,    // It ended before its source did.
+  has_quit: Bool,    // It ended before its sources let it.
 }
 
-fn summarize(events: [Event]) -> Summary {
+fn summarize(events: [Event], completes_after: CompletesAfter) -> Summary {
   if events.last() is some(:crashed(_)) { return :crashed }
   if safety.within_demand(events) is :broken(_, _) { return :overdelivered }
   if liveness.no_stall(events) is :broken(_, _) { return :stalled }
   :steady(Totals {
-    received: events.count(event => event is :received(_)),
+    senders: events.filter_map(event => if event is :received(item) { item.source } else { none }),
     delivered: events.count(event => event is :delivered(_)),
     ending: Standing.after(events).ending,
     is_settled: events.last() == :deadline,
-    has_quit: ends_before_source(events),
+    has_quit: ends_before_sources(events, completes_after),
   })
 }
 
-fn ends_before_source(events: [Event]) -> Bool {
-  claim result == quits(events)
+fn ends_before_sources(events: [Event], completes_after: CompletesAfter) -> Bool {
+  claim result == quits(events, completes_after)
 
-  events.find_where(event => event is :ended(_) | :source_ended(_, _)) is some(at)
-    and events[at] is :ended(_)
+  end = events.find_where(event => event is :ended(_)) else return false
+  standing = Standing.after(events[..end])
+  match completes_after {
+    :all => standing.any_source(source => source.ending is none)
+    :any => not standing.any_source(source => source.ending is not none)
+  }
 }
 
 // This is none if a difference in their input could explain the counts.
@@ -217,8 +228,11 @@ fn Totals.agrees_with(self, control: Totals) -> Bool? {
 
   is_short = @is_short_of(control)
   counts_differ = is_short or control.is_short_of(self)
-  if @received == control.received { return not counts_differ }
-  if is_short and @has_quit and @received < control.received { return false }
+  if @senders == control.senders { return not counts_differ }
+  if is_short and @has_quit and control.senders.first_items(@senders.size) == @senders {
+    return false
+  }
+
   if are_settled or counts_differ { none } else { true }
 }
 
@@ -249,16 +263,18 @@ pub spec fn is_control_for(obligation: Obligation, moves: [Move], control: [Move
   }
 }
 
-pub spec fn departs(events: [Event], control: [Event]) -> Bool {
+pub spec fn departs(events: [Event], control: [Event], completes_after: CompletesAfter) -> Bool {
   are_comparable(events, control)
     and (has_crashed(events)
       or (is_steady(control) and not is_steady(events))
       or (is_settled(events)
         and is_settled(control)
         and stage_ending(events) != stage_ending(control))
-      or (arrivals(events) == arrivals(control)
+      or (senders(events) == senders(control)
         and (stops_short(events, control) or stops_short(control, events)))
-      or (arrivals(events) < arrivals(control) and stops_short(events, control) and quits(events)))
+      or (senders(events).is_prefix_of(senders(control))
+        and stops_short(events, control)
+        and quits(events, completes_after)))
 }
 
 pub spec fn keeps_pace(events: [Event], control: [Event]) -> Bool {
@@ -270,7 +286,7 @@ pub spec fn keeps_pace(events: [Event], control: [Event]) -> Bool {
     and not stops_short(control, events)
     and if is_settled(events) and is_settled(control) {
       stage_ending(events) == stage_ending(control)
-        and arrivals(events) == arrivals(control)
+        and senders(events) == senders(control)
         and deliveries(events) == deliveries(control)
     }
 }
@@ -289,11 +305,18 @@ spec fn stops_short(one: [Event], other: [Event]) -> Bool {
   is_settled(one) and is_steady(other) and deliveries(one) < deliveries(other)
 }
 
-// The stage ends its stream before the source does.
-spec fn quits(events: [Event]) -> Bool {
-  any at in 0..events.size {
-    events[at] is :ended(_) and not events[..at].any(event => event is :source_ended(_, _))
+// The stage ends its stream before all its sources have ended, or before any has.
+spec fn quits(events: [Event], completes_after: CompletesAfter) -> Bool {
+  end = events.find_where(event => event is :ended(_)) else return false
+  before = events[..end]
+  match completes_after {
+    :all => any source in 1..=source_count(before) { source_ending(before, source) is none }
+    :any => every source in 1..=source_count(before) { source_ending(before, source) is none }
   }
+}
+
+spec fn senders(events: [Event]) -> [Int] {
+  events.filter_map(event => if event is :received(item) { item.source } else { none })
 }
 
 spec fn has_enormous_request(moves: [Move]) -> Bool {

@@ -36,6 +36,24 @@ test "runs that took different input can't be compared by their counts" {
   expect compare(begun + [:received(Origin(1, 1))] + completion, control) == :unexercised
 }
 
+const joined: List<Event> = [Event.started(2)] + begun
+const both_end: List<Event> = [:source_ended(1, :complete), :source_ended(2, :complete)]
+
+test "a join's input is only the same if its sources took the same turns" {
+  turns = each([1, 2], [2, 1], [1, 1])
+  fuller = joined + [:received(Origin(1, 1)), :received(Origin(2, 1)), item] + both_end + completion
+  events = joined + turns.map(source => Event.received(Origin(source, 1))) + both_end + completion
+  finding = compare(events, fuller)
+  expect if turns == [1, 2] { finding is :broken(_, _) } else { finding == :unexercised }
+}
+
+test "a join that took less input has only quit if its sources hadn't let it end" {
+  fuller = joined + [:received(Origin(1, 1)), item] + both_end + completion
+  early = joined + [:source_ended(2, :complete)] + completion
+  expect compare(early, fuller, :all) is :broken(_, _)
+  expect compare(early, fuller, :any) == :unexercised
+}
+
 test "a control that's faulty itself shows nothing" {
   expect compare(control, [item, item] + completion) == :unexercised
   expect compare(control, begun + [:crashed(:panicked)]) == :unexercised

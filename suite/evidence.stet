@@ -22,7 +22,7 @@ pub spec fn was_seen(obligation: Obligation, contract: Contract, breach: Breach)
       or (obligation == :no_overflow and falls_short(breach.timeline, contract, breach.at))
       or any driver.play(moves: control_moves) returned control {
         is_control_for(obligation, breach.scenario.moves, control_moves)
-          and departs(breach.timeline, control)
+          and departs(breach.timeline, control, contract.completes_after)
       })
 }
 

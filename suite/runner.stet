@@ -260,7 +260,8 @@ fn Runner.compare(edit self, pair: Comparison) {
   claim if succeeds { follows_evidence(old @card, @card) }
 
   (some(control), some(events)) = (@play(pair.control), @play(pair.scenario)) else return
-  @card.note(pair.obligation, comparisons.compare(events, control), pair.scenario, events)
+  finding = comparisons.compare(events, control, @card.contract.completes_after)
+  @card.note(pair.obligation, finding, pair.scenario, events)
 }
 
 // An attempt at one breach may turn up another, so this goes round until none gets shorter.
