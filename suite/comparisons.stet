@@ -13,6 +13,8 @@ import ./terms {
   deliveries, has_crashed, runs_out_of_items, source_count, source_ending, stage_ending,
 }
 import ./timeline { Amount, Ending, Event, Standing, unbounded }
+import ./traffic { Traffic }
+import ./wording { is_join }
 
 // Each total wraps a counter of 32 or 64 bits around to zero, to very little or to a negative
 // number, or does so once a stage has multiplied it.
@@ -39,15 +41,17 @@ pub type Comparison {
 
 pub data LongDraw { scenario: Scenario, control: Scenario }
 
-pub fn all(length: Size, zero_request: ZeroRequest) -> List<Comparison> {
+pub fn all(length: Size, zero_request: ZeroRequest, traffic: Traffic) -> List<Comparison> {
   var comparisons = List<Comparison>()
 
   // The short ones make a breach easy to read, and the long one gets past the stage's buffer.
   for (gap, tail) in [(0, 3), (2, 3), (0, length)] {
-    between = trickle(gap)
-    rest = trickle(tail) + [:end(:complete), :wait(4 * length)]
-    if zero_request == :ignored { comparisons.push(with_zeros(between, rest)) }
-    for amounts in enormous_requests { comparisons.push(with_enormous(amounts, between, rest)) }
+    between = traffic.spread(trickle(gap))
+    rest = traffic.spread(trickle(tail) + [:end(:complete), :wait(4 * length * traffic.sources())])
+    if zero_request == :ignored { comparisons.push(with_zeros(between, rest, traffic)) }
+    for amounts in enormous_requests {
+      comparisons.push(with_enormous(amounts, between, rest, traffic))
+    }
   }
 
   comparisons
@@ -56,7 +60,7 @@ pub fn all(length: Size, zero_request: ZeroRequest) -> List<Comparison> {
 // One item at a time, so that both runs take the same input however much the stage asks for.
 fn trickle(items: Size) -> List<Move> { repeated([pause, :send(1)], items) }
 
-fn with_zeros(between: [Move], rest: [Move]) -> Comparison {
+fn with_zeros(between: [Move], rest: [Move], traffic: Traffic) -> Comparison {
   var moves: List<Move> = [:request(0)] + between
   for amount in [1, 0, ample, 0] {
     invariant moves.has(:request(0))
@@ -67,10 +71,10 @@ fn with_zeros(between: [Move], rest: [Move]) -> Comparison {
 
   moves.extend(rest)
   control = moves.filter(move => move != :request(0))
-  Comparison.new(:zero_request, "requests for zero", moves, control)
+  Comparison.new(:zero_request, traffic.name("requests for zero"), moves, control)
 }
 
-fn with_enormous(amounts: [Amount], between: [Move], rest: [Move]) -> Comparison {
+fn with_enormous(amounts: [Amount], between: [Move], rest: [Move], traffic: Traffic) -> Comparison {
   require amounts.any(amount => amount > ample)
 
   var moves = List<Move>(), control = List<Move>(), is_enormous = false
@@ -84,20 +88,23 @@ fn with_enormous(amounts: [Amount], between: [Move], rest: [Move]) -> Comparison
     control.extend(between)
   }
 
-  Comparison.new(:no_overflow, "enormous requests", moves + rest, control + rest)
+  Comparison.new(:no_overflow, traffic.name("enormous requests"), moves + rest, control + rest)
 }
 
 // A count that's capped doesn't wrap around, so it only shows once that many items have gone by.
 // These draw on one large request for `reach` items, where the control requests each item by
 // itself. A stage may have a separate path for an unbounded request.
-pub fn long_draws(reach: Size) -> List<LongDraw> {
-  ending: List<Move> = [pause, :end(:complete), pause]
-  control = repeated([:request(1), pause, :send(1)], reach) + [:request(1)] + ending
-  [max(ample, reach + 1), unbounded].map(amount => {
-    moves = [Move.request(amount)] + trickle(reach) + copy ending
+pub fn long_draws(reach: Size, traffic: Traffic) -> List<LongDraw> {
+  // The ending is spread by itself, so no silent source sends what the control hadn't requested.
+  ending = traffic.spread([pause, :end(:complete), pause])
+  round = repeated([:request(1)], traffic.busy.size) + [pause, :send(1)]
+  control = traffic.spread(repeated(round, reach)) + [:request(1)] + ending
+  name = traffic.name("a long draw on one request")
+  [max(ample, reach * traffic.busy.size + 1), unbounded].map(amount => {
+    moves = [Move.request(amount)] + traffic.spread(trickle(reach)) + copy ending
     LongDraw {
-      scenario: Scenario { name: "a long draw on one request", moves },
-      control: Scenario { name: "the control for a long draw on one request", moves: control },
+      scenario: Scenario { name, moves },
+      control: Scenario { name: "the control for {name}", moves: control },
     }
   })
 }
@@ -120,8 +127,9 @@ pub fn shortfall(events: [Event], contract: Contract) -> Finding {
 pub fn cap_reason(shortfall_reason: Str, before: [Event]) -> Text {
   delivered = before.count(event => event is :delivered(_)).with_commas()
   sent = before.count(event => event is :received(_)).with_commas()
+  senders = if is_join(before) { "sources" } else { "source" }
   "{shortfall_reason}, but kept up when each item was requested by itself. "
-    + "It had delivered {delivered}, and its source had sent {sent}"
+    + "It had delivered {delivered}, and its {senders} had sent {sent}"
 }
 
 fn Comparison.new(obligation: Obligation, name: Str, moves: [Move], control: [Move]) -> Comparison {

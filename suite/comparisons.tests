@@ -79,7 +79,7 @@ fn total_requested(moves: [Move]) -> i128 {
 }
 
 test "the enormous requests land on each total that wraps, and their controls fit in 31 bits" {
-  pairs = all(5, :rejected)
+  pairs = all(5, :rejected, each(Traffic.all(1) + Traffic.all(4)))
   for bits in [31, 32, 63, 64] {
     expect pairs.any(pair => total_requested(pair.scenario.moves) == i128(1) << bits)
   }

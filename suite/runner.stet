@@ -13,6 +13,7 @@ import ./scenarios
 import ./scorecard { Scorecard, always_counts }
 import ./terms { is_unfinished }
 import ./timeline { Event }
+import ./traffic { Traffic }
 
 // Shortening replays a scenario for each of its moves, so longer ones only lose their tails.
 const max_moves_to_shorten = 300
@@ -83,7 +84,7 @@ pub fn run<State: Owned + Copy, In: Owned, Out: Owned>(
     }
   }
 
-  length = stream_length(stage.contract, options)
+  length = stream_length(stage.contract, stage.sources, options)
   if options.demand_reach > options.max_steps {
     fail TooLarge { steps: options.demand_reach, max_steps: options.max_steps }
   }
@@ -95,29 +96,18 @@ pub fn run<State: Owned + Copy, In: Owned, Out: Owned>(
   }
 
   spec blank = runner.card
-  for scenario in options.scenarios + scenarios.subscribers(length) {
+  for scenario in options.scenarios {
     invariant follows_evidence(blank, runner.card)
 
     _ = runner.play(scenario)
   }
 
   // These come before the races, so that a crash on an enormous request is blamed on overflow.
-  for pair in comparisons.all(length, stage.contract.zero_request) {
+  for traffic in Traffic.all(stage.sources) {
     invariant follows_evidence(blank, runner.card)
 
-    runner.compare(pair)
-  }
-
-  for pair in comparisons.long_draws(options.demand_reach) {
-    invariant follows_evidence(blank, runner.card)
-
-    runner.check_cap(pair)
-  }
-
-  for scenario in scenarios.long_runs(length, options.demand_reach) {
-    invariant follows_evidence(blank, runner.card)
-
-    _ = runner.probe_long_run(scenario)
+    if runner.is_over() { break }
+    runner.play_at_length(traffic, length, options.demand_reach)
   }
 
   for depth in 0..options.race_depth + 1 {
@@ -155,10 +145,10 @@ pub fn run<State: Owned + Copy, In: Owned, Out: Owned>(
   runner.card.report()
 }
 
-fn stream_length(contract: Contract, options: Options) -> Size {
+fn stream_length(contract: Contract, sources: Int, options: Options) -> Size {
   buffer_size = contract.buffer_size else 0  // With no limit, there's none to reach.
   length = 2 * buffer_size + contract.cancel_allowance + options.extra_items
-  steps = i128(length) * (contract.max_delay + signals_per_round)
+  steps = i128(length) * (contract.max_delay + signals_per_round) * sources
   if steps > options.max_steps { fail TooLarge { steps, max_steps: options.max_steps } }
   length
 }
@@ -185,6 +175,35 @@ fn Runner.is_worth_playing(self, moves: [Move]) -> Bool {
     or Obligation.all.any(obligation => {
       @card.applies(obligation) and obligation.judge(@card.contract, trial) is :broken(_, _)
     })
+}
+
+// Plays the long scenarios and the comparisons, with one kind of traffic.
+fn Runner.play_at_length(edit self, traffic: Traffic, length: Size, reach: Size) {
+  claim if succeeds { follows_evidence(old @card, @card) }
+
+  for scenario in scenarios.subscribers(length, @card.sources) {
+    invariant follows_evidence(old @card, @card)
+
+    _ = @play(traffic.scenario(scenario))
+  }
+
+  for pair in comparisons.all(length, @card.contract.zero_request, traffic) {
+    invariant follows_evidence(old @card, @card)
+
+    @compare(pair)
+  }
+
+  for pair in comparisons.long_draws(reach, traffic) {
+    invariant follows_evidence(old @card, @card)
+
+    @check_cap(pair)
+  }
+
+  for scenario in scenarios.long_runs(length, reach, @card.sources) {
+    invariant follows_evidence(old @card, @card)
+
+    _ = @probe_long_run(traffic.scenario(scenario))
+  }
 }
 
 // Plays and scores a scenario, or returns none if it isn't worth playing.

@@ -1,7 +1,7 @@
 // The subscribers that the suite plays, as lists of moves.
 import ./driver { Move }
 import ./report { Scenario }
-import ./timeline { Amount, unbounded }
+import ./timeline { Amount, SourceCount, unbounded }
 
 // More items than a scenario can use, though several such requests still add up within 32 bits.
 pub const ample: Amount = 100_000_000
@@ -17,8 +17,8 @@ pub fn closing(items: Size) -> List<Move> {
 }
 
 // The long scenarios. `length` is more items than the stage's buffer and allowance can absorb.
-pub fn subscribers(length: Size) -> List<Scenario> {
-  plenty = 4 * length
+pub fn subscribers(length: Size, sources: SourceCount) -> List<Scenario> {
+  plenty = 4 * length * sources
   appetite: List<Move> = [:request(plenty), pause]
   sip: List<Move> = [:request(1), pause]
   pressure = repeated([pause, :send(2)], length)
@@ -41,12 +41,13 @@ pub fn subscribers(length: Size) -> List<Scenario> {
 // A stage that filters, groups or multiplies its items takes more than `length` of them to reach
 // its limits, so these go on for `reach`. A stage may have a separate path for an unbounded
 // request, or for a source that has ended.
-pub fn long_runs(length: Size, reach: Size) -> List<Scenario> {
+pub fn long_runs(length: Size, reach: Size, sources: SourceCount) -> List<Scenario> {
   items = max(2 * length, reach)
-  long_runs_with(:request(ample), items) + long_runs_with(:request(unbounded), items)
+  long_runs_with(:request(ample), items, sources)
+    + long_runs_with(:request(unbounded), items, sources)
 }
 
-fn long_runs_with(request: Move, items: Size) -> List<Scenario> {
+fn long_runs_with(request: Move, items: Size, sources: SourceCount) -> List<Scenario> {
   appetite: List<Move> = [request, pause]
   vanish: List<Move> = [request, :cancel]
   pressure = repeated([pause, :send(2)], items / 2) + repeated([pause, :send(1)], items % 2)
@@ -59,7 +60,7 @@ fn long_runs_with(request: Move, items: Size) -> List<Scenario> {
     ("a cancel with a long backlog and an error", pressure + [:end(:error)] + vanish),
   ]
 
-  drain: List<Move> = [:end(:complete), :wait(items)]
+  drain: List<Move> = [:end(:complete), :wait(items * sources)]
   scripts.map(((name, moves)) => Scenario { name, moves: moves + drain })
 }
 
