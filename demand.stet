@@ -166,6 +166,15 @@ pub fn check<State: Owned + Copy, In: Owned, Out: Owned>(
   runner.run(joins.of_stage(stage), options)
 }
 
+// The same for a stage with several sources.
+pub fn check_join<State: Owned + Copy, In: Owned, Out: Owned>(
+  join: Join<State, In, Out>,
+  options: Options = Options {},
+) -> Report fails BadSourceCount | TooLarge | Interrupted uses tasks {
+  join.check_source_count()
+  runner.run(join, options)
+}
+
 // Plays one list of moves, such as a breach's, and returns its timeline.
 pub fn play<State: Owned + Copy, In: Owned, Out: Owned>(
   stage: Stage<State, In, Out>,

@@ -3,9 +3,10 @@ import random
 import ./driver { Move }
 import ./report { Scenario }
 import ./scenarios { closing, pause }
-import ./timeline { unbounded }
+import ./timeline { SourceCount, unbounded }
+import ./traffic { Traffic }
 
-// Any deeper, and the races couldn't be counted in an Int.
+// Any deeper, and one source's races couldn't be counted in an Int.
 pub type RaceDepth = Int where 0 <= it <= 17
 
 const flowing: List<Move> = [
@@ -20,7 +21,6 @@ const flowing: List<Move> = [
 
 // A request for zero is here because a stage may reject it.
 const stopping: List<Move> = [:request(0), :cancel, :end(:complete), :end(:error)]
-const racers = flowing + stopping
 
 // Each race is run at the very start, and again once items have begun to flow.
 const openings: List<List<Move>> = [[], [:request(1), pause, :send(3), pause]]
@@ -30,27 +30,60 @@ const random_moves = 40
 // More than a race's source can have sent.
 const leftovers = 4 * random_moves
 
+// The moves above, for one number of sources.
+pub type Races {
+  flowing: List<Move>,
+  stopping: List<Move>,
+  racers: List<Move>,
+  openings: List<List<Move>>,
+  closing: List<Move>,
+}
+
+pub fn Races.new(sources: SourceCount) -> Races {
+  // With more than two sources, bursts are left to the openings and the random races. Racing them
+  // too would take twice as long.
+  racers = (flowing + stopping).filter(move => sources <= 2 or move != :send(3))
+  together = Traffic.together(sources)
+  Races {
+    flowing: for_each_source(flowing, sources),
+    stopping: for_each_source(stopping, sources),
+    racers: for_each_source(racers, sources),
+    openings: openings.map(opening => together.spread(opening)),
+    closing: together.spread(closing(leftovers)),
+  }
+}
+
+// Each source's moves race by themselves.
+fn for_each_source(moves: [Move], sources: SourceCount) -> List<Move> {
+  if sources == 1 { return copy moves }
+  moves.flat_map(move => match move {
+    :send(count) => List.filled_by(sources, at => Move.send_from(at + 1, count))
+    :end(ending) => List.filled_by(sources, at => Move.end_source(at + 1, ending))
+    else => [move]
+  })
+}
+
 // How many races have exactly `depth` moves.
-pub fn count(depth: RaceDepth) -> Int { openings.size * racers.size.pow(depth) }
+pub fn Races.count(self, depth: RaceDepth) -> Int { @openings.size * @racers.size.pow(depth) }
 
 // The indexes below `count(depth)` give every order of that many moves.
-pub fn race(depth: RaceDepth, index: Int) -> Scenario {
-  var moves = copy openings[index % openings.size], choices = index / openings.size
+pub fn Races.race(self, depth: RaceDepth, index: Int) -> Scenario {
+  var moves = copy @openings[index % @openings.size], choices = index / @openings.size
   for _ in 0..depth {
-    moves.push(racers[choices % racers.size])
-    choices /= racers.size
+    moves.push(@racers[choices % @racers.size])
+    choices /= @racers.size
   }
 
-  Scenario { name: "a race", moves: moves + closing(leftovers) }
+  Scenario { name: "a race", moves: moves + @closing }
 }
 
 // A longer race. Its stream is seldom stopped, or it would rarely get deeper than the short ones.
-pub fn random_race(seed: Int, index: Int) -> Scenario {
+pub fn Races.random_race(self, seed: Int, index: Int) -> Scenario {
   var rng = random.stream(seed, index), moves = List<Move>()
   for _ in 0..random_moves {
-    choices = if rng.below(20) == 0 { stopping } else { flowing }
+    choices = if rng.below(20) == 0 { @stopping } else { @flowing }
     moves.push(choices[rng.below(choices.size)])
   }
 
-  Scenario { name: "a random race", moves: moves + closing(leftovers) }
+  Scenario { name: "a random race", moves: moves + @closing }
 }

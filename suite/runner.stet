@@ -5,7 +5,7 @@ import ./driver { Limits, Move }
 import ./evidence { follows_evidence, was_exercised, was_played, was_seen }
 import ./join { Join }
 import ./obligations { Obligation }
-import ./races { RaceDepth }
+import ./races { RaceDepth, Races }
 import ./report { Report, Scenario }
 import ./rules/finding { Finding }
 import ./rules/safety
@@ -110,9 +110,11 @@ pub fn run<State: Owned + Copy, In: Owned, Out: Owned>(
     runner.play_at_length(traffic, length, options.demand_reach)
   }
 
+  races = Races(stage.sources)
   for depth in 0..options.race_depth + 1 {
     invariant follows_evidence(blank, runner.card)
 
+    if runner.is_over() { break }
     for index in 0..races.count(depth) {
       invariant follows_evidence(blank, runner.card)
 

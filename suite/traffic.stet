@@ -54,7 +54,8 @@ pub fn Traffic.spread(self, moves: [Move]) -> List<Move> {
       }
       :end(ending) => {
         spread.extend(@catch_up(offered.ceil_div(2)) + ends(@busy, ending))
-        spread.extend(@catch_up(offered / 2) + ends(@silent + @finished, :complete))
+        spread.extend(@catch_up(offered / 2) + ends(@silent, :complete))
+        spread.extend(ends(@finished, :complete))
         _ = spread.pop()  // What follows the last ending may be meant to race with it.
         has_ended = true
       }
