@@ -5,6 +5,7 @@ import ./driver { Limits, Move }
 import ./evidence { follows_evidence, was_exercised, was_played, was_seen }
 import ./join { Join }
 import ./obligations { Obligation }
+import ./orders
 import ./races { RaceDepth, Races }
 import ./report { Report, Scenario }
 import ./rules/finding { Finding }
@@ -108,6 +109,12 @@ pub fn run<State: Owned + Copy, In: Owned, Out: Owned>(
 
     if runner.is_over() { break }
     runner.play_at_length(traffic, length, options.demand_reach)
+  }
+
+  for scenario in orders.all(stage.sources) {
+    invariant follows_evidence(blank, runner.card)
+
+    _ = runner.play(scenario)
   }
 
   races = Races(stage.sources)

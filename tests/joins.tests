@@ -142,6 +142,8 @@ pub fn Zip.step(edit self, input: JoinInput<Origin>) -> List<JoinOutput<List<Ori
   if @is_over() { outputs + @links.stop<List<Origin>>() + [:complete] } else { outputs }
 }
 
+pub fn Zip.is_wanted(self) -> Bool { @links.wanted > 0 and not @links.is_done }
+
 fn Zip.is_over(self) -> Bool {
   if @change == :waits_for_all and not @links.running.is_empty() { return false }
   for at, item in @held {
