@@ -1,6 +1,6 @@
 # demand
 
-A conformance suite for the stages of a push stream with backpressure. You supply a stage as a step function, with its buffer size and its promises. The suite plays its source and its subscriber through zero, tiny, accumulated and enormous requests, and races those with errors and cancellation. You get a verdict for each obligation, and a timeline of each breach:
+A conformance suite for the stages of a push stream with backpressure. You supply a stage as a step function, with its buffer size and its promises. The suite plays its source, or up to four of them, and its subscriber through zero, tiny, accumulated and enormous requests, and races those with errors and cancellation. You get a verdict for each obligation, and a timeline of each breach:
 
 ```
 within_demand: the stage delivered 1 in all, against requests for 0
@@ -57,6 +57,7 @@ Requests and cancels come from the subscriber and go to the source. Items and en
 | `max_delay` | 4 | The most ticks that the stage needs, after an input or a delivery, to do what it owes next. A timeline marks their end as a `deadline` |
 | `zero_request` | `:ignored` | Whether a request for zero is `:ignored`, or `:rejected` with an error |
 | `promises` | all of them | A filter, for example, says `Promises { no_loss: false }` |
+| `completes_after` | `:all` | Whether a [join](#several-sources) completes after `:all` its sources, like merge and concat, or after `:any` one, like zip |
 
 A stage that makes its own items can start from `Contract.without_source()`. If it makes more than a few hundred, over as many ticks, raise `extra_items` to that many. Otherwise it never gets to its ending, and is inconclusive.
 
@@ -78,6 +79,7 @@ A stage that makes its own items can start from `Contract.without_source()`. If 
 | `forwards_completion` | completes if its source does, unless it had canceled that source | if promised |
 | `forwards_errors` | ends with an error if its source does, unless it had canceled that source | if promised |
 | `releases_source` | cancels its source when it's canceled or ends early | if promised |
+| `no_starvation` | awaits every running source while demand is unmet | if a [join](#several-sources) promises it |
 
 ### What exercises them
 An obligation only passes if some scenario put it to the test.
@@ -100,10 +102,11 @@ An obligation only passes if some scenario put it to the test.
 | `single_ending` | The stage is given an input after its ending |
 | `no_stall` | A deadline passes after a delivery |
 | `no_crash` | Any scenario is played |
-| `in_order` | Two different items of the source are delivered |
+| `in_order` | Two different items of one source are delivered |
 | `no_duplicates`, `no_invention` | An item is delivered |
 | `no_loss` | The stage delivers something, and ends with no excuse for a loss |
 | `releases_source` | The stream is canceled or ends, and the stage cancels its source |
+| `no_starvation` | A deadline with unmet demand on an open stream follows a delivery, and two sources are running |
 
 Where zeros are `:rejected`, a stage that completes after one doesn't break `zero_request`, since its own ending may have won the race. Only `no_loss` and `forwards_errors` catch a completion that's false.
 
@@ -119,16 +122,105 @@ With the default reach of 5,000, that finds a cap such as 255, 1,000 or 4,096, o
 ### How far the buffer and the allowance are pressed
 The long runs also press the buffer and the allowance, under an ordinary request and an unbounded one, and cancel before and after the source's ending. A stage that keeps one item in ten takes ten times as many to reach those limits, and one that makes ten of each takes ten times as long to drain. So keep `demand_reach` above that ratio times the larger limit, or an overstep may go unnoticed.
 
+## Several sources
+A *join* is a stage with two to four sources, numbered from 1. Each item and ending that it's given says which source it's from, and each request and cancel that it sends names one. `check_join` and `play_join` are its `check` and `play`, and fail with `BadSourceCount` for any other number of sources.
+
+```stet
+import streams/demand { Contract, JoinInput, JoinOutput, Origin, unbounded }
+
+// Holds at most one item of each source, and delivers the oldest first.
+data Merge {
+  running: List<Int> = [1, 2],
+  held: Deque<Origin> = Deque(),
+  wanted: Int = 0,
+  is_done: Bool = false,
+}
+
+fn Merge.step(edit self, input: JoinInput<Origin>) -> List<JoinOutput<Origin>> {
+  if @is_done { return [] }
+  if input is :complete(ended) | :error(ended) { @running.retain(source => source != ended) }
+  match input {
+    :start => return [:request(1, 1), :request(2, 1)]
+    :tick | :complete(_) => {}
+    :request(amount) => @wanted = @wanted.checked_add(amount) else unbounded
+    :item(_, item) => @held.push_back(item)
+    :cancel => return @stop()
+    :error(_) => return @stop() + [:error]
+  }
+
+  var outputs = List<JoinOutput<Origin>>()
+  while @wanted > 0 and @held.pop_front() is some(item) {
+    @wanted -= 1
+    outputs.push(:item(item))
+    if @running.has(item.source) { outputs.push(:request(item.source, 1)) }
+  }
+
+  if @running.is_empty() and @held.size == 0 { outputs + @stop() + [:complete] } else { outputs }
+}
+
+fn Merge.stop(edit self) -> List<JoinOutput<Origin>> {
+  @is_done = true
+  @running.map(source => JoinOutput<Origin>.cancel(source))
+}
+
+fn main() -> u8 {
+  join = demand.number_join(2, Contract { buffer_size: 2 }, Merge {}, Merge.step)
+  report = demand.check_join(join)
+  Console.print("{report}")
+  if report.outcome() == :passed { 0 } else { 1 }
+}
+```
+
+An `Origin` is an item's `source` and its `number`, which each source counts from 1. `number_join` sends those as the items, and expects them back unchanged. For other items, such as a zip's pairs, build a `Join` whose `make_item` takes an `Origin`, and whose `origins` returns a list of them.
+
+A concat and a zip say `Promises { no_starvation: false }`, and a zip says `completes_after: :any`.
+
+### What a join owes
+A source is *running* until it ends or is canceled. It's *awaited* while it's running and has sent less than was requested of it. The rules and excuses above carry over, with these changes:
+
+| Obligation | For a join |
+|-|-|
+| `no_crash` | It also fails if a request or a cancel names a source that doesn't exist |
+| `within_buffer` | All the sources' items count together |
+| `in_order`, `no_duplicates`, `no_invention` | They're judged within each source, and the sources may interleave in any way |
+| `no_stall` | Demand only goes unmet while some source is awaited |
+| `no_starvation` | At a deadline with unmet demand on an open stream, every running source is awaited |
+| `no_loss` | Under `:all`, it only ends once every source has completed and every item is delivered. Under `:any`, one source has completed with all its items delivered, and the others only lose items that come after their last delivered one |
+| `forwards_completion` | Under `:all`, completion is owed once a source has completed and none is running. Under `:any`, it's owed once a source has completed, and either all its items are delivered or no source is awaited |
+| `forwards_errors` | An error from any running source is owed in place of completion, but may be held back while another source is awaited. If completion was already owed, either ending will do |
+| `releases_source` | Once the stream is canceled or ends, no source is left running |
+
+`forwards_errors` and `releases_source` only pass if they were exercised for each source, and the printed report names one that they weren't.
+
+### A join's scenarios
+The moves `:send_from(source, count)` and `:end_source(source, ending)` name a source, and `:send` and `:end` mean source 1. A drawing shows each signal's source. This is `[:request(1), :send_from(1, 1), :send_from(2, 1)]`, on a join that passes each request on whole to both:
+
+```
+                                   SOURCE   STAGE   SUBSCRIBER                              DEMAND
+       1                                    start
+       2                                      |     <-- request 1                           1
+       3  source 1          <-- request 1     |
+       4  source 2          <-- request 1     |
+       5  source 1             item 1 -->     |
+       6                                      |     item 1 of source 1 -->                  0
+       7  source 2             item 1 -->     |
+       8                                      |     item 1 of source 2 -->                  -1
+```
+
+The long scenarios, the zero and enormous requests and the long runs are played with all the sources busy, and then with each one busy while the rest are silent or have completed. The sources are ended in every order, each with a completion or an error, and with a cancel at each point. They race each other and the subscriber too, though with more than two sources, only the random races have bursts of items.
+
+A small join takes about a second with two sources, and three with four. It's about four times that in a test, which has to begin with `set_time_limit(120s)`, or Stet stops it for making too many calls.
+
 ## The report
 `report.verdict(:no_loss)` is `:passed(times)`, `:failed(breach)`, `:unexercised`, `:unfinished` or `:not_promised`. `report.failures()` lists the obligations that failed.
 
 `report.outcome()` is `:passed` only if every obligation that applies has passed. If none failed but one is unexercised or unfinished, it's `:inconclusive`. So test the outcome, and not just that there are no failures.
 
-A breach has its `scenario`, its whole `timeline`, the position `at` which it happened, and a `reason`. To see it again after a change, print `demand.draw(demand.play(stage, breach.scenario.moves))`. If you set `limits`, pass them to `play` too. A stage that runs out of time or memory may be stopped at another event each time.
+A breach has its `scenario`, its whole `timeline`, the position `at` which it happened, and a `reason`. A timeline begins with `:started(sources)`, and its events give each item as an `Origin`, whose source is 1 if there's only one. To see it again after a change, print `demand.draw(demand.play(stage, breach.scenario.moves))`. If you set `limits`, pass them to `play` too. A stage that runs out of time or memory may be stopped at another event each time.
 
 The first crash stops the suite, and whatever hasn't failed by then is `:unfinished`. The panic's location goes to the log. In a test, call `sim.allow_panics(1)` first if you want the report, since a test otherwise fails at the panic. Allow a few more if `make_item` or `origins` may panic too.
 
-A panic in `make_item` breaks no obligation. It ends that timeline with `:make_item_panicked(number)`, where the stage's own is `:crashed(:panicked)`. The suite plays the other scenarios as far as that number, and the breaches that it finds stand. Whatever hasn't failed is `:unfinished`, and the printed report shows the run.
+A panic in `make_item` breaks no obligation. It ends that timeline with `:make_item_panicked(origin)`, where the stage's own is `:crashed(:panicked)`. The suite plays the other scenarios as far as that item, and the breaches that it finds stand. Whatever hasn't failed is `:unfinished`, and the printed report shows the run.
 
 Nor does a panic in `origins` break one, and it leaves the rest `:unfinished` too. The timeline has `:origins_panicked`, and goes on with `:delivered([])` for that item and each later one. They count against the demand, the allowance and the ending, but nothing is concluded about which items they were. From then on, the suite tries each scenario without calling `origins`, and stops once the stage has failed.
 
@@ -145,7 +237,7 @@ Your `limits` may not have been set for a long run, or for a replay with moves l
 | `demand_reach` | 5,000 | How many items the longest runs carry, to find a cap on demand or to press a filter's limits |
 | `scenarios` | none | Your own lists of moves |
 | `limits` | 10 s, 1 GiB, 4 million outputs | What the stage may use in one scenario |
-| `max_steps` | 2 million | `check` fails with `TooLarge` for a contract whose limits take more steps to reach, or for a `demand_reach` that's larger |
+| `max_steps` | 2 million | `check` fails with `TooLarge` for a contract whose limits take more steps to reach, over all its sources, or for a `demand_reach` that's larger |
 
 If the caller's task is canceled or passes its deadline, `check` and `play` fail with `Interrupted`. They notice that between one step of the stage and the next, so a step that never returns is only stopped by `limits`.
 

@@ -1,7 +1,8 @@
 // A conformance suite for the stages of a push stream with backpressure.
 //
 // Describe a stage by its step function and its contract, and pass it to `check`. The suite plays
-// the stage's source and its subscriber, and reports a verdict for each obligation.
+// the stage's source and its subscriber, and reports a verdict for each obligation. A stage with
+// several sources is a `Join`, and goes to `check_join`.
 
 pub module
 

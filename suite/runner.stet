@@ -28,7 +28,8 @@ pub type ExtraItems = Size where it >= 1
 pub data Options {
   // The long scenarios send at least twice the buffer size, plus the allowance, plus this many.
   extra_items: ExtraItems = 32,
-  // Every order of up to this many moves is played. Each one more takes 11 times as long.
+  // Every order of up to this many moves is played. Each one more takes 11 times as long, or up to 19
+  // for a join.
   race_depth: RaceDepth = 4,
   random_races: Size = 500,
   seed: Int = 0,
