@@ -9,17 +9,18 @@ pub module
 import ./suite/contract as contracts
 import ./suite/drawing
 import ./suite/driver
-import ./suite/evidence { was_exercised, was_seen }
+import ./suite/evidence {
+  fails_each_bad_event, fails_each_breach, has_evidence, has_evidence_for_each_source,
+  passes_nothing_unfinished, was_put_to_the_test,
+}
 import ./suite/join as joins
 import ./suite/lookout
 import ./suite/obligations
 import ./suite/races
 import ./suite/report as reports
-import ./suite/rules/safety { follows_ending, is_excess, is_too_late }
-import ./suite/runner
-import ./suite/scorecard { always_counts }
+import ./suite/runner { is_within_max_steps }
 import ./suite/stage as stages
-import ./suite/terms { deliveries, is_unfinished }
+import ./suite/terms { is_any_running, is_open }
 import ./suite/timeline as timelines
 
 pub type SourceCount = timelines.SourceCount
@@ -93,76 +94,15 @@ pub fn check<State: Owned + Copy, In: Owned, Out: Owned>(
     identical(played, joins.of_stage(stage)) and limits == options.limits
   }
 
-  // Each size that the suite builds moves for is refused if it's too large, before anything is
-  // played.
   claim before driver.play<State, Input<In>, Out>(_, _, _, _) {
-    every size in [
-      stage.contract.buffer_size else 0,
-      stage.contract.cancel_allowance,
-      options.extra_items,
-      options.demand_reach,
-    ] {
-      size <= options.max_steps
-    }
+    is_within_max_steps(stage.contract, options)
   }
 
-  // One bad event in any timeline fails the stage, whatever it declares and whatever else is
-  // played.
-  claim if succeeds {
-    every driver.play returned events {
-      every at in 0..events.size {
-        (if is_excess(events, at) { result.verdict(:within_demand) is :failed(_) })
-          and (if follows_ending(events, at) { result.verdict(:single_ending) is :failed(_) })
-          and if is_too_late(events, stage.contract.cancel_allowance, at) {
-            result.verdict(:stops_on_cancel) is :failed(_)
-          }
-      }
-    }
-  }
-
-  // The same goes for each other obligation that applies.
-  claim if succeeds {
-    every driver.play returned events {
-      every obligation: Obligation {
-        if obligation.applies(stage.contract)
-            and always_counts(obligation, stage.contract, events) {
-          result.verdict(obligation) is :failed(_)
-        }
-      }
-    }
-  }
-
-  // Nothing passes if a run couldn't be finished, whatever the scenario was played for.
-  claim if succeeds {
-    every driver.play returned events {
-      if is_unfinished(events) {
-        every obligation: Obligation { result.verdict(obligation) is not :passed(_) }
-      }
-    }
-  }
-
-  // There's no blame and no credit without evidence.
-  claim if succeeds {
-    every obligation: Obligation {
-      match result.verdict(obligation) {
-        :failed(breach) => was_seen(obligation, stage.contract, breach)
-        :passed(_) => was_exercised(obligation, stage.contract)
-        :not_promised => not obligation.applies(stage.contract)
-        :unexercised | :unfinished => true
-      }
-    }
-  }
-
-  claim if succeeds and result.outcome() == :passed {
-    every obligation: Obligation {
-      if obligation.applies(stage.contract) { was_exercised(obligation, stage.contract) }
-    }
-  }
-
-  // A stage can't pass by never delivering anything.
-  claim if succeeds and result.outcome() == :passed {
-    any driver.play returned events { deliveries(events) > 0 }
-  }
+  claim if succeeds { fails_each_bad_event(result, stage.contract) }
+  claim if succeeds { fails_each_breach(result, stage.contract, 1) }
+  claim if succeeds { passes_nothing_unfinished(result) }
+  claim if succeeds { has_evidence(result, stage.contract, 1) }
+  claim if succeeds and result.outcome() == :passed { was_put_to_the_test(stage.contract, 1) }
 
   runner.run(joins.of_stage(stage), options)
 }
@@ -172,6 +112,37 @@ pub fn check_join<State: Owned + Copy, In: Owned, Out: Owned>(
   join: Join<State, In, Out>,
   options: Options = Options {},
 ) -> Report fails BadSourceCount | TooLarge | Interrupted uses tasks {
+  claim before driver.play<State, In, Out>(played, _, limits, _) {
+    identical(played, join) and limits == options.limits and 2 <= join.sources <= 4
+  }
+
+  claim before driver.play<State, In, Out>(_, _, _, _) {
+    is_within_max_steps(join.contract, options)
+  }
+
+  claim if succeeds { fails_each_bad_event(result, join.contract) }
+  claim if succeeds { fails_each_breach(result, join.contract, join.sources) }
+  claim if succeeds { passes_nothing_unfinished(result) }
+  claim if succeeds { has_evidence(result, join.contract, join.sources) }
+  claim if succeeds {
+    has_evidence_for_each_source(result, join.contract, join.sources)
+  }
+
+  claim if succeeds and result.outcome() == :passed {
+    was_put_to_the_test(join.contract, join.sources)
+  }
+
+  // A join that promises to release its sources fails if it leaves any one of them running.
+  claim if succeeds and join.contract.promises.releases_source {
+    every driver.play returned events {
+      every at in 0..events.size {
+        if events[at] == :deadline and not is_open(events[..at]) and is_any_running(events[..at]) {
+          result.verdict(:releases_source) is :failed(_)
+        }
+      }
+    }
+  }
+
   join.check_source_count()
   runner.run(join, options)
 }

@@ -1,6 +1,7 @@
 // Checks a stage that groups log lines into pages. Its first draft is in too much of a hurry to
-// send the last page, and the suite shows where.
+// send the last page, and the suite shows where. Then it checks a merge.
 import demand { Contract, Input, Output, Stage, unbounded }
+import ./merge { Merge }
 
 const page_size = 3
 
@@ -65,5 +66,7 @@ fn pager_stage(is_first_draft: Bool) -> Stage<Pager, Line, List<Line>> {
 fn main() {
   Console.print("The first draft\n{demand.check(pager_stage(is_first_draft: true))}\n")
   mended = demand.check(pager_stage(is_first_draft: false))
-  Console.print("Once the last page waits for a request\nOutcome: {mended.outcome().name}")
+  Console.print("Once the last page waits for a request\nOutcome: {mended.outcome().name}\n")
+  join = demand.number_join(2, Contract { buffer_size: 2 }, Merge {}, Merge.step)
+  Console.print("A merge of two sources\nOutcome: {demand.check_join(join).outcome().name}")
 }

@@ -280,7 +280,7 @@ fn Session.record(edit self, take event: Event) {
 
   @standing.apply(event)
   @recorded = proof_only(@recorded + [event])
-  ticks = @take_unsent_ticks()
+  ticks = take_ticks(edit @unsent)
   if event is :ticked(more) {
     @unsent = UnsentTicks { count: (ticks else 0) + more }
     return
@@ -290,8 +290,10 @@ fn Session.record(edit self, take event: Event) {
   Recording.add(event)
 }
 
-fn Session.take_unsent_ticks(edit self) -> Size? {
-  unsent = try @unsent.take()
+fn take_ticks(edit held: UnsentTicks?) -> Size? {
+  claim result == old held?.count and held is none
+
+  unsent = try held.take()
   count = unsent.count
   unsent.cancel_cleanup()
   count

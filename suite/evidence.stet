@@ -4,10 +4,10 @@ import ./comparisons { departs, falls_short, is_control_for, keeps_pace }
 import ./contract { Contract }
 import ./driver { Move }
 import ./obligations { Obligation }
-import ./report { Breach }
-import ./rules/safety { keeps_back_late_item }
+import ./report { Breach, Report }
+import ./rules/safety { follows_ending, is_excess, is_too_late, keeps_back_late_item }
 import ./scorecard { Scorecard, always_counts, new_breach }
-import ./terms { is_unfinished }
+import ./terms { deliveries, is_unfinished }
 import ./timeline { Event, max_sources }
 
 pub spec fn was_played(moves: [Move], timeline: [Event]) -> Bool {
@@ -70,4 +70,68 @@ pub spec fn follows_evidence(before: Scorecard, after: Scorecard) -> Bool {
           before.was_kept(obligation) or was_exercised(obligation, before.contract)
         }
     }
+}
+
+// What's claimed of a whole report.
+
+// One bad event in any timeline fails the stage, whatever it declares and whatever else is played.
+pub spec fn fails_each_bad_event(report: Report, contract: Contract) -> Bool {
+  every driver.play returned events {
+    every at in 0..events.size {
+      (if is_excess(events, at) { report.verdict(:within_demand) is :failed(_) })
+        and (if follows_ending(events, at) { report.verdict(:single_ending) is :failed(_) })
+        and if is_too_late(events, contract.cancel_allowance, at) {
+          report.verdict(:stops_on_cancel) is :failed(_)
+        }
+    }
+  }
+}
+
+// The same goes for each other obligation that applies.
+pub spec fn fails_each_breach(report: Report, contract: Contract, sources: Int) -> Bool {
+  every driver.play returned events {
+    every obligation: Obligation {
+      if obligation.applies(contract, sources) and always_counts(obligation, contract, events) {
+        report.verdict(obligation) is :failed(_)
+      }
+    }
+  }
+}
+
+// Nothing passes if a run couldn't be finished, whatever the scenario was played for.
+pub spec fn passes_nothing_unfinished(report: Report) -> Bool {
+  every driver.play returned events {
+    if is_unfinished(events) {
+      every obligation: Obligation { report.verdict(obligation) is not :passed(_) }
+    }
+  }
+}
+
+// There's no blame and no credit without evidence.
+pub spec fn has_evidence(report: Report, contract: Contract, sources: Int) -> Bool {
+  every obligation: Obligation {
+    match report.verdict(obligation) {
+      :failed(breach) => was_seen(obligation, contract, breach)
+      :passed(_) => was_exercised(obligation, contract)
+      :not_promised => not obligation.applies(contract, sources)
+      :unexercised | :unfinished => true
+    }
+  }
+}
+
+// A join's errors and releases only pass if they were exercised for each of its sources.
+pub spec fn has_evidence_for_each_source(report: Report, contract: Contract, sources: Int) -> Bool {
+  every obligation: Obligation {
+    if obligation is :forwards_errors | :releases_source
+        and report.verdict(obligation) is :passed(_) {
+      every source in 1..=sources { was_exercised_for(obligation, contract, source) }
+    }
+  }
+}
+
+// A stage can't pass unless all that applies was exercised, or by never delivering anything.
+pub spec fn was_put_to_the_test(contract: Contract, sources: Int) -> Bool {
+  (any driver.play returned events { deliveries(events) > 0 }) and every obligation: Obligation {
+    if obligation.applies(contract, sources) { was_exercised(obligation, contract) }
+  }
 }

@@ -81,14 +81,50 @@ fn step_alone<State: Owned + Copy, In: Owned, Out: Owned>(
   input: JoinInput<Input<In>>,
   step: fn(edit State, Input<In>) -> List<Output<Out>>,
 ) -> List<JoinOutput<Out>> {
+  // The stage is given each signal as what it is.
+  claim before give<State, In, Out>(_, given, _) {
+    match input {
+      :start => given is :start
+      :tick => given is :tick
+      :request(amount) => given is :request(passed_on) and passed_on == amount
+      :cancel => given is :cancel
+      :item(_, item) => identical(given, item)
+      :complete(_) => given is :complete
+      :error(_) => given is :error
+    }
+  }
+
   outputs = match input {
-    :start => step(edit state, :start)
-    :tick => step(edit state, :tick)
-    :request(amount) => step(edit state, :request(amount))
-    :cancel => step(edit state, :cancel)
-    :item(_, item) => step(edit state, item)
-    :complete(_) => step(edit state, :complete)
-    :error(_) => step(edit state, :error)
+    :start => give(edit state, :start, step)
+    :tick => give(edit state, :tick, step)
+    :request(amount) => give(edit state, :request(amount), step)
+    :cancel => give(edit state, :cancel, step)
+    :item(_, item) => give(edit state, item, step)
+    :complete(_) => give(edit state, :complete, step)
+    :error(_) => give(edit state, :error, step)
+  }
+
+  name_source(outputs)
+}
+
+// Claims can't name the calls of a stored function, so they name this.
+fn give<State: Owned + Copy, In: Owned, Out: Owned>(
+  edit state: State,
+  input: Input<In>,
+  step: fn(edit State, Input<In>) -> List<Output<Out>>,
+) -> List<Output<Out>> {
+  step(edit state, input)
+}
+
+fn name_source<Out: Owned>(take outputs: List<Output<Out>>) -> List<JoinOutput<Out>> {
+  claim result.size == (old outputs).size and every at, output in old outputs {
+    match output {
+      :request(amount) => result[at] is :request(1, passed_on) and passed_on == amount
+      :cancel => result[at] is :cancel(1)
+      :item(item) => result[at] is :item(passed_on) and identical(passed_on, item)
+      :complete => result[at] is :complete
+      :error => result[at] is :error
+    }
   }
 
   var named = List<JoinOutput<Out>>()
@@ -106,6 +142,8 @@ fn step_alone<State: Owned + Copy, In: Owned, Out: Owned>(
 }
 
 fn make_input<In: Owned>(item: Origin, make_item: fn(Int) -> In) -> Input<In> {
+  claim result is :item(_)
+
   :item(make_item(item.number))
 }
 

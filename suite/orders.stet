@@ -39,18 +39,18 @@ pub fn all(sources: SourceCount) -> List<Scenario> {
 
 // Every way for these sources to end, one after another. The subscriber may cancel before any one
 // of them.
-fn orders(sources: [Int], may_cancel: Bool = true) -> List<List<Move>> {
-  if sources.is_empty() { return [[]] }
-  var all = List<List<Move>>()
+fn orders(sources: [Int]) -> List<List<Move>> {
+  var all: List<List<Move>> = [[]]
   for source in sources {
-    for rest in orders(sources.filter(other => other != source), may_cancel) {
-      for ending in Ending.all { all.push([Move.end_source(source, ending)] + rest) }
-    }
+    all = all.flat_map(order => {
+      Ending.all.flat_map(ending => insertions(order, :end_source(source, ending), order.size + 1))
+    })
   }
 
-  if may_cancel {
-    for rest in orders(sources, may_cancel: false) { all.push([Move.cancel] + rest) }
-  }
+  all + all.flat_map(order => insertions(order, :cancel, order.size))
+}
 
-  all
+// The move is put in each of the order's first `places`.
+fn insertions(order: [Move], move: Move, places: Size) -> List<List<Move>> {
+  List.filled_by(places, at => order[..at] + [move] + order[at..])
 }

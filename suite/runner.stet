@@ -2,7 +2,10 @@
 import ./comparisons { Comparison, LongDraw }
 import ./contract { Contract }
 import ./driver { Limits, Move }
-import ./evidence { follows_evidence, was_exercised, was_played, was_seen }
+import ./evidence {
+  fails_each_breach, follows_evidence, has_evidence, has_evidence_for_each_source,
+  passes_nothing_unfinished, was_exercised, was_played, was_seen,
+}
 import ./join { Join }
 import ./obligations { Obligation }
 import ./orders
@@ -11,9 +14,8 @@ import ./report { Report, Scenario }
 import ./rules/finding { Finding }
 import ./rules/safety
 import ./scenarios
-import ./scorecard { Scorecard, always_counts }
-import ./terms { is_unfinished }
-import ./timeline { Event }
+import ./scorecard { Scorecard }
+import ./timeline { Event, SourceCount }
 import ./traffic { Traffic }
 
 // Shortening replays a scenario for each of its moves, so longer ones only lose their tails.
@@ -28,8 +30,8 @@ pub type ExtraItems = Size where it >= 1
 pub data Options {
   // The long scenarios send at least twice the buffer size, plus the allowance, plus this many.
   extra_items: ExtraItems = 32,
-  // Every order of up to this many moves is played. Each one more takes 11 times as long, or up to 19
-  // for a join.
+  // Every order of up to this many moves is played. Each one more takes 11 times as long, or up to
+  // 19 for a join.
   race_depth: RaceDepth = 4,
   random_races: Size = 500,
   seed: Int = 0,
@@ -56,35 +58,13 @@ pub fn run<State: Owned + Copy, In: Owned, Out: Owned>(
   stage: Join<State, In, Out>,
   options: Options,
 ) -> Report {
-  claim if succeeds {
-    every obligation: Obligation {
-      match result.verdict(obligation) {
-        :failed(breach) => was_seen(obligation, stage.contract, breach)
-        :passed(_) => was_exercised(obligation, stage.contract)
-        :not_promised => not obligation.applies(stage.contract, stage.sources)
-        :unexercised | :unfinished => true
-      }
-    }
+  claim if succeeds { has_evidence(result, stage.contract, stage.sources) }
+  claim if succeeds and stage.sources > 1 {
+    has_evidence_for_each_source(result, stage.contract, stage.sources)
   }
 
-  claim if succeeds {
-    every driver.play returned events {
-      every obligation: Obligation {
-        if obligation.applies(stage.contract, stage.sources)
-            and always_counts(obligation, stage.contract, events) {
-          result.verdict(obligation) is :failed(_)
-        }
-      }
-    }
-  }
-
-  claim if succeeds {
-    every driver.play returned events {
-      if is_unfinished(events) {
-        every obligation: Obligation { result.verdict(obligation) is not :passed(_) }
-      }
-    }
-  }
+  claim if succeeds { fails_each_breach(result, stage.contract, stage.sources) }
+  claim if succeeds { passes_nothing_unfinished(result) }
 
   length = stream_length(stage.contract, stage.sources, options)
   if options.demand_reach > options.max_steps {
@@ -155,7 +135,19 @@ pub fn run<State: Owned + Copy, In: Owned, Out: Owned>(
   runner.card.report()
 }
 
-fn stream_length(contract: Contract, sources: Int, options: Options) -> Size {
+// Each size that the suite builds moves for is refused if it's too large.
+pub spec fn is_within_max_steps(contract: Contract, options: Options) -> Bool {
+  every size in [
+    contract.buffer_size else 0,
+    contract.cancel_allowance,
+    options.extra_items,
+    options.demand_reach,
+  ] {
+    size <= options.max_steps
+  }
+}
+
+fn stream_length(contract: Contract, sources: SourceCount, options: Options) -> Size {
   buffer_size = contract.buffer_size else 0  // With no limit, there's none to reach.
   length = 2 * buffer_size + contract.cancel_allowance + options.extra_items
   steps = i128(length) * (contract.max_delay + signals_per_round) * sources

@@ -1,5 +1,5 @@
-// README.md's examples.
-import demand { Contract, Input, JoinInput, JoinOutput, Origin, Output, unbounded }
+// README.md's relay. Its merge is in the demo.
+import demand { Contract, Input, Output }
 
 // Passes every signal on, until the stream is over.
 data Relay { is_done: Bool = false }
@@ -38,45 +38,4 @@ test "the relay's report has no line for no_starvation" {
     passed        forwards_errors      passes on the source's error
     passed        releases_source      cancels a source that it no longer needs
     """
-}
-
-// Holds at most one item of each source, and delivers the oldest first.
-data Merge {
-  running: List<Int> = [1, 2],
-  held: Deque<Origin> = Deque(),
-  wanted: Int = 0,
-  is_done: Bool = false,
-}
-
-fn Merge.step(edit self, input: JoinInput<Origin>) -> List<JoinOutput<Origin>> {
-  if @is_done { return [] }
-  if input is :complete(ended) | :error(ended) { @running.retain(source => source != ended) }
-  match input {
-    :start => return [:request(1, 1), :request(2, 1)]
-    :tick | :complete(_) => {}
-    :request(amount) => @wanted = @wanted.checked_add(amount) else unbounded
-    :item(_, item) => @held.push_back(item)
-    :cancel => return @stop()
-    :error(_) => return @stop() + [:error]
-  }
-
-  var outputs = List<JoinOutput<Origin>>()
-  while @wanted > 0 and @held.pop_front() is some(item) {
-    @wanted -= 1
-    outputs.push(:item(item))
-    if @running.has(item.source) { outputs.push(:request(item.source, 1)) }
-  }
-
-  if @running.is_empty() and @held.size == 0 { outputs + @stop() + [:complete] } else { outputs }
-}
-
-fn Merge.stop(edit self) -> List<JoinOutput<Origin>> {
-  @is_done = true
-  @running.map(source => JoinOutput<Origin>.cancel(source))
-}
-
-test "the merge passes" {
-  set_time_limit(120s)
-  join = demand.number_join(2, Contract { buffer_size: 2 }, Merge {}, Merge.step)
-  expect demand.check_join(join).outcome() == :passed
 }

@@ -33,8 +33,7 @@ pub fn forwards(events: [Event], ending: Ending, contract: Contract) -> Finding 
 
   var progress = Progress { completes_after: contract.completes_after }, either_will_do = false
   for at, event in events {
-    invariant progress.completes_after == contract.completes_after
-      and progress.follows(events[..at])
+    invariant progress.completes_after == contract.completes_after and progress.seen == events[..at]
     invariant either_will_do == will_either_do(events, contract.completes_after, at)
     invariant every earlier in 0..at {
       not withholds_ending(events, ending, contract, earlier)
@@ -45,6 +44,7 @@ pub fn forwards(events: [Event], ending: Ending, contract: Contract) -> Finding 
     if (event is :ended(_) or (event is :deadline and progress.standing.demand > 0))
         and is_stream_owed(progress.standing, event, contract.zero_request)
         and progress.source_owed(ending) is some(source) {
+      proof owed_ending_was_uncanceled(events, at, ending, contract.completes_after)
       if event is :ended(actual) {
         if either_will_do { return :unexercised }
         if actual == ending { return :kept }
@@ -70,27 +70,46 @@ fn signal_name(events: [Event], source: Int, ending: Ending) -> Text {
   "{source_name(events, source)}'s `{ending.name}`"
 }
 
-data Progress {
+type Progress {
   completes_after: CompletesAfter,
   standing: Standing = Standing {},
   // The items that have arrived and not been delivered since. Only `:any` needs them.
   undelivered: Set<Origin> = Set(),
   are_items_known: Bool = true,
+  seen: ProofOnly<List<Event>> = proof_only([]),
 }
+  claim sums_up(@standing, @seen)
+  claim @are_items_known == (@completes_after == :all or not @seen.has(:origins_panicked))
+  claim if @completes_after == :any {
+    every item: Origin { @undelivered.has(item) == is_undelivered(@seen, item) }
+  }
 
 fn Progress.apply(edit self, event: Event) {
+  claim @seen == old @seen + [event]
+
   @standing.apply(event)
+  @seen = proof_only(@seen + [event])
   if @completes_after == :all { return }
   match event {
     :received(item) => @undelivered.add(item)
-    :delivered(items) => for item in items { _ = @undelivered.swap_remove(item) }
+    :delivered(items) => remove_all(edit @undelivered, items)
     :origins_panicked => @are_items_known = false
     else => {}
   }
 }
 
+fn remove_all(edit set: Set<Origin>, items: [Origin]) {
+  claim every item: Origin {
+    set.has(item) == ((old set).has(item) and not items.has(item))
+  }
+
+  for item in items { _ = set.swap_remove(item) }
+}
+
 // A source whose `ending` the stage owes.
 fn Progress.source_owed(self, ending: Ending) -> Int? {
+  claim (result is not none) == brings_about(@seen, ending, @completes_after)
+
   failed = @standing.find_source(source => source.timely_ending == :error)
   if ending == :error { return failed }
   if failed is not none { return none }
@@ -109,6 +128,8 @@ fn Progress.source_owed(self, ending: Ending) -> Int? {
 
 // The source fails when completion is already owed, or may be, since its items aren't known.
 fn Progress.is_error_too_late(self, source: Int) -> Bool {
+  claim result == fails_too_late(@seen, @completes_after, source)
+
   1 <= source <= @standing.source_count
     and @standing.source(source).is_running()
     and (@source_owed(:complete) is not none
@@ -141,9 +162,15 @@ pub spec fn passes_ending_on(events: [Event], ending: Ending, contract: Contract
 // The words that those use.
 
 spec fn owes_ending(events: [Event], ending: Ending, contract: Contract, at: Int) -> Bool {
-  is_owed(events, contract.zero_request, at) and match ending {
-    :complete => owes_completion(events[..at], contract.completes_after)
-    :error => has_failed(events[..at])
+  is_owed(events, contract.zero_request, at)
+    and brings_about(events[..at], ending, contract.completes_after)
+}
+
+spec fn brings_about(events: [Event], ending: Ending, completes_after: CompletesAfter) -> Bool {
+  opaque
+  match ending {
+    :complete => owes_completion(events, completes_after)
+    :error => has_failed(events)
   }
 }
 
@@ -175,6 +202,7 @@ spec fn will_either_do(events: [Event], completes_after: CompletesAfter, end: In
 }
 
 spec fn fails_too_late(before: [Event], completes_after: CompletesAfter, source: Int) -> Bool {
+  opaque
   1 <= source <= source_count(before)
     and is_running(before, source)
     and (owes_completion(before, completes_after)
@@ -205,10 +233,29 @@ spec fn ends_uncanceled(events: [Event], ending: Ending) -> Bool {
   }
 }
 
-spec fn Progress.follows(self, events: [Event]) -> Bool {
-  sums_up(@standing, events)
-    and @are_items_known == (@completes_after == :all or not events.has(:origins_panicked))
-    and if @completes_after == :any {
-      every item: Origin { @undelivered.has(item) == is_undelivered(events, item) }
-    }
+proof fn owed_ending_was_uncanceled(
+  events: [Event],
+  end: Int,
+  ending: Ending,
+  completes_after: CompletesAfter,
+) {
+  require 0 <= end <= events.size and brings_about(events[..end], ending, completes_after)
+
+  claim ends_uncanceled(events, ending)
+
+  prove every source in 1..=source_count(events[..end]) {
+    if timely_ending(events[..end], source) == ending { ends_uncanceled(events, ending) }
+  } by {
+    timely_ending_was_uncanceled(events, end, source, ending)
+  }
+}
+
+proof fn timely_ending_was_uncanceled(events: [Event], end: Int, source: Int, ending: Ending) {
+  require 0 <= end <= events.size and timely_ending(events[..end], source) == ending
+
+  claim ends_uncanceled(events, ending)
+
+  if timely_ending(events[..end - 1], source) == ending {
+    timely_ending_was_uncanceled(events, end - 1, source, ending)
+  }
 }

@@ -194,6 +194,7 @@ fn loss_under_any(events: [Event], standing: Standing) -> Origin? {
     for at, event in events {
       invariant (first_lost is not none)
         == any earlier in 0..at { is_lost(events, source, earlier) }
+      invariant every earlier in 0..at { not follows_loss(events, source, earlier) }
 
       :received(item) = event else continue
       if item.source != source { continue }
@@ -430,12 +431,15 @@ spec fn may_be_whole(events: [Event], source: Int) -> Bool {
 
 // One of the source's items is lost, and a later one is delivered.
 spec fn skips_an_item(events: [Event], source: Int) -> Bool {
-  any at, event in events {
-    event is :received(item)
-      and item.source == source
-      and is_delivered(events, item)
-      and any earlier in 0..at { is_lost(events, source, earlier) }
-  }
+  any at in 0..events.size { follows_loss(events, source, at) }
+}
+
+spec fn follows_loss(events: [Event], source: Int, at: Int) -> Bool {
+  0 <= at < events.size
+    and events[at] is :received(item)
+    and item.source == source
+    and is_delivered(events, item)
+    and any earlier in 0..at { is_lost(events, source, earlier) }
 }
 
 // The stage's last step is over, just before the event at `at`.

@@ -36,6 +36,8 @@ pub fn no_starvation(events: [Event]) -> Finding {
   var standing = Standing {}, is_exercised = false
   for at, event in events {
     invariant sums_up(standing, events[..at])
+    invariant every earlier in 0..at { not starves_source(events, earlier) }
+    invariant is_exercised == any earlier in 0..at { waits_on_two_sources_at(events, earlier) }
 
     standing.apply(event)
     if event != :deadline or not standing.is_open() or standing.demand <= 0 { continue }
@@ -71,7 +73,7 @@ pub fn releases_source(events: [Event]) -> Finding {
     }
   }
 
-  kept_if(not standing.is_open() and standing.any_source(source => source.is_canceled))
+  kept_if(not standing.is_open() and events.any(event => event is :canceled_source(_)))
 }
 
 // A request for zero ends an open stream with an error. If it races with a cancel, or with an
@@ -133,14 +135,11 @@ pub spec fn waits_after_delivery(events: [Event]) -> Bool {
 }
 
 pub spec fn waits_on_two_sources(events: [Event]) -> Bool {
-  any at in 0..events.size {
-    keeps_waiting(events, at) and deliveries(events[..at]) > 0 and are_two_running(events[..at])
-  }
+  any at in 0..events.size { waits_on_two_sources_at(events, at) }
 }
 
 pub spec fn lets_a_source_go(events: [Event]) -> Bool {
-  not is_open(events)
-    and any source in 1..=source_count(events) { events.has(:canceled_source(source)) }
+  not is_open(events) and any event in events { event is :canceled_source(_) }
 }
 
 pub spec fn answers_zero(events: [Event], completes_after: CompletesAfter) -> Bool {
@@ -157,6 +156,10 @@ spec fn is_deadline(events: [Event], at: Int) -> Bool {
 
 spec fn keeps_waiting(events: [Event], at: Int) -> Bool {
   is_deadline(events, at) and is_open(events[..at]) and unmet_demand(events[..at]) > 0
+}
+
+spec fn waits_on_two_sources_at(events: [Event], at: Int) -> Bool {
+  keeps_waiting(events, at) and deliveries(events[..at]) > 0 and are_two_running(events[..at])
 }
 
 spec fn are_two_running(events: [Event]) -> Bool {
