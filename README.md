@@ -242,26 +242,32 @@ Your `limits` may not have been set for a long run, or for a replay with moves l
 If the caller's task is canceled or passes its deadline, `check` and `play` fail with `Interrupted`. They notice that between one step of the stage and the next, so a step that never returns is only stopped by `limits`.
 
 ## What's proved, and what's tested
-**The report.** These are proved of every report that `check` returns, and of all the timelines that it played on the way, including controls, replays and attempts to shorten a breach, but not the trials without `origins`:
+**The report.** These are proved of every report that `check` or `check_join` returns, and of all the timelines that it played on the way, including controls, replays and attempts to shorten a breach, but not the trials without `origins`:
 - If any timeline has more items than had been requested, `within_demand` fails, whatever the contract says.
 - If the stage sends an item, an ending or a request after its ending, `single_ending` fails.
 - If more items follow a cancel than the allowance, or than had been requested before it, `stops_on_cancel` fails.
-- Any other obligation that applies fails if a single timeline breaks it. For `no_crash`, that's only proved of a panic.
+- Any other obligation that applies fails if a single timeline breaks it. For `no_crash`, that's only proved of a panic, and of naming a source that doesn't exist.
+- If a join promises to release its sources, and any one is running at a deadline after a cancel or its ending, `releases_source` fails.
 - If the stage runs out of time or memory, or a timeline has a panic in `make_item` or `origins`, no obligation passes.
 - An obligation passes only if a timeline exercised it, by itself or beside its control, as [listed above](#what-exercises-them). A stage passes only if that's so for every obligation that applies, so one that delivers nothing can't pass.
+- A join only passes `releases_source` if each source was canceled in some timeline that exercised it, and `forwards_errors` if each was the only one to fail in such a timeline.
+- Nothing is played on a join with fewer than two sources or more than four.
 - Every breach has moves that were played on your stage, under your limits, and the timeline that they gave. The event that it points at breaks that obligation, with two exceptions. A comparison's breach has a timeline that crashes, or departs from a control that was played too, and whose moves differ only in its requests. A cap's breach points at a stall or a loss.
 
-**The rules.** For any timeline, each rule is proved to blame the first event that breaks it, and otherwise to give credit exactly when it's exercised. What breaks and exercises each is written separately from the code, at the foot of its file in suite/rules. Demand is counted exactly, however large it gets. An item that a cancel is credited with keeping back would have been a breach had it come. Telling a listening subscriber `complete` breaks `no_loss` if an item is missing and the source didn't fail, whatever was requested, unless `origins` has panicked. No rule blames a panic in `make_item` or `origins`, and a comparison with a run that `make_item` cut short gives neither blame nor credit. A comparison gives no credit if one run is over with fewer items than the other has delivered.
+**The rules.** For any timeline, with one source or several, each rule is proved to blame the first event that breaks it, and otherwise to give credit exactly when it's exercised. What breaks and exercises each is written separately from the code, at the foot of its file in suite/rules. Demand is counted exactly, however large it gets. An item that a cancel is credited with keeping back would have been a breach had it come. Telling a listening subscriber `complete` breaks `no_loss` if an item is missing and no source failed, whatever was requested, unless `origins` has panicked. Under `:any`, that's if every source that completed has an item missing. No rule blames a panic in `make_item` or `origins`, and a comparison with a run that `make_item` cut short gives neither blame nor credit. A comparison gives no credit if one run is over with fewer items than the other has delivered.
 
-**The suite's own conduct.** Its source is proved to send only what was requested, numbered in order, and nothing after its one ending. A deadline only comes after `max_delay` ticks with no delivery and no other input. Each input that's given to the stage is recorded as that kind of signal, and so is each output that's recorded, with a request's amount. That stops short of the ticks at a timeline's very end, and of joining two runs after a panic in `origins`.
+**The suite's own conduct.** Each source is proved to be one that the stage has, and to send only what was requested of it, numbered in order, and nothing after its one ending. A deadline only comes after `max_delay` ticks with no delivery and no other input. Each input that's given to the stage is recorded as that kind of signal, and so is each output that's recorded, with its source and a request's amount.
 
-**Where the proofs stop.** They say nothing about a scenario that isn't played, and a `check` that refused every stage, or called every one inconclusive, would keep most of them. The generic code is proved for stages of Ints and for the demo's types. Those about the report hold whatever timelines the driver returns. The rest is only tested:
+Every tick that's given to the stage reaches its timeline, including those at the very end. Those are sent by a cleanup, which is proved to hold the right count at every step, and to send it when the scenario ends. That Stet runs that cleanup after a crash is the language's promise, and is tested. Joining two runs after a panic in `origins` is only tested.
+
+**Where the proofs stop.** They say nothing about a scenario that isn't played, and a `check` that refused every stage, or called every one inconclusive, would keep most of them. The generic code is proved for stages of Ints and for the demo's pager and merge. Those about the report hold whatever timelines the driver returns. The rest is only tested:
 - That the timeline which comes out of the stage's task is all that the stage did, with the right items. It's compared with a plain driver's, on generated stages and moves.
 - That a panic is put down to the right function, and that one in `origins` hides no signal, and no excess in a later scenario.
 - That playing a breach's moves a second time gives the same timeline, and that none of its moves is needless.
-- That a correct stage is never accused, beyond what's proved above, and that one can pass. The tests use everyday stages, and generated ones that buffer, filter, repeat, delay and stop early.
-- That the search finds faults: which scenarios are played, how many items they send, that a difference from a control is reported, and that a stall or a loss is blamed on a cap. The tests plant 22 faults in a buffer, caps in a relay, one item too many in generated filters, and faults that only one part of the search reaches.
+- That a correct stage is never accused, beyond what's proved above, and that one can pass. The tests use everyday stages, and generated ones that buffer, filter, repeat, delay and stop early. For joins, they use generated merges, concats and zips.
+- That the search finds faults: which scenarios are played, how many items they send, that a difference from a control is reported, and that a stall or a loss is blamed on a cap. The tests plant 22 faults in a buffer, caps in a relay, one item too many in generated filters, faults in a merge, a concat and a zip, and faults that only one part of the search reaches.
 - The limits on time, memory and outputs, which are checked as the stage runs, and that going over one fails `no_crash`.
+- That a request or a cancel for a source that doesn't exist is recorded as that kind of crash.
 - That a deadline or a cancel stops a scenario between two steps.
 - Which obligation each promise turns off, the count in `:passed(times)`, the reasons, the drawing and the rest of the printed report.
 

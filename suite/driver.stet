@@ -54,11 +54,18 @@ fn Recorder.add(edit self, take event: Event) {
   @events.push(event)
 }
 
-fn Recorder.set_last_ticks(edit self, count: Size) { @last_ticks = count }
+fn Recorder.set_last_ticks(edit self, count: Size) {
+  claim @last_ticks == count and @events == old @events
+
+  @last_ticks = count
+}
+
 fn Recorder.blame(edit self, take event: Event) { @event_for_panic = event }
 fn Recorder.blamed(self) -> Event { @event_for_panic }
 
 fn Recorder.finish(edit self) -> List<Event> {
+  claim result == old @events + if old @last_ticks is some(count) { [:ticked(count)] } else { [] }
+
   if @last_ticks is some(count) { @events.push(:ticked(count)) }
   replace(edit @events, [])
 }
@@ -99,13 +106,18 @@ fn play_once<State: Owned + Copy, In: Owned, Out: Owned>(
   limits: Limits,
   unmade: [Origin],
 ) -> List<Event> {
+  // The timeline has all that the recorder was sent, however the scenario ended.
+  claim if succeeds {
+    any Recorder.finish returned events { events.is_prefix_of(result) }
+  }
+
+  claim if succeeds { Recorder.finish.calls.size == 1 }
+
   if not tasks.yield_now() { fail Interrupted {} }
   task_limits = tasks.Limits { cpu: :total(limits.cpu_time), memory: limits.memory_bytes }
   with Recording = Recorder {} {
     tasks.isolated(limits: task_limits, () => with_lookout(lookout => {
-      var session = Session { stage, unmade, lookout, outputs_left: limits.outputs }
-      _ = session.feed(:start, :started(stage.sources))
-      for move in moves { session.make(move) }
+      run_session(stage, moves, limits, unmade, lookout)
     })) catch stop {
       last: Event = match stop {
         tasks.StopReport(report) => match crash_for(report.reason) {
@@ -122,6 +134,30 @@ fn play_once<State: Owned + Copy, In: Owned, Out: Owned>(
     }
 
     Recording.finish()
+  }
+}
+
+fn run_session<State: Owned + Copy, In: Owned, Out: Owned>(
+  stage: Join<State, In, Out>,
+  moves: [Move],
+  limits: Limits,
+  unmade: [Origin],
+  take lookout: Lookout,
+) {
+  // Every tick reaches the recorder, whether the moves run out or the session fails first.
+  claim ticks_added() + last_ticks() == ticks_given()
+
+  // If the stage crashes, Stet runs that same cleanup, which then holds all the ticks that are due.
+  claim before Session<State, In, Out>.step(session, input) {
+    ticks_added() + session.unsent_ticks() == ticks_given() + if input is :tick { 1 } else { 0 }
+  }
+
+  var session = Session { stage, unmade, lookout, outputs_left: limits.outputs }
+  _ = session.feed(:start, :started(stage.sources))
+  for move in moves {
+    invariant keeps_ticks(0, session.unsent_ticks(), ticks_given())
+
+    session.make(move)
   }
 }
 
@@ -149,6 +185,9 @@ type Session<State: Owned + Copy, In: Owned, Out: Owned> {
 fn Session.make(edit self, move: Move) {
   // No event gets round the rules in `record`.
   claim never uses Recording.add except [Session.record]
+  claim if succeeds or fails {
+    keeps_ticks((old self).unsent_ticks(), @unsent_ticks(), ticks_given())
+  }
 
   match move {
     :request(amount) => _ = @feed(:request(amount), :requested(amount))
@@ -163,7 +202,13 @@ fn Session.make(edit self, move: Move) {
 }
 
 fn Session.send(edit self, source: Int, count: Size) {
+  claim if succeeds or fails {
+    keeps_ticks((old self).unsent_ticks(), @unsent_ticks(), ticks_given())
+  }
+
   for _ in 0..count {
+    invariant keeps_ticks((old self).unsent_ticks(), @unsent_ticks(), ticks_given())
+
     if not @may_signal(source) or @standing.source(source).demand == 0 { return }
     origin = Origin(source, @standing.source(source).items_sent + 1)
     _ = @feed(:item(source, @make_item(origin)), :received(origin))
@@ -198,10 +243,15 @@ fn Session.origins(self, item: Out) -> List<Origin> {
 }
 
 fn Session.wait(edit self, max_busy_ticks: Size) {
+  claim if succeeds or fails {
+    keeps_ticks((old self).unsent_ticks(), @unsent_ticks(), ticks_given())
+  }
+
   var idle_ticks = 0, busy_ticks = 0
   while idle_ticks < @stage.contract.max_delay {
     // This is what makes the deadline fair.
     invariant quiet_ticks(@recorded) >= idle_ticks
+    invariant keeps_ticks((old self).unsent_ticks(), @unsent_ticks(), ticks_given())
 
     if busy_ticks == max_busy_ticks { return }
     if @feed(:tick, :ticked(1)) {
@@ -222,15 +272,24 @@ fn Session.feed(edit self, input: JoinInput<In>, take event: Event) -> Bool {
 
   claim @stage.contract == old @stage.contract and @stage.sources == old @stage.sources
   claim (old @recorded + [event]).is_prefix_of(@recorded)
+  claim if succeeds or fails {
+    keeps_ticks((old self).unsent_ticks(), @unsent_ticks(), ticks_in(event))
+  }
+
   claim if succeeds and not result and event == :ticked(1) {
     quiet_ticks(@recorded) == quiet_ticks(old @recorded) + 1
   }
 
   @record(event)
-  outputs = @stage.step(edit @stage.state, input)
+  outputs = @step(input)
   @record_outputs(outputs)
   @lookout.stop_if_interrupted()
   outputs.any(output => output is :item(_))
+}
+
+// Claims can't name the calls of a stored function, so they name this.
+fn Session.step(edit self, input: JoinInput<In>) -> List<JoinOutput<Out>> {
+  @stage.step(edit @stage.state, input)
 }
 
 fn Session.record_outputs(edit self, outputs: [JoinOutput<Out>]) {
@@ -242,11 +301,14 @@ fn Session.record_outputs(edit self, outputs: [JoinOutput<Out>]) {
     })
 
   claim @stage.contract == old @stage.contract and @stage.sources == old @stage.sources
+  claim if succeeds or fails { keeps_ticks((old self).unsent_ticks(), @unsent_ticks(), 0) }
   claim if not outputs.any(output => output is :item(_)) {
     quiet_ticks(@recorded) == quiet_ticks(old @recorded)
   }
 
   for output in outputs {
+    invariant keeps_ticks((old self).unsent_ticks(), @unsent_ticks(), 0)
+
     if @outputs_left == 0 { fail TooManyOutputs {} }
     @outputs_left -= 1
     @record(match output {
@@ -267,6 +329,9 @@ fn Session.record(edit self, take event: Event) {
   proved require is_fair(@recorded, event, @stage.sources, @stage.contract.max_delay)
 
   claim @recorded == old @recorded + [event]
+  claim if succeeds or fails {
+    keeps_ticks((old self).unsent_ticks(), @unsent_ticks(), ticks_in(event))
+  }
 
   // Each event reaches the recorder in order, with the ticks in a row added up.
   spec held = old @unsent?.count
@@ -298,6 +363,21 @@ fn take_ticks(edit held: UnsentTicks?) -> Size? {
   unsent.cancel_cleanup()
   count
 }
+
+// Each of these ticks is either with the recorder or still held, and the cleanup hasn't run.
+spec fn keeps_ticks(held_before: Int, held: Int, given: Int) -> Bool {
+  ticks_added() + held == held_before + given and Recording.set_last_ticks never called
+}
+
+spec fn Session.unsent_ticks(self) -> Int { @unsent?.count else 0 }
+
+spec fn ticks_in(event: Event) -> Int {
+  if event is :ticked(count) { count } else { 0 }
+}
+
+spec fn ticks_given() -> Int { Session.feed(event: :ticked(1)).calls.size }
+spec fn ticks_added() -> Int { Recording.add.calls.sum(call => ticks_in(call.args.event)) }
+spec fn last_ticks() -> Int { Recording.set_last_ticks.calls.last()?.args.count else 0 }
 
 // The suite keeps its own side of the protocol, so the stage is never blamed for the suite's fault.
 spec fn is_fair(before: [Event], event: Event, sources: Int, max_delay: Int) -> Bool {

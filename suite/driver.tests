@@ -114,6 +114,15 @@ test "a panic in make_item ends the timeline too, and needn't be repeated once i
   expect play(of_stage(stage), moves, unmade: [Origin(1, 2)]) == events
 }
 
+test "the ticks before an unmade item or a flood are in the timeline" {
+  stage = of_stage(of_numbers(declared, 0, wire))
+  expect play(stage, [:request(1), :tick, :tick, :send(1)], unmade: [Origin(1, 1)])[3..]
+    == [:ticked(2), :make_item_panicked(Origin(1, 1))]
+
+  ticking = of_stage(of_numbers(declared, 0, metronome(_, _, 2)))
+  expect play(ticking, [:wait(1)], Limits { outputs: 0 })[1..] == [:ticked(2), :crashed(:flooded)]
+}
+
 test "a stage that fills its memory is stopped" {
   sim.allow_panics(1)
   limits = Limits { memory_bytes: 1 << 20 }
