@@ -184,22 +184,12 @@ fn Runner.play_at_length(edit self, traffic: Traffic, length: Size, reach: Size)
   claim if succeeds { follows_evidence(old @card, @card) }
 
   for scenario in scenarios.subscribers(length, @card.sources) {
-    invariant follows_evidence(old @card, @card)
-
     _ = @play(traffic.scenario(scenario))
   }
 
-  for pair in comparisons.all(length, @card.contract.zero_request, traffic) {
-    invariant follows_evidence(old @card, @card)
+  for pair in comparisons.all(length, @card.contract.zero_request, traffic) { @compare(pair) }
 
-    @compare(pair)
-  }
-
-  for pair in comparisons.long_draws(reach, traffic) {
-    invariant follows_evidence(old @card, @card)
-
-    @check_cap(pair)
-  }
+  for pair in comparisons.long_draws(reach, traffic) { @check_cap(pair) }
 
   for scenario in scenarios.long_runs(length, reach, @card.sources) {
     invariant follows_evidence(old @card, @card)

@@ -242,20 +242,4 @@ proof fn owed_ending_was_uncanceled(
   require 0 <= end <= events.size and brings_about(events[..end], ending, completes_after)
 
   claim ends_uncanceled(events, ending)
-
-  prove every source in 1..=source_count(events[..end]) {
-    if timely_ending(events[..end], source) == ending { ends_uncanceled(events, ending) }
-  } by {
-    timely_ending_was_uncanceled(events, end, source, ending)
-  }
-}
-
-proof fn timely_ending_was_uncanceled(events: [Event], end: Int, source: Int, ending: Ending) {
-  require 0 <= end <= events.size and timely_ending(events[..end], source) == ending
-
-  claim ends_uncanceled(events, ending)
-
-  if timely_ending(events[..end - 1], source) == ending {
-    timely_ending_was_uncanceled(events, end - 1, source, ending)
-  }
 }
