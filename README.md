@@ -140,7 +140,7 @@ fn Merge.step(edit self, input: JoinInput<Origin>) -> List<JoinOutput<Origin>> {
   if @is_done { return [] }
   if input is :complete(ended) | :error(ended) { @running.retain(source => source != ended) }
   match input {
-    :start => return [:request(1, 1), :request(2, 1)]
+    :start => return @running.map(source => JoinOutput<Origin>.request(source, 1))
     :tick | :complete(_) => {}
     :request(amount) => @wanted = @wanted.checked_add(amount) else unbounded
     :item(_, item) => @held.push_back(item)
@@ -269,6 +269,7 @@ Every tick that's given to the stage reaches its timeline, including those at th
 - The limits on time, memory and outputs, which are checked as the stage runs, and that going over one fails `no_crash`.
 - That a request or a cancel for a source that doesn't exist is recorded as that kind of crash.
 - That a deadline or a cancel stops a scenario between two steps.
+- That a default check of a small join takes under ten seconds with two sources, and under thirty with four.
 - Which obligation each promise turns off, the count in `:passed(times)`, the reasons, the drawing and the rest of the printed report.
 
 A pass is evidence about your stage, and not a proof of it. The suite only sees the stage's signals, so an item that's kept forever and never delivered looks dropped, and doesn't count against the buffer.

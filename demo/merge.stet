@@ -13,7 +13,7 @@ pub fn Merge.step(edit self, input: JoinInput<Origin>) -> List<JoinOutput<Origin
   if @is_done { return [] }
   if input is :complete(ended) | :error(ended) { @running.retain(source => source != ended) }
   match input {
-    :start => return [:request(1, 1), :request(2, 1)]
+    :start => return @running.map(source => JoinOutput<Origin>.request(source, 1))
     :tick | :complete(_) => {}
     :request(amount) => @wanted = @wanted.checked_add(amount) else unbounded
     :item(_, item) => @held.push_back(item)
