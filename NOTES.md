@@ -13,6 +13,8 @@ None.
 7. Every failure comes with a timeline of both sides that shows it, and moves that reproduce it.
 8. A check that couldn't finish never passes.
 9. A stage that promises to release its sources fails if it leaves any one of them running.
+10. A check never gives a stage a request above the largest that it declared.
+11. A stage that declares no largest request, or the unbounded one, gets a report that none of the rules for a largest request has changed.
 
 ## Other rules
 - The author declares whether a request for zero is ignored or rejected. Either way it permits no item.
@@ -54,3 +56,11 @@ None.
 - A move that names a source which the stage doesn't have does nothing.
 - Naming a source that doesn't exist is a breach in any run, as a panic is. The rest of that step's outputs aren't recorded.
 - A delivery that `origins` puts down to a source that doesn't exist is an invention, and not a crash.
+
+## Other rules for a stage with a largest request
+- A check that's refused for its number of sources or its `max_steps` says that, even if one of the author's scenarios has too large a request as well.
+- An author's request is too large even if it comes after a cancel or an ending.
+- The printed report gives the limit whatever the outcome.
+- A stage may not take its largest request to mean that there's no limit on its demand.
+- A run with enormous requests is only compared with its control if each delivered fewer items than one of the control's ordinary requests allows. A crash in it counts regardless.
+- A run whose requests add up to a total that wraps is like a long run in that going over a limit isn't a breach. But its end at `limits.outputs` isn't reported, and if it finishes, it can exercise `no_overflow`, and its control can exercise anything.
