@@ -18,6 +18,7 @@ import ./suite/lookout
 import ./suite/obligations
 import ./suite/races
 import ./suite/report as reports
+import ./suite/requests
 import ./suite/runner { is_within_max_steps }
 import ./suite/stage as stages
 import ./suite/terms { is_any_running, is_open }
@@ -35,6 +36,7 @@ pub type JoinOutput<Item: Owned> = joins.JoinOutput<Item>
 pub type Amount = timelines.Amount
 pub type Contract = contracts.Contract
 pub type CompletesAfter = contracts.CompletesAfter
+pub type LargestRequest = contracts.LargestRequest
 pub type Promises = contracts.Promises
 pub type ZeroRequest = contracts.ZeroRequest
 
@@ -46,6 +48,7 @@ pub type Limits = driver.Limits
 pub type Scenario = reports.Scenario
 pub type Move = driver.Move
 pub type TooLarge = runner.TooLarge
+pub type RequestTooLarge = requests.RequestTooLarge
 pub type BadSourceCount = joins.BadSourceCount
 pub type Interrupted = lookout.Interrupted
 
@@ -88,7 +91,7 @@ pub fn number_join<State: Owned + Copy>(
 pub fn check<State: Owned + Copy, In: Owned, Out: Owned>(
   stage: Stage<State, In, Out>,
   options: Options = Options {},
-) -> Report fails TooLarge | Interrupted uses tasks {
+) -> Report fails TooLarge | RequestTooLarge | Interrupted uses tasks {
   // Each timeline that the claims below speak of comes from this stage, under the caller's limits.
   claim before driver.play<State, Input<In>, Out>(played, _, limits, _) {
     identical(played, joins.of_stage(stage)) and limits == options.limits
@@ -111,7 +114,7 @@ pub fn check<State: Owned + Copy, In: Owned, Out: Owned>(
 pub fn check_join<State: Owned + Copy, In: Owned, Out: Owned>(
   join: Join<State, In, Out>,
   options: Options = Options {},
-) -> Report fails BadSourceCount | TooLarge | Interrupted uses tasks {
+) -> Report fails BadSourceCount | TooLarge | RequestTooLarge | Interrupted uses tasks {
   claim before driver.play<State, In, Out>(played, _, limits, _) {
     identical(played, join) and limits == options.limits and 2 <= join.sources <= 4
   }

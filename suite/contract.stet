@@ -1,5 +1,5 @@
 // What the author of a stage declares about it.
-import ./timeline { Event, Standing }
+import ./timeline { Amount, Event, Standing, unbounded }
 
 pub data Contract {
   // The most items that the stage holds between two steps, or none if it has no limit.
@@ -11,7 +11,11 @@ pub data Contract {
   zero_request: ZeroRequest = :ignored,
   promises: Promises = Promises {},
   completes_after: CompletesAfter = :all,
+  // The most that a subscriber can request at once. Its requests may still add up to more.
+  largest_request: LargestRequest = unbounded,
 }
+
+pub type LargestRequest = Amount where it >= 1
 
 // Whether a request for zero items changes nothing, or ends the stream with an error.
 pub type ZeroRequest = ignored | rejected

@@ -11,6 +11,7 @@ import ./obligations { Obligation }
 import ./orders
 import ./races { RaceDepth, Races }
 import ./report { Report, Scenario }
+import ./requests
 import ./rules/finding { Finding }
 import ./rules/safety
 import ./scenarios
@@ -71,6 +72,8 @@ pub fn run<State: Owned + Copy, In: Owned, Out: Owned>(
     fail TooLarge { steps: options.demand_reach, max_steps: options.max_steps }
   }
 
+  largest = stage.contract.largest_request
+  requests.refuse_larger(options.scenarios, largest)
   var runner = Runner {
     stage,
     limits: options.limits,

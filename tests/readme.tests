@@ -2,9 +2,9 @@
 import demand { Contract, Input, Output }
 
 // Passes every signal on, until the stream is over.
-data Relay { is_done: Bool = false }
+pub data Relay { is_done: Bool = false }
 
-fn Relay.step(edit self, input: Input<Int>) -> List<Output<Int>> {
+pub fn Relay.step(edit self, input: Input<Int>) -> List<Output<Int>> {
   if @is_done { return [] }
   @is_done = input is :cancel | :complete | :error
   match input {
