@@ -1,14 +1,15 @@
 // A stage that miscounts may just drop items, as an honest filter does. To tell them apart, a
 // scenario with odd requests is compared with a control, whose ordinary requests mean the same.
-import ./contract { CompletesAfter, Contract, ZeroRequest }
+import ./contract { CompletesAfter, Contract, LargestRequest, ZeroRequest }
 import ./driver { Move }
 import ./obligations { Obligation }
 import ./report { Scenario }
+import ./requests { split }
 import ./rules/finding { Finding, kept_if }
 import ./rules/items
 import ./rules/liveness
 import ./rules/safety
-import ./scenarios { ample, pause, repeated }
+import ./scenarios { ample, ample_within, pause, repeated }
 import ./terms {
   deliveries, has_crashed, runs_out_of_items, source_count, source_ending, stage_ending,
 }
@@ -16,41 +17,70 @@ import ./timeline { Amount, Ending, Event, Standing, unbounded }
 import ./traffic { Traffic }
 import ./wording { is_join }
 
-// Each total wraps a counter of 32 or 64 bits around to zero, to very little or to a negative
-// number, or does so once a stage has multiplied it.
-const enormous_requests: List<List<Amount>> = [
-  [1 << 31],
-  [1 << 32],
-  [(1 << 31) - 1, 1],
-  [(1 << 32) - 1, 1],
-  [unbounded],
-  [unbounded, 1],
-  [1, unbounded],
-  [1 << 62, 1 << 62],
-  [unbounded - 1, unbounded - 1],
-  [unbounded, unbounded, 2],
-  [unbounded - 1, unbounded - 1, 5],
-]
+// Each total wraps a counter of 32 or 64 bits, or one as wide as a request, around to zero, to very
+// little or to a negative number, or does so once a stage has multiplied it.
+fn enormous_requests(largest: LargestRequest) -> List<List<Amount>> {
+  candidates: List<List<Amount>> = [
+    [1 << 31],
+    [1 << 32],
+    [(1 << 31) - 1, 1],
+    [(1 << 32) - 1, 1],
+    [largest],
+    [largest, 1],
+    [1, largest],
+    [1 << 62, 1 << 62],
+    [largest - 1, largest - 1],
+    [largest, largest, 2],
+    [largest - 1, largest - 1, 5],
+  ]
+
+  candidates.filter(amounts => {
+    amounts.all(amount => 1 <= amount <= largest)
+      and amounts.any(amount => amount > ordinary_request(largest))
+  })
+}
+
+// A control makes up to three of these, and even together they're within the largest request.
+fn ordinary_request(largest: LargestRequest) -> Amount { (largest / 3).clamp(1, ample) }
 
 pub type Comparison {
   pub readonly obligation: Obligation,
   pub readonly scenario: Scenario,
   pub readonly control: Scenario,
+  // The two only mean the same for this many items. With none, their demand is equal throughout.
+  shared_demand: Amount?,
 }
   claim is_control_for(@obligation, @scenario.moves, @control.moves)
 
+// A run that used up its demand may fairly differ from one that had more. Nothing excuses a crash.
+pub fn Comparison.had_enough_demand(self, events: [Event], control: [Event]) -> Bool {
+  demand = @shared_demand else return true
+  events.last() is some(:crashed(_)) or max(items_in(events), items_in(control)) < demand
+}
+
+fn items_in(events: [Event]) -> Size { events.count(event => event is :delivered(_)) }
+
 pub data LongDraw { scenario: Scenario, control: Scenario }
 
-pub fn all(length: Size, zero_request: ZeroRequest, traffic: Traffic) -> List<Comparison> {
+pub fn all(
+  length: Size,
+  zero_request: ZeroRequest,
+  traffic: Traffic,
+  largest: LargestRequest = unbounded,
+) -> List<Comparison> {
   var comparisons = List<Comparison>()
+  plenty = 4 * length * traffic.sources()
 
   // The short ones make a breach easy to read, and the long one gets past the stage's buffer.
   for (gap, tail) in [(0, 3), (2, 3), (0, length)] {
     between = traffic.spread(trickle(gap))
-    rest = traffic.spread(trickle(tail) + [:end(:complete), :wait(4 * length * traffic.sources())])
-    if zero_request == :ignored { comparisons.push(with_zeros(between, rest, traffic)) }
-    for amounts in enormous_requests {
-      comparisons.push(with_enormous(amounts, between, rest, traffic))
+    rest = traffic.spread(trickle(tail) + [:end(:complete), :wait(plenty)])
+    if zero_request == :ignored {
+      comparisons.push(with_zeros(plenty, between, rest, traffic, largest))
+    }
+
+    for amounts in enormous_requests(largest) {
+      comparisons.push(with_enormous(amounts, between, rest, traffic, largest))
     }
   }
 
@@ -60,50 +90,78 @@ pub fn all(length: Size, zero_request: ZeroRequest, traffic: Traffic) -> List<Co
 // One item at a time, so that both runs take the same input however much the stage asks for.
 fn trickle(items: Size) -> List<Move> { repeated([pause, :send(1)], items) }
 
-fn with_zeros(between: [Move], rest: [Move], traffic: Traffic) -> Comparison {
+fn with_zeros(
+  plenty: Size,
+  between: [Move],
+  rest: [Move],
+  traffic: Traffic,
+  largest: LargestRequest,
+) -> Comparison {
   var moves: List<Move> = [:request(0)] + between
-  for amount in [1, 0, ample, 0] {
+  for amount in [1, 0, ample_within(largest, plenty), 0] {
     invariant moves.has(:request(0))
 
     moves.push(:request(amount))
     moves.extend(between)
   }
 
-  moves.extend(rest)
+  moves = split(moves + rest, largest)
   control = moves.filter(move => move != :request(0))
   Comparison.new(:zero_request, traffic.name("requests for zero"), moves, control)
 }
 
-fn with_enormous(amounts: [Amount], between: [Move], rest: [Move], traffic: Traffic) -> Comparison {
-  require amounts.any(amount => amount > ample)
+fn with_enormous(
+  amounts: [Amount],
+  between: [Move],
+  rest: [Move],
+  traffic: Traffic,
+  largest: LargestRequest,
+) -> Comparison {
+  require amounts.any(amount => amount > ordinary_request(largest))
 
+  ordinary = ordinary_request(largest)
   var moves = List<Move>(), control = List<Move>(), is_enormous = false
   for amount in amounts {
     invariant if is_enormous { has_enormous_request(moves) }
 
-    if amount > ample { is_enormous = true }
+    if amount > ordinary { is_enormous = true }
     moves.push(:request(amount))
     moves.extend(between)
-    control.push(:request(if is_enormous { ample } else { amount }))
+    control.push(:request(if is_enormous { ordinary } else { amount }))
     control.extend(between)
   }
 
-  Comparison.new(:no_overflow, traffic.name("enormous requests"), moves + rest, control + rest)
+  Comparison.new(
+    :no_overflow,
+    traffic.name("enormous requests"),
+    moves + rest,
+    control + rest,
+    ordinary,
+  )
 }
 
 // A count that's capped doesn't wrap around, so it only shows once that many items have gone by.
 // These draw on one large request for `reach` items, where the control requests each item by
-// itself. A stage may have a separate path for an unbounded request.
-pub fn long_draws(reach: Size, traffic: Traffic) -> List<LongDraw> {
+// itself. A stage may have a separate path for its largest request. Where that's too small, they
+// draw on several that were made at once.
+pub fn long_draws(
+  reach: Size,
+  traffic: Traffic,
+  largest: LargestRequest = unbounded,
+) -> List<LongDraw> {
   // The ending is spread by itself, so no silent source sends what the control hadn't requested.
   ending = traffic.spread([pause, :end(:complete), pause])
   round = repeated([:request(1)], traffic.busy.size) + [pause, :send(1)]
   control = traffic.spread(repeated(round, reach)) + [:request(1)] + ending
-  name = traffic.name("a long draw on one request")
-  [max(ample, reach * traffic.busy.size + 1), unbounded].map(amount => {
-    moves = [Move.request(amount)] + traffic.spread(trickle(reach)) + copy ending
+  needed = reach * traffic.busy.size + 1
+  name = traffic.name(
+    "a long draw on {if needed <= largest { "one request" } else { "several requests" }}"
+  )
+  amounts: List<Amount> = if largest > ample { [ample, largest] } else { [largest] }
+  amounts.map(amount => {
+    moves = [Move.request(max(amount, needed))] + traffic.spread(trickle(reach)) + copy ending
     LongDraw {
-      scenario: Scenario { name, moves },
+      scenario: Scenario { name, moves: split(moves, largest) },
       control: Scenario { name: "the control for {name}", moves: control },
     }
   })
@@ -125,20 +183,27 @@ pub fn shortfall(events: [Event], contract: Contract) -> Finding {
 
 // The counts are what tell an author where the cap is.
 pub fn cap_reason(shortfall_reason: Str, before: [Event]) -> Text {
-  delivered = before.count(event => event is :delivered(_)).with_commas()
+  delivered = items_in(before).with_commas()
   sent = before.count(event => event is :received(_)).with_commas()
   senders = if is_join(before) { "sources" } else { "source" }
   "{shortfall_reason}, but kept up when each item was requested by itself. "
     + "It had delivered {delivered}, and its {senders} had sent {sent}"
 }
 
-fn Comparison.new(obligation: Obligation, name: Str, moves: [Move], control: [Move]) -> Comparison {
+fn Comparison.new(
+  obligation: Obligation,
+  name: Str,
+  moves: [Move],
+  control: [Move],
+  shared_demand: Amount? = none,
+) -> Comparison {
   proved require is_control_for(obligation, moves, control)
 
   Comparison {
     obligation,
     scenario: Scenario { name, moves },
     control: Scenario { name: "the control for {name}", moves: control },
+    shared_demand,
   }
 }
 
@@ -211,7 +276,7 @@ fn summarize(events: [Event], completes_after: CompletesAfter) -> Summary {
   if liveness.no_stall(events) is :broken(_, _) { return :stalled }
   :steady(Totals {
     senders: events.filter_map(event => if event is :received(item) { item.source } else { none }),
-    delivered: events.count(event => event is :delivered(_)),
+    delivered: items_in(events),
     ending: Standing.after(events).ending,
     is_settled: events.last() == :deadline,
     has_quit: ends_before_sources(events, completes_after),

@@ -1,5 +1,6 @@
 // Scenarios in which requests, items, endings and cancels race with each other.
 import random
+import ./contract { LargestRequest }
 import ./driver { Move }
 import ./report { Scenario }
 import ./scenarios { closing, pause }
@@ -9,15 +10,9 @@ import ./traffic { Traffic }
 // Any deeper, and one source's races couldn't be counted in an Int.
 pub type RaceDepth = Int where 0 <= it <= 17
 
-const flowing: List<Move> = [
-  :request(1),
-  :request(2),
-  :request(unbounded),
-  :send(1),
-  :send(3),
-  :tick,
-  pause,
-]
+fn flowing(largest: LargestRequest) -> List<Move> {
+  [:request(1), :request(2), :request(largest), :send(1), :send(3), :tick, pause]
+}
 
 // A request for zero is here because a stage may reject it.
 const stopping: List<Move> = [:request(0), :cancel, :end(:complete), :end(:error)]
@@ -39,13 +34,13 @@ pub type Races {
   closing: List<Move>,
 }
 
-pub fn Races.new(sources: SourceCount) -> Races {
+pub fn Races.new(sources: SourceCount, largest: LargestRequest = unbounded) -> Races {
   // With more than two sources, bursts are left to the openings and the random races. Racing them
   // too would take twice as long.
-  racers = (flowing + stopping).filter(move => sources <= 2 or move != :send(3))
+  racers = (flowing(largest) + stopping).filter(move => sources <= 2 or move != :send(3))
   together = Traffic.together(sources)
   Races {
-    flowing: for_each_source(flowing, sources),
+    flowing: for_each_source(flowing(largest), sources),
     stopping: for_each_source(stopping, sources),
     racers: for_each_source(racers, sources),
     openings: openings.map(opening => together.spread(opening)),

@@ -1,7 +1,8 @@
 // Keeps a scenario's requests within the largest that a contract declares.
 import ./contract { LargestRequest }
+import ./driver { Move }
 import ./report { Scenario }
-import ./timeline { Amount }
+import ./timeline { Amount, unbounded }
 
 pub data RequestTooLarge { scenario: Text, amount: Amount, largest_request: LargestRequest }
 
@@ -21,4 +22,26 @@ pub fn refuse_larger(scenarios: [Scenario], largest: LargestRequest) fails Reque
       }
     }
   }
+}
+
+// Each request that's too large becomes several in a row, which add up to the same.
+pub fn split(take moves: List<Move>, largest: LargestRequest) -> List<Move> {
+  if largest == unbounded { return moves }
+  var all = List<Move>()
+  for move in moves {
+    if move is :request(amount) and amount > largest {
+      all.append(adding_up_to(amount, largest))
+    } else {
+      all.push(move)
+    }
+  }
+
+  all
+}
+
+// The fewest requests that come to this total.
+pub fn adding_up_to(total: i128, largest: LargestRequest) -> List<Move> {
+  var moves = List.filled(Int(total / largest), Move.request(largest))
+  if total % largest > 0 { moves.push(:request(Int(total % largest))) }
+  moves
 }

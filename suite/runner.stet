@@ -98,10 +98,10 @@ pub fn run<State: Owned + Copy, In: Owned, Out: Owned>(
   for scenario in orders.all(stage.sources) {
     invariant follows_evidence(blank, runner.card)
 
-    _ = runner.play(scenario)
+    _ = runner.play(runner.split(scenario))
   }
 
-  races = Races(stage.sources)
+  races = Races(stage.sources, largest)
   for depth in 0..options.race_depth + 1 {
     invariant follows_evidence(blank, runner.card)
 
@@ -110,7 +110,7 @@ pub fn run<State: Owned + Copy, In: Owned, Out: Owned>(
       invariant follows_evidence(blank, runner.card)
 
       if runner.is_over() { break }
-      _ = runner.play(races.race(depth, index))
+      _ = runner.play(runner.split(races.race(depth, index)))
     }
   }
 
@@ -118,7 +118,7 @@ pub fn run<State: Owned + Copy, In: Owned, Out: Owned>(
     invariant follows_evidence(blank, runner.card)
 
     if runner.is_over() { break }
-    _ = runner.play(races.random_race(options.seed, index))
+    _ = runner.play(runner.split(races.random_race(options.seed, index)))
   }
 
   runner.shorten_breaches()
@@ -186,19 +186,27 @@ fn Runner.is_worth_playing(self, moves: [Move]) -> Bool {
 fn Runner.play_at_length(edit self, traffic: Traffic, length: Size, reach: Size) {
   claim if succeeds { follows_evidence(old @card, @card) }
 
+  largest = @card.contract.largest_request
   for scenario in scenarios.subscribers(length, @card.sources) {
-    _ = @play(traffic.scenario(scenario))
+    _ = @play(@split(traffic.scenario(scenario)))
   }
 
-  for pair in comparisons.all(length, @card.contract.zero_request, traffic) { @compare(pair) }
+  for pair in comparisons.all(length, @card.contract.zero_request, traffic, largest) {
+    @compare(pair)
+  }
 
-  for pair in comparisons.long_draws(reach, traffic) { @check_cap(pair) }
+  for pair in comparisons.long_draws(reach, traffic, largest) { @check_cap(pair) }
 
-  for scenario in scenarios.long_runs(length, reach, @card.sources) {
+  for scenario in scenarios.long_runs(length, reach, @card.sources, largest) {
     invariant follows_evidence(old @card, @card)
 
-    _ = @probe_long_run(traffic.scenario(scenario))
+    _ = @probe_long_run(@split(traffic.scenario(scenario)))
   }
+}
+
+fn Runner.split(self, take scenario: Scenario) -> Scenario {
+  Scenario { name, moves } = take scenario
+  Scenario { name, moves: requests.split(moves, @card.contract.largest_request) }
 }
 
 // Plays and scores a scenario, or returns none if it isn't worth playing.
@@ -274,6 +282,7 @@ fn Runner.compare(edit self, pair: Comparison) {
   claim if succeeds { follows_evidence(old @card, @card) }
 
   (some(control), some(events)) = (@play(pair.control), @play(pair.scenario)) else return
+  if not pair.had_enough_demand(events, control) { return }
   finding = comparisons.compare(events, control, @card.contract.completes_after)
   @card.note(pair.obligation, finding, pair.scenario, events)
 }

@@ -1,10 +1,16 @@
 // The subscribers that the suite plays, as lists of moves.
+import ./contract { LargestRequest }
 import ./driver { Move }
 import ./report { Scenario }
 import ./timeline { Amount, SourceCount, unbounded }
 
 // More items than a scenario can use, though several such requests still add up within 32 bits.
 pub const ample: Amount = 100_000_000
+
+// `ample` could take millions of small requests, so those only add up to what a scenario needs.
+pub fn ample_within(largest: LargestRequest, needed: Size) -> Amount {
+  min(ample, max(largest, needed))
+}
 
 // Long enough for a stage to react. It's bounded because some stages never stop delivering.
 pub const pause: Move = :wait(8)
@@ -39,12 +45,17 @@ pub fn subscribers(length: Size, sources: SourceCount) -> List<Scenario> {
 }
 
 // A stage that filters, groups or multiplies its items takes more than `length` of them to reach
-// its limits, so these go on for `reach`. A stage may have a separate path for an unbounded
+// its limits, so these go on for `reach`. A stage may have a separate path for its largest
 // request, or for a source that has ended.
-pub fn long_runs(length: Size, reach: Size, sources: SourceCount) -> List<Scenario> {
+pub fn long_runs(
+  length: Size,
+  reach: Size,
+  sources: SourceCount,
+  largest: LargestRequest = unbounded,
+) -> List<Scenario> {
   items = max(2 * length, reach)
-  long_runs_with(:request(ample), items, sources)
-    + long_runs_with(:request(unbounded), items, sources)
+  long_runs_with(:request(ample_within(largest, 4 * items * sources)), items, sources)
+    + long_runs_with(:request(largest), items, sources)
 }
 
 fn long_runs_with(request: Move, items: Size, sources: SourceCount) -> List<Scenario> {

@@ -1,10 +1,14 @@
 // Stages that declare the largest request that their subscriber can make.
-import demand { Contract, Input, Options, Output, RequestTooLarge, Scenario, Stage }
+import demand {
+  Contract, Input, Options, Output, Promises, RequestTooLarge, Scenario, Stage, unbounded,
+}
 import sim
+import ./buffer { Buffer }
 import ./joins { merge }
 import ./readme { Relay }
 
 const max_i32 = 2_147_483_647
+const quick = Options { race_depth: 1, random_races: 5, demand_reach: 400 }
 
 fn relay() -> Stage<Relay, Int, Int> {
   demand.number_stage(Contract { buffer_size: 0 }, Relay {}, Relay.step)
@@ -79,4 +83,77 @@ test "moves that are played by themselves are played as given" {
     :requested(2_147_483_648),
     :crashed(:panicked),
   ]
+}
+
+test "a relay passes if it declares its limit, even with a scenario that requests just that" {
+  expect demand.check(limited(relay())).outcome() == :passed
+  expect demand.check(limited(relay()), Options { scenarios: [fits] }).outcome() == :passed
+}
+
+test "a relay fails if it keeps its limit to itself" {
+  sim.allow_panics(1)
+  stage = Stage { ..limited(relay()), contract: relay().contract }
+  expect demand.check(stage).failures() == [:no_overflow, :no_crash]
+}
+
+test "the largest request itself is made" {
+  sim.allow_panics(2)
+  stage = limited(limited(relay(), max_i32 - 1))
+  expect demand.check(stage).verdict(:no_crash) is :failed(breach)
+    and breach.scenario.moves.has(:request(max_i32))
+    and demand.play(stage, breach.scenario.moves) == breach.timeline
+}
+
+fn counts_in_i32(edit buffer: Buffer, input: Input<Int>) -> List<Output<Int>> {
+  :request(amount) = input else return buffer.step(input)
+  buffer.wanted = i32.wrap(buffer.wanted + amount)
+  buffer.step(:tick)
+}
+
+test "demand still has to be counted past the largest request" {
+  report = demand.check(limited(Stage { ..Buffer { capacity: 4 }.stage(), step: counts_in_i32 }))
+  expect report.failures() == [:no_overflow, :no_stall, :forwards_completion]
+}
+
+fn passes_on_at_most(edit state: Relay, input: Input<Int>, cap: Int) -> List<Output<Int>> {
+  state.step(if input is :request(amount) { :request(min(amount, cap)) } else { input })
+}
+
+test "a cap on each request is still found" {
+  stage = limited(Stage { ..relay(), step: passes_on_at_most(_, _, 1000) }, each(max_i32, 1023))
+  expect demand.check(stage).failures() == [:no_overflow, :no_stall]
+}
+
+fn takes_255_as_unbounded(edit state: Relay, input: Input<Int>) -> List<Output<Int>> {
+  state.step(if input is :request(255) { :request(unbounded) } else { input })
+}
+
+test "the largest request doesn't lift the limit on demand" {
+  stage = limited(Stage { ..relay(), step: takes_255_as_unbounded }, 255)
+  expect demand.check(stage, quick).failures() == [:within_demand]
+}
+
+// Takes all that its source has, and keeps only the latest item.
+fn keeps_latest(edit buffer: Buffer, input: Input<Int>) -> List<Output<Int>> {
+  if input is :start { return [:request(unbounded)] }
+  if input is :item(_) { buffer.queue = Deque() }
+  buffer.step(input).filter(output => output is not :request(_))
+}
+
+fn latest() -> Stage<Buffer, Int, Int> {
+  contract = Contract { buffer_size: 1, promises: Promises { no_loss: false } }
+  demand.number_stage(contract, Buffer {}, keeps_latest)
+}
+
+test "a stage may request more of its source than its own largest request" {
+  expect demand.check(limited(latest())).outcome() == :passed
+}
+
+test "a stage isn't blamed for dropping what a small request's control had no demand for" {
+  expect demand.check(limited(latest(), each(1, 2, 3, 7, 40, 100)), quick).failures() == []
+}
+
+test "a request for zero is judged under any limit" {
+  stage = limited(Buffer { fault: :zero_means_pause }.stage(), each(1, 255, max_i32))
+  expect demand.check(stage, quick).failures() == [:zero_request, :no_stall, :forwards_completion]
 }
