@@ -1,8 +1,9 @@
 // What the suite tells its caller.
+import ./contract { LargestRequest }
 import ./drawing { draw_breach }
 import ./driver { Move }
 import ./obligations { Obligation }
-import ./timeline { Event, SourceCount }
+import ./timeline { Event, SourceCount, unbounded }
 
 pub data Scenario { name: Text, moves: List<Move> }
 
@@ -26,6 +27,7 @@ pub type Outcome = passed | failed | inconclusive
 
 pub type Report {
   internal sources: SourceCount,
+  internal largest_request: LargestRequest,
   internal verdicts: List<Verdict>,           // In the order of `Obligation.all`.
   internal untried_sources: List<List<Int>>,  // So are these.
   internal overrun: Breach?,
@@ -73,6 +75,10 @@ const fewer_items_advice = """
 Report is Shown {
   fn text(self) -> Text {
     var summary = "Outcome: {@outcome().name}\n", breaches = ""
+    if @largest_request != unbounded {
+      summary.add("No request was larger than {@largest_request.with_commas()}.\n")
+    }
+
     for obligation in Obligation.all {
       if obligation == :no_starvation and @sources == 1 { continue }
       verdict = @verdict(obligation)

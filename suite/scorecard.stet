@@ -248,6 +248,7 @@ pub fn Scorecard.report(self) -> Report {
 
   Report {
     sources: @sources,
+    largest_request: @contract.largest_request,
     verdicts: Obligation.all.map(obligation => @verdict(obligation)),
     untried_sources: Obligation.all.map(obligation => @untried_sources(obligation)),
     overrun: @overrun,

@@ -1,8 +1,10 @@
 // Stages that declare the largest request that their subscriber can make.
 import demand {
-  Contract, Input, Options, Output, Promises, RequestTooLarge, Scenario, Stage, unbounded,
+  Contract, Input, JoinInput, JoinOutput, Options, Origin, Output, Promises, RequestTooLarge,
+  Scenario, Stage, unbounded,
 }
 import sim
+import /demo/merge as readme_merge { Merge }
 import ./buffer { Buffer }
 import ./joins { merge }
 import ./readme { Relay }
@@ -156,4 +158,34 @@ test "a stage isn't blamed for dropping what a small request's control had no de
 test "a request for zero is judged under any limit" {
   stage = limited(Buffer { fault: :zero_means_pause }.stage(), each(1, 255, max_i32))
   expect demand.check(stage, quick).failures() == [:zero_request, :no_stall, :forwards_completion]
+}
+
+test "the report has one more line, directly under the outcome" {
+  usual = "{demand.check(relay())}"
+  expect "{demand.check(limited(relay()))}" == usual.replace(
+    "Outcome: passed\n",
+    "Outcome: passed\nNo request was larger than 2,147,483,647.\n",
+  )
+}
+
+test "a failed report has that line too" {
+  report = demand.check(limited(Buffer { fault: :ignores_cancel }.stage(), 1), quick)
+  expect "{report}".starts_with("Outcome: failed\nNo request was larger than 1.\n\n")
+}
+
+test "the unbounded request limits nothing" {
+  usual = "{demand.check(relay())}"
+  expect not usual.contains("No request") and "{demand.check(limited(relay(), unbounded))}" == usual
+}
+
+fn merges_in_u32(edit state: Merge, input: JoinInput<Origin>) -> List<JoinOutput<Origin>> {
+  if input is :request(amount) and amount > 4_294_967_295 { panic("too large a request") }
+  state.step(input)
+}
+
+test "a join may declare its largest request" {
+  set_time_limit(120s)
+  contract = Contract { buffer_size: 2, largest_request: 4_294_967_295 }
+  report = demand.check_join(demand.number_join(2, contract, Merge {}, merges_in_u32))
+  expect "{report}".starts_with("Outcome: passed\nNo request was larger than 4,294,967,295.\n\n")
 }
