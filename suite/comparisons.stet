@@ -4,7 +4,7 @@ import ./contract { CompletesAfter, Contract, LargestRequest, ZeroRequest }
 import ./driver { Move }
 import ./obligations { Obligation }
 import ./report { Scenario }
-import ./requests { split }
+import ./requests { adding_up_to, split }
 import ./rules/finding { Finding, kept_if }
 import ./rules/items
 import ./rules/liveness
@@ -74,7 +74,7 @@ pub fn all(
   // The short ones make a breach easy to read, and the long one gets past the stage's buffer.
   for (gap, tail) in [(0, 3), (2, 3), (0, length)] {
     between = traffic.spread(trickle(gap))
-    rest = traffic.spread(trickle(tail) + [:end(:complete), :wait(plenty)])
+    rest = trickle_to_end(tail, plenty, traffic)
     if zero_request == :ignored {
       comparisons.push(with_zeros(plenty, between, rest, traffic, largest))
     }
@@ -89,6 +89,10 @@ pub fn all(
 
 // One item at a time, so that both runs take the same input however much the stage asks for.
 fn trickle(items: Size) -> List<Move> { repeated([pause, :send(1)], items) }
+
+fn trickle_to_end(items: Size, plenty: Size, traffic: Traffic) -> List<Move> {
+  traffic.spread(trickle(items) + [:end(:complete), :wait(plenty)])
+}
 
 fn with_zeros(
   plenty: Size,
@@ -138,6 +142,38 @@ fn with_enormous(
     control + rest,
     ordinary,
   )
+}
+
+// A count of 8, 16, 32 or 64 bits, signed or not, wraps around at one of these powers of two.
+const wrapping_bits = [7, 8, 15, 16, 31, 32, 63, 64]
+
+// This many requests of 16 bits wrap a count of 32. A larger `demand_reach` allows that many.
+const requests_per_sum = 70_000
+
+// A stage's count may be wider than its requests, so these add the largest one up until it wraps.
+// The control's total has all its bits set, so that a narrower count doesn't wrap it to zero too.
+pub fn sums(
+  length: Size,
+  reach: Size,
+  traffic: Traffic,
+  largest: LargestRequest,
+) -> List<Comparison> {
+  var comparisons = List<Comparison>()
+  if largest == unbounded { return comparisons }  // The enormous requests reach each total.
+  for bits in wrapping_bits {
+    total = i128(1) << bits
+    if not largest < total <= i128(largest) * max(requests_per_sum, reach) { continue }
+    ordinary = Int(min(total / 2 - 1, ample))
+    name = traffic.name("requests that add up to 2^{bits}")
+    for tail in [3, length] {
+      rest = trickle_to_end(tail, 4 * length * traffic.sources(), traffic)
+      moves = adding_up_to(total, largest) + copy rest
+      control = adding_up_to(ordinary, largest) + rest
+      comparisons.push(Comparison.new(:no_overflow, name, moves, control, ordinary))
+    }
+  }
+
+  comparisons
 }
 
 // A count that's capped doesn't wrap around, so it only shows once that many items have gone by.

@@ -195,6 +195,8 @@ fn Runner.play_at_length(edit self, traffic: Traffic, length: Size, reach: Size)
     @compare(pair)
   }
 
+  for pair in comparisons.sums(length, reach, traffic, largest) { @compare_sum(pair) }
+
   for pair in comparisons.long_draws(reach, traffic, largest) { @check_cap(pair) }
 
   for scenario in scenarios.long_runs(length, reach, @card.sources, largest) {
@@ -282,6 +284,27 @@ fn Runner.compare(edit self, pair: Comparison) {
   claim if succeeds { follows_evidence(old @card, @card) }
 
   (some(control), some(events)) = (@play(pair.control), @play(pair.scenario)) else return
+  @note_comparison(pair, events, control)
+}
+
+// A sum may take more requests than the limits were set for, so it's only judged within them.
+fn Runner.compare_sum(edit self, pair: Comparison) {
+  claim if succeeds { follows_evidence(old @card, @card) }
+
+  control = @probe(pair.control) else return
+  if is_over_a_limit(control) { return }
+
+  // With small requests, no other run may have the demand to take the stage to its ending.
+  @card.judge(pair.control, control)
+  events = @probe(pair.scenario) else return
+  if not is_over_a_limit(events) { @note_comparison(pair, events, control) }
+}
+
+fn is_over_a_limit(events: [Event]) -> Bool {
+  events.last() is some(:crashed(:flooded | :out_of_time | :out_of_memory))
+}
+
+fn Runner.note_comparison(edit self, pair: Comparison, events: [Event], control: [Event]) {
   if not pair.had_enough_demand(events, control) { return }
   finding = comparisons.compare(events, control, @card.contract.completes_after)
   @card.note(pair.obligation, finding, pair.scenario, events)

@@ -1,7 +1,7 @@
 // Stages that declare the largest request that their subscriber can make.
 import demand {
-  Contract, Input, JoinInput, JoinOutput, Options, Origin, Output, Promises, RequestTooLarge,
-  Scenario, Stage, unbounded,
+  Contract, Input, JoinInput, JoinOutput, Limits, Options, Origin, Output, Promises,
+  RequestTooLarge, Scenario, Stage, unbounded,
 }
 import sim
 import /demo/merge as readme_merge { Merge }
@@ -152,7 +152,7 @@ test "a stage may request more of its source than its own largest request" {
 }
 
 test "a stage isn't blamed for dropping what a small request's control had no demand for" {
-  expect demand.check(limited(latest(), each(1, 2, 3, 7, 40, 100)), quick).failures() == []
+  expect demand.check(limited(latest(), each(1, 2, 3, 7, 40, 100)), quick).outcome() == :passed
 }
 
 test "a request for zero is judged under any limit" {
@@ -188,4 +188,46 @@ test "a join may declare its largest request" {
   contract = Contract { buffer_size: 2, largest_request: 4_294_967_295 }
   report = demand.check_join(demand.number_join(2, contract, Merge {}, merges_in_u32))
   expect "{report}".starts_with("Outcome: passed\nNo request was larger than 4,294,967,295.\n\n")
+}
+
+// It may drop items, so only a control shows that it forgets its demand when that reaches 2^bits.
+fn forgets_at(edit buffer: Buffer, input: Input<Int>, bits: Int) -> List<Output<Int>> {
+  if input is :request(amount) and i128(buffer.wanted) + amount >= i128(1) << bits {
+    buffer.wanted = 0
+    return []
+  }
+
+  if input is :complete { buffer.queue = Deque() }
+  keeps_latest(edit buffer, input)
+}
+
+test "requests add up until they wrap a count that's as wide as they are, or wider" {
+  (largest, bits) =
+    each((1, 7), (7, 3), (255, 8), (255, 16), (65_535, 32), (1_000_000, 31), (1 << 50, 63))
+  stage = limited(Stage { ..latest(), step: forgets_at(_, _, bits) }, largest)
+  expect demand.check(stage, quick).failures() == [:no_overflow]
+}
+
+test "a stage isn't blamed if a sum takes more than its limits allow" {
+  options = Options { ..quick, limits: Limits { outputs: 1000 } }
+  expect demand.check(limited(relay(), each(1, 65_535)), options).outcome() == :passed
+}
+
+// Answers each request at once, from the numbers 1 to 2,000.
+fn counts_to_2000(edit count: Int, input: Input<Int>) -> List<Output<Int>> {
+  if input is :cancel { count = 2000 }
+  :request(amount) = input else return []
+  var outputs = List<Output<Int>>()
+  for _ in 0..min(amount, 2000 - count) {
+    count += 1
+    outputs.push(:item(count))
+    if count == 2000 { outputs.push(:complete) }
+  }
+
+  outputs
+}
+
+test "a stage that takes many small requests to reach its ending can pass" {
+  stage = demand.number_stage(Contract.without_source(), 0, counts_to_2000)
+  expect demand.check(limited(stage, each(1, 16, 1500, 5000)), quick).outcome() == :passed
 }
