@@ -40,6 +40,17 @@ test "a fault fails its own obligations, and each breach can be replayed" {
   }
 }
 
+test "a small largest request hides no fault, but for a wrap that its requests can't add up to" {
+  set_time_limit(120s)
+  fault = each(Fault.all)
+  var stage = Buffer { fault }.stage()
+  stage.contract.largest_request = each(1, 255)
+  is_out_of_reach = fault is :wraps_signed | :wraps_to_zero | :counts_in_32_bits
+  expect demand.check(stage, Options { race_depth: 2, random_races: 5, demand_reach: 400 })
+      .failures()
+    == if is_out_of_reach { [] } else { broken_by(fault) }
+}
+
 test "with no fault, every obligation passes" {
   report = demand.check(Buffer { capacity: each(1, 3, 500) }.stage())
   expect report.outcome() == :passed

@@ -128,6 +128,31 @@ test "a stage that keeps its contract is never accused" (shape: Shape, seed: Int
   expect demand.check(stage, Options { ..small, seed }).failures() == []
 }
 
+type Bits = Int where 0 <= it <= 62
+
+fn Operator.step_within(edit self, input: Input<Int>, largest: Int) -> List<Output<Int>> {
+  if input is :request(amount) and amount > largest { panic("too large a request") }
+  @step(input)
+}
+
+test "nor is one with a largest request, and it's given none larger" (
+  shape: Shape,
+  bits: Bits,
+  less: Few,
+) {
+  set_time_limit(120s)
+  largest = max((1 << bits) - less, 1)
+  contract = Contract { ..shape.contract(), largest_request: largest }
+  stage = demand.number_stage(contract, Operator { shape }, Operator.step_within(_, _, largest))
+  report = demand.check(stage, small)
+  expect report.failures() == []
+
+  // The limit doesn't cost it a pass either.
+  usual =
+    demand.check(demand.number_stage(shape.contract(), Operator { shape }, Operator.step), small)
+  if usual.outcome() == :passed { expect report.outcome() == :passed }
+}
+
 type Slip = drop_outputs | repeat_outputs | add_item | add_completion | add_error | add_request
 type Trigger = tick | zero | request | enormous | cancel | item | complete | error
 

@@ -193,6 +193,19 @@ test "each kind can pass, with four sources" {
   expect demand.check_join(plain(each(Kind.all)).join(4), small).outcome() == :passed
 }
 
+fn Joiner.step_within(edit self, input: JoinInput<Origin>, largest: Int) -> List<JoinOutput<Row>> {
+  if input is :request(amount) and amount > largest { panic("too large a request") }
+  @step(input)
+}
+
+test "each kind can pass with a largest request, and is given none larger" {
+  set_time_limit(120s)
+  largest = each(1, 100, 1 << 40)
+  var join = Join { ..plain(each(Kind.all)).join(2), step: Joiner.step_within(_, _, largest) }
+  join.contract.largest_request = largest
+  expect demand.check_join(join, small).outcome() == :passed
+}
+
 fn keeps_running(
   edit joiner: Joiner,
   input: JoinInput<Origin>,
