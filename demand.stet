@@ -18,7 +18,7 @@ import ./suite/lookout
 import ./suite/obligations
 import ./suite/races
 import ./suite/report as reports
-import ./suite/requests
+import ./suite/requests { are_within }
 import ./suite/runner { is_within_max_steps }
 import ./suite/stage as stages
 import ./suite/terms { is_any_running, is_open }
@@ -101,6 +101,15 @@ pub fn check<State: Owned + Copy, In: Owned, Out: Owned>(
     is_within_max_steps(stage.contract, options)
   }
 
+  // No request is larger than the contract declares, in any scenario, control, replay or trial.
+  claim before driver.play<State, Input<In>, Out>(_, moves, _, _) {
+    are_within(moves, stage.contract.largest_request)
+  }
+
+  claim before driver.play_without_origins<State, Input<In>, Out>(_, moves, _, _) {
+    are_within(moves, stage.contract.largest_request)
+  }
+
   claim if succeeds { fails_each_bad_event(result, stage.contract) }
   claim if succeeds { fails_each_breach(result, stage.contract, 1) }
   claim if succeeds { passes_nothing_unfinished(result) }
@@ -121,6 +130,15 @@ pub fn check_join<State: Owned + Copy, In: Owned, Out: Owned>(
 
   claim before driver.play<State, In, Out>(_, _, _, _) {
     is_within_max_steps(join.contract, options)
+  }
+
+  // No request is larger than the contract declares, in any scenario, control, replay or trial.
+  claim before driver.play<State, In, Out>(_, moves, _, _) {
+    are_within(moves, join.contract.largest_request)
+  }
+
+  claim before driver.play_without_origins<State, In, Out>(_, moves, _, _) {
+    are_within(moves, join.contract.largest_request)
   }
 
   claim if succeeds { fails_each_bad_event(result, join.contract) }

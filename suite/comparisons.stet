@@ -4,7 +4,7 @@ import ./contract { CompletesAfter, Contract, LargestRequest, ZeroRequest }
 import ./driver { Move }
 import ./obligations { Obligation }
 import ./report { Scenario }
-import ./requests { adding_up_to, split }
+import ./requests { adding_up_to, are_within, split, total_of }
 import ./rules/finding { Finding, kept_if }
 import ./rules/items
 import ./rules/liveness
@@ -49,13 +49,30 @@ pub type Comparison {
   pub readonly control: Scenario,
   // The two only mean the same for this many items. With none, their demand is equal throughout.
   shared_demand: Amount?,
+  pub readonly largest: LargestRequest,
 }
-  claim is_control_for(@obligation, @scenario.moves, @control.moves)
+  claim is_control_for(@obligation, @scenario.moves, @control.moves, @largest)
+  claim are_within(@scenario.moves, @largest) and are_within(@control.moves, @largest)
 
 // A run that used up its demand may fairly differ from one that had more. Nothing excuses a crash.
-pub fn Comparison.had_enough_demand(self, events: [Event], control: [Event]) -> Bool {
-  demand = @shared_demand else return true
-  events.last() is some(:crashed(_)) or max(items_in(events), items_in(control)) < demand
+pub fn Comparison.judge(
+  self,
+  events: [Event],
+  control: [Event],
+  completes_after: CompletesAfter,
+) -> Finding {
+  claim if result is :kept { keeps_pace(events, control) }
+  claim if result is :broken(at, _) {
+    at < events.size and departs(events, control, completes_after)
+  }
+
+  if @shared_demand is some(demand)
+      and max(items_in(events), items_in(control)) >= demand
+      and events.last() is not some(:crashed(_)) {
+    return :unexercised
+  }
+
+  compare(events, control, completes_after)
 }
 
 fn items_in(events: [Event]) -> Size { events.count(event => event is :delivered(_)) }
@@ -68,6 +85,8 @@ pub fn all(
   traffic: Traffic,
   largest: LargestRequest = unbounded,
 ) -> List<Comparison> {
+  claim every pair in result { pair.largest == largest }
+
   var comparisons = List<Comparison>()
   plenty = 4 * length * traffic.sources()
 
@@ -88,9 +107,15 @@ pub fn all(
 }
 
 // One item at a time, so that both runs take the same input however much the stage asks for.
-fn trickle(items: Size) -> List<Move> { repeated([pause, :send(1)], items) }
+fn trickle(items: Size) -> List<Move> {
+  claim every move in result { move is not :request(_) }
+
+  repeated([pause, :send(1)], items)
+}
 
 fn trickle_to_end(items: Size, plenty: Size, traffic: Traffic) -> List<Move> {
+  claim every move in result { move is not :request(_) }
+
   traffic.spread(trickle(items) + [:end(:complete), :wait(plenty)])
 }
 
@@ -111,7 +136,7 @@ fn with_zeros(
 
   moves = split(moves + rest, largest)
   control = moves.filter(move => move != :request(0))
-  Comparison.new(:zero_request, traffic.name("requests for zero"), moves, control)
+  Comparison.new(:zero_request, traffic.name("requests for zero"), moves, control, largest)
 }
 
 fn with_enormous(
@@ -122,11 +147,15 @@ fn with_enormous(
   largest: LargestRequest,
 ) -> Comparison {
   require amounts.any(amount => amount > ordinary_request(largest))
+  proved require every amount in amounts { amount <= largest }
+  proved require are_within(between, largest) and are_within(rest, largest)
 
   ordinary = ordinary_request(largest)
   var moves = List<Move>(), control = List<Move>(), is_enormous = false
   for amount in amounts {
-    invariant if is_enormous { has_enormous_request(moves) }
+    invariant if is_enormous { has_enormous_request(moves, ordinary) }
+    invariant differs_only_in_ordinary_requests(moves, control, ordinary)
+    invariant are_within(moves, largest) and are_within(control, largest)
 
     if amount > ordinary { is_enormous = true }
     moves.push(:request(amount))
@@ -140,6 +169,7 @@ fn with_enormous(
     traffic.name("enormous requests"),
     moves + rest,
     control + rest,
+    largest,
     ordinary,
   )
 }
@@ -158,6 +188,8 @@ pub fn sums(
   traffic: Traffic,
   largest: LargestRequest,
 ) -> List<Comparison> {
+  claim every pair in result { pair.largest == largest }
+
   var comparisons = List<Comparison>()
   if largest == unbounded { return comparisons }  // The enormous requests reach each total.
   for bits in wrapping_bits {
@@ -169,7 +201,7 @@ pub fn sums(
       rest = trickle_to_end(tail, 4 * length * traffic.sources(), traffic)
       moves = adding_up_to(total, largest) + copy rest
       control = adding_up_to(ordinary, largest) + rest
-      comparisons.push(Comparison.new(:no_overflow, name, moves, control, ordinary))
+      comparisons.push(Comparison.new(:no_overflow, name, moves, control, largest, ordinary))
     }
   }
 
@@ -185,6 +217,10 @@ pub fn long_draws(
   traffic: Traffic,
   largest: LargestRequest = unbounded,
 ) -> List<LongDraw> {
+  claim every pair in result {
+    are_within(pair.scenario.moves, largest) and are_within(pair.control.moves, largest)
+  }
+
   // The ending is spread by itself, so no silent source sends what the control hadn't requested.
   ending = traffic.spread([pause, :end(:complete), pause])
   round = repeated([:request(1)], traffic.busy.size) + [pause, :send(1)]
@@ -231,15 +267,18 @@ fn Comparison.new(
   name: Str,
   moves: [Move],
   control: [Move],
+  largest: LargestRequest,
   shared_demand: Amount? = none,
 ) -> Comparison {
-  proved require is_control_for(obligation, moves, control)
+  proved require is_control_for(obligation, moves, control, largest)
+  proved require are_within(moves, largest) and are_within(control, largest)
 
   Comparison {
     obligation,
     scenario: Scenario { name, moves },
     control: Scenario { name: "the control for {name}", moves: control },
     shared_demand,
+    largest,
   }
 }
 
@@ -364,10 +403,20 @@ Summary is Shown {
 
 // The scenario has the odd requests that the obligation is about, and the control only differs
 // there.
-pub spec fn is_control_for(obligation: Obligation, moves: [Move], control: [Move]) -> Bool {
+pub spec fn is_control_for(
+  obligation: Obligation,
+  moves: [Move],
+  control: [Move],
+  largest: LargestRequest,
+) -> Bool {
+  ordinary = if largest == unbounded { ample } else { ordinary_request(largest) }
   match obligation {
     :zero_request => moves.has(:request(0)) and control == moves.filter(move => move != :request(0))
-    :no_overflow => has_enormous_request(moves) and differs_only_in_ample_requests(moves, control)
+    :no_overflow => (has_enormous_request(moves, ordinary)
+        and differs_only_in_ordinary_requests(moves, control, ordinary))
+      or (largest < unbounded
+        and total_of(moves) > largest
+        and without_requests(moves) == without_requests(control))
     else => false
   }
 }
@@ -428,15 +477,21 @@ spec fn senders(events: [Event]) -> [Int] {
   events.filter_map(event => if event is :received(item) { item.source } else { none })
 }
 
-spec fn has_enormous_request(moves: [Move]) -> Bool {
-  any move in moves { move is :request(amount) and amount > ample }
+spec fn has_enormous_request(moves: [Move], ordinary: Amount) -> Bool {
+  any move in moves { move is :request(amount) and amount > ordinary }
 }
 
-spec fn differs_only_in_ample_requests(moves: [Move], control: [Move]) -> Bool {
+spec fn differs_only_in_ordinary_requests(
+  moves: [Move],
+  control: [Move],
+  ordinary: Amount,
+) -> Bool {
   moves.size == control.size and every at, move in moves {
-    control[at] == move or (move is :request(_) and control[at] == :request(ample))
+    control[at] == move or (move is :request(_) and control[at] == :request(ordinary))
   }
 }
+
+spec fn without_requests(moves: [Move]) -> [Move] { moves.filter(move => move is not :request(_)) }
 
 spec fn is_steady(events: [Event]) -> Bool {
   not has_crashed(events) and every at in 0..events.size {

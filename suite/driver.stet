@@ -152,6 +152,11 @@ fn run_session<State: Owned + Copy, In: Owned, Out: Owned>(
     ticks_added() + session.unsent_ticks() == ticks_given() + if input is :tick { 1 } else { 0 }
   }
 
+  // The stage is only given the requests that are among the moves.
+  claim before Session<State, In, Out>.step(_, input) {
+    if input is :request(amount) { moves.has(:request(amount)) }
+  }
+
   var session = Session { stage, unmade, lookout, outputs_left: limits.outputs }
   _ = session.feed(:start, :started(stage.sources))
   for move in moves {

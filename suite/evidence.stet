@@ -21,7 +21,7 @@ pub spec fn was_seen(obligation: Obligation, contract: Contract, breach: Breach)
     and (obligation.is_broken_at(contract, breach.timeline, breach.at)
       or (obligation == :no_overflow and falls_short(breach.timeline, contract, breach.at))
       or any driver.play(moves: control_moves) returned control {
-        is_control_for(obligation, breach.scenario.moves, control_moves)
+        is_control_for(obligation, breach.scenario.moves, control_moves, contract.largest_request)
           and departs(breach.timeline, control, contract.completes_after)
       })
 }
@@ -31,7 +31,8 @@ pub spec fn was_exercised(obligation: Obligation, contract: Contract) -> Bool {
   any driver.play(moves: moves) returned events {
     obligation.is_exercised_by(contract, events)
       or any driver.play(moves: control_moves) returned control {
-        (is_control_for(obligation, moves, control_moves) and keeps_pace(events, control))
+        (is_control_for(obligation, moves, control_moves, contract.largest_request)
+            and keeps_pace(events, control))
           or (obligation == :stops_on_cancel
             and control_moves == moves.filter(move => move != :cancel)
             and keeps_back_late_item(events, control, contract.cancel_allowance))

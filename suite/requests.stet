@@ -15,6 +15,8 @@ RequestTooLarge is Shown {
 
 // An author's own scenarios are never changed to fit.
 pub fn refuse_larger(scenarios: [Scenario], largest: LargestRequest) fails RequestTooLarge {
+  claim succeeds == every scenario in scenarios { are_within(scenario.moves, largest) }
+
   for scenario in scenarios {
     for move in scenario.moves {
       if move is :request(amount) and amount > largest {
@@ -26,6 +28,9 @@ pub fn refuse_larger(scenarios: [Scenario], largest: LargestRequest) fails Reque
 
 // Each request that's too large becomes several in a row, which add up to the same.
 pub fn split(take moves: List<Move>, largest: LargestRequest) -> List<Move> {
+  claim are_within(result, largest)
+  claim if (old moves).has(:request(0)) { result.has(:request(0)) }
+
   if largest == unbounded { return moves }
   var all = List<Move>()
   for move in moves {
@@ -41,7 +46,22 @@ pub fn split(take moves: List<Move>, largest: LargestRequest) -> List<Move> {
 
 // The fewest requests that come to this total.
 pub fn adding_up_to(total: i128, largest: LargestRequest) -> List<Move> {
+  require total >= 0
+
+  claim every move in result { move is :request(amount) and 1 <= amount <= largest }
+  claim total_of(result) == total
+
   var moves = List.filled(Int(total / largest), Move.request(largest))
   if total % largest > 0 { moves.push(:request(Int(total % largest))) }
   moves
+}
+
+pub spec fn are_within(moves: [Move], largest: Int) -> Bool {
+  every move in moves {
+    if move is :request(amount) { amount <= largest }
+  }
+}
+
+pub spec fn total_of(moves: [Move]) -> Int {
+  moves.sum(move => if move is :request(amount) { amount } else { 0 })
 }

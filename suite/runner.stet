@@ -4,19 +4,19 @@ import ./contract { Contract }
 import ./driver { Limits, Move }
 import ./evidence {
   fails_each_breach, follows_evidence, has_evidence, has_evidence_for_each_source,
-  passes_nothing_unfinished, was_exercised, was_played, was_seen,
+  passes_nothing_unfinished, was_exercised, was_exercised_for, was_played, was_seen,
 }
 import ./join { Join }
 import ./obligations { Obligation }
 import ./orders
 import ./races { RaceDepth, Races }
 import ./report { Report, Scenario }
-import ./requests
+import ./requests { are_within }
 import ./rules/finding { Finding }
 import ./rules/safety
 import ./scenarios
 import ./scorecard { Scorecard }
-import ./timeline { Event, SourceCount }
+import ./timeline { Event, SourceCount, max_sources }
 import ./traffic { Traffic }
 
 // Shortening replays a scenario for each of its moves, so longer ones only lose their tails.
@@ -135,7 +135,34 @@ pub fn run<State: Owned + Copy, In: Owned, Out: Owned>(
     if runner.card.was_kept(obligation) { was_exercised(obligation, stage.contract) }
   }
 
-  runner.card.report()
+  // And for each source's.
+  prove every obligation: Obligation {
+    every source in 1..=max_sources {
+      if runner.card.was_kept_for(obligation, source) {
+        was_exercised_for(obligation, stage.contract, source)
+      }
+    }
+  }
+
+  report = runner.card.report()
+  prove every obligation: Obligation {
+    if report.verdict(obligation) is :passed(_) { runner.card.covers_sources(obligation) }
+  }
+
+  prove runner.card.sources == stage.sources
+  prove every source in 1..=stage.sources {
+    if stage.sources > 1 and report.verdict(:forwards_errors) is :passed(_) {
+      was_exercised_for(:forwards_errors, stage.contract, source)
+    }
+  }
+
+  prove every source in 1..=stage.sources {
+    if stage.sources > 1 and report.verdict(:releases_source) is :passed(_) {
+      was_exercised_for(:releases_source, stage.contract, source)
+    }
+  }
+
+  report
 }
 
 // Each size that the suite builds moves for is refused if it's too large.
@@ -213,6 +240,8 @@ fn Runner.split(self, take scenario: Scenario) -> Scenario {
 
 // Plays and scores a scenario, or returns none if it isn't worth playing.
 fn Runner.play(edit self, scenario: Scenario) -> List<Event>? {
+  proved require are_within(scenario.moves, @card.contract.largest_request)
+
   claim if succeeds { follows_evidence(old @card, @card) }
   claim if succeeds and result is some(events) { was_played(scenario.moves, events) }
 
@@ -230,6 +259,8 @@ fn Runner.play(edit self, scenario: Scenario) -> List<Event>? {
 // A timeline doesn't show what a cancel kept back. So where it leaves the cancel unexercised, this
 // plays the same moves without one, as a control. That isn't needed once there's a verdict.
 fn Runner.replay_without_cancel(edit self, scenario: Scenario, events: [Event]) -> List<Event>? {
+  proved require are_within(scenario.moves, @card.contract.largest_request)
+
   claim if succeeds { follows_evidence(old @card, @card) }
   claim if succeeds and result is some(control) {
     was_played(scenario.moves.filter(move => move != :cancel), control)
@@ -245,6 +276,8 @@ fn Runner.replay_without_cancel(edit self, scenario: Scenario, events: [Event]) 
 // other breach is as real as usual, but nothing is exercised. Once the stage has run out of time or
 // memory it can't pass, and no more of these are played.
 fn Runner.probe(edit self, scenario: Scenario) -> List<Event>? {
+  proved require are_within(scenario.moves, @card.contract.largest_request)
+
   claim if succeeds { follows_evidence(old @card, @card) }
   claim if succeeds and result is some(events) { was_played(scenario.moves, events) }
 
@@ -256,6 +289,8 @@ fn Runner.probe(edit self, scenario: Scenario) -> List<Event>? {
 
 // A probe that's meant to go on for the whole reach.
 fn Runner.probe_long_run(edit self, scenario: Scenario) -> List<Event>? {
+  proved require are_within(scenario.moves, @card.contract.largest_request)
+
   claim if succeeds { follows_evidence(old @card, @card) }
   claim if succeeds and result is some(events) { was_played(scenario.moves, events) }
 
@@ -266,6 +301,9 @@ fn Runner.probe_long_run(edit self, scenario: Scenario) -> List<Event>? {
 
 // Overflow is blamed if the stage falls short on one large request, and keeps up with small ones.
 fn Runner.check_cap(edit self, pair: LongDraw) {
+  proved require are_within(pair.scenario.moves, @card.contract.largest_request)
+  proved require are_within(pair.control.moves, @card.contract.largest_request)
+
   claim if succeeds { follows_evidence(old @card, @card) }
 
   events = @probe_long_run(pair.scenario) else return
@@ -281,33 +319,44 @@ fn Runner.check_cap(edit self, pair: LongDraw) {
 }
 
 fn Runner.compare(edit self, pair: Comparison) {
+  proved require pair.largest == @card.contract.largest_request
+
   claim if succeeds { follows_evidence(old @card, @card) }
 
   (some(control), some(events)) = (@play(pair.control), @play(pair.scenario)) else return
-  @note_comparison(pair, events, control)
+  finding = pair.judge(events, control, @card.contract.completes_after)
+  @card.note(pair.obligation, finding, pair.scenario, events)
 }
 
 // A sum may take more requests than the limits were set for, so it's only judged within them.
 fn Runner.compare_sum(edit self, pair: Comparison) {
+  proved require pair.largest == @card.contract.largest_request
+
   claim if succeeds { follows_evidence(old @card, @card) }
 
-  control = @probe(pair.control) else return
-  if is_over_a_limit(control) { return }
-
-  // With small requests, no other run may have the demand to take the stage to its ending.
-  @card.judge(pair.control, control)
+  control = @probe_with_credit(pair.control) else return
   events = @probe(pair.scenario) else return
-  if not is_over_a_limit(events) { @note_comparison(pair, events, control) }
+  if is_over_a_limit(events) { return }
+  finding = pair.judge(events, control, @card.contract.completes_after)
+  @card.note(pair.obligation, finding, pair.scenario, events)
+}
+
+// With small requests, only a sum's control may have the demand to take a stage to its ending. So
+// that's scored like any scenario, or this returns none if it goes over a limit.
+fn Runner.probe_with_credit(edit self, scenario: Scenario) -> List<Event>? {
+  proved require are_within(scenario.moves, @card.contract.largest_request)
+
+  claim if succeeds { follows_evidence(old @card, @card) }
+  claim if succeeds and result is some(events) { was_played(scenario.moves, events) }
+
+  events = try @probe(scenario)
+  if is_over_a_limit(events) { return none }
+  @card.judge(scenario, events)
+  events
 }
 
 fn is_over_a_limit(events: [Event]) -> Bool {
   events.last() is some(:crashed(:flooded | :out_of_time | :out_of_memory))
-}
-
-fn Runner.note_comparison(edit self, pair: Comparison, events: [Event], control: [Event]) {
-  if not pair.had_enough_demand(events, control) { return }
-  finding = comparisons.compare(events, control, @card.contract.completes_after)
-  @card.note(pair.obligation, finding, pair.scenario, events)
 }
 
 // An attempt at one breach may turn up another, so this goes round until none gets shorter.

@@ -76,6 +76,8 @@ fn long_runs_with(request: Move, items: Size, sources: SourceCount) -> List<Scen
 }
 
 pub fn repeated(moves: [Move], times: Size) -> List<Move> {
+  claim every move in result { moves.has(move) }
+
   var all = List<Move>()
   for _ in 0..times { all.extend(moves) }
   all

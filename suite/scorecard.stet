@@ -2,6 +2,7 @@
 import ./contract { Contract }
 import ./obligations { Obligation }
 import ./report { Breach, Report, Scenario, Verdict }
+import ./requests { are_within }
 import ./rules/finding { Finding }
 import ./terms { is_unfinished }
 import ./timeline { Event, Origin, SourceCount, max_sources }
@@ -25,6 +26,10 @@ pub type Scorecard {
   // The fewest items that the source had sent in a long run that ended at `limits.outputs`.
   shortest_reach: Size? = none,
 } where tallies.size == Obligation.all.size
+  // A breach can be replayed without too large a request.
+  claim every tally in @tallies {
+    if tally.breach is some(breach) { are_within(breach.scenario.moves, @contract.largest_request) }
+  }
 
 pub fn Scorecard.new(contract: Contract, sources: SourceCount = 1) -> Scorecard {
   claim result.contract == contract and result.sources == sources and not result.is_cut_short()
@@ -82,6 +87,8 @@ pub fn Scorecard.has_origins_panic(self) -> Bool { @origins_panic is not none }
 
 // Judges a timeline against every obligation.
 pub fn Scorecard.judge(edit self, scenario: Scenario, events: [Event]) {
+  proved require are_within(scenario.moves, @contract.largest_request)
+
   claim @contract == old @contract and @sources == old @sources
   claim if (old self).is_cut_short() or is_unfinished(events) { @is_cut_short() }
   claim every obligation: Obligation { has_judged(old self, self, obligation, scenario, events) }
@@ -119,6 +126,8 @@ fn Scorecard.credit_sources(edit self, events: [Event]) {
 
 // Notes only a timeline's breaches, and going over a limit isn't one.
 pub fn Scorecard.judge_breaches(edit self, scenario: Scenario, events: [Event]) {
+  proved require are_within(scenario.moves, @contract.largest_request)
+
   claim @contract == old @contract and @sources == old @sources
   claim if (old self).is_cut_short() or is_unfinished(events) { @is_cut_short() }
   claim every obligation: Obligation {
@@ -184,6 +193,8 @@ pub fn Scorecard.note(
   scenario: Scenario,
   events: [Event],
 ) {
+  proved require are_within(scenario.moves, @contract.largest_request)
+
   claim @contract == old @contract and @sources == old @sources
   claim @overrun == old @overrun and @make_item_panic == old @make_item_panic
   claim @origins_panic == old @origins_panic
@@ -259,6 +270,10 @@ pub fn Scorecard.report(self) -> Report {
 }
 
 pub fn Scorecard.verdict(self, obligation: Obligation) -> Verdict {
+  claim if result is :failed(breach) {
+    are_within(breach.scenario.moves, @contract.largest_request)
+  }
+
   tally = @tallies[Int(obligation)]
   if not @applies(obligation) { return :not_promised }
   if tally.breach is some(breach) { return :failed(breach) }

@@ -42,6 +42,10 @@ pub fn Traffic.scenario(self, scenario: Scenario) -> Scenario {
 
 // Replaces each of the one source's moves.
 pub fn Traffic.spread(self, moves: [Move]) -> List<Move> {
+  claim every move in result {
+    if move is :request(_) { moves.has(move) }
+  }
+
   if @sources() == 1 { return copy moves }
   var spread = List<Move>(), offered: Size = 0, has_ended = false
   for move in moves {
