@@ -58,14 +58,24 @@ Requests and cancels come from the subscriber and go to the source. Items and en
 | `zero_request` | `:ignored` | Whether a request for zero is `:ignored`, or `:rejected` with an error |
 | `promises` | all of them | A filter, for example, says `Promises { no_loss: false }` |
 | `completes_after` | `:all` | Whether a [join](#several-sources) completes after `:all` its sources, like merge and concat, or after `:any` one, like zip |
+| `largest_request` | `unbounded` | The [most that a subscriber can request at once](#the-largest-request), from 1 up |
 
 A stage that makes its own items can start from `Contract.without_source()`. If it makes more than a few hundred, over as many ticks, raise `extra_items` to that many. Otherwise it never gets to its ending, and is inconclusive.
+
+### The largest request
+A stage whose protocol carries a request in 31 bits says `largest_request: 2_147_483_647`. A check then makes that request, and none that's larger, and the second line of the printed report is `No request was larger than 2,147,483,647.`
+
+That limits each request, and not their total. Where the suite needs more demand, it makes several requests in a row, and timelines and moves show each one. The stage has to count them all, and may not take the largest to mean that there's no limit. It may request any amount of its own sources.
+
+If one of your own `scenarios` has a larger request, the check fails with `RequestTooLarge` before anything is played. That has the name of the first such `scenario`, its first such `amount`, and the `largest_request`. `play` and `play_join` play their moves as given.
+
+A very small limit makes for many more requests. With a limit of 1, a check takes three or four times as long, so a test has to begin with `set_time_limit(120s)`. Each request that the stage passes on counts against `limits.outputs`.
 
 ## The obligations
 | Obligation | The stage | Applies |
 |-|-|-|
 | `within_demand` | delivers no more than was requested | always |
-| `no_overflow` | delivers as it usually does when its demand reaches 2^31, 2^32, 2^63 or 2^64, and doesn't cap it | always |
+| `no_overflow` | delivers as it usually does when its demand reaches 2^31, 2^32, 2^63 or 2^64, or goes past its largest request, and doesn't cap it | always |
 | `zero_request` | treats a request for zero as declared | always |
 | `single_ending` | sends nothing after its completion or error, but a cancel to its source | always |
 | `stops_on_cancel` | delivers at most its allowance after a cancel, all requested before it | always |
@@ -119,8 +129,10 @@ With the default reach of 5,000, that finds a cap such as 255, 1,000 or 4,096, o
 - How many items a stage makes when an enormous request changes how much of its source it reads, unless it ends early with fewer.
 - Items past the point where that run goes over `limits.outputs`. The run ends there, and that isn't a breach. The printed report says so, with the fewest items that the source had sent in any long run that ended that way.
 
+Under a `largest_request`, that request takes the place of the unbounded one, and the suite draws on several if one doesn't cover the reach. It also adds requests up to each of 2^7, 2^8, 2^15, 2^16, 2^31, 2^32, 2^63 and 2^64 that's above the largest. A pass says nothing about a total that takes more than 70,000 requests, or than `demand_reach` if that's larger, or whose run goes over `limits.outputs`. So requests of 16 bits find a count that wraps at 32, but requests of 32 bits don't find one that wraps at 64.
+
 ### How far the buffer and the allowance are pressed
-The long runs also press the buffer and the allowance, under an ordinary request and an unbounded one, and cancel before and after the source's ending. A stage that keeps one item in ten takes ten times as many to reach those limits, and one that makes ten of each takes ten times as long to drain. So keep `demand_reach` above that ratio times the larger limit, or an overstep may go unnoticed.
+The long runs also press the buffer and the allowance, under an ordinary request and the largest one, and cancel before and after the source's ending. A stage that keeps one item in ten takes ten times as many to reach those limits, and one that makes ten of each takes ten times as long to drain. So keep `demand_reach` above that ratio times the larger limit, or an overstep may go unnoticed.
 
 ## Several sources
 A *join* is a stage with two to four sources, numbered from 1. Each item and ending that it's given says which source it's from, and each request and cancel that it sends names one. `check_join` and `play_join` are its `check` and `play`, and fail with `BadSourceCount` for any other number of sources.
@@ -224,7 +236,7 @@ A panic in `make_item` breaks no obligation. It ends that timeline with `:make_i
 
 Nor does a panic in `origins` break one, and it leaves the rest `:unfinished` too. The timeline has `:origins_panicked`, and goes on with `:delivered([])` for that item and each later one. They count against the demand, the allowance and the ending, but nothing is concluded about which items they were. From then on, the suite tries each scenario without calling `origins`, and stops once the stage has failed.
 
-Your `limits` may not have been set for a long run, or for a replay with moves left out. If the stage runs out of time or memory in one, it may have run away or just be slow. So that isn't a breach, but whatever hasn't failed is `:unfinished`, and the printed report shows that run.
+Your `limits` may not have been set for a long run, for requests that add up to a power of two, or for a replay with moves left out. If the stage runs out of time or memory in one, it may have run away or just be slow. So that isn't a breach, but whatever hasn't failed is `:unfinished`, and the printed report shows that run.
 
 ## Options
 `demand.check(stage, Options { race_depth: 5 })` searches harder. The defaults play about 33,000 scenarios, which takes about a second for a small stage. The time grows in step with `max_delay`, to about 20 seconds at 1,000, and a buffer of 120,000 takes about 15 seconds.
@@ -258,6 +270,8 @@ If the caller's task is canceled or passes its deadline, `check` and `play` fail
 
 **The suite's own conduct.** Each source is proved to be one that the stage has, and to send only what was requested of it, numbered in order, and nothing after its one ending. A deadline only comes after `max_delay` ticks with no delivery and no other input. Each input that's given to the stage is recorded as that kind of signal, and so is each output that's recorded, with its source and a request's amount.
 
+No list of moves that `check` or `check_join` plays has a request above the contract's largest, and that includes the trials without `origins`. The stage is only given requests that are among those moves.
+
 Every tick that's given to the stage reaches its timeline, including those at the very end. Those are sent by a cleanup, which is proved to hold the right count at every step, and to send it when the scenario ends. That Stet runs that cleanup after a crash is the language's promise, and is tested. Joining two runs after a panic in `origins` is only tested.
 
 **Where the proofs stop.** They say nothing about a scenario that isn't played, and a `check` that refused every stage, or called every one inconclusive, would keep most of them. The generic code is proved for stages of Ints and for the demo's pager and merge. Those about the report hold whatever timelines the driver returns. The rest is only tested:
@@ -266,6 +280,7 @@ Every tick that's given to the stage reaches its timeline, including those at th
 - That playing a breach's moves a second time gives the same timeline, and that none of its moves is needless.
 - That a correct stage is never accused, beyond what's proved above, and that one can pass. The tests use everyday stages, and generated ones that buffer, filter, repeat, delay and stop early. For joins, they use generated merges, concats and zips.
 - That the search finds faults: which scenarios are played, how many items they send, that a difference from a control is reported, and that a stall or a loss is blamed on a cap. The tests plant 22 faults in a buffer, caps in a relay, one item too many in generated filters, faults in a merge, a concat and a zip, and faults that only one part of the search reaches.
+- That the largest request is itself made, that a request which is split keeps its total, what `RequestTooLarge` holds, and that it comes before anything is played.
 - The limits on time, memory and outputs, which are checked as the stage runs, and that going over one fails `no_crash`.
 - That a request or a cancel for a source that doesn't exist is recorded as that kind of crash.
 - That a deadline or a cancel stops a scenario between two steps.
