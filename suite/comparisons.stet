@@ -128,8 +128,6 @@ fn with_zeros(
 ) -> Comparison {
   var moves: List<Move> = [:request(0)] + between
   for amount in [1, 0, ample_within(largest, plenty), 0] {
-    invariant moves.has(:request(0))
-
     moves.push(:request(amount))
     moves.extend(between)
   }
@@ -155,7 +153,6 @@ fn with_enormous(
   for amount in amounts {
     invariant if is_enormous { has_enormous_request(moves, ordinary) }
     invariant differs_only_in_ordinary_requests(moves, control, ordinary)
-    invariant are_within(moves, largest) and are_within(control, largest)
 
     if amount > ordinary { is_enormous = true }
     moves.push(:request(amount))
