@@ -254,28 +254,37 @@ Your `limits` may not have been set for a long run, for requests that add up to 
 If the caller's task is canceled or passes its deadline, `check` and `play` fail with `Interrupted`. They notice that between one step of the stage and the next, so a step that never returns is only stopped by `limits`.
 
 ## What's proved, and what's tested
-**The report.** These are proved of every report that `check` or `check_join` returns, and of all the timelines that it played on the way, including controls, replays and attempts to shorten a breach, but not the trials without `origins`:
+**The report.** These are proved of every report that `check` or `check_join` returns. They cover every timeline that it played, including controls, replays and attempts to shorten a breach. They don't cover the trial runs that follow a panic in `origins`.
 - If any timeline has more items than had been requested, `within_demand` fails, whatever the contract says.
 - If the stage sends an item, an ending or a request after its ending, `single_ending` fails.
 - If more items follow a cancel than the allowance, or than had been requested before it, `stops_on_cancel` fails.
 - Any other obligation that applies fails if a single timeline breaks it. For `no_crash`, that's only proved of a panic, and of naming a source that doesn't exist.
 - If a join promises to release its sources, and any one is running at a deadline after a cancel or its ending, `releases_source` fails.
 - If the stage runs out of time or memory, or a timeline has a panic in `make_item` or `origins`, no obligation passes.
-- An obligation passes only if a timeline exercised it, by itself or beside its control, as [listed above](#what-exercises-them). A stage passes only if that's so for every obligation that applies, so one that delivers nothing can't pass.
+- An obligation passes only if it was [exercised](#what-exercises-them), though for `no_overflow` only part of that is proved, as described below. A stage passes only if every obligation that applies was exercised, so one that delivers nothing can't pass.
 - A join only passes `releases_source` if each source was canceled in some timeline that exercised it, and `forwards_errors` if each was the only one to fail in such a timeline.
 - Nothing is played on a join with fewer than two sources or more than four.
-- Every breach has moves that were played on your stage, under your limits, and the timeline that they gave. The event that it points at breaks that obligation, with two exceptions. A comparison's breach has a timeline that crashes, or departs from a control that was played too, and whose moves differ only in its requests. A cap's breach points at a stall or a loss.
+- Every breach has moves that were played on your stage, under your limits, and the timeline that they gave. It points at an event that breaks that obligation, unless it was found by comparing two runs. A cap on demand is shown by the stall or the loss that's blamed on it.
 
-**The rules.** For any timeline, with one source or several, each rule is proved to blame the first event that breaks it, and otherwise to give credit exactly when it's exercised. What breaks and exercises each is written separately from the code, at the foot of its file in suite/rules. Demand is counted exactly, however large it gets. An item that a cancel is credited with keeping back would have been a breach had it come. Telling a listening subscriber `complete` breaks `no_loss` if an item is missing and no source failed, whatever was requested, unless `origins` has panicked. Under `:any`, that's if every source that completed has an item missing. No rule blames a panic in `make_item` or `origins`, and a comparison with a run that `make_item` cut short gives neither blame nor credit. A comparison gives no credit if one run is over with fewer items than the other has delivered.
+**Comparing two runs.** `no_overflow` and an ignored `zero_request` compare a run with a *control*. It's proved that both were played, and that their moves are the same apart from their requests. A pass means that some run kept pace with its control, and a breach found this way means that one crashed or behaved differently.
+
+For `zero_request`, the control is proved to be the same moves without the zeros. For `no_overflow`, it isn't proved that the run's demand gets to a total that wraps, or that the control is a fair one. Under a `largest_request`, a stage that wraps can pass, and a correct one can fail. REVIEWS.md has the cases.
+
+**The rules.** For any timeline, with one source or several, each rule is proved to blame the first event that breaks it, and otherwise to give credit exactly when it's exercised. What breaks and exercises each is written separately from the code, at the foot of its file in suite/rules. These are proved too:
+- The suite counts demand exactly, however large it gets.
+- When a stage gets credit for keeping an item back after a cancel, delivering that item would have been a breach.
+- Telling a listening subscriber `complete` breaks `no_loss` if an item is missing and no source failed, whatever was requested, unless `origins` has panicked. Under `:any`, that's if every source that completed has an item missing.
+- No rule blames the stage for a panic in `make_item` or `origins`.
+- A comparison gives neither blame nor credit if `make_item` cut one of its runs short. It gives no credit if one run is over with fewer items than the other has delivered.
 
 **The suite's own conduct.** Each source is proved to be one that the stage has, and to send only what was requested of it, numbered in order, and nothing after its one ending. A deadline only comes after `max_delay` ticks with no delivery and no other input. Each input that's given to the stage is recorded as that kind of signal, and so is each output that's recorded, with its source and a request's amount.
 
-No list of moves that `check` or `check_join` plays has a request above the contract's largest, and that includes the trials without `origins`. The stage is only given requests that are among those moves.
+A check never gives a stage a request above its `largest_request`, even in the trial runs.
 
-Every tick that's given to the stage reaches its timeline, including those at the very end. Those are sent by a cleanup, which is proved to hold the right count at every step, and to send it when the scenario ends. That Stet runs that cleanup after a crash is the language's promise, and is tested. Joining two runs after a panic in `origins` is only tested.
+Every tick that's given to the stage is proved to reach its timeline, including those at the very end. After a crash, that relies on Stet running a cleanup, which is only tested. So is piecing a timeline together after a panic in `origins`.
 
-**Where the proofs stop.** They say nothing about a scenario that isn't played, and a `check` that refused every stage, or called every one inconclusive, would keep most of them. The generic code is proved for stages of Ints and for the demo's pager and merge. Those about the report hold whatever timelines the driver returns. The rest is only tested:
-- That the timeline which comes out of the stage's task is all that the stage did, with the right items. It's compared with a plain driver's, on generated stages and moves.
+**Where the proofs stop.** They say nothing about a scenario that isn't played, and a `check` that refused every stage, or called every one inconclusive, would keep most of them. The generic code is proved for stages of Ints and for the demo's pager and merge. The proofs about the report take each timeline as it was recorded. The rest is only tested:
+- That a timeline has all that the stage did, with the right items. Timelines are compared with those of a simpler player, on generated stages and moves.
 - That a panic is put down to the right function, and that one in `origins` hides no signal, and no excess in a later scenario.
 - That playing a breach's moves a second time gives the same timeline, and that none of its moves is needless.
 - That a correct stage is never accused, beyond what's proved above, and that one can pass. The tests use everyday stages, and generated ones that buffer, filter, repeat, delay and stop early. For joins, they use generated merges, concats and zips.
