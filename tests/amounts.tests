@@ -47,3 +47,40 @@ test "a buffer of 16 passes, unless it answers a request above 2 with all that i
   expect demand.check(sound).outcome() == :passed
   expect demand.check(Stage { ..sound, step: flushes(_, _, 3) }).failures() == [:within_demand]
 }
+
+type Reach = Int where 2 <= it <= 600
+type Largest = Int where 1 <= it <= 400
+type Slip = Int where -3 <= it <= 3
+type Capacity = Int where 2 <= it <= 200
+
+const no_races = Options { extra_items: 1, race_depth: 0, random_races: 0 }
+
+fn slips(edit relay: Relay, input: Input<Int>, from: Int, slip: Int) -> List<Output<Int>> {
+  :request(amount) = input else return relay.step(input)
+  if amount < from { return relay.step(input) }
+  relay.step(:request(max(amount.checked_add(slip) else unbounded, 0)))
+}
+
+test "a relay fails just if it gets its requests wrong, from any size up to half the reach" (
+  demand_reach: Reach,
+  limit: Largest?,
+  below_top: u8,
+  slip: Slip,
+) {
+  largest_request = limit else unbounded
+  from = max(min(demand_reach / 2, largest_request) - below_top, 1)
+  contract = Contract { buffer_size: 0, largest_request }
+  stage = demand.number_stage(contract, Relay {}, slips(_, _, from, slip))
+  failures = demand.check(stage, Options { ..no_races, demand_reach }).failures()
+  expect failures.has(:within_demand) == (slip > 0)
+  expect failures.has(:no_stall) == (slip < 0)
+}
+
+test "a buffer fails if it empties itself at any request that's too small for that" (
+  capacity: Capacity,
+  below_top: u8,
+) {
+  from = max(capacity - 1 - below_top, 1)
+  stage = Stage { ..Buffer { capacity }.stage(), step: flushes(_, _, from) }
+  expect demand.check(stage, Options { ..no_races, demand_reach: 0 }).failures() == [:within_demand]
+}
