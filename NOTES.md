@@ -25,7 +25,7 @@ None.
 - `no_overflow` passes if just one of the enormous requests could be judged.
 - The long runs carry 5,000 items, which `demand_reach` changes. They send no more than that, unless the contract and `extra_items` call for more. They exercise nothing, and going over a limit in one isn't a breach.
 - A stage that runs out of time or memory in a long run or a replay is inconclusive, and the report shows the run. Going over the limit on outputs there only ends that run.
-- The long runs whose end at `limits.outputs` is reported are those that `demand_reach` sets, including a cap's control. A replay or an attempt to shorten a breach isn't one.
+- The long runs whose end at `limits.outputs` is reported are those that `demand_reach` sets, including a cap's control and the runs with a single request. A replay or an attempt to shorten a breach isn't one.
 - A stage may still send its one ending after a cancel, since the two can cross.
 - A scenario that's replayed without its cancel loses every cancel, if it has several.
 - A breach or a panic that only shows in such a replay counts, and is reported with the replay's moves. Going over a limit there isn't a breach, and the replay exercises nothing but `stops_on_cancel`.

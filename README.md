@@ -120,6 +120,14 @@ An obligation only passes if some scenario put it to the test.
 
 Where zeros are `:rejected`, a stage that completes after one doesn't break `zero_request`, since its own ending may have won the race. Only `no_loss` and `forwards_errors` catch a completion that's false.
 
+### Which amounts are tried
+The races use up requests for 1 and 2. Each of these amounts is also requested by itself, once with nothing sent and once behind a backlog, and twice that many items are offered:
+- Half of `demand_reach`, rounded down, or the largest request if that's smaller.
+- Below that, each power of two and one more than each: 3, 4, 5, 8, 9, 16, 17 and so on.
+- One less than `buffer_size`, or the largest request if that's smaller.
+
+So a relay that gets every request wrong from some size up, even by one, fails if that size is at most half of `demand_reach`. A pass says nothing about a mistake at just one other amount, so put any that your stage treats specially in your own `scenarios`.
+
 ### How far `no_overflow` reaches
 A count that wraps around shows at once, so enormous requests find it. A count that's capped only shows once that many items have gone by. So the suite makes one large request, and draws on it for `demand_reach` items. If the stage stalls, or loses an item that it promised not to, and doesn't when each item is requested by itself, then `no_overflow` fails. Its reason says how many items the stage had delivered, and how many its source had sent.
 
@@ -246,7 +254,7 @@ Your `limits` may not have been set for a long run, for requests that add up to 
 | `race_depth` | 4 | Every order of up to this many moves is played, at the start and in mid-stream |
 | `random_races`, `seed` | 500, 0 | Longer races, which the seed decides |
 | `extra_items` | 32 | How far the long scenarios go past the buffer and the allowance. Raise it for a stage that only acts after many items |
-| `demand_reach` | 5,000 | How many items the longest runs carry, to find a cap on demand or to press a filter's limits |
+| `demand_reach` | 5,000 | How many items the longest runs carry, to find a cap on demand or to press a filter's limits. Half of it is the [largest amount that's tried](#which-amounts-are-tried) |
 | `scenarios` | none | Your own lists of moves |
 | `limits` | 10 s, 1 GiB, 4 million outputs | What the stage may use in one scenario |
 | `max_steps` | 2 million | `check` fails with `TooLarge` for a contract whose limits take more steps to reach, over all its sources, or for a `demand_reach` that's larger |

@@ -9,7 +9,7 @@ import ./rules/finding { Finding, kept_if }
 import ./rules/items
 import ./rules/liveness
 import ./rules/safety
-import ./scenarios { ample, ample_within, pause, repeated }
+import ./scenarios { ample, ample_within, pause, repeated, trickle }
 import ./terms {
   deliveries, has_crashed, runs_out_of_items, source_count, source_ending, stage_ending,
 }
@@ -104,13 +104,6 @@ pub fn all(
   }
 
   comparisons
-}
-
-// One item at a time, so that both runs take the same input however much the stage asks for.
-fn trickle(items: Size) -> List<Move> {
-  claim every move in result { move is not :request(_) }
-
-  repeated([pause, :send(1)], items)
 }
 
 fn trickle_to_end(items: Size, plenty: Size, traffic: Traffic) -> List<Move> {

@@ -226,7 +226,8 @@ fn Runner.play_at_length(edit self, traffic: Traffic, length: Size, reach: Size)
 
   for pair in comparisons.long_draws(reach, traffic, largest) { @check_cap(pair) }
 
-  for scenario in scenarios.long_runs(length, reach, @card.sources, largest) {
+  long_runs = scenarios.long_runs(length, reach, @card.sources, largest)
+  for scenario in long_runs + scenarios.single_requests(@card.contract, reach, @card.sources) {
     invariant follows_evidence(old @card, @card)
 
     _ = @probe_long_run(@split(traffic.scenario(scenario)))

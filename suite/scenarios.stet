@@ -1,5 +1,5 @@
 // The subscribers that the suite plays, as lists of moves.
-import ./contract { LargestRequest }
+import ./contract { Contract, LargestRequest }
 import ./driver { Move }
 import ./report { Scenario }
 import ./timeline { Amount, SourceCount, unbounded }
@@ -73,6 +73,50 @@ fn long_runs_with(request: Move, items: Size, sources: SourceCount) -> List<Scen
 
   drain: List<Move> = [:end(:complete), :wait(items * sources)]
   scripts.map(((name, moves)) => Scenario { name, moves: moves + drain })
+}
+
+// A stage may only get a request wrong from some size up, and that only shows once it's used up. So
+// each of these makes one request, with and without a backlog, and offers twice that many items.
+// Nothing else is requested, which could hide the mistake.
+pub fn single_requests(contract: Contract, reach: Size, sources: SourceCount) -> List<Scenario> {
+  var scenarios = List<Scenario>()
+  for amount in amounts_to_try(contract, reach) {
+    for backlog in [0, amount + 1] {
+      request: List<Move> = [pause, :request(amount)]
+      drain: List<Move> = [pause, :end(:complete), :wait(2 * amount * sources)]
+      scenarios.push(Scenario {
+        name: "a single request for {amount.with_commas()}",
+        moves: trickle(backlog) + request + trickle(2 * amount - backlog) + drain,
+      })
+    }
+  }
+
+  scenarios
+}
+
+// The races only use up requests for 1 and 2. One less than the buffer is the most that leaves a
+// full one with something to keep back.
+fn amounts_to_try(contract: Contract, reach: Size) -> List<Size> {
+  top = min(reach / 2, contract.largest_request)
+  var amounts: List<Size> = [top], power: Size = 2
+  while power < top {
+    if power > 2 { amounts.push(power) }
+    amounts.push_unique(power + 1)
+    power *= 2
+  }
+
+  if contract.buffer_size is some(size) and size > 0 {
+    amounts.push_unique(min(size - 1, contract.largest_request))
+  }
+
+  amounts.filter(amount => amount > 0).sorted()
+}
+
+// One item at a time, so that a stage takes the same input however much it asks for.
+pub fn trickle(items: Size) -> List<Move> {
+  claim every move in result { move is not :request(_) }
+
+  repeated([pause, :send(1)], items)
 }
 
 pub fn repeated(moves: [Move], times: Size) -> List<Move> {

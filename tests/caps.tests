@@ -65,11 +65,11 @@ test "a cap is found whether or not it applies to an unbounded request" {
 
 test "a cap that drops items is found if the stage promised to lose none" {
   var stage = Relay { capped: :deliveries, cap: 255 }.stage()
-  expect demand.check(stage, quick).failures() == [:no_overflow, :no_loss]
+  expect demand.check(stage, quick).failures() == [:no_overflow, :no_stall, :no_loss]
 
-  // From outside, this is a filter.
+  // From outside, this is a filter, though one that doesn't request again what it drops.
   stage.contract.promises = Promises { no_loss: false }
-  expect demand.check(stage, quick).failures() == []
+  expect demand.check(stage, quick).failures() == [:no_stall]
 }
 
 test "a stall that small requests don't cure isn't blamed on overflow" {

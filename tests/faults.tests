@@ -89,5 +89,5 @@ test "a breach is cut down to the moves that it needs" {
   options = Options { race_depth: 0, random_races: 0 }
   report = demand.check(Buffer { fault: :flushes_on_completion }.stage(), options)
   expect report.verdict(:within_demand) is :failed(breach)
-    and breach.scenario.moves == [:send(2), :end(:complete)]
+    and breach.scenario.moves == [:send(1), :end(:complete)]
 }
