@@ -1,5 +1,9 @@
 // Stages that only mistreat an error or a zero once many items have gone by.
-import demand { Contract, Input, Obligation, Options, Output, Promises, Stage, unbounded }
+import demand {
+  Contract, Input, Join, JoinInput, JoinOutput, Obligation, Options, Origin, Output, Promises,
+  Stage, unbounded,
+}
+import ./joins { concat_of, merge, zip }
 import ./readme { Relay }
 
 table Fault           | breaks: Obligation | at_zero: Bool {
@@ -66,4 +70,106 @@ test "it fails if it then mistreats an error or a zero" {
   stage = Skipper { skips: 50, rejects_zero: fault == :ignores_zero, fault }.stage()
   expect demand.check(stage, Options { extra_items: 100 }).verdict(fault.breaks) is :failed(breach)
     and demand.play(stage, breach.scenario.moves) == breach.timeline
+}
+
+type Items = Int where 1 <= it <= 150
+type Largest = Int where 1 <= it <= 3
+
+fn least(extra_items: Items) -> Options {
+  Options { extra_items, race_depth: 0, random_races: 0, demand_reach: 0 }
+}
+
+test "a fault is found if it begins within the extra items" (
+  fault: Fault,
+  items: Items,
+  largest: Largest?,
+) {
+  var stage = Skipper { skips: items - 1, rejects_zero: fault == :ignores_zero, fault }.stage()
+  stage.contract.largest_request = largest else unbounded
+  expect demand.check(stage, least(items)).failures().has(fault.breaks)
+}
+
+// Delivers one number in each tick. It fails at a zero if it only has the last left, and that's
+// been requested.
+data Counter { last: Int, count: Int = 0, wanted: Int = 0, is_done: Bool = false }
+
+fn Counter.step(edit self, input: Input<Int>) -> List<Output<Int>> {
+  if input is :request(amount) { @wanted = @wanted.checked_add(amount) else unbounded }
+  if input is :cancel { @is_done = true }
+  if @is_done or @wanted == 0 { return [] }
+  @is_done = input == :request(0) and @count == @last - 1
+  if @is_done { return [:error] }
+  if input is not :tick { return [] }
+  @wanted -= 1
+  @count += 1
+  @is_done = @count == @last
+  if @is_done { [:item(@count), :complete] } else { [:item(@count)] }
+}
+
+test "so is one in a stage that ends straight after them" (items: Items) {
+  stage = demand.number_stage(Contract.without_source(), Counter { last: items + 1 }, Counter.step)
+  expect demand.check(stage, least(items)).failures() == [:zero_request]
+}
+
+// Once `source` has sent `items`, and while there's unmet demand, the join takes that source's
+// error for a completion, or else a zero for that error.
+data Lapse { source: Int, items: Int, is_at_zero: Bool, has_begun: Bool = false, unmet: i128 = 0 }
+
+fn lapses<State: Owned + Copy, Out: Owned>(
+  edit state: (State, Lapse),
+  input: JoinInput<Origin>,
+  step: fn(edit State, JoinInput<Origin>) -> List<JoinOutput<Out>>,
+) -> List<JoinOutput<Out>> {
+  edit lapse = state.1
+  if input is :request(amount) { lapse.unmet += amount }
+  if input is :item(_, item) and item == Origin(lapse.source, lapse.items) {
+    lapse.has_begun = true
+  }
+
+  is_due = lapse.has_begun and lapse.unmet > 0
+  outputs = step(edit state.0, match input {
+    :request(0) if is_due and lapse.is_at_zero => :error(lapse.source)
+    :error(source) if is_due and not lapse.is_at_zero and source == lapse.source =>
+      :complete(source)
+    else => input
+  })
+
+  lapse.unmet -= outputs.count(output => output is :item(_))
+  outputs
+}
+
+fn failures_with<State: Owned + Copy, Out: Owned>(
+  join: Join<State, Origin, Out>,
+  lapse: Lapse,
+) -> List<Obligation> {
+  faulty = Join {
+    sources: join.sources,
+    contract: join.contract,
+    state: (join.state, lapse),
+    step: lapses(_, _, join.step),
+    make_item: join.make_item,
+    origins: join.origins,
+  }
+
+  demand.check_join(faulty, least(lapse.items)).failures()
+}
+
+type Kind = merge | concat | zip
+type Sources = Int where 2 <= it <= 3
+
+test "and so is one in a join, at any of its sources" (
+  kind: Kind,
+  sources: Sources,
+  pick: u8,
+  items: Items,
+  is_at_zero: Bool,
+) {
+  lapse = Lapse { source: 1 + Int(pick) % sources, items, is_at_zero }
+  failures = match kind {
+    :merge => failures_with(merge(sources), lapse)
+    :concat => failures_with(concat_of(sources), lapse)
+    :zip => failures_with(zip(sources), lapse)
+  }
+
+  expect failures.has(if is_at_zero { :zero_request } else { :forwards_errors })
 }
