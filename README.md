@@ -128,6 +128,9 @@ The races use up requests for 1 and 2. Each of these amounts is also requested b
 
 So a relay that gets every request wrong from some size up, even by one, fails if that size is at most half of `demand_reach`. A pass says nothing about a mistake at just one other amount, so put any that your stage treats specially in your own `scenarios`.
 
+### Faults that come late
+An error and a request for zero are each tried once `extra_items` items have gone by, and again past the buffer and the allowance. A request comes just before each, so that there's unmet demand unless the stage meets it all at once. In a join, each source fails in turn. A pass says nothing about a fault that only begins later, so raise `extra_items` above the number of items that your stage skips or counts.
+
 ### How far `no_overflow` reaches
 A count that wraps around shows at once, so enormous requests find it. A count that's capped only shows once that many items have gone by. So the suite makes one large request, and draws on it for `demand_reach` items. If the stage stalls, or loses an item that it promised not to, and doesn't when each item is requested by itself, then `no_overflow` fails. Its reason says how many items the stage had delivered, and how many its source had sent.
 
@@ -253,7 +256,7 @@ Your `limits` may not have been set for a long run, for requests that add up to 
 |-|-|-|
 | `race_depth` | 4 | Every order of up to this many moves is played, at the start and in mid-stream |
 | `random_races`, `seed` | 500, 0 | Longer races, which the seed decides |
-| `extra_items` | 32 | How far the long scenarios go past the buffer and the allowance. Raise it for a stage that only acts after many items |
+| `extra_items` | 32 | How far the long scenarios go past the buffer and the allowance. Raise it for a stage that only acts after many items. An error and a zero are [tried after that many](#faults-that-come-late) |
 | `demand_reach` | 5,000 | How many items the longest runs carry, to find a cap on demand or to press a filter's limits. Half of it is the [largest amount that's tried](#which-amounts-are-tried) |
 | `scenarios` | none | Your own lists of moves |
 | `limits` | 10 s, 1 GiB, 4 million outputs | What the stage may use in one scenario |

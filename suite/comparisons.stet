@@ -125,9 +125,14 @@ fn with_zeros(
     moves.extend(between)
   }
 
-  moves = split(moves + rest, largest)
-  control = moves.filter(move => move != :request(0))
-  Comparison.new(:zero_request, traffic.name("requests for zero"), moves, control, largest)
+  of_zeros(traffic.name("requests for zero"), moves + rest, largest)
+}
+
+pub fn of_zeros(name: Str, moves: [Move], largest: LargestRequest) -> Comparison {
+  require moves.has(:request(0))
+
+  within = split(moves, largest)
+  Comparison.new(:zero_request, name, within, within.filter(move => move != :request(0)), largest)
 }
 
 fn with_enormous(

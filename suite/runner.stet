@@ -7,6 +7,7 @@ import ./evidence {
   passes_nothing_unfinished, was_exercised, was_exercised_for, was_played, was_seen,
 }
 import ./join { Join }
+import ./late
 import ./obligations { Obligation }
 import ./orders
 import ./races { RaceDepth, Races }
@@ -92,7 +93,7 @@ pub fn run<State: Owned + Copy, In: Owned, Out: Owned>(
     invariant follows_evidence(blank, runner.card)
 
     if runner.is_over() { break }
-    runner.play_at_length(traffic, length, options.demand_reach)
+    runner.play_at_length(traffic, length, options)
   }
 
   for scenario in orders.all(stage.sources) {
@@ -210,15 +211,24 @@ fn Runner.is_worth_playing(self, moves: [Move]) -> Bool {
 }
 
 // Plays the long scenarios and the comparisons, with one kind of traffic.
-fn Runner.play_at_length(edit self, traffic: Traffic, length: Size, reach: Size) {
+fn Runner.play_at_length(edit self, traffic: Traffic, length: Size, options: Options) {
   claim if succeeds { follows_evidence(old @card, @card) }
 
   largest = @card.contract.largest_request
+  reach = options.demand_reach
   for scenario in scenarios.subscribers(length, @card.sources) {
     _ = @play(@split(traffic.scenario(scenario)))
   }
 
   for pair in comparisons.all(length, @card.contract.zero_request, traffic, largest) {
+    @compare(pair)
+  }
+
+  for scenario in late.endings(length, options.extra_items, traffic, @card.contract) {
+    _ = @play(@split(scenario))
+  }
+
+  for pair in late.ignored_zeros(length, options.extra_items, traffic, @card.contract) {
     @compare(pair)
   }
 

@@ -1,7 +1,7 @@
 // Stages that only mistreat an error or a zero once many items have gone by.
 import demand {
-  Contract, Input, Join, JoinInput, JoinOutput, Obligation, Options, Origin, Output, Promises,
-  Stage, unbounded,
+  Contract, Input, Join, JoinInput, JoinOutput, Limits, Obligation, Options, Origin, Output,
+  Promises, Stage, unbounded,
 }
 import ./joins { concat_of, merge, zip }
 import ./readme { Relay }
@@ -72,11 +72,13 @@ test "it fails if it then mistreats an error or a zero" {
     and demand.play(stage, breach.scenario.moves) == breach.timeline
 }
 
-type Items = Int where 1 <= it <= 150
+type Items = Int where 1 <= it <= 60
 type Largest = Int where 1 <= it <= 3
 
+// The limit cuts short the long sums of small requests.
 fn least(extra_items: Items) -> Options {
-  Options { extra_items, race_depth: 0, random_races: 0, demand_reach: 0 }
+  limits = Limits { outputs: 3_000 }
+  Options { extra_items, race_depth: 0, random_races: 0, demand_reach: 0, limits }
 }
 
 test "a fault is found if it begins within the extra items" (
