@@ -1,0 +1,95 @@
+// Stages whose items depend on the time, so that two runs only compare if they had the same ticks.
+import demand { Contract, Input, Options, Output, Promises, Stage, unbounded }
+import ./readme { Relay }
+
+type Shortcut = at_once_if_unbounded | at_a_zero
+
+// Drops any item that comes fewer than `period` ticks after the last one that it kept.
+data Throttle {
+  period: Int,
+  shortcut: Shortcut? = none,
+  ticks_to_wait: Int = 0,
+  held: Int? = none,
+  wanted: Int = 0,
+  is_draining: Bool = false,
+  is_done: Bool = false,
+}
+
+fn Throttle.step(edit self, input: Input<Int>) -> List<Output<Int>> {
+  if @is_done { return [] }
+  @is_done = input is :cancel | :error
+  match input {
+    :start => return [:request(1)]
+    :tick => @ticks_to_wait -= 1
+    :request(0) if @shortcut != :at_a_zero => return []
+    :request(amount) => @wanted = @wanted.checked_add(amount) else unbounded
+    :cancel => return [:cancel]
+    :item(_) if @ticks_to_wait > 0 => return [:request(1)]
+    :item(number) => {
+      @held = number
+      @ticks_to_wait = @period
+      if @shortcut != :at_once_if_unbounded or @wanted != unbounded { return [] }
+    }
+    :complete => @is_draining = true
+    :error => return [:error]
+  }
+
+  var outputs = List<Output<Int>>()
+  if @wanted > 0 and @held.take() is some(number) {
+    if @wanted != unbounded { @wanted -= 1 }
+    outputs = [:item(number), :request(1)]
+  }
+
+  @is_done = @is_draining and @held is none
+  if @is_done { outputs.push(:complete) }
+  outputs
+}
+
+const lossy = Contract { buffer_size: 1, promises: Promises { no_loss: false } }
+
+test "a throttle passes, whether or not it takes a shortcut" {
+  set_time_limit(120s)
+  shortcut = each(none, some(Shortcut.at_once_if_unbounded), some(Shortcut.at_a_zero))
+  stage = demand.number_stage(lossy, Throttle { period: each(5, 9, 13), shortcut }, Throttle.step)
+  expect demand.check(stage).outcome() == :passed
+}
+
+// Keeps only the latest item, and counts its demand in 32 signed bits.
+data Latest { held: Int? = none, wanted: Int = 0, relay: Relay = Relay {} }
+
+fn Latest.step(edit self, input: Input<Int>) -> List<Output<Int>> {
+  if @relay.is_done { return [] }
+  match input {
+    :start => return [:request(unbounded)]
+    :tick => {}
+    :request(amount) => @wanted = max(Int(i32.wrap(@wanted +% amount)), 0)
+    :item(number) => @held = number
+    else => return @relay.step(input)
+  }
+
+  if @wanted == 0 { return [] }
+  number = @held.take() else return []
+  @wanted -= 1
+  [:item(number)]
+}
+
+test "a stage that keeps the latest item still fails if its count wraps" {
+  expect demand.check(demand.number_stage(lossy, Latest {}, Latest.step)).failures()
+    == [:no_overflow]
+}
+
+// Answers each request above zero with a value of its own, and relays the rest.
+fn greets(edit relay: Relay, input: Input<Int>) -> List<Output<Int>> {
+  if relay.is_done or input is not :request(amount) or amount == 0 { return relay.step(input) }
+  [:item(0), :request(amount - 1)]
+}
+
+test "a stage isn't blamed for being given more requests than its control" {
+  contract = Contract {
+    buffer_size: 0,
+    promises: Promises { in_order: false, no_duplicates: false, no_invention: false },
+    largest_request: each(255, 2_147_483_647),
+  }
+
+  expect demand.check(demand.number_stage(contract, Relay {}, greets)).outcome() == :passed
+}
