@@ -397,7 +397,7 @@ Summary is Shown {
 }
 
 // The scenario has the odd requests that the obligation is about, and the control only differs
-// there.
+// there. A sum's control makes as many requests, unless even requests for 1 would be too much.
 pub spec fn is_control_for(
   obligation: Obligation,
   moves: [Move],
@@ -411,7 +411,8 @@ pub spec fn is_control_for(
         and differs_only_in_ordinary_requests(moves, control, ordinary))
       or (largest < unbounded
         and total_of(moves) > largest
-        and without_requests(moves) == without_requests(control))
+        and without_requests(moves) == without_requests(control)
+        and request_count(control) == min(request_count(moves), total_of(control)))
     else => false
   }
 }
@@ -488,7 +489,9 @@ spec fn differs_only_in_ordinary_requests(
 
 spec fn without_requests(moves: [Move]) -> [Move] { moves.filter(move => move is not :request(_)) }
 
-spec fn is_steady(events: [Event]) -> Bool {
+spec fn request_count(moves: [Move]) -> Int { moves.count(move => move is :request(_)) }
+
+pub spec fn is_steady(events: [Event]) -> Bool {
   not has_crashed(events) and every at in 0..events.size {
     not safety.is_excess(events, at) and not liveness.stalls(events, at)
   }

@@ -1,6 +1,6 @@
 // What ties a verdict to the timelines that the driver really returned. Only claims use these, and
 // each is about the scenarios that were played during the function that it's claimed of.
-import ./comparisons { departs, falls_short, is_control_for, keeps_pace }
+import ./comparisons { departs, falls_short, is_control_for, is_steady, keeps_pace }
 import ./contract { Contract }
 import ./driver { Move }
 import ./obligations { Obligation }
@@ -23,7 +23,14 @@ pub spec fn was_seen(obligation: Obligation, contract: Contract, breach: Breach)
       or any driver.play(moves: control_moves) returned control {
         is_control_for(obligation, breach.scenario.moves, control_moves, contract.largest_request)
           and departs(breach.timeline, control, contract.completes_after)
+          and (not is_steady(breach.timeline) or has_fixed_ticks(breach.scenario.moves))
       })
+}
+
+// How long a wait takes is up to the stage. With none before the last move, a run and its control
+// get each of their inputs at the same tick.
+pub spec fn has_fixed_ticks(moves: [Move]) -> Bool {
+  every at in 0..moves.size - 1 { moves[at] is not :wait(_) }
 }
 
 // Some timeline put the obligation to the test, by itself or beside its control.

@@ -93,3 +93,86 @@ test "a stage isn't blamed for being given more requests than its control" {
 
   expect demand.check(demand.number_stage(contract, Relay {}, greets)).outcome() == :passed
 }
+
+type Period = Int where 0 <= it <= 13
+type Copies = Int where 1 <= it <= 12
+type Delay = Int where 0 <= it <= 4
+
+// When a throttle delivers is up to it, so long as it's within the contract's four ticks.
+data Habits {
+  period: Period,
+  copies: Copies,
+  delay: Delay,  // Before each copy.
+  delay_if_enormous: Delay,
+  hurries_at_zero: Bool,
+  abandons_at_completion: Bool,
+}
+
+// Delivers copies of the latest item that it kept, until another takes its place.
+data Repeater {
+  habits: Habits,
+  wraps: Bool,
+  ticks_to_wait: Int = 0,
+  idle_ticks: Int = 0,
+  latest: Int = 0,
+  copies_left: Int = 0,
+  wanted: Int = 0,
+  is_draining: Bool = false,
+  is_done: Bool = false,
+}
+
+fn Repeater.step(edit self, input: Input<Int>) -> List<Output<Int>> {
+  if @is_done { return [] }
+  @is_done = input is :cancel | :error
+  delay = if @wanted > 1 << 30 { @habits.delay_if_enormous } else { @habits.delay }
+  match input {
+    :start => return [:request(unbounded)]
+    :tick => {
+      @ticks_to_wait -= 1
+      @idle_ticks += 1
+    }
+    :request(0) => if @habits.hurries_at_zero { @idle_ticks = delay }
+    :request(amount) if @wraps => @wanted = max(Int(i32.wrap(@wanted +% amount)), 0)
+    :request(amount) => @wanted = @wanted.checked_add(amount) else unbounded
+    :cancel => return [:cancel]
+    :item(_) if @ticks_to_wait > 0 => {}
+    :item(number) => {
+      @latest = number
+      @copies_left = @habits.copies
+      @ticks_to_wait = @habits.period
+      @idle_ticks = 0
+    }
+    :complete => {
+      @is_draining = true
+      if @habits.abandons_at_completion { @copies_left = 0 }
+    }
+    :error => return [:error]
+  }
+
+  var outputs = List<Output<Int>>()
+  while @wanted > 0 and @copies_left > 0 and @idle_ticks >= delay {
+    @wanted -= 1
+    @copies_left -= 1
+    @idle_ticks = 0
+    outputs.push(:item(@latest))
+  }
+
+  @is_done = @is_draining and @copies_left == 0
+  if @is_done { outputs.push(:complete) }
+  outputs
+}
+
+test "a stage is blamed just if it miscounts, whenever it chooses to deliver" (
+  habits: Habits,
+  wraps: Bool,
+) {
+  contract = Contract {
+    buffer_size: 1,
+    promises: Promises { no_loss: false, no_duplicates: false },
+  }
+
+  stage = demand.number_stage(contract, Repeater { habits, wraps }, Repeater.step)
+  options = Options { extra_items: 8, race_depth: 0, random_races: 0, demand_reach: 100 }
+  report = demand.check(stage, options)
+  if wraps { expect report.failures().has(:no_overflow) } else { expect report.failures() == [] }
+}
