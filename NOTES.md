@@ -9,7 +9,7 @@ None.
 3. A stage that sends anything after its completion or error fails, apart from canceling a source. That covers the sources' side too, so it may not request more.
 4. After a cancel, items in flight are tolerated up to the declared allowance, and not one more. An item is in flight if it was requested before the cancel and is delivered after it.
 5. An obligation that was never exercised is never reported as passed, and nor is its stage.
-6. A stage that keeps its contract isn't accused of a breach, however its sources interleave.
+6. A stage that keeps its contract isn't accused of a breach, however its sources interleave, and whenever it chooses to deliver.
 7. Every failure comes with a timeline of both sides that shows it, and moves that reproduce it.
 8. A check that couldn't finish never passes.
 9. A stage that promises to release its sources fails if it leaves any one of them running.
@@ -22,6 +22,7 @@ None.
 - A stage that rejects zeros may complete in answer to one without breaking `zero_request`, since its own completion may have been on its way. So a filter that cuts its stream short at a zero passes, though a stage that promises `no_loss` fails.
 - The delivery promises are the ones that README.md lists, and there are no others.
 - With zero or enormous requests, a stage has to make as many items from the same input as with ordinary ones, and may not end before its source with fewer. It may read its source at another pace, and then that run's count isn't judged.
+- A comparison that's played again with fixed ticks is a replay: going over a limit there isn't a breach, and it can only exercise its own obligation. None is played once that obligation has failed.
 - `no_overflow` passes if just one of the enormous requests could be judged.
 - The long runs carry 5,000 items, which `demand_reach` changes. They send no more than that, unless the contract and `extra_items` call for more. They exercise nothing, and going over a limit in one isn't a breach.
 - A stage that runs out of time or memory in a long run or a replay is inconclusive, and the report shows the run. Going over the limit on outputs there only ends that run.
@@ -63,4 +64,5 @@ None.
 - The printed report gives the limit whatever the outcome.
 - A stage may not take its largest request to mean that there's no limit on its demand.
 - A run with enormous requests is only compared with its control if each delivered fewer items than one of the control's ordinary requests allows. A crash in it counts regardless.
+- The control for a sum makes as many requests as the sum does, unless that many requests for 1 would reach half its total.
 - A run whose requests add up to a total that wraps is like a long run in that going over a limit isn't a breach. But its end at `limits.outputs` isn't reported, and if it finishes, it can exercise `no_overflow`, and its control can exercise anything.

@@ -131,6 +131,11 @@ So a relay that gets every request wrong from some size up, even by one, fails i
 ### Faults that come late
 An error and a request for zero are each tried once `extra_items` items have gone by, and again past the buffer and the allowance. A request comes just before each, so that there's unmet demand unless the stage meets it all at once. In a join, each source fails in turn. A pass says nothing about a fault that only begins later, so raise `extra_items` above the number of items that your stage skips or counts.
 
+### Comparing a run with its control
+With zero or enormous requests, a stage has to make as many items from the same input as it does in a *control* with ordinary ones, and end the same way. It may deliver them sooner or later. That changes how long the suite waits, so a difference only counts if it's still there when both are played again with the same ticks before each item and ending. Such a breach has `:tick`s among its moves in place of waits.
+
+If the run that's behind was still delivering when its source next signaled, both get more ticks, until a gap is over eight times `max_delay` and the run has 10,000 moves. If only one is still busy then, they aren't judged. If both are, the difference counts, so a stage that's never idle has to deliver at the same rate.
+
 ### How far `no_overflow` reaches
 A count that wraps around shows at once, so enormous requests find it. A count that's capped only shows once that many items have gone by. So the suite makes one large request, and draws on it for `demand_reach` items. If the stage stalls, or loses an item that it promised not to, and doesn't when each item is requested by itself, then `no_overflow` fails. Its reason says how many items the stage had delivered, and how many its source had sent.
 

@@ -3,8 +3,9 @@
 import ./contract { CompletesAfter, Contract, LargestRequest, ZeroRequest }
 import ./driver { Move }
 import ./obligations { Obligation }
+import ./pacing { has_fixed_ticks }
 import ./report { Scenario }
-import ./requests { adding_up_to, are_within, split, total_of }
+import ./requests { adding_up_to, are_within, split, total_of, total_requested }
 import ./rules/finding { Finding, kept_if }
 import ./rules/items
 import ./rules/liveness
@@ -43,7 +44,14 @@ fn enormous_requests(largest: LargestRequest) -> List<List<Amount>> {
 // A control makes up to three of these, and even together they're within the largest request.
 fn ordinary_request(largest: LargestRequest) -> Amount { (largest / 3).clamp(1, ample) }
 
+// What's odd about a scenario's requests.
+type Oddity =
+  | zeros
+  | enormous
+  | sum(Amount)  // The control's requests add up to this.
+
 pub type Comparison {
+  oddity: Oddity,
   pub readonly obligation: Obligation,
   pub readonly scenario: Scenario,
   pub readonly control: Scenario,
@@ -73,6 +81,23 @@ pub fn Comparison.judge(
   }
 
   compare(events, control, completes_after)
+}
+
+pub fn Comparison.is_sum(self) -> Bool { @oddity is :sum(_) }
+
+// The same comparison, with this many ticks before each item and ending in both runs.
+pub fn Comparison.paced(self, ticks: Size) -> Comparison {
+  claim result.obligation == @obligation and result.largest == @largest
+  claim has_fixed_ticks(result.scenario.moves)
+
+  Comparison.new(@oddity, @scenario.name, pacing.paced(@scenario.moves, ticks), @largest)
+}
+
+// A run that crashed, stalled or delivered too much is at fault whatever its timing was.
+pub fn runs_steadily(events: [Event]) -> Bool {
+  claim result == is_steady(events)
+
+  summarize(events, :all) is :steady(_)
 }
 
 fn items_in(events: [Event]) -> Size { events.count(event => event is :delivered(_)) }
@@ -129,10 +154,7 @@ fn with_zeros(
 }
 
 pub fn of_zeros(name: Str, moves: [Move], largest: LargestRequest) -> Comparison {
-  require moves.has(:request(0))
-
-  within = split(moves, largest)
-  Comparison.new(:zero_request, name, within, within.filter(move => move != :request(0)), largest)
+  Comparison.new(:zeros, name, split(moves, largest), largest)
 }
 
 fn with_enormous(
@@ -142,31 +164,27 @@ fn with_enormous(
   traffic: Traffic,
   largest: LargestRequest,
 ) -> Comparison {
-  require amounts.any(amount => amount > ordinary_request(largest))
   proved require every amount in amounts { amount <= largest }
   proved require are_within(between, largest) and are_within(rest, largest)
 
-  ordinary = ordinary_request(largest)
-  var moves = List<Move>(), control = List<Move>(), is_enormous = false
-  for amount in amounts {
-    invariant if is_enormous { has_enormous_request(moves, ordinary) }
-    invariant differs_only_in_ordinary_requests(moves, control, ordinary)
+  moves = amounts.flat_map(amount => [Move.request(amount)] + between) + rest
+  Comparison.new(:enormous, traffic.name("enormous requests"), moves, largest)
+}
 
-    if amount > ordinary { is_enormous = true }
-    moves.push(:request(amount))
-    moves.extend(between)
-    control.push(:request(if is_enormous { ordinary } else { amount }))
-    control.extend(between)
+// From the first enormous request on, each is replaced with an ordinary one.
+fn with_ordinary_requests(moves: [Move], ordinary: Amount) -> List<Move> {
+  require moves.any(move => move is :request(amount) and amount > ordinary)
+
+  claim has_enormous_request(moves, ordinary)
+  claim differs_only_in_ordinary_requests(moves, result, ordinary)
+
+  var control = List<Move>(), is_enormous = false
+  for move in moves {
+    if move is :request(amount) and amount > ordinary { is_enormous = true }
+    control.push(if is_enormous and move is :request(_) { :request(ordinary) } else { move })
   }
 
-  Comparison.new(
-    :no_overflow,
-    traffic.name("enormous requests"),
-    moves + rest,
-    control + rest,
-    largest,
-    ordinary,
-  )
+  control
 }
 
 // A count of 8, 16, 32 or 64 bits, signed or not, wraps around at one of these powers of two.
@@ -194,13 +212,31 @@ pub fn sums(
     name = traffic.name("requests that add up to 2^{bits}")
     for tail in [3, length] {
       rest = trickle_to_end(tail, 4 * length * traffic.sources(), traffic)
-      moves = adding_up_to(total, largest) + copy rest
-      control = adding_up_to(ordinary, largest) + rest
-      comparisons.push(Comparison.new(:no_overflow, name, moves, control, largest, ordinary))
+      moves = adding_up_to(total, largest) + rest
+      comparisons.push(Comparison.new(:sum(ordinary), name, moves, largest))
     }
   }
 
   comparisons
+}
+
+// A stage may act on each request, so this keeps as many as the smaller total allows. The large
+// ones come first, so that the stage is never short of demand.
+fn with_smaller_requests(moves: [Move], total: Amount, largest: LargestRequest) -> List<Move> {
+  var control = List<Move>(), left = total
+  var requests_left = moves.count(move => move is :request(_))
+  for move in moves {
+    if move is not :request(_) {
+      control.push(move)
+    } else if left > 0 {
+      requests_left -= 1
+      amount = (left - requests_left).clamp(1, largest)
+      control.push(:request(amount))
+      left -= amount
+    }
+  }
+
+  control
 }
 
 // A count that's capped doesn't wrap around, so it only shows once that many items have gone by.
@@ -257,19 +293,21 @@ pub fn cap_reason(shortfall_reason: Str, before: [Event]) -> Text {
     + "It had delivered {delivered}, and its {senders} had sent {sent}"
 }
 
-fn Comparison.new(
-  obligation: Obligation,
-  name: Str,
-  moves: [Move],
-  control: [Move],
-  largest: LargestRequest,
-  shared_demand: Amount? = none,
-) -> Comparison {
-  proved require is_control_for(obligation, moves, control, largest)
-  proved require are_within(moves, largest) and are_within(control, largest)
+fn Comparison.new(oddity: Oddity, name: Str, moves: [Move], largest: LargestRequest) -> Comparison {
+  require oddity != :zeros or moves.has(:request(0))
+  require oddity is not :sum(_) or (largest < unbounded and total_requested(moves) > largest)
+  proved require are_within(moves, largest)
+
+  ordinary = ordinary_request(largest)
+  (control, shared_demand): (List<Move>, Amount?) = match oddity {
+    :zeros => (moves.filter(move => move != :request(0)), none)
+    :enormous => (with_ordinary_requests(moves, ordinary), ordinary)
+    :sum(total) => (with_smaller_requests(moves, total, largest), total)
+  }
 
   Comparison {
-    obligation,
+    oddity,
+    obligation: if oddity == :zeros { :zero_request } else { :no_overflow },
     scenario: Scenario { name, moves },
     control: Scenario { name: "the control for {name}", moves: control },
     shared_demand,

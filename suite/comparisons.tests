@@ -69,15 +69,6 @@ test "two runs that deliver nothing show nothing" {
   expect compare([:deadline], [:deadline]) == :unexercised
 }
 
-fn total_requested(moves: [Move]) -> i128 {
-  var total: i128 = 0
-  for move in moves {
-    if move is :request(amount) { total += amount }
-  }
-
-  total
-}
-
 test "the enormous requests land on each total that wraps, and their controls fit in 31 bits" {
   pairs = all(5, :rejected, each(Traffic.all(1) + Traffic.all(4)))
   for bits in [31, 32, 63, 64] {

@@ -4,6 +4,7 @@ import ./comparisons { departs, falls_short, is_control_for, is_steady, keeps_pa
 import ./contract { Contract }
 import ./driver { Move }
 import ./obligations { Obligation }
+import ./pacing { has_fixed_ticks }
 import ./report { Breach, Report }
 import ./rules/safety { follows_ending, is_excess, is_too_late, keeps_back_late_item }
 import ./scorecard { Scorecard, always_counts, new_breach }
@@ -25,12 +26,6 @@ pub spec fn was_seen(obligation: Obligation, contract: Contract, breach: Breach)
           and departs(breach.timeline, control, contract.completes_after)
           and (not is_steady(breach.timeline) or has_fixed_ticks(breach.scenario.moves))
       })
-}
-
-// How long a wait takes is up to the stage. With none before the last move, a run and its control
-// get each of their inputs at the same tick.
-pub spec fn has_fixed_ticks(moves: [Move]) -> Bool {
-  every at in 0..moves.size - 1 { moves[at] is not :wait(_) }
 }
 
 // Some timeline put the obligation to the test, by itself or beside its control.

@@ -56,6 +56,17 @@ pub fn adding_up_to(total: i128, largest: LargestRequest) -> List<Move> {
   moves
 }
 
+pub fn total_requested(moves: [Move]) -> i128 {
+  claim result == total_of(moves)
+
+  var total: i128 = 0
+  for move in moves {
+    if move is :request(amount) { total += amount }
+  }
+
+  total
+}
+
 pub spec fn are_within(moves: [Move], largest: Int) -> Bool {
   every move in moves {
     if move is :request(amount) { amount <= largest }

@@ -10,12 +10,13 @@ import ./join { Join }
 import ./late
 import ./obligations { Obligation }
 import ./orders
+import ./pacing { needs_more_time, was_rushed }
 import ./races { RaceDepth, Races }
 import ./report { Report, Scenario }
 import ./requests { are_within }
 import ./rules/finding { Finding }
 import ./rules/safety
-import ./scenarios
+import ./scenarios { busy_ticks }
 import ./scorecard { Scorecard }
 import ./timeline { Event, SourceCount, max_sources }
 import ./traffic { Traffic }
@@ -25,6 +26,9 @@ const max_moves_to_shorten = 300
 
 // About how many inputs a long scenario gives the stage between two waits.
 const signals_per_round = 4
+
+// A comparison that has this many moves is only slowed down until no pause could be longer.
+const max_moves_to_slow = 10_000
 
 // With none, the long scenarios could stop just short of a limit.
 pub type ExtraItems = Size where it >= 1
@@ -232,7 +236,7 @@ fn Runner.play_at_length(edit self, traffic: Traffic, length: Size, options: Opt
     @compare(pair)
   }
 
-  for pair in comparisons.sums(length, reach, traffic, largest) { @compare_sum(pair) }
+  for pair in comparisons.sums(length, reach, traffic, largest) { @compare(pair) }
 
   for pair in comparisons.long_draws(reach, traffic, largest) { @check_cap(pair) }
 
@@ -334,22 +338,66 @@ fn Runner.compare(edit self, pair: Comparison) {
 
   claim if succeeds { follows_evidence(old @card, @card) }
 
-  (some(control), some(events)) = (@play(pair.control), @play(pair.scenario)) else return
+  (events, control) = @play_both(pair) else return
+  if pair.is_sum() and is_over_a_limit(events) { return }
   finding = pair.judge(events, control, @card.contract.completes_after)
-  @card.note(pair.obligation, finding, pair.scenario, events)
+  if finding is :broken(_, _) and comparisons.runs_steadily(events) {
+    @compare_at_one_pace(pair)
+  } else {
+    @card.note(pair.obligation, finding, pair.scenario, events)
+  }
 }
 
-// A sum may take more requests than the limits were set for, so it's only judged within them.
-fn Runner.compare_sum(edit self, pair: Comparison) {
+// Returns the scenario's timeline and then its control's. A sum may take more requests than the
+// limits were set for, so it's a probe.
+fn Runner.play_both(edit self, pair: Comparison) -> (List<Event>, List<Event>)? {
   proved require pair.largest == @card.contract.largest_request
 
   claim if succeeds { follows_evidence(old @card, @card) }
+  claim if succeeds and result is some((events, control)) {
+    was_played(pair.scenario.moves, events) and was_played(pair.control.moves, control)
+  }
 
-  control = @probe_with_credit(pair.control) else return
-  events = @probe(pair.scenario) else return
-  if is_over_a_limit(events) { return }
-  finding = pair.judge(events, control, @card.contract.completes_after)
-  @card.note(pair.obligation, finding, pair.scenario, events)
+  if pair.is_sum() {
+    control = try @probe_with_credit(pair.control)
+    return (try @probe(pair.scenario), control)
+  }
+
+  (some(control), some(events)) = (@play(pair.control), @play(pair.scenario)) else return none
+  (events, control)
+}
+
+// The suite's own timing may explain a difference, so it only counts if it's still there when both
+// runs get the same ticks, and enough of them.
+fn Runner.compare_at_one_pace(edit self, original: Comparison) {
+  proved require original.largest == @card.contract.largest_request
+
+  claim if succeeds { follows_evidence(old @card, @card) }
+
+  if @card.was_broken(original.obligation) { return }
+  max_delay = @card.contract.max_delay
+  var extra_ticks: Size = 0
+  loop {
+    invariant follows_evidence(old @card, @card)
+
+    pair = original.paced(max_delay + extra_ticks)
+    control = @probe(pair.control) else return
+    events = @probe(pair.scenario) else return
+    if is_over_a_limit(events) { return }
+    finding = pair.judge(events, control, @card.contract.completes_after)
+    if finding is not :kept and needs_more_time(events, control, max_delay) {
+      if extra_ticks < busy_ticks * max_delay or pair.scenario.moves.size < max_moves_to_slow {
+        extra_ticks = max(1, 2 * extra_ticks)
+        continue
+      }
+
+      // No pace is slow enough for a stage that's never idle, so that's judged as it stands.
+      if not was_rushed(events, max_delay) or not was_rushed(control, max_delay) { return }
+    }
+
+    @card.note(pair.obligation, finding, pair.scenario, events)
+    return
+  }
 }
 
 // With small requests, only a sum's control may have the demand to take a stage to its ending. So

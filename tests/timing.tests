@@ -1,5 +1,5 @@
 // Stages whose items depend on the time, so that two runs only compare if they had the same ticks.
-import demand { Contract, Input, Options, Output, Promises, Stage, unbounded }
+import demand { Contract, Input, Obligation, Options, Output, Promises, unbounded }
 import ./readme { Relay }
 
 type Shortcut = at_once_if_unbounded | at_a_zero
@@ -162,17 +162,64 @@ fn Repeater.step(edit self, input: Input<Int>) -> List<Output<Int>> {
   outputs
 }
 
-test "a stage is blamed just if it miscounts, whenever it chooses to deliver" (
-  habits: Habits,
-  wraps: Bool,
-) {
+const least = Options { extra_items: 8, race_depth: 0, random_races: 0, demand_reach: 100 }
+
+fn failures(repeater: Repeater) -> List<Obligation> {
   contract = Contract {
     buffer_size: 1,
     promises: Promises { no_loss: false, no_duplicates: false },
   }
 
-  stage = demand.number_stage(contract, Repeater { habits, wraps }, Repeater.step)
-  options = Options { extra_items: 8, race_depth: 0, random_races: 0, demand_reach: 100 }
-  report = demand.check(stage, options)
-  if wraps { expect report.failures().has(:no_overflow) } else { expect report.failures() == [] }
+  demand.check(demand.number_stage(contract, repeater, Repeater.step), least).failures()
+}
+
+test "a stage is blamed just if it miscounts, whenever it chooses to deliver" (
+  habits: Habits,
+  wraps: Bool,
+) {
+  found = failures(Repeater { habits, wraps })
+  if wraps { expect found.has(:no_overflow) } else { expect found == [] }
+}
+
+const leisurely = Habits {
+  period: 0,
+  copies: 10,
+  delay: 4,
+  delay_if_enormous: 0,
+  hurries_at_zero: false,
+  abandons_at_completion: true,
+}
+
+test "a stage may take far longer over an item than a pause lasts" {
+  expect failures(Repeater { habits: leisurely, wraps: false }) == []
+}
+
+// Delivers a 0 in each tick in which there's demand, and passes its source's items on as well. It
+// may lose them all once its demand is enormous.
+data Heartbeat { loses_items: Bool, wanted: Int = 0, relay: Relay = Relay {} }
+
+fn Heartbeat.step(edit self, input: Input<Int>) -> List<Output<Int>> {
+  if @relay.is_done { return [] }
+  match input {
+    :start => return [:request(unbounded)]
+    :request(amount) => @wanted = @wanted.checked_add(amount) else unbounded
+    :item(_) if @loses_items and @wanted > 1 << 30 => {}
+    :tick | :item(_) if @wanted > 0 => {
+      @wanted -= 1
+      return [:item(if input is :item(number) { number } else { 0 })]
+    }
+    :tick | :item(_) => {}
+    else => return @relay.step(input)
+  }
+
+  []
+}
+
+test "a stage that's never idle is still judged" {
+  loses_items = each(false, true)
+  promises = Promises { in_order: false, no_duplicates: false, no_loss: false, no_invention: false }
+  contract = Contract { buffer_size: 0, promises }
+  report =
+    demand.check(demand.number_stage(contract, Heartbeat { loses_items }, Heartbeat.step), least)
+  expect report.failures() == if loses_items { [:no_overflow] } else { [] }
 }
