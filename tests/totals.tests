@@ -62,3 +62,71 @@ test "a buffer with a header passes, unless its count wraps" {
   expect demand.check(sound).outcome() == :passed
   expect demand.check(Stage { ..sound, step: with_header(_, _, bits) }).failures().has(:no_overflow)
 }
+
+type Batch = Int where 1 <= it <= 20
+type Ready = Int where 0 <= it <= 90
+
+// Answers each request with up to `batch` of its `ready` items, and has five more for the ticks. It
+// loses count if a request that isn't its first brings its unmet demand to exactly `total`.
+data Tripwire {
+  total: i128?,
+  batch: Batch,
+  ready: Int,
+  for_ticks: Int = 5,
+  count: Int = 0,
+  wanted: i128 = 0,
+  has_requests: Bool = false,
+}
+
+fn Tripwire.step(edit self, input: Input<Int>) -> List<Output<Int>> {
+  if input is :cancel { @for_ticks = 0 }
+  if @for_ticks == 0 { return [] }
+  var items = 0
+  if input is :request(amount) and amount > 0 {
+    @wanted += amount
+    if replace(edit @has_requests, true) and @total == @wanted { @wanted = 0 }
+    items = Int(min(@wanted, min(@batch, @ready)))
+    @ready -= items
+  } else if input is :tick and @wanted > 0 {
+    items = 1
+    @for_ticks -= 1
+  }
+
+  var outputs = List.filled_by(items, at => Output<Int>.item(@count + at + 1))
+  @count += items
+  @wanted -= items
+  if @for_ticks == 0 { outputs.push(:complete) }
+  outputs
+}
+
+// A largest request, and the bits of a total that README.md says it reaches.
+const goals: List<(Int, Int)> = [
+  (unbounded, 31),
+  (unbounded, 32),
+  (unbounded, 63),
+  (unbounded, 64),
+  (1 << 62, 64),
+  (1 << 40, 32),
+  (2_147_483_647, 31),
+  (2_147_483_647, 32),
+  (1 << 20, 32),
+  (256, 16),
+  (255, 8),
+  (100, 15),
+  (16, 7),
+]
+
+test "unmet demand reaches each total exactly, whatever is delivered on the way" (
+  pick: u8,
+  batch: Batch,
+  ready: Ready,
+  is_armed: Bool,
+) {
+  (largest_request, bits) = goals[Int(pick) % goals.size]
+  contract = Contract { ..Contract.without_source(), largest_request }
+  tripwire = Tripwire { total: if is_armed { i128(1) << bits } else { none }, batch, ready }
+  options = Options { extra_items: 4, race_depth: 0, random_races: 0, demand_reach: 100 }
+  failures =
+    demand.check(demand.number_stage(contract, tripwire, Tripwire.step), options).failures()
+  expect if is_armed { failures.has(:no_overflow) } else { failures == [] }
+}
