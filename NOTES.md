@@ -63,6 +63,6 @@ None.
 - An author's request is too large even if it comes after a cancel or an ending.
 - The printed report gives the limit whatever the outcome.
 - A stage may not take its largest request to mean that there's no limit on its demand.
-- A run with enormous requests is only compared with its control if each delivered fewer items than one of the control's ordinary requests allows. A crash in it counts regardless.
-- The control for a sum makes as many requests as the sum does, unless that many requests for 1 would reach half its total.
+- A run with enormous requests is only compared with its control if each delivered fewer items than one of the control's ordinary requests allows. A crash in it counts regardless, and so does a stall or an excess within that many items.
+- The control for a sum makes as many requests as the sum does, unless that many requests for 1 would be more than its own total. That's just under half the sum's, and at most 100,000,000, plus what the sum makes up for deliveries on the way.
 - A run whose requests add up to a total that wraps is like a long run in that going over a limit isn't a breach. But its end at `limits.outputs` isn't reported, and if it finishes, it can exercise `no_overflow`, and its control can exercise anything.

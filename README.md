@@ -75,7 +75,7 @@ A very small limit makes for many more requests. With a limit of 1, a check take
 | Obligation | The stage | Applies |
 |-|-|-|
 | `within_demand` | delivers no more than was requested | always |
-| `no_overflow` | delivers as it usually does when its demand reaches 2^31, 2^32, 2^63 or 2^64, or goes past its largest request, and doesn't cap it | always |
+| `no_overflow` | delivers as it usually does when its unmet demand reaches 2^31, 2^32, 2^63 or 2^64, or goes past its largest request, and doesn't cap it | always |
 | `zero_request` | treats a request for zero as declared | always |
 | `single_ending` | sends nothing after its completion or error, but a cancel to its source | always |
 | `stops_on_cancel` | delivers at most its allowance after a cancel, all requested before it | always |
@@ -137,7 +137,9 @@ With zero or enormous requests, a stage has to make as many items from the same 
 If the run that's behind was still delivering when its source next signaled, both get more ticks, until a gap is over eight times `max_delay` and the run has 10,000 moves. If only one is still busy then, they aren't judged. If both are, the difference counts, so a stage that's never idle has to deliver at the same rate.
 
 ### How far `no_overflow` reaches
-A count that wraps around shows at once, so enormous requests find it. A count that's capped only shows once that many items have gone by. So the suite makes one large request, and draws on it for `demand_reach` items. If the stage stalls, or loses an item that it promised not to, and doesn't when each item is requested by itself, then `no_overflow` fails. Its reason says how many items the stage had delivered, and how many its source had sent.
+A count that wraps around shows at once, so enormous requests find it. It's the unmet demand that has to reach each total, so if the stage delivers between two requests, the suite plays them again with that much more. That can't be done if the stream ends first, as it does for a source that hands over all its items at the first two requests.
+
+A count that's capped only shows once that many items have gone by. So the suite makes one large request, and draws on it for `demand_reach` items. If the stage stalls, or loses an item that it promised not to, and doesn't when each item is requested by itself, then `no_overflow` fails. Its reason says how many items the stage had delivered, and how many its source had sent.
 
 With the default reach of 5,000, that finds a cap such as 255, 1,000 or 4,096, on the stage's count or on each request to its source. A pass says nothing about:
 - A cap of `demand_reach` or more, such as 65,535. Raise the option to look for one. It counts the source's items, so a stage that keeps one in ten needs ten times its cap.
@@ -145,7 +147,7 @@ With the default reach of 5,000, that finds a cap such as 255, 1,000 or 4,096, o
 - How many items a stage makes when an enormous request changes how much of its source it reads, unless it ends early with fewer.
 - Items past the point where that run goes over `limits.outputs`. The run ends there, and that isn't a breach. The printed report says so, with the fewest items that the source had sent in any long run that ended that way.
 
-Under a `largest_request`, that request takes the place of the unbounded one, and the suite draws on several if one doesn't cover the reach. It also adds requests up to each of 2^7, 2^8, 2^15, 2^16, 2^31, 2^32, 2^63 and 2^64 that's above the largest. A pass says nothing about a total that takes more than 70,000 requests, or than `demand_reach` if that's larger, or whose run goes over `limits.outputs`. So requests of 16 bits find a count that wraps at 32, but requests of 32 bits don't find one that wraps at 64.
+Under a `largest_request`, that request takes the place of the unbounded one, and the suite draws on several if one doesn't cover the reach. It also adds requests up until the unmet demand is each of 2^7, 2^8, 2^15, 2^16, 2^31, 2^32, 2^63 and 2^64 that's above the largest. A pass says nothing about a total that takes more than 70,000 requests, or than `demand_reach` if that's larger, or whose run goes over `limits.outputs`. If the stage delivers on the way, that run may have up to twice the requests that turn out to be needed. The suite also gives up on a total once the stage has delivered more than `demand_reach` items and still meets each request in full. So requests of 16 bits find a count that wraps at 32, but requests of 32 bits don't find one that wraps at 64.
 
 ### How far the buffer and the allowance are pressed
 The long runs also press the buffer and the allowance, under an ordinary request and the largest one, and cancel before and after the source's ending. A stage that keeps one item in ten takes ten times as many to reach those limits, and one that makes ten of each takes ten times as long to drain. So keep `demand_reach` above that ratio times the larger limit, or an overstep may go unnoticed.

@@ -15,6 +15,7 @@ import ./terms {
   deliveries, has_crashed, runs_out_of_items, source_count, source_ending, stage_ending,
 }
 import ./timeline { Amount, Ending, Event, Standing, unbounded }
+import ./totals
 import ./traffic { Traffic }
 import ./wording { is_join }
 
@@ -44,11 +45,11 @@ fn enormous_requests(largest: LargestRequest) -> List<List<Amount>> {
 // A control makes up to three of these, and even together they're within the largest request.
 fn ordinary_request(largest: LargestRequest) -> Amount { (largest / 3).clamp(1, ample) }
 
-// What's odd about a scenario's requests.
+// What's odd about a scenario's requests. Each i128 is the unmet demand that they should come to.
 type Oddity =
   | zeros
-  | enormous
-  | sum(Amount)  // The control's requests add up to this.
+  | enormous(i128)
+  | sum(i128, Amount)  // The control's requests add up to this amount.
 
 pub type Comparison {
   oddity: Oddity,
@@ -62,7 +63,8 @@ pub type Comparison {
   claim is_control_for(@obligation, @scenario.moves, @control.moves, @largest)
   claim are_within(@scenario.moves, @largest) and are_within(@control.moves, @largest)
 
-// A run that used up its demand may fairly differ from one that had more. Nothing excuses a crash.
+// A run that used up its demand may fairly differ from one that had more. That doesn't excuse a
+// stall that comes sooner, and nothing excuses a crash.
 pub fn Comparison.judge(
   self,
   events: [Event],
@@ -75,7 +77,7 @@ pub fn Comparison.judge(
   }
 
   if @shared_demand is some(demand)
-      and max(items_in(events), items_in(control)) >= demand
+      and (items_in(events) >= demand or (items_in(control) >= demand and runs_steadily(events)))
       and events.last() is not some(:crashed(_)) {
     return :unexercised
   }
@@ -83,7 +85,7 @@ pub fn Comparison.judge(
   compare(events, control, completes_after)
 }
 
-pub fn Comparison.is_sum(self) -> Bool { @oddity is :sum(_) }
+pub fn Comparison.is_sum(self) -> Bool { @oddity is :sum(_, _) }
 
 // The same comparison, with this many ticks before each item and ending in both runs.
 pub fn Comparison.paced(self, ticks: Size) -> Comparison {
@@ -91,6 +93,24 @@ pub fn Comparison.paced(self, ticks: Size) -> Comparison {
   claim has_fixed_ticks(result.scenario.moves)
 
   Comparison.new(@oddity, @scenario.name, pacing.paced(@scenario.moves, ticks), @largest)
+}
+
+// The comparison to play next, if what the stage delivered in `events` kept its unmet demand from
+// the total. A sum's control gets as much more as its run. Only a sum may make more requests.
+pub fn Comparison.topped_up(self, events: [Event], reach: Size) -> Comparison? {
+  claim if result is some(next) { next.largest == @largest }
+
+  :enormous(total) | :sum(total, _) = @oddity else return none
+  (oddity, moves) = match try totals.top_up(@scenario.moves, events, total, @largest, reach) {
+    :exact(moves) if @is_sum() => {
+      delivered = Int(total_requested(moves) - total)
+      (Oddity.sum(total, ordinary_total(total) + delivered), moves)
+    }
+    :exact(moves) => (@oddity, moves)
+    :longer(moves) => if @is_sum() { (@oddity, moves) } else { return none }
+  }
+
+  Comparison.new(oddity, @scenario.name, moves, @largest)
 }
 
 // A run that crashed, stalled or delivered too much is at fault whatever its timing was.
@@ -168,7 +188,8 @@ fn with_enormous(
   proved require are_within(between, largest) and are_within(rest, largest)
 
   moves = amounts.flat_map(amount => [Move.request(amount)] + between) + rest
-  Comparison.new(:enormous, traffic.name("enormous requests"), moves, largest)
+  name = traffic.name("enormous requests")
+  Comparison.new(:enormous(total_requested(moves)), name, moves, largest)
 }
 
 // From the first enormous request on, each is replaced with an ordinary one.
@@ -190,11 +211,7 @@ fn with_ordinary_requests(moves: [Move], ordinary: Amount) -> List<Move> {
 // A count of 8, 16, 32 or 64 bits, signed or not, wraps around at one of these powers of two.
 const wrapping_bits = [7, 8, 15, 16, 31, 32, 63, 64]
 
-// This many requests of 16 bits wrap a count of 32. A larger `demand_reach` allows that many.
-const requests_per_sum = 70_000
-
 // A stage's count may be wider than its requests, so these add the largest one up until it wraps.
-// The control's total has all its bits set, so that a narrower count doesn't wrap it to zero too.
 pub fn sums(
   length: Size,
   reach: Size,
@@ -207,18 +224,20 @@ pub fn sums(
   if largest == unbounded { return comparisons }  // The enormous requests reach each total.
   for bits in wrapping_bits {
     total = i128(1) << bits
-    if not largest < total <= i128(largest) * max(requests_per_sum, reach) { continue }
-    ordinary = Int(min(total / 2 - 1, ample))
+    if not largest < total <= i128(largest) * totals.max_requests(reach) { continue }
     name = traffic.name("requests that add up to 2^{bits}")
     for tail in [3, length] {
       rest = trickle_to_end(tail, 4 * length * traffic.sources(), traffic)
       moves = adding_up_to(total, largest) + rest
-      comparisons.push(Comparison.new(:sum(ordinary), name, moves, largest))
+      comparisons.push(Comparison.new(:sum(total, ordinary_total(total)), name, moves, largest))
     }
   }
 
   comparisons
 }
+
+// This has all its bits set, so that a narrower count doesn't wrap it to zero too.
+fn ordinary_total(total: i128) -> Amount { Int(min(total / 2 - 1, ample)) }
 
 // A stage may act on each request, so this keeps as many as the smaller total allows. The large
 // ones come first, so that the stage is never short of demand.
@@ -295,14 +314,14 @@ pub fn cap_reason(shortfall_reason: Str, before: [Event]) -> Text {
 
 fn Comparison.new(oddity: Oddity, name: Str, moves: [Move], largest: LargestRequest) -> Comparison {
   require oddity != :zeros or moves.has(:request(0))
-  require oddity is not :sum(_) or (largest < unbounded and total_requested(moves) > largest)
+  require oddity is not :sum(_, _) or (largest < unbounded and total_requested(moves) > largest)
   proved require are_within(moves, largest)
 
   ordinary = ordinary_request(largest)
   (control, shared_demand): (List<Move>, Amount?) = match oddity {
     :zeros => (moves.filter(move => move != :request(0)), none)
-    :enormous => (with_ordinary_requests(moves, ordinary), ordinary)
-    :sum(total) => (with_smaller_requests(moves, total, largest), total)
+    :enormous(_) => (with_ordinary_requests(moves, ordinary), ordinary)
+    :sum(_, total) => (with_smaller_requests(moves, total, largest), total)
   }
 
   Comparison {

@@ -225,7 +225,7 @@ fn Runner.play_at_length(edit self, traffic: Traffic, length: Size, options: Opt
   }
 
   for pair in comparisons.all(length, @card.contract.zero_request, traffic, largest) {
-    @compare(pair)
+    @compare(pair, reach)
   }
 
   for scenario in late.endings(length, options.extra_items, traffic, @card.contract) {
@@ -233,10 +233,10 @@ fn Runner.play_at_length(edit self, traffic: Traffic, length: Size, options: Opt
   }
 
   for pair in late.ignored_zeros(length, options.extra_items, traffic, @card.contract) {
-    @compare(pair)
+    @compare(pair, reach)
   }
 
-  for pair in comparisons.sums(length, reach, traffic, largest) { @compare(pair) }
+  for pair in comparisons.sums(length, reach, traffic, largest) { @compare(pair, reach) }
 
   for pair in comparisons.long_draws(reach, traffic, largest) { @check_cap(pair) }
 
@@ -333,19 +333,38 @@ fn Runner.check_cap(edit self, pair: LongDraw) {
   @card.note(:no_overflow, finding, pair.scenario, events)
 }
 
-fn Runner.compare(edit self, pair: Comparison) {
+// Plays a comparison, and tops it up until the stage's unmet demand gets to its total.
+fn Runner.compare(edit self, take first: Comparison, reach: Size) {
+  proved require first.largest == @card.contract.largest_request
+
+  claim if succeeds { follows_evidence(old @card, @card) }
+
+  var pair = first
+  loop {
+    invariant pair.largest == @card.contract.largest_request
+    invariant follows_evidence(old @card, @card)
+
+    events = @compare_once(pair) else return
+    pair = pair.topped_up(events, reach) else return
+  }
+}
+
+// Returns the scenario's timeline, if it was judged.
+fn Runner.compare_once(edit self, pair: Comparison) -> List<Event>? {
   proved require pair.largest == @card.contract.largest_request
 
   claim if succeeds { follows_evidence(old @card, @card) }
 
-  (events, control) = @play_both(pair) else return
-  if pair.is_sum() and is_over_a_limit(events) { return }
+  (events, control) = try @play_both(pair)
+  if pair.is_sum() and is_over_a_limit(events) { return none }
   finding = pair.judge(events, control, @card.contract.completes_after)
   if finding is :broken(_, _) and comparisons.runs_steadily(events) {
     @compare_at_one_pace(pair)
   } else {
     @card.note(pair.obligation, finding, pair.scenario, events)
   }
+
+  events
 }
 
 // Returns the scenario's timeline and then its control's. A sum may take more requests than the
