@@ -1,0 +1,87 @@
+// Zips that read ahead, and so hold the most while just one of their sources is silent.
+import demand { Contract, Join, JoinInput, JoinOutput, Options, Origin, Promises, unbounded }
+
+type Row = List<Origin>
+
+// Keeps the smaller of its `window` and the unmet demand requested or held.
+data Lane {
+  window: Int,
+  queue: Deque<Origin> = Deque(),
+  expected: Int = 0,
+  has_ended: Bool = false,
+}
+
+data Zip { lanes: List<Lane>, wanted: Int = 0, is_done: Bool = false }
+
+fn Zip.step(edit self, input: JoinInput<Origin>) -> List<JoinOutput<Row>> {
+  if @is_done { return [] }
+  if input is :complete(source) | :error(source) { @lanes[source - 1].has_ended = true }
+  match input {
+    :start | :tick | :complete(_) => {}
+    :request(amount) => @wanted = @wanted.checked_add(amount) else unbounded
+    :cancel => return @stop()
+    :item(source, item) => {
+      @lanes[source - 1].expected -= 1
+      @lanes[source - 1].queue.push_back(item)
+    }
+    :error(_) => return @stop() + [:error]
+  }
+
+  var outputs = List<JoinOutput<Row>>()
+  if @lanes.all(lane => lane.queue.size > 0) {
+    var row = Row()
+    for edit lane in @lanes {
+      row.push(lane.queue.pop_front() else panic("it has an item"))
+    }
+
+    @wanted -= 1
+    outputs.push(:item(row))
+  }
+
+  if @lanes.any(lane => lane.has_ended and lane.queue.size == 0) {
+    return outputs + @stop() + [:complete]
+  }
+
+  for at, edit lane in @lanes {
+    room = min(@wanted, lane.window) - lane.queue.size - lane.expected
+    if lane.has_ended or room == 0 { continue }
+    lane.expected += room
+    outputs.push(:request(at + 1, room))
+  }
+
+  outputs
+}
+
+fn Zip.stop(edit self) -> List<JoinOutput<Row>> {
+  @is_done = true
+  List.filled_by(@lanes.size, at => JoinOutput<Row>.cancel(at + 1))
+}
+
+fn itself(item: Origin) -> Origin { item }
+fn members(row: Row) -> List<Origin> { copy row }
+
+fn zip(windows: [Int], buffer_size: Size) -> Join<Zip, Origin, Row> {
+  promises = Promises { no_starvation: false }
+  Join {
+    sources: windows.size,
+    contract: Contract { buffer_size, completes_after: :any, promises },
+    state: Zip { lanes: windows.map(window => Lane { window }) },
+    step: Zip.step,
+    make_item: itself,
+    origins: members,
+  }
+}
+
+// The races are too short to fill these buffers, and would take most of the time.
+const no_races = Options { race_depth: 0, random_races: 0, demand_reach: 0 }
+
+test "a zip that reads 64 ahead needs a buffer of 64 for each source but one" {
+  set_time_limit(120s)
+  (sources, buffer_size) = each((3, 65), (3, 127), (3, 128), (4, 66), (4, 191), (4, 192))
+  report = demand.check_join(zip(List.filled(sources, 64), buffer_size), no_races)
+  if buffer_size == 64 * (sources - 1) {
+    expect report.outcome() == :passed
+  } else {
+    expect report.failures() == [:within_buffer]
+  }
+}
