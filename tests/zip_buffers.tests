@@ -85,3 +85,16 @@ test "a zip that reads 64 ahead needs a buffer of 64 for each source but one" {
     expect report.failures() == [:within_buffer]
   }
 }
+
+type Window = Int where 1 <= it <= 12
+type Windows = List<Window> where 2 <= it.size <= 4
+
+test "a zip passes with a buffer of just what it can hold, whichever source that waits for" (
+  windows: Windows,
+  is_too_small: Bool,
+) {
+  most = windows.sum() - (windows.min() else panic("it has sources"))
+  join = zip(windows, if is_too_small { most - 1 } else { most })
+  report = demand.check_join(join, Options { ..no_races, extra_items: 1 })
+  expect report.failures() == if is_too_small { [:within_buffer] } else { [] }
+}
