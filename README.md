@@ -237,7 +237,7 @@ The moves `:send_from(source, count)` and `:end_source(source, ending)` name a s
        8                                      |     item 1 of source 2 -->                  -1
 ```
 
-The long scenarios, the zero and enormous requests and the long runs are played with all the sources busy, and then with each one busy while the rest are silent or have completed. The sources are ended in every order, each with a completion or an error, and with a cancel at each point. They race each other and the subscriber too, though with more than two sources, only the random races have bursts of items.
+The long scenarios, the zero and enormous requests and the long runs are played with all the sources busy, and then with each one busy while the rest are silent or have completed. The buffer is also pressed with each one silent while the rest are busy, which is when a zip holds the most. The sources are ended in every order, each with a completion or an error, and with a cancel at each point. They race each other and the subscriber too, though with more than two sources, only the random races have bursts of items.
 
 A small join takes about a second with two sources, and three with four. It's about four times that in a test, which has to begin with `set_time_limit(120s)`, or Stet stops it for making too many calls.
 

@@ -100,6 +100,13 @@ pub fn run<State: Owned + Copy, In: Owned, Out: Owned>(
     runner.play_at_length(traffic, length, options)
   }
 
+  for traffic in Traffic.with_one_silent(stage.sources) {
+    invariant follows_evidence(blank, runner.card)
+
+    if runner.is_over() { break }
+    runner.press_buffer(traffic, length, options.demand_reach)
+  }
+
   for scenario in orders.all(stage.sources) {
     invariant follows_evidence(blank, runner.card)
 
@@ -242,6 +249,24 @@ fn Runner.play_at_length(edit self, traffic: Traffic, length: Size, options: Opt
 
   long_runs = scenarios.long_runs(length, reach, @card.sources, largest)
   for scenario in long_runs + scenarios.single_requests(@card.contract, reach, @card.sources) {
+    invariant follows_evidence(old @card, @card)
+
+    _ = @probe_long_run(@split(traffic.scenario(scenario)))
+  }
+}
+
+// Plays just the scenarios that fill a buffer.
+fn Runner.press_buffer(edit self, traffic: Traffic, length: Size, reach: Size) {
+  claim if succeeds { follows_evidence(old @card, @card) }
+
+  for scenario in scenarios.subscribers(length, @card.sources) {
+    _ = @play(@split(traffic.scenario(scenario)))
+  }
+
+  largest = @card.contract.largest_request
+  for scenario in traffic.late_starts(length, largest) { _ = @play(@split(scenario)) }
+
+  for scenario in scenarios.long_runs(length, reach, @card.sources, largest) {
     invariant follows_evidence(old @card, @card)
 
     _ = @probe_long_run(@split(traffic.scenario(scenario)))

@@ -1,7 +1,8 @@
 // The scenarios are written for one source. These are the ways to share its part among several.
+import ./contract { LargestRequest }
 import ./driver { Move }
 import ./report { Scenario }
-import ./scenarios { pause, repeated }
+import ./scenarios { ample_within, closing, pause, repeated, trickle }
 import ./timeline { Ending, SourceCount }
 
 pub type Traffic {
@@ -33,11 +34,32 @@ pub fn Traffic.all(sources: SourceCount) -> List<Traffic> {
   all
 }
 
+// A zip holds the most while it waits for just one source. With two, `all` already has these.
+pub fn Traffic.with_one_silent(sources: SourceCount) -> List<Traffic> {
+  if sources <= 2 { return [] }
+  numbers = Traffic.together(sources).busy
+  numbers.map(source => Traffic {
+    label: ", with source {source} silent and the rest busy",
+    busy: numbers.filter(other => other != source),
+    silent: [source],
+  })
+}
+
 pub fn Traffic.sources(self) -> Int { @busy.size + @silent.size + @finished.size }
 pub fn Traffic.name(self, name: Str) -> Text { "{name}{@label}" }
 
 pub fn Traffic.scenario(self, scenario: Scenario) -> Scenario {
   Scenario { name: @name(scenario.name), moves: @spread(scenario.moves) }
+}
+
+// An item only counts as held if it's delivered later, and a zip that's further ahead with one busy
+// source needs more of the others for that. So here they go on sending once the silent one starts.
+pub fn Traffic.late_starts(self, length: Size, largest: LargestRequest) -> List<Scenario> {
+  plenty = 4 * length * @sources()
+  start = Traffic.together(@sources()).spread(trickle(length) + closing(plenty))
+  rest = @spread(trickle(length)) + [:request(plenty)] + start
+  openings: List<List<Move>> = [[], [:request(ample_within(largest, plenty))], [:request(largest)]]
+  openings.map(opening => Scenario { name: @name("a late start"), moves: opening + copy rest })
 }
 
 // Replaces each of the one source's moves.

@@ -35,7 +35,7 @@ test "a finished source completes after the opening requests, and before the fir
 
 test "every source is ended, and none is offered more than the one source was" {
   sources = each(2..=4)
-  for traffic in Traffic.all(sources) {
+  for traffic in Traffic.all(sources) + Traffic.with_one_silent(sources) {
     moves = traffic.spread(script)
     for source in 1..=sources {
       expect moves.any(move => move is :end_source(ended, _) and ended == source)

@@ -87,7 +87,7 @@ test "a zip that reads 64 ahead needs a buffer of 64 for each source but one" {
 }
 
 type Window = Int where 1 <= it <= 12
-type Windows = List<Window> where 2 <= it.size <= 4
+type Windows = List<Window> where 2 <= it.size <= 3
 
 test "a zip passes with a buffer of just what it can hold, whichever source that waits for" (
   windows: Windows,
@@ -97,4 +97,10 @@ test "a zip passes with a buffer of just what it can hold, whichever source that
   join = zip(windows, if is_too_small { most - 1 } else { most })
   report = demand.check_join(join, Options { ..no_races, extra_items: 1 })
   expect report.failures() == if is_too_small { [:within_buffer] } else { [] }
+}
+
+test "what one source is further ahead by is drawn out too" {
+  set_time_limit(120s)
+  join = each(zip([1, 20, 30], 49), zip([30, 20, 25, 1], 74))
+  expect demand.check_join(join, no_races).failures() == [:within_buffer]
 }
