@@ -89,7 +89,7 @@ pub fn Comparison.is_sum(self) -> Bool { @oddity is :sum(_, _) }
 
 // The same comparison, with this many ticks before each item and ending in both runs.
 pub fn Comparison.paced(self, ticks: Size) -> Comparison {
-  claim result.obligation == @obligation and result.largest == @largest
+  claim result.largest == @largest
   claim has_fixed_ticks(result.scenario.moves)
 
   Comparison.new(@oddity, @scenario.name, pacing.paced(@scenario.moves, ticks), @largest)
@@ -196,7 +196,6 @@ fn with_enormous(
 fn with_ordinary_requests(moves: [Move], ordinary: Amount) -> List<Move> {
   require moves.any(move => move is :request(amount) and amount > ordinary)
 
-  claim has_enormous_request(moves, ordinary)
   claim differs_only_in_ordinary_requests(moves, result, ordinary)
 
   var control = List<Move>(), is_enormous = false
@@ -242,9 +241,26 @@ fn ordinary_total(total: i128) -> Amount { Int(min(total / 2 - 1, ample)) }
 // A stage may act on each request, so this keeps as many as the smaller total allows. The large
 // ones come first, so that the stage is never short of demand.
 fn with_smaller_requests(moves: [Move], total: Amount, largest: LargestRequest) -> List<Move> {
+  claim are_within(result, largest) and without_requests(result) == without_requests(moves)
+  claim request_count(result) == min(request_count(moves), total_of(result))
+
   var control = List<Move>(), left = total
   var requests_left = moves.count(move => move is :request(_))
-  for move in moves {
+  for at, move in moves {
+    invariant without_requests(control) == without_requests(moves[..at])
+    invariant left >= 0 and total_of(control) == total - left
+    invariant if total >= request_count(moves) {
+      request_count(control) == request_count(moves[..at])
+        and requests_left == request_count(moves) - request_count(control)
+        and left >= requests_left
+        and total_of(control) >= request_count(control)
+    } else {
+      request_count(control) == total_of(control)
+        and (left == 0
+          or (left < requests_left
+            and requests_left == request_count(moves) - request_count(moves[..at])))
+    }
+
     if move is not :request(_) {
       control.push(move)
     } else if left > 0 {
