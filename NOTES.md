@@ -1,7 +1,7 @@
 # Notes
 
 ## Open questions
-None.
+- A stage can make its count depend on when it delivers, as one does that hurries under enormous demand and also times out. If no pair of runs shows it delivering the same item at two different times, it can't be told from one that loses items, and it's blamed. Should it pass, at the cost of passing some faulty stages?
 
 ## Rules that must always hold
 1. A stage that delivers more items than were requested fails, whatever it declares, whichever sources they came from, and even if `origins` panics on that item.
@@ -22,7 +22,7 @@ None.
 - A stage that rejects zeros may complete in answer to one without breaking `zero_request`, since its own completion may have been on its way. So a filter that cuts its stream short at a zero passes, though a stage that promises `no_loss` fails.
 - The delivery promises are the ones that README.md lists, and there are no others.
 - With zero or enormous requests, a stage has to make as many items from the same input as with ordinary ones, and may not end before its source with fewer. It may read its source at another pace, and then that run's count isn't judged.
-- A comparison that's played again with fixed ticks is a replay: going over a limit there isn't a breach, and it can only exercise its own obligation. None is played once that obligation has failed.
+- A comparison that's played again with fixed ticks is a replay: going over a limit there isn't a breach, and it can only exercise its own obligation, unless it's a sum's control. None is played once that obligation has failed.
 - `no_overflow` passes if just one of the enormous requests could be judged.
 - The long runs carry 5,000 items, which `demand_reach` changes. They send no more than that, unless the contract and `extra_items` call for more. They exercise nothing, and going over a limit in one isn't a breach.
 - A stage that runs out of time or memory in a long run or a replay is inconclusive, and the report shows the run. Going over the limit on outputs there only ends that run.

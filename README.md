@@ -132,9 +132,9 @@ So a relay that gets every request wrong from some size up, even by one, fails i
 An error and a request for zero are each tried once `extra_items` items have gone by, and again past the buffer and the allowance. A request comes just before each, so that there's unmet demand unless the stage meets it all at once. In a join, each source fails in turn. A pass says nothing about a fault that only begins later, so raise `extra_items` above the number of items that your stage skips or counts.
 
 ### Comparing a run with its control
-With zero or enormous requests, a stage has to make as many items from the same input as it does in a *control* with ordinary ones, and end the same way. It may deliver them sooner or later. That changes how long the suite waits, so a difference only counts if it's still there when both are played again with the same ticks before each item and ending. Such a breach has `:tick`s among its moves in place of waits.
+With zero or enormous requests, a stage has to make as many items from the same input as it does in a *control* with ordinary ones, and end the same way. It may deliver them sooner or later, though that changes how long the suite waits, and which signals find it busy. So if the two differ, both are played again with the same ticks before each item and ending: twice `max_delay`, and then enough to make about 25,000 in all.
 
-If the run that's behind was still delivering when its source next signaled, both get more ticks, until a gap is over eight times `max_delay` and the run has 10,000 moves. If only one is still busy then, they aren't judged. If both are, the difference counts, so a stage that's never idle has to deliver at the same rate.
+If the first delivery that differs is the same item at another time, in any of those three pairs, the stage is only blamed if the slowest pair differs too, though it was idle at each of its sources' signals. That breach has `:tick`s among its moves in place of waits. A pass then says nothing about a miscount that only shows at a faster pace. Otherwise the first difference stands.
 
 ### How far `no_overflow` reaches
 A count that wraps around shows at once, so enormous requests find it. It's the unmet demand that has to reach each total, so if the stage delivers between two requests, the suite plays them again with that much more. That can't be done if the stream ends first, as it does for a source that hands over all its items at the first two requests.

@@ -3,7 +3,7 @@
 import ./contract { CompletesAfter, Contract, LargestRequest, ZeroRequest }
 import ./driver { Move }
 import ./obligations { Obligation }
-import ./pacing { has_fixed_ticks }
+import ./pacing { Pace, has_fixed_ticks }
 import ./report { Scenario }
 import ./requests { adding_up_to, are_within, split, total_of, total_requested }
 import ./rules/finding { Finding, kept_if }
@@ -87,12 +87,12 @@ pub fn Comparison.judge(
 
 pub fn Comparison.is_sum(self) -> Bool { @oddity is :sum(_, _) }
 
-// The same comparison, with this many ticks before each item and ending in both runs.
-pub fn Comparison.paced(self, ticks: Size) -> Comparison {
+// The same comparison, with the same ticks before each item and ending in both runs.
+pub fn Comparison.paced(self, pace: Pace, max_delay: Size) -> Comparison {
   claim result.largest == @largest
   claim has_fixed_ticks(result.scenario.moves)
 
-  Comparison.new(@oddity, @scenario.name, pacing.paced(@scenario.moves, ticks), @largest)
+  Comparison.new(@oddity, @scenario.name, pacing.paced(@scenario.moves, pace, max_delay), @largest)
 }
 
 // The comparison to play next, if what the stage delivered in `events` kept its unmet demand from

@@ -4,7 +4,7 @@ import ./comparisons { departs, falls_short, is_control_for, is_steady, keeps_pa
 import ./contract { Contract }
 import ./driver { Move }
 import ./obligations { Obligation }
-import ./pacing { has_fixed_ticks }
+import ./pacing { differ_in_timing, has_fixed_ticks }
 import ./report { Breach, Report }
 import ./rules/safety { follows_ending, is_excess, is_too_late, keeps_back_late_item }
 import ./scorecard { Scorecard, always_counts, new_breach }
@@ -24,8 +24,15 @@ pub spec fn was_seen(obligation: Obligation, contract: Contract, breach: Breach)
       or any driver.play(moves: control_moves) returned control {
         is_control_for(obligation, breach.scenario.moves, control_moves, contract.largest_request)
           and departs(breach.timeline, control, contract.completes_after)
-          and (not is_steady(breach.timeline) or has_fixed_ticks(breach.scenario.moves))
+          and owes_nothing_to_waits(breach.scenario.moves, breach.timeline, control)
       })
+}
+
+// A stage that only differs from its control, and chose when to deliver, had the same ticks in
+// both.
+spec fn owes_nothing_to_waits(moves: [Move], events: [Event], control: [Event]) -> Bool {
+  opaque
+  not is_steady(events) or has_fixed_ticks(moves) or not differ_in_timing(events, control)
 }
 
 // Some timeline put the obligation to the test, by itself or beside its control.

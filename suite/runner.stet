@@ -10,13 +10,13 @@ import ./join { Join }
 import ./late
 import ./obligations { Obligation }
 import ./orders
-import ./pacing { needs_more_time, was_rushed }
+import ./pacing { differ_in_timing, was_rushed }
 import ./races { RaceDepth, Races }
 import ./report { Report, Scenario }
 import ./requests { are_within }
 import ./rules/finding { Finding }
 import ./rules/safety
-import ./scenarios { busy_ticks }
+import ./scenarios
 import ./scorecard { Scorecard }
 import ./timeline { Event, SourceCount, max_sources }
 import ./traffic { Traffic }
@@ -26,9 +26,6 @@ const max_moves_to_shorten = 300
 
 // About how many inputs a long scenario gives the stage between two waits.
 const signals_per_round = 4
-
-// A comparison that has this many moves is only slowed down until no pause could be longer.
-const max_moves_to_slow = 10_000
 
 // With none, the long scenarios could stop just short of a limit.
 pub type ExtraItems = Size where it >= 1
@@ -381,14 +378,13 @@ fn Runner.compare_once(edit self, pair: Comparison) -> List<Event>? {
   claim if succeeds { follows_evidence(old @card, @card) }
 
   (events, control) = try @play_both(pair)
-  if pair.is_sum() and is_over_a_limit(events) { return none }
   finding = pair.judge(events, control, @card.contract.completes_after)
   if finding is :broken(_, _) and comparisons.runs_steadily(events) {
-    @compare_at_one_pace(pair)
-  } else {
-    @card.note(pair.obligation, finding, pair.scenario, events)
+    is_timing_seen = differ_in_timing(events, control)
+    if @compare_paced(pair, is_timing_seen) { return events }
   }
 
+  @card.note(pair.obligation, finding, pair.scenario, events)
   events
 }
 
@@ -402,46 +398,59 @@ fn Runner.play_both(edit self, pair: Comparison) -> (List<Event>, List<Event>)? 
     was_played(pair.scenario.moves, events) and was_played(pair.control.moves, control)
   }
 
-  if pair.is_sum() {
-    control = try @probe_with_credit(pair.control)
-    return (try @probe(pair.scenario), control)
-  }
-
+  if pair.is_sum() { return @probe_both(pair) }
   (some(control), some(events)) = (@play(pair.control), @play(pair.scenario)) else return none
   (events, control)
 }
 
-// The suite's own timing may explain a difference, so it only counts if it's still there when both
-// runs get the same ticks, and enough of them.
-fn Runner.compare_at_one_pace(edit self, original: Comparison) {
+// A stage may choose when to deliver, and the suite's waits and races can turn that into a
+// different count. So once it's been seen to, it's only judged with fixed ticks, and only blamed if
+// it had plenty. Returns whether it's been seen to. That isn't looked for once there's a breach.
+fn Runner.compare_paced(edit self, original: Comparison, was_timing_seen: Bool) -> Bool {
   proved require original.largest == @card.contract.largest_request
 
-  claim if succeeds { follows_evidence(old @card, @card) }
-
-  if @card.was_broken(original.obligation) { return }
-  max_delay = @card.contract.max_delay
-  var extra_ticks: Size = 0
-  loop {
-    invariant follows_evidence(old @card, @card)
-
-    pair = original.paced(max_delay + extra_ticks)
-    control = @probe(pair.control) else return
-    events = @probe(pair.scenario) else return
-    if is_over_a_limit(events) { return }
-    finding = pair.judge(events, control, @card.contract.completes_after)
-    if finding is not :kept and needs_more_time(events, control, max_delay) {
-      if extra_ticks < busy_ticks * max_delay or pair.scenario.moves.size < max_moves_to_slow {
-        extra_ticks = max(1, 2 * extra_ticks)
-        continue
-      }
-
-      // No pace is slow enough for a stage that's never idle, so that's judged as it stands.
-      if not was_rushed(events, max_delay) or not was_rushed(control, max_delay) { return }
-    }
-
-    @card.note(pair.obligation, finding, pair.scenario, events)
-    return
+  claim if succeeds {
+    follows_evidence(old @card, @card) and (result or not was_timing_seen)
   }
+
+  if @card.was_broken(original.obligation) { return was_timing_seen }
+  max_delay = @card.contract.max_delay
+  brisk = original.paced(:brisk, max_delay)
+  (events, control) = @probe_both(brisk) else return was_timing_seen
+  is_timing_seen = was_timing_seen or differ_in_timing(events, control)
+  slow = original.paced(:slow, max_delay)
+  (slow_events, slow_control) = @probe_both(slow) else return is_timing_seen
+  if not is_timing_seen and not differ_in_timing(slow_events, slow_control) { return false }
+
+  finding = brisk.judge(events, control, @card.contract.completes_after)
+  slow_finding = slow.judge(slow_events, slow_control, @card.contract.completes_after)
+  is_at_fault = slow_finding is :broken(_, _)
+    and not was_rushed(slow_events, max_delay)
+    and not was_rushed(slow_control, max_delay)
+
+  // The brisk run has far fewer moves, so it's the one to show.
+  is_shown_briskly = if is_at_fault { finding is :broken(_, _) } else { finding is :kept }
+  if is_shown_briskly {
+    @card.note(brisk.obligation, finding, brisk.scenario, events)
+  } else if is_at_fault or slow_finding is :kept {
+    @card.note(slow.obligation, slow_finding, slow.scenario, slow_events)
+  }
+
+  true
+}
+
+// Returns the scenario's timeline and then its control's, if the scenario stayed within the limits.
+fn Runner.probe_both(edit self, pair: Comparison) -> (List<Event>, List<Event>)? {
+  proved require pair.largest == @card.contract.largest_request
+
+  claim if succeeds { follows_evidence(old @card, @card) }
+  claim if succeeds and result is some((events, control)) {
+    was_played(pair.scenario.moves, events) and was_played(pair.control.moves, control)
+  }
+
+  control = try if pair.is_sum() { @probe_with_credit(pair.control) } else { @probe(pair.control) }
+  events = try @probe(pair.scenario)
+  if is_over_a_limit(events) { none } else { (events, control) }
 }
 
 // With small requests, only a sum's control may have the demand to take a stage to its ending. So

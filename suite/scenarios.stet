@@ -13,8 +13,7 @@ pub fn ample_within(largest: LargestRequest, needed: Size) -> Amount {
 }
 
 // Long enough for a stage to react. It's bounded because some stages never stop delivering.
-pub const busy_ticks = 8
-pub const pause: Move = :wait(busy_ticks)
+pub const pause: Move = :wait(8)
 
 // Draws out up to `items` that the stage still holds, ends the source, and prods the stage after
 // its ending. Many faults only show here.

@@ -95,7 +95,7 @@ test "a stage isn't blamed for being given more requests than its control" {
 }
 
 type Period = Int where 0 <= it <= 13
-type Copies = Int where 1 <= it <= 12
+type Copies = Int where 1 <= it <= 30
 type Delay = Int where 0 <= it <= 4
 
 // When a throttle delivers is up to it, so long as it's within the contract's four ticks.
@@ -112,6 +112,7 @@ data Habits {
 data Repeater {
   habits: Habits,
   wraps: Bool,
+  period_if_enormous: Int? = none,
   ticks_to_wait: Int = 0,
   idle_ticks: Int = 0,
   latest: Int = 0,
@@ -140,6 +141,7 @@ fn Repeater.step(edit self, input: Input<Int>) -> List<Output<Int>> {
       @latest = number
       @copies_left = @habits.copies
       @ticks_to_wait = @habits.period
+      if @wanted > 1 << 30 and @period_if_enormous is some(period) { @ticks_to_wait = period }
       @idle_ticks = 0
     }
     :complete => {
@@ -192,6 +194,11 @@ const leisurely = Habits {
 
 test "a stage may take far longer over an item than a pause lasts" {
   expect failures(Repeater { habits: leisurely, wraps: false }) == []
+}
+
+test "a stage that always delivers at one pace is blamed for a difference that a slow pace hides" {
+  habits = Habits { ..leisurely, period: 10, copies: 1, delay_if_enormous: 4 }
+  expect failures(Repeater { habits, wraps: false, period_if_enormous: 14 }) == [:no_overflow]
 }
 
 // Delivers a 0 in each tick in which there's demand, and passes its source's items on as well. It
