@@ -30,7 +30,7 @@ pub spec fn was_seen(obligation: Obligation, contract: Contract, breach: Breach)
 
 // A stage that only differs from its control, and chose when to deliver, had the same ticks in
 // both.
-spec fn owes_nothing_to_waits(moves: [Move], events: [Event], control: [Event]) -> Bool {
+pub spec fn owes_nothing_to_waits(moves: [Move], events: [Event], control: [Event]) -> Bool {
   opaque
   not is_steady(events) or has_fixed_ticks(moves) or not differ_in_timing(events, control)
 }

@@ -4,7 +4,8 @@ import ./contract { Contract }
 import ./driver { Limits, Move }
 import ./evidence {
   fails_each_breach, follows_evidence, has_evidence, has_evidence_for_each_source,
-  passes_nothing_unfinished, was_exercised, was_exercised_for, was_played, was_seen,
+  owes_nothing_to_waits, passes_nothing_unfinished, was_exercised, was_exercised_for, was_played,
+  was_seen,
 }
 import ./join { Join }
 import ./late
@@ -163,6 +164,12 @@ pub fn run<State: Owned + Copy, In: Owned, Out: Owned>(
     if stage.sources > 1 and report.verdict(:forwards_errors) is :passed(_) {
       was_exercised_for(:forwards_errors, stage.contract, source)
     }
+  } by {
+    prove if stage.sources > 1 and report.verdict(:forwards_errors) is :passed(_) {
+      runner.card.was_kept_for(:forwards_errors, source)
+    }
+
+    cases runner.card.was_kept_for(:forwards_errors, source)
   }
 
   prove every source in 1..=stage.sources {
@@ -384,6 +391,8 @@ fn Runner.compare_once(edit self, pair: Comparison) -> List<Event>? {
     if @compare_paced(pair, is_timing_seen) { return events }
   }
 
+  prove follows_evidence(old @card, @card)
+  prove if finding is :broken(_, _) { owes_nothing_to_waits(pair.scenario.moves, events, control) }
   @card.note(pair.obligation, finding, pair.scenario, events)
   events
 }
@@ -427,6 +436,10 @@ fn Runner.compare_paced(edit self, original: Comparison, was_timing_seen: Bool) 
   is_at_fault = slow_finding is :broken(_, _)
     and not was_rushed(slow_events, max_delay)
     and not was_rushed(slow_control, max_delay)
+
+  prove follows_evidence(old @card, @card)
+  prove owes_nothing_to_waits(brisk.scenario.moves, events, control)
+  prove owes_nothing_to_waits(slow.scenario.moves, slow_events, slow_control)
 
   // The brisk run has far fewer moves, so it's the one to show.
   is_shown_briskly = if is_at_fault { finding is :broken(_, _) } else { finding is :kept }
