@@ -50,10 +50,10 @@ pub fn differ_in_timing(one: [Event], other: [Event]) -> Bool {
 }
 
 // An item, and how many ticks and items from the sources had come before it.
-data Delivery { origins: List<Origin>, ticks: Int, arrivals: Int }
+data Delivery { origins: List<Origin>, ticks: i128, arrivals: Int }
 
 fn deliveries(events: [Event]) -> List<Delivery> {
-  var all = List<Delivery>(), ticks = 0, arrivals = 0
+  var all = List<Delivery>(), ticks: i128 = 0, arrivals = 0
   for event in events {
     match event {
       :ticked(count) => ticks += count
