@@ -23,6 +23,7 @@
 - The delivery promises are the ones that README.md lists, and there are no others.
 - With zero or enormous requests, a stage has to make as many items from the same input as with ordinary ones, and may not end before its source with fewer. It may read its source at another pace, and then that run's count isn't judged.
 - A comparison that's played again with fixed ticks is a replay: going over a limit there isn't a breach, and it can only exercise its own obligation, unless it's a sum's control. None is played once that obligation has failed.
+- The late errors and zeros are ordinary scenarios, so going over a limit in one is a breach. The runs with a single request are long runs.
 - `no_overflow` passes if just one of the enormous requests could be judged.
 - The long runs carry 5,000 items, which `demand_reach` changes. They send no more than that, unless the contract and `extra_items` call for more. They exercise nothing, and going over a limit in one isn't a breach.
 - A stage that runs out of time or memory in a long run or a replay is inconclusive, and the report shows the run. Going over the limit on outputs there only ends that run.

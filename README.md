@@ -254,7 +254,7 @@ A panic in `make_item` breaks no obligation. It ends that timeline with `:make_i
 
 Nor does a panic in `origins` break one, and it leaves the rest `:unfinished` too. The timeline has `:origins_panicked`, and goes on with `:delivered([])` for that item and each later one. They count against the demand, the allowance and the ending, but nothing is concluded about which items they were. From then on, the suite tries each scenario without calling `origins`, and stops once the stage has failed.
 
-Your `limits` may not have been set for a long run, for requests that add up to a power of two, or for a replay with moves left out. If the stage runs out of time or memory in one, it may have run away or just be slow. So that isn't a breach, but whatever hasn't failed is `:unfinished`, and the printed report shows that run.
+Your `limits` may not have been set for a long run, for requests that add up to a power of two, or for a replay with moves left out or with fixed ticks. If the stage runs out of time or memory in one, it may have run away or just be slow. So that isn't a breach, but whatever hasn't failed is `:unfinished`, and the printed report shows that run.
 
 ## Options
 `demand.check(stage, Options { race_depth: 5 })` searches harder. The defaults play about 33,000 scenarios, which takes about a second for a small stage. The time grows in step with `max_delay`, to about 20 seconds at 1,000, and a buffer of 120,000 takes about 15 seconds.
@@ -286,7 +286,9 @@ If the caller's task is canceled or passes its deadline, `check` and `play` fail
 
 **Comparing two runs.** `no_overflow` and an ignored `zero_request` compare a run with a *control*. It's proved that both were played, and that their moves are the same apart from their requests. A pass means that some run kept pace with its control, and a breach found this way means that one crashed or behaved differently.
 
-For `zero_request`, the control is proved to be the same moves without the zeros. For `no_overflow`, it isn't proved that the run's demand gets to a total that wraps, or that the control is a fair one. Under a `largest_request`, a stage that wraps can pass, and a correct one can fail. REVIEWS.md has the cases.
+If the suite finds that the run and its control first differ in when an item is delivered, it's proved that they're only the evidence for a breach if they had the same ticks, or if the run crashed, stalled or delivered too much. Finding that is only tested, and so is giving the stage enough ticks.
+
+For `zero_request`, the control is proved to be the same moves without the zeros. For `no_overflow`, it's proved to make as many requests as the run, unless that's a sum and the control only has as many as it has demand. That the unmet demand gets to each total is only tested. Under a `largest_request`, a relay that wraps each request at more than half of `demand_reach` can still pass, and a correct source of many items can be inconclusive. Those are bugs 1 and 5 of the first review in REVIEWS.md.
 
 **The rules.** For any timeline, with one source or several, each rule is proved to blame the first event that breaks it, and otherwise to give credit exactly when it's exercised. What breaks and exercises each is written separately from the code, at the foot of its file in suite/rules. These are proved too:
 - The suite counts demand exactly, however large it gets.
@@ -305,8 +307,8 @@ Every tick that's given to the stage is proved to reach its timeline, including 
 - That a timeline has all that the stage did, with the right items. Timelines are compared with those of a simpler player, on generated stages and moves.
 - That a panic is put down to the right function, and that one in `origins` hides no signal, and no excess in a later scenario.
 - That playing a breach's moves a second time gives the same timeline, and that none of its moves is needless.
-- That a correct stage is never accused, beyond what's proved above, and that one can pass. The tests use everyday stages, and generated ones that buffer, filter, repeat, delay and stop early. For joins, they use generated merges, concats and zips.
-- That the search finds faults: which scenarios are played, how many items they send, that a difference from a control is reported, and that a stall or a loss is blamed on a cap. The tests plant 22 faults in a buffer, caps in a relay, one item too many in generated filters, faults in a merge, a concat and a zip, and faults that only one part of the search reaches.
+- That a correct stage is never accused, beyond what's proved above, and that one can pass. The tests use everyday stages, and generated ones that buffer, filter, repeat, delay, throttle and stop early. For joins, they use generated merges, concats and zips.
+- That the search finds faults: which scenarios are played, how many items they send, that a difference from a control is reported, and that a stall or a loss is blamed on a cap. The tests plant 22 faults in a buffer, caps in a relay, one item too many in generated filters, faults in a merge, a concat and a zip, generated faults that depend on a request's size, on how many items have gone by, on the unmet demand or on which source is silent, and faults that only one part of the search reaches.
 - That the largest request is itself made, that a request which is split keeps its total, what `RequestTooLarge` holds, and that it comes before anything is played.
 - The limits on time, memory and outputs, which are checked as the stage runs, and that going over one fails `no_crash`.
 - That a request or a cancel for a source that doesn't exist is recorded as that kind of crash.
