@@ -31,8 +31,8 @@ pub fn top_up(
     if event is :requested(amount) {
       at = from + try moves[from..].find(:request(amount))
       missing = total - standing.demand
-      if missing == amount or not standing.is_open() { return none }
-      if missing < amount or (at == last and missing <= largest) {
+      if (at == last and missing == amount) or not standing.is_open() { return none }
+      if missing <= amount or (at == last and missing <= largest) {
         return :exact(moves[..at] + [:request(Int(missing))] + rest)
       }
 

@@ -1,5 +1,5 @@
 // Stages that deliver between two requests, so their unmet demand is less than the requests' total.
-import demand { Contract, Input, Options, Output, Promises, Stage, unbounded }
+import demand { Contract, Input, Obligation, Options, Output, Promises, Stage, unbounded }
 import ./buffer { Buffer }
 
 // Delivers 1 to 200, up to `batch` of them at each tick and at each request above zero.
@@ -116,17 +116,26 @@ const goals: List<(Int, Int)> = [
   (16, 7),
 ]
 
+fn failures(tripwire: Tripwire, largest_request: Int) -> List<Obligation> {
+  contract = Contract { ..Contract.without_source(), largest_request }
+  options = Options { extra_items: 4, race_depth: 0, random_races: 0, demand_reach: 100 }
+  demand.check(demand.number_stage(contract, tripwire, Tripwire.step), options).failures()
+}
+
 test "unmet demand reaches each total exactly, whatever is delivered on the way" (
   pick: u8,
   batch: Batch,
   ready: Ready,
   is_armed: Bool,
 ) {
-  (largest_request, bits) = goals[Int(pick) % goals.size]
-  contract = Contract { ..Contract.without_source(), largest_request }
-  tripwire = Tripwire { total: if is_armed { i128(1) << bits } else { none }, batch, ready }
-  options = Options { extra_items: 4, race_depth: 0, random_races: 0, demand_reach: 100 }
-  failures =
-    demand.check(demand.number_stage(contract, tripwire, Tripwire.step), options).failures()
-  expect if is_armed { failures.has(:no_overflow) } else { failures == [] }
+  (largest, bits) = goals[Int(pick) % goals.size]
+  total = if is_armed { some(i128(1) << bits) } else { none }
+  found = failures(Tripwire { total, batch, ready }, largest)
+  expect if is_armed { found.has(:no_overflow) } else { found == [] }
+}
+
+test "a sum stops at its total, even if a whole number of requests gets there" {
+  (largest, bits) = each((1, 7), (16, 7), (256, 16))
+  tripwire = Tripwire { total: i128(1) << bits, batch: 16, ready: max(largest, 32) }
+  expect failures(tripwire, largest).has(:no_overflow)
 }
