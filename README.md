@@ -134,7 +134,7 @@ An error and a request for zero are each tried once `extra_items` items have gon
 ### Comparing a run with its control
 With zero or enormous requests, a stage has to make as many items from the same input as it does in a *control* with ordinary ones, and end the same way. It may deliver them sooner or later, though that changes how long the suite waits, and which signals find it busy. So if the two differ, both are played again with the same ticks before each item and ending: twice `max_delay`, and then enough to make about 25,000 in all.
 
-If the first delivery that differs is the same item at another time, in any of those three pairs, the stage is only blamed if the slowest pair differs too, though it was idle at each of its sources' signals. That breach has `:tick`s among its moves in place of waits. A pass then says nothing about a miscount that only shows at a faster pace. Otherwise the first difference stands.
+If the first delivery that differs is the same item at another time, in any of those three pairs, the stage is only blamed if the slowest pair differs too, though it was idle at each of its sources' signals. That breach has `:tick`s among its moves in place of waits. A pass then says nothing about a miscount that only shows at a faster pace. A stage that isn't seen to vary its timing is blamed for the difference in the original pair.
 
 ### How far `no_overflow` reaches
 A count that wraps around shows at once, so enormous requests find it. It's the unmet demand that has to reach each total, so if the stage delivers between two requests, the suite plays them again with that much more. That can't be done if the stream ends first, as it does for a source that hands over all its items at the first two requests.
