@@ -288,7 +288,7 @@ If the caller's task is canceled or passes its deadline, `check` and `play` fail
 
 If the suite finds that the run and its control first differ in when an item is delivered, it's proved that they're only the evidence for a breach if they had the same ticks, or if the run crashed, stalled or delivered too much. Finding that is only tested, and so is giving the stage enough ticks.
 
-For `zero_request`, the control is proved to be the same moves without the zeros. For `no_overflow`, it's proved to make as many requests as the run, unless that's a sum and the control only has as many as it has demand. That the unmet demand gets to each total is only tested. Under a `largest_request`, a relay that wraps each request at more than half of `demand_reach` can still pass, and a correct source of many items can be inconclusive. Those are bugs 1 and 5 of the first review in REVIEWS.md.
+For `zero_request`, the control is proved to be the same moves without the zeros. For `no_overflow`, it's proved to make as many requests as the run, unless that's a sum and the control only has as many as it has demand. That the unmet demand gets to each total is only tested. Under a `largest_request`, a relay that wraps each request at more than half of `demand_reach` can still pass, and a correct source of many items can be inconclusive.
 
 **The rules.** For any timeline, with one source or several, each rule is proved to blame the first event that breaks it, and otherwise to give credit exactly when it's exercised. What breaks and exercises each is written separately from the code, at the foot of its file in suite/rules. These are proved too:
 - The suite counts demand exactly, however large it gets.
