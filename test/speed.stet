@@ -1,26 +1,11 @@
 // How long a default check of a small stage takes, on the real clock. The prover can't read `check`
 // in a script that only calls `check_join`, so keep both.
-import demand { Contract, Input, Output, Report }
+import demand { Contract, Report }
 import /demo/merge { Merge }
-
-fn relay(edit is_done: Bool, input: Input<Int>) -> List<Output<Int>> {
-  if is_done { return [] }
-  is_done = input is :cancel | :complete | :error
-  match input {
-    :start | :tick => []
-    :request(amount) => [:request(amount)]
-    :cancel => [:cancel]
-    :item(number) => [:item(number)]
-    :complete => [:complete]
-    :error => [:error]
-  }
-}
+import /demo/relay { Relay }
 
 fn check_with(sources: Size) -> Report {
-  if sources == 1 {
-    return demand.check(demand.number_stage(Contract { buffer_size: 0 }, false, relay))
-  }
-
+  if sources == 1 { return demand.check(Relay {}.stage()) }
   state = Merge { running: List.filled_by(sources, at => at + 1) }
   contract = Contract { buffer_size: sources }
   demand.check_join(demand.number_join(sources, contract, state, Merge.step))

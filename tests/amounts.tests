@@ -1,7 +1,7 @@
 // Stages that get requests for 1 and 2 right, and larger ones wrong.
 import demand { Contract, Input, Obligation, Options, Output, Stage, unbounded }
 import ./buffer { Buffer }
-import ./readme { Relay }
+import /demo/relay as readme_relay { Relay }
 
 type Misreading = quarter_more | unbounded_above_2 | one_more_from_1000 | eighth_less | rounded_down
 

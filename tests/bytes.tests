@@ -4,9 +4,9 @@ import sim
 
 type Fault = ignores_cancel | panics_at_3 | misreads_2 | starts_with_0
 
-data Relay { fault: Fault? = none, is_done: Bool = false }
+data ByteRelay { fault: Fault? = none, is_done: Bool = false }
 
-fn Relay.step(edit self, input: Input<u8>) -> List<Output<u8>> {
+fn ByteRelay.step(edit self, input: Input<u8>) -> List<Output<u8>> {
   if @is_done { return [] }
   @is_done = input is :complete | :error or (input is :cancel and @fault != :ignores_cancel)
   match input {
@@ -25,23 +25,23 @@ fn Relay.step(edit self, input: Input<u8>) -> List<Output<u8>> {
 fn to_byte(number: Int) -> u8 { u8(number) }
 fn value_of(byte: u8) -> List<Int> { [byte] }
 
-fn Relay.stage(self) -> Stage<Relay, u8, u8> {
+fn ByteRelay.stage(self) -> Stage<ByteRelay, u8, u8> {
   Stage {
     contract: Contract { buffer_size: 0 },
     state: self,
-    step: Relay.step,
+    step: ByteRelay.step,
     make_item: to_byte,
     origins: value_of,
   }
 }
 
 test "a relay of bytes passes with a reach of 255" {
-  expect demand.check(Relay {}.stage(), Options { demand_reach: 255 }).outcome() == :passed
+  expect demand.check(ByteRelay {}.stage(), Options { demand_reach: 255 }).outcome() == :passed
 }
 
 test "a panic in make_item isn't the stage's, and the report says what to change" {
   sim.allow_panics(1)
-  report = demand.check(Relay {}.stage())
+  report = demand.check(ByteRelay {}.stage())
   expect report.outcome() == :inconclusive
   expect Obligation.all.filter(obligation => report.verdict(obligation) != :unfinished)
     == [:no_starvation]
@@ -55,16 +55,16 @@ test "a panic in make_item isn't the stage's, and the report says what to change
 
 test "the stage's own faults are still its own" {
   sim.allow_panics(1)
-  expect demand.check(Relay { fault: :ignores_cancel }.stage()).failures() == [:stops_on_cancel]
+  expect demand.check(ByteRelay { fault: :ignores_cancel }.stage()).failures() == [:stops_on_cancel]
 
   sim.allow_panics(2)
-  report = demand.check(Relay { fault: :panics_at_3 }.stage())
+  report = demand.check(ByteRelay { fault: :panics_at_3 }.stage())
   expect report.failures() == [:no_crash] and "{report}".contains("the stage panicked")
 }
 
 test "the search goes on after a panic in make_item, and shortens what it finds" {
   sim.allow_panics(1)
-  expect demand.check(Relay { fault: :misreads_2 }.stage()).verdict(:within_demand)
+  expect demand.check(ByteRelay { fault: :misreads_2 }.stage()).verdict(:within_demand)
       is :failed(breach)
     and breach.scenario.moves == [:request(2), :send(3)]
 }
@@ -76,7 +76,7 @@ fn value_but(byte: u8, unlucky: u8) -> List<Int> {
 
 test "a panic in origins isn't the stage's either" {
   sim.allow_panics(1)
-  stage = Stage { ..Relay {}.stage(), origins: value_but(_, 7) }
+  stage = Stage { ..ByteRelay {}.stage(), origins: value_but(_, 7) }
   report = demand.check(stage, Options { demand_reach: 200 })
   expect report.outcome() == :inconclusive
   expect Obligation.all.filter(obligation => report.verdict(obligation) != :unfinished)
@@ -90,12 +90,12 @@ test "a panic in origins isn't the stage's either" {
 
 test "an item that wasn't requested fails, even if origins panics on it" {
   sim.allow_panics(1)
-  stage = Stage { ..Relay { fault: :starts_with_0 }.stage(), origins: value_but(_, 0) }
+  stage = Stage { ..ByteRelay { fault: :starts_with_0 }.stage(), origins: value_but(_, 0) }
   expect demand.check(stage).failures() == [:within_demand]
 }
 
 // A relay that delivers a 0 of its own whenever it's given `trigger`.
-fn adds_0(edit relay: Relay, input: Input<u8>, trigger: Input<u8>) -> List<Output<u8>> {
+fn adds_0(edit relay: ByteRelay, input: Input<u8>, trigger: Input<u8>) -> List<Output<u8>> {
   extra: List<Output<u8>> = if input == trigger and not relay.is_done { [:item(0)] } else { [] }
   extra + relay.step(input)
 }
@@ -107,16 +107,21 @@ test "such an item is still found when origins has panicked in an earlier scenar
     (Input<u8>.request(2), u8(7)),  // Only the races make this request.
   )
 
-  stage = Stage { ..Relay {}.stage(), step: adds_0(_, _, trigger), origins: value_but(_, unlucky) }
+  stage = Stage {
+    ..ByteRelay {}.stage(),
+    step: adds_0(_, _, trigger),
+    origins: value_but(_, unlucky),
+  }
+
   expect demand.check(stage, Options { demand_reach: 200 }).failures().has(:within_demand)
 }
 
-fn stops_at_150(edit relay: Relay, input: Input<u8>) -> List<Output<u8>> {
+fn stops_at_150(edit relay: ByteRelay, input: Input<u8>) -> List<Output<u8>> {
   relay.step(if input is :item(150) { :complete } else { input })
 }
 
 test "and so is a breach that only the long runs reach" {
   sim.allow_panics(2)
-  stage = Stage { ..Relay {}.stage(), step: stops_at_150, origins: value_but(_, 7) }
+  stage = Stage { ..ByteRelay {}.stage(), step: stops_at_150, origins: value_but(_, 7) }
   expect demand.check(stage, Options { demand_reach: 200 }).failures().has(:no_loss)
 }

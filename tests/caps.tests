@@ -13,13 +13,13 @@ type Capped =
   | deliveries         // It passes each request on, and drops what its count has no room for.
   | stream             // It stops after so many items, however they were requested.
 
-data Relay { capped: Capped, cap: Int, wanted: Int = 0, is_done: Bool = false }
+data CappedRelay { capped: Capped, cap: Int, wanted: Int = 0, is_done: Bool = false }
 
-fn Relay.stage(self) -> Stage<Relay, Int, Int> {
-  demand.number_stage(Contract { buffer_size: 0 }, self, Relay.step)
+fn CappedRelay.stage(self) -> Stage<CappedRelay, Int, Int> {
+  demand.number_stage(Contract { buffer_size: 0 }, self, CappedRelay.step)
 }
 
-fn Relay.step(edit self, input: Input<Int>) -> List<Output<Int>> {
+fn CappedRelay.step(edit self, input: Input<Int>) -> List<Output<Int>> {
   if @is_done { return [] }
   @is_done = input is :cancel | :complete | :error
   match input {
@@ -36,7 +36,7 @@ fn Relay.step(edit self, input: Input<Int>) -> List<Output<Int>> {
   }
 }
 
-fn Relay.pass_on(edit self, amount: Int) -> Int {
+fn CappedRelay.pass_on(edit self, amount: Int) -> Int {
   counted = min(amount, @cap - @wanted)
   @wanted += counted
   match @capped {
@@ -49,7 +49,8 @@ fn Relay.pass_on(edit self, amount: Int) -> Int {
 }
 
 test "a count that's capped at 255, or requests at 1,000, fail with the default options" {
-  relay = each(Relay { capped: :count, cap: 255 }, Relay { capped: :each_request, cap: 1000 })
+  relay =
+    each(CappedRelay { capped: :count, cap: 255 }, CappedRelay { capped: :each_request, cap: 1000 })
   report = demand.check(relay.stage())
   expect report.failures() == [:no_overflow, :no_stall]
   expect report.verdict(:no_overflow) is :failed(breach)
@@ -59,12 +60,12 @@ test "a count that's capped at 255, or requests at 1,000, fail with the default 
 }
 
 test "a cap is found whether or not it applies to an unbounded request" {
-  relay = Relay { capped: each(Capped.bounded_requests, Capped.unbounded_request), cap: 4096 }
+  relay = CappedRelay { capped: each(Capped.bounded_requests, Capped.unbounded_request), cap: 4096 }
   expect demand.check(relay.stage(), quick).failures() == [:no_overflow, :no_stall]
 }
 
 test "a cap that drops items is found if the stage promised to lose none" {
-  var stage = Relay { capped: :deliveries, cap: 255 }.stage()
+  var stage = CappedRelay { capped: :deliveries, cap: 255 }.stage()
   expect demand.check(stage, quick).failures() == [:no_overflow, :no_stall, :no_loss]
 
   // From outside, this is a filter, though one that doesn't request again what it drops.
@@ -73,23 +74,26 @@ test "a cap that drops items is found if the stage promised to lose none" {
 }
 
 test "a stall that small requests don't cure isn't blamed on overflow" {
-  expect demand.check(Relay { capped: :stream, cap: 1000 }.stage(), quick).failures() == [:no_stall]
+  expect demand.check(CappedRelay { capped: :stream, cap: 1000 }.stage(), quick).failures()
+    == [:no_stall]
 }
 
 test "a cap is found up to the reach, and no further" {
   options = Options { ..quick, demand_reach: 600 }
-  expect demand.check(Relay { capped: :count, cap: 600 }.stage(), options).failures()
+  expect demand.check(CappedRelay { capped: :count, cap: 600 }.stage(), options).failures()
     == [:no_overflow, :no_stall]
-  expect demand.check(Relay { capped: :count, cap: 601 }.stage(), options).outcome() == :passed
+  expect demand.check(CappedRelay { capped: :count, cap: 601 }.stage(), options).outcome()
+    == :passed
 }
 
 test "a stage isn't blamed if the reach is more than its limits allow" {
   options = Options { ..quick, limits: Limits { outputs: 1000 } }
-  expect demand.check(Relay { capped: :count, cap: unbounded }.stage(), options).outcome()
+  expect demand.check(CappedRelay { capped: :count, cap: unbounded }.stage(), options).outcome()
     == :passed
 
   // This stall comes within the limits, but the control that would show its cause goes over them.
-  expect demand.check(Relay { capped: :count, cap: 900 }.stage(), options).failures() == [:no_stall]
+  expect demand.check(CappedRelay { capped: :count, cap: 900 }.stage(), options).failures()
+    == [:no_stall]
 }
 
 // Passes each request on whole, but caps its own count at 255, and keeps what it can't deliver.
@@ -127,7 +131,7 @@ fn Hoarder.step(edit self, input: Input<Int>) -> List<Output<Int>> {
 }
 
 test "a cap's breach says how many items had been delivered and sent" {
-  report = demand.check(Relay { capped: :each_request, cap: 1000 }.stage(), quick)
+  report = demand.check(CappedRelay { capped: :each_request, cap: 1000 }.stage(), quick)
   expect report.verdict(:no_overflow) is :failed(breach)
     and breach.reason.ends_with("It had delivered 1,000, and its source had sent 1,000")
 }
@@ -146,16 +150,16 @@ test "a cap shows in the report, however long after it the breach comes" {
 
 test "the report gives the fewest items of any long run that ended at the limit on outputs" {
   options = Options { ..quick, limits: Limits { outputs: 1500 } }
-  uncapped = demand.check(Relay { capped: :count, cap: unbounded }.stage(), options)
+  uncapped = demand.check(CappedRelay { capped: :count, cap: unbounded }.stage(), options)
   expect "{uncapped}".contains("A long run ended at `limits.outputs` after 1,500 items")
 
   // This stall is followed by a control, whose requests use up half of the outputs.
-  capped = demand.check(Relay { capped: :count, cap: 900 }.stage(), options)
+  capped = demand.check(CappedRelay { capped: :count, cap: 900 }.stage(), options)
   expect "{capped}".contains("A long run ended at `limits.outputs` after 750 items")
 }
 
 test "the report says nothing of that limit if no long run ended there" {
-  stage = Relay { capped: :count, cap: unbounded }.stage()
+  stage = CappedRelay { capped: :count, cap: unbounded }.stage()
   expect not "{demand.check(stage)}".contains("limits.outputs")
 
   // Only the replay without a cancel goes over it.

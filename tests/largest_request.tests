@@ -7,14 +7,10 @@ import sim
 import /demo/merge as readme_merge { Merge }
 import ./buffer { Buffer }
 import ./joins { merge }
-import ./readme { Relay }
+import /demo/relay as readme_relay { Relay }
 
 const max_i32 = 2_147_483_647
 const quick = Options { race_depth: 1, random_races: 5, demand_reach: 400 }
-
-fn relay() -> Stage<Relay, Int, Int> {
-  demand.number_stage(Contract { buffer_size: 0 }, Relay {}, Relay.step)
-}
 
 // The same stage, but it declares a largest request, and panics at a larger one.
 fn limited<State: Owned + Copy>(
@@ -42,7 +38,7 @@ const fits = Scenario { name: "fits", moves: [:request(max_i32)] }
 const too_big = Scenario { name: "too big", moves: [:request(1), :request(max_i32 + 1)] }
 
 test "an author's scenario with too large a request is refused" {
-  expect demand.check(limited(relay()), Options {
+  expect demand.check(limited(Relay {}.stage()), Options {
     scenarios: [fits, too_big],
   }) fails RequestTooLarge {
     scenario: "too big",
@@ -78,7 +74,7 @@ test "a refusal is printed with its scenario, its amount and the limit" {
 
 test "moves that are played by themselves are played as given" {
   sim.allow_panics(1)
-  expect demand.play(limited(relay()), too_big.moves) == [
+  expect demand.play(limited(Relay {}.stage()), too_big.moves) == [
     :started(1),
     :requested(1),
     :requested_source(1, 1),
@@ -88,19 +84,19 @@ test "moves that are played by themselves are played as given" {
 }
 
 test "a relay passes if it declares its limit, even with a scenario that requests just that" {
-  expect demand.check(limited(relay())).outcome() == :passed
-  expect demand.check(limited(relay()), Options { scenarios: [fits] }).outcome() == :passed
+  expect demand.check(limited(Relay {}.stage())).outcome() == :passed
+  expect demand.check(limited(Relay {}.stage()), Options { scenarios: [fits] }).outcome() == :passed
 }
 
 test "a relay fails if it keeps its limit to itself" {
   sim.allow_panics(1)
-  stage = Stage { ..limited(relay()), contract: relay().contract }
+  stage = Stage { ..limited(Relay {}.stage()), contract: Relay {}.stage().contract }
   expect demand.check(stage).failures() == [:no_overflow, :no_crash]
 }
 
 test "the largest request itself is made" {
   sim.allow_panics(2)
-  stage = limited(limited(relay(), max_i32 - 1))
+  stage = limited(limited(Relay {}.stage(), max_i32 - 1))
   expect demand.check(stage).verdict(:no_crash) is :failed(breach)
     and breach.scenario.moves.has(:request(max_i32))
     and demand.play(stage, breach.scenario.moves) == breach.timeline
@@ -122,7 +118,8 @@ fn passes_on_at_most(edit state: Relay, input: Input<Int>, cap: Int) -> List<Out
 }
 
 test "a cap on each request is still found" {
-  stage = limited(Stage { ..relay(), step: passes_on_at_most(_, _, 1000) }, each(max_i32, 1023))
+  stage =
+    limited(Stage { ..Relay {}.stage(), step: passes_on_at_most(_, _, 1000) }, each(max_i32, 1023))
   expect demand.check(stage).failures() == [:no_overflow, :no_stall]
 }
 
@@ -131,7 +128,7 @@ fn takes_255_as_unbounded(edit state: Relay, input: Input<Int>) -> List<Output<I
 }
 
 test "the largest request doesn't lift the limit on demand" {
-  stage = limited(Stage { ..relay(), step: takes_255_as_unbounded }, 255)
+  stage = limited(Stage { ..Relay {}.stage(), step: takes_255_as_unbounded }, 255)
   expect demand.check(stage, quick).failures() == [:within_demand]
 }
 
@@ -161,8 +158,8 @@ test "a request for zero is judged under any limit" {
 }
 
 test "the report has one more line, directly under the outcome" {
-  usual = "{demand.check(relay())}"
-  expect "{demand.check(limited(relay()))}" == usual.replace(
+  usual = "{demand.check(Relay {}.stage())}"
+  expect "{demand.check(limited(Relay {}.stage()))}" == usual.replace(
     "Outcome: passed\n",
     "Outcome: passed\nNo request was larger than 2,147,483,647.\n",
   )
@@ -174,8 +171,9 @@ test "a failed report has that line too" {
 }
 
 test "the unbounded request limits nothing" {
-  usual = "{demand.check(relay())}"
-  expect not usual.contains("No request") and "{demand.check(limited(relay(), unbounded))}" == usual
+  usual = "{demand.check(Relay {}.stage())}"
+  expect not usual.contains("No request")
+    and "{demand.check(limited(Relay {}.stage(), unbounded))}" == usual
 }
 
 fn merges_in_u32(edit state: Merge, input: JoinInput<Origin>) -> List<JoinOutput<Origin>> {
@@ -210,7 +208,7 @@ test "requests add up until they wrap a count that's as wide as they are, or wid
 
 test "a stage isn't blamed if a sum takes more than its limits allow" {
   options = Options { ..quick, limits: Limits { outputs: 1000 } }
-  expect demand.check(limited(relay(), each(1, 65_535)), options).outcome() == :passed
+  expect demand.check(limited(Relay {}.stage(), each(1, 65_535)), options).outcome() == :passed
 }
 
 // Answers each request at once, from the numbers 1 to 2,000.

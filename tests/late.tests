@@ -4,7 +4,7 @@ import demand {
   Promises, Stage, unbounded,
 }
 import ./joins { concat_of, merge, zip }
-import ./readme { Relay }
+import /demo/relay as readme_relay { Relay }
 
 table Fault           | breaks: Obligation | at_zero: Bool {
   error_as_completion | :forwards_errors   | false

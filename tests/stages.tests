@@ -58,10 +58,10 @@ test "a large allowance is reached too" {
 }
 
 // Stages with no buffer, which differ in what they do with an item.
-type Relaying = everything | odd_only | first_two | drop_excess
-data Relay { kind: Relaying, wanted: Int = 0, is_done: Bool = false }
+type Keeps = everything | odd_only | first_two | drop_excess
+data Sieve { kind: Keeps, wanted: Int = 0, is_done: Bool = false }
 
-fn Relay.step(edit self, input: Input<Int>) -> List<Output<Int>> {
+fn Sieve.step(edit self, input: Input<Int>) -> List<Output<Int>> {
   if @is_done { return [] }
   @is_done = input is :cancel | :complete | :error
   match (@kind, input) {
@@ -88,8 +88,8 @@ fn Relay.step(edit self, input: Input<Int>) -> List<Output<Int>> {
 }
 
 test "a stage may lose items exactly when it says so" {
-  kind = each(Relaying.all)
-  var stage = demand.number_stage(Contract { buffer_size: 0 }, Relay { kind }, Relay.step)
+  kind = each(Keeps.all)
+  var stage = demand.number_stage(Contract { buffer_size: 0 }, Sieve { kind }, Sieve.step)
   expect demand.check(stage, quick).failures() == if kind == :everything { [] } else { [:no_loss] }
 
   stage.contract.promises.no_loss = false
@@ -162,28 +162,28 @@ test "a stage that does nothing is only credited with not crashing" {
   expect report.failures() == [:no_stall, :forwards_completion, :forwards_errors, :releases_source]
 }
 
-fn black_hole(edit relay: Relay, input: Input<Int>) -> List<Output<Int>> {
-  if input is :item(_) { [] } else { relay.step(input) }
+fn black_hole(edit sieve: Sieve, input: Input<Int>) -> List<Output<Int>> {
+  if input is :item(_) { [] } else { sieve.step(input) }
 }
 
 test "a stage that breaks no rule because it delivers nothing doesn't pass" {
   contract = Contract { buffer_size: 0, promises: Promises { no_loss: false } }
-  stage = demand.number_stage(contract, Relay { kind: :drop_excess }, black_hole)
+  stage = demand.number_stage(contract, Sieve { kind: :drop_excess }, black_hole)
   report = demand.check(stage, quick)
   expect report.outcome() == :inconclusive
   unshown: List<Obligation> = [:within_demand, :no_overflow, :stops_on_cancel, :within_buffer]
   expect unshown.all(obligation => report.verdict(obligation) == :unexercised)
 }
 
-fn wrapping_dropper(edit relay: Relay, input: Input<Int>) -> List<Output<Int>> {
-  :request(amount) = input else return relay.step(input)
-  relay.wanted = max(relay.wanted +% amount, 0)
+fn wrapping_dropper(edit sieve: Sieve, input: Input<Int>) -> List<Output<Int>> {
+  :request(amount) = input else return sieve.step(input)
+  sieve.wanted = max(sieve.wanted +% amount, 0)
   []
 }
 
 test "overflow is found in a stage that's allowed to drop items" {
   contract = Contract { buffer_size: 0, promises: Promises { no_loss: false } }
-  stage = demand.number_stage(contract, Relay { kind: :drop_excess }, wrapping_dropper)
+  stage = demand.number_stage(contract, Sieve { kind: :drop_excess }, wrapping_dropper)
   expect demand.check(stage, quick).failures() == [:no_overflow]
 }
 

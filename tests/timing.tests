@@ -1,6 +1,6 @@
 // Stages whose items depend on the time, so that two runs only compare if they had the same ticks.
 import demand { Contract, Input, Obligation, Options, Output, Promises, unbounded }
-import ./readme { Relay }
+import /demo/relay as readme_relay { Relay }
 
 type Shortcut = at_once_if_unbounded | at_a_zero
 

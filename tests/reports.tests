@@ -1,24 +1,9 @@
-// README.md's relay. Its merge is in the demo.
-import demand { Contract, Input, Output }
-
-// Passes every signal on, until the stream is over.
-pub data Relay { is_done: Bool = false }
-
-pub fn Relay.step(edit self, input: Input<Int>) -> List<Output<Int>> {
-  if @is_done { return [] }
-  @is_done = input is :cancel | :complete | :error
-  match input {
-    :start | :tick => []
-    :request(amount) => [:request(amount)]
-    :cancel => [:cancel]
-    :item(number) => [:item(number)]
-    :complete => [:complete]
-    :error => [:error]
-  }
-}
+// What a report says about README.md's relay.
+import demand
+import /demo/relay as readme_relay { Relay }
 
 test "the relay's report has no line for no_starvation" {
-  report = demand.check(demand.number_stage(Contract { buffer_size: 0 }, Relay {}, Relay.step))
+  report = demand.check(Relay {}.stage())
   expect "{report}" == """
     Outcome: passed
 
