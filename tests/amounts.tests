@@ -1,5 +1,5 @@
 // Stages that get requests for 1 and 2 right, and larger ones wrong.
-import demand { Contract, Input, Obligation, Options, Output, Stage, unbounded }
+import demand { Contract, Input, Obligation, Options, Output, Scenario, Stage, unbounded }
 import ./buffer { Buffer }
 import /demo/relay as readme_relay { Relay }
 
@@ -31,6 +31,41 @@ test "a relay that passes on too much or too little fails" {
   stage = demand.number_stage(contract, Relay {}, misreads(_, _, misreading))
   expect demand.check(stage).verdict(broken_by(misreading)) is :failed(breach)
     and demand.play(stage, breach.scenario.moves) == breach.timeline
+}
+
+fn adds_one_at(edit relay: Relay, input: Input<Int>, amount: Int) -> List<Output<Int>> {
+  relay.step(if input == :request(amount) { :request(amount + 1) } else { input })
+}
+
+test "a mistake at just one amount is found if that amount is tried" {
+  (amount, name, reason) = each(
+    (17, "a single request for 17", "delivered 18 in all, against requests for 17"),
+    (2_500, "a single request for 2,500", "delivered 2501 in all, against requests for 2500"),
+  )
+
+  report = demand.check(Stage { ..Relay {}.stage(), step: adds_one_at(_, _, amount) })
+  expect report.failures() == [:within_demand]
+  expect report.verdict(:within_demand) is :failed(breach)
+    and breach.scenario.name == name
+    and breach.reason == reason
+}
+
+test "it passes if that amount isn't tried" {
+  stage = Stage { ..Relay {}.stage(), step: adds_one_at(_, _, each(18, 2_501)) }
+  expect demand.check(stage).outcome() == :passed
+}
+
+fn wraps_at_16_bits(edit relay: Relay, input: Input<Int>) -> List<Output<Int>> {
+  relay.step(if input is :request(amount) { :request(amount % 65_536) } else { input })
+}
+
+test "under a largest request, only the author's scenario finds requests that wrap at 16 bits" {
+  var stage = Stage { ..Relay {}.stage(), step: wraps_at_16_bits }
+  stage.contract.largest_request = 2_147_483_647
+  expect demand.check(stage).outcome() == :passed
+
+  mine = Scenario { name: "mine", moves: [:request(65_536), :wait(8)] }
+  expect demand.check(stage, Options { scenarios: [mine] }).failures() == [:no_stall]
 }
 
 // Answers a request for `from` or more with all that it holds.

@@ -1,6 +1,6 @@
 // Stages that declare the largest request that their subscriber can make.
 import demand {
-  Contract, Input, JoinInput, JoinOutput, Limits, Options, Origin, Output, Promises,
+  Contract, Input, Join, JoinInput, JoinOutput, Limits, Options, Origin, Output, Promises,
   RequestTooLarge, Scenario, Stage, unbounded,
 }
 import sim
@@ -70,6 +70,23 @@ test "a refusal is printed with its scenario, its amount and the limit" {
   refusal = RequestTooLarge { scenario: "too big", amount: max_i32 + 1, largest_request: max_i32 }
   expect "{refusal}"
     == `the scenario "too big" requests 2,147,483,648, but Contract.largest_request is 2,147,483,647`
+}
+
+fn refusal_of(join: Join<Merge, Origin, Origin>, options: Options) -> Text {
+  _ = demand.check_join(join, options) catch refusal { return "{refusal}" }
+  "it wasn't refused"
+}
+
+test "a check is refused for its sources, then for its steps, and only then for a request" {
+  contract = Contract { buffer_size: 2, largest_request: 5 }
+  join = demand.number_join(2, contract, Merge {}, Merge.step)
+  options = Options { scenarios: [Scenario { name: "mine", moves: [:request(6)] }] }
+  few_steps = Options { ..options, max_steps: 100 }
+  expect refusal_of(Join { ..join, sources: 5 }, few_steps)
+    == "a join has two to four sources, but this one has 5"
+  expect refusal_of(join, few_steps)
+    == "this contract or its demand_reach takes 576 steps, but Options.max_steps is 100"
+  expect demand.check_join(join, options) fails RequestTooLarge { .. }
 }
 
 test "moves that are played by themselves are played as given" {

@@ -1,7 +1,7 @@
 // Stages that only mistreat an error or a zero once many items have gone by.
 import demand {
   Contract, Input, Join, JoinInput, JoinOutput, Limits, Obligation, Options, Origin, Output,
-  Promises, Stage, unbounded,
+  Promises, Scenario, Stage, unbounded,
 }
 import ./joins { concat_of, merge, zip }
 import /demo/relay as readme_relay { Relay }
@@ -70,6 +70,32 @@ test "it fails if it then mistreats an error or a zero" {
   stage = Skipper { skips: 50, rejects_zero: fault == :ignores_zero, fault }.stage()
   expect demand.check(stage, Options { extra_items: 100 }).verdict(fault.breaks) is :failed(breach)
     and demand.play(stage, breach.scenario.moves) == breach.timeline
+}
+
+// A relay that answers a zero with a cancel and an error, once it has delivered 33 items.
+data Tiring { relay: Relay = Relay {}, delivered: Int = 0 }
+
+fn Tiring.step(edit self, input: Input<Int>) -> List<Output<Int>> {
+  if @relay.is_done { return [] }
+  if input == :request(0) and @delivered >= 33 { return @relay.step(:cancel) + [:error] }
+  if input is :item(_) { @delivered += 1 }
+  @relay.step(input)
+}
+
+test "a fault just past the extra items passes, even if the author's own scenario shows it" {
+  contract = Contract { buffer_size: 0, promises: Promises { no_loss: false } }
+  stage = demand.number_stage(contract, Tiring {}, Tiring.step)
+  mine = Scenario { name: "mine", moves: [:request(40), :send(33), :request(0), :wait(8)] }
+  expect demand.check(stage).outcome() == :passed
+  expect demand.check(stage, Options { scenarios: [mine] }).outcome() == :passed
+
+  report = demand.check(stage, Options { extra_items: 33 })
+  expect report.failures() == [:zero_request]
+  expect report.verdict(:zero_request) is :failed(breach)
+    and breach.scenario.name == "a late request for zero"
+    and breach.reason
+      == "delivered 33 and then `error`, "
+        + "but with ordinary requests it delivered 36 and then `complete`"
 }
 
 type Items = Int where 1 <= it <= 60
