@@ -1,7 +1,8 @@
 // Stages that get requests for 1 and 2 right, and larger ones wrong.
 import demand { Contract, Input, Obligation, Options, Output, Scenario, Stage, unbounded }
-import ./buffer { Buffer }
+import ./helpers/buffer { Buffer }
 import /demo/relay as readme_relay { Relay }
+import ./helpers/searches { no_races, no_races_or_reach }
 
 type Misreading = quarter_more | unbounded_above_2 | one_more_from_1000 | eighth_less | rounded_down
 
@@ -88,8 +89,6 @@ type Largest = Int where 1 <= it <= 400
 type Slip = Int where -3 <= it <= 3
 type Capacity = Int where 2 <= it <= 200
 
-const no_races = Options { extra_items: 1, race_depth: 0, random_races: 0 }
-
 fn slips(edit relay: Relay, input: Input<Int>, from: Int, slip: Int) -> List<Output<Int>> {
   :request(amount) = input else return relay.step(input)
   if amount < from { return relay.step(input) }
@@ -106,7 +105,7 @@ test "a relay fails just if it gets its requests wrong, from any size up to half
   from = max(min(demand_reach / 2, largest_request) - below_top, 1)
   contract = Contract { buffer_size: 0, largest_request }
   stage = demand.number_stage(contract, Relay {}, slips(_, _, from, slip))
-  failures = demand.check(stage, Options { ..no_races, demand_reach }).failures()
+  failures = demand.check(stage, Options { ..no_races, extra_items: 1, demand_reach }).failures()
   expect failures.has(:within_demand) == (slip > 0)
   expect failures.has(:no_stall) == (slip < 0)
 }
@@ -117,5 +116,6 @@ test "a buffer fails if it empties itself at any request that's too small for th
 ) {
   from = max(capacity - 1 - below_top, 1)
   stage = Stage { ..Buffer { capacity }.stage(), step: flushes(_, _, from) }
-  expect demand.check(stage, Options { ..no_races, demand_reach: 0 }).failures() == [:within_demand]
+  expect demand.check(stage, Options { ..no_races_or_reach, extra_items: 1 }).failures()
+    == [:within_demand]
 }

@@ -2,8 +2,7 @@
 import demand {
   Contract, Input, Limits, Obligation, Options, Output, Promises, Scenario, Stage, unbounded,
 }
-
-const quick = Options { race_depth: 1, random_races: 5 }
+import ./helpers/searches { races_of_one }
 
 type Capped =
   | count              // It only asks its source for what its count has room for.
@@ -61,25 +60,25 @@ test "a count that's capped at 255, or requests at 1,000, fail with the default 
 
 test "a cap is found whether or not it applies to an unbounded request" {
   relay = CappedRelay { capped: each(Capped.bounded_requests, Capped.unbounded_request), cap: 4096 }
-  expect demand.check(relay.stage(), quick).failures() == [:no_overflow, :no_stall]
+  expect demand.check(relay.stage(), races_of_one).failures() == [:no_overflow, :no_stall]
 }
 
 test "a cap that drops items is found if the stage promised to lose none" {
   var stage = CappedRelay { capped: :deliveries, cap: 255 }.stage()
-  expect demand.check(stage, quick).failures() == [:no_overflow, :no_stall, :no_loss]
+  expect demand.check(stage, races_of_one).failures() == [:no_overflow, :no_stall, :no_loss]
 
   // From outside, this is a filter, though one that doesn't request again what it drops.
   stage.contract.promises = Promises { no_loss: false }
-  expect demand.check(stage, quick).failures() == [:no_stall]
+  expect demand.check(stage, races_of_one).failures() == [:no_stall]
 }
 
 test "a stall that small requests don't cure isn't blamed on overflow" {
-  expect demand.check(CappedRelay { capped: :stream, cap: 1000 }.stage(), quick).failures()
+  expect demand.check(CappedRelay { capped: :stream, cap: 1000 }.stage(), races_of_one).failures()
     == [:no_stall]
 }
 
 test "a cap is found up to the reach, and no further" {
-  options = Options { ..quick, demand_reach: 600 }
+  options = Options { ..races_of_one, demand_reach: 600 }
   expect demand.check(CappedRelay { capped: :count, cap: 600 }.stage(), options).failures()
     == [:no_overflow, :no_stall]
   expect demand.check(CappedRelay { capped: :count, cap: 601 }.stage(), options).outcome()
@@ -87,7 +86,7 @@ test "a cap is found up to the reach, and no further" {
 }
 
 test "a stage isn't blamed if the reach is more than its limits allow" {
-  options = Options { ..quick, limits: Limits { outputs: 1000 } }
+  options = Options { ..races_of_one, limits: Limits { outputs: 1000 } }
   expect demand.check(CappedRelay { capped: :count, cap: unbounded }.stage(), options).outcome()
     == :passed
 
@@ -131,7 +130,7 @@ fn Hoarder.step(edit self, input: Input<Int>) -> List<Output<Int>> {
 }
 
 test "a cap's breach says how many items had been delivered and sent" {
-  report = demand.check(CappedRelay { capped: :each_request, cap: 1000 }.stage(), quick)
+  report = demand.check(CappedRelay { capped: :each_request, cap: 1000 }.stage(), races_of_one)
   expect report.verdict(:no_overflow) is :failed(breach)
     and breach.reason.ends_with("It had delivered 1,000, and its source had sent 1,000")
 }
@@ -149,7 +148,7 @@ test "a cap shows in the report, however long after it the breach comes" {
 }
 
 test "the report gives the fewest items of any long run that ended at the limit on outputs" {
-  options = Options { ..quick, limits: Limits { outputs: 1500 } }
+  options = Options { ..races_of_one, limits: Limits { outputs: 1500 } }
   uncapped = demand.check(CappedRelay { capped: :count, cap: unbounded }.stage(), options)
   expect "{uncapped}".contains("A long run ended at `limits.outputs` after 1,500 items")
 
@@ -164,6 +163,6 @@ test "the report says nothing of that limit if no long run ended there" {
 
   // Only the replay without a cancel goes over it.
   flood = Scenario { name: "a flood", moves: [:cancel, :request(unbounded), :send(1 << 40)] }
-  options = Options { ..quick, scenarios: [flood], limits: Limits { outputs: 20_000 } }
+  options = Options { ..races_of_one, scenarios: [flood], limits: Limits { outputs: 20_000 } }
   expect not "{demand.check(stage, options)}".contains("limits.outputs")
 }

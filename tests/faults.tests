@@ -1,6 +1,7 @@
 // Each planted fault has to fail exactly the obligations that it breaks.
 import demand { Obligation, Options, TooLarge }
-import ./buffer { Buffer, Fault }
+import ./helpers/buffer { Buffer, Fault }
+import ./helpers/searches { no_races }
 
 table broken_by(fault: Fault) -> List<Obligation> {
   :sends_one_extra               => [:within_demand]
@@ -86,8 +87,7 @@ test "a reach that's more than the steps allow is refused" {
 
 test "a breach is cut down to the moves that it needs" {
   // With no races, the breach is found in a long scenario.
-  options = Options { race_depth: 0, random_races: 0 }
-  report = demand.check(Buffer { fault: :flushes_on_completion }.stage(), options)
+  report = demand.check(Buffer { fault: :flushes_on_completion }.stage(), no_races)
   expect report.verdict(:within_demand) is :failed(breach)
     and breach.scenario.moves == [:send(1), :end(:complete)]
 }

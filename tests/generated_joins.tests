@@ -4,7 +4,12 @@ import demand {
 }
 import sim
 
-const small = Options { extra_items: 4, race_depth: 1, random_races: 20, demand_reach: 20 }
+const small_for_joins = Options {
+  extra_items: 4,
+  race_depth: 1,
+  random_races: 20,
+  demand_reach: 20,
+}
 
 type Few = Int where 0 <= it <= 2
 type Several = Int where 1 <= it <= 3
@@ -171,7 +176,8 @@ fn Shape.join(self, sources: Int) -> Join<Joiner, Origin, Row> {
 }
 
 test "a join that keeps its contract is never accused" (shape: Shape, sources: Sources, seed: Int) {
-  expect demand.check_join(shape.join(sources), Options { ..small, seed }).failures() == []
+  expect demand.check_join(shape.join(sources), Options { ..small_for_joins, seed }).failures()
+    == []
 }
 
 fn plain(kind: Kind) -> Shape {
@@ -190,7 +196,7 @@ fn plain(kind: Kind) -> Shape {
 
 test "each kind can pass, with four sources" {
   set_time_limit(120s)
-  expect demand.check_join(plain(each(Kind.all)).join(4), small).outcome() == :passed
+  expect demand.check_join(plain(each(Kind.all)).join(4), small_for_joins).outcome() == :passed
 }
 
 fn Joiner.step_within(edit self, input: JoinInput<Origin>, largest: Int) -> List<JoinOutput<Row>> {
@@ -203,7 +209,7 @@ test "each kind can pass with a largest request, and is given none larger" {
   largest = each(1, 100, 1 << 40)
   var join = Join { ..plain(each(Kind.all)).join(2), step: Joiner.step_within(_, _, largest) }
   join.contract.largest_request = largest
-  expect demand.check_join(join, small).outcome() == :passed
+  expect demand.check_join(join, small_for_joins).outcome() == :passed
 }
 
 fn keeps_running(
@@ -216,7 +222,7 @@ fn keeps_running(
 
 test "a join that leaves any one source running fails" (shape: Shape, sources: Sources, pick: u8) {
   join = Join { ..shape.join(sources), step: keeps_running(_, _, 1 + Int(pick) % sources) }
-  expect demand.check_join(join, small).failures().has(:releases_source)
+  expect demand.check_join(join, small_for_joins).failures().has(:releases_source)
 }
 
 // Passes on one source's items as they come, whatever the demand and even after its ending.
@@ -234,7 +240,7 @@ test "so does one that leaks any one source's items, and each breach can be repl
   pick: u8,
 ) {
   join = Join { ..shape.join(sources), step: leaks(_, _, 1 + Int(pick) % sources) }
-  report = demand.check_join(join, small)
+  report = demand.check_join(join, small_for_joins)
   expect report.failures().has(:within_demand)
 
   // One that holds errors may never end while the leaking source can still send.
@@ -267,15 +273,17 @@ test "a panic in make_item or origins is never blamed on a join, and never passe
   var join = shape.join(sources)
   if unmade is some(number) { join.make_item = make_item_but(_, 3 * number) }
   if unknown is some(number) { join.origins = members_but(_, Origin(2, number)) }
-  report = demand.check_join(join, small)
+  report = demand.check_join(join, small_for_joins)
   expect report.failures() == []
   expect (report.verdict(:no_crash) == :unfinished) == (sim.panic_count() > 0)
 }
 
 test "a panic in make_item comes once for each source, and the report names the first" {
   sim.allow_panics(3)
-  report =
-    demand.check_join(Join { ..plain(:merge).join(3), make_item: make_item_but(_, 5) }, small)
+  report = demand.check_join(
+    Join { ..plain(:merge).join(3), make_item: make_item_but(_, 5) },
+    small_for_joins,
+  )
   expect sim.panic_count() == 3
   expect "{report}".contains("`make_item` panicked on the number 5 of source 1\n")
   expect Obligation.all.all(obligation => report.verdict(obligation) == :unfinished)

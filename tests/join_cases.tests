@@ -1,7 +1,7 @@
 // Everyday stages with several sources, under the default options. A test needs a time limit to
 // play that many scenarios.
 import demand { BadSourceCount, Breach, Obligation, Options, Report }
-import ./joins { concat_of, merge, zip }
+import ./helpers/joins { concat_of, merge, zip }
 
 fn breach_of(report: Report, obligation: Obligation) -> Breach {
   :failed(breach) = report.verdict(obligation) else panic("it didn't fail")

@@ -1,8 +1,9 @@
 // Faults in a join that only one part of the search reaches.
 import demand { Contract, Join, JoinInput, JoinOutput, Obligation, Options, Origin }
-import ./joins { Concat, Merge, Zip, concat_of, merge, zip }
+import ./helpers/joins { Concat, Merge, Zip, concat_of, merge, zip }
+import ./helpers/searches { no_races }
 
-const no_races = Options { race_depth: 0, random_races: 0, demand_reach: 400 }
+const reach_of_400 = Options { ..no_races, demand_reach: 400 }
 
 data Watched { merge: Merge, completed: List<Int> = [] }
 
@@ -16,7 +17,7 @@ fn Watched.step(edit self, input: JoinInput<Origin>) -> List<JoinOutput<Origin>>
 
 test "a source that's only left running after one order of endings is found" {
   join = demand.number_join(4, merge(4).contract, Watched { merge: merge(4).state }, Watched.step)
-  report = demand.check_join(join, no_races)
+  report = demand.check_join(join, reach_of_400)
   expect report.failures() == [:releases_source]
   expect report.verdict(:releases_source) is :failed(breach)
     and breach.scenario.moves.filter(move => move is not :wait(_))
@@ -40,7 +41,7 @@ fn cuts_demand(
 
 test "enormous requests and long draws reach a concat's later sources" {
   join = Join { ..concat_of(3), step: cuts_demand(_, _, each(2, 3), each(false, true)) }
-  expect demand.check_join(join, no_races).failures() == [:no_overflow, :no_stall]
+  expect demand.check_join(join, reach_of_400).failures() == [:no_overflow, :no_stall]
 }
 
 // Takes whatever one source sends, and only lets the zip see it when that asks.
@@ -87,7 +88,7 @@ test "a zip's buffer is pressed by each source while the others are silent" {
     origins: sound.origins,
   }
 
-  expect demand.check_join(join, no_races).verdict(:within_buffer) is :failed(breach)
+  expect demand.check_join(join, reach_of_400).verdict(:within_buffer) is :failed(breach)
     and breach.scenario.name.ends_with("source {join.state.source} busy and the rest silent")
 }
 
@@ -102,7 +103,7 @@ fn drops_item(
 test "the long runs carry each source's items as far as the reach" {
   last = Origin(each(1..=3), 400)
   join = Join { ..merge(3), step: drops_item(_, _, last) }
-  expect demand.check_join(join, no_races).verdict(:no_loss) is :failed(breach)
+  expect demand.check_join(join, reach_of_400).verdict(:no_loss) is :failed(breach)
     and breach.reason == "ended without delivering item 400 of source {last.source}"
 }
 
@@ -117,7 +118,7 @@ fn drops_2_at_start(edit state: Merge, input: JoinInput<Origin>) -> List<JoinOut
 test "a join whose errors can't be exercised for one source is inconclusive" {
   var join = Join { ..merge(3), step: drops_2_at_start }
   join.contract.promises.no_loss = false
-  report = demand.check_join(join, no_races)
+  report = demand.check_join(join, reach_of_400)
   expect report.outcome() == :inconclusive
   expect Obligation.all.filter(obligation => report.verdict(obligation) == :unexercised)
     == [:forwards_errors]

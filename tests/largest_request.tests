@@ -5,12 +5,13 @@ import demand {
 }
 import sim
 import /demo/merge as readme_merge { Merge }
-import ./buffer { Buffer }
-import ./joins { merge }
+import ./helpers/buffer { Buffer }
+import ./helpers/joins { merge }
 import /demo/relay as readme_relay { Relay }
+import ./helpers/searches { races_of_one }
 
 const max_i32 = 2_147_483_647
-const quick = Options { race_depth: 1, random_races: 5, demand_reach: 400 }
+const short_search = Options { ..races_of_one, demand_reach: 400 }
 
 // The same stage, but it declares a largest request, and panics at a larger one.
 fn limited<State: Owned + Copy>(
@@ -146,7 +147,7 @@ fn takes_255_as_unbounded(edit state: Relay, input: Input<Int>) -> List<Output<I
 
 test "the largest request doesn't lift the limit on demand" {
   stage = limited(Stage { ..Relay {}.stage(), step: takes_255_as_unbounded }, 255)
-  expect demand.check(stage, quick).failures() == [:within_demand]
+  expect demand.check(stage, short_search).failures() == [:within_demand]
 }
 
 // Takes all that its source has, and keeps only the latest item.
@@ -166,12 +167,14 @@ test "a stage may request more of its source than its own largest request" {
 }
 
 test "a stage isn't blamed for dropping what a small request's control had no demand for" {
-  expect demand.check(limited(latest(), each(1, 2, 3, 7, 40, 100)), quick).outcome() == :passed
+  expect demand.check(limited(latest(), each(1, 2, 3, 7, 40, 100)), short_search).outcome()
+    == :passed
 }
 
 test "a request for zero is judged under any limit" {
   stage = limited(Buffer { fault: :zero_means_pause }.stage(), each(1, 255, max_i32))
-  expect demand.check(stage, quick).failures() == [:zero_request, :no_stall, :forwards_completion]
+  expect demand.check(stage, short_search).failures()
+    == [:zero_request, :no_stall, :forwards_completion]
 }
 
 test "the report has one more line, directly under the outcome" {
@@ -183,7 +186,7 @@ test "the report has one more line, directly under the outcome" {
 }
 
 test "a failed report has that line too" {
-  report = demand.check(limited(Buffer { fault: :ignores_cancel }.stage(), 1), quick)
+  report = demand.check(limited(Buffer { fault: :ignores_cancel }.stage(), 1), short_search)
   expect "{report}".starts_with("Outcome: failed\nNo request was larger than 1.\n\n")
 }
 
@@ -220,11 +223,11 @@ test "requests add up until they wrap a count that's as wide as they are, or wid
   (largest, bits) =
     each((1, 7), (7, 3), (255, 8), (255, 16), (65_535, 32), (1_000_000, 31), (1 << 50, 63))
   stage = limited(Stage { ..latest(), step: forgets_at(_, _, bits) }, largest)
-  expect demand.check(stage, quick).failures() == [:no_overflow]
+  expect demand.check(stage, short_search).failures() == [:no_overflow]
 }
 
 test "a stage isn't blamed if a sum takes more than its limits allow" {
-  options = Options { ..quick, limits: Limits { outputs: 1000 } }
+  options = Options { ..short_search, limits: Limits { outputs: 1000 } }
   expect demand.check(limited(Relay {}.stage(), each(1, 65_535)), options).outcome() == :passed
 }
 
@@ -244,5 +247,5 @@ fn counts_to_2000(edit count: Int, input: Input<Int>) -> List<Output<Int>> {
 
 test "a stage that takes many small requests to reach its ending can pass" {
   stage = demand.number_stage(Contract.without_source(), 0, counts_to_2000)
-  expect demand.check(limited(stage, each(1, 16, 1500, 5000)), quick).outcome() == :passed
+  expect demand.check(limited(stage, each(1, 16, 1500, 5000)), short_search).outcome() == :passed
 }

@@ -3,8 +3,9 @@ import demand {
   Contract, Input, Join, JoinInput, JoinOutput, Limits, Obligation, Options, Origin, Output,
   Promises, Scenario, Stage, unbounded,
 }
-import ./joins { concat_of, merge, zip }
+import ./helpers/joins { concat_of, merge, zip }
 import /demo/relay as readme_relay { Relay }
+import ./helpers/searches { no_races_or_reach }
 
 table Fault           | breaks: Obligation | at_zero: Bool {
   error_as_completion | :forwards_errors   | false
@@ -102,9 +103,8 @@ type Items = Int where 1 <= it <= 60
 type Largest = Int where 1 <= it <= 3
 
 // The limit cuts short the long sums of small requests.
-fn least(extra_items: Items) -> Options {
-  limits = Limits { outputs: 3_000 }
-  Options { extra_items, race_depth: 0, random_races: 0, demand_reach: 0, limits }
+fn just_past(extra_items: Items) -> Options {
+  Options { ..no_races_or_reach, extra_items, limits: Limits { outputs: 3_000 } }
 }
 
 test "a fault is found if it begins within the extra items" (
@@ -114,7 +114,7 @@ test "a fault is found if it begins within the extra items" (
 ) {
   var stage = Skipper { skips: items - 1, rejects_zero: fault == :ignores_zero, fault }.stage()
   stage.contract.largest_request = largest else unbounded
-  expect demand.check(stage, least(items)).failures().has(fault.breaks)
+  expect demand.check(stage, just_past(items)).failures().has(fault.breaks)
 }
 
 // Delivers one number in each tick. It fails at a zero if it only has the last left, and that's
@@ -136,7 +136,7 @@ fn Counter.step(edit self, input: Input<Int>) -> List<Output<Int>> {
 
 test "so is one in a stage that ends straight after them" (items: Items) {
   stage = demand.number_stage(Contract.without_source(), Counter { last: items + 1 }, Counter.step)
-  expect demand.check(stage, least(items)).failures() == [:zero_request]
+  expect demand.check(stage, just_past(items)).failures() == [:zero_request]
 }
 
 // Once `source` has sent `items`, and while there's unmet demand, the join takes that source's
@@ -179,7 +179,7 @@ fn failures_with<State: Owned + Copy, Out: Owned>(
     origins: join.origins,
   }
 
-  demand.check_join(faulty, least(lapse.items)).failures()
+  demand.check_join(faulty, just_past(lapse.items)).failures()
 }
 
 type Kind = merge | concat | zip

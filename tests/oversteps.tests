@@ -1,5 +1,6 @@
 // Stages that go just one item past a limit that they declare, and only in one kind of situation.
 import demand { Contract, Input, Obligation, Options, Output, Promises, Stage, unbounded }
+import ./helpers/searches { no_races, races_of_two }
 
 type Appetite = no_demand | bounded | enormous
 
@@ -86,9 +87,7 @@ fn Pipe.appetite(self) -> Appetite {
   if @wanted == 0 { :no_demand } else if @wanted < 1 << 62 { :bounded } else { :enormous }
 }
 
-fn failures(pipe: Pipe) -> List<Obligation> {
-  demand.check(pipe.stage(), Options { race_depth: 2, random_races: 20 }).failures()
-}
+fn failures(pipe: Pipe) -> List<Obligation> { demand.check(pipe.stage(), races_of_two).failures() }
 
 test "an allowance is outrun under an unbounded request, and after the source has ended" {
   situation = each(Situation { is_enormous: true }, Situation { ending: :complete })
@@ -120,7 +119,7 @@ type Limit = Int where 1 <= it <= 40
 type Ratio = Int where 1 <= it <= 8
 
 // The reach is enough for one item past the largest limit, at the largest ratio.
-const no_races = Options { extra_items: 1, race_depth: 0, random_races: 0, demand_reach: 400 }
+const just_far_enough = Options { ..no_races, extra_items: 1, demand_reach: 400 }
 
 test "a stage fails exactly the limit that it oversteps, whatever its shape" (
   overstep: Overstep?,
@@ -136,5 +135,5 @@ test "a stage fails exactly the limit that it oversteps, whatever its shape" (
     some(:drops_one_more) | none => []  // A filter may drop what it likes.
   }
 
-  expect demand.check(pipe.stage(), no_races).failures() == broken
+  expect demand.check(pipe.stage(), just_far_enough).failures() == broken
 }

@@ -2,9 +2,8 @@
 // to find, so leaving that part out fails a test.
 import demand { Contract, Input, Limits, Options, Output, Promises, unbounded }
 import sim
-import ./buffer { Buffer }
-
-const least = Options { race_depth: 0, random_races: 0, demand_reach: 0 }
+import ./helpers/buffer { Buffer }
+import ./helpers/searches { no_races, no_races_or_reach, races_of_one }
 
 // A correct buffer, except that it invents an item once it has had these inputs in a row.
 data Trap { pattern: List<Input<Int>>, recent: List<Input<Int>> = [], buffer: Buffer = Buffer {} }
@@ -22,18 +21,18 @@ fn is_found(pattern: [Input<Int>], options: Options) -> Bool {
 
 test "the races go as deep as they're asked to" {
   pattern: List<Input<Int>> = [:request(2), :cancel, :error]
-  expect not is_found(pattern, Options { ..least, race_depth: 2 })
-  expect is_found(pattern, Options { ..least, race_depth: 3 })
+  expect not is_found(pattern, Options { ..no_races_or_reach, race_depth: 2 })
+  expect is_found(pattern, Options { ..no_races_or_reach, race_depth: 3 })
 }
 
 test "the random races reach orders that no other scenario does" {
   pattern: List<Input<Int>> = [:request(2), :request(unbounded), :request(2)]
-  expect not is_found(pattern, least)
-  expect is_found(pattern, Options { ..least, random_races: 100 })
+  expect not is_found(pattern, no_races_or_reach)
+  expect is_found(pattern, Options { ..no_races_or_reach, random_races: 100 })
 }
 
 test "the seed decides the random races" {
-  options = Options { ..least, random_races: 100 }
+  options = Options { ..no_races_or_reach, random_races: 100 }
   report = demand.check(Buffer {}.stage(), options)
   expect demand.check(Buffer {}.stage(), options).verdict(:no_loss) == report.verdict(:no_loss)
   expect demand.check(Buffer {}.stage(), Options { ..options, seed: 1 }).verdict(:no_loss)
@@ -41,8 +40,8 @@ test "the seed decides the random races" {
 }
 
 test "extra items reach a fault that comes late" {
-  expect not is_found([:item(300)], least)
-  expect is_found([:item(300)], Options { ..least, extra_items: 300 })
+  expect not is_found([:item(300)], no_races_or_reach)
+  expect is_found([:item(300)], Options { ..no_races_or_reach, extra_items: 300 })
 }
 
 fn deaf(edit buffer: Buffer, input: Input<Int>) -> List<Output<Int>> {
@@ -51,7 +50,7 @@ fn deaf(edit buffer: Buffer, input: Input<Int>) -> List<Output<Int>> {
 
 test "an allowance is outrun even if it's far larger than the buffer" {
   stage = demand.number_stage(Contract { buffer_size: 3, cancel_allowance: 1000 }, Buffer {}, deaf)
-  expect demand.check(stage, least).failures() == [:stops_on_cancel]
+  expect demand.check(stage, no_races_or_reach).failures() == [:stops_on_cancel]
 }
 
 // Skips its first 20 items, and drops any other that nobody wants.
@@ -80,7 +79,8 @@ fn Skipper.step(edit self, input: Input<Int>) -> List<Output<Int>> {
 test "overflow is judged in a stage that's slow to deliver its first item" {
   wraps = each(false, true)
   contract = Contract { buffer_size: 0, promises: Promises { no_loss: false } }
-  report = demand.check(demand.number_stage(contract, Skipper { wraps }, Skipper.step), least)
+  report =
+    demand.check(demand.number_stage(contract, Skipper { wraps }, Skipper.step), no_races_or_reach)
   expect report.failures() == if wraps { [:no_overflow] } else { [] }
   expect wraps or report.verdict(:no_overflow) is :passed(_)
 }
@@ -111,13 +111,13 @@ fn Dropper.step(edit self, input: Input<Int>) -> List<Output<Int>> {
 
 test "overflow is judged when items flow between the enormous requests" {
   contract = Contract { buffer_size: 0, promises: Promises { no_loss: false } }
-  report = demand.check(demand.number_stage(contract, Dropper {}, Dropper.step), least)
+  report = demand.check(demand.number_stage(contract, Dropper {}, Dropper.step), no_races_or_reach)
   expect report.failures() == [:no_overflow]
 }
 
 test "a breach that comes early in a long run is still cut down" {
   stage = demand.number_stage(Contract { buffer_size: 3, cancel_allowance: 20 }, Buffer {}, deaf)
-  report = demand.check(stage, Options { race_depth: 0, random_races: 0 })
+  report = demand.check(stage, no_races)
   expect report.verdict(:stops_on_cancel) is :failed(breach) and breach.scenario.moves.size <= 15
 }
 
@@ -142,11 +142,7 @@ test "a stage that runs away in a long run doesn't pass" {
   sim.allow_panics(1)
   step = gets_stuck(_, _, each(Runaway.all))
   stage = demand.number_stage(Contract { buffer_size: 3 }, Buffer {}, step)
-  options = Options {
-    race_depth: 1,
-    random_races: 5,
-    limits: Limits { cpu_time: 1s, memory_bytes: 1 << 24 },
-  }
+  options = Options { ..races_of_one, limits: Limits { cpu_time: 1s, memory_bytes: 1 << 24 } }
 
   report = demand.check(stage, options)
   expect report.outcome() == :inconclusive and report.verdict(:no_crash) == :unfinished
@@ -163,6 +159,6 @@ test "the races still find a breach once a long run has run out of memory" {
 }
 
 test "a long run's timeline doesn't use up a small stage's memory" {
-  options = Options { race_depth: 1, random_races: 5, limits: Limits { memory_bytes: 1 << 17 } }
+  options = Options { ..races_of_one, limits: Limits { memory_bytes: 1 << 17 } }
   expect demand.check(Buffer {}.stage(), options).outcome() == :passed
 }

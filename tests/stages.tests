@@ -4,9 +4,8 @@ import demand {
 }
 import sim
 import tasks
-import ./buffer { Buffer }
-
-const quick = Options { race_depth: 2, random_races: 20 }
+import ./helpers/buffer { Buffer }
+import ./helpers/searches { races_of_two }
 
 // A buffer whose outputs are in flight for a while. One item arrives every `period` ticks.
 data Link {
@@ -47,13 +46,14 @@ test "a slow link passes with its true allowance, and fails with one less" {
   expect demand.check(stage).outcome() == :passed
 
   stage.contract.cancel_allowance -= 1
-  expect demand.check(stage, quick).failures() == [:stops_on_cancel]
+  expect demand.check(stage, races_of_two).failures() == [:stops_on_cancel]
 }
 
 test "a large allowance is reached too" {
   contract = Contract { buffer_size: 900, cancel_allowance: 899 }
   link = Link { buffer: Buffer { capacity: 900 } }
-  expect demand.check(demand.number_stage(contract, link, Link.step(_, _, 900)), quick).failures()
+  expect demand.check(demand.number_stage(contract, link, Link.step(_, _, 900)), races_of_two)
+      .failures()
     == [:stops_on_cancel]
 }
 
@@ -90,7 +90,8 @@ fn Sieve.step(edit self, input: Input<Int>) -> List<Output<Int>> {
 test "a stage may lose items exactly when it says so" {
   kind = each(Keeps.all)
   var stage = demand.number_stage(Contract { buffer_size: 0 }, Sieve { kind }, Sieve.step)
-  expect demand.check(stage, quick).failures() == if kind == :everything { [] } else { [:no_loss] }
+  expect demand.check(stage, races_of_two).failures()
+    == if kind == :everything { [] } else { [:no_loss] }
 
   stage.contract.promises.no_loss = false
   report = demand.check(stage)
@@ -107,9 +108,9 @@ test "a request for zero may be rejected or ignored, but only as declared" {
   strict = Contract { buffer_size: 3, zero_request: :rejected }
   lenient = Contract { buffer_size: 3 }
   expect demand.check(demand.number_stage(strict, Buffer {}, rejecting)).outcome() == :passed
-  expect demand.check(demand.number_stage(strict, Buffer {}, Buffer.step), quick).failures()
+  expect demand.check(demand.number_stage(strict, Buffer {}, Buffer.step), races_of_two).failures()
     == [:zero_request]
-  expect demand.check(demand.number_stage(lenient, Buffer {}, rejecting), quick).failures()
+  expect demand.check(demand.number_stage(lenient, Buffer {}, rejecting), races_of_two).failures()
     == [:zero_request, :no_loss, :forwards_completion]
 }
 
@@ -149,7 +150,7 @@ test "a stage with no source can pass" {
 
 test "a stage that never ends hasn't shown that it ends only once" {
   stage = demand.number_stage(Contract.without_source(), Counter { last: unbounded }, Counter.step)
-  report = demand.check(stage, quick)
+  report = demand.check(stage, races_of_two)
   expect report.outcome() == :inconclusive
   expect Obligation.all.filter(each => report.verdict(each) == :unexercised) == [:single_ending]
 }
@@ -157,7 +158,7 @@ test "a stage that never ends hasn't shown that it ends only once" {
 fn silent(edit _state: Int, _input: Input<Int>) -> List<Output<Int>> { [] }
 
 test "a stage that does nothing is only credited with not crashing" {
-  report = demand.check(demand.number_stage(Contract { buffer_size: 0 }, 0, silent), quick)
+  report = demand.check(demand.number_stage(Contract { buffer_size: 0 }, 0, silent), races_of_two)
   expect Obligation.all.filter(each => report.verdict(each) is :passed(_)) == [:no_crash]
   expect report.failures() == [:no_stall, :forwards_completion, :forwards_errors, :releases_source]
 }
@@ -169,7 +170,7 @@ fn black_hole(edit sieve: Sieve, input: Input<Int>) -> List<Output<Int>> {
 test "a stage that breaks no rule because it delivers nothing doesn't pass" {
   contract = Contract { buffer_size: 0, promises: Promises { no_loss: false } }
   stage = demand.number_stage(contract, Sieve { kind: :drop_excess }, black_hole)
-  report = demand.check(stage, quick)
+  report = demand.check(stage, races_of_two)
   expect report.outcome() == :inconclusive
   unshown: List<Obligation> = [:within_demand, :no_overflow, :stops_on_cancel, :within_buffer]
   expect unshown.all(obligation => report.verdict(obligation) == :unexercised)
@@ -184,7 +185,7 @@ fn wrapping_dropper(edit sieve: Sieve, input: Input<Int>) -> List<Output<Int>> {
 test "overflow is found in a stage that's allowed to drop items" {
   contract = Contract { buffer_size: 0, promises: Promises { no_loss: false } }
   stage = demand.number_stage(contract, Sieve { kind: :drop_excess }, wrapping_dropper)
-  expect demand.check(stage, quick).failures() == [:no_overflow]
+  expect demand.check(stage, races_of_two).failures() == [:no_overflow]
 }
 
 fn plain_addition(edit buffer: Buffer, input: Input<Int>) -> List<Output<Int>> {
@@ -209,14 +210,14 @@ fn misreads_777(edit buffer: Buffer, input: Input<Int>) -> List<Output<Int>> {
 test "the caller's own scenarios are judged too" {
   stage = demand.number_stage(Contract { buffer_size: 3 }, Buffer {}, misreads_777)
   scenario = Scenario { name: "777", moves: [:request(777), :send(800)] }
-  expect demand.check(stage, quick).outcome() == :passed
-  expect demand.check(stage, Options { ..quick, scenarios: [scenario] }).failures()
+  expect demand.check(stage, races_of_two).outcome() == :passed
+  expect demand.check(stage, Options { ..races_of_two, scenarios: [scenario] }).failures()
     == [:within_demand]
 }
 
 test "a scenario may rely on its cancel to stay within the limits" {
   scenario = Scenario { name: "a flood", moves: [:cancel, :request(unbounded), :send(1 << 40)] }
-  options = Options { ..quick, scenarios: [scenario], limits: Limits { outputs: 1000 } }
+  options = Options { ..races_of_two, scenarios: [scenario], limits: Limits { outputs: 1000 } }
   expect demand.check(Buffer {}.stage(), options).outcome() == :passed
 }
 
@@ -226,7 +227,7 @@ test "shortening a breach doesn't blame the stage for the limits that a cancel k
     moves: [:cancel, :wait(1), :request(unbounded), :send(1 << 40)],
   }
 
-  options = Options { ..quick, scenarios: [flood], limits: Limits { outputs: 1000 } }
+  options = Options { ..races_of_two, scenarios: [flood], limits: Limits { outputs: 1000 } }
   expect demand.check(Buffer { fault: :keeps_source }.stage(), options).failures()
     == [:releases_source]
 }
@@ -234,7 +235,7 @@ test "shortening a breach doesn't blame the stage for the limits that a cancel k
 test "going over a limit fails the stage, and the same limits reproduce it" {
   stage = Buffer {}.stage()
   limits = Limits { outputs: 20 }
-  report = demand.check(stage, Options { ..quick, limits })
+  report = demand.check(stage, Options { ..races_of_two, limits })
   expect report.failures() == [:no_crash]
   expect report.verdict(:no_crash) is :failed(breach)
     and breach.timeline[breach.at] == :crashed(:flooded)
@@ -251,14 +252,14 @@ test "the first panic stops the suite, whether it's after a cancel or in its con
   step = panics_at_777(_, _, each(false, true))
   stage = demand.number_stage(Contract { buffer_size: 3 }, Buffer {}, step)
   scenario = Scenario { name: "777", moves: [:cancel, :request(777)] }
-  report = demand.check(stage, Options { ..quick, scenarios: [scenario, scenario] })
+  report = demand.check(stage, Options { ..races_of_two, scenarios: [scenario, scenario] })
   expect report.failures() == [:no_crash] and report.verdict(:stops_on_cancel) == :unfinished
 }
 
 test "checks that run at the same time don't mix their timelines" {
   buffers = [Buffer {}, Buffer { fault: :ignores_cancel }, Buffer { fault: :completes_twice }]
-  together = tasks.map(buffers, buffer => "{demand.check(buffer.stage(), quick)}")
-  expect together == buffers.map(buffer => "{demand.check(buffer.stage(), quick)}")
+  together = tasks.map(buffers, buffer => "{demand.check(buffer.stage(), races_of_two)}")
+  expect together == buffers.map(buffer => "{demand.check(buffer.stage(), races_of_two)}")
 }
 
 // Fetches one item in a tick, unless the subscriber takes everything.
@@ -282,10 +283,10 @@ fn Lazy.step(edit self, input: Input<Int>) -> List<Output<Int>> {
 test "an unbounded request may make a stage read its source faster" {
   link = Link { buffer: Buffer { capacity: 1 } }
   stage = demand.number_stage(Contract { buffer_size: none }, link, fast_path)
-  expect demand.check(stage, quick).outcome() == :passed
+  expect demand.check(stage, races_of_two).outcome() == :passed
 }
 
 test "a request for zero may make a stage read its source sooner" {
   stage = demand.number_stage(Contract { buffer_size: 8 }, Lazy {}, Lazy.step)
-  expect demand.check(stage, quick).outcome() == :passed
+  expect demand.check(stage, races_of_two).outcome() == :passed
 }

@@ -1,6 +1,7 @@
 // Stages whose items depend on the time, so that two runs only compare if they had the same ticks.
 import demand { Contract, Input, Obligation, Options, Output, Promises, unbounded }
 import /demo/relay as readme_relay { Relay }
+import ./helpers/searches { no_races }
 
 type Shortcut = at_once_if_unbounded | at_a_zero
 
@@ -164,7 +165,7 @@ fn Repeater.step(edit self, input: Input<Int>) -> List<Output<Int>> {
   outputs
 }
 
-const least = Options { extra_items: 8, race_depth: 0, random_races: 0, demand_reach: 100 }
+const short_streams = Options { ..no_races, extra_items: 8, demand_reach: 100 }
 
 fn failures(repeater: Repeater) -> List<Obligation> {
   contract = Contract {
@@ -172,7 +173,7 @@ fn failures(repeater: Repeater) -> List<Obligation> {
     promises: Promises { no_loss: false, no_duplicates: false },
   }
 
-  demand.check(demand.number_stage(contract, repeater, Repeater.step), least).failures()
+  demand.check(demand.number_stage(contract, repeater, Repeater.step), short_streams).failures()
 }
 
 test "a stage is blamed just if it miscounts, whenever it chooses to deliver" (
@@ -226,7 +227,9 @@ test "a stage that's never idle is still judged" {
   loses_items = each(false, true)
   promises = Promises { in_order: false, no_duplicates: false, no_loss: false, no_invention: false }
   contract = Contract { buffer_size: 0, promises }
-  report =
-    demand.check(demand.number_stage(contract, Heartbeat { loses_items }, Heartbeat.step), least)
+  report = demand.check(
+    demand.number_stage(contract, Heartbeat { loses_items }, Heartbeat.step),
+    short_streams,
+  )
   expect report.failures() == if loses_items { [:no_overflow] } else { [] }
 }

@@ -1,6 +1,7 @@
 // Stages that deliver between two requests, so their unmet demand is less than the requests' total.
 import demand { Contract, Input, Obligation, Options, Output, Promises, Stage, unbounded }
-import ./buffer { Buffer }
+import ./helpers/buffer { Buffer }
+import ./helpers/searches { no_races }
 
 // Delivers 1 to 200, up to `batch` of them at each tick and at each request above zero.
 data Source { batch: Int, wraps: Bool, count: Int = 0, wanted: u64 = 0, is_done: Bool = false }
@@ -118,7 +119,7 @@ const goals: List<(Int, Int)> = [
 
 fn failures(tripwire: Tripwire, largest_request: Int) -> List<Obligation> {
   contract = Contract { ..Contract.without_source(), largest_request }
-  options = Options { extra_items: 4, race_depth: 0, random_races: 0, demand_reach: 100 }
+  options = Options { ..no_races, extra_items: 4, demand_reach: 100 }
   demand.check(demand.number_stage(contract, tripwire, Tripwire.step), options).failures()
 }
 

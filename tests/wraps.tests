@@ -1,9 +1,8 @@
 // Stages whose stream changes length when their demand wraps around. They don't promise `no_loss`,
 // so only a control can show that.
 import demand { Contract, Input, Options, Output, Promises, unbounded }
-import ./buffer { Buffer }
-
-const quick = Options { race_depth: 1, random_races: 5 }
+import ./helpers/buffer { Buffer }
+import ./helpers/searches { races_of_one }
 
 // Counts up to `last`, one number in each tick, or up to `wrapped_last` once its demand overflows.
 data Counter {
@@ -32,7 +31,7 @@ fn Counter.step(edit self, input: Input<Int>) -> List<Output<Int>> {
 test "a source that overflow cuts short, or sends past its end, fails" {
   counter = each(Counter { last: 1000, wrapped_last: 1 }, Counter { last: 20, wrapped_last: 1000 })
   stage = demand.number_stage(Contract.without_source(), counter, Counter.step)
-  expect demand.check(stage, quick).failures() == [:no_overflow]
+  expect demand.check(stage, races_of_one).failures() == [:no_overflow]
 }
 
 fn quits_at_overflow(edit buffer: Buffer, input: Input<Int>) -> List<Output<Int>> {
@@ -45,5 +44,5 @@ fn quits_at_overflow(edit buffer: Buffer, input: Input<Int>) -> List<Output<Int>
 test "a stage that overflow makes give up on its source fails" {
   contract = Contract { buffer_size: 1, promises: Promises { no_loss: false } }
   stage = demand.number_stage(contract, Buffer { capacity: 1 }, quits_at_overflow)
-  expect demand.check(stage, quick).failures() == [:no_overflow]
+  expect demand.check(stage, races_of_one).failures() == [:no_overflow]
 }

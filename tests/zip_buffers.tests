@@ -1,5 +1,7 @@
 // Zips that read ahead, and so hold the most while just one of their sources is silent.
+// The races are too short to fill these buffers, and would take most of the time.
 import demand { Contract, Join, JoinInput, JoinOutput, Options, Origin, Promises, unbounded }
+import ./helpers/searches { no_races_or_reach }
 
 type Row = List<Origin>
 
@@ -72,13 +74,10 @@ fn zip(windows: [Int], buffer_size: Size) -> Join<Zip, Origin, Row> {
   }
 }
 
-// The races are too short to fill these buffers, and would take most of the time.
-const no_races = Options { race_depth: 0, random_races: 0, demand_reach: 0 }
-
 test "a zip that reads 64 ahead needs a buffer of 64 for each source but one" {
   set_time_limit(120s)
   (sources, buffer_size) = each((3, 65), (3, 127), (3, 128), (4, 66), (4, 191), (4, 192))
-  report = demand.check_join(zip(List.filled(sources, 64), buffer_size), no_races)
+  report = demand.check_join(zip(List.filled(sources, 64), buffer_size), no_races_or_reach)
   if buffer_size == 64 * (sources - 1) {
     expect report.outcome() == :passed
   } else {
@@ -95,12 +94,12 @@ test "a zip passes with a buffer of just what it can hold, whichever source that
 ) {
   most = windows.sum() - (windows.min() else panic("it has sources"))
   join = zip(windows, if is_too_small { most - 1 } else { most })
-  report = demand.check_join(join, Options { ..no_races, extra_items: 1 })
+  report = demand.check_join(join, Options { ..no_races_or_reach, extra_items: 1 })
   expect report.failures() == if is_too_small { [:within_buffer] } else { [] }
 }
 
 test "what one source is further ahead by is drawn out too" {
   set_time_limit(120s)
   join = each(zip([1, 20, 30], 49), zip([30, 20, 25, 1], 74))
-  expect demand.check_join(join, no_races).failures() == [:within_buffer]
+  expect demand.check_join(join, no_races_or_reach).failures() == [:within_buffer]
 }
