@@ -1,7 +1,7 @@
 // Stages that get requests for 1 and 2 right, and larger ones wrong.
 import demand { Contract, Input, Obligation, Options, Output, Scenario, Stage, unbounded }
-import ./helpers/buffer { Buffer }
 import /demo/relay as readme_relay { Relay }
+import ./helpers/buffer { Buffer }
 import ./helpers/searches { no_races, no_races_or_reach }
 
 type Misreading = quarter_more | unbounded_above_2 | one_more_from_1000 | eighth_less | rounded_down

@@ -3,6 +3,7 @@ import demand {
   Contract, Ending, Join, JoinInput, JoinOutput, Obligation, Options, Origin, Promises, unbounded,
 }
 import sim
+import ./helpers/rows { Row, row_join }
 
 const small_for_joins = Options {
   extra_items: 4,
@@ -15,7 +16,6 @@ type Few = Int where 0 <= it <= 2
 type Several = Int where 1 <= it <= 3
 type Sources = Int where 2 <= it <= 3
 type Kind = merge | concat | eager_concat | zip
-type Row = List<Origin>
 
 // The choices that are left to a correct join.
 data Shape {
@@ -161,18 +161,9 @@ fn Joiner.release(edit self) -> List<JoinOutput<Row>> {
   cancels
 }
 
-fn itself(item: Origin) -> Origin { item }
-fn members(row: Row) -> List<Origin> { copy row }
-
 fn Shape.join(self, sources: Int) -> Join<Joiner, Origin, Row> {
-  Join {
-    sources,
-    contract: @contract(sources),
-    state: Joiner { shape: self, lanes: List.filled(sources, Lane {}) },
-    step: Joiner.step,
-    make_item: itself,
-    origins: members,
-  }
+  state = Joiner { shape: self, lanes: List.filled(sources, Lane {}) }
+  row_join(sources, @contract(sources), state, Joiner.step)
 }
 
 test "a join that keeps its contract is never accused" (shape: Shape, sources: Sources, seed: Int) {

@@ -1,6 +1,7 @@
 // Faults in a join that only one part of the search reaches.
 import demand { Contract, Join, JoinInput, JoinOutput, Obligation, Options, Origin }
 import ./helpers/joins { Concat, Merge, Zip, concat_of, merge, zip }
+import ./helpers/rows { Row, row_join }
 import ./helpers/searches { no_races }
 
 const reach_of_400 = Options { ..no_races, demand_reach: 400 }
@@ -52,8 +53,8 @@ data Hoarder {
   is_asked: Bool = false,
 }
 
-fn Hoarder.step(edit self, input: JoinInput<Origin>) -> List<JoinOutput<List<Origin>>> {
-  var outputs = List<JoinOutput<List<Origin>>>()
+fn Hoarder.step(edit self, input: JoinInput<Origin>) -> List<JoinOutput<Row>> {
+  var outputs = List<JoinOutput<Row>>()
   if input is :item(source, _) | :complete(source) and source == @source {
     @hoard.push_back(input)
 
@@ -71,7 +72,7 @@ fn Hoarder.step(edit self, input: JoinInput<Origin>) -> List<JoinOutput<List<Ori
   outputs
 }
 
-fn Hoarder.pass(edit self, input: JoinInput<Origin>) -> List<JoinOutput<List<Origin>>> {
+fn Hoarder.pass(edit self, input: JoinInput<Origin>) -> List<JoinOutput<Row>> {
   outputs = @zip.step(input)
   if outputs.has(:request(@source, 1)) { @is_asked = true }
   outputs
@@ -79,15 +80,8 @@ fn Hoarder.pass(edit self, input: JoinInput<Origin>) -> List<JoinOutput<List<Ori
 
 test "a zip's buffer is pressed by each source while the others are silent" {
   sound = zip(3)
-  join = Join {
-    sources: 3,
-    contract: Contract { ..sound.contract, buffer_size: 50 },
-    state: Hoarder { zip: sound.state, source: each(1..=3) },
-    step: Hoarder.step,
-    make_item: sound.make_item,
-    origins: sound.origins,
-  }
-
+  state = Hoarder { zip: sound.state, source: each(1..=3) }
+  join = row_join(3, Contract { ..sound.contract, buffer_size: 50 }, state, Hoarder.step)
   expect demand.check_join(join, reach_of_400).verdict(:within_buffer) is :failed(breach)
     and breach.scenario.name.ends_with("source {join.state.source} busy and the rest silent")
 }

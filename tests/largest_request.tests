@@ -5,9 +5,9 @@ import demand {
 }
 import sim
 import /demo/merge as readme_merge { Merge }
+import /demo/relay as readme_relay { Relay }
 import ./helpers/buffer { Buffer }
 import ./helpers/joins { merge }
-import /demo/relay as readme_relay { Relay }
 import ./helpers/searches { races_of_one }
 
 const max_i32 = 2_147_483_647

@@ -3,8 +3,9 @@ import demand {
   Contract, Input, Join, JoinInput, JoinOutput, Limits, Obligation, Options, Origin, Output,
   Promises, Scenario, Stage, unbounded,
 }
-import ./helpers/joins { concat_of, merge, zip }
 import /demo/relay as readme_relay { Relay }
+import ./helpers/counter { Counter }
+import ./helpers/joins { concat_of, merge, zip }
 import ./helpers/searches { no_races_or_reach }
 
 table Fault           | breaks: Obligation | at_zero: Bool {
@@ -117,25 +118,16 @@ test "a fault is found if it begins within the extra items" (
   expect demand.check(stage, just_past(items)).failures().has(fault.breaks)
 }
 
-// Delivers one number in each tick. It fails at a zero if it only has the last left, and that's
-// been requested.
-data Counter { last: Int, count: Int = 0, wanted: Int = 0, is_done: Bool = false }
-
-fn Counter.step(edit self, input: Input<Int>) -> List<Output<Int>> {
-  if input is :request(amount) { @wanted = @wanted.checked_add(amount) else unbounded }
-  if input is :cancel { @is_done = true }
-  if @is_done or @wanted == 0 { return [] }
-  @is_done = input == :request(0) and @count == @last - 1
-  if @is_done { return [:error] }
-  if input is not :tick { return [] }
-  @wanted -= 1
-  @count += 1
-  @is_done = @count == @last
-  if @is_done { [:item(@count), :complete] } else { [:item(@count)] }
+// Fails at a zero if it only has the last number left, and that's been requested.
+fn fails_before_last(edit counter: Counter, input: Input<Int>) -> List<Output<Int>> {
+  is_due = counter.count == counter.last - 1 and counter.wanted > 0 and not counter.is_done
+  if input != :request(0) or not is_due { return counter.step(input) }
+  counter.is_done = true
+  [:error]
 }
 
 test "so is one in a stage that ends straight after them" (items: Items) {
-  stage = demand.number_stage(Contract.without_source(), Counter { last: items + 1 }, Counter.step)
+  stage = Stage { ..Counter { last: items + 1 }.stage(), step: fails_before_last }
   expect demand.check(stage, just_past(items)).failures() == [:zero_request]
 }
 

@@ -1,7 +1,8 @@
 // The proofs only cover the scenarios that are played. Each fault here takes one part of the search
 // to find, so leaving that part out fails a test.
-import demand { Contract, Input, Limits, Options, Output, Promises, unbounded }
+import demand { Contract, Input, Limits, Options, Output, Promises, Stage, unbounded }
 import sim
+import /demo/relay as readme_relay { Relay }
 import ./helpers/buffer { Buffer }
 import ./helpers/searches { no_races, no_races_or_reach, races_of_one }
 
@@ -53,65 +54,49 @@ test "an allowance is outrun even if it's far larger than the buffer" {
   expect demand.check(stage, no_races_or_reach).failures() == [:stops_on_cancel]
 }
 
-// Skips its first 20 items, and drops any other that nobody wants.
-data Skipper { wraps: Bool, wanted: Int = 0, is_done: Bool = false }
+// Skips its first items, and drops any other that nobody wants.
+data Dropper {
+  skips: Int = 0,
+  wraps_after: Int?,  // Its count wraps around once it has delivered this many.
+  wanted: Int = 0,
+  delivered: Int = 0,
+  relay: Relay = Relay {},
+}
 
-fn Skipper.step(edit self, input: Input<Int>) -> List<Output<Int>> {
-  if @is_done { return [] }
-  @is_done = input is :cancel | :complete | :error
+fn Dropper.stage(self) -> Stage<Dropper, Int, Int> {
+  contract = Contract { buffer_size: 0, promises: Promises { no_loss: false } }
+  demand.number_stage(contract, self, Dropper.step)
+}
+
+fn Dropper.step(edit self, input: Input<Int>) -> List<Output<Int>> {
+  if @relay.is_done { return [] }
   match input {
     :start => [:request(unbounded)]
     :request(amount) => {
-      @wanted = @wanted.checked_add(amount) else if @wraps { 0 } else { unbounded }
+      wraps = @wraps_after is some(items) and @delivered >= items
+      @wanted = @wanted.checked_add(amount) else if wraps { 0 } else { unbounded }
       []
     }
-    :item(number) if number > 20 and @wanted > 0 => {
+    :item(number) if number > @skips and @wanted > 0 => {
       @wanted -= 1
+      @delivered += 1
       [:item(number)]
     }
-    :item(_) | :tick => []
-    :cancel => [:cancel]
-    :complete => [:complete]
-    :error => [:error]
+    :item(_) => []
+    else => @relay.step(input)
   }
 }
 
 test "overflow is judged in a stage that's slow to deliver its first item" {
   wraps = each(false, true)
-  contract = Contract { buffer_size: 0, promises: Promises { no_loss: false } }
-  report =
-    demand.check(demand.number_stage(contract, Skipper { wraps }, Skipper.step), no_races_or_reach)
+  dropper = Dropper { skips: 20, wraps_after: if wraps { 0 } else { none } }
+  report = demand.check(dropper.stage(), no_races_or_reach)
   expect report.failures() == if wraps { [:no_overflow] } else { [] }
   expect wraps or report.verdict(:no_overflow) is :passed(_)
 }
 
-// Drops what nobody wants. Its count only wraps around once it has delivered three items.
-data Dropper { wanted: Int = 0, delivered: Int = 0, is_done: Bool = false }
-
-fn Dropper.step(edit self, input: Input<Int>) -> List<Output<Int>> {
-  if @is_done { return [] }
-  @is_done = input is :cancel | :complete | :error
-  match input {
-    :start => [:request(unbounded)]
-    :request(amount) => {
-      @wanted = @wanted.checked_add(amount) else if @delivered >= 3 { 0 } else { unbounded }
-      []
-    }
-    :item(number) if @wanted > 0 => {
-      @wanted -= 1
-      @delivered += 1
-      [:item(number)]
-    }
-    :item(_) | :tick => []
-    :cancel => [:cancel]
-    :complete => [:complete]
-    :error => [:error]
-  }
-}
-
 test "overflow is judged when items flow between the enormous requests" {
-  contract = Contract { buffer_size: 0, promises: Promises { no_loss: false } }
-  report = demand.check(demand.number_stage(contract, Dropper {}, Dropper.step), no_races_or_reach)
+  report = demand.check(Dropper { wraps_after: 3 }.stage(), no_races_or_reach)
   expect report.failures() == [:no_overflow]
 }
 

@@ -5,6 +5,7 @@ import demand {
 import sim
 import tasks
 import ./helpers/buffer { Buffer }
+import ./helpers/counter { Counter }
 import ./helpers/searches { races_of_two }
 
 // A buffer whose outputs are in flight for a while. One item arrives every `period` ticks.
@@ -130,27 +131,12 @@ test "a request for zero doesn't excuse a completion that leaves items out" {
   expect report.failures() == [:no_loss]
 }
 
-// Counts up to `last`, one number in each tick, and has no source.
-data Counter { last: Int, count: Int = 0, wanted: Int = 0, is_done: Bool = false }
-
-fn Counter.step(edit self, input: Input<Int>) -> List<Output<Int>> {
-  if input is :request(amount) { @wanted = @wanted.checked_add(amount) else unbounded }
-  if input is :cancel { @is_done = true }
-  if input is not :tick or @is_done or @wanted == 0 { return [] }
-  @wanted -= 1
-  @count += 1
-  @is_done = @count == @last
-  if @is_done { [:item(@count), :complete] } else { [:item(@count)] }
-}
-
 test "a stage with no source can pass" {
-  stage = demand.number_stage(Contract.without_source(), Counter { last: 20 }, Counter.step)
-  expect demand.check(stage).outcome() == :passed
+  expect demand.check(Counter { last: 20 }.stage()).outcome() == :passed
 }
 
 test "a stage that never ends hasn't shown that it ends only once" {
-  stage = demand.number_stage(Contract.without_source(), Counter { last: unbounded }, Counter.step)
-  report = demand.check(stage, races_of_two)
+  report = demand.check(Counter { last: unbounded }.stage(), races_of_two)
   expect report.outcome() == :inconclusive
   expect Obligation.all.filter(each => report.verdict(each) == :unexercised) == [:single_ending]
 }

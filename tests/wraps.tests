@@ -1,36 +1,23 @@
 // Stages whose stream changes length when their demand wraps around. They don't promise `no_loss`,
 // so only a control can show that.
-import demand { Contract, Input, Options, Output, Promises, unbounded }
+import demand { Contract, Input, Output, Promises, Stage }
 import ./helpers/buffer { Buffer }
+import ./helpers/counter { Counter }
 import ./helpers/searches { races_of_one }
 
-// Counts up to `last`, one number in each tick, or up to `wrapped_last` once its demand overflows.
-data Counter {
-  last: Int,
-  wrapped_last: Int,
-  count: Int = 0,
-  wanted: Int = 0,
-  is_done: Bool = false,
-}
-
-fn Counter.step(edit self, input: Input<Int>) -> List<Output<Int>> {
-  if input is :request(amount) {
-    if @wanted.checked_add(amount) is none { @last = @wrapped_last }
-    @wanted = @wanted.checked_add(amount) else unbounded
+// Counts up to `new_last` instead, once its demand overflows.
+fn moves_its_end(edit counter: Counter, input: Input<Int>, new_last: Int) -> List<Output<Int>> {
+  if input is :request(amount) and counter.wanted.checked_add(amount) is none {
+    counter.last = new_last
   }
 
-  if input is :cancel { @is_done = true }
-  if input is not :tick or @is_done or @wanted == 0 { return [] }
-  @is_done = @count >= @last
-  if @is_done { return [:complete] }
-  @wanted -= 1
-  @count += 1
-  [:item(@count)]
+  counter.step(input)
 }
 
 test "a source that overflow cuts short, or sends past its end, fails" {
-  counter = each(Counter { last: 1000, wrapped_last: 1 }, Counter { last: 20, wrapped_last: 1000 })
-  stage = demand.number_stage(Contract.without_source(), counter, Counter.step)
+  (last, new_last) = each((1000, 1), (20, 1000))
+  counter = Counter { last, ends_a_tick_later: true }
+  stage = Stage { ..counter.stage(), step: moves_its_end(_, _, new_last) }
   expect demand.check(stage, races_of_one).failures() == [:no_overflow]
 }
 

@@ -1,9 +1,8 @@
 // Zips that read ahead, and so hold the most while just one of their sources is silent.
 // The races are too short to fill these buffers, and would take most of the time.
 import demand { Contract, Join, JoinInput, JoinOutput, Options, Origin, Promises, unbounded }
+import ./helpers/rows { Row, row_join }
 import ./helpers/searches { no_races_or_reach }
-
-type Row = List<Origin>
 
 // Keeps the smaller of its `window` and the unmet demand requested or held.
 data Lane {
@@ -13,9 +12,9 @@ data Lane {
   has_ended: Bool = false,
 }
 
-data Zip { lanes: List<Lane>, wanted: Int = 0, is_done: Bool = false }
+data EagerZip { lanes: List<Lane>, wanted: Int = 0, is_done: Bool = false }
 
-fn Zip.step(edit self, input: JoinInput<Origin>) -> List<JoinOutput<Row>> {
+fn EagerZip.step(edit self, input: JoinInput<Origin>) -> List<JoinOutput<Row>> {
   if @is_done { return [] }
   if input is :complete(source) | :error(source) { @lanes[source - 1].has_ended = true }
   match input {
@@ -54,30 +53,26 @@ fn Zip.step(edit self, input: JoinInput<Origin>) -> List<JoinOutput<Row>> {
   outputs
 }
 
-fn Zip.stop(edit self) -> List<JoinOutput<Row>> {
+fn EagerZip.stop(edit self) -> List<JoinOutput<Row>> {
   @is_done = true
   List.filled_by(@lanes.size, at => JoinOutput<Row>.cancel(at + 1))
 }
 
-fn itself(item: Origin) -> Origin { item }
-fn members(row: Row) -> List<Origin> { copy row }
-
-fn zip(windows: [Int], buffer_size: Size) -> Join<Zip, Origin, Row> {
+fn eager_zip(windows: [Int], buffer_size: Size) -> Join<EagerZip, Origin, Row> {
   promises = Promises { no_starvation: false }
-  Join {
-    sources: windows.size,
-    contract: Contract { buffer_size, completes_after: :any, promises },
-    state: Zip { lanes: windows.map(window => Lane { window }) },
-    step: Zip.step,
-    make_item: itself,
-    origins: members,
-  }
+  contract = Contract { buffer_size, completes_after: :any, promises }
+  row_join(
+    windows.size,
+    contract,
+    EagerZip { lanes: windows.map(window => Lane { window }) },
+    EagerZip.step,
+  )
 }
 
 test "a zip that reads 64 ahead needs a buffer of 64 for each source but one" {
   set_time_limit(120s)
   (sources, buffer_size) = each((3, 65), (3, 127), (3, 128), (4, 66), (4, 191), (4, 192))
-  report = demand.check_join(zip(List.filled(sources, 64), buffer_size), no_races_or_reach)
+  report = demand.check_join(eager_zip(List.filled(sources, 64), buffer_size), no_races_or_reach)
   if buffer_size == 64 * (sources - 1) {
     expect report.outcome() == :passed
   } else {
@@ -93,13 +88,13 @@ test "a zip passes with a buffer of just what it can hold, whichever source that
   is_too_small: Bool,
 ) {
   most = windows.sum() - (windows.min() else panic("it has sources"))
-  join = zip(windows, if is_too_small { most - 1 } else { most })
+  join = eager_zip(windows, if is_too_small { most - 1 } else { most })
   report = demand.check_join(join, Options { ..no_races_or_reach, extra_items: 1 })
   expect report.failures() == if is_too_small { [:within_buffer] } else { [] }
 }
 
 test "what one source is further ahead by is drawn out too" {
   set_time_limit(120s)
-  join = each(zip([1, 20, 30], 49), zip([30, 20, 25, 1], 74))
+  join = each(eager_zip([1, 20, 30], 49), eager_zip([30, 20, 25, 1], 74))
   expect demand.check_join(join, no_races_or_reach).failures() == [:within_buffer]
 }

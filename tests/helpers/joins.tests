@@ -1,5 +1,6 @@
 // A correct merge, concat and zip, in which a test can make one change.
 import demand { Contract, Join, JoinInput, JoinOutput, Origin, Promises, unbounded }
+import ./rows { Row, row_join }
 
 // What each of them keeps track of.
 data Links { running: List<Int>, wanted: Int = 0, is_done: Bool = false }
@@ -106,40 +107,32 @@ pub type ZipChange = completes_at_once | waits_for_all
 
 pub data Zip { links: Links, change: ZipChange?, held: List<Origin?> }
 
-pub fn zip(sources: Int, change: ZipChange? = none) -> Join<Zip, Origin, List<Origin>> {
-  Join {
-    sources,
-    contract: Contract { buffer_size: sources, completes_after: :any, promises: unfair },
-    state: Zip { links: Links(sources), change, held: List.filled(sources, none) },
-    step: Zip.step,
-    make_item: itself,
-    origins: members,
-  }
+pub fn zip(sources: Int, change: ZipChange? = none) -> Join<Zip, Origin, Row> {
+  contract = Contract { buffer_size: sources, completes_after: :any, promises: unfair }
+  state = Zip { links: Links(sources), change, held: List.filled(sources, none) }
+  row_join(sources, contract, state, Zip.step)
 }
 
-fn itself(item: Origin) -> Origin { item }
-fn members(row: List<Origin>) -> List<Origin> { copy row }
-
-pub fn Zip.step(edit self, input: JoinInput<Origin>) -> List<JoinOutput<List<Origin>>> {
+pub fn Zip.step(edit self, input: JoinInput<Origin>) -> List<JoinOutput<Row>> {
   if @links.is_done { return [] }
   @links.note(input)
   match input {
-    :start => return @links.request<List<Origin>>(1)
+    :start => return @links.request<Row>(1)
     :tick | :request(_) | :complete(_) => {}
-    :cancel => return @links.stop<List<Origin>>()
+    :cancel => return @links.stop<Row>()
     :item(source, item) => @held[source - 1] = item
-    :error(_) => return @links.stop<List<Origin>>() + [:error]
+    :error(_) => return @links.stop<Row>() + [:error]
   }
 
-  var outputs = List<JoinOutput<List<Origin>>>()
+  var outputs = List<JoinOutput<Row>>()
   if @links.wanted > 0 and @held.all(item => item is not none) {
     @links.wanted -= 1
     outputs.push(:item(@held.filter_map(item => item)))
     for edit item in @held { item = none }
-    outputs.append(@links.request<List<Origin>>(1))
+    outputs.append(@links.request<Row>(1))
   }
 
-  if @is_over() { outputs + @links.stop<List<Origin>>() + [:complete] } else { outputs }
+  if @is_over() { outputs + @links.stop<Row>() + [:complete] } else { outputs }
 }
 
 pub fn Zip.is_wanted(self) -> Bool { @links.wanted > 0 and not @links.is_done }
