@@ -1,5 +1,5 @@
 // Stages that get requests for 1 and 2 right, and larger ones wrong.
-import demand { Contract, Input, Obligation, Options, Output, Scenario, Stage, unbounded }
+import demand { Contract, Input, Obligation, Options, Output, Stage, unbounded }
 import /demo/relay as readme_relay { Relay }
 import ./helpers/buffer { Buffer }
 import ./helpers/searches { no_races, no_races_or_reach }
@@ -54,19 +54,6 @@ test "a mistake at just one amount is found if that amount is tried" {
 test "it passes if that amount isn't tried" {
   stage = Stage { ..Relay {}.stage(), step: adds_one_at(_, _, each(18, 2_501)) }
   expect demand.check(stage).outcome() == :passed
-}
-
-fn wraps_at_16_bits(edit relay: Relay, input: Input<Int>) -> List<Output<Int>> {
-  relay.step(if input is :request(amount) { :request(amount % 65_536) } else { input })
-}
-
-test "under a largest request, only the author's scenario finds requests that wrap at 16 bits" {
-  var stage = Stage { ..Relay {}.stage(), step: wraps_at_16_bits }
-  stage.contract.largest_request = 2_147_483_647
-  expect demand.check(stage).outcome() == :passed
-
-  mine = Scenario { name: "mine", moves: [:request(65_536), :wait(8)] }
-  expect demand.check(stage, Options { scenarios: [mine] }).failures() == [:no_stall]
 }
 
 // Answers a request for `from` or more with all that it holds.

@@ -1,39 +1,15 @@
 // Stages that declare the largest request that their subscriber can make.
 import demand {
-  Contract, Input, Join, JoinInput, JoinOutput, Limits, Options, Origin, Output, Promises,
-  RequestTooLarge, Scenario, Stage, unbounded,
+  Contract, Input, Join, JoinInput, JoinOutput, Limits, Options, Origin, Output, RequestTooLarge,
+  Scenario, Stage, unbounded,
 }
 import sim
 import /demo/merge as readme_merge { Merge }
 import /demo/relay as readme_relay { Relay }
 import ./helpers/buffer { Buffer }
 import ./helpers/joins { merge }
-import ./helpers/searches { races_of_one }
-
-const max_i32 = 2_147_483_647
-const short_search = Options { ..races_of_one, demand_reach: 400 }
-
-// The same stage, but it declares a largest request, and panics at a larger one.
-fn limited<State: Owned + Copy>(
-  stage: Stage<State, Int, Int>,
-  largest: Int = max_i32,
-) -> Stage<State, Int, Int> {
-  Stage {
-    ..stage,
-    contract: Contract { ..stage.contract, largest_request: largest },
-    step: panics_above(_, _, stage.step, largest),
-  }
-}
-
-fn panics_above<State: Owned + Copy>(
-  edit state: State,
-  input: Input<Int>,
-  step: fn(edit State, Input<Int>) -> List<Output<Int>>,
-  largest: Int,
-) -> List<Output<Int>> {
-  if input is :request(amount) and amount > largest { panic("too large a request") }
-  step(edit state, input)
-}
+import ./helpers/largest { limited, max_i32, short_search }
+import ./helpers/latest { latest }
 
 const fits = Scenario { name: "fits", moves: [:request(max_i32)] }
 const too_big = Scenario { name: "too big", moves: [:request(1), :request(max_i32 + 1)] }
@@ -120,17 +96,6 @@ test "the largest request itself is made" {
     and demand.play(stage, breach.scenario.moves) == breach.timeline
 }
 
-fn counts_in_i32(edit buffer: Buffer, input: Input<Int>) -> List<Output<Int>> {
-  :request(amount) = input else return buffer.step(input)
-  buffer.wanted = i32.wrap(buffer.wanted + amount)
-  buffer.step(:tick)
-}
-
-test "demand still has to be counted past the largest request" {
-  report = demand.check(limited(Stage { ..Buffer { capacity: 4 }.stage(), step: counts_in_i32 }))
-  expect report.failures() == [:no_overflow, :no_stall, :forwards_completion]
-}
-
 fn passes_on_at_most(edit state: Relay, input: Input<Int>, cap: Int) -> List<Output<Int>> {
   state.step(if input is :request(amount) { :request(min(amount, cap)) } else { input })
 }
@@ -148,18 +113,6 @@ fn takes_255_as_unbounded(edit state: Relay, input: Input<Int>) -> List<Output<I
 test "the largest request doesn't lift the limit on demand" {
   stage = limited(Stage { ..Relay {}.stage(), step: takes_255_as_unbounded }, 255)
   expect demand.check(stage, short_search).failures() == [:within_demand]
-}
-
-// Takes all that its source has, and keeps only the latest item.
-fn keeps_latest(edit buffer: Buffer, input: Input<Int>) -> List<Output<Int>> {
-  if input is :start { return [:request(unbounded)] }
-  if input is :item(_) { buffer.queue = Deque() }
-  buffer.step(input).filter(output => output is not :request(_))
-}
-
-fn latest() -> Stage<Buffer, Int, Int> {
-  contract = Contract { buffer_size: 1, promises: Promises { no_loss: false } }
-  demand.number_stage(contract, Buffer {}, keeps_latest)
 }
 
 test "a stage may request more of its source than its own largest request" {
@@ -206,24 +159,6 @@ test "a join may declare its largest request" {
   contract = Contract { buffer_size: 2, largest_request: 4_294_967_295 }
   report = demand.check_join(demand.number_join(2, contract, Merge {}, merges_in_u32))
   expect "{report}".starts_with("Outcome: passed\nNo request was larger than 4,294,967,295.\n\n")
-}
-
-// It may drop items, so only a control shows that it forgets its demand when that reaches 2^bits.
-fn forgets_at(edit buffer: Buffer, input: Input<Int>, bits: Int) -> List<Output<Int>> {
-  if input is :request(amount) and i128(buffer.wanted) + amount >= i128(1) << bits {
-    buffer.wanted = 0
-    return []
-  }
-
-  if input is :complete { buffer.queue = Deque() }
-  keeps_latest(edit buffer, input)
-}
-
-test "requests add up until they wrap a count that's as wide as they are, or wider" {
-  (largest, bits) =
-    each((1, 7), (7, 3), (255, 8), (255, 16), (65_535, 32), (1_000_000, 31), (1 << 50, 63))
-  stage = limited(Stage { ..latest(), step: forgets_at(_, _, bits) }, largest)
-  expect demand.check(stage, short_search).failures() == [:no_overflow]
 }
 
 test "a stage isn't blamed if a sum takes more than its limits allow" {

@@ -1,8 +1,7 @@
 // The proofs only cover the scenarios that are played. Each fault here takes one part of the search
 // to find, so leaving that part out fails a test.
-import demand { Contract, Input, Limits, Options, Output, Promises, Stage, unbounded }
+import demand { Contract, Input, Limits, Options, Output, unbounded }
 import sim
-import /demo/relay as readme_relay { Relay }
 import ./helpers/buffer { Buffer }
 import ./helpers/searches { no_races, no_races_or_reach, races_of_one }
 
@@ -52,52 +51,6 @@ fn deaf(edit buffer: Buffer, input: Input<Int>) -> List<Output<Int>> {
 test "an allowance is outrun even if it's far larger than the buffer" {
   stage = demand.number_stage(Contract { buffer_size: 3, cancel_allowance: 1000 }, Buffer {}, deaf)
   expect demand.check(stage, no_races_or_reach).failures() == [:stops_on_cancel]
-}
-
-// Skips its first items, and drops any other that nobody wants.
-data Dropper {
-  skips: Int = 0,
-  wraps_after: Int?,  // Its count wraps around once it has delivered this many.
-  wanted: Int = 0,
-  delivered: Int = 0,
-  relay: Relay = Relay {},
-}
-
-fn Dropper.stage(self) -> Stage<Dropper, Int, Int> {
-  contract = Contract { buffer_size: 0, promises: Promises { no_loss: false } }
-  demand.number_stage(contract, self, Dropper.step)
-}
-
-fn Dropper.step(edit self, input: Input<Int>) -> List<Output<Int>> {
-  if @relay.is_done { return [] }
-  match input {
-    :start => [:request(unbounded)]
-    :request(amount) => {
-      wraps = @wraps_after is some(items) and @delivered >= items
-      @wanted = @wanted.checked_add(amount) else if wraps { 0 } else { unbounded }
-      []
-    }
-    :item(number) if number > @skips and @wanted > 0 => {
-      @wanted -= 1
-      @delivered += 1
-      [:item(number)]
-    }
-    :item(_) => []
-    else => @relay.step(input)
-  }
-}
-
-test "overflow is judged in a stage that's slow to deliver its first item" {
-  wraps = each(false, true)
-  dropper = Dropper { skips: 20, wraps_after: if wraps { 0 } else { none } }
-  report = demand.check(dropper.stage(), no_races_or_reach)
-  expect report.failures() == if wraps { [:no_overflow] } else { [] }
-  expect wraps or report.verdict(:no_overflow) is :passed(_)
-}
-
-test "overflow is judged when items flow between the enormous requests" {
-  report = demand.check(Dropper { wraps_after: 3 }.stage(), no_races_or_reach)
-  expect report.failures() == [:no_overflow]
 }
 
 test "a breach that comes early in a long run is still cut down" {

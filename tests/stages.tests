@@ -7,6 +7,7 @@ import tasks
 import ./helpers/buffer { Buffer }
 import ./helpers/counter { Counter }
 import ./helpers/searches { races_of_two }
+import ./helpers/sieve { Keeps, Sieve }
 
 // A buffer whose outputs are in flight for a while. One item arrives every `period` ticks.
 data Link {
@@ -56,36 +57,6 @@ test "a large allowance is reached too" {
   expect demand.check(demand.number_stage(contract, link, Link.step(_, _, 900)), races_of_two)
       .failures()
     == [:stops_on_cancel]
-}
-
-// Stages with no buffer, which differ in what they do with an item.
-type Keeps = everything | odd_only | first_two | drop_excess
-data Sieve { kind: Keeps, wanted: Int = 0, is_done: Bool = false }
-
-fn Sieve.step(edit self, input: Input<Int>) -> List<Output<Int>> {
-  if @is_done { return [] }
-  @is_done = input is :cancel | :complete | :error
-  match (@kind, input) {
-    (:drop_excess, :start) => [:request(unbounded)]
-    (_, :start | :tick) => []
-    (_, :request(amount)) => {
-      @wanted = @wanted.checked_add(amount) else unbounded
-      [:request(amount)]
-    }
-    (:drop_excess, :item(_)) if @wanted == 0 => []
-    (:odd_only, :item(number)) if number % 2 == 0 => [:request(1)]
-    (:first_two, :item(2)) => {
-      @is_done = true
-      [:item(2), :complete, :cancel]
-    }
-    (_, :item(number)) => {
-      @wanted -= 1
-      [:item(number)]
-    }
-    (_, :cancel) => [:cancel]
-    (_, :complete) => [:complete]
-    (_, :error) => [:error]
-  }
 }
 
 test "a stage may lose items exactly when it says so" {
@@ -160,33 +131,6 @@ test "a stage that breaks no rule because it delivers nothing doesn't pass" {
   expect report.outcome() == :inconclusive
   unshown: List<Obligation> = [:within_demand, :no_overflow, :stops_on_cancel, :within_buffer]
   expect unshown.all(obligation => report.verdict(obligation) == :unexercised)
-}
-
-fn wrapping_dropper(edit sieve: Sieve, input: Input<Int>) -> List<Output<Int>> {
-  :request(amount) = input else return sieve.step(input)
-  sieve.wanted = max(sieve.wanted +% amount, 0)
-  []
-}
-
-test "overflow is found in a stage that's allowed to drop items" {
-  contract = Contract { buffer_size: 0, promises: Promises { no_loss: false } }
-  stage = demand.number_stage(contract, Sieve { kind: :drop_excess }, wrapping_dropper)
-  expect demand.check(stage, races_of_two).failures() == [:no_overflow]
-}
-
-fn plain_addition(edit buffer: Buffer, input: Input<Int>) -> List<Output<Int>> {
-  :request(amount) = input else return buffer.step(input)
-  buffer.wanted += amount
-  buffer.step(:tick)
-}
-
-test "a sum that panics is blamed on overflow, and stops the suite" {
-  sim.allow_panics(1)
-  report = demand.check(demand.number_stage(Contract { buffer_size: 3 }, Buffer {}, plain_addition))
-  expect report.failures() == [:no_overflow, :no_crash]
-  expect report.verdict(:within_demand) == :unfinished
-  expect report.verdict(:no_overflow) is :failed(breach)
-    and breach.timeline.last_items(3) == [:requested(unbounded), :requested(1), :crashed(:panicked)]
 }
 
 fn misreads_777(edit buffer: Buffer, input: Input<Int>) -> List<Output<Int>> {

@@ -55,30 +55,6 @@ test "a throttle passes, whether or not it takes a shortcut" {
   expect demand.check(stage).outcome() == :passed
 }
 
-// Keeps only the latest item, and counts its demand in 32 signed bits.
-data Latest { held: Int? = none, wanted: Int = 0, relay: Relay = Relay {} }
-
-fn Latest.step(edit self, input: Input<Int>) -> List<Output<Int>> {
-  if @relay.is_done { return [] }
-  match input {
-    :start => return [:request(unbounded)]
-    :tick => {}
-    :request(amount) => @wanted = max(Int(i32.wrap(@wanted +% amount)), 0)
-    :item(number) => @held = number
-    else => return @relay.step(input)
-  }
-
-  if @wanted == 0 { return [] }
-  number = @held.take() else return []
-  @wanted -= 1
-  [:item(number)]
-}
-
-test "a stage that keeps the latest item still fails if its count wraps" {
-  expect demand.check(demand.number_stage(lossy, Latest {}, Latest.step)).failures()
-    == [:no_overflow]
-}
-
 // Answers each request above zero with a value of its own, and relays the rest.
 fn greets(edit relay: Relay, input: Input<Int>) -> List<Output<Int>> {
   if relay.is_done or input is not :request(amount) or amount == 0 { return relay.step(input) }
