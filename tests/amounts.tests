@@ -1,8 +1,8 @@
 // Stages that get requests for 1 and 2 right, and larger ones wrong.
-import demand { Contract, Input, Obligation, Options, Output, Stage, unbounded }
+import demand { Contract, Input, Obligation, Options, Output, Scenario, Stage, unbounded }
 import /demo/relay as readme_relay { Relay }
 import ./helpers/buffer { Buffer }
-import ./helpers/searches { no_races, no_races_or_reach }
+import ./helpers/searches { no_races, no_races_or_reach, races_of_two }
 
 type Misreading = quarter_more | unbounded_above_2 | one_more_from_1000 | eighth_less | rounded_down
 
@@ -104,5 +104,17 @@ test "a buffer fails if it empties itself at any request that's too small for th
   from = max(capacity - 1 - below_top, 1)
   stage = Stage { ..Buffer { capacity }.stage(), step: flushes(_, _, from) }
   expect demand.check(stage, Options { ..no_races_or_reach, extra_items: 1 }).failures()
+    == [:within_demand]
+}
+
+fn misreads_777(edit buffer: Buffer, input: Input<Int>) -> List<Output<Int>> {
+  buffer.step(if input is :request(777) { :request(778) } else { input })
+}
+
+test "the caller's own scenarios are judged too" {
+  stage = demand.number_stage(Contract { buffer_size: 3 }, Buffer {}, misreads_777)
+  scenario = Scenario { name: "777", moves: [:request(777), :send(800)] }
+  expect demand.check(stage, races_of_two).outcome() == :passed
+  expect demand.check(stage, Options { ..races_of_two, scenarios: [scenario] }).failures()
     == [:within_demand]
 }

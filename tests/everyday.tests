@@ -1,5 +1,8 @@
-// Everyday stages that are soon over: a range, the last item and the first few.
+// Everyday stages: a range, the last item, the first few, filters and a counter.
 import demand { Contract, Input, Obligation, Output, Promises, Report, Stage, unbounded }
+import ./helpers/counter { Counter }
+import ./helpers/searches { races_of_two }
+import ./helpers/sieve { Keeps, Sieve }
 
 fn unexercised(report: Report) -> List<Obligation> {
   Obligation.all.filter(obligation => report.verdict(obligation) == :unexercised)
@@ -156,4 +159,19 @@ test "a buffer that's never filled is unexercised, and one that's too small fail
   roomy = demand.check(First {}.stage(buffer_size: 5))
   expect roomy.outcome() == :inconclusive and unexercised(roomy) == [:within_buffer]
   expect demand.check(First {}.stage(buffer_size: 1)).failures() == [:within_buffer]
+}
+
+test "a stage may lose items exactly when it says so" {
+  kind = each(Keeps.all)
+  var stage = demand.number_stage(Contract { buffer_size: 0 }, Sieve { kind }, Sieve.step)
+  expect demand.check(stage, races_of_two).failures()
+    == if kind == :everything { [] } else { [:no_loss] }
+
+  stage.contract.promises.no_loss = false
+  report = demand.check(stage)
+  expect report.outcome() == :passed and report.verdict(:no_loss) == :not_promised
+}
+
+test "a stage with no source can pass" {
+  expect demand.check(Counter { last: 20 }.stage()).outcome() == :passed
 }

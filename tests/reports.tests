@@ -1,8 +1,11 @@
 // What a report says, and how many scenarios it counts.
 import demand { Contract, Obligation, Report, Stage, Verdict }
 import sim
+import tasks
 import /demo/merge as readme_merge { Merge }
 import /demo/relay as readme_relay { Relay }
+import ./helpers/buffer { Buffer }
+import ./helpers/searches { races_of_two }
 
 test "the relay's report has no line for no_starvation" {
   report = demand.check(Relay {}.stage())
@@ -68,4 +71,10 @@ test "a panic in make_item is reported above one in origins" {
     "The suite couldn't finish: `make_item` panicked on the number 100",
     "The suite couldn't finish: `origins` panicked on an item that the stage delivered",
   ]
+}
+
+test "checks that run at the same time don't mix their timelines" {
+  buffers = [Buffer {}, Buffer { fault: :ignores_cancel }, Buffer { fault: :completes_twice }]
+  together = tasks.map(buffers, buffer => "{demand.check(buffer.stage(), races_of_two)}")
+  expect together == buffers.map(buffer => "{demand.check(buffer.stage(), races_of_two)}")
 }

@@ -1,7 +1,10 @@
 // Stages whose items depend on the time, so that two runs only compare if they had the same ticks.
 import demand { Contract, Input, Obligation, Options, Output, Promises, unbounded }
 import /demo/relay as readme_relay { Relay }
-import ./helpers/searches { no_races }
+import ./helpers/buffer { Buffer }
+import ./helpers/latest { latest }
+import ./helpers/link { Link }
+import ./helpers/searches { no_races, races_of_two }
 
 type Shortcut = at_once_if_unbounded | at_a_zero
 
@@ -208,4 +211,17 @@ test "a stage that's never idle is still judged" {
     short_streams,
   )
   expect report.failures() == if loses_items { [:no_overflow] } else { [] }
+}
+
+// Fetches one item in a tick, unless the subscriber takes everything.
+fn fast_path(edit link: Link, input: Input<Int>) -> List<Output<Int>> {
+  var outputs = link.step(input, 0)
+  if input == :request(unbounded) and not link.buffer.is_done { outputs.push(:request(unbounded)) }
+  outputs
+}
+
+test "an unbounded request may make a stage read its source faster" {
+  link = Link { buffer: Buffer { capacity: 1 } }
+  stage = demand.number_stage(Contract { buffer_size: none }, link, fast_path)
+  expect demand.check(stage, races_of_two).outcome() == :passed
 }

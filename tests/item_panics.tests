@@ -1,4 +1,5 @@
-// A relay of bytes, whose `make_item` has no item for a number above 255.
+// Panics in `make_item` and `origins`. The stage is a relay of bytes, so it has no item for a
+// number above 255.
 import demand { Contract, Input, Obligation, Options, Output, Stage }
 import sim
 
