@@ -1,7 +1,8 @@
 // What a stage is held to, and which rule judges each obligation.
 import ./contract { Contract }
+import ./rules/crashes
 import ./rules/endings
-import ./rules/finding { Finding, kept_if }
+import ./rules/finding { Finding }
 import ./rules/items
 import ./rules/liveness
 import ./rules/safety
@@ -74,7 +75,7 @@ internal fn Obligation.judge(self, contract: Contract, events: [Event]) -> Findi
     :single_ending => safety.single_ending(events)
     :stops_on_cancel => safety.stops_on_cancel(events, contract.cancel_allowance)
     :no_stall => liveness.no_stall(events)
-    :no_crash => no_crash(events)
+    :no_crash => crashes.no_crash(events)
     :within_buffer => items.within_buffer(events, contract.buffer_size else return :unexercised)
     :in_order => items.in_order(events)
     :no_duplicates => items.no_duplicates(events)
@@ -85,21 +86,6 @@ internal fn Obligation.judge(self, contract: Contract, events: [Event]) -> Findi
     :releases_source => liveness.releases_source(events)
     :no_starvation => liveness.no_starvation(events)
   }
-}
-
-internal fn no_crash(events: [Event]) -> Finding {
-  some(:crashed(crash)) = events.last() else return kept_if(not events.is_empty())
-  :broken(events.size - 1, match crash {
-    :panicked => "panicked"
-    :out_of_time => "ran for longer than `limits.cpu_time`"
-    :out_of_memory => "used more than `limits.memory_bytes`"
-    :flooded => "sent more than `limits.outputs`"
-    :no_such_source => match events.get(events.size - 2) {
-      some(:requested_source(source, _) | :canceled_source(source)) =>
-        "named source {source}, which it doesn't have"
-      else => "named a source that it doesn't have"
-    }
-  })
 }
 
 // The event at `at` breaks the obligation, with no need for a second timeline to show it.

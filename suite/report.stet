@@ -3,6 +3,7 @@ import ./contract { LargestRequest }
 import ./drawing { draw_breach }
 import ./driver { Move }
 import ./obligations { Obligation }
+import ./setbacks { Setback }
 import ./timeline { Event, SourceCount, unbounded }
 
 pub data Scenario { name: Text, moves: List<Move> }
@@ -30,9 +31,7 @@ pub type Report {
   internal largest_request: LargestRequest,
   internal verdicts: List<Verdict>,           // In the order of `Obligation.all`.
   internal untried_sources: List<List<Int>>,  // So are these.
-  internal overrun: Breach?,
-  internal make_item_panic: Breach?,
-  internal origins_panic: Breach?,
+  internal setbacks: List<Setback>,
   internal shortest_reach: Size?,
 } where verdicts.size == Obligation.all.size
 
@@ -66,59 +65,53 @@ pub fn Report.failures(self) -> List<Obligation> {
   Obligation.all.filter(obligation => @verdict(obligation) is :failed(_))
 }
 
-const fewer_items_advice = """
-  Have it accept that number, or send fewer items. The longest runs send `demand_reach` of them.
-  Other scenarios send more as `extra_items`, the contract's `buffer_size` and `cancel_allowance`,
-  `race_depth`, `random_races` and your own `scenarios` call for.
-  """
-
 Report is Shown {
   fn text(self) -> Text {
-    var summary = "Outcome: {@outcome().name}\n", breaches = ""
-    if @largest_request != unbounded {
-      summary.add("No request was larger than {@largest_request.with_commas()}.\n")
-    }
-
-    for obligation in Obligation.all {
-      if obligation == :no_starvation and @sources == 1 { continue }
-      verdict = @verdict(obligation)
-      name = obligation.name.pad_end(20)
-      summary.add("\n{label(verdict).pad_end(13)} {name} {obligation.description}")
-      if verdict is :failed(breach) { breaches.add("\n\n{obligation.name}: {breach}") }
-      if verdict is :unexercised and @untried_sources[Int(obligation)].first() is some(source) {
-        breaches.add("\n\n{obligation.name} wasn't exercised for source {source}.")
-      }
-    }
-
-    if @overrun is some(overrun) {
-      breaches.add("\n\nThe suite couldn't finish: {overrun}")
-      breaches.add("\nIf the stage is only slow or large, raise `limits` or lower `demand_reach`.")
-    }
-
-    if @make_item_panic is some(run) {
-      breaches.add("\n\nThe suite couldn't finish: {explain(run)}\n{fewer_items_advice}")
-    }
-
-    if @origins_panic is some(run) {
-      breaches.add("\n\nThe suite couldn't finish: {explain(run)}")
-    }
-
-    if @shortest_reach is some(sent) {
-      items = "{sent.with_commas()} {if sent == 1 { "item" } else { "items" }}"
-      breaches.add("\n\nA long run ended at `limits.outputs` after {items} from the source.")
-      breaches.add("\nTo press the stage for the whole of `demand_reach`, raise that limit.")
-    }
-
-    summary + breaches
+    var paragraphs: List<Text> = [@heading(), @verdict_table()]
+    paragraphs.append(Obligation.all.filter_map(obligation => @details(obligation)))
+    for setback in @setbacks { paragraphs.push("The suite couldn't finish: {setback}") }
+    if @shortest_reach is some(sent) { paragraphs.push(reach_advice(sent)) }
+    paragraphs.join("\n\n")
   }
 }
 
-Breach is Shown {
-  fn text(self) -> Text { "the stage {explain(self)}" }
+fn Report.heading(self) -> Text {
+  outcome = "Outcome: {@outcome().name}"
+  if @largest_request == unbounded { return outcome }
+  "{outcome}\nNo request was larger than {@largest_request.with_commas()}."
 }
 
-fn explain(run: Breach) -> Text {
-  "{run.reason}\nScenario: {run.scenario.name}\n{draw_breach(run.timeline, run.at)}"
+fn Report.verdict_table(self) -> Text {
+  listed = Obligation.all.filter(obligation => obligation != :no_starvation or @sources > 1)
+  lines = listed.map(obligation => {
+    name = obligation.name.pad_end(20)
+    "{label(@verdict(obligation)).pad_end(13)} {name} {obligation.description}"
+  })
+
+  lines.join("\n")
+}
+
+fn Report.details(self, obligation: Obligation) -> Text? {
+  match @verdict(obligation) {
+    :failed(breach) => "{obligation.name}: {breach}"
+    :unexercised => {
+      source = try @untried_sources[Int(obligation)].first()
+      "{obligation.name} wasn't exercised for source {source}."
+    }
+    :passed(_) | :unfinished | :not_promised => none
+  }
+}
+
+fn reach_advice(sent: Size) -> Text {
+  items = "{sent.with_commas()} {if sent == 1 { "item" } else { "items" }}"
+  "A long run ended at `limits.outputs` after {items} from the source.\n"
+    + "To press the stage for the whole of `demand_reach`, raise that limit."
+}
+
+Breach is Shown {
+  fn text(self) -> Text {
+    "the stage {@reason}\nScenario: {@scenario.name}\n{draw_breach(@timeline, @at)}"
+  }
 }
 
 table label(verdict: Verdict) -> Str {

@@ -15,6 +15,7 @@ import ./pacing { differ_in_timing, was_rushed }
 import ./races { RaceDepth, Races }
 import ./report { Report, Scenario }
 import ./requests { are_within }
+import ./rules/crashes { is_over_a_limit }
 import ./rules/finding { Finding }
 import ./rules/safety
 import ./scenarios
@@ -209,14 +210,14 @@ type Runner<State: Owned + Copy, In: Owned, Out: Owned> {
 
 // The first crash ends the search, since each further one could take the whole time limit.
 fn Runner.is_over(self) -> Bool {
-  @card.was_broken(:no_crash) or (@card.has_origins_panic() and @card.has_failed())
+  @card.was_broken(:no_crash) or (@card.has_setback(:origins_panic) and @card.has_failed())
 }
 
 // Once `origins` has panicked, it could again in thousands of scenarios. But it mustn't hide a
 // breach, so each one is then tried without it, and only played if that shows something new.
 fn Runner.is_worth_playing(self, moves: [Move]) -> Bool {
   if @is_over() { return false }
-  if not @card.has_origins_panic() { return true }
+  if not @card.has_setback(:origins_panic) { return true }
   trial =
     [Event.origins_panicked] + driver.play_without_origins(@stage, moves, @limits, @card.unmade)
   (trial.last() is some(:make_item_panicked(item)) and not @card.unmade.has(item))
@@ -325,7 +326,7 @@ fn Runner.probe(edit self, scenario: Scenario) -> List<Event>? {
   claim if succeeds { follows_evidence(old @card, @card) }
   claim if succeeds and result is some(events) { was_played(scenario.moves, events) }
 
-  if @card.has_crash_or_overrun() or not @is_worth_playing(scenario.moves) { return none }
+  if @card.has_setback(:overrun) or not @is_worth_playing(scenario.moves) { return none }
   events = driver.play(@stage, scenario.moves, @limits, @card.unmade)
   @card.judge_breaches(scenario, events)
   events
@@ -478,10 +479,6 @@ fn Runner.probe_with_credit(edit self, scenario: Scenario) -> List<Event>? {
   if is_over_a_limit(events) { return none }
   @card.judge(scenario, events)
   events
-}
-
-fn is_over_a_limit(events: [Event]) -> Bool {
-  events.last() is some(:crashed(:flooded | :out_of_time | :out_of_memory))
 }
 
 // An attempt at one breach may turn up another, so this goes round until none gets shorter.

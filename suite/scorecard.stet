@@ -3,10 +3,11 @@ import ./contract { Contract }
 import ./obligations { Obligation }
 import ./report { Breach, Report, Scenario, Verdict }
 import ./requests { are_within }
+import ./rules/crashes
 import ./rules/finding { Finding }
+import ./setbacks { Cause, Setback }
 import ./terms { is_unfinished }
 import ./timeline { Event, Origin, SourceCount, max_sources }
-import ./wording { item_name }
 
 data Tally { times_kept: Size = 0, breach: Breach? = none }
 
@@ -16,13 +17,10 @@ pub type Scorecard {
   tallies: List<Tally>,  // In the order of `Obligation.all`.
   // The sources that each obligation has been exercised for, where that matters.
   source_credits: List<(Obligation, Int)> = [],
-  // A run that the limits weren't set for, in which the stage ran out of time or memory. It may
-  // have run away or just be slow, so it's neither blamed nor passed.
-  overrun: Breach? = none,
-  make_item_panic: Breach? = none,
+  // The first with each cause. The stage is neither blamed for these, nor passed.
+  setbacks: List<Setback> = [],
   // The items that `make_item` has been seen to panic on. Each source stops at its first.
   pub readonly unmade: List<Origin> = [],
-  origins_panic: Breach? = none,
   // The fewest items that the source had sent in a long run that ended at `limits.outputs`.
   shortest_reach: Size? = none,
 } where tallies.size == Obligation.all.size
@@ -75,15 +73,11 @@ pub fn Scorecard.has_failed(self) -> Bool {
   Obligation.all.any(obligation => @applies(obligation) and @was_broken(obligation))
 }
 
-pub fn Scorecard.has_crash_or_overrun(self) -> Bool {
-  @was_broken(:no_crash) or @overrun is not none
+pub fn Scorecard.has_setback(self, cause: Cause) -> Bool {
+  @setbacks.any(setback => setback.cause == cause)
 }
 
-pub fn Scorecard.is_cut_short(self) -> Bool {
-  @has_crash_or_overrun() or @make_item_panic is not none or @has_origins_panic()
-}
-
-pub fn Scorecard.has_origins_panic(self) -> Bool { @origins_panic is not none }
+pub fn Scorecard.is_cut_short(self) -> Bool { @was_broken(:no_crash) or not @setbacks.is_empty() }
 
 // Judges a timeline against every obligation.
 pub fn Scorecard.judge(edit self, scenario: Scenario, events: [Event]) {
@@ -143,36 +137,24 @@ pub fn Scorecard.judge_breaches(edit self, scenario: Scenario, events: [Event]) 
       }
     }
 
-    if obligation == :no_crash
-        and events.last() is not some(:crashed(:panicked | :no_such_source)) {
-      continue
-    }
-
+    if obligation == :no_crash and crashes.is_over_a_limit(events) { continue }
     finding = obligation.judge(@contract, events)
     if finding is :broken(_, _) { @note(obligation, finding, scenario, events) }
   }
 
-  if events.last() is some(:crashed(:out_of_time | :out_of_memory))
-      and obligations.no_crash(events) is :broken(at, reason) {
-    @overrun = Breach { scenario, timeline: events, at, reason }
-  }
-
+  @note_setback(:overrun, scenario, events)
   @note_helper_panics(scenario, events)
 }
 
-// These break no obligation, but they keep the stage from passing. The first run is the one shown.
 fn Scorecard.note_helper_panics(edit self, scenario: Scenario, events: [Event]) {
-  if events.last() is some(:make_item_panicked(item)) {
-    @unmade.push_unique(item)
-    if @make_item_panic is none {
-      reason = "`make_item` panicked on the number {item_name(events, item)}"
-      @make_item_panic = Breach { scenario, timeline: events, at: events.size - 1, reason }
-    }
-  }
+  if events.last() is some(:make_item_panicked(item)) { @unmade.push_unique(item) }
+  @note_setback(:make_item_panic, scenario, events)
+  @note_setback(:origins_panic, scenario, events)
+}
 
-  if @origins_panic is none and events.find(:origins_panicked) is some(at) {
-    reason = "`origins` panicked on an item that the stage delivered"
-    @origins_panic = Breach { scenario, timeline: events, at, reason }
+fn Scorecard.note_setback(edit self, cause: Cause, scenario: Scenario, events: [Event]) {
+  if not @has_setback(cause) and setbacks.find(cause, scenario.name, events) is some(setback) {
+    @setbacks.push(setback)
   }
 }
 
@@ -180,7 +162,7 @@ fn Scorecard.note_helper_panics(edit self, scenario: Scenario, events: [Event]) 
 pub fn Scorecard.note_long_run(edit self, events: [Event]) {
   claim identical(self, Scorecard { ..old self, shortest_reach: @shortest_reach })
 
-  if events.last() != :crashed(:flooded) { return }
+  if crashes.kind_in(events) != :flood { return }
   sent = events.count(event => event is :received(_))
   @shortest_reach = min(sent, @shortest_reach else sent)
 }
@@ -196,8 +178,7 @@ pub fn Scorecard.note(
   proved require are_within(scenario.moves, @contract.largest_request)
 
   claim @contract == old @contract and @sources == old @sources
-  claim @overrun == old @overrun and @make_item_panic == old @make_item_panic
-  claim @origins_panic == old @origins_panic
+  claim @setbacks == old @setbacks
   claim every other: Obligation { other == obligation or is_untouched(old self, self, other) }
   claim @was_kept(obligation) == ((old self).was_kept(obligation) or finding is :kept)
   claim @was_broken(obligation) == ((old self).was_broken(obligation) or finding is :broken(_, _))
@@ -262,9 +243,7 @@ pub fn Scorecard.report(self) -> Report {
     largest_request: @contract.largest_request,
     verdicts: Obligation.all.map(obligation => @verdict(obligation)),
     untried_sources: Obligation.all.map(obligation => @untried_sources(obligation)),
-    overrun: @overrun,
-    make_item_panic: @make_item_panic,
-    origins_panic: @origins_panic,
+    setbacks: @setbacks.sorted_by(setback => Int(setback.cause)),
     shortest_reach: @shortest_reach,
   }
 }
