@@ -16,10 +16,11 @@ import ./suite/evidence {
 import ./suite/join as joins
 import ./suite/lookout
 import ./suite/obligations
-import ./suite/races
+import ./suite/options as choices { is_within_max_steps }
 import ./suite/report as reports
-import ./suite/requests { are_within }
-import ./suite/runner { is_within_max_steps }
+import ./suite/runner
+import ./suite/scenarios/races
+import ./suite/scenarios/requests { are_within }
 import ./suite/stage as stages
 import ./suite/terms { is_any_running, is_open }
 import ./suite/timeline as timelines
@@ -41,13 +42,13 @@ pub type Promises = contracts.Promises
 pub type ZeroRequest = contracts.ZeroRequest
 
 // How the suite is run.
-pub type Options = runner.Options
-pub type ExtraItems = runner.ExtraItems
+pub type Options = choices.Options
+pub type ExtraItems = choices.ExtraItems
 pub type RaceDepth = races.RaceDepth
 pub type Limits = driver.Limits
 pub type Scenario = reports.Scenario
 pub type Move = driver.Move
-pub type TooLarge = runner.TooLarge
+pub type TooLarge = choices.TooLarge
 pub type RequestTooLarge = requests.RequestTooLarge
 pub type BadSourceCount = joins.BadSourceCount
 pub type Interrupted = lookout.Interrupted

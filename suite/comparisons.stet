@@ -5,18 +5,18 @@ import ./driver { Move }
 import ./obligations { Obligation }
 import ./pacing { Pace, has_fixed_ticks }
 import ./report { Scenario }
-import ./requests { adding_up_to, are_within, split, total_of, total_requested }
+import ./scenarios/requests { adding_up_to, are_within, split, total_of, total_requested }
 import ./rules/finding { Finding, kept_if }
 import ./rules/items
 import ./rules/liveness
 import ./rules/safety
-import ./scenarios { ample, ample_within, pause, repeated, trickle }
+import ./scenarios/moves as scenarios { ample, ample_within, pause, repeated, trickle }
 import ./terms {
   deliveries, has_crashed, runs_out_of_items, source_count, source_ending, stage_ending,
 }
 import ./timeline { Amount, Ending, Event, Standing, unbounded }
 import ./totals
-import ./traffic { Traffic }
+import ./scenarios/traffic { Traffic }
 import ./wording { is_join }
 
 // Each total wraps a counter of 32 or 64 bits, or one as wide as a request, around to zero, to very

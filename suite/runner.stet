@@ -1,6 +1,6 @@
 // Plays every scenario against a stage, and scores the timelines.
 import ./comparisons { Comparison, LongDraw }
-import ./contract { Contract }
+import ./contract
 import ./driver { Limits, Move }
 import ./evidence {
   fails_each_breach, follows_evidence, has_evidence, has_evidence_for_each_source,
@@ -8,56 +8,26 @@ import ./evidence {
   was_seen,
 }
 import ./join { Join }
-import ./late
 import ./obligations { Obligation }
-import ./orders
+import ./options { Options }
 import ./pacing { differ_in_timing, was_rushed }
-import ./races { RaceDepth, Races }
 import ./report { Report, Scenario }
-import ./requests { are_within }
 import ./rules/crashes { is_over_a_limit }
 import ./rules/finding { Finding }
 import ./rules/safety
-import ./scenarios
+import ./scenarios/late
+import ./scenarios/long_runs
+import ./scenarios/orders
+import ./scenarios/plan { Plan }
+import ./scenarios/races { Races }
+import ./scenarios/requests { are_within }
+import ./scenarios/subscribers
+import ./scenarios/traffic { Traffic }
 import ./scorecard { Scorecard }
-import ./timeline { Event, SourceCount, max_sources }
-import ./traffic { Traffic }
+import ./timeline { Event, max_sources }
 
 // Shortening replays a scenario for each of its moves, so longer ones only lose their tails.
 const max_moves_to_shorten = 300
-
-// About how many inputs a long scenario gives the stage between two waits.
-const signals_per_round = 4
-
-// With none, the long scenarios could stop just short of a limit.
-pub type ExtraItems = Size where it >= 1
-
-pub data Options {
-  // The long scenarios send at least twice the buffer size, plus the allowance, plus this many.
-  extra_items: ExtraItems = 32,
-  // Every order of up to this many moves is played. Each one more takes 11 times as long, or up to
-  // 19 for a join.
-  race_depth: RaceDepth = 4,
-  random_races: Size = 500,
-  seed: Int = 0,
-  // Scenarios of your own, which are judged like the others.
-  scenarios: List<Scenario> = [],
-  limits: Limits = Limits {},
-  // A contract is refused if a long scenario would take more steps, and so is a larger reach.
-  // Shortening the scenario instead could pass a stage whose limits were never reached.
-  max_steps: Size = 2_000_000,
-  // The longest runs carry this many items. A cap on demand that's higher isn't noticed, and nor is
-  // a buffer or an allowance that a filter takes more items to overstep.
-  demand_reach: Size = 5_000,
-}
-
-pub data TooLarge { steps: i128, max_steps: Size }
-
-TooLarge is Shown {
-  fn text(self) -> Text {
-    "this contract or its demand_reach takes {@steps} steps, but Options.max_steps is {@max_steps}"
-  }
-}
 
 pub fn run<State: Owned + Copy, In: Owned, Out: Owned>(
   stage: Join<State, In, Out>,
@@ -71,13 +41,8 @@ pub fn run<State: Owned + Copy, In: Owned, Out: Owned>(
   claim if succeeds { fails_each_breach(result, stage.contract, stage.sources) }
   claim if succeeds { passes_nothing_unfinished(result) }
 
-  length = stream_length(stage.contract, stage.sources, options)
-  if options.demand_reach > options.max_steps {
-    fail TooLarge { steps: options.demand_reach, max_steps: options.max_steps }
-  }
-
-  largest = stage.contract.largest_request
-  requests.refuse_larger(options.scenarios, largest)
+  plan = Plan(stage.contract, stage.sources, options)
+  requests.refuse_larger(options.scenarios, plan.largest())
   var runner = Runner {
     stage,
     limits: options.limits,
@@ -96,23 +61,23 @@ pub fn run<State: Owned + Copy, In: Owned, Out: Owned>(
     invariant follows_evidence(blank, runner.card)
 
     if runner.is_over() { break }
-    runner.play_at_length(traffic, length, options)
+    runner.play_at_length(plan.under(traffic))
   }
 
   for traffic in Traffic.with_one_silent(stage.sources) {
     invariant follows_evidence(blank, runner.card)
 
     if runner.is_over() { break }
-    runner.press_buffer(traffic, length, options.demand_reach)
+    runner.press_buffer(plan.under(traffic))
   }
 
-  for scenario in orders.all(stage.sources) {
+  for script in orders.all(stage.sources) {
     invariant follows_evidence(blank, runner.card)
 
-    _ = runner.play(runner.split(scenario))
+    _ = runner.play(plan.scenario(script))
   }
 
-  races = Races(stage.sources, largest)
+  races = Races(stage.sources, plan.largest())
   for depth in 0..options.race_depth + 1 {
     invariant follows_evidence(blank, runner.card)
 
@@ -121,7 +86,7 @@ pub fn run<State: Owned + Copy, In: Owned, Out: Owned>(
       invariant follows_evidence(blank, runner.card)
 
       if runner.is_over() { break }
-      _ = runner.play(runner.split(races.race(depth, index)))
+      _ = runner.play(plan.scenario(races.race(depth, index)))
     }
   }
 
@@ -129,7 +94,7 @@ pub fn run<State: Owned + Copy, In: Owned, Out: Owned>(
     invariant follows_evidence(blank, runner.card)
 
     if runner.is_over() { break }
-    _ = runner.play(runner.split(races.random_race(options.seed, index)))
+    _ = runner.play(plan.scenario(races.random_race(options.seed, index)))
   }
 
   runner.shorten_breaches()
@@ -182,26 +147,6 @@ pub fn run<State: Owned + Copy, In: Owned, Out: Owned>(
   report
 }
 
-// Each size that the suite builds moves for is refused if it's too large.
-pub spec fn is_within_max_steps(contract: Contract, options: Options) -> Bool {
-  every size in [
-    contract.buffer_size else 0,
-    contract.cancel_allowance,
-    options.extra_items,
-    options.demand_reach,
-  ] {
-    size <= options.max_steps
-  }
-}
-
-fn stream_length(contract: Contract, sources: SourceCount, options: Options) -> Size {
-  buffer_size = contract.buffer_size else 0  // With no limit, there's none to reach.
-  length = 2 * buffer_size + contract.cancel_allowance + options.extra_items
-  steps = i128(length) * (contract.max_delay + signals_per_round) * sources
-  if steps > options.max_steps { fail TooLarge { steps, max_steps: options.max_steps } }
-  length
-}
-
 type Runner<State: Owned + Copy, In: Owned, Out: Owned> {
   stage: Join<State, In, Out>,
   limits: Limits,
@@ -227,60 +172,43 @@ fn Runner.is_worth_playing(self, moves: [Move]) -> Bool {
 }
 
 // Plays the long scenarios and the comparisons, with one kind of traffic.
-fn Runner.play_at_length(edit self, traffic: Traffic, length: Size, options: Options) {
+fn Runner.play_at_length(edit self, plan: Plan) {
+  proved require plan.contract == @card.contract
+
   claim if succeeds { follows_evidence(old @card, @card) }
 
-  largest = @card.contract.largest_request
-  reach = options.demand_reach
-  for scenario in scenarios.subscribers(length, @card.sources) {
-    _ = @play(@split(traffic.scenario(scenario)))
-  }
-
-  for pair in comparisons.all(length, @card.contract.zero_request, traffic, largest) {
+  Plan { length, reach, traffic, contract, .. } = plan
+  for script in subscribers.all(plan) { _ = @play(plan.scenario(script)) }
+  for pair in comparisons.all(length, contract.zero_request, traffic, plan.largest()) {
     @compare(pair, reach)
   }
 
-  for scenario in late.endings(length, options.extra_items, traffic, @card.contract) {
-    _ = @play(@split(scenario))
-  }
-
-  for pair in late.ignored_zeros(length, options.extra_items, traffic, @card.contract) {
-    @compare(pair, reach)
-  }
-
-  for pair in comparisons.sums(length, reach, traffic, largest) { @compare(pair, reach) }
-
-  for pair in comparisons.long_draws(reach, traffic, largest) { @check_cap(pair) }
-
-  long_runs = scenarios.long_runs(length, reach, @card.sources, largest)
-  for scenario in long_runs + scenarios.single_requests(@card.contract, reach, @card.sources) {
+  for script in late.errors_and_rejected_zeros(plan) { _ = @play(plan.scenario(script)) }
+  for pair in late.ignored_zeros(plan) { @compare(pair, reach) }
+  for pair in comparisons.sums(length, reach, traffic, plan.largest()) { @compare(pair, reach) }
+  for pair in comparisons.long_draws(reach, traffic, plan.largest()) { @check_cap(pair) }
+  for script in long_runs.pressing_limits(plan) + long_runs.single_requests(plan) {
     invariant follows_evidence(old @card, @card)
 
-    _ = @probe_long_run(@split(traffic.scenario(scenario)))
+    _ = @probe_long_run(plan.scenario(script))
   }
 }
 
 // Plays just the scenarios that fill a buffer.
-fn Runner.press_buffer(edit self, traffic: Traffic, length: Size, reach: Size) {
+fn Runner.press_buffer(edit self, plan: Plan) {
+  proved require plan.contract == @card.contract
+
   claim if succeeds { follows_evidence(old @card, @card) }
 
-  for scenario in scenarios.subscribers(length, @card.sources) {
-    _ = @play(@split(traffic.scenario(scenario)))
+  for script in subscribers.all(plan) + subscribers.with_a_delayed_source(plan) {
+    _ = @play(plan.scenario(script))
   }
 
-  largest = @card.contract.largest_request
-  for scenario in traffic.late_starts(length, largest) { _ = @play(@split(scenario)) }
-
-  for scenario in scenarios.long_runs(length, reach, @card.sources, largest) {
+  for script in long_runs.pressing_limits(plan) {
     invariant follows_evidence(old @card, @card)
 
-    _ = @probe_long_run(@split(traffic.scenario(scenario)))
+    _ = @probe_long_run(plan.scenario(script))
   }
-}
-
-fn Runner.split(self, take scenario: Scenario) -> Scenario {
-  Scenario { name, moves } = take scenario
-  Scenario { name, moves: requests.split(moves, @card.contract.largest_request) }
 }
 
 // Plays and scores a scenario, or returns none if it isn't worth playing.

@@ -1,3 +1,4 @@
+import ./contract { Contract }
 import ./driver { Move }
 import ./join { of_stage }
 import ./rules/safety

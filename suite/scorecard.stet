@@ -2,7 +2,7 @@
 import ./contract { Contract }
 import ./obligations { Obligation }
 import ./report { Breach, Report, Scenario, Verdict }
-import ./requests { are_within }
+import ./scenarios/requests { are_within }
 import ./rules/crashes
 import ./rules/finding { Finding }
 import ./setbacks { Cause, Setback }

@@ -2,7 +2,7 @@
 // A stage does the same each time, so one run shows what the next has to request.
 import ./contract { LargestRequest }
 import ./driver { Move }
-import ./requests { are_within }
+import ./scenarios/requests { are_within }
 import ./timeline { Event, Standing }
 
 // This many requests of 16 bits wrap a count of 32. A larger `demand_reach` allows that many.

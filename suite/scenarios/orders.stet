@@ -1,11 +1,11 @@
-// Scenarios that end a join's sources in every order. The races are too short for that.
-import ./driver { Move }
-import ./report { Scenario }
-import ./scenarios { closing, pause }
-import ./timeline { Ending, SourceCount }
+// Scripts that end a join's sources in every order. The races are too short for that.
+import ../driver { Move }
+import ../timeline { Ending, SourceCount }
+import ./moves as scripts { closing, pause }
+import ./plan { Script }
 import ./traffic { Traffic }
 
-// More items than one of these scenarios can send.
+// More items than one of these scripts can send.
 const plenty = 100
 
 // The stage is idle, has a backlog, or is flowing.
@@ -18,9 +18,9 @@ const openings: List<List<Move>> = [
 // Between two endings, the stage gets no time, reaches its deadline, or hears from the rest too.
 const gaps: List<List<Move>> = [[], [pause], [pause, :send(1), pause]]
 
-pub fn all(sources: SourceCount) -> List<Scenario> {
-  var scenarios = List<Scenario>()
-  if sources == 1 { return scenarios }
+pub fn all(sources: SourceCount) -> List<Script> {
+  var scripts = List<Script>()
+  if sources == 1 { return scripts }
   together = Traffic.together(sources)
   close = together.spread(closing(plenty))
   for order in orders(together.busy) {
@@ -29,12 +29,12 @@ pub fn all(sources: SourceCount) -> List<Scenario> {
         var moves = together.spread(opening)
         for move in order { moves.extend([move] + together.spread(gap)) }
         moves.extend(close)
-        scenarios.push(Scenario { name: "an order of endings", moves })
+        scripts.push(Script { name: "an order of endings", moves })
       }
     }
   }
 
-  scenarios
+  scripts
 }
 
 // Every way for these sources to end, one after another. The subscriber may cancel before any one

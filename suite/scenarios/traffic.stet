@@ -1,9 +1,7 @@
-// The scenarios are written for one source. These are the ways to share its part among several.
-import ./contract { LargestRequest }
-import ./driver { Move }
-import ./report { Scenario }
-import ./scenarios { ample_within, closing, pause, repeated, trickle }
-import ./timeline { Ending, SourceCount }
+// Scripts are written for one source. These are the ways to share its part among several.
+import ../driver { Move }
+import ../timeline { Ending, SourceCount }
+import ./moves as scenarios { pause, repeated }
 
 pub type Traffic {
   label: Text = "",
@@ -48,27 +46,13 @@ pub fn Traffic.with_one_silent(sources: SourceCount) -> List<Traffic> {
 pub fn Traffic.sources(self) -> Int { @busy.size + @silent.size + @finished.size }
 pub fn Traffic.name(self, name: Str) -> Text { "{name}{@label}" }
 
-pub fn Traffic.scenario(self, scenario: Scenario) -> Scenario {
-  Scenario { name: @name(scenario.name), moves: @spread(scenario.moves) }
-}
-
-// An item only counts as held if it's delivered later, and a zip that's further ahead with one busy
-// source needs more of the others for that. So here they go on sending once the silent one starts.
-pub fn Traffic.late_starts(self, length: Size, largest: LargestRequest) -> List<Scenario> {
-  plenty = 4 * length * @sources()
-  start = Traffic.together(@sources()).spread(trickle(length) + closing(plenty))
-  rest = @spread(trickle(length)) + [:request(plenty)] + start
-  openings: List<List<Move>> = [[], [:request(ample_within(largest, plenty))], [:request(largest)]]
-  openings.map(opening => Scenario { name: @name("a late start"), moves: opening + copy rest })
-}
-
-// Replaces each of the one source's moves.
-pub fn Traffic.spread(self, moves: [Move]) -> List<Move> {
+// Replaces each of the one source's moves. Those that name a source stay as they are.
+pub fn Traffic.spread(self, take moves: List<Move>) -> List<Move> {
   claim every move in result {
-    if move is :request(_) { moves.has(move) }
+    if move is :request(_) { (old moves).has(move) }
   }
 
-  if @sources() == 1 { return copy moves }
+  if @sources() == 1 or not moves.any(move => move is :send(_) | :end(_)) { return moves }
   var spread = List<Move>(), offered: Size = 0, has_ended = false
   for move in moves {
     match move {

@@ -1,8 +1,8 @@
 const script: List<Move> = [:request(9), :send(2), :end(:error), :cancel]
 
 test "one source's moves are left as they are" (moves: List<Move>) {
-  expect Traffic.all(1).map(traffic => traffic.scenario(Scenario { name: "a run", moves }))
-    == [Scenario { name: "a run", moves }]
+  expect Traffic.all(1).map(traffic => (traffic.name("a run"), traffic.spread(moves)))
+    == [("a run", moves)]
 }
 
 test "busy sources take turns, and each has its own ending" {
@@ -15,9 +15,9 @@ test "busy sources take turns, and each has its own ending" {
 }
 
 test "a silent source catches up on both sides of the busy one's ending" {
-  scenario = Traffic.all(2)[3].scenario(Scenario { name: "a run", moves: script })
-  expect scenario.name == "a run, with source 2 busy and the rest silent"
-  expect scenario.moves.filter(move => move != pause) == [
+  traffic = Traffic.all(2)[3]
+  expect traffic.name("a run") == "a run, with source 2 busy and the rest silent"
+  expect traffic.spread(script).filter(move => move != pause) == [
     :request(9),
     :send_from(2, 2),
     :send_from(1, 1),

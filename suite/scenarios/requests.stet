@@ -1,8 +1,8 @@
 // Keeps a scenario's requests within the largest that a contract declares.
-import ./contract { LargestRequest }
-import ./driver { Move }
-import ./report { Scenario }
-import ./timeline { Amount, unbounded }
+import ../contract { LargestRequest }
+import ../driver { Move }
+import ../report { Scenario }
+import ../timeline { Amount, unbounded }
 
 pub data RequestTooLarge { scenario: Text, amount: Amount, largest_request: LargestRequest }
 

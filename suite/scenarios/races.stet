@@ -1,10 +1,10 @@
-// Scenarios in which requests, items, endings and cancels race with each other.
+// Scripts in which requests, items, endings and cancels race with each other.
 import random
-import ./contract { LargestRequest }
-import ./driver { Move }
-import ./report { Scenario }
-import ./scenarios { closing, pause }
-import ./timeline { SourceCount, unbounded }
+import ../contract { LargestRequest }
+import ../driver { Move }
+import ../timeline { SourceCount }
+import ./moves as scenarios { closing, pause }
+import ./plan { Script }
 import ./traffic { Traffic }
 
 // Any deeper, and one source's races couldn't be counted in an Int.
@@ -34,7 +34,7 @@ pub type Races {
   closing: List<Move>,
 }
 
-pub fn Races.new(sources: SourceCount, largest: LargestRequest = unbounded) -> Races {
+pub fn Races.new(sources: SourceCount, largest: LargestRequest) -> Races {
   // With more than two sources, bursts are left to the openings and the random races. Racing them
   // too would take twice as long.
   racers = (flowing(largest) + stopping).filter(move => sources <= 2 or move != :send(3))
@@ -62,23 +62,23 @@ fn for_each_source(moves: [Move], sources: SourceCount) -> List<Move> {
 pub fn Races.count(self, depth: RaceDepth) -> Int { @openings.size * @racers.size.pow(depth) }
 
 // The indexes below `count(depth)` give every order of that many moves.
-pub fn Races.race(self, depth: RaceDepth, index: Int) -> Scenario {
+pub fn Races.race(self, depth: RaceDepth, index: Int) -> Script {
   var moves = copy @openings[index % @openings.size], choices = index / @openings.size
   for _ in 0..depth {
     moves.push(@racers[choices % @racers.size])
     choices /= @racers.size
   }
 
-  Scenario { name: "a race", moves: moves + @closing }
+  Script { name: "a race", moves: moves + @closing }
 }
 
 // A longer race. Its stream is seldom stopped, or it would rarely get deeper than the short ones.
-pub fn Races.random_race(self, seed: Int, index: Int) -> Scenario {
+pub fn Races.random_race(self, seed: Int, index: Int) -> Script {
   var rng = random.stream(seed, index), moves = List<Move>()
   for _ in 0..random_moves {
     choices = if rng.below(20) == 0 { @stopping } else { @flowing }
     moves.push(choices[rng.below(choices.size)])
   }
 
-  Scenario { name: "a random race", moves: moves + @closing }
+  Script { name: "a random race", moves: moves + @closing }
 }
