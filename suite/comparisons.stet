@@ -1,23 +1,17 @@
 // A stage that miscounts may just drop items, as an honest filter does. To tell them apart, a
 // scenario with odd requests is compared with a control, whose ordinary requests mean the same.
-import ./contract { CompletesAfter, Contract, LargestRequest, ZeroRequest }
+import ./contract { CompletesAfter, LargestRequest, ZeroRequest }
 import ./driver { Move }
 import ./obligations { Obligation }
 import ./pacing { Pace, has_fixed_ticks }
 import ./report { Scenario }
+import ./rules/differences { departs, keeps_pace }
+import ./rules/finding { Finding }
+import ./scenarios/moves as scenarios { ample, ample_within, trickle }
 import ./scenarios/requests { adding_up_to, are_within, split, total_of, total_requested }
-import ./rules/finding { Finding, kept_if }
-import ./rules/items
-import ./rules/liveness
-import ./rules/safety
-import ./scenarios/moves as scenarios { ample, ample_within, pause, repeated, trickle }
-import ./terms {
-  deliveries, has_crashed, runs_out_of_items, source_count, source_ending, stage_ending,
-}
-import ./timeline { Amount, Ending, Event, Standing, unbounded }
-import ./totals
 import ./scenarios/traffic { Traffic }
-import ./wording { is_join }
+import ./timeline { Amount, Event, items_in, unbounded }
+import ./totals
 
 // Each total wraps a counter of 32 or 64 bits, or one as wide as a request, around to zero, to very
 // little or to a negative number, or does so once a stage has multiplied it.
@@ -77,12 +71,13 @@ pub fn Comparison.judge(
   }
 
   if @shared_demand is some(demand)
-      and (items_in(events) >= demand or (items_in(control) >= demand and runs_steadily(events)))
+      and (items_in(events) >= demand
+        or (items_in(control) >= demand and differences.runs_steadily(events)))
       and events.last() is not some(:crashed(_)) {
     return :unexercised
   }
 
-  compare(events, control, completes_after)
+  differences.compare(events, control, completes_after)
 }
 
 pub fn Comparison.is_sum(self) -> Bool { @oddity is :sum(_, _) }
@@ -112,17 +107,6 @@ pub fn Comparison.topped_up(self, events: [Event], reach: Size) -> Comparison? {
 
   Comparison.new(oddity, @scenario.name, moves, @largest)
 }
-
-// A run that crashed, stalled or delivered too much is at fault whatever its timing was.
-pub fn runs_steadily(events: [Event]) -> Bool {
-  claim result == is_steady(events)
-
-  summarize(events, :all) is :steady(_)
-}
-
-fn items_in(events: [Event]) -> Size { events.count(event => event is :delivered(_)) }
-
-pub data LongDraw { scenario: Scenario, control: Scenario }
 
 pub fn all(
   length: Size,
@@ -274,60 +258,6 @@ fn with_smaller_requests(moves: [Move], total: Amount, largest: LargestRequest) 
   control
 }
 
-// A count that's capped doesn't wrap around, so it only shows once that many items have gone by.
-// These draw on one large request for `reach` items, where the control requests each item by
-// itself. A stage may have a separate path for its largest request. Where that's too small, they
-// draw on several that were made at once.
-pub fn long_draws(
-  reach: Size,
-  traffic: Traffic,
-  largest: LargestRequest = unbounded,
-) -> List<LongDraw> {
-  claim every pair in result {
-    are_within(pair.scenario.moves, largest) and are_within(pair.control.moves, largest)
-  }
-
-  // The ending is spread by itself, so no silent source sends what the control hadn't requested.
-  ending = traffic.spread([pause, :end(:complete), pause])
-  round = repeated([:request(1)], traffic.busy.size) + [pause, :send(1)]
-  control = traffic.spread(repeated(round, reach)) + [:request(1)] + ending
-  needed = reach * traffic.busy.size + 1
-  name = traffic.name(
-    "a long draw on {if needed <= largest { "one request" } else { "several requests" }}"
-  )
-  amounts: List<Amount> = if largest > ample { [ample, largest] } else { [largest] }
-  amounts.map(amount => {
-    moves = [Move.request(max(amount, needed))] + traffic.spread(trickle(reach)) + copy ending
-    LongDraw {
-      scenario: Scenario { name, moves: split(moves, largest) },
-      control: Scenario { name: "the control for {name}", moves: control },
-    }
-  })
-}
-
-// The first sign that a stage has lost count of its demand. Each is a breach by itself, since a
-// long draw's control is requested at another pace, and so may fairly deliver other items.
-pub fn shortfall(events: [Event], contract: Contract) -> Finding {
-  claim if result is :broken(at, _) {
-    falls_short(events, contract, at)
-  } else {
-    every at in 0..events.size { not falls_short(events, contract, at) }
-  }
-
-  stall = liveness.no_stall(events)
-  if stall is :broken(_, _) or not contract.promises.no_loss { return stall }
-  items.no_loss(events, contract)
-}
-
-// The counts are what tell an author where the cap is.
-pub fn cap_reason(shortfall_reason: Str, before: [Event]) -> Text {
-  delivered = items_in(before).with_commas()
-  sent = before.count(event => event is :received(_)).with_commas()
-  senders = if is_join(before) { "sources" } else { "source" }
-  "{shortfall_reason}, but kept up when each item was requested by itself. "
-    + "It had delivered {delivered}, and its {senders} had sent {sent}"
-}
-
 fn Comparison.new(oddity: Oddity, name: Str, moves: [Move], largest: LargestRequest) -> Comparison {
   require oddity != :zeros or moves.has(:request(0))
   require oddity is not :sum(_, _) or (largest < unbounded and total_requested(moves) > largest)
@@ -347,125 +277,6 @@ fn Comparison.new(oddity: Oddity, name: Str, moves: [Move], largest: LargestRequ
     control: Scenario { name: "the control for {name}", moves: control },
     shared_demand,
     largest,
-  }
-}
-
-// The stage has to keep going if the control does, end as it does, and make as many items from the
-// same input. It may read its source at another pace, and then the counts say nothing, unless it
-// took less because it ended the stream. The input is only the same if the sources took the same
-// turns.
-pub fn compare(
-  events: [Event],
-  control: [Event],
-  completes_after: CompletesAfter = :all,
-) -> Finding {
-  require not events.is_empty()
-
-  claim result.is_exact(
-    events.size,
-    at => at == events.size - 1 and departs(events, control, completes_after),
-    keeps_pace(events, control),
-  )
-
-  // A stage that does just what it does in the control, and survives, is never blamed.
-  claim if events == control and not has_crashed(events) { result is not :broken(_, _) }
-
-  // There's no credit where one run is over, with fewer items than the other has delivered.
-  claim if result is :kept {
-    not stops_short(events, control) and not stops_short(control, events)
-  }
-
-  // A run that ended for want of an item shows nothing about the other.
-  claim if not are_comparable(events, control) { result is :unexercised }
-
-  // A stage that walks away from its source can't hide behind the input that it didn't take.
-  claim if are_comparable(events, control)
-      and stops_short(events, control)
-      and quits(events, completes_after)
-      and senders(events).is_prefix_of(senders(control)) {
-    result is :broken(_, _)
-  }
-
-  if lacks_an_item(events) or lacks_an_item(control) { return :unexercised }
-  actual = summarize(events, completes_after)
-  expected = summarize(control, completes_after)
-  agrees = match (actual, expected) {
-    (:crashed, _) => false
-    // The fault is somewhere else.
-    (_, :stalled | :overdelivered | :crashed) => return :unexercised
-    (:steady(one), :steady(other)) => one.agrees_with(other) else return :unexercised
-    else => false
-  }
-
-  if agrees { return kept_if(Standing.after(events).has_delivered) }
-  :broken(events.size - 1, "{actual}, but with ordinary requests it {expected}")
-}
-
-fn lacks_an_item(events: [Event]) -> Bool { events.last() is some(:make_item_panicked(_)) }
-
-type Summary = steady(Totals) | stalled | overdelivered | crashed
-
-data Totals {
-  senders: List<Int>,  // The source of each item that arrived.
-  delivered: Size,
-  ending: Ending?,
-  is_settled: Bool,  // Otherwise it was still delivering when the scenario ran out.
-  has_quit: Bool,    // It ended before its sources let it.
-}
-
-fn summarize(events: [Event], completes_after: CompletesAfter) -> Summary {
-  if events.last() is some(:crashed(_)) { return :crashed }
-  if safety.within_demand(events) is :broken(_, _) { return :overdelivered }
-  if liveness.no_stall(events) is :broken(_, _) { return :stalled }
-  :steady(Totals {
-    senders: events.filter_map(event => if event is :received(item) { item.source } else { none }),
-    delivered: items_in(events),
-    ending: Standing.after(events).ending,
-    is_settled: events.last() == :deadline,
-    has_quit: ends_before_sources(events, completes_after),
-  })
-}
-
-fn ends_before_sources(events: [Event], completes_after: CompletesAfter) -> Bool {
-  claim result == quits(events, completes_after)
-
-  end = events.find_where(event => event is :ended(_)) else return false
-  standing = Standing.after(events[..end])
-  match completes_after {
-    :all => standing.any_source(source => source.ending is none)
-    :any => not standing.any_source(source => source.ending is not none)
-  }
-}
-
-// This is none if a difference in their input could explain the counts.
-fn Totals.agrees_with(self, control: Totals) -> Bool? {
-  are_settled = @is_settled and control.is_settled
-  if are_settled and @ending != control.ending { return false }
-
-  is_short = @is_short_of(control)
-  counts_differ = is_short or control.is_short_of(self)
-  if @senders == control.senders { return not counts_differ }
-  if is_short and @has_quit and control.senders.first_items(@senders.size) == @senders {
-    return false
-  }
-
-  if are_settled or counts_differ { none } else { true }
-}
-
-fn Totals.is_short_of(self, other: Totals) -> Bool { @is_settled and @delivered < other.delivered }
-
-Summary is Shown {
-  fn text(self) -> Text {
-    match self {
-      :steady(totals) if totals.is_settled => {
-        end = if totals.ending is some(ending) { "then `{ending.name}`" } else { "didn't end" }
-        "delivered {totals.delivered} and {end}"
-      }
-      :steady(_) => "kept delivering"
-      :stalled => "stalled"
-      :overdelivered => "delivered more than was requested"
-      :crashed => "crashed"
-    }
   }
 }
 
@@ -490,62 +301,6 @@ pub spec fn is_control_for(
   }
 }
 
-pub spec fn departs(events: [Event], control: [Event], completes_after: CompletesAfter) -> Bool {
-  are_comparable(events, control)
-    and (has_crashed(events)
-      or (is_steady(control) and not is_steady(events))
-      or (is_settled(events)
-        and is_settled(control)
-        and stage_ending(events) != stage_ending(control))
-      or (senders(events) == senders(control)
-        and (stops_short(events, control) or stops_short(control, events)))
-      or (senders(events).is_prefix_of(senders(control))
-        and stops_short(events, control)
-        and quits(events, completes_after)))
-}
-
-pub spec fn keeps_pace(events: [Event], control: [Event]) -> Bool {
-  are_comparable(events, control)
-    and is_steady(events)
-    and is_steady(control)
-    and deliveries(events) > 0
-    and not stops_short(events, control)
-    and not stops_short(control, events)
-    and if is_settled(events) and is_settled(control) {
-      stage_ending(events) == stage_ending(control)
-        and senders(events) == senders(control)
-        and deliveries(events) == deliveries(control)
-    }
-}
-
-pub spec fn falls_short(events: [Event], contract: Contract, at: Int) -> Bool {
-  liveness.stalls(events, at)
-    or (contract.promises.no_loss and items.ends_short(events, contract, at))
-}
-
-spec fn are_comparable(events: [Event], control: [Event]) -> Bool {
-  not runs_out_of_items(events) and not runs_out_of_items(control)
-}
-
-// One run is over, with fewer items than the other has delivered so far.
-spec fn stops_short(one: [Event], other: [Event]) -> Bool {
-  is_settled(one) and is_steady(other) and deliveries(one) < deliveries(other)
-}
-
-// The stage ends its stream before all its sources have ended, or before any has.
-spec fn quits(events: [Event], completes_after: CompletesAfter) -> Bool {
-  end = events.find_where(event => event is :ended(_)) else return false
-  before = events[..end]
-  match completes_after {
-    :all => any source in 1..=source_count(before) { source_ending(before, source) is none }
-    :any => every source in 1..=source_count(before) { source_ending(before, source) is none }
-  }
-}
-
-spec fn senders(events: [Event]) -> [Int] {
-  events.filter_map(event => if event is :received(item) { item.source } else { none })
-}
-
 spec fn has_enormous_request(moves: [Move], ordinary: Amount) -> Bool {
   any move in moves { move is :request(amount) and amount > ordinary }
 }
@@ -563,11 +318,3 @@ spec fn differs_only_in_ordinary_requests(
 spec fn without_requests(moves: [Move]) -> [Move] { moves.filter(move => move is not :request(_)) }
 
 spec fn request_count(moves: [Move]) -> Int { moves.count(move => move is :request(_)) }
-
-pub spec fn is_steady(events: [Event]) -> Bool {
-  not has_crashed(events) and every at in 0..events.size {
-    not safety.is_excess(events, at) and not liveness.stalls(events, at)
-  }
-}
-
-spec fn is_settled(events: [Event]) -> Bool { is_steady(events) and events.last() == :deadline }

@@ -1,5 +1,6 @@
 // Plays every scenario against a stage, and scores the timelines.
-import ./comparisons { Comparison, LongDraw }
+import ./caps { LongDraw }
+import ./comparisons { Comparison }
 import ./contract
 import ./driver { Limits, Move }
 import ./evidence {
@@ -13,6 +14,7 @@ import ./options { Options }
 import ./pacing { differ_in_timing, was_rushed }
 import ./report { Report, Scenario }
 import ./rules/crashes { is_over_a_limit }
+import ./rules/differences { runs_steadily }
 import ./rules/finding { Finding }
 import ./rules/safety
 import ./scenarios/late
@@ -186,7 +188,7 @@ fn Runner.play_at_length(edit self, plan: Plan) {
   for script in late.errors_and_rejected_zeros(plan) { _ = @play(plan.scenario(script)) }
   for pair in late.ignored_zeros(plan) { @compare(pair, reach) }
   for pair in comparisons.sums(length, reach, traffic, plan.largest()) { @compare(pair, reach) }
-  for pair in comparisons.long_draws(reach, traffic, plan.largest()) { @check_cap(pair) }
+  for pair in caps.long_draws(plan) { @check_cap(plan, pair) }
   for script in long_runs.pressing_limits(plan) + long_runs.single_requests(plan) {
     invariant follows_evidence(old @card, @card)
 
@@ -273,22 +275,22 @@ fn Runner.probe_long_run(edit self, scenario: Scenario) -> List<Event>? {
 }
 
 // Overflow is blamed if the stage falls short on one large request, and keeps up with small ones.
-fn Runner.check_cap(edit self, pair: LongDraw) {
-  proved require are_within(pair.scenario.moves, @card.contract.largest_request)
-  proved require are_within(pair.control.moves, @card.contract.largest_request)
+fn Runner.check_cap(edit self, plan: Plan, pair: LongDraw) {
+  proved require plan.contract == @card.contract
 
   claim if succeeds { follows_evidence(old @card, @card) }
 
-  events = @probe_long_run(pair.scenario) else return
-  :broken(at, reason) = comparisons.shortfall(events, @card.contract) else return
-  control = @probe_long_run(pair.control) else return
+  scenario = plan.scenario(pair.script)
+  events = @probe_long_run(scenario) else return
+  :broken(at, reason) = caps.shortfall(events, @card.contract) else return
+  control = @probe_long_run(plan.scenario(pair.control)) else return
   if control.any(event => event is :crashed(_) | :make_item_panicked(_) | :origins_panicked) {
     return
   }
 
-  if comparisons.shortfall(control, @card.contract) is :broken(_, _) { return }
-  finding = Finding.broken(at, comparisons.cap_reason(reason, events[..at]))
-  @card.note(:no_overflow, finding, pair.scenario, events)
+  if caps.shortfall(control, @card.contract) is :broken(_, _) { return }
+  finding = Finding.broken(at, caps.cap_reason(reason, events[..at]))
+  @card.note(:no_overflow, finding, scenario, events)
 }
 
 // Plays a comparison, and tops it up until the stage's unmet demand gets to its total.
@@ -315,7 +317,7 @@ fn Runner.compare_once(edit self, pair: Comparison) -> List<Event>? {
 
   (events, control) = try @play_both(pair)
   finding = pair.judge(events, control, @card.contract.completes_after)
-  if finding is :broken(_, _) and comparisons.runs_steadily(events) {
+  if finding is :broken(_, _) and runs_steadily(events) {
     is_timing_seen = differ_in_timing(events, control)
     if @compare_paced(pair, is_timing_seen) { return events }
   }

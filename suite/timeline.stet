@@ -44,6 +44,9 @@ pub type Event =
   // nobody knows which they were.
   | origins_panicked
 
+// How many items the stage delivered.
+pub fn items_in(events: [Event]) -> Size { events.count(event => event is :delivered(_)) }
+
 // Where both sides stand after some events.
 pub data Standing {
   // What the subscriber has requested and not yet been sent. No timeline can overflow an i128.

@@ -1,6 +1,6 @@
 // The three things that no stage may ever do to its subscriber.
 import ../terms { deliveries, endings, is_open, requests, unmet_demand }
-import ../timeline { Event }
+import ../timeline { Event, items_in }
 import ../wording { is_join }
 import ./finding { Finding, kept_if }
 
@@ -133,8 +133,6 @@ pub fn keeps_back_item(events: [Event], control: [Event], allowance: Size) -> Bo
 pub fn is_canceled_while_open(events: [Event]) -> Bool {
   events.find(:canceled) is some(cancel) and not events[..cancel].any(event => event is :ended(_))
 }
-
-fn items_in(events: [Event]) -> Size { events.count(event => event is :delivered(_)) }
 
 fn demand_after(events: [Event]) -> i128 {
   claim result == requests(events) - deliveries(events)

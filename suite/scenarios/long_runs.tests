@@ -1,4 +1,4 @@
-import ../comparisons
+import ../caps
 import ../options { Options }
 
 type Length = Int where 1 <= it <= 20
@@ -14,8 +14,7 @@ test "a long run offers exactly its reach, unless the contract calls for more" (
 ) {
   plan = Plan(Contract { buffer_size: 0 }, 1, Options { extra_items: length, demand_reach: reach })
   for run in pressing_limits(plan) { expect items_offered(run.moves) == max(reach, 2 * length) }
-  for draw in comparisons.long_draws(reach, plan.traffic) {
-    expect items_offered(draw.scenario.moves) == reach
-      and items_offered(draw.control.moves) == reach
+  for draw in caps.long_draws(plan) {
+    expect items_offered(draw.script.moves) == reach and items_offered(draw.control.moves) == reach
   }
 }
