@@ -1,11 +1,11 @@
 // What ties a verdict to the timelines that the driver really returned. Only claims use these, and
 // each is about the scenarios that were played during the function that it's claimed of.
 import ./caps { falls_short }
-import ./comparisons { is_control_for }
+import ./comparisons/comparison { is_control_for }
 import ./contract { Contract }
 import ./driver { Move }
 import ./obligations { Obligation }
-import ./pacing { differ_in_timing, has_fixed_ticks }
+import ./comparisons/pacing { differ_in_timing, has_fixed_ticks }
 import ./report { Breach, Report }
 import ./rules/differences { departs, is_steady, keeps_pace }
 import ./rules/safety { follows_ending, is_excess, is_too_late, keeps_back_late_item }

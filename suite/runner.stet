@@ -1,7 +1,11 @@
 // Plays every scenario against a stage, and scores the timelines.
 import ./caps { LongDraw }
-import ./comparisons { Comparison }
-import ./contract
+import ./comparisons/comparison { Comparison }
+import ./comparisons/enormous
+import ./comparisons/pacing { differ_in_timing, was_rushed }
+import ./comparisons/sums
+import ./comparisons/supplies
+import ./comparisons/zeros
 import ./driver { Limits, Move }
 import ./evidence {
   fails_each_breach, follows_evidence, has_evidence, has_evidence_for_each_source,
@@ -11,7 +15,6 @@ import ./evidence {
 import ./join { Join }
 import ./obligations { Obligation }
 import ./options { Options }
-import ./pacing { differ_in_timing, was_rushed }
 import ./report { Report, Scenario }
 import ./rules/crashes { is_over_a_limit }
 import ./rules/differences { runs_steadily }
@@ -179,15 +182,15 @@ fn Runner.play_at_length(edit self, plan: Plan) {
 
   claim if succeeds { follows_evidence(old @card, @card) }
 
-  Plan { length, reach, traffic, contract, .. } = plan
   for script in subscribers.all(plan) { _ = @play(plan.scenario(script)) }
-  for pair in comparisons.all(length, contract.zero_request, traffic, plan.largest()) {
-    @compare(pair, reach)
+  for supply in supplies.all(plan) {
+    for pair in zeros.at_the_start(plan, supply) + enormous.all(plan, supply) {
+      @compare(pair, plan.reach)
+    }
   }
 
   for script in late.errors_and_rejected_zeros(plan) { _ = @play(plan.scenario(script)) }
-  for pair in late.ignored_zeros(plan) { @compare(pair, reach) }
-  for pair in comparisons.sums(length, reach, traffic, plan.largest()) { @compare(pair, reach) }
+  for pair in zeros.in_mid_stream(plan) + sums.all(plan) { @compare(pair, plan.reach) }
   for pair in caps.long_draws(plan) { @check_cap(plan, pair) }
   for script in long_runs.pressing_limits(plan) + long_runs.single_requests(plan) {
     invariant follows_evidence(old @card, @card)

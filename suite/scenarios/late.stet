@@ -1,5 +1,4 @@
 // A stage may only go wrong after many items, so these try an error and a zero in mid-stream.
-import ../comparisons { Comparison, of_zeros }
 import ../driver { Move }
 import ./moves { closing, pause, trickle }
 import ./plan { Plan, Script }
@@ -17,20 +16,6 @@ pub fn errors_and_rejected_zeros(plan: Plan) -> List<Script> {
       moves = opening + [:request(0)] + closing(plan.plenty())
       all.push(Script { name: "a late request for zero", moves })
     }
-  }
-
-  all
-}
-
-pub fn ignored_zeros(plan: Plan) -> List<Comparison> {
-  claim every pair in result { pair.largest == plan.largest() }
-
-  var all = List<Comparison>()
-  if plan.contract.zero_request != :ignored { return all }
-  rest = trickle(3) + [:end(:complete), :wait(plan.plenty())]
-  for opening in openings(plan) {
-    moves = plan.traffic.spread(opening + [:request(0)] + copy rest)
-    all.push(of_zeros(plan.traffic.name("a late request for zero"), moves, plan.largest()))
   }
 
   all

@@ -28,6 +28,13 @@ pub fn trickle(items: Size) -> List<Move> {
   repeated([pause, :send(1)], items)
 }
 
+// The stage then has `busy_ticks` to deliver what it holds.
+pub fn trickle_to_end(items: Size, busy_ticks: Size) -> List<Move> {
+  claim every move in result { move is not :request(_) }
+
+  trickle(items) + [:end(:complete), :wait(busy_ticks)]
+}
+
 pub fn repeated(moves: [Move], times: Size) -> List<Move> {
   claim every move in result { moves.has(move) }
 

@@ -5,7 +5,7 @@ import ../options { ExtraItems, Options, TooLarge, is_within_max_steps }
 import ../report { Scenario }
 import ../timeline { Amount, SourceCount }
 import ./moves { ample }
-import ./requests { are_within, split }
+import ./requests { are_within, keeps_requests, split }
 import ./traffic { Traffic }
 
 // About how many inputs a long scenario gives the stage between two waits.
@@ -47,6 +47,7 @@ pub fn Plan.largest(self) -> LargestRequest { @contract.largest_request }
 // Spreads the script's moves over the sources, and splits each request that's too large.
 pub fn Plan.scenario(self, take script: Script) -> Scenario {
   claim are_within(result.moves, @largest())
+  claim keeps_requests((old script).moves, result.moves, @largest())
 
   Script { name, moves } = take script
   Scenario { name: @traffic.name(name), moves: split(@traffic.spread(moves), @largest()) }

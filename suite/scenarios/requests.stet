@@ -29,7 +29,7 @@ pub fn refuse_larger(scenarios: [Scenario], largest: LargestRequest) fails Reque
 // Each request that's too large becomes several in a row, which add up to the same.
 pub fn split(take moves: List<Move>, largest: LargestRequest) -> List<Move> {
   claim are_within(result, largest)
-  claim if (old moves).has(:request(0)) { result.has(:request(0)) }
+  claim keeps_requests(old moves, result, largest)
 
   if largest == unbounded { return moves }
   var all = List<Move>()
@@ -70,6 +70,13 @@ pub fn total_requested(moves: [Move]) -> i128 {
 pub spec fn are_within(moves: [Move], largest: Int) -> Bool {
   every move in moves {
     if move is :request(amount) { amount <= largest }
+  }
+}
+
+// The total is the same, and each request for up to `largest` is still made.
+pub spec fn keeps_requests(before: [Move], after: [Move], largest: Int) -> Bool {
+  total_of(after) == total_of(before) and every move in before {
+    if move is :request(amount) and amount <= largest { after.has(move) }
   }
 }
 

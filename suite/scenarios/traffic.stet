@@ -1,7 +1,8 @@
 // Scripts are written for one source. These are the ways to share its part among several.
 import ../driver { Move }
-import ../timeline { Ending, SourceCount }
+import ../timeline { Ending, SourceCount, unbounded }
 import ./moves as scenarios { pause, repeated }
+import ./requests { keeps_requests }
 
 pub type Traffic {
   label: Text = "",
@@ -52,6 +53,8 @@ pub fn Traffic.spread(self, take moves: List<Move>) -> List<Move> {
     if move is :request(_) { (old moves).has(move) }
   }
 
+  claim keeps_requests(old moves, result, unbounded)
+
   if @sources() == 1 or not moves.any(move => move is :send(_) | :end(_)) { return moves }
   var spread = List<Move>(), offered: Size = 0, has_ended = false
   for move in moves {
@@ -63,10 +66,7 @@ pub fn Traffic.spread(self, take moves: List<Move>) -> List<Move> {
         offered += count
       }
       :end(ending) => {
-        spread.extend(@catch_up(offered.ceil_div(2)) + ends(@busy, ending))
-        spread.extend(@catch_up(offered / 2) + ends(@silent, :complete))
-        spread.extend(ends(@finished, :complete))
-        _ = spread.pop()  // What follows the last ending may be meant to race with it.
+        spread.append(@endings(ending, offered))
         has_ended = true
       }
       else => spread.push(move)
@@ -74,6 +74,16 @@ pub fn Traffic.spread(self, take moves: List<Move>) -> List<Move> {
   }
 
   spread
+}
+
+// Ends every source, once each busy one has been offered this many items.
+fn Traffic.endings(self, ending: Ending, offered: Size) -> List<Move> {
+  claim every move in result { move is not :request(_) }
+
+  var moves = @catch_up(offered.ceil_div(2)) + ends(@busy, ending)
+  moves.extend(@catch_up(offered / 2) + ends(@silent, :complete) + ends(@finished, :complete))
+  _ = moves.pop()  // What follows the last ending may be meant to race with it.
+  moves
 }
 
 fn Traffic.catch_up(self, items: Size) -> List<Move> {

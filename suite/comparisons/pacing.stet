@@ -1,7 +1,8 @@
 // A wait lasts longer if the stage delivers in it, so two runs of the same moves may get their
 // items at different ticks. This takes that choice away from the stage.
-import ./driver { Move }
-import ./timeline { Event, Origin }
+import ../driver { Move }
+import ../scenarios/requests { keeps_requests }
+import ../timeline { Event, Origin, unbounded }
 
 // A brisk pace has time for a delivery and then a deadline, and seldom trips a stage's timeout. A
 // slow one leaves most stages idle before each item.
@@ -14,6 +15,7 @@ const ticks_per_slow_run = 25_000
 pub fn paced(moves: [Move], pace: Pace, max_delay: Size) -> List<Move> {
   claim has_fixed_ticks(result)
   claim every move in result { move == :tick or moves.has(move) }
+  claim keeps_requests(moves, result, unbounded)
 
   var all = List<Move>()
   last = moves.last() else return all
