@@ -1,7 +1,7 @@
 // What ties a verdict to the timelines that the driver really returned. Only claims use these, and
 // each is about the scenarios that were played during the function that it's claimed of.
 import ./caps { falls_short }
-import ./comparisons/comparison { is_control_for }
+import ./comparisons/comparison { Comparison, is_control_for }
 import ./contract { Contract }
 import ./driver { Move }
 import ./obligations { Obligation }
@@ -15,6 +15,10 @@ import ./timeline { Event, max_sources }
 
 pub spec fn was_played(moves: [Move], timeline: [Event]) -> Bool {
   any driver.play(moves: played) returned events { played == moves and events == timeline }
+}
+
+pub spec fn was_pair_played(pair: Comparison, events: [Event], control: [Event]) -> Bool {
+  was_played(pair.scenario.moves, events) and was_played(pair.control.moves, control)
 }
 
 // The breach's moves gave its timeline, which shows the obligation being broken where it says.

@@ -2,14 +2,15 @@
 import ./caps { LongDraw }
 import ./comparisons/comparison { Comparison }
 import ./comparisons/enormous
-import ./comparisons/pacing { differ_in_timing, was_rushed }
+import ./comparisons/pacing { Pace, differ_in_timing, has_fixed_ticks }
+import ./comparisons/replays as paced_replays { Replay, judge_replays }
 import ./comparisons/sums
 import ./comparisons/supplies
 import ./comparisons/zeros
 import ./driver { Limits, Move }
 import ./evidence {
   fails_each_breach, follows_evidence, has_evidence, has_evidence_for_each_source,
-  owes_nothing_to_waits, passes_nothing_unfinished, was_exercised, was_exercised_for, was_played,
+  passes_nothing_unfinished, was_exercised, was_exercised_for, was_pair_played, was_played,
   was_seen,
 }
 import ./join { Join }
@@ -23,7 +24,7 @@ import ./rules/safety
 import ./scenarios/late
 import ./scenarios/long_runs
 import ./scenarios/orders
-import ./scenarios/plan { Plan }
+import ./scenarios/plan { Plan, Script }
 import ./scenarios/races { Races }
 import ./scenarios/requests { are_within }
 import ./scenarios/subscribers
@@ -58,7 +59,7 @@ pub fn run<State: Owned + Copy, In: Owned, Out: Owned>(
   for scenario in options.scenarios {
     invariant follows_evidence(blank, runner.card)
 
-    _ = runner.play(scenario)
+    _ = runner.play(scenario, :ordinary)
   }
 
   // These come before the races, so that a crash on an enormous request is blamed on overflow.
@@ -76,12 +77,7 @@ pub fn run<State: Owned + Copy, In: Owned, Out: Owned>(
     runner.press_buffer(plan.under(traffic))
   }
 
-  for script in orders.all(stage.sources) {
-    invariant follows_evidence(blank, runner.card)
-
-    _ = runner.play(plan.scenario(script))
-  }
-
+  runner.play_all(plan, orders.all(stage.sources), :ordinary)
   races = Races(stage.sources, plan.largest())
   for depth in 0..options.race_depth + 1 {
     invariant follows_evidence(blank, runner.card)
@@ -91,7 +87,7 @@ pub fn run<State: Owned + Copy, In: Owned, Out: Owned>(
       invariant follows_evidence(blank, runner.card)
 
       if runner.is_over() { break }
-      _ = runner.play(plan.scenario(races.race(depth, index)))
+      _ = runner.play(plan.scenario(races.race(depth, index)), :ordinary)
     }
   }
 
@@ -99,7 +95,7 @@ pub fn run<State: Owned + Copy, In: Owned, Out: Owned>(
     invariant follows_evidence(blank, runner.card)
 
     if runner.is_over() { break }
-    _ = runner.play(plan.scenario(races.random_race(options.seed, index)))
+    _ = runner.play(plan.scenario(races.random_race(options.seed, index)), :ordinary)
   }
 
   runner.shorten_breaches()
@@ -152,6 +148,18 @@ pub fn run<State: Owned + Copy, In: Owned, Out: Owned>(
   report
 }
 
+// What a scenario is played for. Where a run isn't held to the limits, going over one isn't a
+// breach, though any other breach is as real as usual.
+pub table Role | earns_credit: Bool | is_held_to_limits: Bool {
+  ordinary     | true               | true
+  // With small requests, only this may have the demand to take a stage to its ending.
+  sum_control  | true               | false
+  // The report says so if one of these ends at the limit on outputs, short of the reach.
+  long_run     | false              | false
+  // A sum, a replay or an attempt to shorten a breach.
+  probe        | false              | false
+}
+
 type Runner<State: Owned + Copy, In: Owned, Out: Owned> {
   stage: Join<State, In, Out>,
   limits: Limits,
@@ -182,21 +190,17 @@ fn Runner.play_at_length(edit self, plan: Plan) {
 
   claim if succeeds { follows_evidence(old @card, @card) }
 
-  for script in subscribers.all(plan) { _ = @play(plan.scenario(script)) }
+  @play_all(plan, subscribers.all(plan), :ordinary)
   for supply in supplies.all(plan) {
     for pair in zeros.at_the_start(plan, supply) + enormous.all(plan, supply) {
       @compare(pair, plan.reach)
     }
   }
 
-  for script in late.errors_and_rejected_zeros(plan) { _ = @play(plan.scenario(script)) }
+  @play_all(plan, late.errors_and_rejected_zeros(plan), :ordinary)
   for pair in zeros.in_mid_stream(plan) + sums.all(plan) { @compare(pair, plan.reach) }
   for pair in caps.long_draws(plan) { @check_cap(plan, pair) }
-  for script in long_runs.pressing_limits(plan) + long_runs.single_requests(plan) {
-    invariant follows_evidence(old @card, @card)
-
-    _ = @probe_long_run(plan.scenario(script))
-  }
+  @play_all(plan, long_runs.pressing_limits(plan) + long_runs.single_requests(plan), :long_run)
 }
 
 // Plays just the scenarios that fill a buffer.
@@ -205,32 +209,57 @@ fn Runner.press_buffer(edit self, plan: Plan) {
 
   claim if succeeds { follows_evidence(old @card, @card) }
 
-  for script in subscribers.all(plan) + subscribers.with_a_delayed_source(plan) {
-    _ = @play(plan.scenario(script))
-  }
+  @play_all(plan, subscribers.all(plan) + subscribers.with_a_delayed_source(plan), :ordinary)
+  @play_all(plan, long_runs.pressing_limits(plan), :long_run)
+}
 
-  for script in long_runs.pressing_limits(plan) {
+fn Runner.play_all(edit self, plan: Plan, take scripts: List<Script>, role: Role) {
+  proved require plan.contract == @card.contract
+
+  claim if succeeds { follows_evidence(old @card, @card) }
+
+  for script in take scripts {
     invariant follows_evidence(old @card, @card)
 
-    _ = @probe_long_run(plan.scenario(script))
+    _ = @play(plan.scenario(script), role)
   }
 }
 
 // Plays and scores a scenario, or returns none if it isn't worth playing.
-fn Runner.play(edit self, scenario: Scenario) -> List<Event>? {
+fn Runner.play(edit self, scenario: Scenario, role: Role) -> List<Event>? {
   proved require are_within(scenario.moves, @card.contract.largest_request)
 
   claim if succeeds { follows_evidence(old @card, @card) }
   claim if succeeds and result is some(events) { was_played(scenario.moves, events) }
 
-  if not @is_worth_playing(scenario.moves) { return none }
-  events = driver.play(@stage, scenario.moves, @limits, @card.unmade)
-  @card.judge(scenario, events)
-  if @replay_without_cancel(scenario, events) is some(control)
+  events = try @play_once(scenario, role)
+  if role == :ordinary
+      and @replay_without_cancel(scenario, events) is some(control)
       and safety.keeps_back_item(events, control, @card.contract.cancel_allowance) {
     @card.note(:stops_on_cancel, :kept, scenario, events)
   }
 
+  events
+}
+
+fn Runner.play_once(edit self, scenario: Scenario, role: Role) -> List<Event>? {
+  proved require are_within(scenario.moves, @card.contract.largest_request)
+
+  claim if succeeds { follows_evidence(old @card, @card) }
+  claim if succeeds and result is some(events) { was_played(scenario.moves, events) }
+
+  // Once the stage has run out of time or memory it can't pass, and another such run could be slow.
+  if not role.is_held_to_limits and @card.has_setback(:overrun) { return none }
+  if not @is_worth_playing(scenario.moves) { return none }
+  events = driver.play(@stage, scenario.moves, @limits, @card.unmade)
+  is_excused = not role.is_held_to_limits and is_over_a_limit(events)
+  if role.earns_credit and not is_excused {
+    @card.judge(scenario, events)
+  } else {
+    @card.judge_breaches(scenario, events)
+  }
+
+  if role == :long_run { @card.note_long_run(events) }
   events
 }
 
@@ -247,34 +276,7 @@ fn Runner.replay_without_cancel(edit self, scenario: Scenario, events: [Event]) 
   if @card.was_kept(:stops_on_cancel) or @card.was_broken(:stops_on_cancel) { return none }
   if not safety.is_canceled_while_open(events) { return none }
   if safety.stops_on_cancel(events, @card.contract.cancel_allowance) != :unexercised { return none }
-  @probe(Scenario { ..scenario, moves: scenario.moves.filter(move => move != :cancel) })
-}
-
-// Plays a scenario that the limits may not have been set for, so going over one isn't a breach. Any
-// other breach is as real as usual, but nothing is exercised. Once the stage has run out of time or
-// memory it can't pass, and no more of these are played.
-fn Runner.probe(edit self, scenario: Scenario) -> List<Event>? {
-  proved require are_within(scenario.moves, @card.contract.largest_request)
-
-  claim if succeeds { follows_evidence(old @card, @card) }
-  claim if succeeds and result is some(events) { was_played(scenario.moves, events) }
-
-  if @card.has_setback(:overrun) or not @is_worth_playing(scenario.moves) { return none }
-  events = driver.play(@stage, scenario.moves, @limits, @card.unmade)
-  @card.judge_breaches(scenario, events)
-  events
-}
-
-// A probe that's meant to go on for the whole reach.
-fn Runner.probe_long_run(edit self, scenario: Scenario) -> List<Event>? {
-  proved require are_within(scenario.moves, @card.contract.largest_request)
-
-  claim if succeeds { follows_evidence(old @card, @card) }
-  claim if succeeds and result is some(events) { was_played(scenario.moves, events) }
-
-  events = try @probe(scenario)
-  @card.note_long_run(events)
-  events
+  @play_once(Scenario { ..scenario, moves: scenario.moves.filter(move => move != :cancel) }, :probe)
 }
 
 // Overflow is blamed if the stage falls short on one large request, and keeps up with small ones.
@@ -284,9 +286,9 @@ fn Runner.check_cap(edit self, plan: Plan, pair: LongDraw) {
   claim if succeeds { follows_evidence(old @card, @card) }
 
   scenario = plan.scenario(pair.script)
-  events = @probe_long_run(scenario) else return
+  events = @play(scenario, :long_run) else return
   :broken(at, reason) = caps.shortfall(events, @card.contract) else return
-  control = @probe_long_run(plan.scenario(pair.control)) else return
+  control = @play(plan.scenario(pair.control), :long_run) else return
   if control.any(event => event is :crashed(_) | :make_item_panicked(_) | :origins_panicked) {
     return
   }
@@ -312,106 +314,89 @@ fn Runner.compare(edit self, take first: Comparison, reach: Size) {
   }
 }
 
-// Returns the scenario's timeline, if it was judged.
+// Returns the scenario's timeline, if both runs were played.
 fn Runner.compare_once(edit self, pair: Comparison) -> List<Event>? {
   proved require pair.largest == @card.contract.largest_request
 
   claim if succeeds { follows_evidence(old @card, @card) }
 
-  (events, control) = try @play_both(pair)
-  finding = pair.judge(events, control, @card.contract.completes_after)
-  if finding is :broken(_, _) and runs_steadily(events) {
-    is_timing_seen = differ_in_timing(events, control)
-    if @compare_paced(pair, is_timing_seen) { return events }
+  // A sum may take more requests than the limits were set for.
+  (events, control) = try if pair.is_sum() {
+    @play_pair_within_limits(pair)
+  } else {
+    @play_ordinary_pair(pair)
   }
 
-  prove follows_evidence(old @card, @card)
-  prove if finding is :broken(_, _) { owes_nothing_to_waits(pair.scenario.moves, events, control) }
+  finding = pair.judge(events, control, @card.contract.completes_after)
+
+  // A stage may choose when to deliver, and the suite's waits and races can turn that into a
+  // different count. So once it's been seen to, it's only judged with fixed ticks.
+  if finding is :broken(_, _) and runs_steadily(events) {
+    replays = @replay_with_fixed_ticks(pair)
+    if differ_in_timing(events, control) or replays.any(Replay.differs_in_timing) {
+      [brisk, slow] = replays else return events
+      (pace, paced_finding) = judge_replays(brisk, slow, @card.contract)
+      shown = if pace == :brisk { brisk } else { slow }
+      @card.note(shown.pair.obligation, paced_finding, shown.pair.scenario, shown.events)
+      return events
+    }
+  }
+
   @card.note(pair.obligation, finding, pair.scenario, events)
   events
 }
 
-// Returns the scenario's timeline and then its control's. A sum may take more requests than the
-// limits were set for, so it's a probe.
-fn Runner.play_both(edit self, pair: Comparison) -> (List<Event>, List<Event>)? {
-  proved require pair.largest == @card.contract.largest_request
-
-  claim if succeeds { follows_evidence(old @card, @card) }
-  claim if succeeds and result is some((events, control)) {
-    was_played(pair.scenario.moves, events) and was_played(pair.control.moves, control)
-  }
-
-  if pair.is_sum() { return @probe_both(pair) }
-  (some(control), some(events)) = (@play(pair.control), @play(pair.scenario)) else return none
-  (events, control)
-}
-
-// A stage may choose when to deliver, and the suite's waits and races can turn that into a
-// different count. So once it's been seen to, it's only judged with fixed ticks, and only blamed if
-// it had plenty. Returns whether it's been seen to. That isn't looked for once there's a breach.
-fn Runner.compare_paced(edit self, original: Comparison, was_timing_seen: Bool) -> Bool {
+// Returns a brisk replay and then a slow one, or as many as could be played. None is needed once
+// the obligation has failed.
+fn Runner.replay_with_fixed_ticks(edit self, original: Comparison) -> List<Replay> {
   proved require original.largest == @card.contract.largest_request
 
+  claim if succeeds { follows_evidence(old @card, @card) }
   claim if succeeds {
-    follows_evidence(old @card, @card) and (result or not was_timing_seen)
+    every replay in result {
+      replay.pair.largest == original.largest
+        and has_fixed_ticks(replay.pair.scenario.moves)
+        and was_pair_played(replay.pair, replay.events, replay.control)
+    }
   }
 
-  if @card.was_broken(original.obligation) { return was_timing_seen }
-  max_delay = @card.contract.max_delay
-  brisk = original.paced(:brisk, max_delay)
-  (events, control) = @probe_both(brisk) else return was_timing_seen
-  is_timing_seen = was_timing_seen or differ_in_timing(events, control)
-  slow = original.paced(:slow, max_delay)
-  (slow_events, slow_control) = @probe_both(slow) else return is_timing_seen
-  if not is_timing_seen and not differ_in_timing(slow_events, slow_control) { return false }
+  var replays = List<Replay>()
+  if @card.was_broken(original.obligation) { return replays }
+  for pace in Pace.all {
+    invariant follows_evidence(old @card, @card)
 
-  finding = brisk.judge(events, control, @card.contract.completes_after)
-  slow_finding = slow.judge(slow_events, slow_control, @card.contract.completes_after)
-  is_at_fault = slow_finding is :broken(_, _)
-    and not was_rushed(slow_events, max_delay)
-    and not was_rushed(slow_control, max_delay)
-
-  prove follows_evidence(old @card, @card)
-  prove owes_nothing_to_waits(brisk.scenario.moves, events, control)
-  prove owes_nothing_to_waits(slow.scenario.moves, slow_events, slow_control)
-
-  // The brisk run has far fewer moves, so it's the one to show.
-  is_shown_briskly = if is_at_fault { finding is :broken(_, _) } else { finding is :kept }
-  if is_shown_briskly {
-    @card.note(brisk.obligation, finding, brisk.scenario, events)
-  } else if is_at_fault or slow_finding is :kept {
-    @card.note(slow.obligation, slow_finding, slow.scenario, slow_events)
+    pair = original.paced(pace, @card.contract.max_delay)
+    (events, control) = @play_pair_within_limits(pair) else break
+    replays.push(Replay { pair, events, control })
   }
 
-  true
+  replays
 }
 
-// Returns the scenario's timeline and then its control's, if the scenario stayed within the limits.
-fn Runner.probe_both(edit self, pair: Comparison) -> (List<Event>, List<Event>)? {
+// Returns the scenario's timeline and then its control's.
+fn Runner.play_ordinary_pair(edit self, pair: Comparison) -> (List<Event>, List<Event>)? {
   proved require pair.largest == @card.contract.largest_request
 
   claim if succeeds { follows_evidence(old @card, @card) }
-  claim if succeeds and result is some((events, control)) {
-    was_played(pair.scenario.moves, events) and was_played(pair.control.moves, control)
-  }
+  claim if succeeds and result is some((events, control)) { was_pair_played(pair, events, control) }
 
-  control = try if pair.is_sum() { @probe_with_credit(pair.control) } else { @probe(pair.control) }
-  events = try @probe(pair.scenario)
-  if is_over_a_limit(events) { none } else { (events, control) }
+  control = @play(pair.control, :ordinary)
+  events = @play(pair.scenario, :ordinary)
+  (try events, try control)
 }
 
-// With small requests, only a sum's control may have the demand to take a stage to its ending. So
-// that's scored like any scenario, or this returns none if it goes over a limit.
-fn Runner.probe_with_credit(edit self, scenario: Scenario) -> List<Event>? {
-  proved require are_within(scenario.moves, @card.contract.largest_request)
+// The same, but going over a limit isn't a breach. It's none if the scenario does, or a sum's
+// control.
+fn Runner.play_pair_within_limits(edit self, pair: Comparison) -> (List<Event>, List<Event>)? {
+  proved require pair.largest == @card.contract.largest_request
 
   claim if succeeds { follows_evidence(old @card, @card) }
-  claim if succeeds and result is some(events) { was_played(scenario.moves, events) }
+  claim if succeeds and result is some((events, control)) { was_pair_played(pair, events, control) }
 
-  events = try @probe(scenario)
-  if is_over_a_limit(events) { return none }
-  @card.judge(scenario, events)
-  events
+  control = try @play(pair.control, if pair.is_sum() { :sum_control } else { :probe })
+  if pair.is_sum() and is_over_a_limit(control) { return none }
+  events = try @play(pair.scenario, :probe)
+  if is_over_a_limit(events) { none } else { (events, control) }
 }
 
 // An attempt at one breach may turn up another, so this goes round until none gets shorter.
@@ -438,7 +423,7 @@ fn Runner.halve_breach(edit self, obligation: Obligation) {
   :failed(breach) = @card.verdict(obligation) else return
   moves = breach.scenario.moves
   if moves.size <= max_moves_to_shorten { return }
-  _ = @probe(Scenario { name: breach.scenario.name, moves: moves[..moves.size / 2] })
+  _ = @play(Scenario { name: breach.scenario.name, moves: moves[..moves.size / 2] }, :probe)
 }
 
 // Tries a breach without each of its moves in turn. It's the scorecard that keeps the shortest one.
@@ -450,7 +435,7 @@ fn Runner.shorten_breach(edit self, obligation: Obligation) {
       and at < breach.scenario.moves.size <= max_moves_to_shorten {
     var attempt = copy breach.scenario
     _ = attempt.moves.remove(at)
-    _ = @probe(attempt)
+    _ = @play(attempt, :probe)
     if @card.verdict(obligation) == :failed(breach) { at += 1 }
   }
 }

@@ -32,7 +32,7 @@ fn report_on(stage: Stage<Scripted, Int, Int>, moves: [Move]) -> Report {
     card: Scorecard.new(stage.contract),
   }
 
-  _ = runner.play(Scenario { name: "a sample", moves })
+  _ = runner.play(Scenario { name: "a sample", moves }, :ordinary)
   runner.card.report()
 }
 
