@@ -18,9 +18,9 @@ import ./suite/lookout
 import ./suite/obligations
 import ./suite/options as choices { is_within_max_steps }
 import ./suite/report as reports
-import ./suite/runner
 import ./suite/scenarios/races
 import ./suite/scenarios/requests { are_within }
+import ./suite/search
 import ./suite/stage as stages
 import ./suite/terms { is_any_running, is_open }
 import ./suite/timeline as timelines
@@ -117,7 +117,7 @@ pub fn check<State: Owned + Copy, In: Owned, Out: Owned>(
   claim if succeeds { has_evidence(result, stage.contract, 1) }
   claim if succeeds and result.outcome() == :passed { was_put_to_the_test(stage.contract, 1) }
 
-  runner.run(joins.of_stage(stage), options)
+  search.run(joins.of_stage(stage), options)
 }
 
 // The same for a stage with several sources.
@@ -166,7 +166,7 @@ pub fn check_join<State: Owned + Copy, In: Owned, Out: Owned>(
   }
 
   join.check_source_count()
-  runner.run(join, options)
+  search.run(join, options)
 }
 
 // Plays one list of moves, such as a breach's, and returns its timeline.

@@ -3,6 +3,7 @@ import ./driver { Move }
 import ./join { of_stage }
 import ./rules/safety
 import ./stage { Input, Output, Stage, of_numbers }
+import ./report { Report }
 
 type Few = Int where 0 <= it <= 2
 type Moves = List<Move> where it.size <= 4
@@ -26,12 +27,7 @@ fn Scripted.step(edit self, input: Input<Int>) -> List<Output<Int>> {
 }
 
 fn report_on(stage: Stage<Scripted, Int, Int>, moves: [Move]) -> Report {
-  var runner = Runner {
-    stage: of_stage(stage),
-    limits: Limits {},
-    card: Scorecard.new(stage.contract),
-  }
-
+  var runner = Runner(of_stage(stage), Limits {})
   _ = runner.play(Scenario { name: "a sample", moves }, :ordinary)
   runner.card.report()
 }
