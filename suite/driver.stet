@@ -76,7 +76,7 @@ fn Recorder.finish(edit self) -> List<Event> {
 pub fn play<State: Owned + Copy, In: Owned, Out: Owned>(
   stage: Join<State, In, Out>,
   moves: [Move],
-  limits: Limits = Limits {},
+  limits: Limits,
   unmade: [Origin] = [],
 ) -> List<Event> {
   events = play_once(stage, moves, limits, unmade)

@@ -53,7 +53,7 @@ test "the source sends only what was requested, and nothing after its ending" {
     :end(:complete),
   ]
 
-  expect play(of_stage(of_numbers(declared, 0, wire)), moves) == [
+  expect play(of_stage(of_numbers(declared, 0, wire)), moves, Limits {}) == [
     :started(1),
     :requested(1),
     :requested_source(1, 1),
@@ -67,22 +67,26 @@ test "the source sends only what was requested, and nothing after its ending" {
 }
 
 test "the source's items race with a cancel" {
-  events = play(of_stage(of_numbers(declared, 0, wire)), [:request(1), :cancel, :send(2)])
+  events =
+    play(of_stage(of_numbers(declared, 0, wire)), [:request(1), :cancel, :send(2)], Limits {})
   expect events[3..]
     == [:canceled, :canceled_source(1), :received(Origin(1, 1)), :delivered([Origin(1, 1)])]
 }
 
 test "a wait lasts for the declared delay, which starts again at each delivery" {
-  expect play(of_stage(of_numbers(declared, 0, metronome(_, _, 4))), [:wait(2)])
+  expect play(of_stage(of_numbers(declared, 0, metronome(_, _, 4))), [:wait(2)], Limits {})
     == [:started(1), :ticked(3), :deadline]
-  expect play(of_stage(of_numbers(declared, 0, metronome(_, _, 3))), [:wait(2)])
+  expect play(of_stage(of_numbers(declared, 0, metronome(_, _, 3))), [:wait(2)], Limits {})
     == [:started(1), :ticked(3), :delivered([Origin(1, 3)]), :ticked(3), :delivered([Origin(1, 6)])]
 }
 
 test "a panic ends the timeline, after the input that caused it" {
   sim.allow_panics(1)
-  events =
-    play(of_stage(of_numbers(declared, 0, wire)), [:request(unbounded), :request(1), :cancel])
+  events = play(
+    of_stage(of_numbers(declared, 0, wire)),
+    [:request(unbounded), :request(1), :cancel],
+    Limits {},
+  )
   expect events[3..] == [:requested(1), :crashed(:panicked)]
 }
 
@@ -108,15 +112,15 @@ test "a panic in make_item ends the timeline too, and needn't be repeated once i
   sim.allow_panics(1)
   stage = Stage { ..of_numbers(declared, 0, wire), make_item: below_two }
   moves: List<Move> = [:request(3), :send(3), :cancel]
-  events = play(of_stage(stage), moves)
+  events = play(of_stage(stage), moves, Limits {})
   expect events[3..]
     == [:received(Origin(1, 1)), :delivered([Origin(1, 1)]), :make_item_panicked(Origin(1, 2))]
-  expect play(of_stage(stage), moves, unmade: [Origin(1, 2)]) == events
+  expect play(of_stage(stage), moves, Limits {}, unmade: [Origin(1, 2)]) == events
 }
 
 test "the ticks before an unmade item or a flood are in the timeline" {
   stage = of_stage(of_numbers(declared, 0, wire))
-  expect play(stage, [:request(1), :tick, :tick, :send(1)], unmade: [Origin(1, 1)])[3..]
+  expect play(stage, [:request(1), :tick, :tick, :send(1)], Limits {}, unmade: [Origin(1, 1)])[3..]
     == [:ticked(2), :make_item_panicked(Origin(1, 1))]
 
   ticking = of_stage(of_numbers(declared, 0, metronome(_, _, 2)))
@@ -151,7 +155,9 @@ test "a caller that's canceled doesn't blame the stage" {
   var was_interrupted = false
   _ = tasks.within(1s, () => {
     _ = tasks.sleep(2s)
-    _ = play(of_stage(of_numbers(declared, 0, wire)), []) catch _ { was_interrupted = true }
+    _ = play(of_stage(of_numbers(declared, 0, wire)), [], Limits {}) catch _ {
+      was_interrupted = true
+    }
   })
 
   expect was_interrupted
@@ -250,7 +256,7 @@ test "the timeline is the one that a plain driver records" (
   for move in moves { plain.make(move) }
 
   stage = of_numbers(Contract { buffer_size: 0, max_delay }, replies, parrot)
-  expect play(of_stage(stage), moves.map(in_full)) == plain.events
+  expect play(of_stage(stage), moves.map(in_full), Limits {}) == plain.events
 }
 
 fn origins_but(code: Int, unlucky: Int) -> List<Int> {
@@ -276,11 +282,11 @@ test "a panic in origins hides none of the stage's signals, and adds none" (
 ) {
   sim.allow_panics(1)
   sound = of_numbers(declared, replies, parrot)
-  events = play(of_stage(sound), moves.map(in_full))
+  events = play(of_stage(sound), moves.map(in_full), Limits {})
   codes = events.filter_map(event => if event is :delivered([item]) { item.number } else { none })
   if codes.is_empty() { return }
   stage = Stage { ..sound, origins: origins_but(_, codes[Int(pick) % codes.size]) }
-  expect signals(play(of_stage(stage), moves.map(in_full))) == signals(events)
+  expect signals(play(of_stage(stage), moves.map(in_full), Limits {})) == signals(events)
 }
 
 type Source = Int where 1 <= it <= 3
@@ -342,15 +348,16 @@ test "each source has its own demand, numbers and ending" (
     }
   }
 
-  expect play(of_origins(3, declared, replies, echo), played) == expected
+  expect play(of_origins(3, declared, replies, echo), played, Limits {}) == expected
 }
 
 test "a move for a source that the stage doesn't have does nothing" {
   source = each(Int.min_value(), 0, 3, 5)
-  expect play(of_origins(2, declared, [], echo), [
-    :send_from(source, 1),
-    :end_source(source, :error),
-  ]) == [:started(2)]
+  expect play(
+    of_origins(2, declared, [], echo),
+    [:send_from(source, 1), :end_source(source, :error)],
+    Limits {},
+  ) == [:started(2)]
 }
 
 fn says(
@@ -368,6 +375,6 @@ test "a request or a cancel for such a source is a crash" {
     (JoinOutput<Origin>.cancel(source), Event.canceled_source(source)),
   )
 
-  expect play(of_origins(2, declared, 0, says(_, _, output)), [:tick])
+  expect play(of_origins(2, declared, 0, says(_, _, output)), [:tick], Limits {})
     == [:started(2), event, :crashed(:no_such_source)]
 }

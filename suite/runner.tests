@@ -43,7 +43,7 @@ test "obeying a cancel counts wherever ignoring it would fail" (
   deaf = of_numbers(contract, Scripted { replies, late_items: Int.max_value() }, Scripted.step)
   moves = before + [:request(each(0..4)), :cancel] + after
 
-  events = driver.play(of_stage(obedient), moves)
+  events = driver.play(of_stage(obedient), moves, Limits {})
   was_open = events.first_where(event => event is :canceled | :ended(_)) == :canceled
   is_tested = was_open and report_on(deaf, moves).verdict(:stops_on_cancel) is :failed(_)
   verdict = report_on(obedient, moves).verdict(:stops_on_cancel)
@@ -71,5 +71,5 @@ test "a breach in a cancel's control is reported with the control's moves" {
   expect report_on(late_starter(), [:cancel, :tick, :tick]).verdict(:within_demand)
       is :failed(breach)
     and breach.scenario.moves == [:tick, :tick]
-    and breach.timeline == driver.play(of_stage(late_starter()), breach.scenario.moves)
+    and breach.timeline == driver.play(of_stage(late_starter()), breach.scenario.moves, Limits {})
 }

@@ -29,7 +29,7 @@ pub type Scorecard {
     if tally.breach is some(breach) { are_within(breach.scenario.moves, @contract.largest_request) }
   }
 
-pub fn Scorecard.new(contract: Contract, sources: SourceCount = 1) -> Scorecard {
+pub fn Scorecard.new(contract: Contract, sources: SourceCount) -> Scorecard {
   claim result.contract == contract and result.sources == sources and not result.is_cut_short()
   claim every obligation: Obligation {
     not result.was_kept(obligation)

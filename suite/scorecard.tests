@@ -3,14 +3,14 @@ const exact: List<Event> = [:started(1), :requested(1), :delivered([Origin(1, 1)
 const excess: List<Event> = [:started(1), :delivered([Origin(1, 1)])]
 
 fn report_on(timelines: [List<Event>]) -> Report {
-  var card = Scorecard.new(Contract { buffer_size: none })
+  var card = Scorecard.new(Contract { buffer_size: none }, 1)
   for events in timelines { card.judge(sample, events) }
   card.report()
 }
 
 test "one unexercised obligation is enough to keep a stage from passing" {
   missing = each(Obligation.all.filter(obligation => obligation != :no_starvation))
-  var card = Scorecard.new(Contract { buffer_size: 1 })
+  var card = Scorecard.new(Contract { buffer_size: 1 }, 1)
   for obligation in Obligation.all {
     card.note(obligation, if obligation == missing { :unexercised } else { :kept }, sample, [])
   }

@@ -208,7 +208,7 @@ test "the moves of every breach reproduce its timeline" (shape: Shape, mistakes:
 }
 
 fn breaks_by(stage: Stage<Clumsy, Int, Int>, moves: [Move], obligation: Obligation) -> Size? {
-  var card = Scorecard.new(stage.contract)
+  var card = Scorecard.new(stage.contract, 1)
   card.judge(Scenario { name: "a replay", moves }, demand.play(stage, moves))
   if card.verdict(obligation) is :failed(breach) { breach.at } else { none }
 }
