@@ -2,12 +2,13 @@
 // each is about the scenarios that were played during the function that it's claimed of.
 import ./caps { falls_short }
 import ./comparisons/comparison { Comparison, is_control_for }
+import ./comparisons/pacing { differ_in_timing, has_fixed_ticks }
 import ./contract { Contract }
 import ./driver { Move }
 import ./obligations { Obligation }
-import ./comparisons/pacing { differ_in_timing, has_fixed_ticks }
 import ./report { Breach, Report }
 import ./rules/differences { departs, is_steady, keeps_pace }
+import ./rules/finding { Finding }
 import ./rules/safety { follows_ending, is_excess, is_too_late, keeps_back_late_item }
 import ./scorecard { Scorecard, always_counts, new_breach }
 import ./terms { deliveries, is_unfinished }
@@ -57,6 +58,25 @@ pub spec fn was_exercised(obligation: Obligation, contract: Contract) -> Bool {
 
 pub spec fn was_exercised_for(obligation: Obligation, contract: Contract, source: Int) -> Bool {
   any driver.play returned events { obligation.is_exercised_for(source, contract, events) }
+}
+
+// The runs that were played bear out what a comparison found.
+pub spec fn is_backed(
+  finding: Finding,
+  pair: Comparison,
+  events: [Event],
+  contract: Contract,
+) -> Bool {
+  match finding {
+    :unexercised => true
+    :kept => was_exercised(pair.obligation, contract)
+    :broken(at, reason) => was_seen(pair.obligation, contract, Breach {
+      scenario: pair.scenario,
+      timeline: events,
+      at,
+      reason,
+    })
+  }
 }
 
 // No breach or unfinished run was forgotten or overlooked, and no blame or credit was given without

@@ -12,15 +12,23 @@ import ./top_ups { deciding_request }
 pub fn all(plan: Plan, supply: Supply) -> List<Comparison> {
   claim every pair in result { pair.largest == plan.largest() }
 
-  enormous_requests(plan.largest()).map(amounts => {
+  var comparisons = List<Comparison>()
+  for amounts in enormous_requests(plan.largest()) {
     scenario = plan.scenario(Script { name: "enormous requests", moves: supply.around(amounts) })
-    Comparison(:enormous(total_requested(scenario.moves)), scenario, plan.largest())
-  })
+    total = total_requested(scenario.moves)
+    comparisons.push(Comparison(:enormous(total), scenario, plan.largest()))
+  }
+
+  comparisons
 }
 
 // Each total wraps a counter of 32 or 64 bits, or one as wide as a request, around to zero, to very
 // little or to a negative number, or does so once a stage has multiplied it.
 fn enormous_requests(largest: LargestRequest) -> List<List<Amount>> {
+  claim every amounts in result {
+    any amount in amounts { ordinary_request(largest) < amount <= largest }
+  }
+
   candidates: List<List<Amount>> = [
     [1 << 31],
     [1 << 32],

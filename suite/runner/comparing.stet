@@ -52,12 +52,21 @@ fn Runner.compare_once(edit self, pair: Comparison) -> List<Event>? {
       [brisk, slow] = replays else return events
       (pace, paced_finding) = judge_replays(brisk, slow, @card.contract)
       shown = if pace == :brisk { brisk } else { slow }
+      prove follows_evidence(old @card, @card)
+      prove was_pair_played(shown.pair, shown.events, shown.control)
+      prove owes_nothing_to_waits(shown.pair.scenario.moves, shown.events, shown.control)
+      prove is_backed(paced_finding, shown.pair, shown.events, @card.contract)
       @card.note(shown.pair.obligation, paced_finding, shown.pair.scenario, shown.events)
+      prove follows_evidence(old @card, @card)
       return events
     }
   }
 
+  prove follows_evidence(old @card, @card)
+  prove if finding is :broken(_, _) { owes_nothing_to_waits(pair.scenario.moves, events, control) }
+  prove is_backed(finding, pair, events, @card.contract)
   @card.note(pair.obligation, finding, pair.scenario, events)
+  prove follows_evidence(old @card, @card)
   events
 }
 

@@ -57,7 +57,9 @@ pub fn Traffic.spread(self, take moves: List<Move>) -> List<Move> {
 
   if @sources() == 1 or not moves.any(move => move is :send(_) | :end(_)) { return moves }
   var spread = List<Move>(), offered: Size = 0, has_ended = false
-  for move in moves {
+  for at, move in moves {
+    invariant keeps_requests(moves[..at], spread, unbounded)
+
     match move {
       :send(_) | :end(_) if has_ended => {}
       :send(count) => {
