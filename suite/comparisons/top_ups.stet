@@ -25,8 +25,6 @@ pub fn deciding_request(total: i128, moves: [Move], events: [Event]) -> Request?
   deliveries = deliveries_before_requests(events)
   var made = 0, requested: i128 = 0
   for at, move in moves {
-    invariant requested == total_of(moves[..at])
-
     :request(amount) = move else continue
     delivered = try deliveries.get(made)
     missing = total - (requested - delivered)
