@@ -1,15 +1,9 @@
 // The pieces that scripts are made of.
-import ../contract { LargestRequest }
 import ../driver { Move }
 import ../timeline { Amount }
 
 // More items than a scenario can use, though several such requests still add up within 32 bits.
 pub const ample: Amount = 100_000_000
-
-// `ample` could take millions of small requests, so those only add up to what a scenario needs.
-pub fn ample_within(largest: LargestRequest, needed: Size) -> Amount {
-  min(ample, max(largest, needed))
-}
 
 // Long enough for a stage to react. It's bounded because some stages never stop delivering.
 pub const pause: Move = :wait(8)

@@ -59,8 +59,7 @@ pub fn Plan.enough_for(self, items: Size) -> Size { 4 * items * @sources() }
 
 pub fn Plan.plenty(self) -> Size { @enough_for(@length) }
 
-// This is `ample`, unless that would be split. It could take millions of small requests, so those
-// only add up to what the script needs.
+// `ample` could take millions of small requests, so those only add up to what a script needs.
 pub fn Plan.ample_for(self, items: Size) -> Amount {
   min(ample, max(@largest(), @enough_for(items)))
 }

@@ -3,7 +3,7 @@ import random
 import ../contract { LargestRequest }
 import ../driver { Move }
 import ../timeline { SourceCount }
-import ./moves as scenarios { closing, pause }
+import ./moves { closing, pause }
 import ./plan { Script }
 import ./traffic { Traffic }
 

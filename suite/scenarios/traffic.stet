@@ -1,7 +1,7 @@
 // Scripts are written for one source. These are the ways to share its part among several.
 import ../driver { Move }
 import ../timeline { Ending, SourceCount, unbounded }
-import ./moves as scenarios { pause, repeated }
+import ./moves { pause, repeated }
 import ./requests { keeps_requests }
 
 pub type Traffic {
