@@ -1,7 +1,7 @@
 // Plays scenarios against a stage, and scores the timelines.
 import ./comparisons/comparison { Comparison }
 import ./comparisons/pacing { Pace, differ_in_timing, has_fixed_ticks }
-import ./comparisons/replays as paced_replays { Replay, judge_replays }
+import ./comparisons/replays { Replay, judge_replays }
 import ./driver { Limits, Move }
 import ./evidence {
   follows_evidence, is_backed, owes_nothing_to_waits, was_pair_played, was_played,

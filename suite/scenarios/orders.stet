@@ -1,7 +1,7 @@
 // Scripts that end a join's sources in every order. The races are too short for that.
 import ../driver { Move }
 import ../timeline { Ending, SourceCount }
-import ./moves as scripts { closing, pause }
+import ./moves { closing, pause }
 import ./plan { Script }
 import ./traffic { Traffic }
 
