@@ -29,6 +29,31 @@ Going over a limit is only a breach in an ordinary run. In any other, going over
 | Replay without cancels | A scenario that left `stops_on_cancel` unexercised, with every cancel left out, until that's been exercised or broken | `stops_on_cancel`, and only once |
 | Shortening | A breach with moves left out | Nothing |
 
+### What exercises each obligation
+| Obligation | It's exercised when |
+|-|-|
+| `within_demand` | An item uses up the last of the demand |
+| `no_overflow`, an ignored `zero_request` | The stage delivers something in a run with the odd requests, and keeps pace with a control that has ordinary ones |
+| A rejected `zero_request` | The stage answers one with an error, before a cancel or its source's ending |
+| `single_ending` | The stage is given an input after its ending |
+| `stops_on_cancel` | The stage is canceled before its ending. Either it has more unmet demand than its allowance and delivers something in that scenario, or it keeps back an item that the same moves without the cancel draw from it, and that would have been a breach |
+| `no_stall` | A deadline passes after a delivery |
+| `no_crash` | Any scenario is played |
+| `within_buffer` | The stage receives more items than its buffer size and delivers something, or its buffer size is one or more and it holds exactly that many between two steps. An item counts as held if it's delivered later |
+| `in_order` | Two different items of one source are delivered |
+| `no_duplicates`, `no_invention` | An item is delivered |
+| `no_loss` | The stage delivers something, and ends with no excuse for a loss |
+| `forwards_completion`, `forwards_errors` | The stage passes that ending on, while it still owes its subscriber the stream. One that arrives after it has canceled its source counts for nothing, and one that arrived before is still owed |
+| `releases_source` | The stream is canceled or ends, and the stage cancels its source |
+| `no_starvation` | A deadline with unmet demand on an open stream follows a delivery, and two sources are running |
+
+### What's played
+- Each request size that's tried is requested by itself, once with nothing sent and once behind a backlog, and twice that many items are offered. The largest request takes the place of any that's larger.
+- An error and a zero are each tried after `extra_items` items, and again past the buffer and the allowance, with a request just before. In a join, each source fails in turn.
+- The long runs use an ordinary request and the largest one, and cancel before and after the source's ending. They send no more than `demand_reach` items, unless the contract and `extra_items` call for more.
+- A join's long scenarios, comparisons and long runs are played with all the sources busy, and then with each one busy while the rest are silent or complete. Its buffer is also pressed with each one silent. Its sources are ended in every order, either way, with a cancel at each point. With more than two, only the random races have bursts.
+- `play` and `play_join` play their moves as given, whatever the largest request.
+
 ### What a stage may do
 - A stage may still send its one ending after a cancel, since the two can cross.
 - A stage may hold back the source's completion or error until the subscriber has demand.
@@ -43,13 +68,20 @@ Going over a limit is only a breach in an ordinary run. In any other, going over
 - With zero or enormous requests, a stage may not end before its source with fewer items than in the control. It may read its source at another pace, and then that run's count isn't judged.
 - `no_overflow` passes if just one of the enormous requests could be judged.
 - A run with enormous requests is only compared with its control if each delivered fewer items than one of the control's ordinary requests allows. A crash in it counts regardless, and so does a stall or an excess within that many items.
-- A sum's control requests just under half the sum's total, and at most 100,000,000, plus what the sum makes up for deliveries on the way.
+- If the stage delivers between two requests, they're played again with that much more, so that its unmet demand reaches the total.
+- Under a largest request, the sums go up to each of 2^7, 2^8, 2^15, 2^16, 2^31, 2^32, 2^63 and 2^64 that's above it. One may have up to twice the requests that turn out to be needed. It's given up once the stage has delivered more than `demand_reach` items and still meets each request in full.
+- A sum's control requests just under half the sum's total, and at most 100,000,000, plus what the sum makes up for deliveries on the way. It makes as many requests as the sum, unless that many requests for 1 would be more.
+- The replays with fixed ticks have twice `max_delay` before each item and ending, and then enough to make about 25,000 in all. If the first delivery that differs is the same item at another time, in any of the three pairs, the stage is only blamed if the slowest pair differs though it was idle at each of its sources' signals. Otherwise it's blamed for the original pair.
+- A stall or a loss in a long draw on one large request also fails `no_overflow`, if the stage keeps up when each item is requested by itself. The reason says how many items had been delivered and sent.
 
 ### Reports and refusals
-- The long runs send no more than `demand_reach` items, unless the contract and `extra_items` call for more.
 - Each failed obligation shows one breach: the one that came earliest in its timeline. Its needless moves are left out, unless it still has over 300 once a needless second half is dropped, was found by comparing two runs, the stage has crashed or run out of time or memory, or `origins` has panicked.
+- A timeline begins with `:started(sources)`, and gives each item as an `Origin`, whose source is 1 if there's only one. A join's drawing shows each signal's source.
 - A drawing of a breach that leaves events out also shows the last delivery before the breach, with the three events on each side of it.
-- A check is refused for its number of sources first, then for `max_steps`, and only then for too large a request in the author's scenarios. Such a request is too large even if it comes after a cancel or an ending.
+- A check is refused for its number of sources first, then for `max_steps`, which counts all the sources' steps, and only then for too large a request in the author's scenarios. Such a request is too large even if it comes after a cancel or an ending. `RequestTooLarge` gives the first such scenario and amount.
+- A panic in `make_item` ends that timeline with `:make_item_panicked`, and the other scenarios are played as far as that item.
+- After `:origins_panicked`, a timeline has `:delivered([])` for each item. Those count against the demand, the allowance and the ending, but nothing is concluded about which items they were. Each later scenario is first tried without `origins`, and the search stops once the stage has failed.
+- A stage that runs out of time or memory may be stopped at another event each time that its moves are played.
 
 ### Joins
 - What a join owes is worked out afresh at each deadline and at its ending. So under `:any`, a completion that was owed because no source was awaited stops being owed when the stage requests more.
